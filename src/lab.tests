@@ -1,0 +1,44 @@
+import ./statements { Mistake }
+
+test "a cable may come before its routers, and a port may have a colon" {
+  expect parse("cable b:et-0/0/1:2 a:e0 fast\nrouter a mx bgp\nrouter b ptx") == Lab {
+    routers: [
+      Router { name: "a", model: "mx", features: ["bgp"] },
+      Router { name: "b", model: "ptx", features: [] },
+    ],
+    cables: [
+      Cable {
+        from: Plug { router: 1, port: "et-0/0/1:2" },
+        to: Plug { router: 0, port: "e0" },
+        features: ["fast"],
+      },
+    ],
+  }
+}
+
+fn complaint(last_line: Str) -> Text {
+  _ = parse("router a mx\nrouter b mx\ncable a:0 b:0\n{last_line}") catch Mistake(mistake) {
+    expect mistake.line == 4
+    return mistake.message
+  }
+
+  "none"
+}
+
+test complaint {
+  "router c"      => "expected: router NAME MODEL [FEATURE...]"
+  "router a ptx"  => "a is listed twice"
+  "cable a:1"     => "expected: cable ROUTER:PORT ROUTER:PORT [FEATURE...]"
+  "cable a:1 b"   => "expected ROUTER:PORT, and not b"
+  "cable a: b:1"  => "expected ROUTER:PORT, and not a:"
+  "cable a:1 c:1" => "there's no router named c"
+  "cable b:1 a:0" => "a:0 already has a cable"
+  "cable a:1 a:1" => "a:1 already has a cable"
+  "cable a:1 a:2" => "none"
+}
+
+test "a router's name has to suit a lock file" {
+  name = each("../x", "x/y", ".x", "-x", "x:y", "é", "x".repeat(251))
+  expect complaint("router {name} mx").starts_with("a router's name")
+  expect complaint("router {"x".repeat(250)} mx") == "none"
+}

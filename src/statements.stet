@@ -1,0 +1,36 @@
+// The syntax that labs and requests share. Each line is a keyword and some words, and # begins a
+// comment.
+
+pub data Statement { line: Int, keyword: Text, words: List<Text> }
+
+// What's wrong with a lab or a request, and on which line if it's about one.
+pub data Mistake { line: Int?, message: Text }
+
+pub fn Statement.mistake(self, message: Str) -> Mistake { Mistake { line: @line, message } }
+
+pub fn parse(text: Str) -> List<Statement> {
+  var statements = List<Statement>()
+  for index, line in text.trim_prefix("\u{feff}").lines() {
+    (code, _) = line.cut('#')
+    words: List<Text> = code.words().map(word => copy word)
+    keyword = words.first() else continue
+    statement = Statement { line: index + 1, keyword, words: words[1..] }
+    if words.any(word => word.chars.any(c => c.is_unsafe_to_print())) {
+      fail statement.mistake("there's a control character in this line")
+    }
+
+    if keyword is not "router" | "cable" {
+      fail statement.mistake("a line has to begin with router or cable")
+    }
+
+    statements.push(statement)
+  }
+
+  statements
+}
+
+expect parse("\u{feff}# A lab\r\n\r\n router\ta  b # c\r\n")
+  == [Statement { line: 3, keyword: "router", words: ["a", "b"] }]
+
+expect parse("router a\nswitch b") fails Mistake { line: 2, .. }
+expect parse("router a\u{0}") fails Mistake { line: 1, .. }
