@@ -1,0 +1,51 @@
+// What a test asks for: the roles that routers have to play, and the links between them.
+import ./statements { Mistake, Statement }
+
+// Each of `needs` is a feature or a model.
+pub data Role { name: Text, needs: List<Text> }
+
+// A cable that's wanted. `from` and `to` are positions in the request's roles.
+pub data Link { from: Size, to: Size, needs: List<Text> }
+
+pub data Request { roles: List<Role>, links: List<Link> }
+
+// A role's name goes into the names of environment variables.
+fn is_role_name(name: Str) -> Bool {
+  name.bytes.all(b => b.is_letter() or b.is_digit() or b == '_')
+}
+
+fn find_role(roles: [Role], statement: Statement, name: Str) -> Size {
+  roles.find_where(role => role.name == name)
+    else fail statement.mistake("there's no role named {name}")
+}
+
+pub fn parse(text: Str) -> Request {
+  lines = statements.parse(text)
+  var roles = List<Role>()
+  for statement in lines.filter(line => line.keyword == "router") {
+    [name, ..] = statement.words else fail statement.mistake("expected: router ROLE [FEATURE...]")
+    if not is_role_name(name) {
+      fail statement.mistake("a role's name has only letters, digits and '_'")
+    }
+
+    if roles.any(role => role.name == name) { fail statement.mistake("{name} is listed twice") }
+    roles.push(Role { name, needs: statement.words[1..] })
+  }
+
+  var links = List<Link>()
+  for statement in lines.filter(line => line.keyword == "cable") {
+    [from, to, ..] =
+      statement.words else fail statement.mistake("expected: cable ROLE ROLE [FEATURE...]")
+    links.push(Link {
+      from: find_role(roles, statement, from),
+      to: find_role(roles, statement, to),
+      needs: statement.words[2..],
+    })
+  }
+
+  if roles.is_empty() {
+    fail Mistake { line: none, message: "it asks for no router" }
+  }
+
+  Request { roles, links }
+}
