@@ -1,0 +1,114 @@
+import random
+import ./lab as labs
+import ./request as requests
+
+fn all_of(lab: Lab) -> List<Size> { List.filled_by(lab.routers.size, router => Size(router)) }
+
+fn find_in(lab_text: Str, request_text: Str) -> Answer {
+  lab = labs.parse(lab_text)
+  find(lab, requests.parse(request_text), all_of(lab), 10_000)
+}
+
+const pair = "router x mx\nrouter y mx\n"
+
+test "a plain link leaves the fast cable to the link that needs it" {
+  lab = pair + "cable x:0 y:0 fast\ncable x:1 y:1"
+  expect find_in(lab, "router a\nrouter b\ncable a b\ncable b a fast")
+    == :found(Arrangement { routers: [0, 1], cables: [1, 0] })
+  expect find_in(lab, "router a\nrouter b\ncable a b fast\ncable b a fast") == :impossible
+}
+
+test "a loop on one router isn't a link between two" {
+  lab = pair + "cable y:0 y:1"
+  expect find_in(lab, "router a\ncable a a") == :found(Arrangement { routers: [1], cables: [0] })
+  expect find_in(lab, "router a\nrouter b\ncable a b") == :impossible
+}
+
+test "an empty lab satisfies nothing" { expect find_in("", "router a") == :impossible }
+
+// A slow and obvious model. It tries every router in every role, and every cable for every link.
+
+fn model_can_wire(lab: Lab, links: [requests.Link], cast: [Size], used: [Size]) -> Bool {
+  link = links.first() else return true
+  wanted = [cast[link.from], cast[link.to]].sorted()
+  for position, cable in lab.cables {
+    fits = not used.has(position)
+      and [cable.from.router, cable.to.router].sorted() == wanted
+      and Set.of(cable.features).has_all(Set.of(link.needs))
+    if fits and model_can_wire(lab, links[1..], cast, used + [position]) { return true }
+  }
+
+  false
+}
+
+fn model_casts(lab: Lab, request: Request, usable: [Size], begun: [Size]) -> List<List<Size>> {
+  role = request.roles.get(begun.size) else {
+    return if model_can_wire(lab, request.links, begun, []) { [begun] } else { [] }
+  }
+
+  var casts = List<List<Size>>()
+  for position in usable {
+    router = lab.routers[position]
+    if not begun.has(position)
+        and Set.of(router.features + [router.model]).has_all(Set.of(role.needs)) {
+      casts.append(model_casts(lab, request, usable, begun + [position]))
+    }
+  }
+
+  casts
+}
+
+fn some_words(edit rng: random.Rng, words: [Str], one_in: Int) -> Text {
+  var text = ""
+  for word in words {
+    if rng.below(one_in) == 0 { text.add(" {word}") }
+  }
+
+  text
+}
+
+fn random_lab(edit rng: random.Rng) -> Lab {
+  size = 3 + rng.below(4)
+  var text = ""
+  for router in 0..size {
+    text.add("router r{router} m{rng.below(3)}{some_words(edit rng, ["bgp", "mpls"], 2)}\n")
+  }
+
+  for cable in 0..rng.below(20) {
+    ends = "r{rng.below(size)}:a{cable} r{rng.below(size)}:b{cable}"
+    text.add("cable {ends}{some_words(edit rng, ["fast", "long"], 2)}\n")
+  }
+
+  labs.parse(text)
+}
+
+fn random_request(edit rng: random.Rng) -> Request {
+  size = 1 + rng.below(4)
+  var text = ""
+  for role in 0..size {
+    text.add("router p{role}{some_words(edit rng, ["bgp", "mpls", "m0"], 8)}\n")
+  }
+
+  for _ in 0..rng.below(6) {
+    ends = "p{rng.below(size)} p{rng.below(size)}"
+    text.add("cable {ends}{some_words(edit rng, ["fast", "long"], 5)}\n")
+  }
+
+  requests.parse(text)
+}
+
+test "the search agrees with trying everything" (seed: Int) {
+  var rng = random.new(seed)
+  for _ in 0..10 {
+    lab = random_lab(edit rng)
+    request = random_request(edit rng)
+    usable = all_of(lab).filter(_ => rng.below(8) > 0)
+    casts = model_casts(lab, request, usable, [])
+    answer = find(lab, request, usable, 10_000)
+    if answer is :found(arrangement) {
+      expect casts.has(arrangement.routers)
+    } else {
+      expect answer == :impossible and casts.is_empty()
+    }
+  }
+}
