@@ -6,6 +6,10 @@ import ./request { Link, Request, Role }
 // lab.
 pub data Arrangement { routers: List<Size>, cables: List<Size> }
 
+pub fn Arrangement.router_names(self, lab: Lab) -> List<Text> {
+  @routers.map(router => lab.routers[router].name)
+}
+
 pub spec fn has_no_repeats(pieces: [Size]) -> Bool {
   every j in 0..pieces.size {
     every i in 0..j { pieces[i] != pieces[j] }

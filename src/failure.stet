@@ -6,6 +6,8 @@ import ./statements { Mistake }
 pub table Kind | exit_code: u8 {
   usage        | 2
   bad_input    | 65
+  impossible   | 69
+  gave_up      | 75
 }
 
 pub data Failure { kind: Kind, message: Text }

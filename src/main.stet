@@ -3,23 +3,50 @@ import cli
 import io
 import settings
 import system
-import ./lab as labs
 import ./failure { Failure }
+import ./lab as labs
+import ./report
+import ./request as requests
+import ./search
 
 // Lends out lab routers that are cabled as a test asks.
 data Options {
-  lab: cli.File?,  // the file that describes the lab, in place of $TESTBED_LAB
+  lab: cli.File?,              // the file that describes the lab, in place of $TESTBED_LAB
+  effort: Effort = 1_000_000,  // how many steps a search may take
   action: Action,
 }
 
-type Action =
-  | status  // list the routers
+type Effort = Int where it >= 1
 
-Options is cli.Cli { lab as "--lab FILE", action as "COMMAND" }
+type Action =
+  | check(request: cli.File)  // print a match from the whole lab, and take nothing
+  | status                    // list the routers
+
+Options is cli.Cli {
+  lab as "--lab FILE", effort as "--effort STEPS", action as "COMMAND"
+}
 
 fn read_lab(file: Path) -> labs.Lab {
   text = failure.read_input(file)
   labs.parse(text) catch mistake { fail failure.in_file(file, mistake) }
+}
+
+fn read_request(file: Path) -> requests.Request {
+  text = failure.read_input(file)
+  requests.parse(text) catch mistake { fail failure.in_file(file, mistake) }
+}
+
+fn check(lab: labs.Lab, request: requests.Request, effort: Effort) {
+  match search.find_in_whole_lab(lab, request, effort) {
+    :found(arrangement) => for line in report.describe(lab, request, arrangement) {
+      Console.print(line)
+    }
+    :impossible => fail report.refusal(lab, request)
+    :undecided => fail Failure {
+      kind: :gave_up,
+      message: "the search is undecided, so try more --effort",
+    }
+  }
 }
 
 fn perform(options: Options) -> u8 {
@@ -27,6 +54,7 @@ fn perform(options: Options) -> u8 {
     else settings.path("TESTBED_LAB")
     else fail Failure { kind: :usage, message: "name the lab with --lab or TESTBED_LAB" }
   match options.action {
+    :check(request) => check(read_lab(lab_file), read_request(request.path()), options.effort)
     :status => for router in read_lab(lab_file).routers {
       Console.print("{router.name} {router.model}")
     }

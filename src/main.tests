@@ -2,13 +2,14 @@
 import server/scenarios { CommandResult, run_command, write_file }
 
 const example_lab: [u8] = embed "../examples/lab.txt"
+const triangle: [u8] = embed "../examples/triangle.txt"
 
 fn with_lab(scene: fn()) {
   scenarios.run(
     main,
     autostart: false,
     settings: ["TESTBED_LAB=lab"],
-    files: [("lab", example_lab)],
+    files: [("lab", example_lab), ("triangle", triangle)],
     scene,
   )
 }
@@ -35,5 +36,36 @@ test "a lab that can't be read is reported" with scenarios {
 test "the lab has to be named" with scenarios {
   scenarios.run(main, autostart: false, () => {
     expect run_command("status") == refusal(2, "name the lab with --lab or TESTBED_LAB")
+  })
+}
+
+test "check prints each link's ports in the request's order" with scenarios {
+  with_lab(() => {
+    write_file("pair", "router near\nrouter far macsec\ncable near far fast")
+    expect run_command("check pair") == CommandResult {
+      stdout: "router near ash\nrouter far oak\ncable near far ash:et0 oak:et0\n",
+    }
+  })
+}
+
+table Impossible | request: Str                               | reason: Str {
+  feature        | "router a bgp ospf"                        | "no router has bgp and ospf"
+  cable          | "router a\nrouter b\ncable a b fats"       | "no cable has fats"
+  count          | "router a macsec\nrouter b macsec"         | "too few suitable routers are cabled that way"
+  shape          | "router a\nrouter b\ncable a b\ncable a b" | "too few suitable routers are cabled that way"
+}
+
+test "check refuses what's impossible, and says why" with scenarios {
+  case = each(Impossible.all)
+  with_lab(() => {
+    write_file("request", case.request)
+    expect run_command("check request") == refusal(69, "impossible in this lab: {case.reason}")
+  })
+}
+
+test "check doesn't refuse what it couldn't decide" with scenarios {
+  with_lab(() => {
+    expect run_command("check triangle --effort 1")
+      == refusal(75, "the search is undecided, so try more --effort")
   })
 }

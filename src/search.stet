@@ -67,3 +67,7 @@ pub fn find(lab: Lab, request: Request, usable: [Size], effort: Int) -> Answer {
     :undecided => :undecided
   }
 }
+
+pub fn find_in_whole_lab(lab: Lab, request: Request, effort: Int) -> Answer {
+  find(lab, request, List.filled_by(lab.routers.size, router => Size(router)), effort)
+}

@@ -1,0 +1,52 @@
+// The words that testbed uses for arrangements and refusals.
+import ./arrangement { Arrangement, can_carry, can_play }
+import ./failure { Failure }
+import ./lab { Lab }
+import ./request { Request }
+
+// Returns the ports that a link's cable is plugged into, in the order that the link names its
+// roles.
+pub fn ports(lab: Lab, request: Request, arrangement: Arrangement, link: Size) -> (Text, Text) {
+  cable = lab.cables[arrangement.cables[link]]
+  if cable.from.router == arrangement.routers[request.links[link].from] {
+    (cable.from.port, cable.to.port)
+  } else {
+    (cable.to.port, cable.from.port)
+  }
+}
+
+// Returns a line for each role and each link.
+pub fn describe(lab: Lab, request: Request, arrangement: Arrangement) -> List<Text> {
+  names = arrangement.router_names(lab)
+  var lines = List<Text>()
+  for at, role in request.roles { lines.push("router {role.name} {names[at]}") }
+  for at, link in request.links {
+    (from_port, to_port) = ports(lab, request, arrangement, at)
+    roles = "{request.roles[link.from].name} {request.roles[link.to].name}"
+    lines.push("cable {roles} {names[link.from]}:{from_port} {names[link.to]}:{to_port}")
+  }
+
+  lines
+}
+
+// Names a line of the request if that alone is at fault, as it is after a typo.
+fn obstacle(lab: Lab, request: Request) -> Text {
+  for role in request.roles {
+    if not role.needs.is_empty() and not lab.routers.any(router => can_play(router, role)) {
+      return "no router has {role.needs.join(" and ")}"
+    }
+  }
+
+  for link in request.links {
+    if not link.needs.is_empty() and not lab.cables.any(cable => can_carry(cable, link.needs)) {
+      return "no cable has {link.needs.join(" and ")}"
+    }
+  }
+
+  "too few suitable routers are cabled that way"
+}
+
+// The failure for a request that the search has proved impossible.
+pub fn refusal(lab: Lab, request: Request) -> Failure {
+  Failure { kind: :impossible, message: "impossible in this lab: {obstacle(lab, request)}" }
+}
