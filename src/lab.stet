@@ -72,3 +72,13 @@ pub fn parse(text: Str) -> Lab {
 
   Lab { routers, cables }
 }
+
+// The price of the only router of its model.
+pub const top_price = 1_000_000_000
+
+// Returns a price for each router, which is its share of the lab's stock of that model.
+pub fn Lab.prices(self) -> List<Int> {
+  var stock = Map<Text, Int>()
+  for router in @routers { stock.increment(router.model) }
+  @routers.map(router => top_price / (stock.get(router.model) else panic("it was counted")))
+}

@@ -11,8 +11,8 @@ import ./search
 
 // Lends out lab routers that are cabled as a test asks.
 data Options {
-  lab: cli.File?,              // the file that describes the lab, in place of $TESTBED_LAB
-  effort: Effort = 1_000_000,  // how many steps a search may take
+  lab: cli.File?,               // the file that describes the lab, in place of $TESTBED_LAB
+  effort: Effort = 10_000_000,  // how many steps a search may take
   action: Action,
 }
 

@@ -39,6 +39,19 @@ test "the lab has to be named" with scenarios {
   })
 }
 
+test "check prefers the triangle of common routers" with scenarios {
+  with_lab(() => {
+    expect run_command("check triangle").stdout.lines() == [
+      "router a cedar",
+      "router b elm",
+      "router c birch",
+      "cable a b cedar:et1 elm:et1",
+      "cable b c elm:xe3 birch:xe3",
+      "cable c a birch:xe2 cedar:xe2",
+    ]
+  })
+}
+
 test "check prints each link's ports in the request's order" with scenarios {
   with_lab(() => {
     write_file("pair", "router near\nrouter far macsec\ncable near far fast")

@@ -91,3 +91,33 @@ pub fn one_each(choices: [Choices]) -> List<Size>? {
   for piece, taker in takers { picks[taker] = piece }
   picks
 }
+
+// Returns the matching whose pieces cost least. There has to be one, and each taker's choices have
+// to be in order of price.
+pub fn cheapest(choices: [Choices], prices: [Int]) -> List<Size> {
+  // Its rivals can't use up a taker's first `choices.size` choices, so the rest are never needed.
+  var wanted_by = Map<Size, Set<Size>>()
+  for taker, own in choices {
+    var rank = 0
+    for piece in own {
+      if rank == choices.size { break }
+      wanted_by.get_or_insert(piece, Set()).add(taker)
+      rank += 1
+    }
+  }
+
+  // Here the pieces do the choosing, cheapest first. One that's been placed is never dropped again.
+  pieces = wanted_by.entry_list().sorted_by(entry => prices[entry.key])
+  takers_of = pieces.map(entry => Frozen.of(entry.value))
+  var placed = Map<Size, Size>(), asked = Set<Size>()
+  for at in 0..pieces.size {
+    if placed.size == choices.size { break }
+    asked.clear()
+    _ = make_room(takers_of, at, edit placed, edit asked)
+  }
+
+  List.filled_by(
+    choices.size,
+    taker => pieces[placed.get(taker) else panic("there's a matching")].key,
+  )
+}

@@ -20,3 +20,8 @@ test "each taker gets a different piece of its own choosing" (generated: Lists) 
   expect picks.size == lists.size and Set.of(picks).size == picks.size
   for taker, pick in picks { expect lists[taker].has(pick) }
 }
+
+test "a cheap piece is passed along so that a dear one isn't needed" {
+  lists: List<List<Size>> = [[0, 1], [0, 2]]
+  expect cheapest(lists.map(list => Frozen.of(Set.of(list))), [1, 1, 9]) == [1, 0]
+}

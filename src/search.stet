@@ -46,18 +46,19 @@ fn with_cables(lab: Lab, wiring: Wiring, request: Request, routers: [Size]) -> A
   Arrangement { routers, cables }
 }
 
-// Looks among the `usable` routers, for at most `effort` steps.
-pub fn find(lab: Lab, request: Request, usable: [Size], effort: Int) -> Answer {
+// Looks among the `usable` routers for about `effort` steps, and prefers the lowest total of
+// `prices`.
+pub fn find(lab: Lab, request: Request, usable: [Size], prices: [Int], effort: Int) -> Answer {
   claim if result is :found(arrangement) { satisfies(lab, request, arrangement) }
 
   wiring = Wiring.of(lab)
   puzzle = Puzzle {
     choices: request.roles.map(role => candidates(lab, role, usable)),
     ties: ties_of(lab, wiring, request),
+    prices,
   }
 
-  var steps = effort
-  match puzzle.solve(edit steps) {
+  match puzzle.solve(effort) {
     :found(routers) => {
       arrangement = with_cables(lab, wiring, request, routers)
       if not arrangement.is_valid(lab, request) { panic("the search's answer fits the request") }
@@ -69,5 +70,5 @@ pub fn find(lab: Lab, request: Request, usable: [Size], effort: Int) -> Answer {
 }
 
 pub fn find_in_whole_lab(lab: Lab, request: Request, effort: Int) -> Answer {
-  find(lab, request, List.filled_by(lab.routers.size, router => Size(router)), effort)
+  find(lab, request, List.filled_by(lab.routers.size, router => Size(router)), lab.prices(), effort)
 }

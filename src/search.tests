@@ -5,8 +5,7 @@ import ./request as requests
 fn all_of(lab: Lab) -> List<Size> { List.filled_by(lab.routers.size, router => Size(router)) }
 
 fn find_in(lab_text: Str, request_text: Str) -> Answer {
-  lab = labs.parse(lab_text)
-  find(lab, requests.parse(request_text), all_of(lab), 10_000)
+  find_in_whole_lab(labs.parse(lab_text), requests.parse(request_text), 10_000)
 }
 
 const pair = "router x mx\nrouter y mx\n"
@@ -25,6 +24,12 @@ test "a loop on one router isn't a link between two" {
 }
 
 test "an empty lab satisfies nothing" { expect find_in("", "router a") == :impossible }
+
+test "a common router is passed over if its only neighbor is rare" {
+  lab = "router x mx\nrouter rare ptx\nrouter y mx\nrouter z mx\ncable x:0 rare:0\ncable y:0 z:0"
+  expect find_in(lab, "router a\nrouter b\ncable a b")
+    == :found(Arrangement { routers: [2, 3], cables: [1] })
+}
 
 // A slow and obvious model. It tries every router in every role, and every cable for every link.
 
@@ -56,6 +61,11 @@ fn model_casts(lab: Lab, request: Request, usable: [Size], begun: [Size]) -> Lis
   }
 
   casts
+}
+
+// Each router counts for its share of its model's stock, in sixtieths.
+fn model_rarity(lab: Lab, cast: [Size]) -> Int {
+  cast.sum(router => 60 / lab.routers.count(other => other.model == lab.routers[router].model))
 }
 
 fn some_words(edit rng: random.Rng, words: [Str], one_in: Int) -> Text {
@@ -104,9 +114,11 @@ test "the search agrees with trying everything" (seed: Int) {
     request = random_request(edit rng)
     usable = all_of(lab).filter(_ => rng.below(8) > 0)
     casts = model_casts(lab, request, usable, [])
-    answer = find(lab, request, usable, 10_000)
+    answer = find(lab, request, usable, lab.prices(), 10_000)
     if answer is :found(arrangement) {
       expect casts.has(arrangement.routers)
+      expect model_rarity(lab, arrangement.routers)
+        == casts.map(cast => model_rarity(lab, cast)).min()
     } else {
       expect answer == :impossible and casts.is_empty()
     }

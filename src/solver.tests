@@ -7,25 +7,21 @@ fn ring_in_ring(role_count: Int, router_count: Int) -> Puzzle {
     ties: List.filled_by(role_count, role => {
       ring_neighbors(role, role_count).map(other => Tie { other, partners: beside })
     }),
+    prices: List.filled(router_count, 1),
   }
 }
 
 fn ring_neighbors(at: Int, size: Int) -> List<Size> { [(at + 1) % size, (at + size - 1) % size] }
 
-fn solve_within(puzzle: Puzzle, limit: Int) -> Outcome {
-  var steps = limit
-  puzzle.solve(edit steps)
-}
-
 test "a ring fits only a ring of its own size" {
-  expect solve_within(ring_in_ring(5, 5), 1000) == :found([0, 1, 2, 3, 4])
-  expect solve_within(ring_in_ring(each(3, 4, 6), 5), 1000) == :impossible
+  expect ring_in_ring(5, 5).solve(1000) == :found([0, 1, 2, 3, 4])
+  expect ring_in_ring(each(3, 4, 6), 5).solve(1000) == :impossible
 }
 
 test "running out of steps isn't taken for a proof" {
-  expect solve_within(ring_in_ring(each(4, 5), 5), each(0..3)) == :undecided
+  expect ring_in_ring(each(4, 5), 5).solve(each(0..9)) == :undecided
 }
 
 test "more roles than routers are refused in one step" {
-  expect solve_within(ring_in_ring(41, 40), 1) == :impossible
+  expect ring_in_ring(41, 40).solve(1) == :impossible
 }
