@@ -16,13 +16,13 @@ pub spec fn has_no_repeats(pieces: [Size]) -> Bool {
   }
 }
 
-spec fn fills_role(lab: Lab, router: Size, role: Role) -> Bool {
+pub spec fn fills_role(lab: Lab, router: Size, role: Role) -> Bool {
   router < lab.routers.size and every need in role.needs {
     lab.routers[router].model == need or lab.routers[router].features.has(need)
   }
 }
 
-spec fn fills_link(lab: Lab, routers: [Size], cable: Size, link: Link) -> Bool {
+pub spec fn fills_link(lab: Lab, routers: [Size], cable: Size, link: Link) -> Bool {
   if cable >= lab.cables.size or link.from >= routers.size or link.to >= routers.size {
     return false
   }

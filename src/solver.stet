@@ -16,11 +16,11 @@ const bargaining_steps = 100_000
 // It's `undecided` if the search ran out of steps.
 pub type Outcome = found(List<Size>) | impossible | undecided
 
-spec fn keeps_tie(tie: Tie, router: Size, cast: [Size]) -> Bool {
+pub spec fn keeps_tie(tie: Tie, router: Size, cast: [Size]) -> Bool {
   router < tie.partners.size and tie.other < cast.size and tie.partners[router].has(cast[tie.other])
 }
 
-spec fn solves(choices: [Choices], ties: [List<Tie>], cast: [Size]) -> Bool {
+pub spec fn solves(choices: [Choices], ties: [List<Tie>], cast: [Size]) -> Bool {
   is_matching(choices, cast) and ties.size == cast.size and every role in 0..cast.size {
     every tie in ties[role] { keeps_tie(tie, cast[role], cast) }
   }
