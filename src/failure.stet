@@ -7,6 +7,7 @@ pub table Kind | exit_code: u8 {
   usage        | 2
   bad_input    | 65
   impossible   | 69
+  lock_folder  | 74
   gave_up      | 75
 }
 

@@ -3,8 +3,10 @@ import cli
 import io
 import settings
 import system
+import unicode
 import ./failure { Failure }
 import ./lab as labs
+import ./locks
 import ./report
 import ./request as requests
 import ./search
@@ -12,6 +14,7 @@ import ./search
 // Lends out lab routers that are cabled as a test asks.
 data Options {
   lab: cli.File?,               // the file that describes the lab, in place of $TESTBED_LAB
+  locks: cli.File?,             // the folder of lock files, in place of $TESTBED_LOCKS
   effort: Effort = 10_000_000,  // how many steps a search may take
   action: Action,
 }
@@ -20,10 +23,10 @@ type Effort = Int where it >= 1
 
 type Action =
   | check(request: cli.File)  // print a match from the whole lab, and take nothing
-  | status                    // list the routers
+  | status                    // list the routers, and say which are free
 
 Options is cli.Cli {
-  lab as "--lab FILE", effort as "--effort STEPS", action as "COMMAND"
+  lab as "--lab FILE", locks as "--locks FOLDER", effort as "--effort STEPS", action as "COMMAND"
 }
 
 fn read_lab(file: Path) -> labs.Lab {
@@ -49,25 +52,45 @@ fn check(lab: labs.Lab, request: requests.Request, effort: Effort) {
   }
 }
 
+fn print_status(lab: labs.Lab, folder: io.Folder) {
+  rows: List<List<Text>> = lab.routers.map(router => {
+    [router.name, router.model, if locks.is_taken(folder, router.name) { "taken" } else { "free" }]
+  })
+
+  for line in unicode.format_table(rows, []).lines() { Console.print(line) }
+}
+
+// The folder has no default and is never created, since a script with a folder of its own would
+// take routers that others are using.
+fn lock_folder(options: Options) -> Path {
+  options.locks?.path() else settings.path("TESTBED_LOCKS") else fail Failure {
+    kind: :usage,
+    message: "name the lock folder with --locks or TESTBED_LOCKS",
+  }
+}
+
 fn perform(options: Options) -> u8 {
   lab_file = options.lab?.path()
     else settings.path("TESTBED_LAB")
     else fail Failure { kind: :usage, message: "name the lab with --lab or TESTBED_LAB" }
   match options.action {
     :check(request) => check(read_lab(lab_file), read_request(request.path()), options.effort)
-    :status => for router in read_lab(lab_file).routers {
-      Console.print("{router.name} {router.model}")
-    }
+    :status => print_status(read_lab(lab_file), io.Folder.open_to_edit(lock_folder(options)))
   }
 
   0
+}
+
+fn complain(kind: failure.Kind, message: Str) -> u8 {
+  io.report(kind.exit_code, "testbed: {system.unquoted_line(message)}")
 }
 
 fn main() -> u8 {
   options = cli.read<Options>("testbed") catch e { return cli.report(e) }
   perform(options) catch e {
     match e {
-      Failure(f) => io.report(f.kind.exit_code, "testbed: {system.unquoted_line(f.message)}")
+      Failure(f) => complain(f.kind, f.message)
+      io.Error(error) => complain(:lock_folder, error.unquoted())
       settings.Invalid(invalid) => settings.report(invalid)
     }
   }

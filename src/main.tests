@@ -1,5 +1,5 @@
 // These tests run the real main on a simulated machine.
-import server/scenarios { CommandResult, run_command, write_file }
+import server/scenarios { CommandResult, main_host, run_command, write_file }
 
 const example_lab: [u8] = embed "../examples/lab.txt"
 const triangle: [u8] = embed "../examples/triangle.txt"
@@ -8,8 +8,8 @@ fn with_lab(scene: fn()) {
   scenarios.run(
     main,
     autostart: false,
-    settings: ["TESTBED_LAB=lab"],
-    files: [("lab", example_lab), ("triangle", triangle)],
+    settings: ["TESTBED_LAB=lab", "TESTBED_LOCKS=locks"],
+    files: [("lab", example_lab), ("triangle", triangle), ("locks/README", "")],
     scene,
   )
 }
@@ -18,10 +18,27 @@ fn refusal(exit_code: Int, message: Str) -> CommandResult {
   CommandResult { exit_code, stderr: "testbed: {message}\n" }
 }
 
-test "status lists the routers" with scenarios {
+// Holds a router as another program would, for as long as `scene` lasts.
+fn while_stranger_holds(router: Str, scene: fn()) {
+  _lock = main_host().run_function(() => io.lock("locks/{router}.lock"))
+  scene()
+}
+
+test "status says which routers are free" with scenarios {
+  with_lab(() => while_stranger_holds("elm", () => {
+    expect run_command("status").stdout.lines() == [
+      "ash    mx204    free",
+      "birch  mx204    free",
+      "cedar  mx204    free",
+      "elm    mx204    taken",
+      "oak    ptx1000  free",
+    ]
+  }))
+}
+
+test "a mistyped lock folder isn't created" with scenarios {
   with_lab(() => {
-    expect run_command("status").stdout
-      == "ash mx204\nbirch mx204\ncedar mx204\nelm mx204\noak ptx1000\n"
+    expect run_command("status --locks lokcs") == refusal(74, "lokcs: no such file or folder")
   })
 }
 
@@ -33,8 +50,10 @@ test "a lab that can't be read is reported" with scenarios {
   })
 }
 
-test "the lab has to be named" with scenarios {
-  scenarios.run(main, autostart: false, () => {
+test "the lab and its lock folder have to be named" with scenarios {
+  scenarios.run(main, autostart: false, files: [("lab", example_lab)], () => {
+    expect run_command("status --lab lab")
+      == refusal(2, "name the lock folder with --locks or TESTBED_LOCKS")
     expect run_command("status") == refusal(2, "name the lab with --lab or TESTBED_LAB")
   })
 }

@@ -3,4 +3,6 @@
 set -eu
 
 echo 'router a mx' > lab
-[ "$("$PROGRAM" status --lab lab)" = 'a mx' ]
+mkdir locks
+[ "$("$PROGRAM" status --lab lab --locks locks)" = 'a  mx  free' ]
+[ "$(flock locks/a.lock "$PROGRAM" status --lab lab --locks locks)" = 'a  mx  taken' ]

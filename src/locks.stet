@@ -1,0 +1,81 @@
+// The folder of lock files. A router is taken while anyone has an flock on its file, so other
+// programs can take part with flock(1), and the kernel frees whatever a dead process held.
+import file_details
+import io
+import system
+import unix { FileControl }
+
+// An exclusive lock, which lasts until this and every copy of its descriptor is closed.
+pub type Lock { pub readonly router: Text, pub readonly file: io.File }
+
+pub type Taking = held(List<Lock>) | collided(router: Text)
+
+fn file_name(router: Str) -> Text { "{router}.lock" }
+
+// Returns false at once if another lock is in the way.
+pub fn try_lock(file: io.File, mode: system.Lock) -> Bool {
+  match FileControl.flock(file.handle, mode) {
+    :done => true
+    :failed(:busy) => false
+    :failed(reason) => fail file.error(reason)
+  }
+}
+
+// Makes a file that every user of the folder can open, whatever our umask. It has a name that
+// nobody looks at, so that it can be finished before it's renamed.
+pub fn create_draft(folder: io.Folder) -> (Text, io.File) {
+  name = ".draft-{Random.below(1 << 62).hex(16)}"
+  file = folder.create_new(name, replacing: none)
+  file_details.set_metadata(file, mode: 0o666)
+  (name, file)
+}
+
+fn create_lock_file(folder: io.Folder, name: Str) {
+  (draft, _) = create_draft(folder)
+  folder.rename_new(draft, name, durable: false) catch io.Error { reason: :exists, .. } {
+    folder.remove(draft, durable: false)
+  }
+}
+
+// Linux can only be asked by trying a lock. This one is shared, so that scripts which are looking
+// don't mislead each other, and it ends as this returns.
+pub fn is_taken(folder: io.Folder, router: Str) -> Bool {
+  name = file_name(router)
+  file = folder.open(name) catch io.Error { reason: :missing, .. } {
+    create_lock_file(folder, name)
+    return false
+  }
+
+  not try_lock(file, :shared)
+}
+
+// A lock on a file that has lost its name keeps nobody out.
+pub fn still_has_name(folder: io.Folder, file: io.File, name: Str) -> Bool {
+  named = file_details.metadata_in(folder, name) else return false
+  opened = file_details.metadata_of(file)
+  named.device == opened.device and named.inode == opened.inode
+}
+
+fn take_one(folder: io.Folder, router: Str) -> Lock? {
+  name = file_name(router)
+  file = folder.open_to_write(name, create: false) catch io.Error { reason: :missing, .. } {
+    return none
+  }
+
+  if try_lock(file, :exclusive) and still_has_name(folder, file, name) {
+    Lock { router, file }
+  } else {
+    none
+  }
+}
+
+// Takes every router or none, and never waits for one. All scripts go in the same order, so two
+// that want the same routers don't each get a few and both back out.
+pub fn take_all(folder: io.Folder, routers: [Text]) -> Taking {
+  var held = List<Lock>()
+  for router in routers.sorted() {
+    held.push(take_one(folder, router) else return :collided(router))
+  }
+
+  :held(held)
+}
