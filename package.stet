@@ -4,3 +4,5 @@ stet 55 sha384:26ddffcae810c9e652173bd82c143449b901fbec22662ef3d37be99e9c436ea6b
 limits src/main.stet
   may read $1, $--lab, $TESTBED_LAB
   may edit $--locks, $TESTBED_LOCKS
+  may run anything
+  only src/command may use programs

@@ -4,6 +4,8 @@ import io
 import settings
 import system
 import unicode
+import ./borrow
+import ./command
 import ./failure { Failure }
 import ./lab as labs
 import ./locks
@@ -22,8 +24,9 @@ data Options {
 type Effort = Int where it >= 1
 
 type Action =
+  | run(request: cli.File, command: command.Words)  // borrow a match, and run a command on it
   | check(request: cli.File)  // print a match from the whole lab, and take nothing
-  | status                    // list the routers, and say which are free
+  | status  // list the routers, and say which are free
 
 Options is cli.Cli {
   lab as "--lab FILE", locks as "--locks FOLDER", effort as "--effort STEPS", action as "COMMAND"
@@ -52,6 +55,19 @@ fn check(lab: labs.Lab, request: requests.Request, effort: Effort) {
   }
 }
 
+fn run(
+  lab: labs.Lab,
+  folder: Path,
+  request: requests.Request,
+  words: command.Words,
+  effort: Effort,
+) -> u8 {
+  command.check_descriptor_count(request.roles.size)
+  command.check_exists(words)
+  grant = borrow.borrow(lab, folder, request, effort)
+  command.run(grant, words)
+}
+
 fn print_status(lab: labs.Lab, folder: io.Folder) {
   rows: List<List<Text>> = lab.routers.map(router => {
     [router.name, router.model, if locks.is_taken(folder, router.name) { "taken" } else { "free" }]
@@ -74,6 +90,15 @@ fn perform(options: Options) -> u8 {
     else settings.path("TESTBED_LAB")
     else fail Failure { kind: :usage, message: "name the lab with --lab or TESTBED_LAB" }
   match options.action {
+    :run(request, words) => {
+      return run(
+        read_lab(lab_file),
+        lock_folder(options),
+        read_request(request.path()),
+        words,
+        options.effort,
+      )
+    }
     :check(request) => check(read_lab(lab_file), read_request(request.path()), options.effort)
     :status => print_status(read_lab(lab_file), io.Folder.open_to_edit(lock_folder(options)))
   }

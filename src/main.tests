@@ -1,5 +1,8 @@
 // These tests run the real main on a simulated machine.
+import exec { Script }
 import server/scenarios { CommandResult, main_host, run_command, write_file }
+
+with scenarios
 
 const example_lab: [u8] = embed "../examples/lab.txt"
 const triangle: [u8] = embed "../examples/triangle.txt"
@@ -10,7 +13,10 @@ fn with_lab(scene: fn()) {
     autostart: false,
     settings: ["TESTBED_LAB=lab", "TESTBED_LOCKS=locks"],
     files: [("lab", example_lab), ("triangle", triangle), ("locks/README", "")],
-    scene,
+    () => {
+      Exec.register("true", Script {})
+      scene()
+    },
   )
 }
 
@@ -24,7 +30,7 @@ fn while_stranger_holds(router: Str, scene: fn()) {
   scene()
 }
 
-test "status says which routers are free" with scenarios {
+test "status says which routers are free" {
   with_lab(() => while_stranger_holds("elm", () => {
     expect run_command("status").stdout.lines() == [
       "ash    mx204    free",
@@ -36,13 +42,13 @@ test "status says which routers are free" with scenarios {
   }))
 }
 
-test "a mistyped lock folder isn't created" with scenarios {
+test "a mistyped lock folder isn't created" {
   with_lab(() => {
     expect run_command("status --locks lokcs") == refusal(74, "lokcs: no such file or folder")
   })
 }
 
-test "a lab that can't be read is reported" with scenarios {
+test "a lab that can't be read is reported" {
   with_lab(() => {
     write_file("bad", "router a mx\nrouter a mx")
     expect run_command("status --lab bad") == refusal(65, "bad:2: a is listed twice")
@@ -50,7 +56,7 @@ test "a lab that can't be read is reported" with scenarios {
   })
 }
 
-test "the lab and its lock folder have to be named" with scenarios {
+test "the lab and its lock folder have to be named" {
   scenarios.run(main, autostart: false, files: [("lab", example_lab)], () => {
     expect run_command("status --lab lab")
       == refusal(2, "name the lock folder with --locks or TESTBED_LOCKS")
@@ -58,7 +64,7 @@ test "the lab and its lock folder have to be named" with scenarios {
   })
 }
 
-test "check prefers the triangle of common routers" with scenarios {
+test "check prefers the triangle of common routers" {
   with_lab(() => {
     expect run_command("check triangle").stdout.lines() == [
       "router a cedar",
@@ -71,7 +77,7 @@ test "check prefers the triangle of common routers" with scenarios {
   })
 }
 
-test "check prints each link's ports in the request's order" with scenarios {
+test "check prints each link's ports in the request's order" {
   with_lab(() => {
     write_file("pair", "router near\nrouter far macsec\ncable near far fast")
     expect run_command("check pair") == CommandResult {
@@ -87,7 +93,7 @@ table Impossible | request: Str                               | reason: Str {
   shape          | "router a\nrouter b\ncable a b\ncable a b" | "too few suitable routers are cabled that way"
 }
 
-test "check refuses what's impossible, and says why" with scenarios {
+test "check refuses what's impossible, and says why" {
   case = each(Impossible.all)
   with_lab(() => {
     write_file("request", case.request)
@@ -95,9 +101,36 @@ test "check refuses what's impossible, and says why" with scenarios {
   })
 }
 
-test "check doesn't refuse what it couldn't decide" with scenarios {
+test "check doesn't refuse what it couldn't decide" {
   with_lab(() => {
     expect run_command("check triangle --effort 1")
       == refusal(75, "the search is undecided, so try more --effort")
+  })
+}
+
+// The routers that each command so far was given.
+fn grants() -> List<Text> {
+  Exec.start_settings.filter_map(start => {
+    start.env.first_where(variable => variable.name == "TESTBED_ROUTERS")?.value
+  })
+}
+
+test "run takes a rare router only when a stranger has a common one" {
+  with_lab(() => {
+    expect run_command("run triangle true") == CommandResult {}
+    while_stranger_holds("elm", () => {
+      expect run_command("run triangle true") == CommandResult {}
+    })
+
+    expect grants() == ["cedar elm birch", "ash oak birch"]
+  })
+}
+
+test "run refuses what's impossible, and runs nothing" {
+  case = each(Impossible.all)
+  with_lab(() => {
+    write_file("request", case.request)
+    expect run_command("run request true") == refusal(69, "impossible in this lab: {case.reason}")
+    expect grants().is_empty()
   })
 }

@@ -1,8 +1,78 @@
 #!/bin/sh
-# Tests the built program, $PROGRAM. It runs in an empty folder.
+# Runs real commands under the built program, $PROGRAM, with flock(1) as the stranger.
 set -eu
 
-echo 'router a mx' > lab
 mkdir locks
-[ "$("$PROGRAM" status --lab lab --locks locks)" = 'a  mx  free' ]
-[ "$(flock locks/a.lock "$PROGRAM" status --lab lab --locks locks)" = 'a  mx  taken' ]
+export TESTBED_LAB="$PWD/lab" TESTBED_LOCKS="$PWD/locks"
+cat > lab <<'END'
+router x mx
+router y mx edge
+router z mx
+cable x:0 y:1 fast
+cable z:2 y:3
+END
+printf 'router a edge\nrouter b\ncable a b\n' > pair
+
+fail() { echo "$*"; exit 1; }
+same() { [ "$1" = "$2" ] || fail "expected '$2', but got '$1'"; }
+is_free() { flock -n "locks/$1.lock" true; }
+code_of() { "$@" > out 2> err && echo 0 || echo $?; }
+
+eventually() {
+  for _ in $(seq 400); do
+    if "$@"; then return; fi
+    sleep 0.05
+  done
+  fail "this never came true: $*"
+}
+
+# Starts a command that runs until the file "go" appears, after the shell line in $1.
+start_test() {
+  rm -f go started
+  "$PROGRAM" run pair -- bash -c "$1"'; : > started
+    for _ in $(seq 600); do [ -e go ] && break; sleep 0.05; done' &
+  testbed=$!
+  eventually test -e started
+}
+
+echo "The command is told what it has, and a stranger's router is avoided."
+show='echo "$TESTBED_ROUTERS, $TESTBED_ROUTER_b, $TESTBED_PORTS_1"'
+same "$("$PROGRAM" run pair -- sh -c "$show")" 'y x, x, 1 0'
+same "$(flock locks/x.lock "$PROGRAM" run pair -- sh -c "$show")" 'y z, z, 3 2'
+same "$(flock -s locks/x.lock "$PROGRAM" run pair -- sh -c "$show")" 'y z, z, 3 2'
+same "$("$PROGRAM" run pair -- sh -c 'readlink /proc/$$/fd/$TESTBED_FD_a')" "$(pwd -P)/locks/y.lock"
+
+echo "It gets its arguments, input and descriptors, and its exit code comes back."
+same "$(echo in | "$PROGRAM" run pair cat)" in
+odd=$(printf -- '--a \377')
+same "$("$PROGRAM" run pair -- sh -c 'echo "$1" >&3' sh "$odd" 3>&1)" "$odd"
+same "$(code_of "$PROGRAM" run pair -- sh -c 'exit 7')" 7
+same "$(code_of "$PROGRAM" run pair -- sh -c 'kill -KILL $$')" 137
+same "$(code_of "$PROGRAM" run pair ./missing)" 127
+same "$(code_of "$PROGRAM" run pair ./lab)" 126
+
+echo "The locks last if the command closes its descriptors."
+start_test 'exec {TESTBED_FD_a}>&- {TESTBED_FD_b}>&-'
+if is_free x || is_free y; then fail "a running test lost its routers"; fi
+touch go
+wait $testbed
+is_free x
+is_free y
+
+echo "They last if testbed is killed, and end with the command."
+start_test :
+kill -KILL $testbed
+wait $testbed || true
+if is_free x || is_free y; then fail "a running test lost its routers"; fi
+touch go
+eventually is_free x
+eventually is_free y
+
+echo "A signal reaches the command, which cleans up while it still has the routers."
+start_test 'trap "flock -n locks/y.lock true || exit 9" TERM'
+kill -TERM $testbed
+wait $testbed && code=0 || code=$?
+same $code 9
+
+echo "The command can give a router back early."
+"$PROGRAM" run pair -- sh -c 'flock -u $TESTBED_FD_b && flock -n locks/x.lock true'
