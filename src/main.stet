@@ -24,9 +24,16 @@ data Options {
 type Effort = Int where it >= 1
 
 type Action =
-  | run(request: cli.File, command: command.Words)  // borrow a match, and run a command on it
+  // borrow a match, and run a command on it
+  | run(request: cli.File, command: command.Words, Waiting)
   | check(request: cli.File)  // print a match from the whole lab, and take nothing
-  | status  // list the routers, and say which are free
+  | status                    // list the routers, and say which are free
+
+data Waiting {
+  wait: Duration?,  // give up after this long, such as 10m or 0s
+}
+
+Waiting is cli.Cli { wait as "--wait TIME" }
 
 Options is cli.Cli {
   lab as "--lab FILE", locks as "--locks FOLDER", effort as "--effort STEPS", action as "COMMAND"
@@ -55,16 +62,22 @@ fn check(lab: labs.Lab, request: requests.Request, effort: Effort) {
   }
 }
 
+fn patience(waiting: Waiting, effort: Effort) -> borrow.Patience {
+  // A test command already holds routers, so if it waited for more, two could wait for each other.
+  is_nested = Env.get("TESTBED_ROUTERS") is not none
+  borrow.Patience { wait: if is_nested { 0s } else { waiting.wait else forever }, effort }
+}
+
 fn run(
   lab: labs.Lab,
   folder: Path,
   request: requests.Request,
   words: command.Words,
-  effort: Effort,
+  limits: borrow.Patience,
 ) -> u8 {
   command.check_descriptor_count(request.roles.size)
   command.check_exists(words)
-  grant = borrow.borrow(lab, folder, request, effort)
+  grant = borrow.borrow(lab, folder, request, limits)
   command.run(grant, words)
 }
 
@@ -90,13 +103,13 @@ fn perform(options: Options) -> u8 {
     else settings.path("TESTBED_LAB")
     else fail Failure { kind: :usage, message: "name the lab with --lab or TESTBED_LAB" }
   match options.action {
-    :run(request, words) => {
+    :run(request, words, waiting) => {
       return run(
         read_lab(lab_file),
         lock_folder(options),
         read_request(request.path()),
         words,
-        options.effort,
+        patience(waiting, options.effort),
       )
     }
     :check(request) => check(read_lab(lab_file), read_request(request.path()), options.effort)

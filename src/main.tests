@@ -1,6 +1,7 @@
 // These tests run the real main on a simulated machine.
 import exec { Script }
-import server/scenarios { CommandResult, main_host, run_command, write_file }
+import sim
+import server/scenarios { CommandResult, main_host, run_command, start_command, wait, write_file }
 
 with scenarios
 
@@ -132,5 +133,81 @@ test "run refuses what's impossible, and runs nothing" {
     write_file("request", case.request)
     expect run_command("run request true") == refusal(69, "impossible in this lab: {case.reason}")
     expect grants().is_empty()
+  })
+}
+
+// The routers that status shows in this state.
+fn routers_that_are(state: Str) -> List<Text> {
+  rows = run_command("status").stdout.lines().map(line => line.words().map(word => copy word))
+  rows.filter(row => row[2] == state).map(row => row[0])
+}
+
+test "a waiter holds nothing, and runs once a match is free" {
+  with_lab(() => {
+    var waiter: scenarios.HostProcess? = none
+    while_stranger_holds("birch", () => {
+      waiter = start_command("run triangle true")
+      for _ in 0..10 {
+        wait(170ms)
+        expect routers_that_are("taken") == ["birch"] and grants().is_empty()
+      }
+    })
+
+    expect waiter?.wait_for_exit(1s) == 0 and grants() == ["cedar elm birch"]
+    expect waiter?.stderr() == "testbed: waiting: every match is in use\n"
+  })
+}
+
+test "a waiter gives up when its time is over" {
+  with_lab(() => while_stranger_holds("birch", () => {
+    expect run_command("run --wait 0s triangle true")
+      == refusal(75, "gave up: every match is in use")
+
+    waiter = start_command("run --wait 5s triangle true")
+    expect waiter.wait_for_exit(4.5s) is none and waiter.wait_for_exit(1s) == 75
+    expect grants().is_empty()
+  }))
+}
+
+test "a test command that holds routers doesn't wait for more" {
+  with_lab(() => while_stranger_holds("birch", () => {
+    expect run_command("TESTBED_ROUTERS=oak run --wait 1h triangle true")
+      == refusal(75, "gave up: every match is in use")
+  }))
+}
+
+test "an undecided request is queued until more effort decides it" {
+  with_lab(() => {
+    queued = "testbed: waiting: the search hasn't decided whether the lab has a match\n"
+    expect run_command("run --effort 1 triangle true") == CommandResult { stderr: queued }
+    expect grants() == ["cedar elm birch"]
+
+    write_file(
+      "square",
+      "router a\nrouter b\nrouter c\nrouter d\ncable a b\ncable b c\ncable c d\ncable d a",
+    )
+    refused = "testbed: impossible in this lab: too few suitable routers are cabled that way\n"
+    expect run_command("run --effort 1 square true")
+      == CommandResult { exit_code: 69, stderr: queued + refused }
+  })
+}
+
+test "a router that a stranger takes at any moment isn't granted" {
+  with_lab(() => {
+    expect routers_that_are("taken").is_empty()
+    operation = each(1..=60)
+    (outcome, theft) = sim.pause_at_file_operation(
+      operation,
+      1m,
+      () => run_command("run --wait 0s triangle true"),
+      _ => main_host()
+        .run_function(() => io.lock("locks/elm.lock", 0s) catch io.Error { reason: :busy, .. } {
+          return none
+        }),
+    )
+
+    expect outcome == CommandResult {}
+    if operation == 60 { expect theft is none }  // So no moment was left out.
+    expect grants() == [if theft is some(some(_)) { "ash oak birch" } else { "cedar elm birch" }]
   })
 }

@@ -76,3 +76,10 @@ same $code 9
 
 echo "The command can give a router back early."
 "$PROGRAM" run pair -- sh -c 'flock -u $TESTBED_FD_b && flock -n locks/x.lock true'
+
+echo "A run inside a run keeps the outer locks, and doesn't wait for them."
+echo 'router c' > single
+same "$("$PROGRAM" run pair -- "$PROGRAM" run single -- \
+  sh -c 'echo $TESTBED_ROUTERS')" z
+"$PROGRAM" run pair -- "$PROGRAM" run single -- sh -c 'flock -n $TESTBED_FD_a' > /dev/null
+same "$(code_of "$PROGRAM" run pair -- "$PROGRAM" run pair true)" 75
