@@ -1,0 +1,33 @@
+import system { FakeDisk }
+import unix { FakeProcess }
+
+with Fs, Disk, FileInfo, FileControl = FakeDisk.new(), Process = FakeProcess.new()
+
+test "a script yields only to marks that were made before its own" {
+  folder = io.Folder.open_or_create("locks")
+  first = place(folder, ["a", "b"])
+  second = place(folder, ["b", "c"])
+  marks = live(folder)
+  expect marks == [first.mark, second.mark]
+
+  routers: List<Text> = ["a", "b", "c", "d"]
+  expect routers.map(router => count_ahead(marks, first.mark, router)) == [0, 0, 0, 0]
+  expect routers.map(router => count_ahead(marks, second.mark, router)) == [1, 1, 0, 0]
+  expect routers.map(router => count_ahead(marks, none, router)) == [1, 2, 1, 0]
+}
+
+test "a mark that moves keeps its place, and leaves its old routers" {
+  folder = io.Folder.open_or_create("locks")
+  var first = place(folder, ["a-long-name", "b"])
+  _second = place(folder, ["c"])
+  first.move_to(["d"])
+  expect live(folder).map(mark => mark.routers.join(" ")) == ["d", "c"]
+}
+
+test "a dead mark is removed, and other files are left alone" {
+  folder = io.Folder.open_or_create("locks")
+  for name in ["1-2-3.mark.lock", "notes.mark"] { folder.save(name, "") }
+  _ = place(folder, ["a"])
+  expect live(folder).is_empty()
+  expect folder.list_names() == ["1-2-3.mark.lock", "notes.mark"]
+}
