@@ -4,8 +4,9 @@ import system
 import tasks
 import ./arrangement { Arrangement, satisfies }
 import ./failure { Failure }
-import ./lab { Lab }
+import ./lab { Lab, top_price }
 import ./locks { Lock }
+import ./marks { Mark, OwnMark }
 import ./report
 import ./request { Request }
 import ./search
@@ -19,29 +20,28 @@ pub type Grant {
 }
   claim satisfies(@lab, @request, @arrangement)
 
-pub data Patience { wait: Duration, effort: Int }
+pub data Patience { wait: Duration, mark_after: Duration, effort: Int }
 
 // A collision may be with a script that was only looking, or that has backed out too. After this
 // many, a router counts as taken even though it looks free, as one with a shared lock does.
 const collisions_per_router = 3
 
-fn free_routers(folder: io.Folder, lab: Lab, collisions: [Text]) -> List<Size> {
-  var free = List<Size>()
-  for position, router in lab.routers {
-    is_contested = collisions.count(name => name == router.name) >= collisions_per_router
-    if not is_contested and not locks.is_taken(folder, router.name) { free.push(position) }
-  }
+// For each of the lab's routers, how many come before this script: its holder, and earlier marks.
+type Queues = List<Size>
 
-  free
-}
+type Attempt = granted(Grant) | blocked(Queues)
 
 // What a script knows between its tries. It has no room for a lock on a router.
 type Waiter {
   lab: Lab,
   request: Request,
   effort: Int,
-  // A match in the whole lab, which shows that the request is worth waiting for.
+  // A match in the whole lab, which shows that the request is worth waiting for. It's what gets
+  // marked.
   target: Arrangement? = none,
+  own_mark: OwnMark? = none,
+  // The queues for which the target was last chosen.
+  aimed_for: Queues? = none,
   // The effort for the next search of the whole lab, or none if there's no time for another.
   target_effort: Int?,
   // The free routers at the last search that found nothing, so that it isn't repeated.
@@ -69,18 +69,83 @@ fn Waiter.choose(edit self, free: List<Size>) -> Arrangement? {
   if target.routers.all(router => free.has(router)) { target } else { none }
 }
 
+fn Waiter.marks_ahead(self, live_marks: [Mark], router: Text) -> Size {
+  marks.count_ahead(live_marks, @own_mark?.mark, router)
+}
+
+fn Waiter.survey(edit self, folder: io.Folder, collisions: [Text]) -> Queues {
+  live_marks = marks.live(folder)
+
+  // If someone has removed our mark, others can't see it, so it mustn't outrank theirs.
+  if @own_mark is some(own) and not live_marks.any(mark => mark.name == own.mark.name) {
+    @own_mark = none
+  }
+
+  @lab.routers.map(router => {
+    is_contested = collisions.count(name => name == router.name) >= collisions_per_router
+    holders = if is_contested or locks.is_taken(folder, router.name) { 1 } else { 0 }
+    holders + @marks_ahead(live_marks, router.name)
+  })
+}
+
+// Takes the routers, and backs out if a mark has appeared on one since the survey.
+fn Waiter.take_unmarked(self, folder: io.Folder, routers: [Text]) -> locks.Taking {
+  taking = locks.take_all(folder, routers)
+  if taking is :collided(_) { return taking }
+  live_marks = marks.live(folder)
+  for router in routers {
+    if @marks_ahead(live_marks, router) > 0 { return :collided(router) }
+  }
+
+  taking
+}
+
 // Tries matches among the free routers, until it holds one or there's none left.
-fn Waiter.try_to_take(edit self, folder: io.Folder) -> Grant? {
+fn Waiter.try_to_take(edit self, folder: io.Folder) -> Attempt {
   var collisions = List<Text>()
   loop {
-    arrangement = try @choose(free_routers(folder, @lab, collisions))
-    match locks.take_all(folder, arrangement.router_names(@lab)) {
-      :held(held) => return Grant { lab: @lab, request: @request, arrangement, locks: held }
+    queues = @survey(folder, collisions)
+    free = @lab.positions().filter(router => queues[router] == 0)
+    arrangement = @choose(free) else return :blocked(queues)
+    match @take_unmarked(folder, arrangement.router_names(@lab)) {
+      :held(held) =>
+        return :granted(Grant { lab: @lab, request: @request, arrangement, locks: held })
       :collided(router) => collisions.push(router)
     }
 
     _ = tasks.sleep(1ms * (1 + Random.below(10)))
   }
+}
+
+// Changes the target only for one with fewer ahead of it. Otherwise a mark could wander for ever,
+// and never gather its routers.
+fn Waiter.aim(edit self, queues: Queues) {
+  current = @target else return
+  if @aimed_for == queues { return }
+  @aimed_for = queues
+
+  // One fewer to wait for outweighs any choice of models.
+  price_of_waiting = top_price * @request.roles.size
+  var prices = @lab.prices()
+  for router, ahead in queues { prices[router] += ahead * price_of_waiting }
+
+  :found(other) = search.find(@lab, @request, @lab.positions(), prices, @effort) else return
+  if other.routers.sum(router => queues[router]) < current.routers.sum(router => queues[router]) {
+    @target = other
+  }
+}
+
+fn Waiter.mark_target(edit self, folder: io.Folder) {
+  target = @target else return
+  routers = target.router_names(@lab)
+  if edit @own_mark is some(own) {
+    if own.mark.routers == routers { return }
+    own.move_to(routers)
+  } else {
+    @own_mark = marks.place(folder, routers)
+  }
+
+  Log.line("testbed: marked {system.unquoted_line(routers.join(" "))}")
 }
 
 // Returns twice the effort of a search that was undecided, if there's time for that.
@@ -107,18 +172,23 @@ fn Waiter.situation(self) -> Str {
   if @target is none {
     "the search hasn't decided whether the lab has a match"
   } else {
-    "every match is in use"
+    "every match is in use or marked"
   }
 }
 
 // Waits for a match to come free, and takes it.
 pub fn borrow(lab: Lab, lock_folder: Path, request: Request, patience: Patience) -> Grant {
-  deadline = Clock.monotonic() + patience.wait
+  started = Clock.monotonic()
+  deadline = started + patience.wait
   var waiter = Waiter.new(lab, request, patience.effort), has_waited = false
   loop {
     // It's opened anew each time, in case someone has replaced it.
     folder = io.Folder.open_to_edit(lock_folder)
-    if waiter.try_to_take(folder) is some(grant) { return grant }
+    queues = match waiter.try_to_take(folder) {
+      :granted(grant) => return grant
+      :blocked(blocking) => blocking
+    }
+
     waiter.seek_target(deadline)
 
     time_left = deadline - Clock.monotonic()
@@ -131,6 +201,10 @@ pub fn borrow(lab: Lab, lock_folder: Path, request: Request, patience: Patience)
     }
 
     has_waited = true
+    if Clock.monotonic() - started >= patience.mark_after {
+      waiter.aim(queues)
+      waiter.mark_target(folder)
+    }
 
     // The pause varies, so that scripts which began together drift apart.
     _ = tasks.sleep(min(1ms * (100 + Random.below(200)), time_left))

@@ -73,6 +73,8 @@ pub fn parse(text: Str) -> Lab {
   Lab { routers, cables }
 }
 
+pub fn Lab.positions(self) -> List<Size> { List.filled_by(@routers.size, router => Size(router)) }
+
 // The price of the only router of its model.
 pub const top_price = 1_000_000_000
 

@@ -9,6 +9,7 @@ import ./command
 import ./failure { Failure }
 import ./lab as labs
 import ./locks
+import ./marks
 import ./report
 import ./request as requests
 import ./search
@@ -27,13 +28,14 @@ type Action =
   // borrow a match, and run a command on it
   | run(request: cli.File, command: command.Words, Waiting)
   | check(request: cli.File)  // print a match from the whole lab, and take nothing
-  | status                    // list the routers, and say which are free
+  | status                    // list the routers, and say which are taken or marked
 
 data Waiting {
-  wait: Duration?,  // give up after this long, such as 10m or 0s
+  wait: Duration?,            // give up after this long, such as 10m or 0s
+  mark_after: Duration = 1m,  // mark an arrangement after waiting this long
 }
 
-Waiting is cli.Cli { wait as "--wait TIME" }
+Waiting is cli.Cli { wait as "--wait TIME", mark_after as "--mark-after TIME" }
 
 Options is cli.Cli {
   lab as "--lab FILE", locks as "--locks FOLDER", effort as "--effort STEPS", action as "COMMAND"
@@ -65,7 +67,11 @@ fn check(lab: labs.Lab, request: requests.Request, effort: Effort) {
 fn patience(waiting: Waiting, effort: Effort) -> borrow.Patience {
   // A test command already holds routers, so if it waited for more, two could wait for each other.
   is_nested = Env.get("TESTBED_ROUTERS") is not none
-  borrow.Patience { wait: if is_nested { 0s } else { waiting.wait else forever }, effort }
+  borrow.Patience {
+    wait: if is_nested { 0s } else { waiting.wait else forever },
+    mark_after: waiting.mark_after,
+    effort,
+  }
 }
 
 fn run(
@@ -82,8 +88,13 @@ fn run(
 }
 
 fn print_status(lab: labs.Lab, folder: io.Folder) {
-  rows: List<List<Text>> = lab.routers.map(router => {
-    [router.name, router.model, if locks.is_taken(folder, router.name) { "taken" } else { "free" }]
+  live_marks = marks.live(folder)
+  rows = lab.routers.map(router => {
+    state = if locks.is_taken(folder, router.name) { "taken" } else { "free" }
+    var row: List<Text> = [router.name, router.model, state]
+    pids = live_marks.filter(mark => mark.routers.has(router.name)).map(mark => "{mark.pid}")
+    if not pids.is_empty() { row.push("marked by pid {pids.join(", ")}") }
+    row
   })
 
   for line in unicode.format_table(rows, []).lines() { Console.print(line) }

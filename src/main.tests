@@ -154,14 +154,14 @@ test "a waiter holds nothing, and runs once a match is free" {
     })
 
     expect waiter?.wait_for_exit(1s) == 0 and grants() == ["cedar elm birch"]
-    expect waiter?.stderr() == "testbed: waiting: every match is in use\n"
+    expect waiter?.stderr() == "testbed: waiting: every match is in use or marked\n"
   })
 }
 
 test "a waiter gives up when its time is over" {
   with_lab(() => while_stranger_holds("birch", () => {
     expect run_command("run --wait 0s triangle true")
-      == refusal(75, "gave up: every match is in use")
+      == refusal(75, "gave up: every match is in use or marked")
 
     waiter = start_command("run --wait 5s triangle true")
     expect waiter.wait_for_exit(4.5s) is none and waiter.wait_for_exit(1s) == 75
@@ -172,7 +172,7 @@ test "a waiter gives up when its time is over" {
 test "a test command that holds routers doesn't wait for more" {
   with_lab(() => while_stranger_holds("birch", () => {
     expect run_command("TESTBED_ROUTERS=oak run --wait 1h triangle true")
-      == refusal(75, "gave up: every match is in use")
+      == refusal(75, "gave up: every match is in use or marked")
   }))
 }
 
@@ -209,5 +209,97 @@ test "a router that a stranger takes at any moment isn't granted" {
     expect outcome == CommandResult {}
     if operation == 60 { expect theft is none }  // So no moment was left out.
     expect grants() == [if theft is some(some(_)) { "ash oak birch" } else { "cedar elm birch" }]
+  })
+}
+
+fn marked_routers() -> List<Text> {
+  lines = run_command("status").stdout.lines()
+  lines.filter(line => line.contains("marked by pid")).map(line => copy line.cut(' ').0)
+}
+
+// A request for the example lab's only MX204 with MPLS.
+const cedar_only = "router a mx204 mpls"
+
+test "a long waiter's mark keeps others off, holds nothing, and ends with its grant" {
+  with_lab(() => {
+    write_file("small", cedar_only)
+    var waiter: scenarios.HostProcess? = none
+    while_stranger_holds("birch", () => {
+      waiter = start_command("run --mark-after 5s triangle true")
+      wait(4s)
+      expect marked_routers().is_empty() and run_command("run --wait 0s small true").exit_code == 0
+
+      wait(2s)
+      expect marked_routers() == ["birch", "cedar", "elm"]
+        and routers_that_are("taken") == ["birch"]
+      expect run_command("run --wait 0s small true").exit_code == 75
+      expect run_command("run --wait 2s --mark-after 0s small true").exit_code == 75
+    })
+
+    expect waiter?.wait_for_exit(1s) == 0 and marked_routers().is_empty()
+    expect grants() == ["cedar", "cedar elm birch"]
+  })
+}
+
+test "a killed waiter's mark is in nobody's way" {
+  with_lab(() => while_stranger_holds("birch", () => {
+    write_file("small", cedar_only)
+    waiter = start_command("run --mark-after 0s triangle true")
+    wait(1s)
+    expect marked_routers() == ["birch", "cedar", "elm"]
+    waiter.signal(:kill)
+    _ = waiter.wait_for_exit(1s)
+    expect run_command("run --wait 0s small true").exit_code == 0
+  }))
+}
+
+test "a mark moves only to an arrangement that's nearer to being free" {
+  with_lab(() => while_stranger_holds("birch", () => {
+    _ = start_command("run --mark-after 0s triangle true")
+    wait(1s)
+    while_stranger_holds("elm", () => {
+      wait(1s)
+      expect marked_routers() == ["ash", "birch", "oak"]
+    })
+
+    wait(1s)
+    expect marked_routers() == ["ash", "birch", "oak"]
+  }))
+}
+
+test "waiters who want the same router get it in the order of their marks" {
+  with_lab(() => {
+    write_file("small", cedar_only)
+    var waiters = List<scenarios.HostProcess>()
+    while_stranger_holds(
+      "cedar",
+      () => for turn in 0..4 {
+        Exec.register("test", Script { steps: [:sleep(1s)] })
+        waiters.push(start_command("run --mark-after 0s small test {turn}"))
+        wait(1s)
+      },
+    )
+
+    for waiter in waiters { expect waiter.wait_for_exit(10s) == 0 }
+    expect Exec.calls.map(call => call[1]) == ["0", "1", "2", "3"]
+  })
+}
+
+test "a mark that appears during a search is still respected" {
+  with_lab(() => {
+    expect routers_that_are("taken").is_empty()
+    operation = each(1..=60)
+    (_, marker) = sim.pause_at_file_operation(
+      operation,
+      1m,
+      () => run_command("run --wait 0s triangle true"),
+      _ => main_host().run_function(() => {
+        folder = io.Folder.open_to_edit("locks")
+        if locks.is_taken(folder, "elm") { none } else { some(marks.place(folder, ["elm"])) }
+      }),
+    )
+
+    if operation == 60 { expect marker is none }  // So no moment was left out.
+    expect grants() == [if marker is some(some(_)) { "ash oak birch" } else { "cedar elm birch" }]
   })
 }

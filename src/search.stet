@@ -195,7 +195,7 @@ pub fn find_in_whole_lab(lab: Lab, request: Request, effort: Int) -> Answer {
     every arrangement: Arrangement { not satisfies(lab, request, arrangement) }
   }
 
-  routers = List.filled_by(lab.routers.size, router => Size(router))
+  routers = lab.positions()
   prove every router in 0..lab.routers.size { routers[router] == router }
   prove every arrangement: Arrangement {
     if satisfies(lab, request, arrangement) {

@@ -2,8 +2,6 @@ import random
 import ./lab as labs
 import ./request as requests
 
-fn all_of(lab: Lab) -> List<Size> { List.filled_by(lab.routers.size, router => Size(router)) }
-
 fn find_in(lab_text: Str, request_text: Str) -> Answer {
   find_in_whole_lab(labs.parse(lab_text), requests.parse(request_text), 10_000)
 }
@@ -112,7 +110,7 @@ test "the search agrees with trying everything" (seed: Int) {
   for _ in 0..10 {
     lab = random_lab(edit rng)
     request = random_request(edit rng)
-    usable = all_of(lab).filter(_ => rng.below(8) > 0)
+    usable = lab.positions().filter(_ => rng.below(8) > 0)
     casts = model_casts(lab, request, usable, [])
     answer = find(lab, request, usable, lab.prices(), 10_000)
     if answer is :found(arrangement) {
