@@ -4,6 +4,7 @@ import system
 import tasks
 import ./arrangement { Arrangement, satisfies }
 import ./failure { Failure }
+import ./inputs
 import ./lab { Lab, top_price }
 import ./locks { Lock }
 import ./marks { Mark, OwnMark }
@@ -51,6 +52,13 @@ type Waiter {
 
 fn Waiter.new(lab: Lab, request: Request, effort: Int) -> Waiter {
   Waiter { lab, request, effort, target_effort: effort }
+}
+
+// Forgets all that was found in the old lab, but keeps the mark's place in the queue.
+fn Waiter.change_lab(edit self, lab: Lab) {
+  own_mark = @own_mark.take()
+  self = Waiter.new(lab, @request, @effort)
+  @own_mark = own_mark
 }
 
 fn Waiter.choose(edit self, free: List<Size>) -> Arrangement? {
@@ -136,7 +144,11 @@ fn Waiter.aim(edit self, queues: Queues) {
 }
 
 fn Waiter.mark_target(edit self, folder: io.Folder) {
-  target = @target else return
+  target = @target else {
+    @own_mark = none
+    return
+  }
+
   routers = target.router_names(@lab)
   if edit @own_mark is some(own) {
     if own.mark.routers == routers { return }
@@ -177,10 +189,11 @@ fn Waiter.situation(self) -> Str {
 }
 
 // Waits for a match to come free, and takes it.
-pub fn borrow(lab: Lab, lock_folder: Path, request: Request, patience: Patience) -> Grant {
+pub fn borrow(lab_path: Path, lock_folder: Path, request: Request, patience: Patience) -> Grant {
   started = Clock.monotonic()
   deadline = started + patience.wait
-  var waiter = Waiter.new(lab, request, patience.effort), has_waited = false
+  var lab_file = inputs.read_lab(lab_path)
+  var waiter = Waiter.new(lab_file.lab, request, patience.effort), has_waited = false
   loop {
     // It's opened anew each time, in case someone has replaced it.
     folder = io.Folder.open_to_edit(lock_folder)
@@ -208,5 +221,6 @@ pub fn borrow(lab: Lab, lock_folder: Path, request: Request, patience: Patience)
 
     // The pause varies, so that scripts which began together drift apart.
     _ = tasks.sleep(min(1ms * (100 + Random.below(200)), time_left))
+    if lab_file.refresh(lab_path) { waiter.change_lab(lab_file.lab) }
   }
 }

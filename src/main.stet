@@ -7,6 +7,7 @@ import unicode
 import ./borrow
 import ./command
 import ./failure { Failure }
+import ./inputs { read_lab, read_request }
 import ./lab as labs
 import ./locks
 import ./marks
@@ -41,16 +42,6 @@ Options is cli.Cli {
   lab as "--lab FILE", locks as "--locks FOLDER", effort as "--effort STEPS", action as "COMMAND"
 }
 
-fn read_lab(file: Path) -> labs.Lab {
-  text = failure.read_input(file)
-  labs.parse(text) catch mistake { fail failure.in_file(file, mistake) }
-}
-
-fn read_request(file: Path) -> requests.Request {
-  text = failure.read_input(file)
-  requests.parse(text) catch mistake { fail failure.in_file(file, mistake) }
-}
-
 fn check(lab: labs.Lab, request: requests.Request, effort: Effort) {
   match search.find_in_whole_lab(lab, request, effort) {
     :found(arrangement) => for line in report.describe(lab, request, arrangement) {
@@ -75,7 +66,7 @@ fn patience(waiting: Waiting, effort: Effort) -> borrow.Patience {
 }
 
 fn run(
-  lab: labs.Lab,
+  lab_file: Path,
   folder: Path,
   request: requests.Request,
   words: command.Words,
@@ -83,7 +74,7 @@ fn run(
 ) -> u8 {
   command.check_descriptor_count(request.roles.size)
   command.check_exists(words)
-  grant = borrow.borrow(lab, folder, request, limits)
+  grant = borrow.borrow(lab_file, folder, request, limits)
   command.run(grant, words)
 }
 
@@ -116,15 +107,15 @@ fn perform(options: Options) -> u8 {
   match options.action {
     :run(request, words, waiting) => {
       return run(
-        read_lab(lab_file),
+        lab_file,
         lock_folder(options),
         read_request(request.path()),
         words,
         patience(waiting, options.effort),
       )
     }
-    :check(request) => check(read_lab(lab_file), read_request(request.path()), options.effort)
-    :status => print_status(read_lab(lab_file), io.Folder.open_to_edit(lock_folder(options)))
+    :check(request) => check(read_lab(lab_file).lab, read_request(request.path()), options.effort)
+    :status => print_status(read_lab(lab_file).lab, io.Folder.open_to_edit(lock_folder(options)))
   }
 
   0

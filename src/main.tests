@@ -1,6 +1,7 @@
 // These tests run the real main on a simulated machine.
 import exec { Script }
 import sim
+import tasks
 import server/scenarios { CommandResult, main_host, run_command, start_command, wait, write_file }
 
 with scenarios
@@ -301,5 +302,58 @@ test "a mark that appears during a search is still respected" {
 
     if operation == 60 { expect marker is none }  // So no moment was left out.
     expect grants() == [if marker is some(some(_)) { "ash oak birch" } else { "cedar elm birch" }]
+  })
+}
+
+// The example lab, with the triangle's two fast cables replaced by these.
+fn recabled(cables: Str) -> Text {
+  example_lab.utf8_lossy().lines().filter(line => not line.ends_with("fast")).join("\n")
+    + "\n{cables}"
+}
+
+test "a waiter follows the lab's new cabling, even through a save that isn't atomic" {
+  with_lab(() => {
+    var waiter: scenarios.HostProcess? = none
+    while_stranger_holds("birch", () => {
+      waiter = start_command("run --mark-after 0s triangle true")
+      wait(1s)
+      write_file("lab", "")
+      wait(500ms)
+      write_file("lab", recabled("cable oak:et0 ash:et0 fast"))
+      wait(2s)
+      expect marked_routers() == ["ash", "birch", "oak"]
+    })
+
+    expect waiter?.wait_for_exit(1s) == 0 and grants() == ["ash oak birch"]
+  })
+}
+
+test "a waiter is refused once an edit makes its request impossible" {
+  with_lab(() => while_stranger_holds("birch", () => {
+    waiter = start_command("run triangle true")
+    wait(1s)
+    write_file("lab", recabled(""))
+    expect waiter.wait_for_exit(2s) == 69
+  }))
+}
+
+test "scripts that run at once never share a router, in any order" {
+  with_lab(() => {
+    write_file("small", cedar_only)
+    Exec.register("test", Script { steps: [:sleep(10s)] })
+    requests: List<Text> = ["triangle", "small", "triangle"]
+    ended_at = simulate(only: [], () => tasks.map_index(3, i => {
+      expect run_command("run --mark-after 1s {requests[i]} test").exit_code == 0
+      Clock.monotonic()
+    }))
+
+    // Each command lasts 10 s, so two that shared a router have to end at least that far apart.
+    ends = ended_at.sorted()
+    given = grants().map(routers => Set.of(routers.words().map(word => copy word)))
+    for later in 1..3 {
+      for earlier in 0..later {
+        expect not given[earlier].has_any(given[later]) or ends[later] - ends[earlier] >= 10s
+      }
+    }
   })
 }

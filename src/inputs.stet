@@ -1,0 +1,48 @@
+// Reads the lab and request files.
+import io
+import tasks
+import ./failure { Failure }
+import ./lab as labs { Lab }
+import ./request as requests { Request }
+import ./statements { Mistake }
+
+// A lab, and the text that it was read from.
+pub data LabFile { text: Text, lab: Lab }
+
+// An editor may empty or remove a file before it writes the new one.
+const time_to_save = 1s
+
+fn in_file(file: Path, mistake: Mistake) -> Failure {
+  place = if mistake.line is some(line) { "{file.display()}:{line}" } else { file.display() }
+  Failure { kind: :bad_input, message: "{place}: {mistake.message}" }
+}
+
+fn read_text(file: Path) -> Text {
+  io.read_text(file) catch e { fail Failure { kind: :bad_input, message: "{e.unquoted()}" } }
+}
+
+pub fn read_request(file: Path) -> Request {
+  requests.parse(read_text(file)) catch Mistake(mistake) { fail in_file(file, mistake) }
+}
+
+pub fn read_lab(file: Path) -> LabFile {
+  text = read_text(file)
+  lab = labs.parse(text) catch mistake { fail in_file(file, mistake) }
+  LabFile { text, lab }
+}
+
+// A pipe, as from a shell's <(…), can only be read once, and so never changes.
+fn LabFile.is_current(self, file: Path) -> Bool {
+  ((io.stat(file) is some(stat) and stat.kind is not :file)
+      or io.read(file) == @text.bytes) catch io.Error { reason: :missing, .. } {
+    false
+  }
+}
+
+// Reads the lab again if it has been edited, and returns whether it had been.
+pub fn LabFile.refresh(edit self, file: Path) -> Bool {
+  if @is_current(file) { return false }
+  _ = tasks.sleep(time_to_save)
+  self = read_lab(file)
+  true
+}

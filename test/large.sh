@@ -1,0 +1,40 @@
+#!/bin/sh
+# Runs the built program, $PROGRAM, on a lab of 5,000 routers and 20,000 cables.
+set -eu
+
+mkdir locks
+export TESTBED_LAB="$PWD/lab" TESTBED_LOCKS="$PWD/locks"
+code_of() { "$@" > out 2> err && echo 0 || echo $?; }
+
+# Each router is cabled to the next four, and one in a hundred is of a rare model.
+awk 'BEGIN {
+  for (i = 0; i < 5000; i++) {
+    print "router r" i, (i % 100 ? "common" : "rare")
+    for (k = 1; k <= 4; k++) print "cable r" i ":up" k, "r" (i + k) % 5000 ":down" k
+  }
+}' > lab
+
+chain() {
+  awk -v n="$1" 'BEGIN { for (i = 0; i < n; i++) { print "router p" i; if (i) print "cable p" i - 1, "p" i } }'
+}
+
+echo "The largest request gets 64 locks, all on common routers."
+chain 64 > request
+"$PROGRAM" run request -- sh -c 'ls -l /proc/$$/fd' > descriptors
+[ "$(grep -c '\.lock$' descriptors)" = 64 ]
+[ "$(grep -c -e '00\.lock$' -e '/r0\.lock$' descriptors)" = 0 ]
+
+chain 65 > request
+[ "$(code_of "$PROGRAM" run request true)" = 126 ]
+
+echo "Six routers that are all cabled together are refused, and so are 51 rare ones."
+awk 'BEGIN { for (i = 0; i < 6; i++) { print "router p" i; for (j = 0; j < i; j++) print "cable p" i, "p" j } }' > request
+[ "$(code_of "$PROGRAM" run --wait 1m request true)" = 69 ]
+seq -f 'router p%g rare' 51 > request
+[ "$(code_of "$PROGRAM" run --wait 1m request true)" = 69 ]
+
+echo "A waiter marks all 50 rare routers, and gives up."
+seq -f 'router p%g rare' 50 > request
+[ "$(code_of flock locks/r0.lock "$PROGRAM" run --wait 5s --mark-after 0s request true)" = 75 ]
+[ "$(grep marked\  err | wc -w)" = 52 ]
+[ "$("$PROGRAM" status | grep -c 'free$')" = 5000 ]
