@@ -167,6 +167,10 @@ fn more_effort(effort: Int, took: Duration, time_left: Duration) -> Int? {
 
 // Fails if the search proves that the whole lab has no match.
 fn Waiter.seek_target(edit self, deadline: MonotonicTime) {
+  claim if fails {
+    every arrangement: Arrangement { not satisfies(@lab, @request, arrangement) }
+  }
+
   if @target is not none { return }
   effort = @target_effort else return
   started = Clock.monotonic()
