@@ -22,7 +22,7 @@ pub spec fn fills_role(lab: Lab, router: Size, role: Role) -> Bool {
   }
 }
 
-pub spec fn fills_link(lab: Lab, routers: [Size], cable: Size, link: Link) -> Bool {
+spec fn fills_link(lab: Lab, routers: [Size], cable: Size, link: Link) -> Bool {
   if cable >= lab.cables.size or link.from >= routers.size or link.to >= routers.size {
     return false
   }

@@ -1,5 +1,5 @@
 // Finds an arrangement for a request among some of the lab's routers.
-import ./arrangement { Arrangement, can_play, fills_link, fills_role, has_no_repeats, satisfies }
+import ./arrangement { Arrangement, can_play, fills_role, has_no_repeats, satisfies }
 import ./lab { Lab }
 import ./matching { Choices }
 import ./request { Link, Request, Role }
@@ -47,11 +47,6 @@ fn links_between(request: Request, role: Size, other: Size) -> List<Size> {
 
   var positions = List<Size>()
   for at, link in request.links {
-    invariant has_no_repeats(positions)
-    invariant every earlier in positions {
-      earlier < at and joins(request.links[earlier], role, other)
-    }
-
     if joins(link, role, other) { positions.push(at) }
   }
 
@@ -79,10 +74,7 @@ proof fn keeps_ties(
   claim role < arrangement.routers.size
     and keeps_tie(tie, arrangement.routers[role], arrangement.routers)
 
-  prove fills_link(lab, arrangement.routers, arrangement.cables[links[0]], request.links[links[0]])
-
   cables = links.map(at => arrangement.cables[at])
-  prove has_no_repeats(cables)
   prove wires(lab, cables, arrangement.routers[role], arrangement.routers[tie.other], bundle)
 }
 
@@ -131,8 +123,6 @@ fn ties_of(lab: Lab, wiring: Wiring, request: Request) -> List<List<Tie>> {
 
     var own = List<Tie>()
     for other in 0..request.roles.size {
-      invariant is_sound(known, lab) and every tie in own { loses_nothing(lab, request, role, tie) }
-
       if tie_between(lab, wiring, request, role, other, edit known) is some(tie) { own.push(tie) }
     }
 
@@ -169,13 +159,6 @@ pub fn find(lab: Lab, request: Request, usable: [Size], prices: [Int], effort: I
     prices,
   }
 
-  prove every arrangement: Arrangement {
-    if satisfies(lab, request, arrangement)
-        and every router in arrangement.routers { usable.has(router) } {
-      solves(puzzle.choices, puzzle.ties, arrangement.routers)
-    }
-  }
-
   match puzzle.solve(effort) {
     :found(routers) => {
       arrangement = with_cables(lab, wiring, request, routers)
@@ -196,7 +179,6 @@ pub fn find_in_whole_lab(lab: Lab, request: Request, effort: Int) -> Answer {
   }
 
   routers = lab.positions()
-  prove every router in 0..lab.routers.size { routers[router] == router }
   prove every arrangement: Arrangement {
     if satisfies(lab, request, arrangement) {
       every role, router in arrangement.routers {

@@ -85,9 +85,6 @@ fn Wiring.has_cables_for(self, lab: Lab, from: Size, to: Size, bundle: Bundle) -
   }
 
   choices = bundle.map(needs => @suitable(lab, from, to, needs))
-  prove every cables: List<Size> {
-    if wires(lab, cables, from, to, bundle) { matching.is_matching(choices, cables) }
-  }
 
   matching.one_each(choices) is not none
 }
@@ -97,12 +94,6 @@ fn Wiring.partners_of(self, lab: Lab, from: Size, bundle: Bundle) -> List<Size> 
   claim every to: Size {
     every cables: List<Size> {
       if wires(lab, cables, from, to, bundle) { result.has(to) }
-    }
-  }
-
-  prove every to: Size {
-    every cables: List<Size> {
-      if wires(lab, cables, from, to, bundle) { @lists(from, to, cables[0]) }
     }
   }
 
@@ -126,14 +117,6 @@ fn Wiring.partners_of(self, lab: Lab, from: Size, bundle: Bundle) -> List<Size> 
 pub fn Wiring.partners(self, lab: Lab, bundle: Bundle) -> List<List<Size>> {
   proved require @covers(lab, lab.cables.size)
   claim has_every_pair(lab, bundle, result)
-
-  prove every from: Size {
-    every to: Size {
-      every cables: List<Size> {
-        if wires(lab, cables, from, to, bundle) { @lists(from, to, cables[0]) }
-      }
-    }
-  }
 
   List.filled_by(@cables.size, from => @partners_of(lab, from, bundle))
 }
