@@ -1,30 +1,14 @@
 // Finds an arrangement for a request among some of the lab's routers.
-import ./arrangement { Arrangement, can_play, fills_role, has_no_repeats, satisfies }
+import ./arrangement { Arrangement, can_play, fills_role, satisfies }
 import ./lab { Lab }
 import ./matching { Choices }
-import ./request { Link, Request, Role }
-import ./solver { Puzzle, Tie, keeps_tie, solves }
-import ./wiring { Bundle, Wiring, has_every_pair, wires }
+import ./request { Request, Role }
+import ./solver { Puzzle }
+import ./ties { ties_of }
+import ./wiring { Wiring }
 
 // It's `undecided` if the search ran out of steps.
 pub type Answer = found(Arrangement) | impossible | undecided
-
-// The partners for each bundle so far. Most pairs of roles ask for the same one.
-type KnownPartners = Map<Bundle, Frozen<List<List<Size>>>>
-
-spec fn is_sound(known: KnownPartners, lab: Lab) -> Bool {
-  every bundle, partners in known { has_every_pair(lab, bundle, partners) }
-}
-
-// No arrangement for the request is ruled out by this tie of `role`.
-spec fn loses_nothing(lab: Lab, request: Request, role: Int, tie: Tie) -> Bool {
-  every arrangement: Arrangement {
-    if satisfies(lab, request, arrangement) {
-      0 <= role < arrangement.routers.size
-        and keeps_tie(tie, arrangement.routers[role], arrangement.routers)
-    }
-  }
-}
 
 fn candidates(lab: Lab, role: Role, usable: [Size]) -> Choices {
   claim every router in usable {
@@ -32,104 +16,6 @@ fn candidates(lab: Lab, role: Role, usable: [Size]) -> Choices {
   }
 
   Frozen.of(Set.of(usable.filter(router => can_play(lab.routers[router], role))))
-}
-
-fn joins(link: Link, role: Size, other: Size) -> Bool {
-  (link.from == role and link.to == other) or (link.from == other and link.to == role)
-}
-
-// Returns the positions of the links between two roles.
-fn links_between(request: Request, role: Size, other: Size) -> List<Size> {
-  claim has_no_repeats(result)
-  claim every at in result {
-    at < request.links.size and joins(request.links[at], role, other)
-  }
-
-  var positions = List<Size>()
-  for at, link in request.links {
-    if joins(link, role, other) { positions.push(at) }
-  }
-
-  positions
-}
-
-// An arrangement's own cables show that the routers in two linked roles are partners.
-proof fn keeps_ties(
-  lab: Lab,
-  request: Request,
-  arrangement: Arrangement,
-  role: Size,
-  tie: Tie,
-  links: [Size],
-  bundle: Bundle,
-) {
-  require satisfies(lab, request, arrangement), has_every_pair(lab, bundle, tie.partners)
-  require 0 < links.size == bundle.size, has_no_repeats(links)
-  require every i, at in links {
-    at < request.links.size
-      and joins(request.links[at], role, tie.other)
-      and bundle[i] == request.links[at].needs
-  }
-
-  claim role < arrangement.routers.size
-    and keeps_tie(tie, arrangement.routers[role], arrangement.routers)
-
-  cables = links.map(at => arrangement.cables[at])
-  prove wires(lab, cables, arrangement.routers[role], arrangement.routers[tie.other], bundle)
-}
-
-fn tie_between(
-  lab: Lab,
-  wiring: Wiring,
-  request: Request,
-  role: Size,
-  other: Size,
-  edit known: KnownPartners,
-) -> Tie? {
-  proved require wiring.covers(lab, lab.cables.size), is_sound(known, lab)
-  claim is_sound(known, lab)
-  claim if result is some(tie) { loses_nothing(lab, request, role, tie) }
-
-  links = links_between(request, role, other)
-  if links.is_empty() { return none }
-  bundle = links.map(at => request.links[at].needs)
-  if not known.has(bundle) { known[bundle] = Frozen.of(wiring.partners(lab, bundle)) }
-  tie = Tie { other, partners: known.get(bundle) else panic("it has just been added") }
-  prove every arrangement: Arrangement {
-    if satisfies(lab, request, arrangement) {
-      role < arrangement.routers.size
-        and keeps_tie(tie, arrangement.routers[role], arrangement.routers)
-    }
-  } by {
-    keeps_ties(lab, request, arrangement, role, tie, links, bundle)
-  }
-
-  tie
-}
-
-fn ties_of(lab: Lab, wiring: Wiring, request: Request) -> List<List<Tie>> {
-  proved require wiring.covers(lab, lab.cables.size)
-  claim result.size == request.roles.size
-  claim every role, own in result {
-    every tie in own { loses_nothing(lab, request, role, tie) }
-  }
-
-  var known = KnownPartners(), ties = List<List<Tie>>()
-  for role in 0..request.roles.size {
-    invariant is_sound(known, lab) and ties.size == role
-    invariant every done, own in ties {
-      every tie in own { loses_nothing(lab, request, done, tie) }
-    }
-
-    var own = List<Tie>()
-    for other in 0..request.roles.size {
-      if tie_between(lab, wiring, request, role, other, edit known) is some(tie) { own.push(tie) }
-    }
-
-    ties.push(own)
-  }
-
-  ties
 }
 
 fn with_cables(lab: Lab, wiring: Wiring, request: Request, routers: [Size]) -> Arrangement {
