@@ -357,3 +357,27 @@ test "scripts that run at once never share a router, in any order" {
     }
   })
 }
+
+test "a waiter whose mark is removed makes another, at the back of the queue" {
+  with_lab(() => {
+    write_file("small", cedar_only)
+    Exec.register("test", Script { steps: [:sleep(1s)] })
+    while_stranger_holds("cedar", () => {
+      for turn in 0..2 {
+        _ = start_command("run --mark-after 0s small test {turn}")
+        wait(1s)
+      }
+
+      main_host().run_function(() => {
+        folder = io.Folder.open_to_edit("locks")
+        folder.remove(marks.live(folder)[0].name)
+      })
+
+      wait(1s)
+      expect main_host().run_function(() => marks.live(io.Folder.open_to_edit("locks")).size) == 2
+    })
+
+    wait(5s)
+    expect Exec.calls.map(call => call[1]) == ["1", "0"]
+  })
+}
