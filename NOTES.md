@@ -19,3 +19,29 @@
    that, it's refused and not queued.
 5. Once I've marked an arrangement, only a script with an earlier mark can be granted its routers.
 6. A script that has died leaves no lock or mark in my way.
+
+## Other rules
+- A request doesn't forbid cables that it doesn't mention. A repeated `cable` line asks for another
+  cable, and `cable a a` asks for a loop between two ports of one router.
+- Features are matched exactly, so `100g` doesn't imply `10g` unless the lab lists both.
+- A router costs one over the number of its model in the lab, and the cheapest free match is taken.
+  The hunt for a cheaper one is cut short in a large search. A script never waits for a cheaper one.
+- An undecided request keeps a core busy, since each search of the whole lab has twice the effort of
+  the last. It can't mark, and looks at the free routers only between those searches. A ring of dozens
+  of routers in a large, sparse lab can stay undecided even if the lab has one.
+- Waiters look about five times a second, and those without marks are served in no particular order.
+- A mark goes on the arrangement with the fewest holders and earlier marks, and moves only to one with
+  fewer. Its waiter still takes any other match that comes free first.
+- A mark lasts as long as its waiter, even a suspended one, and doesn't keep strangers out. `status`
+  shows its process. If its file is removed, the waiter marks again at the back of the queue.
+- A waiter follows edits to the lab file, a second after it sees one, and fails if the file is then
+  invalid or the request impossible. Replace the file by renaming, or a script that starts during the
+  save may read half of it.
+- A `run` inside a test command never waits, because that command already holds routers.
+- Routers stay taken until testbed, the command and every process that inherited their locks have
+  ended. If testbed is killed, the command goes on.
+- TERM, HUP, USR1 and USR2 are passed on to the command. So are INT and QUIT, unless a standard stream
+  is a terminal, which sends those itself.
+- The command inherits testbed's variables, apart from those that begin with `STET_`, and its
+  descriptors. The locks take the lowest free numbers from 3, where a folder or a device such as
+  /dev/null counts as free. Inherited ones below the last lock count toward the limit of 64.
