@@ -1,5 +1,5 @@
 // What it means for equipment to satisfy a request. Whatever the search proposes is checked here.
-import ./lab { Cable, Lab, Router }
+import ./lab { Cable, Lab, Plug, Router }
 import ./request { Link, Request, Role }
 
 // A router for each of a request's roles and a cable for each of its links, as positions in the
@@ -42,6 +42,16 @@ pub spec fn satisfies(lab: Lab, request: Request, arrangement: Arrangement) -> B
     and (every i, link in request.links {
       fills_link(lab, arrangement.routers, arrangement.cables[i], link)
     })
+}
+
+// The cable runs from one router's port to the other's, whichever way round the lab lists it.
+pub spec fn runs_between(cable: Cable, from: Size, from_port: Str, to: Size, to_port: Str) -> Bool {
+  (is_at(cable.from, from, from_port) and is_at(cable.to, to, to_port))
+    or (is_at(cable.to, from, from_port) and is_at(cable.from, to, to_port))
+}
+
+spec fn is_at(plug: Plug, router: Size, port: Str) -> Bool {
+  plug.router == router and plug.port == port
 }
 
 pub fn can_play(router: Router, role: Role) -> Bool {

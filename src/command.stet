@@ -34,22 +34,44 @@ pub fn check_exists(words: Words) {
   exec.check_exists(command_of(words)) catch reason { fail cannot_run(words, reason) }
 }
 
-// Returns the names and values of the variables that tell the command what it has.
-fn variables(grant: Grant, lock_numbers: Map<Text, Int>) -> List<(Text, Text)> {
+// After the list of routers come a router and a descriptor for each role, and then the ports of
+// each link. There's nothing else.
+spec fn describes(env: [exec.Variable], grant: Grant) -> Bool {
+  first_link = 1 + 2 * grant.request.roles.size
+  env.size == first_link + grant.request.links.size
+    and (every at, role in grant.request.roles {
+      router = grant.lab.routers[grant.arrangement.routers[at]]
+      env[1 + 2 * at].name == "TESTBED_ROUTER_{role.name}" and env[1 + 2 * at].value == router.name
+    })
+    and (every link in 0..grant.request.links.size {
+      (from, to) = report.ports(grant.lab, grant.request, grant.arrangement, link)
+      env[first_link + link].name == "TESTBED_PORTS_{link + 1}"
+        and env[first_link + link].value == "{from} {to}"
+    })
+}
+
+fn variable(name: Str, value: Str) -> exec.Variable {
+  exec.Variable { name: system.any_setting(name), value }
+}
+
+// Returns the variables that tell the command what it has.
+fn variables(grant: Grant, lock_numbers: Map<Text, Int>) -> List<exec.Variable> {
+  claim describes(result, grant)
+
   names = grant.arrangement.router_names(grant.lab)
-  var pairs: List<(Text, Text)> = [("TESTBED_ROUTERS", names.join(" "))]
+  var env: List<exec.Variable> = [variable("TESTBED_ROUTERS", names.join(" "))]
   for at, role in grant.request.roles {
     lock = lock_numbers.get(names[at]) else panic("each router is locked")
-    pairs.push(("TESTBED_ROUTER_{role.name}", names[at]))
-    pairs.push(("TESTBED_FD_{role.name}", "{lock}"))
+    env.push(variable("TESTBED_ROUTER_{role.name}", names[at]))
+    env.push(variable("TESTBED_FD_{role.name}", "{lock}"))
   }
 
   for link in 0..grant.request.links.size {
     (from, to) = report.ports(grant.lab, grant.request, grant.arrangement, link)
-    pairs.push(("TESTBED_PORTS_{link + 1}", "{from} {to}"))
+    env.push(variable("TESTBED_PORTS_{link + 1}", "{from} {to}"))
   }
 
-  pairs
+  env
 }
 
 // A child's extra descriptors are numbered from 3, and replace any that it would have inherited. So
@@ -74,6 +96,8 @@ fn descriptors_for(grant: Grant) -> (List<net.Conn>, Map<Text, Int>) {
 
 // The child is detached, so that if testbed is killed the test goes on and keeps its locks.
 fn start(grant: Grant, words: Words) -> exec.ChildId {
+  claim before exec.start_detached(_, options) { describes(options.env, grant) }
+
   (descriptors, lock_numbers) = descriptors_for(grant)
   check_descriptor_count(descriptors.size)
   options = exec.Start {
@@ -83,8 +107,7 @@ fn start(grant: Grant, words: Words) -> exec.ChildId {
     group: :inherit,
     passes_inherited_fds: true,
     extra_fds: descriptors.map(descriptor => descriptor.id()),
-    env: variables(grant, lock_numbers)
-      .map(((name, value)) => exec.Variable { name: system.any_setting(name), value }),
+    env: variables(grant, lock_numbers),
   }
 
   match exec.start_detached(command_of(words), options) {

@@ -128,6 +128,58 @@ test "run takes a rare router only when a stranger has a common one" {
   })
 }
 
+// The variables that the first command was given, apart from its descriptors' numbers.
+fn variables() -> List<Text> {
+  Exec.start_settings[0].env
+    .filter(variable => not variable.name.starts_with("TESTBED_FD_"))
+    .map(variable => "{variable.name}={variable.value}")
+}
+
+test "the command is told each role's router and each cable's ports" {
+  with_lab(() => {
+    expect run_command("run triangle true") == CommandResult {}
+    expect variables() == [
+      "TESTBED_ROUTERS=cedar elm birch",
+      "TESTBED_ROUTER_a=cedar",
+      "TESTBED_ROUTER_b=elm",
+      "TESTBED_ROUTER_c=birch",
+      "TESTBED_PORTS_1=et1 et1",
+      "TESTBED_PORTS_2=xe3 xe3",
+      "TESTBED_PORTS_3=xe2 xe2",
+    ]
+  })
+}
+
+test "parallel cables and loops get their own ports, in the order that each line names its roles" {
+  with_lab(() => {
+    write_file(
+      "lab",
+      """
+        router x mx
+        router y mx edge
+        cable y:loop1 y:loop2
+        cable x:x1 y:y1 fast long
+        cable y:y2 x:x2 fast
+        cable x:x3 y:y3
+        """,
+    )
+    write_file(
+      "request",
+      "router a edge\nrouter b\ncable a b\ncable b a fast\ncable a a\ncable a b fast long",
+    )
+    expect run_command("run request true") == CommandResult {}
+    expect variables() == [
+      "TESTBED_ROUTERS=y x",
+      "TESTBED_ROUTER_a=y",
+      "TESTBED_ROUTER_b=x",
+      "TESTBED_PORTS_1=y3 x3",
+      "TESTBED_PORTS_2=x2 y2",
+      "TESTBED_PORTS_3=loop1 loop2",
+      "TESTBED_PORTS_4=y1 x1",
+    ]
+  })
+}
+
 test "run refuses what's impossible, and runs nothing" {
   case = each(Impossible.all)
   with_lab(() => {

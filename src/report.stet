@@ -1,5 +1,5 @@
 // The words that testbed uses for arrangements and refusals.
-import ./arrangement { Arrangement, can_carry, can_play }
+import ./arrangement { Arrangement, can_carry, can_play, runs_between, satisfies }
 import ./failure { Failure }
 import ./lab { Lab }
 import ./request { Request }
@@ -7,6 +7,16 @@ import ./request { Request }
 // Returns the ports that a link's cable is plugged into, in the order that the link names its
 // roles.
 pub fn ports(lab: Lab, request: Request, arrangement: Arrangement, link: Size) -> (Text, Text) {
+  claim if satisfies(lab, request, arrangement) {
+    runs_between(
+      lab.cables[arrangement.cables[link]],
+      arrangement.routers[request.links[link].from],
+      result.0,
+      arrangement.routers[request.links[link].to],
+      result.1,
+    )
+  }
+
   cable = lab.cables[arrangement.cables[link]]
   if cable.from.router == arrangement.routers[request.links[link].from] {
     (cable.from.port, cable.to.port)

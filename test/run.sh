@@ -41,6 +41,7 @@ same "$("$PROGRAM" run pair -- sh -c "$show")" 'y x, x, 1 0'
 same "$(flock locks/x.lock "$PROGRAM" run pair -- sh -c "$show")" 'y z, z, 3 2'
 same "$(flock -s locks/x.lock "$PROGRAM" run pair -- sh -c "$show")" 'y z, z, 3 2'
 same "$("$PROGRAM" run pair -- sh -c 'readlink /proc/$$/fd/$TESTBED_FD_a')" "$(pwd -P)/locks/y.lock"
+same "$("$PROGRAM" run pair -- sh -c 'readlink /proc/$$/fd/$TESTBED_FD_b')" "$(pwd -P)/locks/x.lock"
 
 echo "It gets its arguments, input and descriptors, and its exit code comes back."
 same "$(echo in | "$PROGRAM" run pair cat)" in
