@@ -20,6 +20,9 @@ pub type Grant {
   pub readonly locks: List<Lock>,
 }
   claim satisfies(@lab, @request, @arrangement)
+  claim every router in @arrangement.routers {
+    router < @lab.routers.size and any lock in @locks { lock.router == @lab.routers[router].name }
+  }
 
 pub data Patience { wait: Duration, mark_after: Duration, effort: Int }
 

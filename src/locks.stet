@@ -14,6 +14,10 @@ fn file_name(router: Str) -> Text { "{router}.lock" }
 
 // Returns false at once if another lock is in the way.
 pub fn try_lock(file: io.File, mode: system.Lock) -> Bool {
+  claim if succeeds {
+    result == (FileControl.flock(file.handle, mode) returned :done)
+  }
+
   match FileControl.flock(file.handle, mode) {
     :done => true
     :failed(:busy) => false
@@ -57,6 +61,15 @@ pub fn still_has_name(folder: io.Folder, file: io.File, name: Str) -> Bool {
 }
 
 fn take_one(folder: io.Folder, router: Str) -> Lock? {
+  // The router's own file was locked exclusively, and after that it still had the router's name.
+  claim if succeeds and result is some(lock) {
+    lock.router == router and still_has_name(folder, lock.file, "{router}.lock") returned true
+  }
+
+  claim before still_has_name(_, file, _) {
+    FileControl.flock(file.handle, :exclusive) returned :done
+  }
+
   name = file_name(router)
   file = folder.open_to_write(name, create: false) catch io.Error { reason: :missing, .. } {
     return none
@@ -72,6 +85,18 @@ fn take_one(folder: io.Folder, router: Str) -> Lock? {
 // Takes every router or none, and never waits for one. All scripts go in the same order, so two
 // that want the same routers don't each get a few and both back out.
 pub fn take_all(folder: io.Folder, routers: [Text]) -> Taking {
+  claim if succeeds and result is :held(held) {
+    every router in routers {
+      any lock in held { lock.router == router }
+    }
+  }
+
+  claim if succeeds and result is :held(held) {
+    every lock in held {
+      still_has_name(folder, lock.file, "{lock.router}.lock") returned true
+    }
+  }
+
   var held = List<Lock>()
   for router in routers.sorted() {
     held.push(take_one(folder, router) else return :collided(router))

@@ -265,6 +265,40 @@ test "a router that a stranger takes at any moment isn't granted" {
   })
 }
 
+// Removes a router's lock file, as someone who was tidying up might, unless it's in use.
+fn remove_if_unused(router: Str) -> Bool {
+  main_host().run_function(() => {
+    _lock = io.lock("locks/{router}.lock", 0s) catch io.Error { reason: :busy, .. } { return false }
+    io.remove("locks/{router}.lock")
+    true
+  })
+}
+
+test "two scripts don't share a router whose lock file is removed as one of them takes it" {
+  with_lab(() => {
+    expect routers_that_are("taken").is_empty()
+    write_file("small", cedar_only)
+    Exec.register("test", Script { steps: [:sleep(10s)] })
+    operation = each(1..=60)
+    has_rival = each(false, true)
+    (_, removal) = sim.pause_at_file_operation(
+      operation,
+      1m,
+      () => {
+        _ = start_command("run --wait 0s small test")
+        wait(2s)
+      },
+      _ => if remove_if_unused("cedar") and has_rival {
+        _ = start_command("run --wait 0s small test")
+        wait(1s)
+      },
+    )
+
+    if operation == 60 { expect removal is none }  // So no moment was left out.
+    expect grants() == ["cedar"] and routers_that_are("taken") == ["cedar"]
+  })
+}
+
 fn marked_routers() -> List<Text> {
   lines = run_command("status").stdout.lines()
   lines.filter(line => line.contains("marked by pid")).map(line => copy line.cut(' ').0)
