@@ -37,6 +37,8 @@
 - A waiter follows edits to the lab file, a second after it sees one, and fails if the file is then
   invalid or the request impossible. Replace the file by renaming, or a script that starts during the
   save may read half of it.
+- An edit never costs a mark its place in the queue, and doesn't move one whose routers can still play
+  their roles. Any other mark is on no router until the search finds a new match.
 - A `run` inside a test command never waits, because that command already holds routers.
 - Routers stay taken until testbed, the command and every process that inherited their locks have
   ended. If testbed is killed, the command goes on.

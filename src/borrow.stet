@@ -57,12 +57,18 @@ fn Waiter.new(lab: Lab, request: Request, effort: Int) -> Waiter {
   Waiter { lab, request, effort, target_effort: effort }
 }
 
-// Forgets all that was found in the old lab, but keeps the mark's place in the queue.
+// Forgets what was found in the old lab. The mark stays, and so does a target that still fits.
 fn Waiter.change_lab(edit self, lab: Lab) {
+  claim @own_mark?.mark == (old @own_mark)?.mark
+
   own_mark = @own_mark.take()
+  target = search.with_routers(lab, @request, @target_names())
   self = Waiter.new(lab, @request, @effort)
   @own_mark = own_mark
+  @target = target
 }
+
+fn Waiter.target_names(self) -> List<Text> { @target?.router_names(@lab) else [] }
 
 fn Waiter.choose(edit self, free: List<Size>) -> Arrangement? {
   claim if result is some(arrangement) { satisfies(@lab, @request, arrangement) }
@@ -146,21 +152,24 @@ fn Waiter.aim(edit self, queues: Queues) {
   }
 }
 
+// While there's no target, as after an edit to the lab, the mark is on no router.
 fn Waiter.mark_target(edit self, folder: io.Folder) {
-  target = @target else {
-    @own_mark = none
-    return
+  // A mark keeps its place in the queue.
+  claim if (old @own_mark)?.mark is some(was) {
+    @own_mark?.mark is some(mark) and mark.ticket == was.ticket and mark.name == was.name
   }
 
-  routers = target.router_names(@lab)
+  routers = @target_names()
+  if routers == (@own_mark?.mark.routers else []) { return }
   if edit @own_mark is some(own) {
-    if own.mark.routers == routers { return }
     own.move_to(routers)
   } else {
     @own_mark = marks.place(folder, routers)
   }
 
-  Log.line("testbed: marked {system.unquoted_line(routers.join(" "))}")
+  if not routers.is_empty() {
+    Log.line("testbed: marked {system.unquoted_line(routers.join(" "))}")
+  }
 }
 
 // Returns twice the effort of a search that was undecided, if there's time for that.

@@ -2,7 +2,9 @@
 import exec { Script }
 import sim
 import tasks
-import server/scenarios { CommandResult, main_host, run_command, start_command, wait, write_file }
+import server/scenarios {
+  CommandResult, becomes_true, main_host, run_command, start_command, wait, write_file,
+}
 
 with scenarios
 
@@ -412,6 +414,70 @@ test "a waiter follows the lab's new cabling, even through a save that isn't ato
 
     expect waiter?.wait_for_exit(1s) == 0 and grants() == ["ash oak birch"]
   })
+}
+
+// The example lab with a spare router and its cable listed first, so that every position changes.
+fn with_spare() -> Text {
+  "router fir ex4300\ncable fir:0 ash:0\n{example_lab.utf8_lossy()}"
+}
+
+test "an edit to the lab leaves the waiters in their order" {
+  edited = each(with_spare(), recabled("cable oak:et0 ash:et0 fast"))
+
+  // With little effort, the search of a new lab is undecided at first.
+  effort = each(10_000, 1)
+  with_lab(() => {
+    Exec.register("test", Script { steps: [:sleep(1s)] })
+    write_file("unedited", example_lab)
+    while_stranger_holds("birch", () => {
+      _ = start_command("run --effort {effort} --mark-after 0s triangle test first")
+      wait(5s)
+
+      // This one sees no edit, so it would move up if the first lost its place.
+      _ = start_command("run --lab unedited --mark-after 0s triangle test second")
+      wait(1s)
+      write_file("lab", edited)
+      wait(5s)
+    })
+
+    wait(5s)
+    expect Exec.calls.map(call => call[1]) == ["first", "second"]
+  })
+}
+
+test "an edit to the lab doesn't move a mark that still fits" {
+  with_lab(() => while_stranger_holds("birch", () => {
+    while_stranger_holds("elm", () => {
+      _ = start_command("run --mark-after 0s triangle true")
+      wait(1s)
+    })
+
+    expect marked_routers() == ["ash", "birch", "oak"]
+    write_file("lab", with_spare())
+    wait(3s)
+    expect marked_routers() == ["ash", "birch", "oak"]
+  }))
+}
+
+test "a mark is on no router while an edit leaves its request undecided" {
+  with_lab(() => while_stranger_holds("birch", () => {
+    _ = start_command("run --effort 1 --mark-after 0s triangle true")
+    wait(5s)
+    expect marked_routers() == ["birch", "cedar", "elm"]
+    write_file("lab", recabled("cable oak:et0 ash:et0 fast"))
+    expect becomes_true(3s, () => marked_routers().is_empty())
+    expect becomes_true(3s, () => marked_routers() == ["ash", "birch", "oak"])
+  }))
+}
+
+test "a waiter takes the free routers that an edit has cabled together" {
+  with_lab(() => while_stranger_holds("oak", () => {
+    write_file("lab", recabled("cable oak:et0 ash:et0 fast"))
+    waiter = start_command("run triangle true")
+    wait(1s)
+    write_file("lab", example_lab)
+    expect waiter.wait_for_exit(2s) == 0 and grants() == ["cedar elm birch"]
+  }))
 }
 
 test "a waiter is refused once an edit makes its request impossible" {

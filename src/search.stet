@@ -18,13 +18,23 @@ fn candidates(lab: Lab, role: Role, usable: [Size]) -> Choices {
   Frozen.of(Set.of(usable.filter(router => can_play(lab.routers[router], role))))
 }
 
-fn with_cables(lab: Lab, wiring: Wiring, request: Request, routers: [Size]) -> Arrangement {
+fn with_cables(lab: Lab, wiring: Wiring, request: Request, routers: [Size]) -> Arrangement? {
   choices = request.links.map(link => {
     wiring.suitable(lab, routers[link.from], routers[link.to], link.needs)
   })
 
-  cables = matching.one_each(choices) else panic("partners have the cables that their roles need")
-  Arrangement { routers, cables }
+  Arrangement { routers, cables: try matching.one_each(choices) }
+}
+
+// Returns an arrangement with the named router in each role, if there is one. That needs no search.
+pub fn with_routers(lab: Lab, request: Request, names: [Text]) -> Arrangement? {
+  claim if result is some(arrangement) { satisfies(lab, request, arrangement) }
+
+  routers: List<Size> =
+    names.filter_map(name => lab.routers.find_where(router => router.name == name))
+  if routers.size != request.roles.size { return none }
+  arrangement = try with_cables(lab, Wiring.of(lab), request, routers)
+  if arrangement.is_valid(lab, request) { arrangement } else { none }
 }
 
 // Looks among the `usable` routers for about `effort` steps, and prefers the lowest total of
@@ -48,6 +58,7 @@ pub fn find(lab: Lab, request: Request, usable: [Size], prices: [Int], effort: I
   match puzzle.solve(effort) {
     :found(routers) => {
       arrangement = with_cables(lab, wiring, request, routers)
+        else panic("partners have the cables that their roles need")
       if not arrangement.is_valid(lab, request) { panic("the search's answer fits the request") }
       :found(arrangement)
     }

@@ -29,6 +29,18 @@ test "a common router is passed over if its only neighbor is rare" {
     == :found(Arrangement { routers: [2, 3], cables: [1] })
 }
 
+fn a_fast_pair_on(lab_text: Str) -> Arrangement? {
+  request = requests.parse("router a bgp\nrouter b\ncable a b fast")
+  with_routers(labs.parse(lab_text), request, ["y", "x"])
+}
+
+test a_fast_pair_on {
+  "router x mx\nrouter y mx bgp\ncable x:0 y:0\ncable x:1 y:1 fast" => Arrangement { routers: [1, 0], cables: [1] }
+  "router x mx\nrouter y mx bgp\ncable x:0 y:0"                     => none
+  "router x mx bgp\nrouter y mx\ncable x:1 y:1 fast"                => none
+  "router z mx\nrouter y mx bgp\ncable z:1 y:1 fast"                => none
+}
+
 // A slow and obvious model. It tries every router in every role, and every cable for every link.
 
 fn model_can_wire(lab: Lab, links: [requests.Link], cast: [Size], used: [Size]) -> Bool {
