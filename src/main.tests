@@ -2,6 +2,7 @@
 import exec { Script }
 import sim
 import tasks
+import unix { SignalKind }
 import server/scenarios {
   CommandResult, becomes_true, main_host, run_command, start_command, wait, write_file,
 }
@@ -188,6 +189,31 @@ test "run refuses what's impossible, and runs nothing" {
     write_file("request", case.request)
     expect run_command("run request true") == refusal(69, "impossible in this lab: {case.reason}")
     expect grants().is_empty()
+  })
+}
+
+// Sends testbed a signal while its command runs, and returns those that the command was sent.
+fn passed_on(signal: SignalKind, has_terminal: Bool) -> List<SignalKind> {
+  Exec.register("test", Script { steps: [:sleep(10s)], ignores_signals: true, code: 7 })
+  testbed = start_command("run triangle test", has_terminal: has_terminal)
+  wait(1s)
+  testbed.signal(signal)
+  wait(1s)
+  expect routers_that_are("taken") == ["birch", "cedar", "elm"]
+  expect testbed.wait_for_exit(10s) == 7
+  Exec.signals
+}
+
+test "a signal is passed on once, and testbed waits for the command to end" {
+  signal = each(SignalKind.term, :hup, :usr1, :usr2)
+  with_lab(() => { expect passed_on(signal, each(false, true)) == [signal] })
+}
+
+test "INT and QUIT are passed on unless a terminal sends them" {
+  signal = each(SignalKind.int, :quit)
+  has_terminal = each(false, true)
+  with_lab(() => {
+    expect passed_on(signal, has_terminal) == if has_terminal { [] } else { [signal] }
   })
 }
 

@@ -1,0 +1,86 @@
+#!/bin/bash
+# Interrupts the built program, $PROGRAM, at a real terminal that script(1) provides, and without one.
+set -eu
+
+if ! command -v script > /dev/null || ! env --default-signal true 2> /dev/null; then
+  echo "it needs script(1) and GNU env" > "$SKIP_FILE"
+  exit 0
+fi
+
+mkdir locks
+export TESTBED_LAB="$PWD/lab" TESTBED_LOCKS="$PWD/locks" SHELL=/bin/bash
+echo 'router x mx' > lab
+echo 'router a' > single
+
+fail() { echo "$*"; exit 1; }
+same() { [ "$1" = "$2" ] || fail "expected '$2', but got '$1'"; }
+
+eventually() {
+  for _ in $(seq 400); do
+    if "$@"; then return; fi
+    sleep 0.05
+  done
+  fail "this never came true: $*"
+}
+
+# A shell has its background jobs ignore INT and QUIT, and their children would inherit that.
+interruptible=(env --default-signal=INT,QUIT)
+
+# A test command that notes each signal, and whether it still has its router. It goes on for a
+# second after the first, so that a repeat would be noted too.
+cat > note_signals <<'END'
+note() { flock -n locks/x.lock true || echo "$1 while locked" >> signals; }
+trap 'note INT' INT
+trap 'note QUIT' QUIT
+echo $PPID > testbed.pid
+: > started
+for _ in $(seq 600); do [ -e signals ] && break; sleep 0.05 & wait $!; done
+for _ in $(seq 20); do sleep 0.05 & wait $!; done
+exit 7
+END
+
+# Runs the shell line in $1 at a terminal, and then $2 once the file "started" appears. What $2
+# prints is typed. Prints the line's exit code.
+at_terminal() {
+  rm -f started signals
+  { eventually test -e started >&2; eval "$2"; } |
+    "${interruptible[@]}" timeout 60 script -qec "$1" /dev/null > screen && echo 0 || echo $?
+}
+
+noting='exec "$PROGRAM" run single bash note_signals'
+
+echo "Without a terminal, INT and QUIT are passed on."
+for signal in INT QUIT; do
+  rm -f started signals
+  "${interruptible[@]}" bash -c "$noting" < /dev/null > screen 2>&1 &
+  eventually test -e started
+  kill -$signal $!
+  wait $! && code=0 || code=$?
+  same "$code $(cat signals)" "7 $signal while locked"
+done
+
+echo "At a terminal, Ctrl-C and Ctrl-\\ reach the command once, and it cleans up with its router."
+same "$(at_terminal "$noting" 'printf "\003"') $(cat signals)" '7 INT while locked'
+same "$(at_terminal "$noting" 'printf "\034"') $(cat signals)" '7 QUIT while locked'
+
+# Two signals that come together can count as one, so here testbed alone gets the first.
+echo "testbed adds no INT of its own, whichever stream is the terminal."
+for others in '> out 2> err' '< /dev/null 2> err' '< /dev/null > out'; do
+  code=$(at_terminal "$noting $others" 'kill -INT $(cat testbed.pid); sleep 0.3; printf "\034"')
+  same "$code $(cat signals)" '7 QUIT while locked'
+done
+
+echo "Ctrl-C ends a shell's loop of tests, and frees the router."
+echo 'echo >> runs; : > started; exec sleep 20' > long_test
+loop='for _ in 1 2; do "$PROGRAM" run single sh long_test; done'
+same "$(at_terminal "$loop" 'printf "\003"') $(wc -l < runs)" '130 1'
+flock -n locks/x.lock true
+
+echo "Ctrl-C ends a wait, and its mark with it."
+exec 9< locks/x.lock
+flock 9
+: > log
+waiting=': > started; exec "$PROGRAM" run --mark-after 0s single true 2> log 9<&-'
+same "$(at_terminal "$waiting" 'eventually grep -q marked log >&2; printf "\003"')" 130
+exec 9<&-
+"$PROGRAM" run --wait 0s single true
