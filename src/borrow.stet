@@ -107,15 +107,24 @@ fn Waiter.survey(edit self, folder: io.Folder, collisions: [Text]) -> Queues {
 
 // Takes the routers, and backs out if a mark has appeared on one since the survey.
 fn Waiter.take_unmarked(self, folder: io.Folder, routers: [Text]) -> locks.Taking {
-  taking = locks.take_all(folder, routers)
-  if taking is :collided(_) { return taking }
-  live_marks = marks.live(folder)
-  for router in routers {
-    if @marks_ahead(live_marks, router) > 0 { return :collided(router) }
+  held = match locks.take_all(folder, routers) {
+    :held(taken) => taken
+    :collided(router) => return :collided(router)
   }
 
-  taking
+  live_marks = marks.live(folder)
+  for router in routers {
+    if @marks_ahead(live_marks, router) > 0 {
+      locks.give_back(held)
+      return :collided(router)
+    }
+  }
+
+  :held(held)
 }
+
+// A claim can't name `tasks.sleep`, so this is the waiter's only way to it.
+fn pause(time: Duration) { _ = tasks.sleep(time) }
 
 // Tries matches among the free routers, until it holds one or there's none left.
 fn Waiter.try_to_take(edit self, folder: io.Folder) -> Attempt {
@@ -130,7 +139,7 @@ fn Waiter.try_to_take(edit self, folder: io.Folder) -> Attempt {
       :collided(router) => collisions.push(router)
     }
 
-    _ = tasks.sleep(1ms * (1 + Random.below(10)))
+    pause(1ms * (1 + Random.below(10)))
   }
 }
 
@@ -206,6 +215,14 @@ fn Waiter.situation(self) -> Str {
 
 // Waits for a match to come free, and takes it.
 pub fn borrow(lab_path: Path, lock_folder: Path, request: Request, patience: Patience) -> Grant {
+  // A waiting script holds no equipment, whether it's pausing, searching or about to try again.
+  claim before pause { locks.holds_nothing() }
+  claim before inputs.LabFile.refresh { locks.holds_nothing() }
+  claim before search.find { locks.holds_nothing() }
+  claim before locks.take_all { locks.holds_nothing() }
+  claim never uses tasks except [pause, inputs.LabFile.refresh]
+  claim never uses Timer
+
   started = Clock.monotonic()
   deadline = started + patience.wait
   var lab_file = inputs.read_lab(lab_path)
@@ -236,7 +253,7 @@ pub fn borrow(lab_path: Path, lock_folder: Path, request: Request, patience: Pat
     }
 
     // The pause varies, so that scripts which began together drift apart.
-    _ = tasks.sleep(min(1ms * (100 + Random.below(200)), time_left))
+    pause(min(1ms * (100 + Random.below(200)), time_left))
     if lab_file.refresh(lab_path) { waiter.change_lab(lab_file.lab) }
   }
 }

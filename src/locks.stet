@@ -85,6 +85,7 @@ fn take_one(folder: io.Folder, router: Str) -> Lock? {
 // Takes every router or none, and never waits for one. All scripts go in the same order, so two
 // that want the same routers don't each get a few and both back out.
 pub fn take_all(folder: io.Folder, routers: [Text]) -> Taking {
+  claim never uses tasks
   claim if succeeds and result is :held(held) {
     every router in routers {
       any lock in held { lock.router == router }
@@ -103,4 +104,12 @@ pub fn take_all(folder: io.Folder, routers: [Text]) -> Taking {
   }
 
   :held(held)
+}
+
+// Dropping the locks is what frees them. This gives that a name, which claims can ask about.
+pub fn give_back(take held: List<Lock>) { _ = take held }
+
+// Every set of locks that was taken has been given back.
+pub spec fn holds_nothing() -> Bool {
+  after take_all returned :held(held) { give_back(held) called }
 }

@@ -4,6 +4,7 @@ import io
 import settings
 import system
 import unicode
+import unix { FileControl }
 import ./borrow
 import ./command
 import ./failure { Failure }
@@ -14,6 +15,12 @@ import ./marks
 import ./report
 import ./request as requests
 import ./search
+
+// There's no way round `borrow` and its claims. Apart from `take_all`, what may lock a file either
+// looks for an instant or locks a mark.
+claim never uses FileControl.flock except [locks.try_lock]
+claim never uses locks.try_lock except [locks.take_all, locks.is_taken, marks.live, marks.place]
+claim never uses locks.take_all except [borrow.borrow]
 
 // Lends out lab routers that are cabled as a test asks.
 data Options {
