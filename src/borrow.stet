@@ -213,6 +213,14 @@ fn Waiter.situation(self) -> Str {
   }
 }
 
+// The mark is one that this script placed, or comes after one in the queue.
+spec fn is_ours_or_later(mark: Mark) -> Bool {
+  any marks.place returned ours {
+    ours.mark.ticket < mark.ticket
+      or (ours.mark.ticket == mark.ticket and ours.mark.name <= mark.name)
+  }
+}
+
 // Waits for a match to come free, and takes it.
 pub fn borrow(lab_path: Path, lock_folder: Path, request: Request, patience: Patience) -> Grant {
   // A waiting script holds no equipment, whether it's pausing, searching or about to try again.
@@ -223,11 +231,30 @@ pub fn borrow(lab_path: Path, lock_folder: Path, request: Request, patience: Pat
   claim never uses tasks except [pause, inputs.LabFile.refresh]
   claim never uses Timer
 
+  // The marks were read with the routers already locked, and none on them had a better right.
+  claim if succeeds {
+    after locks.take_all returned :held(_) { marks.live returned _ }
+  }
+
+  claim if succeeds {
+    last marks.live returned live_marks and every mark in live_marks {
+      every router in result.arrangement.routers {
+        if mark.routers.has(result.lab.routers[router].name) { is_ours_or_later(mark) }
+      }
+    }
+  }
+
   started = Clock.monotonic()
   deadline = started + patience.wait
   var lab_file = inputs.read_lab(lab_path)
   var waiter = Waiter.new(lab_file.lab, request, patience.effort), has_waited = false
   loop {
+    invariant if waiter.own_mark is some(own) {
+      any marks.place returned ours {
+        ours.mark.ticket == own.mark.ticket and ours.mark.name == own.mark.name
+      }
+    }
+
     // It's opened anew each time, in case someone has replaced it.
     folder = io.Folder.open_to_edit(lock_folder)
     queues = match waiter.try_to_take(folder) {

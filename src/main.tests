@@ -403,6 +403,8 @@ test "waiters who want the same router get it in the order of their marks" {
 test "a mark that appears during a search is still respected" {
   with_lab(() => {
     expect routers_that_are("taken").is_empty()
+    router = each("cedar", "elm", "birch")
+    instead: List<Text> = if router == "birch" { [] } else { ["ash oak birch"] }
     operation = each(1..=60)
     (_, marker) = sim.pause_at_file_operation(
       operation,
@@ -410,12 +412,12 @@ test "a mark that appears during a search is still respected" {
       () => run_command("run --wait 0s triangle true"),
       _ => main_host().run_function(() => {
         folder = io.Folder.open_to_edit("locks")
-        if locks.is_taken(folder, "elm") { none } else { some(marks.place(folder, ["elm"])) }
+        if locks.is_taken(folder, router) { none } else { some(marks.place(folder, [router])) }
       }),
     )
 
     if operation == 60 { expect marker is none }  // So no moment was left out.
-    expect grants() == [if marker is some(some(_)) { "ash oak birch" } else { "cedar elm birch" }]
+    expect grants() == if marker is some(some(_)) { instead } else { ["cedar elm birch"] }
   })
 }
 

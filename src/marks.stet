@@ -70,6 +70,10 @@ pub fn OwnMark.move_to(edit self, routers: [Text]) {
 
 // Makes a mark that comes after all the live ones. No clock is involved, so none can reorder them.
 pub fn place(folder: io.Folder, routers: [Text]) -> OwnMark {
+  claim if succeeds {
+    last live returned others and every other in others { other.ticket < result.mark.ticket }
+  }
+
   ticket = (live(folder).last()?.ticket else 0) + 1
   pid = Process.pid()
   name = "{ticket}-{pid}-{Random.below(1 << 62).hex(16)}.mark"
