@@ -128,6 +128,21 @@ fn pause(time: Duration) { _ = tasks.sleep(time) }
 
 // Tries matches among the free routers, until it holds one or there's none left.
 fn Waiter.try_to_take(edit self, folder: io.Folder) -> Attempt {
+  claim @own_mark is none or @own_mark?.mark == (old @own_mark)?.mark
+  claim if succeeds and result is :granted(grant) {
+    grant.lab == @lab and grant.request == @request
+  }
+
+  claim if succeeds and result is :granted(grant) {
+    last marks.live returned live_marks and every mark in live_marks {
+      every router in grant.arrangement.routers {
+        if mark.routers.has(grant.lab.routers[router].name) {
+          @own_mark is some(own) and not mark.is_before(own.mark)
+        }
+      }
+    }
+  }
+
   var collisions = List<Text>()
   loop {
     queues = @survey(folder, collisions)
@@ -166,6 +181,10 @@ fn Waiter.mark_target(edit self, folder: io.Folder) {
   // A mark keeps its place in the queue.
   claim if (old @own_mark)?.mark is some(was) {
     @own_mark?.mark is some(mark) and mark.ticket == was.ticket and mark.name == was.name
+  }
+
+  claim if (old @own_mark) is none and @own_mark is some(own) {
+    any marks.place returned placed { placed.mark == own.mark }
   }
 
   routers = @target_names()
@@ -223,6 +242,23 @@ spec fn is_ours_or_later(mark: Mark) -> Bool {
 
 // Waits for a match to come free, and takes it.
 pub fn borrow(lab_path: Path, lock_folder: Path, request: Request, patience: Patience) -> Grant {
+  // It grants or refuses the request that was made, in the lab as it was last read.
+  claim if succeeds {
+    result.request == request and last inputs.read_lab returned latest and latest.lab == result.lab
+  }
+
+  claim before report.refusal(lab, refused) {
+    refused == request and last inputs.read_lab returned latest and latest.lab == lab
+  }
+
+  // A request is queued only after a search of the whole lab, and never once that has ruled it out.
+  claim before inputs.LabFile.refresh {
+    search.find_in_whole_lab called and search.find_in_whole_lab never returned :impossible
+  }
+
+  claim if search.find_in_whole_lab returned :impossible { fails Failure { kind: :impossible, .. } }
+  claim if fails Failure { kind: :impossible, .. } { report.refusal called }
+
   // A waiting script holds no equipment, whether it's pausing, searching or about to try again.
   claim before pause { locks.holds_nothing() }
   claim before inputs.LabFile.refresh { locks.holds_nothing() }
@@ -249,6 +285,8 @@ pub fn borrow(lab_path: Path, lock_folder: Path, request: Request, patience: Pat
   var lab_file = inputs.read_lab(lab_path)
   var waiter = Waiter.new(lab_file.lab, request, patience.effort), has_waited = false
   loop {
+    invariant waiter.request == request and waiter.lab == lab_file.lab
+    invariant last inputs.read_lab returned latest and latest.lab == waiter.lab
     invariant if waiter.own_mark is some(own) {
       any marks.place returned ours {
         ours.mark.ticket == own.mark.ticket and ours.mark.name == own.mark.name

@@ -22,6 +22,9 @@ claim never uses FileControl.flock except [locks.try_lock]
 claim never uses locks.try_lock except [locks.take_all, locks.is_taken, marks.live, marks.place]
 claim never uses locks.take_all except [borrow.borrow]
 
+// Nothing is reported as impossible but by `refusal`, whose callers have to prove that it is.
+claim before complain(kind, _) { kind != :impossible or report.refusal called }
+
 // Lends out lab routers that are cabled as a test asks.
 data Options {
   lab: cli.File?,               // the file that describes the lab, in place of $TESTBED_LAB
@@ -108,6 +111,8 @@ fn lock_folder(options: Options) -> Path {
 }
 
 fn perform(options: Options) -> u8 {
+  claim if fails Failure { kind: :impossible, .. } { report.refusal called }
+
   lab_file = options.lab?.path()
     else settings.path("TESTBED_LAB")
     else fail Failure { kind: :usage, message: "name the lab with --lab or TESTBED_LAB" }

@@ -58,5 +58,7 @@ fn obstacle(lab: Lab, request: Request) -> Text {
 
 // The failure for a request that the search has proved impossible.
 pub fn refusal(lab: Lab, request: Request) -> Failure {
+  proved require every arrangement: Arrangement { not satisfies(lab, request, arrangement) }
+
   Failure { kind: :impossible, message: "impossible in this lab: {obstacle(lab, request)}" }
 }
