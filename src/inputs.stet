@@ -31,10 +31,11 @@ pub fn read_lab(file: Path) -> LabFile {
   LabFile { text, lab }
 }
 
-// A pipe, as from a shell's <(…), can only be read once, and so never changes.
+// A pipe, as from a shell's <(…), can only be read once, and so never changes. A file that can't be
+// read may be in the middle of a save, and `read_lab` will report it if it isn't.
 fn LabFile.is_current(self, file: Path) -> Bool {
   ((io.stat(file) is some(stat) and stat.kind is not :file)
-      or io.read(file) == @text.bytes) catch io.Error { reason: :missing, .. } {
+      or io.read(file) == @text.bytes) catch _ {
     false
   }
 }

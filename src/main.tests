@@ -508,6 +508,42 @@ test "a waiter takes the free routers that an edit has cabled together" {
   }))
 }
 
+table Unreadable | reason: Str {
+  removed        | "no such file or folder"
+  denied         | "access is denied"
+}
+
+fn spoil_lab(how: Unreadable) {
+  match how {
+    :removed => scenarios.remove_file("lab")
+    :denied => main_host().edit_disk(disk => { disk.denied = ["lab"] })
+  }
+}
+
+test "a waiter outlasts a lab that can't be read for a moment" {
+  how = each(Unreadable.all)
+  with_lab(() => while_stranger_holds("birch", () => {
+    waiter = start_command("run triangle true")
+    wait(1s)
+    spoil_lab(how)
+    wait(500ms)
+    main_host().edit_disk(disk => { disk.denied = [] })
+    write_file("lab", example_lab)
+    expect waiter.wait_for_exit(5s) is none
+  }))
+}
+
+test "a waiter blames the lab if it stays unreadable" {
+  how = each(Unreadable.all)
+  with_lab(() => while_stranger_holds("birch", () => {
+    waiter = start_command("run triangle true")
+    wait(1s)
+    spoil_lab(how)
+    expect waiter.wait_for_exit(2s) == 65
+    expect waiter.stderr().ends_with("testbed: lab: {how.reason}\n")
+  }))
+}
+
 test "a waiter is refused once an edit makes its request impossible" {
   with_lab(() => while_stranger_holds("birch", () => {
     waiter = start_command("run triangle true")
