@@ -368,6 +368,105 @@ test "a killed waiter's mark is in nobody's way" {
   }))
 }
 
+test "a script that's killed at any moment leaves nothing in the way" {
+  is_blocked = each(false, true)
+  with_lab(() => {
+    var stranger = if is_blocked {
+      some(main_host().run_function(() => io.lock("locks/birch.lock")))
+    } else {
+      none
+    }
+
+    operation = each(1..=200)
+    (_, killing) = sim.pause_at_file_operation(
+      operation,
+      1m,
+      () => run_command("run --wait 50ms --mark-after 0s triangle true"),
+      caller => sim.kill(caller),
+    )
+
+    if operation == 200 { expect killing is none }  // So no moment was left out.
+    _ = stranger.take()
+    expect run_command("run --wait 0s triangle true") == CommandResult {}
+    expect grants().last() == "cedar elm birch" and marked_routers().is_empty()
+  })
+}
+
+test "a mark that's being made isn't taken for a dead one" {
+  with_lab(() => while_stranger_holds("birch", () => {
+    expect routers_that_are("taken") == ["birch"]
+    operation = each(1..=60)
+    (waiter, seen) = sim.pause_at_file_operation(
+      operation,
+      1m,
+      () => {
+        started = start_command("run --mark-after 0s triangle true")
+        wait(1s)
+        started
+      },
+      _ => main_host().run_function(() => marks.live(io.Folder.open_to_edit("locks"))),
+    )
+
+    if operation == 60 { expect seen?.size == 1 }  // So no moment was left out.
+    expect waiter.stderr().lines()
+      == ["testbed: waiting: every match is in use or marked", "testbed: marked cedar elm birch"]
+  }))
+}
+
+test "a mark that goes while a script is reading the folder does no harm" {
+  with_lab(() => {
+    expect routers_that_are("taken").is_empty()
+    own = main_host().run_function(() => marks.place(io.Folder.open_to_edit("locks"), ["oak"]))
+    operation = each(1..=80)
+    (outcome, removal) = sim.pause_at_file_operation(
+      operation,
+      1m,
+      () => run_command("run --wait 0s triangle true"),
+      _ => scenarios.remove_file("locks/{own.mark.name}"),
+    )
+
+    if operation == 80 { expect removal is none }  // So no moment was left out.
+    expect outcome == CommandResult {} and grants() == ["cedar elm birch"]
+  })
+}
+
+test "a waiter takes another match that comes free first, and its mark ends as its command starts" {
+  with_lab(() => while_stranger_holds("elm", () => {
+    Exec.register("test", Script { steps: [:sleep(10s)] })
+    while_stranger_holds("oak", () => {
+      _ = start_command("run --mark-after 0s triangle test")
+      wait(1s)
+      expect marked_routers() == ["birch", "cedar", "elm"]
+    })
+
+    wait(1s)
+    expect grants() == ["ash oak birch"]
+      and routers_that_are("taken") == ["ash", "birch", "elm", "oak"]
+    expect marked_routers().is_empty()
+  }))
+}
+
+test "a mark goes where the fewest holders and earlier marks are ahead of it" {
+  with_lab(() => while_stranger_holds("cedar", () => while_stranger_holds("oak", () => {
+    write_file("small", cedar_only)
+    _ = start_command("run --mark-after 0s small true")
+    wait(1s)
+    _ = start_command("run --mark-after 0s triangle true")
+    wait(1s)
+    expect marked_routers() == ["ash", "birch", "cedar", "oak"]
+  })))
+}
+
+test "a waiter marks after a minute unless it's told otherwise" {
+  with_lab(() => while_stranger_holds("birch", () => {
+    _ = start_command("run triangle true")
+    wait(59s)
+    expect marked_routers().is_empty()
+    wait(2s)
+    expect marked_routers() == ["birch", "cedar", "elm"]
+  }))
+}
+
 test "a mark moves only to an arrangement that's nearer to being free" {
   with_lab(() => while_stranger_holds("birch", () => {
     _ = start_command("run --mark-after 0s triangle true")

@@ -1,5 +1,5 @@
 import system { FakeDisk }
-import unix { FakeProcess }
+import unix { FakeProcess, FileControl }
 
 with Fs, Disk, FileInfo, FileControl = FakeDisk.new(), Process = FakeProcess.new()
 
@@ -16,6 +16,15 @@ test "a script yields only to marks that were made before its own" {
   expect routers.map(router => count_ahead(marks, none, router)) == [1, 2, 1, 0]
 }
 
+test "a new mark goes last in a long queue that others have left" {
+  folder = io.Folder.open_or_create("locks")
+  var queue = List<OwnMark>()
+  for turn in 0..12 { queue.push(place(folder, ["r{turn}"])) }
+  for at in [5, 0] { _ = queue.remove(at) }
+  queue.push(place(folder, ["last"]))
+  expect live(folder) == queue.map(own => own.mark)
+}
+
 test "a mark that moves keeps its place, and leaves its old routers" {
   folder = io.Folder.open_or_create("locks")
   var first = place(folder, ["a-long-name", "b"])
@@ -30,4 +39,19 @@ test "a dead mark is removed, and other files are left alone" {
   _ = place(folder, ["a"])
   expect live(folder).is_empty()
   expect folder.list_names() == ["1-2-3.mark.lock", "notes.mark"]
+}
+
+test "a dead mark doesn't count while another script is looking at it" {
+  folder = io.Folder.open_or_create("locks")
+  name = copy place(folder, ["a"]).mark.name
+  looking = folder.open(name)
+  expect locks.try_lock(looking, :shared)
+  expect live(folder).is_empty()
+}
+
+test "a dead mark doesn't count if this user may not remove it" {
+  folder = io.Folder.open_or_create("locks")
+  _ = place(folder, ["a"])
+  FileControl.remove_in.answer_next(:failed(:denied))
+  expect live(folder).is_empty() and folder.list_names().size == 1
 }
