@@ -35,6 +35,18 @@ test "a collision leaves nothing taken" {
   expect taken(folder) == [theirs]
 }
 
+test "every script tries for its routers in the same order" {
+  folder = fresh_folder()
+  _others = take_all(folder, routers)
+  expect take_all(folder, each(routers, routers.reversed())) is :collided(router) and router == "a"
+}
+
+test "a script that's looking at a router doesn't make it seem taken" {
+  folder = fresh_folder()
+  _looking = io.lock("locks/a.lock", shared: true)
+  expect taken(folder).is_empty()
+}
+
 test "a file that was replaced after it was opened isn't the router's lock" {
   folder = fresh_folder()
   file = folder.open("a.lock")

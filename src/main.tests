@@ -239,6 +239,48 @@ test "a waiter holds nothing, and runs once a match is free" {
   })
 }
 
+test "a waiter searches again when as many routers are free, but not the same ones" {
+  with_lab(() => while_stranger_holds("elm", () => {
+    while_stranger_holds("oak", () => {
+      _ = start_command("run triangle true")
+      wait(1s)
+    })
+
+    while_stranger_holds("cedar", () => {
+      wait(1s)
+      expect grants() == ["ash oak birch"]
+    })
+  }))
+}
+
+test "a waiter respects the locks in a folder that has replaced the old one" {
+  with_lab(() => {
+    write_file("new/README", "")
+    new_stranger = main_host().run_function(() => io.lock("new/birch.lock"))
+    while_stranger_holds("birch", () => {
+      _ = start_command("run triangle true")
+      wait(1s)
+      expect main_host().run_function(() => io.swap("locks", "new"))
+    })
+
+    wait(1s)
+    expect grants().is_empty()
+    _ = take new_stranger
+    wait(1s)
+    expect grants() == ["cedar elm birch"]
+  })
+}
+
+test "a mistyped command or request is reported before the wait" {
+  with_lab(() => while_stranger_holds("birch", () => {
+    Exec.only_scripts = true
+    expect run_command("run --wait 1m triangle ture")
+      == refusal(127, "can't run ture: no such file or folder")
+    write_file("empty", "")
+    expect run_command("run --wait 1m empty true") == refusal(65, "empty: it asks for no router")
+  }))
+}
+
 test "a waiter gives up when its time is over" {
   with_lab(() => while_stranger_holds("birch", () => {
     expect run_command("run --wait 0s triangle true")
@@ -270,6 +312,13 @@ test "an undecided request is queued until more effort decides it" {
     refused = "testbed: impossible in this lab: too few suitable routers are cabled that way\n"
     expect run_command("run --effort 1 square true")
       == CommandResult { exit_code: 69, stderr: queued + refused }
+  })
+}
+
+test "an undecided request that runs out of time isn't called impossible" {
+  with_lab(() => {
+    expect run_command("run --effort 1 --wait 0s triangle true")
+      == refusal(75, "gave up: the search hasn't decided whether the lab has a match")
   })
 }
 

@@ -24,6 +24,21 @@ chain 64 > request
 [ "$(grep -c '\.lock$' descriptors)" = 64 ]
 [ "$(grep -c -e '00\.lock$' -e '/r0\.lock$' descriptors)" = 0 ]
 
+echo "Each role is told its own lock, and each cable its own ports."
+cat > check_variables <<'END'
+set -eu
+for i in $(seq 0 63); do
+  router=$(printenv TESTBED_ROUTER_p$i)
+  [ "/proc/$$/fd/$(printenv TESTBED_FD_p$i)" -ef "locks/$router.lock" ]
+  if [ $i != 0 ]; then
+    set -- $(printenv TESTBED_PORTS_$i)
+    grep -qxF -e "cable $previous:$1 $router:$2" -e "cable $router:$2 $previous:$1" lab
+  fi
+  previous=$router
+done
+END
+"$PROGRAM" run request bash check_variables
+
 chain 65 > request
 [ "$(code_of "$PROGRAM" run request true)" = 126 ]
 
