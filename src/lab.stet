@@ -45,6 +45,9 @@ fn parse_plug(statement: Statement, word: Str, positions: Map<Text, Size>) -> Pl
 }
 
 pub fn parse(text: Str) -> Lab {
+  // Otherwise one router could play two parts, from two positions.
+  claim if succeeds { result.routers.all_distinct(router => router.name) }
+
   lines = statements.parse(text)
   var routers = List<Router>(), positions = Map<Text, Size>()
   for statement in lines.filter(line => line.keyword == "router") {

@@ -16,6 +16,33 @@ test "a cable may come before its routers, and a port may have a colon" {
   }
 }
 
+type Word = bgp | mpls | fast | router | cable
+
+fn names(words: [Word]) -> List<Text> { words.map(word => copy word.name) }
+
+test "a lab reads back as it was written" (
+  kinds: List<(Word, List<Word>)>,
+  ends: List<(u8, u8, List<Word>)>,
+) {
+  var lab = Lab { routers: [], cables: [] }, text = ""
+  for at, (model, words) in kinds {
+    features = names(words)
+    lab.routers.push(Router { name: "r{at}", model: model.name, features })
+    text.add("router r{at} {model.name} {features.join(" ")}\n")
+  }
+
+  for at, (a, b, words) in ends {
+    if kinds.is_empty() { break }
+    from = Plug { router: Int(a) % kinds.size, port: "a{at}" }
+    to = Plug { router: Int(b) % kinds.size, port: "b{at}" }
+    features = names(words)
+    lab.cables.push(Cable { from, to, features })
+    text.add("cable r{from.router}:a{at} r{to.router}:b{at} {features.join(" ")} # a note\n")
+  }
+
+  expect parse(text) == lab
+}
+
 fn complaint(last_line: Str) -> Text {
   _ = parse("router a mx\nrouter b mx\ncable a:0 b:0\n{last_line}") catch Mistake(mistake) {
     expect mistake.line == 4

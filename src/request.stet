@@ -20,6 +20,9 @@ fn find_role(roles: [Role], statement: Statement, name: Str) -> Size {
 }
 
 pub fn parse(text: Str) -> Request {
+  // Otherwise two roles would share their variables.
+  claim if succeeds { result.roles.all_distinct(role => role.name) }
+
   lines = statements.parse(text)
   var roles = List<Role>()
   for statement in lines.filter(line => line.keyword == "router") {
