@@ -281,6 +281,10 @@ test "a mistyped command or request is reported before the wait" {
   }))
 }
 
+test "a waiter has no time limit unless it's given one" {
+  with_lab(() => { expect patience(Waiting { wait: none }, 1).wait == forever })
+}
+
 test "a waiter gives up when its time is over" {
   with_lab(() => while_stranger_holds("birch", () => {
     expect run_command("run --wait 0s triangle true")
