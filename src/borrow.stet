@@ -211,6 +211,11 @@ fn Waiter.seek_target(edit self, deadline: MonotonicTime) {
     every arrangement: Arrangement { not satisfies(@lab, @request, arrangement) }
   }
 
+  claim fails == (search.find_in_whole_lab returned :impossible)
+  claim if old @target is none and old @target_effort is not none {
+    search.find_in_whole_lab called
+  }
+
   if @target is not none { return }
   effort = @target_effort else return
   started = Clock.monotonic()
@@ -287,6 +292,15 @@ pub fn borrow(lab_path: Path, lock_folder: Path, request: Request, patience: Pat
   loop {
     invariant waiter.request == request and waiter.lab == lab_file.lab
     invariant last inputs.read_lab returned latest and latest.lab == waiter.lab
+
+    // A search that ruled the request out would have ended the wait.
+    invariant search.find_in_whole_lab never returned :impossible
+
+    // Until the first search of the whole lab, one is due.
+    invariant search.find_in_whole_lab called
+      or (waiter.target is none and waiter.target_effort is not none)
+
+    // The mark may have moved, but it has the place that it was given.
     invariant if waiter.own_mark is some(own) {
       any marks.place returned ours {
         ours.mark.ticket == own.mark.ticket and ours.mark.name == own.mark.name

@@ -106,6 +106,8 @@ pub fn ties_of(lab: Lab, wiring: Wiring, request: Request) -> List<List<Tie>> {
   var known = KnownPartners(), ties = List<List<Tie>>()
   for role in 0..request.roles.size {
     invariant is_sound(known, lab) and ties.size == role
+
+    // The ties so far rule out no arrangement.
     invariant every done, own in ties {
       every tie in own { loses_nothing(lab, request, done, tie) }
     }
