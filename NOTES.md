@@ -35,11 +35,13 @@
 - A mark lasts as long as its waiter, even a suspended one, and doesn't keep strangers out. `status`
   shows its process. If its file is removed, the waiter marks again at the back of the queue.
 - A waiter follows edits to the lab file, a second after it sees one, and fails if the file is then
-  invalid or the request impossible. Replace the file by renaming, or a script that starts during the
-  save may read half of it.
+  unreadable or invalid, or the request impossible. Replace the file by renaming, or a script that
+  starts during the save may read half of it.
 - An edit never costs a mark its place in the queue, and doesn't move one whose routers can still play
   their roles. Any other mark is on no router until the search finds a new match.
-- A `run` inside a test command never waits, because that command already holds routers.
+- A waiter fails if it finds the lock folder missing, even for a moment.
+- A `run` inside a test command never waits, because that command already holds routers. Its own
+  command still sees the outer run's variables for any roles and cables that the inner request lacks.
 - Routers stay taken until testbed, the command and every process that inherited their locks have
   ended. If testbed is killed, the command goes on.
 - TERM, HUP, USR1 and USR2 are passed on to the command. So are INT and QUIT, unless a standard stream

@@ -54,14 +54,33 @@ by holding a shared lock for an instant. Run `testbed status` after adding route
 files that every user can open, and never remove one that's in use.
 
 ## What's proved, and what's tested
-- **Proved:** a request is refused as impossible only if no arrangement in the whole lab satisfies it.
-- **Checked on every grant, by a check that's proved:** the arrangement has every requested feature
-  and cable, and no router or cable plays two parts.
-- **Proved:** marks are in a strict order, so no ring of waiters can each yield to the next. Reading
-  marks from the lock folder and obeying them is only tested.
-- **Only tested:** reading the two files, and naming the routers and ports to the command. That the
-  search finds a match, and the one with the commonest models, is compared with trying everything on
-  small random labs. That no router is granted twice, that a waiter holds nothing and that a mark ends
-  starvation are tested in simulation and with real processes, all of one user.
+The proofs are about the lab, the request and the marks as they were last read. Most say that
+something never happens, so a testbed that never granted anything would meet them. That it does grant
+is only tested.
 
-The proofs are about the lab and the request as they were read.
+- **The arrangement fits.** A check that's proved runs on every grant: it has every requested feature
+  and cable, and no router or cable plays two parts. It's proved that no two routers share a name, and
+  that each `TESTBED_ROUTER_a` and `TESTBED_PORTS_1` that testbed sets is that arrangement's, with the
+  ports the right way round. The rest of reading the two files is only tested, as are
+  `TESTBED_ROUTERS`, `TESTBED_FD_a` and what `check` prints.
+- **A router has one user.** It's proved that a grant has an exclusive flock for each of its routers,
+  and that each file's name was checked after it was locked. That check itself is only tested, as is
+  that the locks last as long as the command and keep others out.
+- **A waiting script holds no equipment.** It's proved that the routers that a script has taken are
+  given back before it pauses, searches or tries again. That closing a lock's file frees the router is
+  only tested, as are backing out halfway through a set and that a `run` inside a test never waits.
+- **A refusal is deserved.** It's proved that `run` and `check` call a request impossible only if no
+  arrangement in the whole lab satisfies it, and that `run` searches the whole lab before it queues a
+  request, and refuses once that search has ruled it out. That the search decides, and finds the match
+  with the commonest models, is only compared with trying everything on small random labs.
+- **Marks are obeyed.** It's proved that a script reads the marks after it has locked its routers, and
+  keeps them only if every mark on them is its own or later than one that it made. It's also proved
+  that marks are in a strict order, that a new one goes after all that were seen, and that neither
+  moving a mark nor taking in an edited lab changes its place. Writing and reading the marks' files is
+  only tested, as are where a mark goes, that a removed one loses its place and that a mark ends
+  starvation.
+- **Only tested:** that a killed script leaves nothing in the way, the passing on of signals, Ctrl-C at
+  a terminal, and exit codes.
+
+The tests kill a simulated script at each of its file operations, or have someone take a router, mark
+it or remove its lock file there. The scripts in test/ use real processes, all of one user.
