@@ -47,5 +47,6 @@
 - TERM, HUP, USR1 and USR2 are passed on to the command. So are INT and QUIT, unless a standard stream
   is a terminal, which sends those itself.
 - The command inherits testbed's variables, apart from those that begin with `STET_`, and its
-  descriptors. The locks take the lowest free numbers from 3, where a folder or a device such as
-  /dev/null counts as free. Inherited ones below the last lock count toward the limit of 64.
+  descriptors. The locks are numbered from 10, out of a shell script's way. If the command inherits a
+  descriptor there or below, they take the lowest free numbers from 3, and inherited ones below the
+  last lock count toward the limit of 64.

@@ -74,40 +74,68 @@ fn variables(grant: Grant, lock_numbers: Map<Text, Int>) -> List<exec.Variable> 
   env
 }
 
-// A child's extra descriptors are numbered from 3, and replace any that it would have inherited. So
-// those of ours that are in the way go in the list too, and the locks fill the gaps. Returns the
-// list, and the number of each router's lock.
-fn descriptors_for(grant: Grant) -> (List<net.Conn>, Map<Text, Int>) {
-  var descriptors = List<net.Conn>(), numbers = Map<Text, Int>()
+// A shell script may use any number below this for its own files, and so close a lock that's there.
+const first_spare_number = 10
+
+// The descriptors that testbed inherited. Those that `exec` can't list, such as folders, are none.
+type Inherited = Map<Int, net.Conn?>
+
+// Looks at each number that a lock could take.
+fn find_inherited() -> Inherited {
+  var inherited = Inherited()
+  for number in 3..first_spare_number + max_descriptors {
+    match Exec.inherited(system.any_setting("{number}")) {
+      :ok(descriptor) => inherited[number] = some(descriptor)
+      :failed(:closed) => {}
+      :failed(_) => inherited[number] = none
+    }
+  }
+
+  inherited
+}
+
+// A child's extra descriptors, whose numbers run on from `first`, and the number of each router's
+// lock.
+type Descriptors { first: Int, list: List<net.Conn>, lock_numbers: Map<Text, Int> }
+
+// A child inherits nothing below its last extra descriptor. So if any of ours are in the way, the
+// list begins at 3 and includes them, and the locks fill the gaps.
+fn descriptors_for(grant: Grant, edit inherited: Inherited) -> Descriptors {
+  is_crowded = inherited.any((number, _) => number < first_spare_number + grant.locks.size)
+  first = if is_crowded { 3 } else { first_spare_number }
+  var list = List<net.Conn>(), lock_numbers = Map<Text, Int>()
   for lock in grant.locks {
-    while Exec.inherited(system.any_setting("{3 + descriptors.size}")) is :ok(inherited) {
-      descriptors.push(inherited)
+    while inherited.swap_remove(first + list.size) is some(some(descriptor)) {
+      list.push(descriptor)
     }
 
-    numbers[lock.router] = 3 + descriptors.size
+    lock_numbers[lock.router] = first + list.size
     match Exec.from_file(lock.file.handle, 0) {
-      :ok(descriptor) => descriptors.push(descriptor)
+      :ok(descriptor) => list.push(descriptor)
       :failed(reason) => fail lock.file.error(reason)
     }
   }
 
-  (descriptors, numbers)
+  Descriptors { first, list, lock_numbers }
 }
 
 // The child is detached, so that if testbed is killed the test goes on and keeps its locks.
 fn start(grant: Grant, words: Words) -> exec.ChildId {
   claim before exec.start_detached(_, options) { describes(options.env, grant) }
 
-  (descriptors, lock_numbers) = descriptors_for(grant)
-  check_descriptor_count(descriptors.size)
+  // Dropping one of these would put /dev/null in its place, so they're kept until the start.
+  var inherited = find_inherited()
+  descriptors = descriptors_for(grant, edit inherited)
+  check_descriptor_count(descriptors.list.size)
   options = exec.Start {
     input: :inherit,
     output: :inherit,
     error: :inherit,
     group: :inherit,
     passes_inherited_fds: true,
-    extra_fds: descriptors.map(descriptor => descriptor.id()),
-    env: variables(grant, lock_numbers),
+    extra_fds: descriptors.list.map(descriptor => descriptor.id()),
+    first_extra_fd: descriptors.first,
+    env: variables(grant, descriptors.lock_numbers),
   }
 
   match exec.start_detached(command_of(words), options) {
