@@ -85,5 +85,8 @@ same "$("$PROGRAM" run pair -- "$PROGRAM" run single -- \
 "$PROGRAM" run pair -- "$PROGRAM" run single -- sh -c 'flock -n $TESTBED_FD_a' > /dev/null
 same "$(code_of "$PROGRAM" run pair -- "$PROGRAM" run pair true)" 75
 
+echo "Its command isn't told of a cable that its own routers lack."
+same "$("$PROGRAM" run pair -- "$PROGRAM" run single -- sh -c 'echo "${TESTBED_PORTS_1-none}"')" none
+
 echo "A lab that comes from a pipe isn't read again during a wait."
 same "$(cat lab | code_of flock locks/y.lock "$PROGRAM" run --lab /dev/stdin --wait 1s pair true)" 75
