@@ -88,5 +88,17 @@ same "$(code_of "$PROGRAM" run pair -- "$PROGRAM" run pair true)" 75
 echo "Its command isn't told of a cable that its own routers lack."
 same "$("$PROGRAM" run pair -- "$PROGRAM" run single -- sh -c 'echo "${TESTBED_PORTS_1-none}"')" none
 
+echo "It's told the same things as it would be outside a run, whatever the two requests are."
+printf 'router %s mx\n' u v w | cat lab - > wide_lab
+printf 'cable %s\n' 'u:0 v:0' 'v:1 w:1' >> wide_lab
+printf 'router a\nrouter c\nrouter d\ncable a c\ncable c d\n' > chain
+names='env | grep ^TESTBED_ | cut -d = -f 1 | sort'
+for outer in single pair chain; do
+  for inner in single chain; do
+    same "$(TESTBED_LAB=wide_lab "$PROGRAM" run $outer -- "$PROGRAM" run $inner -- sh -c "$names")" \
+      "$("$PROGRAM" run $inner -- sh -c "$names")"
+  done
+done
+
 echo "A lab that comes from a pipe isn't read again during a wait."
 same "$(cat lab | code_of flock locks/y.lock "$PROGRAM" run --lab /dev/stdin --wait 1s pair true)" 75
