@@ -41,7 +41,8 @@
   their roles. Any other mark is on no router until the search finds a new match.
 - A waiter fails if it finds the lock folder missing, even for a moment.
 - A `run` inside a test command never waits, because that command already holds routers. Its own
-  command still sees the outer run's variables for any roles and cables that the inner request lacks.
+  command is told only its own arrangement, and inherits no variable that begins with
+  `TESTBED_ROUTER_`, `TESTBED_FD_` or `TESTBED_PORTS_`.
 - Routers stay taken until testbed, the command and every process that inherited their locks have
   ended. If testbed is killed, the command goes on.
 - TERM, HUP, USR1 and USR2 are passed on to the command. So are INT and QUIT, unless a standard stream

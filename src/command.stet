@@ -74,6 +74,15 @@ fn variables(grant: Grant, lock_numbers: Map<Text, Int>) -> List<exec.Variable> 
   env
 }
 
+// Whether testbed is itself being run by a test command.
+pub fn is_nested() -> Bool { Env.get("TESTBED_ROUTERS") is not none }
+
+// An outer run's roles and cables would look like part of this arrangement.
+fn outer_variables_unset() -> List<exec.EnvVar> {
+  if not is_nested() { return [] }
+  [exec.unset("TESTBED_ROUTER_*"), exec.unset("TESTBED_FD_*"), exec.unset("TESTBED_PORTS_*")]
+}
+
 // A shell script may use any number below this for its own files, and so close a lock that's there.
 const first_spare_number = 10
 
@@ -136,6 +145,7 @@ fn start(grant: Grant, words: Words) -> exec.ChildId {
     extra_fds: descriptors.list.map(descriptor => descriptor.id()),
     first_extra_fd: descriptors.first,
     env: variables(grant, descriptors.lock_numbers),
+    settings: outer_variables_unset(),
   }
 
   match exec.start_detached(command_of(words), options) {

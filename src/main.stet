@@ -67,9 +67,8 @@ fn check(lab: labs.Lab, request: requests.Request, effort: Effort) {
 
 fn patience(waiting: Waiting, effort: Effort) -> borrow.Patience {
   // A test command already holds routers, so if it waited for more, two could wait for each other.
-  is_nested = Env.get("TESTBED_ROUTERS") is not none
   borrow.Patience {
-    wait: if is_nested { 0s } else { waiting.wait else forever },
+    wait: if command.is_nested() { 0s } else { waiting.wait else forever },
     mark_after: waiting.mark_after,
     effort,
   }

@@ -82,7 +82,7 @@ echo "A run inside a run keeps the outer locks, and doesn't wait for them."
 echo 'router c' > single
 same "$("$PROGRAM" run pair -- "$PROGRAM" run single -- \
   sh -c 'echo $TESTBED_ROUTERS')" z
-"$PROGRAM" run pair -- "$PROGRAM" run single -- sh -c 'flock -n $TESTBED_FD_a' > /dev/null
+"$PROGRAM" run pair -- sh -c '"$PROGRAM" run single -- flock -n $TESTBED_FD_a' > /dev/null
 same "$(code_of "$PROGRAM" run pair -- "$PROGRAM" run pair true)" 75
 
 echo "Its command isn't told of a cable that its own routers lack."
@@ -99,6 +99,9 @@ for outer in single pair chain; do
       "$("$PROGRAM" run $inner -- sh -c "$names")"
   done
 done
+
+echo "Outside a run, a variable of the user's with such a name is passed on."
+same "$(TESTBED_ROUTER_USER=me "$PROGRAM" run single printenv TESTBED_ROUTER_USER)" me
 
 echo "A lab that comes from a pipe isn't read again during a wait."
 same "$(cat lab | code_of flock locks/y.lock "$PROGRAM" run --lab /dev/stdin --wait 1s pair true)" 75
