@@ -596,6 +596,16 @@ test "a waiter follows the lab's new cabling, even through a save that isn't ato
   })
 }
 
+test "a script that starts while the lab is being saved isn't refused" {
+  with_lab(() => {
+    write_file("lab", "")
+    script = start_command("run triangle true")
+    wait(10ms)
+    write_file("lab", example_lab)
+    expect script.wait_for_exit(2s) == 0 and grants() == ["cedar elm birch"]
+  })
+}
+
 // The example lab with a spare router and its cable listed first, so that every position changes.
 fn with_spare() -> Text {
   "router fir ex4300\ncable fir:0 ash:0\n{example_lab.utf8_lossy()}"
