@@ -606,6 +606,49 @@ test "a script that starts while the lab is being saved isn't refused" {
   })
 }
 
+// Saves the lab as most programs do, by emptying the file first.
+fn save_in_place(lab: [u8]) {
+  write_file("lab", "")
+  wait(400ms)
+  write_file("lab", lab)
+}
+
+test "no command takes a lab that's being saved for an empty one" {
+  command = each("run --wait 0s triangle true", "check triangle", "status")
+  with_lab(() => {
+    usual = run_command(command)
+    delay = 100ms * each(0..6)
+    (_, outcome) = tasks.all(
+      () => save_in_place(example_lab),
+      () => {
+        wait(delay)
+        run_command(command)
+      },
+    )
+
+    expect outcome == usual
+  })
+}
+
+test "a waiter outlasts two saves, however far apart they are" {
+  with_lab(() => while_stranger_holds("birch", () => {
+    waiter = start_command("run triangle true")
+    wait(1s)
+    save_in_place(with_spare())
+    wait(100ms * each(0..15))
+    save_in_place(example_lab)
+    expect waiter.wait_for_exit(5s) is none
+  }))
+}
+
+test "a lab that stays empty has no match" {
+  with_lab(() => {
+    write_file("lab", "")
+    expect run_command("run triangle true")
+      == refusal(69, "impossible in this lab: no router has bgp")
+  })
+}
+
 // The example lab with a spare router and its cable listed first, so that every position changes.
 fn with_spare() -> Text {
   "router fir ex4300\ncable fir:0 ash:0\n{example_lab.utf8_lossy()}"
