@@ -35,8 +35,8 @@
 - A mark lasts as long as its waiter, even a suspended one, and doesn't keep strangers out. `status`
   shows its process. If its file is removed, the waiter marks again at the back of the queue.
 - A waiter follows edits to the lab file, a second after it sees one, and fails if the file is then
-  unreadable or invalid, or the request impossible. Replace the file by renaming, or a script that
-  starts during the save may read half of it.
+  unreadable or invalid, or the request impossible. A lab file that's empty is read again a second
+  later. Replace the file by renaming, or a script that starts during the save may read half of it.
 - An edit never costs a mark its place in the queue, and doesn't move one whose routers can still play
   their roles. Any other mark is on no router until the search finds a new match.
 - A waiter fails if it finds the lock folder missing, even for a moment.

@@ -267,9 +267,10 @@ pub fn borrow(lab_path: Path, lock_folder: Path, request: Request, patience: Pat
   // A waiting script holds no equipment, whether it's pausing, searching or about to try again.
   claim before pause { locks.holds_nothing() }
   claim before inputs.LabFile.refresh { locks.holds_nothing() }
+  claim before inputs.read_lab { locks.holds_nothing() }
   claim before search.find { locks.holds_nothing() }
   claim before locks.take_all { locks.holds_nothing() }
-  claim never uses tasks except [pause, inputs.LabFile.refresh]
+  claim never uses tasks except [pause, inputs.LabFile.refresh, inputs.read_lab]
   claim never uses Timer
 
   // The marks were read with the routers already locked, and none on them had a better right.

@@ -25,19 +25,26 @@ pub fn read_request(file: Path) -> Request {
   requests.parse(read_text(file)) catch Mistake(mistake) { fail in_file(file, mistake) }
 }
 
+// A pipe, as from a shell's <(…), can only be read once, and so never changes.
+fn is_read_once(file: Path) -> Bool {
+  (io.stat(file) is some(stat) and stat.kind is not :file) catch _ { false }
+}
+
 pub fn read_lab(file: Path) -> LabFile {
-  text = read_text(file)
+  var text = read_text(file)
+  if text.is_empty() and not is_read_once(file) {
+    _ = tasks.sleep(time_to_save)
+    text = read_text(file)
+  }
+
   lab = labs.parse(text) catch mistake { fail in_file(file, mistake) }
   LabFile { text, lab }
 }
 
-// A pipe, as from a shell's <(…), can only be read once, and so never changes. A file that can't be
-// read may be in the middle of a save, and `read_lab` will report it if it isn't.
+// A file that can't be read may be in the middle of a save, and `read_lab` will report it if it
+// isn't.
 fn LabFile.is_current(self, file: Path) -> Bool {
-  ((io.stat(file) is some(stat) and stat.kind is not :file)
-      or io.read(file) == @text.bytes) catch _ {
-    false
-  }
+  is_read_once(file) or ((io.read(file) == @text.bytes) catch _ { false })
 }
 
 // Reads the lab again if it has been edited, and returns whether it had been.

@@ -105,3 +105,8 @@ same "$(TESTBED_ROUTER_USER=me "$PROGRAM" run single printenv TESTBED_ROUTER_USE
 
 echo "A lab that comes from a pipe isn't read again during a wait."
 same "$(cat lab | code_of flock locks/y.lock "$PROGRAM" run --lab /dev/stdin --wait 1s pair true)" 75
+
+echo "Nor is one that's empty."
+mkfifo pipe
+: > pipe &
+same "$(code_of timeout 20 "$PROGRAM" check --lab pipe pair)" 69
