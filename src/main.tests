@@ -326,6 +326,13 @@ test "an undecided request that runs out of time isn't called impossible" {
   })
 }
 
+test "a waiter doesn't say that every match is in use when it just hasn't found the free one" {
+  with_lab(() => while_stranger_holds("elm", () => {
+    expect run_command("run --effort 1 --wait 5s triangle true").stderr.lines().last()
+      == "testbed: gave up: the search hasn't decided whether a match is free"
+  }))
+}
+
 test "a router that a stranger takes at any moment isn't granted" {
   with_lab(() => {
     expect routers_that_are("taken").is_empty()
