@@ -230,6 +230,10 @@ fn Waiter.seek_target(edit self, deadline: MonotonicTime) {
 }
 
 fn Waiter.situation(self) -> Str {
+  claim if result == "every match is in use or marked" {
+    @searched_in_vain is some(free) and search.has_no_match(@lab, @request, free)
+  }
+
   if @target is none {
     "the search hasn't decided whether the lab has a match"
   } else {

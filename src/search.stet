@@ -37,16 +37,18 @@ pub fn with_routers(lab: Lab, request: Request, names: [Text]) -> Arrangement? {
   if arrangement.is_valid(lab, request) { arrangement } else { none }
 }
 
+pub spec fn has_no_match(lab: Lab, request: Request, usable: [Size]) -> Bool {
+  every arrangement: Arrangement {
+    not (satisfies(lab, request, arrangement)
+      and every router in arrangement.routers { usable.has(router) })
+  }
+}
+
 // Looks among the `usable` routers for about `effort` steps, and prefers the lowest total of
 // `prices`.
 pub fn find(lab: Lab, request: Request, usable: [Size], prices: [Int], effort: Int) -> Answer {
   claim if result is :found(arrangement) { satisfies(lab, request, arrangement) }
-  claim if result is :impossible {
-    every arrangement: Arrangement {
-      not (satisfies(lab, request, arrangement)
-        and every router in arrangement.routers { usable.has(router) })
-    }
-  }
+  claim if result is :impossible { has_no_match(lab, request, usable) }
 
   wiring = Wiring.of(lab)
   puzzle = Puzzle {
