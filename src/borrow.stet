@@ -50,8 +50,13 @@ type Waiter {
   target_effort: Int?,
   // The free routers at the last search that found nothing, so that it isn't repeated.
   searched_in_vain: List<Size>? = none,
+  // Whether that search proved that they have no match, and didn't just run out of steps.
+  are_free_ruled_out: Bool = false,
 }
   claim if @target is some(target) { satisfies(@lab, @request, target) }
+  claim if @are_free_ruled_out {
+    @searched_in_vain is some(free) and search.has_no_match(@lab, @request, free)
+  }
 
 fn Waiter.new(lab: Lab, request: Request, effort: Int) -> Waiter {
   Waiter { lab, request, effort, target_effort: effort }
@@ -72,13 +77,12 @@ fn Waiter.target_names(self) -> List<Text> { @target?.router_names(@lab) else []
 
 fn Waiter.choose(edit self, free: List<Size>) -> Arrangement? {
   claim if result is some(arrangement) { satisfies(@lab, @request, arrangement) }
+  claim if result is none { @searched_in_vain == free }
 
   if @searched_in_vain != free {
-    if search.find(@lab, @request, free, @lab.prices(), @effort) is :found(arrangement) {
-      return arrangement
-    }
-
-    @searched_in_vain = free
+    answer = search.find(@lab, @request, free, @lab.prices(), @effort)
+    if answer is :found(arrangement) { return arrangement }
+    (@searched_in_vain, @are_free_ruled_out) = (free, answer is :impossible)
   }
 
   // The target may have taken more effort to find than that search had.
@@ -236,8 +240,10 @@ fn Waiter.situation(self) -> Str {
 
   if @target is none {
     "the search hasn't decided whether the lab has a match"
-  } else {
+  } else if @are_free_ruled_out {
     "every match is in use or marked"
+  } else {
+    "the search hasn't decided whether a match is free"
   }
 }
 
