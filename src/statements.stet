@@ -34,3 +34,4 @@ expect parse("\u{feff}# A lab\r\n\r\n router\ta  b # c\r\n")
 
 expect parse("router a\nswitch b") fails Mistake { line: 2, .. }
 expect parse("router a\u{0}") fails Mistake { line: 1, .. }
+expect parse("router a # first\rrouter b") fails Mistake { line: 1, .. }
