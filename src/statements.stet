@@ -35,3 +35,15 @@ expect parse("\u{feff}# A lab\r\n\r\n router\ta  b # c\r\n")
 expect parse("router a\nswitch b") fails Mistake { line: 2, .. }
 expect parse("router a\u{0}") fails Mistake { line: 1, .. }
 expect parse("router a # first\rrouter b") fails Mistake { line: 1, .. }
+
+test "whatever ends its lines, a file is read in full or refused" {
+  endings: List<Text> = ["\n", "\r\n", "\r\r\n", "\r", "\n\r"]
+  comment = each("", " # a comment")
+  text = "router a{comment}{each(endings)}router b{comment}{each(endings)}cable a b{each(endings)}"
+  statements = parse(text) catch _ {
+    expect text.replace("\r\n", "").has('\r')
+    return
+  }
+
+  expect statements.map(statement => statement.words.join(" ")) == ["a", "b", "a b"]
+}
