@@ -11,6 +11,10 @@ pub fn Statement.mistake(self, message: Str) -> Mistake { Mistake { line: @line,
 pub fn parse(text: Str) -> List<Statement> {
   var statements = List<Statement>()
   for index, line in text.trim_prefix("\u{feff}").lines() {
+    if line.trim().has('\r') {
+      fail Mistake { line: index + 1, message: "a line has to end with LF or CR LF, not CR alone" }
+    }
+
     (code, _) = line.cut('#')
     words: List<Text> = code.words().map(word => copy word)
     keyword = words.first() else continue
