@@ -55,3 +55,9 @@ test "a dead mark doesn't count if this user may not remove it" {
   FileControl.remove_in.answer_next(:failed(:denied))
   expect live(folder).is_empty() and folder.list_names().size == 1
 }
+
+test "a folder that's named like a mark is left alone" {
+  folder = io.Folder.open_or_create("locks")
+  folder.make_folders("2027-01-09.mark")
+  expect live(folder).is_empty() and folder.list_names() == ["2027-01-09.mark"]
+}
