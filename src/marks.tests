@@ -1,3 +1,4 @@
+import file_details
 import system { FakeDisk }
 import unix { FakeProcess, FileControl }
 
@@ -60,4 +61,29 @@ test "a folder that's named like a mark is left alone" {
   folder = io.Folder.open_or_create("locks")
   folder.make_folders("2027-01-09.mark")
   expect live(folder).is_empty() and folder.list_names() == ["2027-01-09.mark"]
+}
+
+type Stray = file | folder | pipe | link_to_lock | broken_link
+
+test "whatever else is named like a mark, only a waiter's is live" {
+  folder = io.Folder.open_or_create("locks")
+  own = place(folder, ["a"])
+  _held = io.lock("locks/a.lock")
+  stray: Path = "locks/5-6-7.mark"
+  match each(Stray.all) {
+    :file => io.save(stray, "a\n")
+    :folder => io.make_folders(stray)
+    :pipe => file_details.make_pipe(stray, 0o666)
+    :link_to_lock => file_details.make_symlink("a.lock", stray)
+    :broken_link => file_details.make_symlink("nowhere", stray)
+  }
+
+  expect live(folder) == [own.mark]
+}
+
+test "a mark that can't be opened isn't taken for a dead one" {
+  folder = io.Folder.open_or_create("locks")
+  own = place(folder, ["a"])
+  Fs.denied = ["locks/{own.mark.name}"]
+  expect live(folder) fails io.Error { reason: :denied, .. }
 }
