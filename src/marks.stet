@@ -43,7 +43,12 @@ fn parse_name(name: Str) -> (u32, u32)? {
 // Returns none if the mark's waiter has gone, and tidies its file away if this user may.
 fn read_if_live(folder: io.Folder, name: Str) -> Mark? {
   (ticket, pid) = try parse_name(name)
-  file = folder.open(name) catch io.Error { reason: :missing, .. } { return none }
+  file = folder.open(name) catch e {
+    // A waiter's mark is always a plain file.
+    if e.reason is :missing | :is_folder | :not_file | :link { return none }
+    fail e
+  }
+
   if locks.try_lock(file, :shared) {
     folder.remove(name, durable: false) catch io.Error { reason: :denied, .. } {}
     return none
