@@ -452,6 +452,17 @@ test "a script that's killed at any moment leaves nothing in the way" {
   })
 }
 
+test "a waiter names the mark that has the last ticket, and leaves no files" {
+  with_lab(() => while_stranger_holds("birch", () => {
+    forged = "locks/4294967295-1-0.mark"
+    _lock = main_host().run_function(() => io.lock("locks/4294967295-1-0.mark"))
+    outcome = run_command("run --wait 5s --mark-after 0s triangle true")
+    expect outcome.exit_code == 74 and outcome.stderr.contains(forged)
+    names = main_host().run_function(() => io.list_names("locks"))
+    expect names.count(name => name.ends_with(".mark")) == 1
+  }))
+}
+
 test "a mark that's being made isn't taken for a dead one" {
   with_lab(() => while_stranger_holds("birch", () => {
     expect routers_that_are("taken") == ["birch"]
