@@ -87,3 +87,15 @@ test "a mark that can't be opened isn't taken for a dead one" {
   Fs.denied = ["locks/{own.mark.name}"]
   expect live(folder) fails io.Error { reason: :denied, .. }
 }
+
+test "a mark that was placed is seen, and is last, whatever ticket is before it" (ticket: u32) {
+  folder = io.Folder.open_or_create("locks")
+  earlier = each(ticket, u32.max_value() - 1, u32.max_value())
+  _earlier = io.lock("locks/{earlier}-1-0.mark")
+  own = place(folder, ["a"]) catch _ {
+    expect earlier == u32.max_value()
+    return
+  }
+
+  expect live(folder).last() == own.mark
+}
