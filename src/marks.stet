@@ -6,7 +6,7 @@ import ./locks
 
 // The file is named TICKET-PID-RANDOM.mark. Names are never reused, so whoever removes a dead mark
 // can't remove a live one by mistake.
-pub data Mark { name: Text, ticket: Int, pid: Int, routers: List<Text> }
+pub data Mark { name: Text, ticket: u32, pid: Int, routers: List<Text> }
 
 // This script's own mark, which dies when it's dropped.
 pub type OwnMark { pub readonly mark: Mark, file: io.File }
@@ -79,7 +79,11 @@ pub fn place(folder: io.Folder, routers: [Text]) -> OwnMark {
     last live returned others and every other in others { other.ticket < result.mark.ticket }
   }
 
-  ticket = (live(folder).last()?.ticket else 0) + 1
+  ticket: u32 = match live(folder).last() {
+    some(latest) => latest.ticket.checked_add(1) else fail folder.error(latest.name, :too_large)
+    none => 1
+  }
+
   pid = Process.pid()
   name = "{ticket}-{pid}-{Random.below(1 << 62).hex(16)}.mark"
 
