@@ -99,3 +99,10 @@ test "a mark that was placed is seen, and is last, whatever ticket is before it"
 
   expect live(folder).last() == own.mark
 }
+
+test "a mark that a full disk stops leaves no file" {
+  folder = io.Folder.open_or_create("locks")
+  Fs.free_bytes = 0
+  expect place(folder, ["a"]) fails io.Error { reason: :full, .. }
+  expect folder.list_names().is_empty()
+}
