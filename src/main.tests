@@ -452,6 +452,23 @@ test "a script that's killed at any moment leaves nothing in the way" {
   })
 }
 
+test "a disk that fails at any call grants nothing that's taken, and leaves no draft" {
+  with_lab(() => while_stranger_holds("birch", () => {
+    call = each(0..=300)
+    main_host().edit_disk(disk => { disk.failing_calls = [call] })
+    code = run_command("run --wait 50ms --mark-after 0s triangle true").exit_code
+    main_host().edit_disk(disk => {
+      if call == 300 { expect not disk.failing_calls.is_empty() }  // So no call was left out.
+      disk.failing_calls = []
+    })
+
+    expect code is 65 | 74 | 75 and grants().is_empty()
+    names = main_host().run_function(() => io.list_names("locks"))
+    expect not names.any(name => name.starts_with(".draft"))
+    expect routers_that_are("taken") == ["birch"] and marked_routers().is_empty()
+  }))
+}
+
 test "a waiter names the mark that has the last ticket, and leaves no files" {
   with_lab(() => while_stranger_holds("birch", () => {
     forged = "locks/4294967295-1-0.mark"
