@@ -25,20 +25,24 @@ pub fn try_lock(file: io.File, mode: system.Lock) -> Bool {
   }
 }
 
-// Makes a file that every user of the folder can open, whatever our umask. It has a name that
-// nobody looks at, so that it can be finished before it's renamed.
-pub fn create_draft(folder: io.Folder) -> (Text, io.File) {
-  name = ".draft-{Random.below(1 << 62).hex(16)}"
-  file = folder.create_new(name, replacing: none)
-  file_details.set_metadata(file, mode: 0o666)
-  (name, file)
+// Makes a file that every user of the folder can open, whatever our umask. Until `prepare` has
+// finished it, it has a name that nobody looks at.
+pub fn create(folder: io.Folder, name: Str, prepare: fn(io.File) fails io.Error) -> io.File {
+  draft = ".draft-{Random.below(1 << 62).hex(16)}"
+  {
+    file = folder.create_new(draft, replacing: none)
+    file_details.set_metadata(file, mode: 0o666)
+    prepare(file)
+    folder.rename_new(draft, name, durable: false)
+    file
+  } catch e {
+    folder.remove(draft, durable: false) catch _ {}  // The first failure is the one to report.
+    fail e
+  }
 }
 
 fn create_lock_file(folder: io.Folder, name: Str) {
-  (draft, _) = create_draft(folder)
-  folder.rename_new(draft, name, durable: false) catch io.Error { reason: :exists, .. } {
-    folder.remove(draft, durable: false)
-  }
+  _ = create(folder, name, _ => {}) catch io.Error { reason: :exists, .. } { return }
 }
 
 // Linux can only be asked by trying a lock. This one is shared, so that scripts which are looking

@@ -334,9 +334,10 @@ test "a waiter doesn't say that every match is in use when it just hasn't found 
 }
 
 test "a router that a stranger takes at any moment isn't granted" {
+  has_lock_files = each(true, false)
   with_lab(() => {
-    expect routers_that_are("taken").is_empty()
-    operation = each(1..=60)
+    if has_lock_files { expect routers_that_are("taken").is_empty() }
+    operation = each(1..=100)
     (outcome, theft) = sim.pause_at_file_operation(
       operation,
       1m,
@@ -348,7 +349,7 @@ test "a router that a stranger takes at any moment isn't granted" {
     )
 
     expect outcome == CommandResult {}
-    if operation == 60 { expect theft is none }  // So no moment was left out.
+    if operation == 100 { expect theft is none }  // So no moment was left out.
     expect grants() == [if theft is some(some(_)) { "ash oak birch" } else { "cedar elm birch" }]
   })
 }

@@ -66,10 +66,12 @@ pub fn live(folder: io.Folder) -> List<Mark> {
   marks
 }
 
-// Moves the mark, which keeps its place in the queue. Only the file's first line is read, so this
-// is one write, and the mark is never empty meanwhile.
+// Only the file's first line is read, so this is one write, and the mark is never empty meanwhile.
+fn write_routers(file: io.File, routers: [Text]) { file.write_at(0, "{routers.join(" ")}\n") }
+
+// Moves the mark, which keeps its place in the queue.
 pub fn OwnMark.move_to(edit self, routers: [Text]) {
-  @file.write_at(0, "{routers.join(" ")}\n")
+  write_routers(@file, routers)
   @mark.routers = routers
 }
 
@@ -88,10 +90,10 @@ pub fn place(folder: io.Folder, routers: [Text]) -> OwnMark {
   name = "{ticket}-{pid}-{Random.below(1 << 62).hex(16)}.mark"
 
   // It's locked before it has its name, or it could be taken for dead.
-  (draft, file) = locks.create_draft(folder)
-  if not locks.try_lock(file, :exclusive) { fail file.error(:busy) }
-  var own = OwnMark { mark: Mark { name, ticket, pid, routers: [] }, file }
-  own.move_to(routers)
-  folder.rename_new(draft, name, durable: false)
-  own
+  file = locks.create(folder, name, draft => {
+    if not locks.try_lock(draft, :exclusive) { fail draft.error(:busy) }
+    write_routers(draft, routers)
+  })
+
+  OwnMark { mark: Mark { name, ticket, pid, routers }, file }
 }
