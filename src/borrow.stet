@@ -255,6 +255,12 @@ spec fn is_ours_or_later(mark: Mark) -> Bool {
   }
 }
 
+// This very lab was searched for the request, or was seen to have the match from an earlier one.
+spec fn was_weighed(lab: Lab, request: Request) -> Bool {
+  search.find_in_whole_lab(lab, request, _) called
+    or search.with_routers(lab, request, _) returned some(_)
+}
+
 // Waits for a match to come free, and takes it.
 pub fn borrow(lab_path: Path, lock_folder: Path, request: Request, patience: Patience) -> Grant {
   // It grants or refuses the request that was made, in the lab as it was last read.
@@ -269,6 +275,12 @@ pub fn borrow(lab_path: Path, lock_folder: Path, request: Request, patience: Pat
   // A request is queued only after a search of the whole lab, and never once that has ruled it out.
   claim before inputs.LabFile.refresh {
     search.find_in_whole_lab called and search.find_in_whole_lab never returned :impossible
+  }
+
+  // That goes for each edit of the lab too, and for making a mark.
+  claim before inputs.LabFile.refresh(current, _) { was_weighed(current.lab, request) }
+  claim before marks.place {
+    last inputs.read_lab returned latest and was_weighed(latest.lab, request)
   }
 
   claim if search.find_in_whole_lab returned :impossible { fails Failure { kind: :impossible, .. } }
@@ -309,6 +321,10 @@ pub fn borrow(lab_path: Path, lock_folder: Path, request: Request, patience: Pat
 
     // Until the first search of the whole lab, one is due.
     invariant search.find_in_whole_lab called
+      or (waiter.target is none and waiter.target_effort is not none)
+
+    // So is one after each edit.
+    invariant was_weighed(waiter.lab, request)
       or (waiter.target is none and waiter.target_effort is not none)
 
     // The mark may have moved, but it has the place that it was given.

@@ -90,6 +90,9 @@ fn take_one(folder: io.Folder, router: Str) -> Lock? {
 // that want the same routers don't each get a few and both back out.
 pub fn take_all(folder: io.Folder, routers: [Text]) -> Taking {
   claim never uses tasks
+
+  // A second flock on a file would replace the first, so no other kind is ever asked for.
+  claim before FileControl.flock(_, mode) { mode == :exclusive }
   claim if succeeds and result is :held(held) {
     every router in routers {
       any lock in held { lock.router == router }
