@@ -130,9 +130,17 @@ fn Waiter.take_unmarked(self, folder: io.Folder, routers: [Text]) -> locks.Takin
 // A claim can't name `tasks.sleep`, so this is the waiter's only way to it.
 fn pause(time: Duration) { _ = tasks.sleep(time) }
 
+// Some look at the folder didn't find this mark.
+spec fn was_missed(ours: Mark) -> Bool {
+  any marks.live returned seen {
+    every mark in seen { mark.name != ours.name }
+  }
+}
+
 // Tries matches among the free routers, until it holds one or there's none left.
 fn Waiter.try_to_take(edit self, folder: io.Folder) -> Attempt {
   claim @own_mark is none or @own_mark?.mark == (old @own_mark)?.mark
+  claim if (old @own_mark)?.mark is some(was) and @own_mark is none { was_missed(was) }
   claim if succeeds and result is :granted(grant) {
     grant.lab == @lab and grant.request == @request
   }
@@ -308,6 +316,11 @@ pub fn borrow(lab_path: Path, lock_folder: Path, request: Request, patience: Pat
     }
   }
 
+  // It goes to the back of the queue only if its mark has been removed.
+  claim before marks.place {
+    after marks.place returned ours { was_missed(ours.mark) }
+  }
+
   started = Clock.monotonic()
   deadline = started + patience.wait
   var lab_file = inputs.read_lab(lab_path)
@@ -332,6 +345,11 @@ pub fn borrow(lab_path: Path, lock_folder: Path, request: Request, patience: Pat
       any marks.place returned ours {
         ours.mark.ticket == own.mark.ticket and ours.mark.name == own.mark.name
       }
+    }
+
+    // No mark of ours is forgotten while it's still in the folder.
+    invariant after marks.place returned ours {
+      (waiter.own_mark is some(own) and own.mark.name == ours.mark.name) or was_missed(ours.mark)
     }
 
     // It's opened anew each time, in case someone has replaced it.
