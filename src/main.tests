@@ -1,5 +1,6 @@
 // These tests run the real main on a simulated machine.
 import exec { Script }
+import file_details
 import sim
 import tasks
 import unix { SignalKind }
@@ -351,6 +352,17 @@ test "a router that a stranger takes at any moment isn't granted" {
     expect outcome == CommandResult {}
     if operation == 100 { expect theft is none }  // So no moment was left out.
     expect grants() == [if theft is some(some(_)) { "ash oak birch" } else { "cedar elm birch" }]
+  })
+}
+
+test "a lock file that this user can't write is named, and no command is run" {
+  mode = each(0o444, 0o000)
+  with_lab(() => {
+    write_file("locks/elm.lock", "")
+    main_host()
+      .run_function(() => file_details.set_metadata(io.open_to_write("locks/elm.lock"), mode: mode))
+    expect run_command("run triangle true") == refusal(74, "locks/elm.lock: access is denied")
+    expect grants().is_empty()
   })
 }
 
