@@ -8,7 +8,31 @@
 - **Does a mark keep out only smaller tests?** Here it keeps out every script that has no earlier
   mark, since a stream of equal or larger tests would starve the waiter just as well.
 - **What if the search can neither find a match nor prove that there's none?** Here the request is
-  queued, and the search goes on with more effort.
+  queued, and the search of the whole lab goes on with more effort. That of the free routers keeps to
+  `--effort`, so a waiter can miss a free match, and then says that the search is undecided. More
+  effort there would keep a core busy, and make the waiter slow to notice routers coming free.
+- **Should a mark ever give way?** Here it doesn't. If a stranger keeps one of its routers for days,
+  the rest stand idle, and the waiter starves while small tests nibble at another match. A suspended
+  waiter's routers stand idle too. A mark could instead move or lapse after a set time.
+- **Should a lock file that can't be used stop the run?** Here it fails with 74 and names the file,
+  even if another match is free. That covers a link or a folder, and a file that another user's
+  `flock` made under umask 022. The router could instead count as taken, but a script might then wait
+  for it for ever.
+- **Should a waiter outlast a missing lock folder, or a full disk?** Here it fails with 74, even if the
+  folder is gone for only a moment, or it's only the mark that can't be written. It could wait on.
+- **May lock files be removed, as a cleaner of /tmp does?** Here not while they're in use, or the
+  router is granted twice. Nothing in the folder could show that it's still held.
+- **May strangers take shared locks?** Here one keeps scripts out, but `status` shows the router as
+  free, and each costs a try about 20 ms that `--wait` doesn't cut short. Seeing them would take an
+  exclusive look, which would mislead other scripts.
+- **Is it enough that a waiter holds a router only for the instant of a look?** One that's suspended in
+  that instant keeps the router until it goes on. Reading /proc/locks would avoid that, but misses
+  holders in other containers.
+- **Must a lab be safe to save in place?** Here only an empty file is read again, so a half-written one
+  is believed. Waiting for the file to settle would cost a second to each run that follows a save.
+- **Should testbed stay as the command's parent?** Here it does, so that the locks last if the command
+  closes them. But it can't tell who sent a signal. One to the whole process group reaches the command
+  twice, as does Ctrl-C if all three streams are redirected, and `kill -INT` is dropped at a terminal.
 
 ## Rules that must always hold
 1. The arrangement that I'm granted has every feature and cable that I asked for, and no router or
@@ -39,10 +63,13 @@
   later. Replace the file by renaming, or a script that starts during the save may read half of it.
 - An edit never costs a mark its place in the queue, and doesn't move one whose routers can still play
   their roles. Any other mark is on no router until the search finds a new match.
-- A waiter fails if it finds the lock folder missing, even for a moment.
+- A folder, pipe or link that's named like a mark is passed over. A waiter fails with 74 if it has to
+  mark behind a live mark with the last ticket, 4294967295.
+- A carriage return in the middle of a line is an error, even in a comment.
 - A `run` inside a test command never waits, because that command already holds routers. Its own
   command is told only its own arrangement, and inherits no variable that begins with
-  `TESTBED_ROUTER_`, `TESTBED_FD_` or `TESTBED_PORTS_`.
+  `TESTBED_ROUTER_`, `TESTBED_FD_` or `TESTBED_PORTS_`. It's known by `TESTBED_ROUTERS`, so one under
+  `env -i` or sudo does wait.
 - Routers stay taken until testbed, the command and every process that inherited their locks have
   ended. If testbed is killed, the command goes on.
 - TERM, HUP, USR1 and USR2 are passed on to the command. So are INT and QUIT, unless a standard stream
@@ -50,4 +77,5 @@
 - The command inherits testbed's variables, apart from those that begin with `STET_`, and its
   descriptors. The locks are numbered from 10, out of a shell script's way. If the command inherits a
   descriptor there or below, they take the lowest free numbers from 3, and inherited ones below the
-  last lock count toward the limit of 64.
+  last lock count toward the limit of 64. Of those, a pipe is made blocking, and a folder, a datagram
+  socket or a device such as /dev/null counts as free and is replaced, since Stet can't pass it on.

@@ -44,14 +44,16 @@ Features are any words that you like, and a router's model counts as one. `#` be
 
 The exit code is the command's. testbed's own are 2 for bad usage, 65 for a bad lab or request, 69
 for an impossible request, 74 for trouble with the lock folder, 75 for giving up, and 126 or 127 if
-the command can't be run. A command can be passed at most 64 routers.
+the command can't be run. It's 101 if `check` or `status` can't write its output. A command can be
+passed at most 64 routers.
 
 ## Sharing the lab
 Everyone has to use the same lock folder, on one machine. Make it writable by the lab's group, and
 not sticky. A router is taken while anyone has an flock on `NAME.lock` there, so other programs can
-take part with `flock`. They should wait a moment (`flock -w 1`), because testbed looks at a router
-by holding a shared lock for an instant. Run `testbed status` after adding routers, which makes lock
-files that every user can open, and never remove one that's in use.
+take part with `flock`. They should take an exclusive lock, since `status` doesn't show a shared one,
+and wait a moment (`flock -w 1`), because testbed looks at a router by holding a shared lock for an
+instant. Run `testbed status` after adding routers, which makes lock files that every user can open,
+and never remove one that's in use.
 
 ## What's proved, and what's tested
 The proofs are about the lab, the request and the marks as they were last read. Most say that
@@ -62,25 +64,30 @@ is only tested.
   and cable, and no router or cable plays two parts. It's proved that no two routers share a name, and
   that each `TESTBED_ROUTER_a` and `TESTBED_PORTS_1` that testbed sets is that arrangement's, with the
   ports the right way round. The rest of reading the two files is only tested, as are
-  `TESTBED_ROUTERS`, `TESTBED_FD_a` and what `check` prints.
+  `TESTBED_ROUTERS`, `TESTBED_FD_a`, what `check` prints and that an outer run's variables are gone.
 - **A router has one user.** It's proved that a grant has an exclusive flock for each of its routers,
-  and that each file's name was checked after it was locked. That check itself is only tested, as is
-  that the locks last as long as the command and keep others out.
+  that taking them asks for no other kind, and that each file's name was checked after it was locked.
+  That check itself is only tested, as is that the locks last as long as the command and keep others
+  out.
 - **A waiting script holds no equipment.** It's proved that the routers that a script has taken are
   given back before it pauses, searches or tries again. That closing a lock's file frees the router is
-  only tested, as are backing out halfway through a set and that a `run` inside a test never waits.
+  only tested, as are backing out halfway through a set, that a look's shared lock ends and that a
+  `run` inside a test never waits.
 - **A refusal is deserved.** It's proved that `run` and `check` call a request impossible only if no
-  arrangement in the whole lab satisfies it, and that `run` searches the whole lab before it queues a
-  request, and refuses once that search has ruled it out. That the search decides, and finds the match
-  with the commonest models, is only compared with trying everything on small random labs.
+  arrangement in the whole lab satisfies it. Before `run` marks or goes round to try again, it has
+  searched the whole lab, or seen that its match survived an edit, and it refuses once that search has
+  ruled the request out. It says that every match is in use only if the routers that it last saw as
+  free have none. That the search decides, and finds the match with the commonest models, is only
+  compared with trying everything on small random labs.
 - **Marks are obeyed.** It's proved that a script reads the marks after it has locked its routers, and
   keeps them only if every mark on them is its own or later than one that it made. It's also proved
-  that marks are in a strict order, that a new one goes after all that were seen, and that neither
-  moving a mark nor taking in an edited lab changes its place. Writing and reading the marks' files is
-  only tested, as are where a mark goes, that a removed one loses its place and that a mark ends
-  starvation.
+  that marks are in a strict order, that a new one goes after all that were seen, that a mark keeps its
+  place when it moves, and that a script marks again only if a look at the folder has missed its
+  mark. Writing and reading the marks' files is only tested, as are where a mark goes, that a removed
+  one loses its place and that a mark ends starvation once its routers' holders have finished.
 - **Only tested:** that a killed script leaves nothing in the way, the passing on of signals, Ctrl-C at
   a terminal, and exit codes.
 
-The tests kill a simulated script at each of its file operations, or have someone take a router, mark
-it or remove its lock file there. The scripts in test/ use real processes, all of one user.
+The tests kill a simulated script at each of its file operations, fail that operation, or have someone
+take a router, mark it or remove its lock file there. The scripts in test/ use real processes, all of
+one user.
