@@ -76,9 +76,9 @@ is only tested.
 - **A refusal is deserved.** It's proved that `run` and `check` call a request impossible only if no
   arrangement in the whole lab satisfies it. Before `run` marks or goes round to try again, it has
   searched the whole lab, or seen that its match survived an edit, and it refuses once that search has
-  ruled the request out. It says that every match is in use only if the routers that it last saw as
-  free have none. That the search decides, and finds the match with the commonest models, is only
-  compared with trying everything on small random labs.
+  ruled the request out. It says that every match is in use only if its last fruitless search of the
+  free routers proved that. That the search decides, and finds the match with the commonest models, is
+  only compared with trying everything on small random labs.
 - **Marks are obeyed.** It's proved that a script reads the marks after it has locked its routers, and
   keeps them only if every mark on them is its own or later than one that it made. It's also proved
   that marks are in a strict order, that a new one goes after all that were seen, that a mark keeps its
