@@ -50,3 +50,90 @@ for _ in 1 2 3 4 5; do
   wait_for_job
   same "$code $(cat out)" '143 cleaned'
 done
+
+# A test command that notes each signal $1, until the file "go" appears.
+cat > "$top/counts" <<'END'
+trap "echo >> signals" $1
+: > signals
+: > started
+for _ in $(seq 1200); do [ -e go ] && break; sleep 0.05 & wait $!; done
+flock -n locks/$TESTBED_ROUTER_a.lock true || exit 7
+END
+
+has_had() { [ "$(wc -l < signals)" -ge "$1" ]; }
+
+# Waits for the command's signal number $1, and then for longer than another could be late.
+settles_at() {
+  eventually has_had $1
+  sleep 0.6
+  same "$(wc -l < signals)" $1
+}
+
+# Sends the signal $1 in each way to a job that the other arguments begin.
+each_way_arrives_once() {
+  local signal=$1
+  case="$*"
+  start_job "${@:2}" bash "$top/counts" $signal
+  trap ': > go' EXIT
+
+  kill -$signal $job
+  settles_at 1
+  kill -$signal -- -$job
+  settles_at 2
+  kill -$signal $job
+  settles_at 3
+
+  # Two signals that come together can count as one, so here testbed is late to see its own.
+  kill -STOP $job
+  kill -$signal -- -$job
+  sleep 0.6
+  kill -CONT $job
+  settles_at 4
+
+  : > go
+  wait_for_job
+  same $code 7
+}
+
+each_signal_arrives_once() {
+  local checks=() failures=0
+  for signal in TERM HUP INT QUIT USR1 USR2; do
+    each_way_arrives_once $signal "$@" &
+    checks+=($!)
+  done
+  for check in "${checks[@]}"; do wait $check || failures=$((failures + 1)); done
+  same "$failures failures" '0 failures'
+}
+
+echo "Each signal reaches the command once, whether it's sent to testbed or to its group."
+each_signal_arrives_once "${run[@]}"
+
+echo "So it does through a run inside a run."
+each_signal_arrives_once "${run[@]}" "${run[@]}"
+
+echo "So it does if the command has left the group, as timeout(1) does."
+each_signal_arrives_once "${run[@]}" setsid
+each_signal_arrives_once "${run[@]}" setsid "${run[@]}"
+
+echo "So it does if the job began by ignoring INT and QUIT, and the command wants them."
+each_signal_arrives_once env --ignore-signal=INT,QUIT "${run[@]}" env --default-signal=INT,QUIT
+
+echo "A signal to the group reaches the command's children, and then nothing of the job is left."
+is_job_gone() { ! grep -qsE "^[0-9]+ \(.*\) [^Z] [0-9]+ $job " /proc/[0-9]*/stat; }
+for signal in TERM KILL; do
+  start_job "${run[@]}" sh -c 'sleep 60 & sleep 0.05; : > started; wait'
+  kill -$signal -- -$job
+  wait_for_job 2> /dev/null
+  eventually is_job_gone
+  flock -n locks/x.lock true
+done
+
+echo "Nor is anything left if testbed alone is killed, once the command has ended."
+start_job "${run[@]}" bash "$top/counts" TERM
+kill -KILL $job
+wait_for_job 2> /dev/null
+kill -TERM -- -$job
+settles_at 1
+: > go
+eventually is_job_gone
+flock -n locks/x.lock true

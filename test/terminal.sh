@@ -63,12 +63,20 @@ echo "At a terminal, Ctrl-C and Ctrl-\\ reach the command once, and it cleans up
 same "$(at_terminal "$noting" 'printf "\003"') $(cat signals)" '7 INT while locked'
 same "$(at_terminal "$noting" 'printf "\034"') $(cat signals)" '7 QUIT while locked'
 
-# Two signals that come together can count as one, so here testbed alone gets the first.
-echo "testbed adds no INT of its own, whichever stream is the terminal."
-for others in '> out 2> err' '< /dev/null 2> err' '< /dev/null > out'; do
-  code=$(at_terminal "$noting $others" 'kill -INT $(cat testbed.pid); sleep 0.3; printf "\034"')
-  same "$code $(cat signals)" '7 QUIT while locked'
+# Two signals that come together can count as one, so here testbed is late to see the typed one.
+# It has a parent, since script(1) stops when its own child does.
+type_int='kill -STOP $(cat testbed.pid); printf "\003"; sleep 0.3; kill -CONT $(cat testbed.pid)'
+below_shell='trap : INT; "$PROGRAM" run single bash note_signals'
+echo "An INT that's typed or sent to testbed arrives once, whichever streams are the terminal."
+for others in '> out 2> err' '< /dev/null 2> err' '< /dev/null > out' '< /dev/null > out 2> err'; do
+  for action in "$type_int" 'kill -INT $(cat testbed.pid)'; do
+    same "$(at_terminal "$below_shell $others; exit \$?" "$action") $(cat signals)" '7 INT while locked'
+  done
 done
+
+echo "The command can read the terminal."
+echo ': > started; read -r line; echo "$line" > signals' > reads
+same "$(at_terminal '"$PROGRAM" run single sh reads' 'echo typed') $(cat signals)" '0 typed'
 
 echo "Ctrl-C ends a shell's loop of tests, and frees the router."
 echo 'echo >> runs; : > started; exec sleep 20' > long_test
