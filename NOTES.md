@@ -30,9 +30,6 @@
   holders in other containers.
 - **Must a lab be safe to save in place?** Here only an empty file is read again, so a half-written one
   is believed. Waiting for the file to settle would cost a second to each run that follows a save.
-- **Should testbed stay as the command's parent?** Here it does, so that the locks last if the command
-  closes them. But it can't tell who sent a signal. One to the whole process group reaches the command
-  twice, as does Ctrl-C if all three streams are redirected, and `kill -INT` is dropped at a terminal.
 
 ## Rules that must always hold
 1. The arrangement that I'm granted has every feature and cable that I asked for, and no router or
@@ -42,7 +39,9 @@
 4. My request is refused only if the whole lab could never satisfy it. Once the search has proved
    that, it's refused and not queued.
 5. Once I've marked an arrangement, only a script with an earlier mark can be granted its routers.
-6. A script that has died leaves no lock or mark in my way.
+6. Once testbed, the command and the command's children have ended, however that happened, no process,
+   lock or mark of that run is left in my way.
+7. Cancelling my test signals it once, and it keeps its routers until it has cleaned up.
 
 ## Other rules
 - A request doesn't forbid cables that it doesn't mention. A repeated `cable` line asks for another
@@ -72,8 +71,9 @@
   `env -i` or sudo does wait.
 - Routers stay taken until testbed, the command and every process that inherited their locks have
   ended. If testbed is killed, the command goes on.
-- TERM, HUP, USR1 and USR2 are passed on to the command. So are INT and QUIT, unless a standard stream
-  is a terminal, which sends those itself.
+- testbed stays the command's parent, so the locks last if the command closes them. The command starts
+  in testbed's process group, so it can read the terminal, and the group's signals reach its children.
+  A signal that's passed on goes to the command alone. Under nohup, HUP isn't passed on.
 - The command inherits testbed's variables, apart from those that begin with `STET_`, and its
   descriptors. The locks are numbered from 10, out of a shell script's way. If the command inherits a
   descriptor there or below, they take the lowest free numbers from 3, and inherited ones below the

@@ -47,6 +47,23 @@ for an impossible request, 74 for trouble with the lock folder, 75 for giving up
 the command can't be run. It's 101 if `check` or `status` can't write its output. A command can be
 passed at most 64 routers.
 
+## Cancelling a test
+TERM, HUP, INT, QUIT, USR1 and USR2 each reach the command once, whether they're sent to testbed, sent
+to its process group or typed at a terminal. testbed waits for the command to end, so it can clean up
+with its routers. To tell those cases apart, testbed keeps a small process in its group, which `ps`
+shows as `signal-witness` or `exe`. A signal that it gets too is taken to be the group's, and isn't
+passed on unless the command has left the group. These limits remain:
+
+- A signal that's passed on is 0.1 s late, and as much again for each nested `run`. Repeats within
+  half a second may count as one.
+- A signal that's aimed at both testbed and the witness, and not at the command, is lost. That's what
+  `killall` and `pidof` do if they're given the program's path. Its name alone is safe.
+- The command can get a signal twice if the witness has been killed, takes over 0.4 s to report, or
+  can't start, as without /proc. testbed then says so. It can also get one twice if it has left the
+  group and the sender signals both it and testbed, as a service manager may.
+- On a busy machine, a signal to the group in the millisecond when the command starts, or leaves the
+  group, can be lost or doubled.
+
 ## Sharing the lab
 Everyone has to use the same lock folder, on one machine. Make it writable by the lab's group, and
 not sticky. A router is taken while anyone has an flock on `NAME.lock` there, so other programs can

@@ -4,10 +4,12 @@ import net
 import sockets
 import system
 import tasks
-import unix { SignalKind, Terminal }
+import unix { SignalKind }
 import ./borrow { Grant }
 import ./failure { Failure }
+import ./relay
 import ./report
+import ./witness { Witness, watched, with_witness }
 
 // The most descriptors that `exec` can pass to a child.
 const max_descriptors = 64
@@ -158,40 +160,24 @@ fn start(grant: Grant, words: Words) -> exec.ChildId {
   }
 }
 
-// A terminal sends Ctrl-C and Ctrl-\ to the command itself. A second one would cut its cleanup
-// short.
-fn is_passed_on(signal: SignalKind) -> Bool {
-  has_terminal =
-    Terminal.is_terminal(:input) or Terminal.is_terminal(:output) or Terminal.is_terminal(:error)
-  not (has_terminal and signal is :int | :quit)
-}
-
-fn wait_for_exit(child: exec.ChildId, signals: sockets.SignalQueue) -> u8 {
-  loop {
-    (ending, received) = tasks.race(() => exec.wait_for_end(child), () => signals.next())
-    match ending {
-      :exited(code) => return u8(code)
-      :killed(number) => {
-        // A shell only leaves a loop at Ctrl-C if its command died of that.
-        if number == SignalKind.int.number { Signals.exit_with_signal(:int) }
-        return u8(128 + number)
-      }
-      :gone => panic("nothing else waits for the command")
-      :timed_out => {}
+fn wait_for_exit(child: exec.ChildId, signals: sockets.SignalQueue, edit witness: Witness) -> u8 {
+  (_, ending) =
+    tasks.race(() => relay.pass_on(signals, child, edit witness), () => exec.wait_for_end(child))
+  match ending {
+    :exited(code) => u8(code)
+    :killed(number) => {
+      // A shell only leaves a loop at Ctrl-C if its command died of that.
+      if number == SignalKind.int.number { Signals.exit_with_signal(:int) }
+      u8(128 + number)
     }
-
-    if received is some(signal)
-        and is_passed_on(signal)
-        and Exec.signal(child, signal, false) is :failed(reason) {
-      Log.line("testbed: can't pass {signal.name} on to the command: {reason}")
-    }
+    :gone | :timed_out => panic("nothing else waits for the command, or cancels this wait")
   }
 }
 
 // Returns the command's exit code, as a shell would give it. The grant outlasts the command, so the
 // routers stay taken even if the command closes its descriptors.
 pub fn run(grant: Grant, words: Words) -> u8 {
-  sockets.receive_signals([:term, :hup, :int, :quit, :usr1, :usr2], signals => {
-    wait_for_exit(start(grant, words), signals)
-  })
+  with_witness((edit witness) => sockets.receive_signals(watched, signals => {
+    wait_for_exit(start(grant, words), signals, edit witness)
+  }))
 }

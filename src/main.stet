@@ -15,6 +15,7 @@ import ./marks
 import ./report
 import ./request as requests
 import ./search
+import ./witness
 
 // There's no way round `borrow` and its claims. Apart from `take_all`, what may lock a file either
 // looks for an instant or locks a mark.
@@ -137,6 +138,7 @@ fn complain(kind: failure.Kind, message: Str) -> u8 {
 }
 
 fn main() -> u8 {
+  if witness.is_this_process() { return witness.serve() }
   options = cli.read<Options>("testbed") catch e { return cli.report(e) }
   perform(options) catch e {
     match e {

@@ -5,7 +5,7 @@ import sim
 import tasks
 import unix { SignalKind }
 import server/scenarios {
-  CommandResult, becomes_true, main_host, run_command, start_command, wait, write_file,
+  CommandResult, HostProcess, becomes_true, main_host, run_command, start_command, wait, write_file,
 }
 
 with scenarios
@@ -19,6 +19,7 @@ fn with_lab(scene: fn()) {
     autostart: false,
     settings: ["TESTBED_LAB=lab", "TESTBED_LOCKS=locks"],
     files: [("lab", example_lab), ("triangle", triangle), ("locks/README", "")],
+    other_programs: _ => witness.serve(),
     () => {
       Exec.register("true", Script {})
       scene()
@@ -114,6 +115,13 @@ test "check doesn't refuse what it couldn't decide" {
   })
 }
 
+const witness_file = "/proc/self/exe"
+
+// The first argument of each command so far.
+fn first_arguments() -> List<Text> {
+  Exec.calls.filter(call => call[0] != witness_file).map(call => call[1])
+}
+
 // The routers that each command so far was given.
 fn grants() -> List<Text> {
   Exec.start_settings.filter_map(start => {
@@ -132,9 +140,9 @@ test "run takes a rare router only when a stranger has a common one" {
   })
 }
 
-// The variables that the first command was given, apart from its descriptors' numbers.
+// The variables that the latest command was given, apart from its descriptors' numbers.
 fn variables() -> List<Text> {
-  Exec.start_settings[0].env
+  Exec.start_settings[Exec.start_settings.size - 1].env
     .filter(variable => not variable.name.starts_with("TESTBED_FD_"))
     .map(variable => "{variable.name}={variable.value}")
 }
@@ -193,28 +201,96 @@ test "run refuses what's impossible, and runs nothing" {
   })
 }
 
-// Sends testbed a signal while its command runs, and returns those that the command was sent.
-fn passed_on(signal: SignalKind, has_terminal: Bool) -> List<SignalKind> {
-  Exec.register("test", Script { steps: [:sleep(10s)], ignores_signals: true, code: 7 })
+// The signals that testbed has sent, apart from those that ask its witness to catch up.
+fn passed_on() -> List<SignalKind> { Exec.signals.filter(signal => witness.watched.has(signal)) }
+
+// Runs `scene` a second into a command that outlasts it, with testbed's process and its witness's.
+fn while_command_runs(has_terminal: Bool, scene: fn(HostProcess, HostProcess)) {
+  Exec.register("test", Script { steps: [:sleep(1m)], ignores_signals: true, code: 7 })
   testbed = start_command("run triangle test", has_terminal: has_terminal)
   wait(1s)
-  testbed.signal(signal)
-  wait(1s)
+  scene(testbed, HostProcess { n: testbed.n + 1 })
   expect routers_that_are("taken") == ["birch", "cedar", "elm"]
-  expect testbed.wait_for_exit(10s) == 7
-  Exec.signals
+  expect testbed.wait_for_exit(1m) == 7
 }
+
+const six_signals: List<SignalKind> = [:term, :hup, :int, :quit, :usr1, :usr2]
 
 test "a signal is passed on once, and testbed waits for the command to end" {
-  signal = each(SignalKind.term, :hup, :usr1, :usr2)
-  with_lab(() => { expect passed_on(signal, each(false, true)) == [signal] })
+  signal = each(six_signals)
+  with_lab(() => while_command_runs(each(false, true), (testbed, _) => {
+    testbed.signal(signal)
+    wait(110ms)
+    expect passed_on() == [signal]
+    wait(1s)
+    expect passed_on() == [signal] and testbed.stderr().is_empty()
+  }))
 }
 
-test "INT and QUIT are passed on unless a terminal sends them" {
-  signal = each(SignalKind.int, :quit)
-  has_terminal = each(false, true)
+// `witness_only` is as from pkill -P, and `testbed_then_group` as from timeout(1).
+type Sending = testbed_only | group | witness_only | testbed_then_group
+
+type Sendings = List<(Sending, u8)> where it.size <= 6
+
+test "just the signals that the command has missed are passed on" (sendings: Sendings) {
+  with_lab(() => while_command_runs(false, (testbed, its_witness) => {
+    var missed = List<SignalKind>()
+    for (sending, choice) in sendings {
+      signal = six_signals[choice % 6]
+      if sending is :testbed_then_group {
+        testbed.signal(signal)
+        wait(50ms)
+      }
+
+      if sending is not :witness_only { testbed.signal(signal) }
+      if sending is :testbed_only { missed.push(signal) } else { its_witness.signal(signal) }
+      wait(500ms)
+      expect passed_on() == missed
+    }
+  }))
+}
+
+test "a signal to the group doesn't hide a different one to testbed" {
+  with_lab(() => while_command_runs(false, (testbed, its_witness) => {
+    testbed.signal(:usr1)
+    its_witness.signal(:usr1)
+    wait(each(0ms, 50ms, 100ms))
+    testbed.signal(:term)
+    wait(500ms)
+    expect passed_on() == [:term]
+  }))
+}
+
+test "a witness that's slow to report a signal is waited for" {
   with_lab(() => {
-    expect passed_on(signal, has_terminal) == if has_terminal { [] } else { [signal] }
+    (ready, term) = ("{Char(u8(SignalKind.rt0.number))}", "{Char(u8(SignalKind.term.number))}")
+    steps: List<exec.ScriptStep> = [:stdout(ready), :sleep(1.35s), :stdout(term), :sleep(1h)]
+    Exec.register(witness_file, Script { steps, ignores_signals: true })
+    while_command_runs(false, (testbed, _) => {
+      testbed.signal(:term)
+      wait(1s)
+      expect passed_on().is_empty() and testbed.stderr().is_empty()
+
+      // This one it never reports.
+      testbed.signal(:term)
+      wait(500ms)
+      expect passed_on() == [:term]
+    })
+  })
+}
+
+test "a signal is passed on with a warning if the witness is dead or couldn't start" {
+  can_start = each(true, false)
+  with_lab(() => {
+    if not can_start { Exec.register(witness_file, Script { runnable: false }) }
+    while_command_runs(false, (testbed, its_witness) => {
+      if can_start { its_witness.signal(:kill) }
+      testbed.signal(:term)
+      wait(500ms)
+      expect passed_on() == [:term]
+      expect testbed.stderr()
+        == "testbed: signal-witness isn't answering, so the command may get term twice\n"
+    })
   })
 }
 
@@ -226,7 +302,7 @@ fn routers_that_are(state: Str) -> List<Text> {
 
 test "a waiter holds nothing, and runs once a match is free" {
   with_lab(() => {
-    var waiter: scenarios.HostProcess? = none
+    var waiter: HostProcess? = none
     while_stranger_holds("birch", () => {
       waiter = start_command("run triangle true")
       for _ in 0..10 {
@@ -411,7 +487,7 @@ const cedar_only = "router a mx204 mpls"
 test "a long waiter's mark keeps others off, holds nothing, and ends with its grant" {
   with_lab(() => {
     write_file("small", cedar_only)
-    var waiter: scenarios.HostProcess? = none
+    var waiter: HostProcess? = none
     while_stranger_holds("birch", () => {
       waiter = start_command("run --mark-after 5s triangle true")
       wait(4s)
@@ -585,7 +661,7 @@ test "a mark moves only to an arrangement that's nearer to being free" {
 test "waiters who want the same router get it in the order of their marks" {
   with_lab(() => {
     write_file("small", cedar_only)
-    var waiters = List<scenarios.HostProcess>()
+    var waiters = List<HostProcess>()
     while_stranger_holds(
       "cedar",
       () => for turn in 0..4 {
@@ -596,7 +672,7 @@ test "waiters who want the same router get it in the order of their marks" {
     )
 
     for waiter in waiters { expect waiter.wait_for_exit(10s) == 0 }
-    expect Exec.calls.map(call => call[1]) == ["0", "1", "2", "3"]
+    expect first_arguments() == ["0", "1", "2", "3"]
   })
 }
 
@@ -629,7 +705,7 @@ fn recabled(cables: Str) -> Text {
 
 test "a waiter follows the lab's new cabling, even through a save that isn't atomic" {
   with_lab(() => {
-    var waiter: scenarios.HostProcess? = none
+    var waiter: HostProcess? = none
     while_stranger_holds("birch", () => {
       waiter = start_command("run --mark-after 0s triangle true")
       wait(1s)
@@ -722,7 +798,7 @@ test "an edit to the lab leaves the waiters in their order" {
     })
 
     wait(5s)
-    expect Exec.calls.map(call => call[1]) == ["first", "second"]
+    expect first_arguments() == ["first", "second"]
   })
 }
 
@@ -847,6 +923,6 @@ test "a waiter whose mark is removed makes another, at the back of the queue" {
     })
 
     wait(5s)
-    expect Exec.calls.map(call => call[1]) == ["1", "0"]
+    expect first_arguments() == ["1", "0"]
   })
 }

@@ -137,3 +137,35 @@ settles_at 1
 : > go
 eventually is_job_gone
 flock -n locks/x.lock true
+
+echo "A signal to the group isn't lost if it comes just before the command starts."
+for spins in $(seq 0 4 600); do
+  setsid "${run[@]}" sleep 20 2> /dev/null &
+  job=$!
+  until [ /proc/$job/exe -ef "$PROGRAM" -o ! -e /proc/$job ]; do :; done
+  for ((i = 0; i < spins; i++)); do :; done
+  kill -TERM -- -$job
+  wait_for_job 2> /dev/null
+  same $code 143
+done
+
+echo "The witness doesn't have testbed's name, which killall would match, and is gone when it ends."
+start_job "${run[@]}" bash "$top/counts" TERM
+witness=$(grep -lsE "^[0-9]+ \(exe\) . $job " /proc/[0-9]*/stat | cut -d / -f 3)
+same "$(tr -d '\0' < /proc/$witness/cmdline)" signal-witness
+: > go
+wait_for_job
+[ ! -e /proc/$witness ]
+
+echo "A nested run in a session of its own passes on nothing that its command sent to that group."
+cat > "$top/cancels" <<'END'
+trap 'echo TERM' TERM
+kill -TERM $1
+for _ in $(seq 15); do sleep 0.1; done
+flock -n locks/$TESTBED_ROUTER_a.lock true || echo "still has $TESTBED_ROUTER_a"
+exit 7
+END
+same "$("${run[@]}" setsid -w "${run[@]}" sh "$top/cancels" 0; echo $?)" $'TERM\nstill has y\n7'
+
+echo "A command that signals testbed as it starts gets that signal back."
+same "$("${run[@]}" sh -c 'exec sh "$0" $PPID' "$top/cancels"; echo $?)" $'TERM\nstill has x\n7'
