@@ -431,6 +431,19 @@ test "a router that a stranger takes at any moment isn't granted" {
   })
 }
 
+test "a folder in place of one lock file doesn't stop a run that needs other routers, or status" {
+  with_lab(() => {
+    write_file("locks/oak.lock/stray", "")
+    named = "testbed: oak is unusable: locks/oak.lock: it's a folder\n"
+    expect run_command("run triangle true") == CommandResult { stderr: named }
+    expect grants() == ["cedar elm birch"]
+
+    status = run_command("status")
+    expect status.exit_code == 0 and status.stderr == named
+    expect status.stdout.lines().last() == "oak    ptx1000  unusable"
+  })
+}
+
 test "a lock file that this user can't write is named, and no command is run" {
   mode = each(0o444, 0o000)
   with_lab(() => {
