@@ -444,14 +444,138 @@ test "a folder in place of one lock file doesn't stop a run that needs other rou
   })
 }
 
-test "a lock file that this user can't write is named, and no command is run" {
-  mode = each(0o444, 0o000)
+// The ways that a lock file can be unusable. Another user's flock(1) makes a `read_only` one.
+table Flaw    | reason: Str {
+  folder      | "it's a folder"
+  pipe        | "it's a pipe, a socket or a device that can't be used here"
+  link        | "it's a symbolic link, which isn't followed"
+  broken_link | "it's a symbolic link, which isn't followed"
+  read_only   | "access is denied"
+  private     | "access is denied"
+}
+
+// A file that stays a file keeps any lock that's on it.
+fn spoil(router: Str, flaw: Flaw) {
+  main_host().run_function(() => {
+    path: Path = "locks/{router}.lock"
+    if flaw is not :read_only | :private { io.remove(path) }
+    match flaw {
+      :folder => io.make_folders(path)
+      :pipe => file_details.make_pipe(path, 0o666)
+      :link => file_details.make_symlink("README", path)
+      :broken_link => file_details.make_symlink("nowhere", path)
+      :read_only => file_details.set_metadata(io.open_to_write(path), mode: 0o444)
+      :private => file_details.set_metadata(io.open_to_write(path), mode: 0o000)
+    }
+  })
+}
+
+fn naming(router: Str, flaw: Flaw) -> Text {
+  "testbed: {router} is unusable: locks/{router}.lock: {flaw.reason}"
+}
+
+fn lock_file_details(router: Str) -> Text {
+  folder = main_host().run_function(() => io.Folder.open_to_edit("locks"))
+  file = main_host().run_function(() => file_details.metadata_in(folder, "{router}.lock"))
+    else return "missing"
+  "{file.kind} {file.inode} {file.mode} {file.size}"
+}
+
+const example_routers: List<Text> = ["ash", "birch", "cedar", "elm", "oak"]
+
+// Requests, and all their matches in the example lab, best first.
+table Wanted | request: Str                       | matches: Str {
+  triangle   | "router a bgp\nrouter b bgp\nrouter c bgp\ncable a b fast\ncable b c\ncable c a" | "cedar elm birch,ash oak birch"
+  mpls       | "router a mpls"                    | "cedar,oak"
+  macsec     | "router a macsec"                  | "oak"
+  impossible | "router a macsec\nrouter b macsec" | ""
+}
+
+data Condition { is_held: Bool, flaw: Flaw? }
+
+test "whichever lock files are bad, a run gets the best of the other matches" (
+  conditions: [Condition; 5],
+  wanted: Wanted,
+) {
   with_lab(() => {
-    write_file("locks/elm.lock", "")
-    main_host()
-      .run_function(() => file_details.set_metadata(io.open_to_write("locks/elm.lock"), mode: mode))
-    expect run_command("run triangle true") == refusal(74, "locks/elm.lock: access is denied")
-    expect grants().is_empty()
+    var strangers = List<io.Lock>(), states = Map<Text, Text>(), namings = List<Text>()
+    for at, router in example_routers {
+      Condition { is_held, flaw } = conditions[at]
+      if is_held {
+        strangers.push(main_host().run_function(() => io.lock("locks/{router}.lock")))
+      }
+
+      states[router] = if flaw is not none {
+        "unusable"
+      } else if is_held {
+        "taken"
+      } else {
+        "free"
+      }
+
+      if flaw is some(how) {
+        spoil(router, how)
+        namings.push(naming(router, how))
+      }
+    }
+
+    bad = example_routers.filter(router => states.get(router) == "unusable")
+    details = bad.map(router => lock_file_details(router))
+    matches = wanted.matches.split(',').filter(names => not names.is_empty())
+    usable = matches.filter(names => not names.words().any(router => bad.has(router)))
+    free = usable.filter(names => names.words().all(router => states.get(router) == "free"))
+
+    write_file("request", wanted.request)
+    outcome = run_command("run --wait 1s --mark-after 0s request true")
+    expect outcome.exit_code
+      == if matches.is_empty() {
+        69
+      } else if usable.is_empty() {
+        74
+      } else if free.is_empty() {
+        75
+      } else {
+        0
+      }
+
+    expect grants() == free.first_items(1).map(names => copy names)
+    lines = outcome.stderr.lines()
+    expect lines.filter(line => line.contains(".lock")).map(line => copy line) == namings
+    expect not lines.any(
+      line => line.contains("marked ") and line.words().any(word => bad.has(word))
+    )
+
+    status = run_command("status")
+    expect status.exit_code == 0 and status.stderr.lines().map(line => copy line) == namings
+    expect status.stdout.lines().filter_map(line => line.words().last()).map(word => copy word)
+      == states.values()
+    expect run_command("check request").exit_code == if matches.is_empty() { 69 } else { 0 }
+    expect bad.map(router => lock_file_details(router)) == details
+  })
+}
+
+test "a lock file that goes bad at any moment isn't granted, and doesn't stop the run" {
+  flaw = each(Flaw.folder, :link, :read_only)
+  has_lock_files = each(true, false)
+  with_lab(() => {
+    if has_lock_files { expect routers_that_are("taken").is_empty() }
+    operation = each(1..=100)
+    (outcome, spoiling) = sim.pause_at_file_operation(
+      operation,
+      1m,
+      () => run_command("run --wait 0s triangle true"),
+      _ => if remove_if_unused("elm") {
+        spoil("elm", flaw)
+        true
+      } else {
+        false
+      },
+    )
+
+    if operation == 100 { expect spoiling is none }  // So no moment was left out.
+    expect outcome.exit_code == 0
+    expect grants() == [if spoiling == true { "ash oak birch" } else { "cedar elm birch" }]
+    expect outcome.stderr == if spoiling == true { "{naming("elm", flaw)}\n" } else { "" }
   })
 }
 
