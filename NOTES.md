@@ -14,10 +14,6 @@
 - **Should a mark ever give way?** Here it doesn't. If a stranger keeps one of its routers for days,
   the rest stand idle, and the waiter starves while small tests nibble at another match. A suspended
   waiter's routers stand idle too. A mark could instead move or lapse after a set time.
-- **Should a lock file that can't be used stop the run?** Here it fails with 74 and names the file,
-  even if another match is free. That covers a link or a folder, and a file that another user's
-  `flock` made under umask 022. The router could instead count as taken, but a script might then wait
-  for it for ever.
 - **Should a waiter outlast a missing lock folder, or a full disk?** Here it fails with 74, even if the
   folder is gone for only a moment, or it's only the mark that can't be written. It could wait on.
 - **May lock files be removed, as a cleaner of /tmp does?** Here not while they're in use, or the
@@ -42,6 +38,7 @@
 6. Once testbed, the command and the command's children have ended, however that happened, no process,
    lock or mark of that run is left in my way.
 7. Cancelling my test signals it once, and it keeps its routers until it has cleaned up.
+8. A bad lock file never gets a router granted without its lock, or my request called impossible.
 
 ## Other rules
 - A request doesn't forbid cables that it doesn't mention. A repeated `cable` line asks for another
@@ -62,8 +59,13 @@
   later. Replace the file by renaming, or a script that starts during the save may read half of it.
 - An edit never costs a mark its place in the queue, and doesn't move one whose routers can still play
   their roles. Any other mark is on no router until the search finds a new match.
-- A folder, pipe or link that's named like a mark is passed over. A waiter fails with 74 if it has to
-  mark behind a live mark with the last ticket, 4294967295.
+- `run` names every unusable router in the lab, even one that its request couldn't use. It names each
+  only once, even if the file is put right and goes bad again. A socket, a device or a file on a
+  read-only disk is unusable too. A missing lock file that can't be made is the folder's fault (74).
+- A mark leaves an unusable router at its waiter's next look and keeps its place. It's on no router
+  until the search finds another match. An unusable router still counts in its model's stock.
+- A folder, pipe or link that's named like a mark is passed over, but a mark that can't be read fails
+  with 74. So does a waiter that has to mark behind a live mark with the last ticket, 4294967295.
 - A carriage return in the middle of a line is an error, even in a comment.
 - A `run` inside a test command never waits, because that command already holds routers. Its own
   command is told only its own arrangement, and inherits no variable that begins with

@@ -43,9 +43,9 @@ Features are any words that you like, and a router's model counts as one. `#` be
 | `TESTBED_FD_a` | The open descriptor that holds `a`'s lock. `flock -u $TESTBED_FD_a` gives it back early |
 
 The exit code is the command's. testbed's own are 2 for bad usage, 65 for a bad lab or request, 69
-for an impossible request, 74 for trouble with the lock folder, 75 for giving up, and 126 or 127 if
-the command can't be run. It's 101 if `check` or `status` can't write its output. A command can be
-passed at most 64 routers.
+for an impossible request, 74 for trouble with the lock folder or if every match needs an unusable
+router, 75 for giving up, and 126 or 127 if the command can't be run. It's 101 if `check` or `status`
+can't write its output. A command can be passed at most 64 routers.
 
 ## Cancelling a test
 TERM, HUP, INT, QUIT, USR1 and USR2 each reach the command once, whether they're sent to testbed, sent
@@ -71,6 +71,13 @@ take part with `flock`. They should take an exclusive lock, since `status` doesn
 and wait a moment (`flock -w 1`), because testbed looks at a router by holding a shared lock for an
 instant. Run `testbed status` after adding routers, which makes lock files that every user can open,
 and never remove one that's in use.
+
+A router is *unusable* while its lock file is there but you can't open it for writing: it's a folder,
+link or pipe, or access is denied, as when another user's `flock` made it under umask 022. `run` passes
+over that router, and `status` shows it as `unusable`, whether or not someone holds it. Both name the
+file and the reason once on standard error, and leave it as it is. A waiter never marks the router,
+and uses it again once the file is put right. If the lab has matches but each needs an unusable
+router, `run` fails with 74 and waits no longer.
 
 ## What's proved, and what's tested
 The proofs are about the lab, the request and the marks as they were last read. Most say that

@@ -31,6 +31,7 @@ pub data Patience { wait: Duration, mark_after: Duration, effort: Int }
 const collisions_per_router = 3
 
 // For each of the lab's routers, how many come before this script: its holder, and earlier marks.
+// An unusable router counts as held.
 type Queues = List<Size>
 
 type Attempt = granted(Grant) | blocked(Queues)
@@ -40,8 +41,12 @@ type Waiter {
   lab: Lab,
   request: Request,
   effort: Int,
-  // A match in the whole lab, which shows that the request is worth waiting for. It's what gets
-  // marked.
+  // The routers that were unusable at the last survey.
+  unusable: Set<Size> = Set(),
+  // The routers that have been reported as unusable, so that each is only named once.
+  named: Set<Text> = Set(),
+  // A match among the usable routers, which shows that the request is worth waiting for. It's what
+  // gets marked.
   target: Arrangement? = none,
   own_mark: OwnMark? = none,
   // The queues for which the target was last chosen.
@@ -54,9 +59,14 @@ type Waiter {
   are_free_ruled_out: Bool = false,
 }
   claim if @target is some(target) { satisfies(@lab, @request, target) }
+  claim if @target is some(target) { avoids(target, @unusable) }
   claim if @are_free_ruled_out {
     @searched_in_vain is some(free) and search.has_no_match(@lab, @request, free)
   }
+
+fn avoids(arrangement: Arrangement, routers: Set<Size>) -> Bool {
+  arrangement.routers.all(router => not routers.has(router))
+}
 
 fn Waiter.new(lab: Lab, request: Request, effort: Int) -> Waiter {
   Waiter { lab, request, effort, target_effort: effort }
@@ -68,12 +78,39 @@ fn Waiter.change_lab(edit self, lab: Lab) {
 
   own_mark = @own_mark.take()
   target = search.with_routers(lab, @request, @target_names())
+  named = replace(edit @named, Set())
   self = Waiter.new(lab, @request, @effort)
   @own_mark = own_mark
+  @named = named
   @target = target
 }
 
+// The next call of `seek_target` will search the whole lab.
+spec fn Waiter.is_search_due(self) -> Bool { @target is none and @target_effort is not none }
+
 fn Waiter.target_names(self) -> List<Text> { @target?.router_names(@lab) else [] }
+
+fn Waiter.usable(self) -> List<Size> {
+  @lab.positions().filter(router => not @unusable.has(router))
+}
+
+// Gives up a target that needs an unusable router. The mark stays, until there's another.
+fn Waiter.note_unusable(edit self, states: [locks.State]) {
+  claim every router, state in states { @unusable.has(router) == (state is :unusable(_)) }
+
+  var unusable = Set<Size>()
+  for router, state in states {
+    :unusable(error) = state else continue
+    unusable.add(router)
+    name = @lab.routers[router].name
+    if not @named.has(name) { report.name_unusable(name, error) }
+    @named.add(name)
+  }
+
+  if unusable == @unusable { return }
+  if @target is some(target) and not avoids(target, unusable) { @target = none }
+  (@unusable, @aimed_for, @target_effort) = (unusable, none, @effort)
+}
 
 fn Waiter.choose(edit self, free: List<Size>) -> Arrangement? {
   claim if result is some(arrangement) { satisfies(@lab, @request, arrangement) }
@@ -95,6 +132,8 @@ fn Waiter.marks_ahead(self, live_marks: [Mark], router: Text) -> Size {
 }
 
 fn Waiter.survey(edit self, folder: io.Folder, collisions: [Text]) -> Queues {
+  claim if (old self).is_search_due() { @is_search_due() }
+
   live_marks = marks.live(folder)
 
   // If someone has removed our mark, others can't see it, so it mustn't outrank theirs.
@@ -102,9 +141,12 @@ fn Waiter.survey(edit self, folder: io.Folder, collisions: [Text]) -> Queues {
     @own_mark = none
   }
 
-  @lab.routers.map(router => {
+  states = @lab.routers.map(router => locks.look(folder, router.name))
+  @note_unusable(states)
+  @lab.positions().map(position => {
+    router = @lab.routers[position]
     is_contested = collisions.count(name => name == router.name) >= collisions_per_router
-    holders = if is_contested or locks.is_taken(folder, router.name) { 1 } else { 0 }
+    holders = if is_contested or states[position] is not :free { 1 } else { 0 }
     holders + @marks_ahead(live_marks, router.name)
   })
 }
@@ -139,6 +181,7 @@ spec fn was_missed(ours: Mark) -> Bool {
 
 // Tries matches among the free routers, until it holds one or there's none left.
 fn Waiter.try_to_take(edit self, folder: io.Folder) -> Attempt {
+  claim if (old self).is_search_due() { @is_search_due() }
   claim @own_mark is none or @own_mark?.mark == (old @own_mark)?.mark
   claim if (old @own_mark)?.mark is some(was) and @own_mark is none { was_missed(was) }
   claim if succeeds and result is :granted(grant) {
@@ -182,7 +225,7 @@ fn Waiter.aim(edit self, queues: Queues) {
   var prices = @lab.prices()
   for router, ahead in queues { prices[router] += ahead * price_of_waiting }
 
-  :found(other) = search.find(@lab, @request, @lab.positions(), prices, @effort) else return
+  :found(other) = search.find(@lab, @request, @usable(), prices, @effort) else return
   if other.routers.sum(router => queues[router]) < current.routers.sum(router => queues[router]) {
     @target = other
   }
@@ -198,6 +241,9 @@ fn Waiter.mark_target(edit self, folder: io.Folder) {
   claim if (old @own_mark) is none and @own_mark is some(own) {
     any marks.place returned placed { placed.mark == own.mark }
   }
+
+  // It's on the target's routers, and so on none that was unusable.
+  claim if succeeds and @own_mark is some(own) { own.mark.routers == @target_names() }
 
   routers = @target_names()
   if routers == (@own_mark?.mark.routers else []) { return }
@@ -217,23 +263,31 @@ fn more_effort(effort: Int, took: Duration, time_left: Duration) -> Int? {
   if took * 2 <= time_left { effort.checked_mul(2) } else { none }
 }
 
-// Fails if the search proves that the whole lab has no match.
+// Fails if the search proves that the whole lab has no match, or that each needs an unusable
+// router.
 fn Waiter.seek_target(edit self, deadline: MonotonicTime) {
-  claim if fails {
+  claim if fails Failure { kind: :impossible, .. } {
     every arrangement: Arrangement { not satisfies(@lab, @request, arrangement) }
   }
 
-  claim fails == (search.find_in_whole_lab returned :impossible)
-  claim if old @target is none and old @target_effort is not none {
-    search.find_in_whole_lab called
-  }
+  claim (fails Failure { kind: :impossible, .. }) == (search.find_in_whole_lab returned :impossible)
+  claim fails == (search.find returned :impossible)
+  claim if (old self).is_search_due() { search.find_in_whole_lab called }
 
   if @target is not none { return }
   effort = @target_effort else return
   started = Clock.monotonic()
-  match search.find_in_whole_lab(@lab, @request, effort) {
+  var answer = search.find_in_whole_lab(@lab, @request, effort)
+  if answer is :impossible { fail report.refusal(@lab, @request) }
+
+  usable = @usable()
+  if answer is :found(best) and not avoids(best, @unusable) {
+    answer = search.find(@lab, @request, usable, @lab.prices(), effort)
+  }
+
+  match answer {
     :found(target) => @target = target
-    :impossible => fail report.refusal(@lab, @request)
+    :impossible => fail report.needs_unusable(@lab, @request, usable)
     :undecided => {
       now = Clock.monotonic()
       @target_effort = more_effort(effort, now - started, deadline - now)
@@ -246,8 +300,10 @@ fn Waiter.situation(self) -> Str {
     @searched_in_vain is some(free) and search.has_no_match(@lab, @request, free)
   }
 
-  if @target is none {
+  if @target is none and @unusable.is_empty() {
     "the search hasn't decided whether the lab has a match"
+  } else if @target is none {
+    "the search hasn't decided whether the lab has a usable match"
   } else if @are_free_ruled_out {
     "every match is in use or marked"
   } else {
@@ -277,6 +333,10 @@ pub fn borrow(lab_path: Path, lock_folder: Path, request: Request, patience: Pat
   }
 
   claim before report.refusal(lab, refused) {
+    refused == request and last inputs.read_lab returned latest and latest.lab == lab
+  }
+
+  claim before report.needs_unusable(lab, refused, _) {
     refused == request and last inputs.read_lab returned latest and latest.lab == lab
   }
 
@@ -333,12 +393,10 @@ pub fn borrow(lab_path: Path, lock_folder: Path, request: Request, patience: Pat
     invariant search.find_in_whole_lab never returned :impossible
 
     // Until the first search of the whole lab, one is due.
-    invariant search.find_in_whole_lab called
-      or (waiter.target is none and waiter.target_effort is not none)
+    invariant search.find_in_whole_lab called or waiter.is_search_due()
 
     // So is one after each edit.
-    invariant was_weighed(waiter.lab, request)
-      or (waiter.target is none and waiter.target_effort is not none)
+    invariant was_weighed(waiter.lab, request) or waiter.is_search_due()
 
     // The mark may have moved, but it has the place that it was given.
     invariant if waiter.own_mark is some(own) {

@@ -31,6 +31,8 @@ fn is_read_once(file: Path) -> Bool {
 }
 
 pub fn read_lab(file: Path) -> LabFile {
+  claim if fails { fails Failure { kind: :bad_input, .. } }
+
   var text = read_text(file)
   if text.is_empty() and not is_read_once(file) {
     _ = tasks.sleep(time_to_save)

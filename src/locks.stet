@@ -10,6 +10,9 @@ pub type Lock { pub readonly router: Text, pub readonly file: io.File }
 
 pub type Taking = held(List<Lock>) | collided(router: Text)
 
+// A router is unusable while its lock file is there, but this user can't open it for locking.
+pub type State = free | taken | unusable(io.Error)
+
 fn file_name(router: Str) -> Text { "{router}.lock" }
 
 // Returns false at once if another lock is in the way.
@@ -45,16 +48,33 @@ fn create_lock_file(folder: io.Folder, name: Str) {
   _ = create(folder, name, _ => {}) catch io.Error { reason: :exists, .. } { return }
 }
 
-// Linux can only be asked by trying a lock. This one is shared, so that scripts which are looking
-// don't mislead each other, and it ends as this returns.
-pub fn is_taken(folder: io.Folder, router: Str) -> Bool {
-  name = file_name(router)
-  file = folder.open(name) catch io.Error { reason: :missing, .. } {
-    create_lock_file(folder, name)
-    return false
+type Opening = opened(io.File) | missing | unusable(io.Error)
+
+// An exclusive lock needs a file that's open for writing. Fails if the fault isn't this file's.
+fn open_lock_file(folder: io.Folder, name: Str) -> Opening {
+  file = folder.open_to_write(name, create: false) catch e {
+    if e.reason is :missing { return :missing }
+    if e.reason is not :is_folder | :not_file | :link | :denied | :read_only { fail e }
+
+    // If it's the folder that denies access, this fails too.
+    return if file_details.metadata_in(folder, name) is none { :missing } else { :unusable(e) }
   }
 
-  not try_lock(file, :shared)
+  :opened(file)
+}
+
+// Linux can only be asked by trying a lock. This one is shared, so that scripts which are looking
+// don't mislead each other, and it ends as this returns.
+pub fn look(folder: io.Folder, router: Str) -> State {
+  name = file_name(router)
+  match open_lock_file(folder, name) {
+    :opened(file) => if try_lock(file, :shared) { :free } else { :taken }
+    :unusable(error) => :unusable(error)
+    :missing => {
+      create_lock_file(folder, name)
+      :free
+    }
+  }
 }
 
 // A lock on a file that has lost its name keeps nobody out.
@@ -75,10 +95,7 @@ fn take_one(folder: io.Folder, router: Str) -> Lock? {
   }
 
   name = file_name(router)
-  file = folder.open_to_write(name, create: false) catch io.Error { reason: :missing, .. } {
-    return none
-  }
-
+  :opened(file) = open_lock_file(folder, name) else return none
   if try_lock(file, :exclusive) and still_has_name(folder, file, name) {
     Lock { router, file }
   } else {

@@ -2,7 +2,9 @@ import system { FakeDisk }
 
 with Fs, Disk, FileInfo, FileControl = FakeDisk.new()
 
-fn taken(folder: io.Folder) -> List<Text> { routers.filter(router => is_taken(folder, router)) }
+fn taken(folder: io.Folder) -> List<Text> {
+  routers.filter(router => look(folder, router) is :taken)
+}
 
 const routers: List<Text> = ["c", "a", "b"]
 

@@ -20,7 +20,7 @@ import ./witness
 // There's no way round `borrow` and its claims. Apart from `take_all`, what may lock a file either
 // looks for an instant or locks a mark.
 claim never uses FileControl.flock except [locks.try_lock]
-claim never uses locks.try_lock except [locks.take_all, locks.is_taken, marks.live, marks.place]
+claim never uses locks.try_lock except [locks.take_all, locks.look, marks.live, marks.place]
 claim never uses locks.take_all except [borrow.borrow]
 
 // Nothing is reported as impossible but by `refusal`, whose callers have to prove that it is.
@@ -40,7 +40,7 @@ type Action =
   // borrow a match, and run a command on it
   | run(request: cli.File, command: command.Words, Waiting)
   | check(request: cli.File)  // print a match from the whole lab, and take nothing
-  | status                    // list the routers, and say which are taken or marked
+  | status                    // list the routers, and say which are taken, marked or unusable
 
 data Waiting {
   wait: Duration?,            // give up after this long, such as 10m or 0s
@@ -91,7 +91,15 @@ fn run(
 fn print_status(lab: labs.Lab, folder: io.Folder) {
   live_marks = marks.live(folder)
   rows = lab.routers.map(router => {
-    state = if locks.is_taken(folder, router.name) { "taken" } else { "free" }
+    state = match locks.look(folder, router.name) {
+      :free => "free"
+      :taken => "taken"
+      :unusable(error) => {
+        report.name_unusable(router.name, error)
+        "unusable"
+      }
+    }
+
     var row: List<Text> = [router.name, router.model, state]
     pids = live_marks.filter(mark => mark.routers.has(router.name)).map(mark => "{mark.pid}")
     if not pids.is_empty() { row.push("marked by pid {pids.join(", ")}") }

@@ -825,12 +825,104 @@ test "a mark that appears during a search is still respected" {
       () => run_command("run --wait 0s triangle true"),
       _ => main_host().run_function(() => {
         folder = io.Folder.open_to_edit("locks")
-        if locks.is_taken(folder, router) { none } else { some(marks.place(folder, [router])) }
+        if locks.look(folder, router) is :taken {
+          none
+        } else {
+          some(marks.place(folder, [router]))
+        }
       }),
     )
 
     if operation == 60 { expect marker is none }  // So no moment was left out.
     expect grants() == if marker is some(some(_)) { instead } else { ["cedar elm birch"] }
+  })
+}
+
+fn mend(router: Str) {
+  main_host().run_function(() => io.remove("locks/{router}.lock"))
+}
+
+test "a mark leaves a router that becomes unusable, and keeps its place in the queue" {
+  // With little effort, the search for another match is undecided at first.
+  effort = each(10_000, 1)
+  with_lab(() => {
+    Exec.register("test", Script { steps: [:sleep(1s)] })
+    write_file("pair", "router a bgp\nrouter b macsec\ncable a b fast")
+    while_stranger_holds("birch", () => while_stranger_holds("oak", () => {
+      _ = start_command("run --effort {effort} --mark-after 0s triangle test first")
+      wait(5s)
+      expect marked_routers() == ["birch", "cedar", "elm"]
+
+      _ = start_command("run --mark-after 0s pair test second")
+      wait(1s)
+      spoil("elm", :read_only)
+      wait(400ms)
+      expect not marked_routers().has("elm")
+      wait(5s)
+      expect marked_routers() == ["ash", "birch", "oak"]
+    }))
+
+    wait(5s)
+    expect first_arguments() == ["first", "second"]
+  })
+}
+
+test "a waiter uses a router again once its file is put right, and names the file only once" {
+  with_lab(() => while_stranger_holds("oak", () => {
+    spoil("elm", :folder)
+    var waiter: HostProcess? = none
+    while_stranger_holds("birch", () => {
+      waiter = start_command("run --mark-after 0s triangle true")
+      wait(1s)
+      write_file("lab", with_spare())
+      wait(3s)
+      expect marked_routers() == ["ash", "birch", "oak"]
+
+      mend("elm")
+      wait(1s)
+      expect marked_routers() == ["birch", "cedar", "elm"]
+    })
+
+    expect waiter?.wait_for_exit(1s) == 0 and grants() == ["cedar elm birch"]
+    expect waiter?.stderr().count("elm.lock") == 1
+  }))
+}
+
+test "a waiter fails once each match needs an unusable router, and leaves no mark" {
+  with_lab(() => while_stranger_holds("birch", () => {
+    waiter = start_command("run --mark-after 0s triangle true")
+    wait(1s)
+    spoil("oak", :pipe)
+    expect waiter.wait_for_exit(1s) is none
+    spoil("cedar", :private)
+    expect waiter.wait_for_exit(1s) == 74 and marked_routers().is_empty()
+    expect waiter.stderr().lines().last() == "testbed: every match needs an unusable router"
+  }))
+}
+
+test "bad lock files don't decide a request that the search hasn't" {
+  with_lab(() => {
+    spoil("birch", :folder)
+    expect run_command("run --effort 1 --wait 0s triangle true").stderr.lines().last()
+      == "testbed: gave up: the search hasn't decided whether the lab has a usable match"
+    expect run_command("run --effort 1 triangle true").exit_code == 74
+
+    write_file(
+      "square",
+      "router a\nrouter b\nrouter c\nrouter d\ncable a b\ncable b c\ncable c d\ncable d a",
+    )
+    expect run_command("run --effort 1 square true").exit_code == 69
+  })
+}
+
+test "a lock folder that can't be entered isn't blamed on its files" {
+  command = each("status", "run triangle true")
+  with_lab(() => {
+    expect routers_that_are("taken").is_empty()
+    main_host()
+      .run_function(() => file_details.set_metadata(io.Folder.open_to_edit("locks"), mode: 0o666))
+    outcome = run_command(command)
+    expect outcome.exit_code == 74 and not outcome.stderr.contains("unusable")
   })
 }
 

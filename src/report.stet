@@ -1,8 +1,11 @@
 // The words that testbed uses for arrangements and refusals.
+import io
+import system
 import ./arrangement { Arrangement, can_carry, can_play, runs_between, satisfies }
 import ./failure { Failure }
 import ./lab { Lab }
 import ./request { Request }
+import ./search
 
 // Returns the ports that a link's cable is plugged into, in the order that the link names its
 // roles.
@@ -61,4 +64,16 @@ pub fn refusal(lab: Lab, request: Request) -> Failure {
   proved require every arrangement: Arrangement { not satisfies(lab, request, arrangement) }
 
   Failure { kind: :impossible, message: "impossible in this lab: {obstacle(lab, request)}" }
+}
+
+pub fn name_unusable(router: Str, error: io.Error) {
+  Log.line("testbed: {system.unquoted_line("{router} is unusable: {error.unquoted()}")}")
+}
+
+// The failure for a request that the lab could satisfy, but not with just the `usable` routers.
+pub fn needs_unusable(lab: Lab, request: Request, usable: [Size]) -> Failure {
+  proved require any arrangement: Arrangement { satisfies(lab, request, arrangement) }
+  proved require search.has_no_match(lab, request, usable)
+
+  Failure { kind: :lock_folder, message: "every match needs an unusable router" }
 }

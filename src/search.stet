@@ -48,6 +48,10 @@ pub spec fn has_no_match(lab: Lab, request: Request, usable: [Size]) -> Bool {
 // `prices`.
 pub fn find(lab: Lab, request: Request, usable: [Size], prices: [Int], effort: Int) -> Answer {
   claim if result is :found(arrangement) { satisfies(lab, request, arrangement) }
+  claim if result is :found(arrangement) {
+    every router in arrangement.routers { usable.has(router) }
+  }
+
   claim if result is :impossible { has_no_match(lab, request, usable) }
 
   wiring = Wiring.of(lab)
@@ -62,6 +66,7 @@ pub fn find(lab: Lab, request: Request, usable: [Size], prices: [Int], effort: I
       arrangement = with_cables(lab, wiring, request, routers)
         else panic("partners have the cables that their roles need")
       if not arrangement.is_valid(lab, request) { panic("the search's answer fits the request") }
+      if not routers.all(router => usable.has(router)) { panic("the search keeps to `usable`") }
       :found(arrangement)
     }
     :impossible => :impossible

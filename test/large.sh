@@ -53,3 +53,13 @@ seq -f 'router p%g rare' 50 > request
 [ "$(code_of flock locks/r0.lock "$PROGRAM" run --wait 5s --mark-after 0s request true)" = 75 ]
 [ "$(grep marked\  err | wc -w)" = 52 ]
 [ "$("$PROGRAM" status | grep -c 'free$')" = 5000 ]
+
+echo "With every common router unusable, it names each once, and takes or refuses among the rest."
+common=$(awk '$3 == "common" { print "locks/" $2 ".lock" }' lab)
+rm $common
+mkdir $common
+[ "$(code_of "$PROGRAM" run request true)" = 0 ]
+[ "$(grep -c unusable err)" = 4950 ]
+chain 64 > request
+[ "$(code_of "$PROGRAM" run --wait 1m request true)" = 74 ]
+[ "$("$PROGRAM" status 2> err | grep -c 'unusable$')" = 4950 ]
