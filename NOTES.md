@@ -1,31 +1,7 @@
 # Notes
 
 ## Open questions about the spec
-- **Is a cable a piece with a lock of its own?** Here it isn't. Whoever holds the routers at both
-  ends holds the cable, so only routers have lock files.
-- **Is "one arrangement" one for the lab, or one for each long waiter?** Here it's one for each.
-  Where marks overlap, the one that was made first wins.
-- **Does a mark keep out only smaller tests?** Here it keeps out every script that has no earlier
-  mark, since a stream of equal or larger tests would starve the waiter just as well.
-- **What if the search can neither find a match nor prove that there's none?** Here the request is
-  queued, and the search of the whole lab goes on with more effort. That of the free routers keeps to
-  `--effort`, so a waiter can miss a free match, and then says that the search is undecided. More
-  effort there would keep a core busy, and make the waiter slow to notice routers coming free.
-- **Should a mark ever give way?** Here it doesn't. If a stranger keeps one of its routers for days,
-  the rest stand idle, and the waiter starves while small tests nibble at another match. A suspended
-  waiter's routers stand idle too. A mark could instead move or lapse after a set time.
-- **Should a waiter outlast a missing lock folder, or a full disk?** Here it fails with 74, even if the
-  folder is gone for only a moment, or it's only the mark that can't be written. It could wait on.
-- **May lock files be removed, as a cleaner of /tmp does?** Here not while they're in use, or the
-  router is granted twice. Nothing in the folder could show that it's still held.
-- **May strangers take shared locks?** Here one keeps scripts out, but `status` shows the router as
-  free, and each costs a try about 20 ms that `--wait` doesn't cut short. Seeing them would take an
-  exclusive look, which would mislead other scripts.
-- **Is it enough that a waiter holds a router only for the instant of a look?** One that's suspended in
-  that instant keeps the router until it goes on. Reading /proc/locks would avoid that, but misses
-  holders in other containers.
-- **Must a lab be safe to save in place?** Here only an empty file is read again, so a half-written one
-  is believed. Waiting for the file to settle would cost a second to each run that follows a save.
+None.
 
 ## Rules that must always hold
 1. The arrangement that I'm granted has every feature and cable that I asked for, and no router or
@@ -43,20 +19,34 @@
 ## Other rules
 - A request doesn't forbid cables that it doesn't mention. A repeated `cable` line asks for another
   cable, and `cable a a` asks for a loop between two ports of one router.
+- A cable has no lock of its own. Whoever holds the routers at both ends holds it.
 - Features are matched exactly, so `100g` doesn't imply `10g` unless the lab lists both.
 - A router costs one over the number of its model in the lab, and the cheapest free match is taken.
   The hunt for a cheaper one is cut short in a large search. A script never waits for a cheaper one.
-- An undecided request keeps a core busy, since each search of the whole lab has twice the effort of
-  the last. It can't mark, and looks at the free routers only between those searches. A ring of dozens
-  of routers in a large, sparse lab can stay undecided even if the lab has one.
+- A request that the search can't decide is queued. It keeps a core busy, since each search of the
+  whole lab has twice the effort of the last. It can't mark, and looks at the free routers only between
+  those searches. A ring of dozens of routers in a large, sparse lab can stay undecided even if the lab
+  has one.
+- The search of the free routers keeps to `--effort`, so a waiter can miss a free match. It then says
+  that the search is undecided.
 - Waiters look about five times a second, and those without marks are served in no particular order.
+- A waiter holds a router for the instant of a look. One that's suspended in that instant keeps the
+  router until it goes on.
+- A stranger's shared lock keeps scripts out, but `status` shows the router as free. Each costs a try
+  about 20 ms that `--wait` doesn't cut short.
+- A lock file that's removed while it's in use lets its router be granted twice.
+- A waiter fails with 74 if the lock folder is missing, even for a moment, or its mark can't be written.
+- Each long waiter marks one arrangement. Where marks overlap, the one that was made first wins.
+- A mark keeps out every script that has no earlier mark, whatever its size.
+- A mark doesn't lapse or give way. If a stranger keeps one of its routers for days, the rest stand
+  idle, and the waiter may starve while small tests nibble at another match.
 - A mark goes on the arrangement with the fewest holders and earlier marks, and moves only to one with
   fewer. Its waiter still takes any other match that comes free first.
 - A mark lasts as long as its waiter, even a suspended one, and doesn't keep strangers out. `status`
   shows its process. If its file is removed, the waiter marks again at the back of the queue.
 - A waiter follows edits to the lab file, a second after it sees one, and fails if the file is then
   unreadable or invalid, or the request impossible. A lab file that's empty is read again a second
-  later. Replace the file by renaming, or a script that starts during the save may read half of it.
+  later, but a half-written one is believed, so replace the file by renaming.
 - An edit never costs a mark its place in the queue, and doesn't move one whose routers can still play
   their roles. Any other mark is on no router until the search finds a new match.
 - `run` names every unusable router in the lab, even one that its request couldn't use. It names each
