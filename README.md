@@ -103,15 +103,20 @@ is only tested.
   ruled the request out. It says that every match is in use only if its last fruitless search of the
   free routers proved that. That the search decides, and finds the match with the commonest models, is
   only compared with trying everything on small random labs.
+- **Bad lock files are blamed fairly.** It's proved that `run` says that every match needs an unusable
+  router only if the lab has a match, and none among the routers that it takes to be usable. It's
+  proved that a waiter only aims its mark at routers that it hasn't noted as unusable, by a check on
+  every search's answer. Telling which files are unusable is only tested, as are naming them, leaving
+  them alone and how soon a mark moves.
 - **Marks are obeyed.** It's proved that a script reads the marks after it has locked its routers, and
   keeps them only if every mark on them is its own or later than one that it made. It's also proved
   that marks are in a strict order, that a new one goes after all that were seen, that a mark keeps its
   place when it moves, and that a script marks again only if a look at the folder has missed its
   mark. Writing and reading the marks' files is only tested, as are where a mark goes, that a removed
   one loses its place and that a mark ends starvation once its routers' holders have finished.
-- **Only tested:** that a killed script leaves nothing in the way, the passing on of signals, Ctrl-C at
-  a terminal, and exit codes.
+- **Only tested:** that a killed script leaves nothing in the way, that each signal reaches the command
+  once, Ctrl-C at a terminal, and exit codes.
 
 The tests kill a simulated script at each of its file operations, fail that operation, or have someone
-take a router, mark it or remove its lock file there. The scripts in test/ use real processes, all of
-one user.
+take a router, mark it, or remove or spoil its lock file there. The scripts in test/ use real
+processes, all of one user, so a lock file to which access is denied is only simulated.
