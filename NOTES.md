@@ -1,7 +1,14 @@
 # Notes
 
 ## Open questions about the spec
-None.
+1. Should a restored router be kept for the earliest mark? A mark is on no router while no match is in
+   service, and goes back at its waiter's next look. For now, a script that looks sooner can take a
+   free router once, ahead of that mark.
+2. What should `withdraw --wait` do about a port that was recabled during a test? Nothing records which
+   cables a test has. For now it goes by the lab as it is when the command starts, so it can succeed
+   while a test that was granted the port's old cable is still running.
+3. Which code should `withdraw --wait` give if one piece is in use and an unusable router hides
+   another? For now it's 75, since the answer is known to be no.
 
 ## Rules that must always hold
 1. The arrangement that I'm granted has every feature and cable that I asked for, and no router or
@@ -15,14 +22,19 @@ None.
    lock or mark of that run is left in my way.
 7. Cancelling my test signals it once, and it keeps its routers until it has cleaned up.
 8. A bad lock file never gets a router granted without its lock, or my request called impossible.
+9. Once `withdraw` has succeeded, no script that didn't already hold that piece is granted it until it's
+   restored, even if the record is damaged.
+10. Once `withdraw --wait` has succeeded, every test that was granted those pieces has given them back.
+11. A withdrawal never gets my request called impossible, or costs my mark its place.
 
 ## Other rules
 - A request doesn't forbid cables that it doesn't mention. A repeated `cable` line asks for another
   cable, and `cable a a` asks for a loop between two ports of one router.
 - A cable has no lock of its own. Whoever holds the routers at both ends holds it.
 - Features are matched exactly, so `100g` doesn't imply `10g` unless the lab lists both.
-- A router costs one over the number of its model in the lab, and the cheapest free match is taken.
-  The hunt for a cheaper one is cut short in a large search. A script never waits for a cheaper one.
+- A router costs one over the number of its model in the lab, withdrawn or not, and the cheapest free
+  match in service is taken. The hunt for a cheaper one is cut short in a large search. A script never
+  waits for a cheaper one.
 - A request that the search can't decide is queued. It keeps a core busy, since each search of the
   whole lab has twice the effort of the last. It can't mark, and looks at the free routers only between
   those searches. A ring of dozens of routers in a large, sparse lab can stay undecided even if the lab
@@ -54,6 +66,20 @@ None.
   read-only disk is unusable too. A missing lock file that can't be made is the folder's fault (74).
 - A mark leaves an unusable router at its waiter's next look and keeps its place. It's on no router
   until the search finds another match. An unusable router still counts in its model's stock.
+- A mark leaves a withdrawn piece in the same way, but stays on its routers if another cable between them
+  will do. A long waiter that has no match in service still takes a place in the queue, with a mark
+  that's on no router.
+- `run` says that every match needs a withdrawn piece once, and says so again only after it has had a
+  match in service, or as it gives up. One that doesn't wait at all says it just once.
+- The two ends of a cable are separate pieces, and the cable is out while either is withdrawn.
+- Anything that has a record's name keeps its piece withdrawn, even a folder or a file that can't be
+  read. `status` then shows `?` for the user and the time, and both commands still work on it.
+- A reason also can't have a line separator, a direction mark or bytes that aren't UTF-8. The user is the
+  effective one, named as /etc/passwd had it at the time.
+- `restore` needs a valid lab, even for a piece that's no longer in it.
+- `withdraw --wait` needn't see its pieces free at the same moment, but has to see one free again if
+  someone restores it or withdraws it anew meanwhile. It goes on waiting for an unusable router, in case
+  the file is put right.
 - A folder, pipe or link that's named like a mark is passed over, but a mark that can't be read fails
   with 74. So does a waiter that has to mark behind a live mark with the last ticket, 4294967295.
 - A carriage return in the middle of a line is an error, even in a comment.
