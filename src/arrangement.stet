@@ -10,6 +10,16 @@ pub fn Arrangement.router_names(self, lab: Lab) -> List<Text> {
   @routers.map(router => lab.routers[router].name)
 }
 
+pub fn avoids(pieces: [Size], others: Set<Size>) -> Bool {
+  claim result == has_none_of(pieces, others)
+
+  pieces.all(piece => not others.has(piece))
+}
+
+pub spec fn has_none_of(pieces: [Size], others: Set<Size>) -> Bool {
+  every piece in pieces { not others.has(piece) }
+}
+
 pub spec fn has_no_repeats(pieces: [Size]) -> Bool {
   every j in 0..pieces.size {
     every i in 0..j { pieces[i] != pieces[j] }

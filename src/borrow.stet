@@ -2,7 +2,7 @@
 import io
 import system
 import tasks
-import ./arrangement { Arrangement, satisfies }
+import ./arrangement { Arrangement, avoids, satisfies }
 import ./failure { Failure }
 import ./inputs
 import ./lab { Lab, top_price }
@@ -59,14 +59,10 @@ type Waiter {
   are_free_ruled_out: Bool = false,
 }
   claim if @target is some(target) { satisfies(@lab, @request, target) }
-  claim if @target is some(target) { avoids(target, @unusable) }
+  claim if @target is some(target) { avoids(target.routers, @unusable) }
   claim if @are_free_ruled_out {
-    @searched_in_vain is some(free) and search.has_no_match(@lab, @request, free)
+    @searched_in_vain is some(free) and search.has_no_match(@lab, @request, free, Set())
   }
-
-fn avoids(arrangement: Arrangement, routers: Set<Size>) -> Bool {
-  arrangement.routers.all(router => not routers.has(router))
-}
 
 fn Waiter.new(lab: Lab, request: Request, effort: Int) -> Waiter {
   Waiter { lab, request, effort, target_effort: effort }
@@ -77,7 +73,7 @@ fn Waiter.change_lab(edit self, lab: Lab) {
   claim @own_mark?.mark == (old @own_mark)?.mark
 
   own_mark = @own_mark.take()
-  target = search.with_routers(lab, @request, @target_names())
+  target = search.with_routers(lab, @request, @target_names(), Set())
   named = replace(edit @named, Set())
   self = Waiter.new(lab, @request, @effort)
   @own_mark = own_mark
@@ -108,7 +104,7 @@ fn Waiter.note_unusable(edit self, states: [locks.State]) {
   }
 
   if unusable == @unusable { return }
-  if @target is some(target) and not avoids(target, unusable) { @target = none }
+  if @target is some(target) and not avoids(target.routers, unusable) { @target = none }
   (@unusable, @aimed_for, @target_effort) = (unusable, none, @effort)
 }
 
@@ -117,7 +113,7 @@ fn Waiter.choose(edit self, free: List<Size>) -> Arrangement? {
   claim if result is none { @searched_in_vain == free }
 
   if @searched_in_vain != free {
-    answer = search.find(@lab, @request, free, @lab.prices(), @effort)
+    answer = search.find(@lab, @request, free, Set(), @lab.prices(), @effort)
     if answer is :found(arrangement) { return arrangement }
     (@searched_in_vain, @are_free_ruled_out) = (free, answer is :impossible)
   }
@@ -225,7 +221,7 @@ fn Waiter.aim(edit self, queues: Queues) {
   var prices = @lab.prices()
   for router, ahead in queues { prices[router] += ahead * price_of_waiting }
 
-  :found(other) = search.find(@lab, @request, @usable(), prices, @effort) else return
+  :found(other) = search.find(@lab, @request, @usable(), Set(), prices, @effort) else return
   if other.routers.sum(router => queues[router]) < current.routers.sum(router => queues[router]) {
     @target = other
   }
@@ -281,8 +277,8 @@ fn Waiter.seek_target(edit self, deadline: MonotonicTime) {
   if answer is :impossible { fail report.refusal(@lab, @request) }
 
   usable = @usable()
-  if answer is :found(best) and not avoids(best, @unusable) {
-    answer = search.find(@lab, @request, usable, @lab.prices(), effort)
+  if answer is :found(best) and not avoids(best.routers, @unusable) {
+    answer = search.find(@lab, @request, usable, Set(), @lab.prices(), effort)
   }
 
   match answer {
@@ -297,7 +293,7 @@ fn Waiter.seek_target(edit self, deadline: MonotonicTime) {
 
 fn Waiter.situation(self) -> Str {
   claim if result == "every match is in use or marked" {
-    @searched_in_vain is some(free) and search.has_no_match(@lab, @request, free)
+    @searched_in_vain is some(free) and search.has_no_match(@lab, @request, free, Set())
   }
 
   if @target is none and @unusable.is_empty() {
@@ -322,7 +318,7 @@ spec fn is_ours_or_later(mark: Mark) -> Bool {
 // This very lab was searched for the request, or was seen to have the match from an earlier one.
 spec fn was_weighed(lab: Lab, request: Request) -> Bool {
   search.find_in_whole_lab(lab, request, _) called
-    or search.with_routers(lab, request, _) returned some(_)
+    or search.with_routers(lab, request, _, _) returned some(_)
 }
 
 // Waits for a match to come free, and takes it.

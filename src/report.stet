@@ -73,7 +73,7 @@ pub fn name_unusable(router: Str, error: io.Error) {
 // The failure for a request that the lab could satisfy, but not with just the `usable` routers.
 pub fn needs_unusable(lab: Lab, request: Request, usable: [Size]) -> Failure {
   proved require any arrangement: Arrangement { satisfies(lab, request, arrangement) }
-  proved require search.has_no_match(lab, request, usable)
+  proved require search.has_no_match(lab, request, usable, Set())
 
   Failure { kind: :lock_folder, message: "every match needs an unusable router" }
 }

@@ -1,5 +1,5 @@
-// Finds an arrangement for a request among some of the lab's routers.
-import ./arrangement { Arrangement, can_play, fills_role, satisfies }
+// Finds an arrangement for a request among some of the lab's routers and cables.
+import ./arrangement { Arrangement, avoids, can_play, fills_role, has_none_of, satisfies }
 import ./lab { Lab }
 import ./matching { Choices }
 import ./request { Request, Role }
@@ -26,35 +26,50 @@ fn with_cables(lab: Lab, wiring: Wiring, request: Request, routers: [Size]) -> A
   Arrangement { routers, cables: try matching.one_each(choices) }
 }
 
-// Returns an arrangement with the named router in each role, if there is one. That needs no search.
-pub fn with_routers(lab: Lab, request: Request, names: [Text]) -> Arrangement? {
+// Returns an arrangement with the named router in each role, if there is one without the cables
+// that are `left_out`. That needs no search.
+pub fn with_routers(
+  lab: Lab,
+  request: Request,
+  names: [Text],
+  left_out: Set<Size>,
+) -> Arrangement? {
   claim if result is some(arrangement) { satisfies(lab, request, arrangement) }
 
   routers: List<Size> =
     names.filter_map(name => lab.routers.find_where(router => router.name == name))
   if routers.size != request.roles.size { return none }
-  arrangement = try with_cables(lab, Wiring.of(lab), request, routers)
+  arrangement = try with_cables(lab, Wiring.of(lab, left_out), request, routers)
   if arrangement.is_valid(lab, request) { arrangement } else { none }
 }
 
-pub spec fn has_no_match(lab: Lab, request: Request, usable: [Size]) -> Bool {
+pub spec fn has_no_match(lab: Lab, request: Request, usable: [Size], left_out: Set<Size>) -> Bool {
   every arrangement: Arrangement {
     not (satisfies(lab, request, arrangement)
+      and has_none_of(arrangement.cables, left_out)
       and every router in arrangement.routers { usable.has(router) })
   }
 }
 
-// Looks among the `usable` routers for about `effort` steps, and prefers the lowest total of
-// `prices`.
-pub fn find(lab: Lab, request: Request, usable: [Size], prices: [Int], effort: Int) -> Answer {
+// Looks among the `usable` routers, and the cables that aren't `left_out`, for about `effort`
+// steps. It prefers the lowest total of `prices`.
+pub fn find(
+  lab: Lab,
+  request: Request,
+  usable: [Size],
+  left_out: Set<Size>,
+  prices: [Int],
+  effort: Int,
+) -> Answer {
   claim if result is :found(arrangement) { satisfies(lab, request, arrangement) }
   claim if result is :found(arrangement) {
     every router in arrangement.routers { usable.has(router) }
   }
 
-  claim if result is :impossible { has_no_match(lab, request, usable) }
+  claim if result is :found(arrangement) { has_none_of(arrangement.cables, left_out) }
+  claim if result is :impossible { has_no_match(lab, request, usable, left_out) }
 
-  wiring = Wiring.of(lab)
+  wiring = Wiring.of(lab, left_out)
   puzzle = Puzzle {
     choices: request.roles.map(role => candidates(lab, role, usable)),
     ties: ties_of(lab, wiring, request),
@@ -67,6 +82,10 @@ pub fn find(lab: Lab, request: Request, usable: [Size], prices: [Int], effort: I
         else panic("partners have the cables that their roles need")
       if not arrangement.is_valid(lab, request) { panic("the search's answer fits the request") }
       if not routers.all(router => usable.has(router)) { panic("the search keeps to `usable`") }
+      if not avoids(arrangement.cables, left_out) {
+        panic("the wiring has no cable that's left out")
+      }
+
       :found(arrangement)
     }
     :impossible => :impossible
@@ -93,5 +112,5 @@ pub fn find_in_whole_lab(lab: Lab, request: Request, effort: Int) -> Answer {
     }
   }
 
-  find(lab, request, routers, lab.prices(), effort)
+  find(lab, request, routers, Set(), lab.prices(), effort)
 }

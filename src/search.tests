@@ -31,7 +31,7 @@ test "a common router is passed over if its only neighbor is rare" {
 
 fn a_fast_pair_on(lab_text: Str) -> Arrangement? {
   request = requests.parse("router a bgp\nrouter b\ncable a b fast")
-  with_routers(labs.parse(lab_text), request, ["y", "x"])
+  with_routers(labs.parse(lab_text), request, ["y", "x"], Set())
 }
 
 test a_fast_pair_on {
@@ -39,6 +39,13 @@ test a_fast_pair_on {
   "router x mx\nrouter y mx bgp\ncable x:0 y:0"                     => none
   "router x mx bgp\nrouter y mx\ncable x:1 y:1 fast"                => none
   "router z mx\nrouter y mx bgp\ncable z:1 y:1 fast"                => none
+}
+
+test "a cable that's left out gives way to a parallel one" {
+  lab = labs.parse(pair + "cable x:0 y:0\ncable x:1 y:1")
+  request = requests.parse("router a\nrouter b\ncable a b")
+  expect with_routers(lab, request, ["x", "y"], Set.of([0]))?.cables == [1]
+  expect with_routers(lab, request, ["x", "y"], Set.of([0, 1])) is none
 }
 
 // A slow and obvious model. It tries every router in every role, and every cable for every link.
@@ -119,14 +126,24 @@ fn random_request(edit rng: random.Rng) -> Request {
 
 test "the search agrees with trying everything" (seed: Int) {
   var rng = random.new(seed)
-  for _ in 0..10 {
+  for _ in 0..20 {
     lab = random_lab(edit rng)
     request = random_request(edit rng)
     usable = lab.positions().filter(_ => rng.below(8) > 0)
-    casts = model_casts(lab, request, usable, [])
-    answer = find(lab, request, usable, lab.prices(), 10_000)
+    var left_out = Set<Size>(), remaining = Lab { ..lab, cables: [] }
+    leaves_some_out = rng.below(2) == 0
+    for at, cable in lab.cables {
+      if leaves_some_out and rng.below(4) == 0 {
+        left_out.add(at)
+      } else {
+        remaining.cables.push(cable)
+      }
+    }
+
+    casts = model_casts(remaining, request, usable, [])
+    answer = find(lab, request, usable, left_out, lab.prices(), 10_000)
     if answer is :found(arrangement) {
-      expect casts.has(arrangement.routers)
+      expect casts.has(arrangement.routers) and not left_out.has_any(Set.of(arrangement.cables))
       expect model_rarity(lab, arrangement.routers)
         == casts.map(cast => model_rarity(lab, cast)).min()
     } else {

@@ -1,5 +1,6 @@
-// Turns a request's links into the solver's ties, without ruling out any arrangement.
-import ./arrangement { Arrangement, has_no_repeats, satisfies }
+// Turns a request's links into the solver's ties, without ruling out any arrangement that the
+// wiring has the cables for.
+import ./arrangement { Arrangement, has_no_repeats, has_none_of, satisfies }
 import ./lab { Lab }
 import ./request { Link, Request }
 import ./solver { Tie, keeps_tie }
@@ -8,14 +9,21 @@ import ./wiring { Bundle, Wiring, has_every_pair, wires }
 // The partners for each bundle so far. Most pairs of roles ask for the same one.
 type KnownPartners = Map<Bundle, Frozen<List<List<Size>>>>
 
-spec fn is_sound(known: KnownPartners, lab: Lab) -> Bool {
-  every bundle, partners in known { has_every_pair(lab, bundle, partners) }
+spec fn is_sound(known: KnownPartners, lab: Lab, left_out: Set<Size>) -> Bool {
+  every bundle, partners in known { has_every_pair(lab, left_out, bundle, partners) }
 }
 
-// No arrangement for the request is ruled out by this tie of `role`.
-pub spec fn loses_nothing(lab: Lab, request: Request, role: Int, tie: Tie) -> Bool {
+// No arrangement for the request is ruled out by this tie of `role`, unless it needs a cable that's
+// `left_out`.
+pub spec fn loses_nothing(
+  lab: Lab,
+  left_out: Set<Size>,
+  request: Request,
+  role: Int,
+  tie: Tie,
+) -> Bool {
   every arrangement: Arrangement {
-    if satisfies(lab, request, arrangement) {
+    if satisfies(lab, request, arrangement) and has_none_of(arrangement.cables, left_out) {
       0 <= role < arrangement.routers.size
         and keeps_tie(tie, arrangement.routers[role], arrangement.routers)
     }
@@ -44,6 +52,7 @@ fn links_between(request: Request, role: Size, other: Size) -> List<Size> {
 // An arrangement's own cables show that the routers in two linked roles are partners.
 proof fn keeps_ties(
   lab: Lab,
+  left_out: Set<Size>,
   request: Request,
   arrangement: Arrangement,
   role: Size,
@@ -51,7 +60,8 @@ proof fn keeps_ties(
   links: [Size],
   bundle: Bundle,
 ) {
-  require satisfies(lab, request, arrangement), has_every_pair(lab, bundle, tie.partners)
+  require satisfies(lab, request, arrangement), has_every_pair(lab, left_out, bundle, tie.partners)
+  require has_none_of(arrangement.cables, left_out)
   require 0 < links.size == bundle.size, has_no_repeats(links)
   require every i, at in links {
     at < request.links.size
@@ -63,7 +73,14 @@ proof fn keeps_ties(
     and keeps_tie(tie, arrangement.routers[role], arrangement.routers)
 
   cables = links.map(at => arrangement.cables[at])
-  prove wires(lab, cables, arrangement.routers[role], arrangement.routers[tie.other], bundle)
+  prove wires(
+    lab,
+    left_out,
+    cables,
+    arrangement.routers[role],
+    arrangement.routers[tie.other],
+    bundle,
+  )
 }
 
 fn tie_between(
@@ -74,9 +91,9 @@ fn tie_between(
   other: Size,
   edit known: KnownPartners,
 ) -> Tie? {
-  proved require wiring.covers(lab, lab.cables.size), is_sound(known, lab)
-  claim is_sound(known, lab)
-  claim if result is some(tie) { loses_nothing(lab, request, role, tie) }
+  proved require wiring.covers(lab, lab.cables.size), is_sound(known, lab, wiring.left_out)
+  claim is_sound(known, lab, wiring.left_out)
+  claim if result is some(tie) { loses_nothing(lab, wiring.left_out, request, role, tie) }
 
   links = links_between(request, role, other)
   if links.is_empty() { return none }
@@ -84,12 +101,12 @@ fn tie_between(
   if not known.has(bundle) { known[bundle] = Frozen.of(wiring.partners(lab, bundle)) }
   tie = Tie { other, partners: known.get(bundle) else panic("it has just been added") }
   prove every arrangement: Arrangement {
-    if satisfies(lab, request, arrangement) {
+    if satisfies(lab, request, arrangement) and has_none_of(arrangement.cables, wiring.left_out) {
       role < arrangement.routers.size
         and keeps_tie(tie, arrangement.routers[role], arrangement.routers)
     }
   } by {
-    keeps_ties(lab, request, arrangement, role, tie, links, bundle)
+    keeps_ties(lab, wiring.left_out, request, arrangement, role, tie, links, bundle)
   }
 
   tie
@@ -100,16 +117,16 @@ pub fn ties_of(lab: Lab, wiring: Wiring, request: Request) -> List<List<Tie>> {
   proved require wiring.covers(lab, lab.cables.size)
   claim result.size == request.roles.size
   claim every role, own in result {
-    every tie in own { loses_nothing(lab, request, role, tie) }
+    every tie in own { loses_nothing(lab, wiring.left_out, request, role, tie) }
   }
 
   var known = KnownPartners(), ties = List<List<Tie>>()
   for role in 0..request.roles.size {
-    invariant is_sound(known, lab) and ties.size == role
+    invariant is_sound(known, lab, wiring.left_out) and ties.size == role
 
     // The ties so far rule out no arrangement.
     invariant every done, own in ties {
-      every tie in own { loses_nothing(lab, request, done, tie) }
+      every tie in own { loses_nothing(lab, wiring.left_out, request, done, tie) }
     }
 
     var own = List<Tie>()
