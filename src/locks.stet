@@ -28,20 +28,27 @@ pub fn try_lock(file: io.File, mode: system.Lock) -> Bool {
   }
 }
 
-// Makes a file that every user of the folder can open, whatever our umask. Until `prepare` has
-// finished it, it has a name that nobody looks at.
-pub fn create(folder: io.Folder, name: Str, prepare: fn(io.File) fails io.Error) -> io.File {
+// Makes a file that every user of the folder can open, whatever our umask. It has a name that
+// nobody looks at, until `finish` renames it.
+pub fn with_draft(folder: io.Folder, finish: fn(io.File, Str) fails io.Error) -> io.File {
   draft = ".draft-{Random.below(1 << 62).hex(16)}"
   {
     file = folder.create_new(draft, replacing: none)
     file_details.set_metadata(file, mode: 0o666)
-    prepare(file)
-    folder.rename_new(draft, name, durable: false)
+    finish(file, draft)
     file
   } catch e {
     folder.remove(draft, durable: false) catch _ {}  // The first failure is the one to report.
     fail e
   }
+}
+
+// The file gets its name once `prepare` has finished it. Fails if that name is taken.
+pub fn create(folder: io.Folder, name: Str, prepare: fn(io.File) fails io.Error) -> io.File {
+  with_draft(folder, (file, draft) => {
+    prepare(file)
+    folder.rename_new(draft, name, durable: false)
+  })
 }
 
 fn create_lock_file(folder: io.Folder, name: Str) {

@@ -1,0 +1,104 @@
+// A piece is a router's name, or ROUTER:PORT. It's out of service while anything in the lock folder
+// has its record's name, so damage to a record can't put it back. The contents are only for people.
+import codec
+import file_details
+import io
+import sha256
+import time
+import ./locks
+
+// Who withdrew some pieces, when and why.
+pub data Note { user: Text, time: Moment, reason: Text }
+
+// A withdrawn piece, and the line that `status` shows for it.
+pub data Record { piece: Text, line: Text }
+
+const suffix = ".withdrawn"
+
+const kept_in_names =
+  ascii_set_where(b => b.is_letter() or b.is_digit() or b is '.' | '-' | '_' | ':')
+
+// Linux allows a file's name 255 bytes, but a port's can be any length. A name that's too long ends
+// with a hash, after a '+' that no other name has.
+fn file_name(piece: Str) -> Text {
+  stem = piece.percent_encode(kept_in_names)
+  room = 255 - suffix.size
+  if stem.size <= room { return stem + suffix }
+  hash = "+{codec.hex(sha256.sha256(piece))}"
+  "{stem.first_bytes(room - hash.size)}{hash}{suffix}"
+}
+
+// This asks for the name itself, since a listing may miss one that's being replaced.
+pub fn is_withdrawn(folder: io.Folder, piece: Str) -> Bool {
+  file_details.metadata_in(folder, file_name(piece)) is not none
+}
+
+fn write_record(folder: io.Folder, name: Str, line: Str) {
+  _ = locks.with_draft(folder, (file, draft) => {
+    file.add("{line}\n")
+    file.sync()
+    folder.rename(draft, name, durable: false) catch e {
+      // A rename can't replace a folder, and removing that first would leave a gap.
+      if e.reason is not :is_folder or not folder.swap(draft, name, durable: false) { fail e }
+      folder.remove_tree(draft, durable: false)
+    }
+  })
+}
+
+// Each piece changes in one step. Once this returns, they all outlast a power cut.
+pub fn withdraw(folder: io.Folder, pieces: [Text], note: Note) {
+  when = "{time.format(note.time).first_bytes(19)}Z"
+  for piece in pieces {
+    line = "{piece} withdrawn by {note.user} at {when}: {note.reason}"
+    write_record(folder, file_name(piece), line)
+  }
+
+  folder.sync()
+}
+
+// Each piece changes in one step here too.
+pub fn restore(folder: io.Folder, pieces: [Text]) {
+  for piece in pieces { folder.remove_tree(file_name(piece), durable: false) }
+  folder.sync()
+}
+
+fn record_names(folder: io.Folder) -> List<Text> {
+  folder.list_names().filter(name => name.ends_with(suffix))
+}
+
+// Returns none if the file can't be read, or isn't one whole line that's safe to print.
+fn read_line(folder: io.Folder, name: Str) -> Text? {
+  text = folder.read_text(name) catch _ { return none }
+  line = try text.strip_suffix("\n")
+  if line.chars.any(c => c.is_unsafe_to_print()) { none } else { copy line }
+}
+
+// A name that ends with a hash doesn't spell its piece, but its line or the lab may.
+fn piece_of(name: Str, line: Text?, known: [Text]) -> Text? {
+  guesses: List<Text?> = [
+    name.trim_suffix(suffix).percent_decode(),
+    line.map(text => copy text.cut(' ').0),
+  ]
+  for guess in guesses {
+    if guess is some(piece) and file_name(piece) == name { return piece }
+  }
+
+  known.first_where(piece => file_name(piece) == name)
+}
+
+// Returns every record, in byte order of the pieces. `known` has the lab's pieces.
+pub fn records(folder: io.Folder, known: [Text]) -> List<Record> {
+  var found = List<Record>()
+  for name in Set.of(record_names(folder)) {
+    line = read_line(folder, name)
+    piece = piece_of(name, line, known) else copy name.trim_suffix(suffix)
+    start = "{piece} withdrawn by "
+    if line is some(text) and text.starts_with(start) {
+      found.push(Record { piece, line: text })
+    } else if file_details.metadata_in(folder, name) is not none {
+      found.push(Record { piece, line: "{start}? at ?: its record can't be read" })
+    }
+  }
+
+  found.sorted_by(record => record.piece[..])
+}
