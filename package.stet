@@ -2,7 +2,7 @@ stet 55 sha384:26ddffcae810c9e652173bd82c143449b901fbec22662ef3d37be99e9c436ea6b
 
 // All that this program may access. If its code needs more, stet check says what to add.
 limits src/main.stet
-  may read $1, $--lab, $TESTBED_LAB, /proc/*/stat
+  may read $1, $--lab, $TESTBED_LAB, /proc/*/stat, /etc/passwd
   may edit $--locks, $TESTBED_LOCKS
   may run anything
   only src/command, src/relay, src/witness may use programs

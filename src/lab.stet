@@ -78,6 +78,23 @@ pub fn parse(text: Str) -> Lab {
 
 pub fn Lab.positions(self) -> List<Size> { List.filled_by(@routers.size, router => Size(router)) }
 
+// A port's name as a piece, which is how the lab's file spells it.
+pub fn Lab.port_name(self, plug: Plug) -> Text { "{@routers[plug.router].name}:{plug.port}" }
+
+// Returns each router and each port that has a cable, with the routers that a test has to hold to
+// use it.
+pub fn Lab.pieces(self) -> Map<Text, List<Size>> {
+  var pieces = Map<Text, List<Size>>()
+  for position, router in @routers { pieces[router.name] = [position] }
+  for cable in @cables {
+    ends: List<Size> = [cable.from.router, cable.to.router]
+    pieces[@port_name(cable.from)] = ends
+    pieces[@port_name(cable.to)] = ends
+  }
+
+  pieces
+}
+
 // The price of the only router of its model.
 pub const top_price = 1_000_000_000
 

@@ -15,6 +15,8 @@ import ./marks
 import ./report
 import ./request as requests
 import ./search
+import ./service
+import ./withdrawals
 import ./witness
 
 // There's no way round `borrow` and its claims. Apart from `take_all`, what may lock a file either
@@ -40,7 +42,18 @@ type Action =
   // borrow a match, and run a command on it
   | run(request: cli.File, command: command.Words, Waiting)
   | check(request: cli.File)  // print a match from the whole lab, and take nothing
-  | status                    // list the routers, and say which are taken, marked or unusable
+  | status  // list the routers, and say which are taken, marked, unusable or withdrawn
+  // take routers, or the cables at ports (ROUTER:PORT), out of service
+  | withdraw(piece: Pieces, Withdrawing)
+  | restore(piece: Pieces)  // put them back
+
+type Pieces = List<Text> where it.size > 0
+
+data Withdrawing {
+  reason: service.Reason,  // why, for status to show
+}
+
+Withdrawing is cli.Cli { reason as "--reason TEXT" }
 
 data Waiting {
   wait: Duration?,            // give up after this long, such as 10m or 0s
@@ -90,10 +103,12 @@ fn run(
 
 fn print_status(lab: labs.Lab, folder: io.Folder) {
   live_marks = marks.live(folder)
+  records = withdrawals.records(folder, lab)
+  withdrawn = Set.of(records.map(record => record.piece))
   rows = lab.routers.map(router => {
     state = match locks.look(folder, router.name) {
-      :free => "free"
-      :taken => "taken"
+      :free => if withdrawn.has(router.name) { "withdrawn" } else { "free" }
+      :taken => if withdrawn.has(router.name) { "draining" } else { "taken" }
       :unusable(error) => {
         report.name_unusable(router.name, error)
         "unusable"
@@ -107,6 +122,8 @@ fn print_status(lab: labs.Lab, folder: io.Folder) {
   })
 
   for line in unicode.format_table(rows, []).lines() { Console.print(line) }
+  if not records.is_empty() { Console.print("") }
+  for record in records { Console.print(record.line) }
 }
 
 // The folder has no default and is never created, since a script with a folder of its own would
@@ -136,6 +153,9 @@ fn perform(options: Options) -> u8 {
     }
     :check(request) => check(read_lab(lab_file).lab, read_request(request.path()), options.effort)
     :status => print_status(read_lab(lab_file).lab, io.Folder.open_to_edit(lock_folder(options)))
+    :withdraw(pieces, how) =>
+      service.withdraw(read_lab(lab_file).lab, lock_folder(options), pieces, how.reason)
+    :restore(pieces) => service.restore(read_lab(lab_file).lab, lock_folder(options), pieces)
   }
 
   0

@@ -1,8 +1,10 @@
 // These tests run the real main on a simulated machine.
 import exec { Script }
 import file_details
+import shlex
 import sim
 import tasks
+import time
 import unix { SignalKind }
 import server/scenarios {
   CommandResult, HostProcess, becomes_true, main_host, run_command, start_command, wait, write_file,
@@ -296,7 +298,10 @@ test "a signal is passed on with a warning if the witness is dead or couldn't st
 
 // The routers that status shows in this state.
 fn routers_that_are(state: Str) -> List<Text> {
-  rows = run_command("status").stdout.lines().map(line => line.words().map(word => copy word))
+  rows = run_command("status").stdout
+    .cut_text("\n\n").0
+    .lines()
+    .map(line => line.words().map(word => copy word))
   rows.filter(row => row[2] == state).map(row => row[0])
 }
 
@@ -1153,5 +1158,138 @@ test "a waiter whose mark is removed makes another, at the back of the queue" {
 
     wait(5s)
     expect first_arguments() == ["1", "0"]
+  })
+}
+
+fn withdraw(pieces: Str) {
+  expect run_command("withdraw --reason broken {pieces}") == CommandResult {}
+}
+
+fn restore(pieces: Str) { expect run_command("restore {pieces}") == CommandResult {} }
+
+// The lines that status shows below its table.
+fn withdrawal_lines() -> List<Text> {
+  (_, below) = run_command("status").stdout.cut_text("\n\n")
+  (below else "").lines().map(line => copy line)
+}
+
+fn withdrawn_pieces() -> List<Text> { withdrawal_lines().map(line => copy line.cut(' ').0) }
+
+fn set_clock(to: Str) {
+  scenarios.move_clock((time.parse(to) else panic("it's a time")) - Clock.now())
+}
+
+test "status shows what's withdrawn, by whom, when and why" {
+  with_lab(() => while_stranger_holds("oak", () => {
+    write_file("/etc/passwd", "ann:x:1000:0::/:\n\nroot:x:0:0::/:\ntoor:x:0:0::/:\n")
+    set_clock("2027-01-09T14:05:00.100Z")
+    withdraw("oak elm birch:xe2 ash oak")
+    spoil("ash", :folder)
+    wait(1m)
+    scenarios.remove_file("/etc/passwd")
+    expect run_command("withdraw --reason 'bad fan' elm") == CommandResult {}
+    expect run_command("status").stdout.lines() == [
+      "ash    mx204    unusable",
+      "birch  mx204    free",
+      "cedar  mx204    free",
+      "elm    mx204    withdrawn",
+      "oak    ptx1000  draining",
+      "",
+      "ash withdrawn by root at 2027-01-09T14:05:00Z: broken",
+      "birch:xe2 withdrawn by root at 2027-01-09T14:05:00Z: broken",
+      "elm withdrawn by 0 at 2027-01-09T14:06:00Z: bad fan",
+      "oak withdrawn by root at 2027-01-09T14:05:00Z: broken",
+    ]
+
+    restore("ash elm oak birch:xe2 elm")
+    expect run_command("status").stdout.lines().size == 5
+    expect routers_that_are("free") == ["birch", "cedar", "elm"]
+  }))
+}
+
+test "a bad reason withdraws nothing" {
+  reason = each("", " ", "\u{a0}\u{3000}", "two\nlines", "a\tb", "\u{1b}[2J", "\u{7f}", "a\u{85}b")
+  with_lab(() => {
+    outcome = run_command(shlex.join(["withdraw", "--reason", reason, "elm"]))
+    expect outcome.exit_code == 2
+      and outcome.stdout.is_empty()
+      and outcome.stderr.contains("--reason")
+    expect run_command("withdraw elm").exit_code == 2 and withdrawn_pieces().is_empty()
+    expect run_command("withdraw --reason broken").exit_code == 2
+  })
+}
+
+test "a piece that isn't in the lab changes no other" {
+  typo = each("fir", "elm:xe9", "elm:", ":xe3", "ELM", "../lab", "x".repeat(300))
+  with_lab(() => {
+    withdraw("oak")
+    refused = refusal(65, "{typo} isn't a router or a cabled port in the lab")
+    expect run_command("withdraw --reason typo elm {typo}") == refused
+    expect run_command("restore oak {typo}") == refused
+    expect withdrawn_pieces() == ["oak"]
+  })
+}
+
+test "restoring a piece that's in service says so, even if its cable's other end is withdrawn" {
+  with_lab(() => {
+    withdraw("oak elm:et1")
+    expect run_command("restore cedar:et1 oak")
+      == CommandResult { stderr: "testbed: cedar:et1 isn't withdrawn\n" }
+    expect withdrawn_pieces() == ["elm:et1"]
+  })
+}
+
+test "a withdrawal outlasts a power cut and its piece's removal from the lab, and so does a restoration" {
+  with_lab(() => {
+    withdraw("elm elm:et1")
+    write_file("lab", "router oak ptx1000")
+    scenarios.power_loss()
+    expect withdrawn_pieces() == ["elm", "elm:et1"]
+    restore("elm elm:et1")
+    scenarios.power_loss()
+    expect run_command("status").stdout == "oak  ptx1000  free\n"
+  })
+}
+
+table Change  | command: Str                    | afterward: Str {
+  withdrawal  | "withdraw --reason new elm oak" | "new"
+  restoration | "restore elm oak"               | "in service"
+}
+
+fn reason_for(piece: Str) -> Text {
+  line =
+    withdrawal_lines().first_where(shown => shown.starts_with("{piece} ")) else return "in service"
+  line.cut_text(": ").1 else panic("each line has a reason")
+}
+
+type Mishap = kill | power_cut | failing_call
+
+test "however a command is stopped, each piece is as it was or as asked" {
+  (change, mishap, operation) = (each(Change.all), each(Mishap.all), each(1..=50))
+  with_lab(() => {
+    withdraw("elm")
+    var code = 0
+    if mishap is :failing_call {
+      main_host().edit_disk(disk => { disk.failing_calls = [operation - 1] })
+      code = run_command(change.command).exit_code
+      main_host().edit_disk(disk => {
+        if operation == 50 { expect not disk.failing_calls.is_empty() }  // So no call was left out.
+        disk.failing_calls = []
+      })
+    } else {
+      (outcome, stop) = sim.pause_at_file_operation(
+        operation,
+        1m,
+        () => run_command(change.command),
+        caller => if mishap is :kill { sim.kill(caller) } else { scenarios.power_loss() },
+      )
+
+      if operation == 50 { expect stop is none }  // So no moment was left out.
+      code = outcome.exit_code
+    }
+
+    for (piece, before) in [("elm", "broken"), ("oak", "in service")] {
+      expect reason_for(piece) == change.afterward or (code != 0 and reason_for(piece) == before)
+    }
   })
 }

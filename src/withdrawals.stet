@@ -5,6 +5,7 @@ import file_details
 import io
 import sha256
 import time
+import ./lab { Lab }
 import ./locks
 
 // Who withdrew some pieces, when and why.
@@ -74,7 +75,7 @@ fn read_line(folder: io.Folder, name: Str) -> Text? {
 }
 
 // A name that ends with a hash doesn't spell its piece, but its line or the lab may.
-fn piece_of(name: Str, line: Text?, known: [Text]) -> Text? {
+fn piece_of(name: Str, line: Text?, lab: Lab) -> Text? {
   guesses: List<Text?> = [
     name.trim_suffix(suffix).percent_decode(),
     line.map(text => copy text.cut(' ').0),
@@ -83,15 +84,15 @@ fn piece_of(name: Str, line: Text?, known: [Text]) -> Text? {
     if guess is some(piece) and file_name(piece) == name { return piece }
   }
 
-  known.first_where(piece => file_name(piece) == name)
+  lab.pieces().keys().first_where(piece => file_name(piece) == name)
 }
 
-// Returns every record, in byte order of the pieces. `known` has the lab's pieces.
-pub fn records(folder: io.Folder, known: [Text]) -> List<Record> {
+// Returns every record, in byte order of the pieces.
+pub fn records(folder: io.Folder, lab: Lab) -> List<Record> {
   var found = List<Record>()
   for name in Set.of(record_names(folder)) {
     line = read_line(folder, name)
-    piece = piece_of(name, line, known) else copy name.trim_suffix(suffix)
+    piece = piece_of(name, line, lab) else copy name.trim_suffix(suffix)
     start = "{piece} withdrawn by "
     if line is some(text) and text.starts_with(start) {
       found.push(Record { piece, line: text })

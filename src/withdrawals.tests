@@ -1,5 +1,6 @@
 import system { FakeDisk }
 import unix { FileControl }
+import ./lab as labs
 
 with Fs, Disk, FileInfo, FileControl = FakeDisk.new()
 
@@ -7,8 +8,8 @@ fn note(reason: Str) -> Note {
   Note { user: "ann", time: Moment.from_ms(1_799_503_500_999), reason }
 }
 
-fn lines(folder: io.Folder, known: [Text] = []) -> List<Text> {
-  records(folder, known).map(record => record.line)
+fn lines(folder: io.Folder, lab: Str = "") -> List<Text> {
+  records(folder, labs.parse(lab)).map(record => record.line)
 }
 
 test "a record says who, when and why, and any user can read it" {
@@ -44,7 +45,7 @@ const awkward: List<Text> = [
 test "each piece has a record of its own, whatever its name" {
   folder = io.Folder.open_or_create("locks")
   withdraw(folder, awkward.reversed(), note("why"))
-  expect records(folder, []).map(record => record.piece) == awkward
+  expect records(folder, labs.parse("")).map(record => record.piece) == awkward
   expect lines(folder).all(line => line.ends_with(": why"))
 
   restored = each(awkward)
@@ -83,7 +84,8 @@ test "a damaged record keeps its piece out, and can be replaced or removed" {
   }
 
   expect is_withdrawn(folder, piece)
-  expect lines(folder, [piece]) == ["{piece} withdrawn by ? at ?: its record can't be read"]
+  expect lines(folder, "router elm mx\ncable elm:et-0/0/1 elm:{"x".repeat(300)}")
+    == ["{piece} withdrawn by ? at ?: its record can't be read"]
   if each(false, true) {
     withdraw(folder, [piece], note("bad fan"))
     expect folder.read_text(name) == whole
