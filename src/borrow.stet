@@ -11,6 +11,7 @@ import ./marks { Mark, OwnMark }
 import ./report
 import ./request { Request }
 import ./search
+import ./withdrawals { Withdrawn }
 
 // An arrangement, and the locks on its routers.
 pub type Grant {
@@ -31,7 +32,7 @@ pub data Patience { wait: Duration, mark_after: Duration, effort: Int }
 const collisions_per_router = 3
 
 // For each of the lab's routers, how many come before this script: its holder, and earlier marks.
-// An unusable router counts as held.
+// An unusable or withdrawn router counts as held.
 type Queues = List<Size>
 
 type Attempt = granted(Grant) | blocked(Queues)
@@ -45,9 +46,13 @@ type Waiter {
   unusable: Set<Size> = Set(),
   // The routers that have been reported as unusable, so that each is only named once.
   named: Set<Text> = Set(),
-  // A match among the usable routers, which shows that the request is worth waiting for. It's what
-  // gets marked.
+  // What was out of service at the last survey.
+  withdrawn: Withdrawn = Withdrawn {},
+  // A match among the usable routers that's in service, which shows that the request is worth
+  // waiting for. It's what gets marked.
   target: Arrangement? = none,
+  // Whether the search has proved that there's no target until a piece is restored.
+  needs_withdrawn: Bool = false,
   own_mark: OwnMark? = none,
   // The queues for which the target was last chosen.
   aimed_for: Queues? = none,
@@ -61,7 +66,7 @@ type Waiter {
   claim if @target is some(target) { satisfies(@lab, @request, target) }
   claim if @target is some(target) { avoids(target.routers, @unusable) }
   claim if @are_free_ruled_out {
-    @searched_in_vain is some(free) and search.has_no_match(@lab, @request, free, Set())
+    @searched_in_vain is some(free) and search.has_no_match(@lab, @request, free, @withdrawn.cables)
   }
 
 fn Waiter.new(lab: Lab, request: Request, effort: Int) -> Waiter {
@@ -82,12 +87,18 @@ fn Waiter.change_lab(edit self, lab: Lab) {
 }
 
 // The next call of `seek_target` will search the whole lab.
-spec fn Waiter.is_search_due(self) -> Bool { @target is none and @target_effort is not none }
+spec fn Waiter.is_search_due(self) -> Bool {
+  @target is none and not @needs_withdrawn and @target_effort is not none
+}
 
 fn Waiter.target_names(self) -> List<Text> { @target?.router_names(@lab) else [] }
 
 fn Waiter.usable(self) -> List<Size> {
   @lab.positions().filter(router => not @unusable.has(router))
+}
+
+fn Waiter.in_service(self) -> List<Size> {
+  @usable().filter(router => not @withdrawn.routers.has(router))
 }
 
 // Gives up a target that needs an unusable router. The mark stays, until there's another.
@@ -105,7 +116,28 @@ fn Waiter.note_unusable(edit self, states: [locks.State]) {
 
   if unusable == @unusable { return }
   if @target is some(target) and not avoids(target.routers, unusable) { @target = none }
-  (@unusable, @aimed_for, @target_effort) = (unusable, none, @effort)
+  (@unusable, @aimed_for, @target_effort, @needs_withdrawn) = (unusable, none, @effort, false)
+}
+
+// Gives up a target that needs a withdrawn piece, unless other cables between its routers will do.
+fn Waiter.note_withdrawn(edit self, withdrawn: Withdrawn) {
+  if withdrawn == @withdrawn { return }
+  if @target is some(target) and not withdrawn.spares(target) {
+    rewired = search.with_routers(@lab, @request, @target_names(), withdrawn.cables)
+    @target = if rewired is some(other)
+        and withdrawn.spares(other)
+        and avoids(other.routers, @unusable) {
+      other
+    } else {
+      none
+    }
+  }
+
+  (@searched_in_vain, @are_free_ruled_out) = (none, false)
+  (@withdrawn, @aimed_for, @needs_withdrawn) = (withdrawn, none, false)
+
+  // A search of the whole lab that's still undecided doesn't lose the effort that it has reached.
+  @target_effort = @target_effort else @effort
 }
 
 fn Waiter.choose(edit self, free: List<Size>) -> Arrangement? {
@@ -113,7 +145,7 @@ fn Waiter.choose(edit self, free: List<Size>) -> Arrangement? {
   claim if result is none { @searched_in_vain == free }
 
   if @searched_in_vain != free {
-    answer = search.find(@lab, @request, free, Set(), @lab.prices(), @effort)
+    answer = search.find(@lab, @request, free, @withdrawn.cables, @lab.prices(), @effort)
     if answer is :found(arrangement) { return arrangement }
     (@searched_in_vain, @are_free_ruled_out) = (free, answer is :impossible)
   }
@@ -139,16 +171,19 @@ fn Waiter.survey(edit self, folder: io.Folder, collisions: [Text]) -> Queues {
 
   states = @lab.routers.map(router => locks.look(folder, router.name))
   @note_unusable(states)
+  @note_withdrawn(withdrawals.in_lab(folder, @lab))
   @lab.positions().map(position => {
     router = @lab.routers[position]
     is_contested = collisions.count(name => name == router.name) >= collisions_per_router
-    holders = if is_contested or states[position] is not :free { 1 } else { 0 }
+    is_out = states[position] is not :free or @withdrawn.routers.has(position)
+    holders = if is_contested or is_out { 1 } else { 0 }
     holders + @marks_ahead(live_marks, router.name)
   })
 }
 
-// Takes the routers, and backs out if a mark has appeared on one since the survey.
-fn Waiter.take_unmarked(self, folder: io.Folder, routers: [Text]) -> locks.Taking {
+// Takes the routers, and backs out if a mark or a withdrawal has appeared since the survey.
+fn Waiter.take_unmarked(self, folder: io.Folder, arrangement: Arrangement) -> locks.Taking {
+  routers = arrangement.router_names(@lab)
   held = match locks.take_all(folder, routers) {
     :held(taken) => taken
     :collided(router) => return :collided(router)
@@ -160,6 +195,11 @@ fn Waiter.take_unmarked(self, folder: io.Folder, routers: [Text]) -> locks.Takin
       locks.give_back(held)
       return :collided(router)
     }
+  }
+
+  if withdrawals.find_in(folder, @lab, arrangement) is some(router) {
+    locks.give_back(held)
+    return :collided(@lab.routers[router].name)
   }
 
   :held(held)
@@ -199,7 +239,7 @@ fn Waiter.try_to_take(edit self, folder: io.Folder) -> Attempt {
     queues = @survey(folder, collisions)
     free = @lab.positions().filter(router => queues[router] == 0)
     arrangement = @choose(free) else return :blocked(queues)
-    match @take_unmarked(folder, arrangement.router_names(@lab)) {
+    match @take_unmarked(folder, arrangement) {
       :held(held) =>
         return :granted(Grant { lab: @lab, request: @request, arrangement, locks: held })
       :collided(router) => collisions.push(router)
@@ -221,7 +261,8 @@ fn Waiter.aim(edit self, queues: Queues) {
   var prices = @lab.prices()
   for router, ahead in queues { prices[router] += ahead * price_of_waiting }
 
-  :found(other) = search.find(@lab, @request, @usable(), Set(), prices, @effort) else return
+  :found(other) =
+    search.find(@lab, @request, @in_service(), @withdrawn.cables, prices, @effort) else return
   if other.routers.sum(router => queues[router]) < current.routers.sum(router => queues[router]) {
     @target = other
   }
@@ -270,7 +311,7 @@ fn Waiter.seek_target(edit self, deadline: MonotonicTime) {
   claim fails == (search.find returned :impossible)
   claim if (old self).is_search_due() { search.find_in_whole_lab called }
 
-  if @target is not none { return }
+  if @target is not none or @needs_withdrawn { return }
   effort = @target_effort else return
   started = Clock.monotonic()
   var answer = search.find_in_whole_lab(@lab, @request, effort)
@@ -281,9 +322,16 @@ fn Waiter.seek_target(edit self, deadline: MonotonicTime) {
     answer = search.find(@lab, @request, usable, Set(), @lab.prices(), effort)
   }
 
+  if answer is :impossible { fail report.needs_unusable(@lab, @request, usable) }
+
+  // Withdrawals come last, so that they play no part in either failure.
+  if answer is :found(best) and not @withdrawn.spares(best) {
+    answer = search.find(@lab, @request, @in_service(), @withdrawn.cables, @lab.prices(), effort)
+  }
+
   match answer {
     :found(target) => @target = target
-    :impossible => fail report.needs_unusable(@lab, @request, usable)
+    :impossible => @needs_withdrawn = true
     :undecided => {
       now = Clock.monotonic()
       @target_effort = more_effort(effort, now - started, deadline - now)
@@ -293,10 +341,14 @@ fn Waiter.seek_target(edit self, deadline: MonotonicTime) {
 
 fn Waiter.situation(self) -> Str {
   claim if result == "every match is in use or marked" {
-    @searched_in_vain is some(free) and search.has_no_match(@lab, @request, free, Set())
+    @searched_in_vain is some(free) and search.has_no_match(@lab, @request, free, @withdrawn.cables)
   }
 
-  if @target is none and @unusable.is_empty() {
+  if @needs_withdrawn {
+    "every match needs a withdrawn piece"
+  } else if @target is none and @withdrawn != Withdrawn {} {
+    "the search hasn't decided whether a match is in service"
+  } else if @target is none and @unusable.is_empty() {
     "the search hasn't decided whether the lab has a match"
   } else if @target is none {
     "the search hasn't decided whether the lab has a usable match"

@@ -1293,3 +1293,197 @@ test "however a command is stopped, each piece is as it was or as asked" {
     }
   })
 }
+
+const needs_withdrawn = "every match needs a withdrawn piece"
+
+// A request that only cedar and elm can satisfy.
+const needs_elm = "router a mx204 mpls\nrouter b mx204\ncable a b fast"
+
+test "run takes the other triangle while a router or a cable of the best one is withdrawn" {
+  piece = each("elm", "elm:et1", "cedar:et1", "birch:xe3")
+  with_lab(() => {
+    write_file("needs-elm", "{needs_elm}\nrouter c\ncable b c")
+    checked = run_command("check needs-elm")
+    withdraw(piece)
+    expect run_command("run triangle true") == CommandResult {}
+    expect run_command("run --wait 1s needs-elm true") == CommandResult {
+      exit_code: 75,
+      stderr: "testbed: waiting: {needs_withdrawn}\ntestbed: gave up: {needs_withdrawn}\n",
+    }
+
+    expect run_command("check needs-elm") == checked and checked.exit_code == 0
+    restore(piece)
+    expect run_command("run triangle true") == CommandResult {}
+    expect grants() == ["ash oak birch", "cedar elm birch"]
+  })
+}
+
+const parallel_lab = """
+  router r1 mx204
+  router r2 ptx1000
+  cable r1:et-0/0/0:1 r2:et-1/0/0:1
+  cable r1:et-0/0/0:2 r2:et-1/0/0:2
+  """
+
+const mixed_pair = "router a mx204\nrouter b ptx1000\ncable a b"
+
+// The ports of the cable that the request gets at once, or else why it gets none.
+fn ports_for(request: Str) -> Text {
+  write_file("request", request)
+  outcome = run_command("run --wait 0s request true")
+  if outcome.exit_code != 0 { return "{outcome.exit_code} {outcome.stderr.trim()}" }
+  variables().last() else panic("there are variables")
+}
+
+test "a withdrawn port keeps out whichever cable is in it, and neither router" {
+  with_lab(() => {
+    gave_up = "75 testbed: gave up: {needs_withdrawn}"
+    write_file("lab", parallel_lab)
+    withdraw("r2:et-1/0/0:1")
+    expect ports_for(mixed_pair) == "TESTBED_PORTS_1=et-0/0/0:2 et-1/0/0:2"
+    expect ports_for("{mixed_pair}\ncable a b") == gave_up
+
+    withdraw("r1:et-0/0/0:2")
+    expect ports_for(mixed_pair) == gave_up
+    expect ports_for("router a mx204\nrouter b ptx1000") == "TESTBED_ROUTER_b=r2"
+
+    restore("r2:et-1/0/0:1")
+    expect ports_for(mixed_pair) == "TESTBED_PORTS_1=et-0/0/0:1 et-1/0/0:1"
+    write_file("lab", "router r2 ptx1000\nrouter r1 mx204\ncable r2:new r1:et-0/0/0:2")
+    expect ports_for(mixed_pair) == gave_up
+  })
+}
+
+test "a withdrawn router still counts in its model's stock" {
+  with_lab(() => {
+    write_file("lab", "router p1 ptx\nrouter p2 ptx\nrouter m1 mx\nrouter m2 mx\nrouter m3 mx")
+    withdraw("m1 m2")
+    expect ports_for("router a") == "TESTBED_ROUTER_a=m3"
+  })
+}
+
+// The example lab's cables, by their ports.
+const example_cables: List<(Text, Text)> = [
+  ("oak:et0", "ash:et0"),
+  ("oak:xe0", "birch:xe0"),
+  ("ash:xe1", "birch:xe1"),
+  ("birch:xe2", "cedar:xe2"),
+  ("birch:xe3", "elm:xe3"),
+  ("cedar:et1", "elm:et1"),
+]
+
+type Choices = List<u8> where it.size <= 3
+
+test "whatever is withdrawn, held or unusable, a run gets the best match that's left" (
+  out: Choices,
+  held: u8,
+  bad: u8,
+  wanted: Wanted,
+  is_damaged: Bool,
+) {
+  pieces = example_routers + example_cables.flat_map(((from, to)) => [from, to])
+  withdrawn = out.map(choice => pieces[Int(choice) % pieces.size])
+
+  // Each of these is none half of the time.
+  (held_router, bad_router) = (example_routers.get(held % 10), example_routers.get(bad % 10))
+
+  // Each match has all the cables between its routers.
+  matches = wanted.matches.split(',')
+    .map(names => names.words().map(word => copy word))
+    .filter(names => not names.is_empty())
+  usable = matches.filter(routers => not routers.any(router => router == bad_router))
+  in_service = usable.filter(routers => {
+    cables = example_cables.filter(
+      ((from, to)) => routers.has(from.cut(':').0) and routers.has(to.cut(':').0)
+    )
+    not (routers + cables.flat_map(((from, to)) => [from, to])).any(piece => withdrawn.has(piece))
+  })
+
+  free = in_service.filter(routers => not routers.any(router => router == held_router))
+  with_lab(() => {
+    for piece in withdrawn {
+      withdraw(piece)
+      if is_damaged { write_file("locks/{piece}.withdrawn", "") }
+    }
+
+    _stranger =
+      held_router.map(router => main_host().run_function(() => io.lock("locks/{router}.lock")))
+    if bad_router is some(router) { spoil(router, :read_only) }
+    write_file("request", wanted.request)
+    outcome = run_command("run --wait 1s --mark-after 0s request true")
+    expect outcome.exit_code
+      == if matches.is_empty() {
+        69
+      } else if usable.is_empty() {
+        74
+      } else if free.is_empty() {
+        75
+      } else {
+        0
+      }
+
+    expect grants() == free.first_items(1).map(routers => routers.join(" "))
+    expect outcome.stderr.count(needs_withdrawn)
+      == if in_service.is_empty() and not usable.is_empty() { 2 } else { 0 }
+    marked = outcome.stderr.lines().filter_map(line => line.strip_prefix("testbed: marked "))
+    expect marked.all(names => in_service.any(routers => routers.join(" ") == names))
+  })
+}
+
+test "a piece that's withdrawn at any moment isn't granted, unless the script already held it" {
+  piece = each("elm", "elm:et1", "cedar:et1")
+  with_lab(() => {
+    expect routers_that_are("taken").is_empty()
+    operation = each(1..=100)
+    (outcome, was_in_time) = sim.pause_at_file_operation(
+      operation,
+      1m,
+      () => run_command("run --wait 0s triangle true"),
+      _ => main_host().run_function(() => {
+        folder = io.Folder.open_to_edit("locks")
+        withdrawals.withdraw(folder, [piece], withdrawals.Note {
+          user: "ann",
+          time: Clock.now(),
+          reason: "why",
+        })
+
+        locks.look(folder, "elm") is :free
+      }),
+    )
+
+    if operation == 100 { expect was_in_time is none }  // So no moment was left out.
+    expect outcome == CommandResult {} and grants().size == 1
+    if was_in_time == true { expect grants() == ["ash oak birch"] }
+  })
+}
+
+test "a piece is never in service while it's being withdrawn again" {
+  with_lab(() => {
+    withdraw("elm")
+    operation = each(1..=40)
+    (_, seen) = sim.pause_at_file_operation(
+      operation,
+      1m,
+      () => run_command("withdraw --reason again elm"),
+      _ => main_host()
+        .run_function(() => withdrawals.is_withdrawn(io.Folder.open_to_edit("locks"), "elm")),
+    )
+
+    expect seen != false
+    if operation == 40 { expect seen is none }  // So no moment was left out.
+  })
+}
+
+test "withdrawals don't decide a request that the search hasn't" {
+  with_lab(() => {
+    withdraw("birch")
+    expect run_command("run --effort 1 --wait 0s triangle true")
+      == refusal(75, "gave up: the search hasn't decided whether a match is in service")
+    write_file(
+      "square",
+      "router a\nrouter b\nrouter c\nrouter d\ncable a b\ncable b c\ncable c d\ncable d a",
+    )
+    outcome = run_command("run --effort 1 square true")
+    expect outcome.exit_code == 69 and not outcome.stderr.contains(needs_withdrawn)
+  })
+}

@@ -5,6 +5,7 @@ import file_details
 import io
 import sha256
 import time
+import ./arrangement { Arrangement, avoids }
 import ./lab { Lab }
 import ./locks
 
@@ -13,6 +14,13 @@ pub data Note { user: Text, time: Moment, reason: Text }
 
 // A withdrawn piece, and the line that `status` shows for it.
 pub data Record { piece: Text, line: Text }
+
+// What's out of service in one lab, as positions in it.
+pub data Withdrawn { routers: Set<Size> = Set(), cables: Set<Size> = Set() }
+
+pub fn Withdrawn.spares(self, arrangement: Arrangement) -> Bool {
+  avoids(arrangement.routers, @routers) and avoids(arrangement.cables, @cables)
+}
 
 const suffix = ".withdrawn"
 
@@ -63,8 +71,42 @@ pub fn restore(folder: io.Folder, pieces: [Text]) {
   folder.sync()
 }
 
-fn record_names(folder: io.Folder) -> List<Text> {
-  folder.list_names().filter(name => name.ends_with(suffix))
+fn record_names(folder: io.Folder) -> Set<Text> {
+  Set.of(folder.list_names().filter(name => name.ends_with(suffix)))
+}
+
+// A cable is out of service if either of its ports is withdrawn.
+pub fn in_lab(folder: io.Folder, lab: Lab) -> Withdrawn {
+  names = record_names(folder)
+  var withdrawn = Withdrawn {}
+  if names.is_empty() { return withdrawn }
+  for position, router in lab.routers {
+    if names.has(file_name(router.name)) { withdrawn.routers.add(position) }
+  }
+
+  for position, cable in lab.cables {
+    if names.has(file_name(lab.port_name(cable.from)))
+        or names.has(file_name(lab.port_name(cable.to))) {
+      withdrawn.cables.add(position)
+    }
+  }
+
+  withdrawn
+}
+
+// Returns a router of the arrangement that's withdrawn, or is at one end of a cable that is.
+pub fn find_in(folder: io.Folder, lab: Lab, arrangement: Arrangement) -> Size? {
+  for router in arrangement.routers {
+    if is_withdrawn(folder, lab.routers[router].name) { return router }
+  }
+
+  for position in arrangement.cables {
+    cable = lab.cables[position]
+    if is_withdrawn(folder, lab.port_name(cable.from)) { return cable.from.router }
+    if is_withdrawn(folder, lab.port_name(cable.to)) { return cable.to.router }
+  }
+
+  none
 }
 
 // Returns none if the file can't be read, or isn't one whole line that's safe to print.
@@ -90,7 +132,7 @@ fn piece_of(name: Str, line: Text?, lab: Lab) -> Text? {
 // Returns every record, in byte order of the pieces.
 pub fn records(folder: io.Folder, lab: Lab) -> List<Record> {
   var found = List<Record>()
-  for name in Set.of(record_names(folder)) {
+  for name in record_names(folder) {
     line = read_line(folder, name)
     piece = piece_of(name, line, lab) else copy name.trim_suffix(suffix)
     start = "{piece} withdrawn by "
