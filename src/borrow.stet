@@ -268,7 +268,9 @@ fn Waiter.aim(edit self, queues: Queues) {
   }
 }
 
-// While there's no target, as after an edit to the lab, the mark is on no router.
+// While there's no target, as after an edit to the lab, the mark is on no router. A waiter that
+// only a withdrawal leaves without one still joins the queue, or later scripts could get ahead of
+// it.
 fn Waiter.mark_target(edit self, folder: io.Folder) {
   // A mark keeps its place in the queue.
   claim if (old @own_mark)?.mark is some(was) {
@@ -283,10 +285,10 @@ fn Waiter.mark_target(edit self, folder: io.Folder) {
   claim if succeeds and @own_mark is some(own) { own.mark.routers == @target_names() }
 
   routers = @target_names()
-  if routers == (@own_mark?.mark.routers else []) { return }
   if edit @own_mark is some(own) {
+    if routers == own.mark.routers { return }
     own.move_to(routers)
-  } else {
+  } else if @target is not none or @needs_withdrawn {
     @own_mark = marks.place(folder, routers)
   }
 
@@ -433,6 +435,7 @@ pub fn borrow(lab_path: Path, lock_folder: Path, request: Request, patience: Pat
   deadline = started + patience.wait
   var lab_file = inputs.read_lab(lab_path)
   var waiter = Waiter.new(lab_file.lab, request, patience.effort), has_waited = false
+  var has_blamed_withdrawal = false
   loop {
     invariant waiter.request == request and waiter.lab == lab_file.lab
     invariant last inputs.read_lab returned latest and latest.lab == waiter.lab
@@ -472,10 +475,13 @@ pub fn borrow(lab_path: Path, lock_folder: Path, request: Request, patience: Pat
       fail Failure { kind: :gave_up, message: "gave up: {waiter.situation()}" }
     }
 
-    if not has_waited {
+    if not has_waited or (waiter.needs_withdrawn and not has_blamed_withdrawal) {
       Log.line("testbed: waiting: {system.unquoted_line(waiter.situation())}")
     }
 
+    // A search that's undecided for a while, as after an edit, isn't the end of that wait.
+    has_blamed_withdrawal =
+      waiter.needs_withdrawn or (has_blamed_withdrawal and waiter.target is none)
     has_waited = true
     if Clock.monotonic() - started >= patience.mark_after {
       waiter.aim(queues)

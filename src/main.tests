@@ -1487,3 +1487,121 @@ test "withdrawals don't decide a request that the search hasn't" {
     expect outcome.exit_code == 69 and not outcome.stderr.contains(needs_withdrawn)
   })
 }
+
+test "a waiter says once that it needs a withdrawn piece, each time that begins" {
+  // With little effort, each search is undecided at first.
+  effort = each(10_000, 1)
+  with_lab(() => {
+    var waiter: HostProcess? = none
+    while_stranger_holds("birch", () => {
+      waiter = start_command("run --effort {effort} triangle true")
+      wait(5s)
+      for turn in 1..=2 {
+        withdraw("elm")
+        wait(5s)
+        expect waiter?.stderr().count(needs_withdrawn) == turn - 1
+
+        for pieces in ["ash:et0", "cedar"] {
+          withdraw(pieces)
+          wait(5s)
+        }
+
+        write_file("lab", if turn == 1 { with_spare() } else { example_lab.utf8_lossy() })
+        wait(5s)
+        expect waiter?.stderr().count("testbed: waiting: {needs_withdrawn}\n") == turn
+        restore("elm ash:et0 cedar")
+        wait(5s)
+      }
+
+      withdraw("birch")
+    })
+
+    expect waiter?.wait_for_exit(5s) is none
+    restore("birch")
+    expect waiter?.wait_for_exit(if effort == 1 { 5s } else { 400ms }) == 0
+    expect grants() == ["cedar elm birch"]
+  })
+}
+
+test "a mark leaves a withdrawn piece, and keeps its place in the queue" {
+  (effort, piece) = (each(10_000, 1), each("elm", "elm:et1"))
+  with_lab(() => {
+    Exec.register("test", Script { steps: [:sleep(1s)] })
+    write_file("pair", "router a bgp\nrouter b macsec\ncable a b fast")
+    while_stranger_holds("birch", () => while_stranger_holds("oak", () => {
+      _ = start_command("run --effort {effort} --mark-after 0s triangle test first")
+      wait(5s)
+      expect marked_routers() == ["birch", "cedar", "elm"]
+
+      _ = start_command("run --mark-after 0s pair test second")
+      wait(1s)
+      withdraw(piece)
+      wait(400ms)
+      expect not marked_routers().has("elm")
+      wait(5s)
+      expect marked_routers() == ["ash", "birch", "oak"]
+    }))
+
+    wait(5s)
+    expect first_arguments() == ["first", "second"]
+  })
+}
+
+test "a mark stays on its routers if another cable between them will do" {
+  with_lab(() => {
+    write_file("lab", "router r3 mx204\nrouter r4 ptx1000\ncable r3:0 r4:0\n{parallel_lab}")
+    write_file("pair", mixed_pair)
+    while_stranger_holds("r3", () => while_stranger_holds("r1", () => {
+      while_stranger_holds("r4", () => {
+        _ = start_command("run --mark-after 0s pair true")
+        wait(1s)
+      })
+
+      withdraw("r1:et-0/0/0:1")
+      wait(1s)
+      expect marked_routers() == ["r1", "r2"]
+      withdraw("r2:et-1/0/0:2")
+      wait(400ms)
+      expect marked_routers() == ["r3", "r4"]
+    }))
+  })
+}
+
+test "while no match is in service, marks are on no router and their waiters stay in order" {
+  // How many of the four waiters have marked before the withdrawal.
+  early = each(0..=4)
+  with_lab(() => {
+    Exec.register("test", Script { steps: [:sleep(1s)] })
+    write_file("lab", parallel_lab)
+    write_file("pair", mixed_pair)
+    write_file("small", "router a ptx1000")
+    while_stranger_holds("r1", () => {
+      for turn in 0..=4 {
+        if turn == early { withdraw("r1") }
+        if turn < 4 { _ = start_command("run --mark-after 0s pair test {turn}") }
+        wait(1s)
+      }
+
+      expect marked_routers().is_empty() and routers_that_are("draining") == ["r1"]
+      expect run_command("run --wait 0s small test small") == CommandResult {}
+      restore("r1")
+      wait(400ms)
+      expect marked_routers() == ["r1", "r2"]
+    })
+
+    wait(10s)
+    expect first_arguments() == ["small", "0", "1", "2", "3"]
+  })
+}
+
+test "a waiter that needs a withdrawn piece still fails if its lock file goes bad, or it leaves the lab" {
+  is_removed = each(false, true)
+  with_lab(() => {
+    write_file("needs-elm", needs_elm)
+    withdraw("elm")
+    waiter = start_command("run needs-elm true")
+    expect waiter.wait_for_exit(1s) is none
+    if is_removed { write_file("lab", recabled("")) } else { spoil("elm", :read_only) }
+    expect waiter.wait_for_exit(2s) == if is_removed { 69 } else { 74 }
+  })
+}
