@@ -83,11 +83,11 @@ pub fn Lab.port_name(self, plug: Plug) -> Text { "{@routers[plug.router].name}:{
 
 // Returns each router and each port that has a cable, with the routers that a test has to hold to
 // use it.
-pub fn Lab.pieces(self) -> Map<Text, List<Size>> {
-  var pieces = Map<Text, List<Size>>()
-  for position, router in @routers { pieces[router.name] = [position] }
+pub fn Lab.pieces(self) -> Map<Text, List<Text>> {
+  var pieces = Map<Text, List<Text>>()
+  for router in @routers { pieces[router.name] = [router.name] }
   for cable in @cables {
-    ends: List<Size> = [cable.from.router, cable.to.router]
+    ends: List<Text> = [@routers[cable.from.router].name, @routers[cable.to.router].name]
     pieces[@port_name(cable.from)] = ends
     pieces[@port_name(cable.to)] = ends
   }

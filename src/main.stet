@@ -51,9 +51,10 @@ type Pieces = List<Text> where it.size > 0
 
 data Withdrawing {
   reason: service.Reason,  // why, for status to show
+  wait: Duration?,         // then wait up to this long for tests to give them back
 }
 
-Withdrawing is cli.Cli { reason as "--reason TEXT" }
+Withdrawing is cli.Cli { reason as "--reason TEXT", wait as "--wait TIME" }
 
 data Waiting {
   wait: Duration?,            // give up after this long, such as 10m or 0s
@@ -79,10 +80,14 @@ fn check(lab: labs.Lab, request: requests.Request, effort: Effort) {
   }
 }
 
+// A test command already holds routers, so if it waited, two could wait for each other.
+fn allowed_wait(asked: Duration) -> Duration {
+  if command.is_nested() { 0s } else { asked }
+}
+
 fn patience(waiting: Waiting, effort: Effort) -> borrow.Patience {
-  // A test command already holds routers, so if it waited for more, two could wait for each other.
   borrow.Patience {
-    wait: if command.is_nested() { 0s } else { waiting.wait else forever },
+    wait: allowed_wait(waiting.wait else forever),
     mark_after: waiting.mark_after,
     effort,
   }
@@ -153,8 +158,13 @@ fn perform(options: Options) -> u8 {
     }
     :check(request) => check(read_lab(lab_file).lab, read_request(request.path()), options.effort)
     :status => print_status(read_lab(lab_file).lab, io.Folder.open_to_edit(lock_folder(options)))
-    :withdraw(pieces, how) =>
-      service.withdraw(read_lab(lab_file).lab, lock_folder(options), pieces, how.reason)
+    :withdraw(pieces, how) => service.withdraw(
+      read_lab(lab_file).lab,
+      lock_folder(options),
+      pieces,
+      how.reason,
+      how.wait.map(asked => allowed_wait(asked)),
+    )
     :restore(pieces) => service.restore(read_lab(lab_file).lab, lock_folder(options), pieces)
   }
 

@@ -4,6 +4,7 @@ import codec
 import file_details
 import io
 import sha256
+import system
 import time
 import ./arrangement { Arrangement, avoids }
 import ./lab { Lab }
@@ -40,6 +41,15 @@ fn file_name(piece: Str) -> Text {
 // This asks for the name itself, since a listing may miss one that's being replaced.
 pub fn is_withdrawn(folder: io.Folder, piece: Str) -> Bool {
   file_details.metadata_in(folder, file_name(piece)) is not none
+}
+
+// Tells one record of a piece from a later one, which may be given the same inode.
+pub type Stamp { inode: Int, written: system.FileTime }
+
+// Returns none if the piece is in service.
+pub fn stamp(folder: io.Folder, piece: Str) -> Stamp? {
+  record = try file_details.metadata_in(folder, file_name(piece))
+  Stamp { inode: record.inode, written: record.modified }
 }
 
 fn write_record(folder: io.Folder, name: Str, line: Str) {
