@@ -63,3 +63,16 @@ mkdir $common
 chain 64 > request
 [ "$(code_of "$PROGRAM" run --wait 1m request true)" = 74 ]
 [ "$("$PROGRAM" status 2> err | grep -c 'unusable$')" = 4950 ]
+
+echo "With every common router withdrawn, and a cable of each rare one, it takes or waits among the rest."
+rmdir $common
+pieces=$(awk '$1 == "router" { print $2 ($3 == "rare" ? ":up1" : "") }' lab)
+"$PROGRAM" withdraw --reason "power work" --wait 1m $pieces
+[ "$("$PROGRAM" status | grep -c 'withdrawn$')" = 4950 ]
+[ "$("$PROGRAM" status | grep -c ': power work$')" = 5000 ]
+[ "$(code_of "$PROGRAM" run --wait 1s request true)" = 75 ]
+grep -q 'gave up: every match needs a withdrawn piece' err
+seq -f 'router p%g' 50 > request
+[ "$(code_of "$PROGRAM" run request true)" = 0 ]
+"$PROGRAM" restore $pieces
+[ "$("$PROGRAM" status | grep -c 'free$')" = 5000 ]
