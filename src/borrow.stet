@@ -78,7 +78,7 @@ fn Waiter.change_lab(edit self, lab: Lab) {
   claim @own_mark?.mark == (old @own_mark)?.mark
 
   own_mark = @own_mark.take()
-  target = search.with_routers(lab, @request, @target_names(), Set())
+  target = search.with_routers(lab, @request, @target_names())
   named = replace(edit @named, Set())
   self = Waiter.new(lab, @request, @effort)
   @own_mark = own_mark
@@ -123,14 +123,8 @@ fn Waiter.note_unusable(edit self, states: [locks.State]) {
 fn Waiter.note_withdrawn(edit self, withdrawn: Withdrawn) {
   if withdrawn == @withdrawn { return }
   if @target is some(target) and not withdrawn.spares(target) {
-    rewired = search.with_routers(@lab, @request, @target_names(), withdrawn.cables)
-    @target = if rewired is some(other)
-        and withdrawn.spares(other)
-        and avoids(other.routers, @unusable) {
-      other
-    } else {
-      none
-    }
+    rewired = search.rewired(@lab, @request, target.routers, withdrawn.cables)
+    @target = if rewired is some(other) and withdrawn.spares(other) { other } else { none }
   }
 
   (@searched_in_vain, @are_free_ruled_out) = (none, false)
@@ -372,7 +366,7 @@ spec fn is_ours_or_later(mark: Mark) -> Bool {
 // This very lab was searched for the request, or was seen to have the match from an earlier one.
 spec fn was_weighed(lab: Lab, request: Request) -> Bool {
   search.find_in_whole_lab(lab, request, _) called
-    or search.with_routers(lab, request, _, _) returned some(_)
+    or search.with_routers(lab, request, _) returned some(_)
 }
 
 // Waits for a match to come free, and takes it.

@@ -26,21 +26,25 @@ fn with_cables(lab: Lab, wiring: Wiring, request: Request, routers: [Size]) -> A
   Arrangement { routers, cables: try matching.one_each(choices) }
 }
 
-// Returns an arrangement with the named router in each role, if there is one without the cables
-// that are `left_out`. That needs no search.
-pub fn with_routers(
-  lab: Lab,
-  request: Request,
-  names: [Text],
-  left_out: Set<Size>,
-) -> Arrangement? {
+// Returns an arrangement with these routers in its roles, if there is one without the cables that
+// are `left_out`. That needs no search.
+pub fn rewired(lab: Lab, request: Request, routers: [Size], left_out: Set<Size>) -> Arrangement? {
+  claim if result is some(arrangement) {
+    satisfies(lab, request, arrangement) and arrangement.routers == routers
+  }
+
+  if routers.size != request.roles.size { return none }
+  arrangement = try with_cables(lab, Wiring.of(lab, left_out), request, routers)
+  if arrangement.is_valid(lab, request) { arrangement } else { none }
+}
+
+// Returns an arrangement with the named router in each role, if there is one.
+pub fn with_routers(lab: Lab, request: Request, names: [Text]) -> Arrangement? {
   claim if result is some(arrangement) { satisfies(lab, request, arrangement) }
 
   routers: List<Size> =
     names.filter_map(name => lab.routers.find_where(router => router.name == name))
-  if routers.size != request.roles.size { return none }
-  arrangement = try with_cables(lab, Wiring.of(lab, left_out), request, routers)
-  if arrangement.is_valid(lab, request) { arrangement } else { none }
+  rewired(lab, request, routers, Set())
 }
 
 pub spec fn has_no_match(lab: Lab, request: Request, usable: [Size], left_out: Set<Size>) -> Bool {

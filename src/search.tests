@@ -31,7 +31,7 @@ test "a common router is passed over if its only neighbor is rare" {
 
 fn a_fast_pair_on(lab_text: Str) -> Arrangement? {
   request = requests.parse("router a bgp\nrouter b\ncable a b fast")
-  with_routers(labs.parse(lab_text), request, ["y", "x"], Set())
+  with_routers(labs.parse(lab_text), request, ["y", "x"])
 }
 
 test a_fast_pair_on {
@@ -44,8 +44,8 @@ test a_fast_pair_on {
 test "a cable that's left out gives way to a parallel one" {
   lab = labs.parse(pair + "cable x:0 y:0\ncable x:1 y:1")
   request = requests.parse("router a\nrouter b\ncable a b")
-  expect with_routers(lab, request, ["x", "y"], Set.of([0]))?.cables == [1]
-  expect with_routers(lab, request, ["x", "y"], Set.of([0, 1])) is none
+  expect rewired(lab, request, [0, 1], Set.of([0]))?.cables == [1]
+  expect rewired(lab, request, [0, 1], Set.of([0, 1])) is none
 }
 
 // A slow and obvious model. It tries every router in every role, and every cable for every link.
