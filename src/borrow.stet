@@ -2,7 +2,7 @@
 import io
 import system
 import tasks
-import ./arrangement { Arrangement, avoids, satisfies }
+import ./arrangement { Arrangement, avoids, fills_role, has_none_of, satisfies }
 import ./failure { Failure }
 import ./inputs
 import ./lab { Lab, top_price }
@@ -65,9 +65,40 @@ type Waiter {
 }
   claim if @target is some(target) { satisfies(@lab, @request, target) }
   claim if @target is some(target) { avoids(target.routers, @unusable) }
+  claim if @target is some(target) { not @needs_withdrawn and @withdrawn.spares(target) }
+
+  // A withdrawal is only blamed if the usable routers have matches, and it's in the way of each.
+  claim if @needs_withdrawn { has_usable_match(@lab, @request, @unusable) }
+  claim if @needs_withdrawn { spares_no_match(@lab, @request, @unusable, @withdrawn) }
   claim if @are_free_ruled_out {
     @searched_in_vain is some(free) and search.has_no_match(@lab, @request, free, @withdrawn.cables)
   }
+
+spec fn is_usable_match(
+  lab: Lab,
+  request: Request,
+  unusable: Set<Size>,
+  arrangement: Arrangement,
+) -> Bool {
+  satisfies(lab, request, arrangement) and has_none_of(arrangement.routers, unusable)
+}
+
+spec fn has_usable_match(lab: Lab, request: Request, unusable: Set<Size>) -> Bool {
+  any arrangement: Arrangement { is_usable_match(lab, request, unusable, arrangement) }
+}
+
+spec fn spares_no_match(
+  lab: Lab,
+  request: Request,
+  unusable: Set<Size>,
+  withdrawn: Withdrawn,
+) -> Bool {
+  every arrangement: Arrangement {
+    not (is_usable_match(lab, request, unusable, arrangement)
+      and has_none_of(arrangement.routers, withdrawn.routers)
+      and has_none_of(arrangement.cables, withdrawn.cables))
+  }
+}
 
 fn Waiter.new(lab: Lab, request: Request, effort: Int) -> Waiter {
   Waiter { lab, request, effort, target_effort: effort }
@@ -97,8 +128,29 @@ fn Waiter.usable(self) -> List<Size> {
   @lab.positions().filter(router => not @unusable.has(router))
 }
 
-fn Waiter.in_service(self) -> List<Size> {
-  @usable().filter(router => not @withdrawn.routers.has(router))
+// Looks for a match among the usable routers that has no withdrawn piece.
+fn Waiter.find_in_service(self, prices: [Int], effort: Int) -> search.Answer {
+  claim if result is :found(arrangement) {
+    is_usable_match(@lab, @request, @unusable, arrangement) and @withdrawn.spares(arrangement)
+  }
+
+  claim if result is :impossible { spares_no_match(@lab, @request, @unusable, @withdrawn) }
+
+  positions = @lab.positions()
+  routers =
+    positions.filter(router => not @unusable.has(router) and not @withdrawn.routers.has(router))
+  prove every arrangement: Arrangement {
+    if is_usable_match(@lab, @request, @unusable, arrangement)
+        and has_none_of(arrangement.routers, @withdrawn.routers) {
+      every role, router in arrangement.routers {
+        fills_role(@lab, router, @request.roles[role])
+          and positions[router] == router
+          and routers.has(router)
+      }
+    }
+  }
+
+  search.find(@lab, @request, routers, @withdrawn.cables, prices, effort)
 }
 
 // Gives up a target that needs an unusable router. The mark stays, until there's another.
@@ -177,6 +229,8 @@ fn Waiter.survey(edit self, folder: io.Folder, collisions: [Text]) -> Queues {
 
 // Takes the routers, and backs out if a mark or a withdrawal has appeared since the survey.
 fn Waiter.take_unmarked(self, folder: io.Folder, arrangement: Arrangement) -> locks.Taking {
+  claim if succeeds and result is :collided(_) { locks.holds_nothing() }
+
   routers = arrangement.router_names(@lab)
   held = match locks.take_all(folder, routers) {
     :held(taken) => taken
@@ -211,6 +265,7 @@ spec fn was_missed(ours: Mark) -> Bool {
 
 // Tries matches among the free routers, until it holds one or there's none left.
 fn Waiter.try_to_take(edit self, folder: io.Folder) -> Attempt {
+  claim if succeeds and result is :blocked(_) { locks.holds_nothing() }
   claim if (old self).is_search_due() { @is_search_due() }
   claim @own_mark is none or @own_mark?.mark == (old @own_mark)?.mark
   claim if (old @own_mark)?.mark is some(was) and @own_mark is none { was_missed(was) }
@@ -226,6 +281,10 @@ fn Waiter.try_to_take(edit self, folder: io.Folder) -> Attempt {
         }
       }
     }
+  }
+
+  claim if succeeds and result is :granted(grant) {
+    after locks.take_all returned :held(_) { withdrawals.found_none(grant.lab, grant.arrangement) }
   }
 
   var collisions = List<Text>()
@@ -255,8 +314,7 @@ fn Waiter.aim(edit self, queues: Queues) {
   var prices = @lab.prices()
   for router, ahead in queues { prices[router] += ahead * price_of_waiting }
 
-  :found(other) =
-    search.find(@lab, @request, @in_service(), @withdrawn.cables, prices, @effort) else return
+  :found(other) = @find_in_service(prices, @effort) else return
   if other.routers.sum(router => queues[router]) < current.routers.sum(router => queues[router]) {
     @target = other
   }
@@ -275,7 +333,7 @@ fn Waiter.mark_target(edit self, folder: io.Folder) {
     any marks.place returned placed { placed.mark == own.mark }
   }
 
-  // It's on the target's routers, and so on none that was unusable.
+  // It's on the target's routers, and so on none that was unusable or withdrawn.
   claim if succeeds and @own_mark is some(own) { own.mark.routers == @target_names() }
 
   routers = @target_names()
@@ -297,14 +355,14 @@ fn more_effort(effort: Int, took: Duration, time_left: Duration) -> Int? {
 }
 
 // Fails if the search proves that the whole lab has no match, or that each needs an unusable
-// router.
+// router. If each of the rest needs a withdrawn piece, that's only noted.
 fn Waiter.seek_target(edit self, deadline: MonotonicTime) {
   claim if fails Failure { kind: :impossible, .. } {
     every arrangement: Arrangement { not satisfies(@lab, @request, arrangement) }
   }
 
   claim (fails Failure { kind: :impossible, .. }) == (search.find_in_whole_lab returned :impossible)
-  claim fails == (search.find returned :impossible)
+  claim fails == (search.find returned :impossible and not @needs_withdrawn)
   claim if (old self).is_search_due() { search.find_in_whole_lab called }
 
   if @target is not none or @needs_withdrawn { return }
@@ -322,7 +380,9 @@ fn Waiter.seek_target(edit self, deadline: MonotonicTime) {
 
   // Withdrawals come last, so that they play no part in either failure.
   if answer is :found(best) and not @withdrawn.spares(best) {
-    answer = search.find(@lab, @request, @in_service(), @withdrawn.cables, @lab.prices(), effort)
+    prove is_usable_match(@lab, @request, @unusable, best)
+    prove has_usable_match(@lab, @request, @unusable)
+    answer = @find_in_service(@lab.prices(), effort)
   }
 
   match answer {
@@ -336,6 +396,7 @@ fn Waiter.seek_target(edit self, deadline: MonotonicTime) {
 }
 
 fn Waiter.situation(self) -> Str {
+  claim (result == "every match needs a withdrawn piece") == @needs_withdrawn
   claim if result == "every match is in use or marked" {
     @searched_in_vain is some(free) and search.has_no_match(@lab, @request, free, @withdrawn.cables)
   }
@@ -420,6 +481,13 @@ pub fn borrow(lab_path: Path, lock_folder: Path, request: Request, patience: Pat
     }
   }
 
+  // With the routers already locked, no record was found for any of them, or for a cable's port.
+  claim if succeeds {
+    after locks.take_all returned :held(_) {
+      withdrawals.found_none(result.lab, result.arrangement)
+    }
+  }
+
   // It goes to the back of the queue only if its mark has been removed.
   claim before marks.place {
     after marks.place returned ours { was_missed(ours.mark) }
@@ -462,6 +530,7 @@ pub fn borrow(lab_path: Path, lock_folder: Path, request: Request, patience: Pat
       :blocked(blocking) => blocking
     }
 
+    prove locks.holds_nothing()
     waiter.seek_target(deadline)
 
     time_left = deadline - Clock.monotonic()

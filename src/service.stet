@@ -34,8 +34,14 @@ fn unknown(piece: Str) -> Failure {
 // It's `hidden` if no router is free, but an unusable one might be.
 type Use = given_back | in_use | hidden
 
+spec fn was_one_free(routers: [Text]) -> Bool {
+  any router in routers { locks.look(_, router) returned :free }
+}
+
 // A test that has a piece holds all of its routers, so one that's free is enough.
 fn look_at(folder: io.Folder, routers: [Text], edit named: Set<Text>) -> Use {
+  claim if succeeds and result is :given_back { was_one_free(routers) }
+
   var use = Use.in_use
   for router in routers {
     match locks.look(folder, router) {
@@ -54,16 +60,32 @@ fn look_at(folder: io.Folder, routers: [Text], edit named: Set<Text>) -> Use {
 
 // Waits until each piece has been seen given back. `pieces` has the routers of each.
 fn drain(lock_folder: Path, pieces: Map<Text, List<Text>>, wait: Duration) {
+  claim if succeeds {
+    every _, routers in pieces { was_one_free(routers) }
+  }
+
   deadline = Clock.monotonic() + wait
 
   // A piece can't be granted again while it has the record that it had when it was seen free. A
   // repairer may take it meanwhile, so it isn't looked at again.
   var drained = Map<Text, Stamp>(), named = Set<Text>()
   loop {
+    invariant every piece, routers in pieces {
+      if drained.has(piece) { was_one_free(routers) }
+    }
+
     // It's opened anew each time, in case someone has replaced it.
     folder = io.Folder.open_to_edit(lock_folder)
     var in_use = List<Text>(), hidden = List<Text>()
     for piece, routers in pieces {
+      invariant every other, ends in pieces {
+        if drained.has(other) { was_one_free(ends) }
+      }
+
+      invariant if in_use.is_empty() and hidden.is_empty() {
+        every other, ends in pieces { _rest.has(other) or was_one_free(ends) }
+      }
+
       stamp = withdrawals.stamp(folder, piece)
       if stamp is some(record) and drained.get(piece) == record { continue }
       match look_at(folder, routers, edit named) {
@@ -95,6 +117,9 @@ fn drain(lock_folder: Path, pieces: Map<Text, List<Text>>, wait: Duration) {
 
 // With a `wait`, it goes on until every test that has one of the pieces has given it back.
 pub fn withdraw(lab: Lab, lock_folder: Path, pieces: [Text], reason: Reason, wait: Duration?) {
+  // A router that was free before the records were written could have been granted since.
+  claim before locks.look { withdrawals.withdraw(_, pieces, _) returned _ }
+
   known = lab.pieces()
   var routers = Map<Text, List<Text>>()
   for piece in pieces { routers[piece] = known.get(piece) else fail unknown(piece) }

@@ -7,7 +7,7 @@ import sha256
 import system
 import time
 import ./arrangement { Arrangement, avoids }
-import ./lab { Lab }
+import ./lab { Lab, Plug }
 import ./locks
 
 // Who withdrew some pieces, when and why.
@@ -104,8 +104,28 @@ pub fn in_lab(folder: io.Folder, lab: Lab) -> Withdrawn {
   withdrawn
 }
 
+// The folder had no record for any of the arrangement's routers, or either port of any of its
+// cables.
+pub spec fn found_none(lab: Lab, arrangement: Arrangement) -> Bool {
+  (every router in arrangement.routers {
+    router < lab.routers.size and is_withdrawn(_, lab.routers[router].name) returned false
+  })
+    and every cable in arrangement.cables {
+      cable < lab.cables.size
+        and found_none_at(lab, lab.cables[cable].from)
+        and found_none_at(lab, lab.cables[cable].to)
+    }
+}
+
+spec fn found_none_at(lab: Lab, plug: Plug) -> Bool {
+  plug.router < lab.routers.size
+    and is_withdrawn(_, "{lab.routers[plug.router].name}:{plug.port}") returned false
+}
+
 // Returns a router of the arrangement that's withdrawn, or is at one end of a cable that is.
 pub fn find_in(folder: io.Folder, lab: Lab, arrangement: Arrangement) -> Size? {
+  claim if succeeds and result is none { found_none(lab, arrangement) }
+
   for router in arrangement.routers {
     if is_withdrawn(folder, lab.routers[router].name) { return router }
   }
