@@ -79,10 +79,37 @@ file and the reason once on standard error, and leave it as it is. A waiter neve
 and uses it again once the file is put right. If the lab has matches but each needs an unusable
 router, `run` fails with 74 and waits no longer.
 
+## Taking equipment out of service
+    testbed withdraw --reason TEXT [--wait TIME] PIECE...
+    testbed restore PIECE...
+
+A piece is a router's name, or `ROUTER:PORT` for a port that has a cable. Withdrawing a port keeps out
+whichever cable is plugged into it, and leaves both routers in service. Any user of the lab can
+withdraw or restore any piece. Both commands take `--lab` and `--locks`. They change nothing if a piece
+isn't in the lab (65), though `restore` accepts any that's withdrawn, or if the reason is blank or has
+a control character (2).
+
+A withdrawal takes effect at once, and lasts until the piece is restored. It doesn't disturb a test
+that already has the piece, so a test can withdraw its own router, and a repairer can still take one
+with `flock`. Its record is a file in the lock folder that ends with `.withdrawn`, so keep that folder
+where a reboot doesn't empty it.
+
+With `--wait`, `withdraw` then waits until it has seen each router free, and for a port, a router at
+either end. If time runs out it exits with 75, or with 74 if an unusable router hides the answer, and
+the pieces stay withdrawn. Inside a test command it looks once. It goes by the lab's cabling as it is
+then, so if a port has been recabled since a test began, wait for the port's router too.
+
+`run` takes or waits for the best match that's in service. If every match needs a withdrawn piece, it
+says so and goes on waiting, and its mark keeps its place in the queue but is on no router. `check`
+ignores withdrawals. `status` shows a withdrawn router as `withdrawn`, or as `draining` while it's
+taken, and lists the pieces below its table. A user who isn't in /etc/passwd is shown by number.
+
+    elm withdrawn by root at 2027-01-09T14:05:00Z: bad fan
+
 ## What's proved, and what's tested
-The proofs are about the lab, the request and the marks as they were last read. Most say that
-something never happens, so a testbed that never granted anything would meet them. That it does grant
-is only tested.
+The proofs are about the lab, the request, the marks and the withdrawals as they were last read. Most
+say that something never happens, so a testbed that never granted anything would meet them. That it
+does grant is only tested.
 
 - **The arrangement fits.** A check that's proved runs on every grant: it has every requested feature
   and cable, and no router or cable plays two parts. It's proved that no two routers share a name, and
@@ -101,8 +128,8 @@ is only tested.
   arrangement in the whole lab satisfies it. Before `run` marks or goes round to try again, it has
   searched the whole lab, or seen that its match survived an edit, and it refuses once that search has
   ruled the request out. It says that every match is in use only if its last fruitless search of the
-  free routers proved that. That the search decides, and finds the match with the commonest models, is
-  only compared with trying everything on small random labs.
+  free routers and the cables in service proved that. That the search decides, and finds the match with
+  the commonest models, is only compared with trying everything on small random labs.
 - **Bad lock files are blamed fairly.** It's proved that `run` says that every match needs an unusable
   router only if the lab has a match, and none among the routers that it takes to be usable. It's
   proved that a waiter only aims its mark at routers that it hasn't noted as unusable, by a check on
@@ -114,9 +141,19 @@ is only tested.
   place when it moves, and that a script marks again only if a look at the folder has missed its
   mark. Writing and reading the marks' files is only tested, as are where a mark goes, that a removed
   one loses its place and that a mark ends starvation once its routers' holders have finished.
+- **Withdrawn pieces stay out.** It's proved that a script looks for records after it has locked its
+  routers, and keeps them only if it found none for any of them, or for either port of any of its
+  cables. It's proved that `run` says that every match needs a withdrawn piece only if the usable routers
+  have matches, and each has a router or a cable that it noted as withdrawn. It's also proved that a
+  waiter never aims its mark at such a match, and the proofs above about refusals and a mark's place
+  hold whatever is withdrawn. Writing and finding the records is only tested, as are damaged ones, that
+  they outlast a kill or a power cut, how soon a mark moves and what `status` shows.
+- **A wait for tests to finish is honest.** It's proved that the wait in `withdraw --wait` looks at
+  routers only after the records are written, and succeeds only if it has seen a free one for each
+  piece. Which routers a piece has is only tested, as is looking again at one that's restored meanwhile.
 - **Only tested:** that a killed script leaves nothing in the way, that each signal reaches the command
   once, Ctrl-C at a terminal, and exit codes.
 
 The tests kill a simulated script at each of its file operations, fail that operation, or have someone
-take a router, mark it, or remove or spoil its lock file there. The scripts in test/ use real
-processes, all of one user, so a lock file to which access is denied is only simulated.
+take a router, mark it, withdraw it, or remove or spoil its lock file there. The scripts in test/ use
+real processes, all of one user, so a lock file or a record to which access is denied is only simulated.
