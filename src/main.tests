@@ -1737,3 +1737,24 @@ test "scripts that run as a piece is withdrawn have all ended when the wait has,
     )
   })
 }
+
+// Starts a script that marks at once, and gives it time to. Its command lasts a second.
+fn queue(request: Str, name: Str) -> HostProcess {
+  Exec.register("test", Script { steps: [:sleep(1s)] })
+  waiter = start_command("run --mark-after 0s {request} test {name}")
+  wait(500ms)
+  waiter
+}
+
+test "a restored router or port goes to the marks in their order, and not to a newcomer" {
+  piece = each("elm", "elm:et1")
+  with_lab(() => {
+    write_file("needs-elm", needs_elm)
+    withdraw(piece)
+    for turn in 0..4 { _ = queue("needs-elm", "{turn}") }
+    restore(piece)
+    expect run_command("run --wait 0s needs-elm test newcomer").exit_code == 75
+    wait(10s)
+    expect first_arguments() == ["0", "1", "2", "3"]
+  })
+}
