@@ -1758,3 +1758,101 @@ test "a restored router or port goes to the marks in their order, and not to a n
     expect first_arguments() == ["0", "1", "2", "3"]
   })
 }
+
+// Requests, and the routers of all their matches in the example lab. Each match has all the cables
+// between its routers.
+table Job  | request: Str                         | matches: Str {
+  triangle | Wanted.triangle.request              | "birch cedar elm,ash birch oak"
+  pair     | "router a\nrouter b\ncable a b fast" | "cedar elm,ash oak"
+  mpls     | "router a mpls"                      | "cedar,oak"
+  macsec   | "router a macsec"                    | "oak"
+  mx204    | "router a mx204"                     | "ash,birch,cedar,elm"
+}
+
+fn Job.matches_without(self, withdrawn: [Text]) -> List<List<Text>> {
+  matches = @matches.split(',').map(names => names.words().map(word => copy word))
+  matches.filter(routers => {
+    cables = example_cables.filter(
+      ((from, to)) => routers.has(from.cut(':').0) and routers.has(to.cut(':').0)
+    )
+    not (routers + cables.flat_map(((from, to)) => [from, to])).any(piece => withdrawn.has(piece))
+  })
+}
+
+// A script's matches that are in service, and the one that it was granted.
+data Turn { matches: List<List<Text>>, granted: List<Text>? }
+
+// Whether the scripts could have chosen one after another. Each takes a match that has nobody ahead
+// of it, or else marks one that has the fewest. `claimed` has a router once for each holder or
+// mark.
+fn chose_in_order(turns: [Turn], claimed: List<Text>) -> Bool {
+  turn = turns.first() else return true
+  ahead = turn.matches.map(routers => claimed.count(router => routers.has(router)))
+  fewest = ahead.min() else return turn.granted is none and chose_in_order(turns[1..], claimed)
+  for at, routers in turn.matches {
+    if ahead[at] == fewest
+        and turn.granted == (if fewest == 0 { some(routers) } else { none })
+        and chose_in_order(turns[1..], claimed + routers) {
+      return true
+    }
+  }
+
+  false
+}
+
+// The routers that the script with this name was granted, in byte order.
+fn granted_to(name: Str) -> List<Text>? {
+  at = try first_arguments().find_where(argument => argument == name)
+  grants()[at].words().map(word => copy word).sorted()
+}
+
+type Jobs = List<Job> where it.size <= 5
+
+// A job with no mark is already waiting, or else tries once as soon as `restore` has returned.
+data Unmarked { job: Job, is_waiting: Bool }
+
+test "whatever is restored, the marks choose in their order, and then a script with none" (
+  jobs: Jobs,
+  unmarked: Unmarked,
+  restored: [u8; 3],
+  left_out: u8,
+  held: u8,
+) {
+  pieces = example_routers + example_routers + example_cables.map(((from, _)) => from)
+  coming_back = restored.map(choice => pieces[Int(choice) % pieces.size])
+
+  // Each of these is none half of the time.
+  still_out = pieces[Int(left_out) % pieces.size..].first_items(Int(left_out) / 128)
+    .filter(piece => not coming_back.has(piece))
+  held_router = example_routers.get(held % 10)
+  with_lab(() => {
+    Exec.register("long", Script { steps: [:sleep(1h)] })
+    for job in Job.all { write_file("{job.name}.txt", job.request) }
+    _stranger =
+      held_router.map(router => main_host().run_function(() => io.lock("locks/{router}.lock")))
+    withdraw((coming_back + still_out).join(" "))
+    for turn, job in jobs {
+      _ = start_command("run --mark-after 0s {job.name}.txt long {turn}")
+      wait(500ms)
+    }
+
+    last = "{unmarked.job.name}.txt long {jobs.size}"
+    if unmarked.is_waiting { _ = start_command("run {last}") }
+    wait(1s)
+    running = first_arguments()
+    var claimed = grants().flat_map(routers => routers.words().map(word => copy word))
+    if held_router is some(router) { claimed.push(router) }
+
+    restore(Set.of(coming_back).keys().join(" "))
+    if not unmarked.is_waiting { _ = start_command("run --wait 0s {last}") }
+    wait(1s)
+
+    var turns = List<Turn>()
+    for turn, job in jobs + [unmarked.job] {
+      if running.has("{turn}") { continue }
+      turns.push(Turn { matches: job.matches_without(still_out), granted: granted_to("{turn}") })
+    }
+
+    expect chose_in_order(turns, claimed)
+  })
+}
