@@ -44,11 +44,36 @@ pub fn with_draft(folder: io.Folder, finish: fn(io.File, Str) fails io.Error) ->
 }
 
 // The file gets its name once `prepare` has finished it. Fails if that name is taken.
-pub fn create(folder: io.Folder, name: Str, prepare: fn(io.File) fails io.Error) -> io.File {
+fn create(folder: io.Folder, name: Str, prepare: fn(io.File) fails io.Error) -> io.File {
   with_draft(folder, (file, draft) => {
     prepare(file)
     folder.rename_new(draft, name, durable: false)
   })
+}
+
+// Makes a file that counts only until it's closed, as it is when its process ends in any way.
+pub fn create_live(folder: io.Folder, name: Str, contents: Str) -> io.File {
+  // It's locked before it has its name, or it could be taken for dead.
+  create(folder, name, draft => {
+    if not try_lock(draft, :exclusive) { fail draft.error(:busy) }
+    draft.write_at(0, contents)
+  })
+}
+
+// Reads a file from `create_live`. Returns none if it's dead, and tidies it away if this user may.
+pub fn read_if_live(folder: io.Folder, name: Str) -> Text? {
+  file = folder.open(name) catch e {
+    // A live one is always a plain file.
+    if e.reason is :missing | :is_folder | :not_file | :link { return none }
+    fail e
+  }
+
+  if try_lock(file, :shared) {
+    folder.remove(name, durable: false) catch io.Error { reason: :denied, .. } {}
+    return none
+  }
+
+  file.read_all().utf8_lossy()
 }
 
 fn create_lock_file(folder: io.Folder, name: Str) {

@@ -14,15 +14,25 @@ import ./locks
 import ./marks
 import ./report
 import ./request as requests
+import ./restorations
 import ./search
 import ./service
 import ./withdrawals
 import ./witness
 
 // There's no way round `borrow` and its claims. Apart from `take_all`, what may lock a file either
-// looks for an instant or locks a mark.
+// looks for an instant or locks a mark or a notice.
 claim never uses FileControl.flock except [locks.try_lock]
-claim never uses locks.try_lock except [locks.take_all, locks.look, marks.live, marks.place]
+
+claim never uses locks.try_lock except [
+  locks.take_all,
+  locks.look,
+  locks.read_if_live,
+  locks.create_live,
+]
+
+claim never uses locks.read_if_live except [marks.live, restorations.live]
+claim never uses locks.create_live except [marks.place, restorations.with_notice]
 claim never uses locks.take_all except [borrow.borrow]
 
 // Nothing is reported as impossible but by `refusal`, whose callers have to prove that it is.

@@ -40,22 +40,11 @@ fn parse_name(name: Str) -> (u32, u32)? {
   (try u32.of(try ticket.parse_digits(10)), try u32.of(try pid.parse_digits(10)))
 }
 
-// Returns none if the mark's waiter has gone, and tidies its file away if this user may.
+// Returns none if the mark's waiter has gone.
 fn read_if_live(folder: io.Folder, name: Str) -> Mark? {
   (ticket, pid) = try parse_name(name)
-  file = folder.open(name) catch e {
-    // A waiter's mark is always a plain file.
-    if e.reason is :missing | :is_folder | :not_file | :link { return none }
-    fail e
-  }
-
-  if locks.try_lock(file, :shared) {
-    folder.remove(name, durable: false) catch io.Error { reason: :denied, .. } {}
-    return none
-  }
-
-  contents = file.read_all().utf8_lossy()
-  (line, _) = contents.cut('\n')
+  text = try locks.read_if_live(folder, name)
+  (line, _) = text.cut('\n')
   Mark { name, ticket, pid, routers: line.words().map(word => copy word) }
 }
 
@@ -66,12 +55,13 @@ pub fn live(folder: io.Folder) -> List<Mark> {
   marks
 }
 
-// Only the file's first line is read, so this is one write, and the mark is never empty meanwhile.
-fn write_routers(file: io.File, routers: [Text]) { file.write_at(0, "{routers.join(" ")}\n") }
+// Only the file's first line is read, so a move is one write, and the mark is never empty
+// meanwhile.
+fn contents(routers: [Text]) -> Text { "{routers.join(" ")}\n" }
 
 // Moves the mark, which keeps its place in the queue.
 pub fn OwnMark.move_to(edit self, routers: [Text]) {
-  write_routers(@file, routers)
+  @file.write_at(0, contents(routers))
   @mark.routers = routers
 }
 
@@ -88,12 +78,6 @@ pub fn place(folder: io.Folder, routers: [Text]) -> OwnMark {
 
   pid = Process.pid()
   name = "{ticket}-{pid}-{Random.below(1 << 62).hex(16)}.mark"
-
-  // It's locked before it has its name, or it could be taken for dead.
-  file = locks.create(folder, name, draft => {
-    if not locks.try_lock(draft, :exclusive) { fail draft.error(:busy) }
-    write_routers(draft, routers)
-  })
-
+  file = locks.create_live(folder, name, contents(routers))
   OwnMark { mark: Mark { name, ticket, pid, routers }, file }
 }
