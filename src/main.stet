@@ -31,7 +31,7 @@ claim never uses locks.try_lock except [
   locks.create_live,
 ]
 
-claim never uses locks.read_if_live except [marks.live, restorations.live]
+claim never uses locks.read_if_live except [marks.live, marks.foresee, restorations.live]
 claim never uses locks.create_live except [marks.place, restorations.with_notice]
 claim never uses locks.take_all except [borrow.borrow]
 

@@ -1,12 +1,30 @@
 // A mark asks other scripts to leave some routers for a long waiter. It's a file in the lock folder
 // that lists them, and it counts only while its waiter has that file locked. It locks no router.
+import codec
 import io
+import sha256
 import unix { Process }
 import ./locks
+import ./restorations { Notice }
+import ./withdrawals
 
 // The file is named TICKET-PID-RANDOM.mark. Names are never reused, so whoever removes a dead mark
 // can't remove a live one by mistake.
-pub data Mark { name: Text, ticket: u32, pid: Int, routers: List<Text> }
+pub data Mark { name: Text, ticket: u32, pid: Int, routers: List<Text>, plan: Plan? = none }
+
+// The routers and ports that a waiter has chosen for when the pieces in some notices are back. The
+// mark is on those routers from that moment, without waiting for its waiter to move it. `basis` is
+// that of the outlook in which they were chosen.
+pub data Plan { pieces: List<Text>, basis: Text }
+
+// The marks that are ahead of a script, as they'll be once the pieces in some notices are back.
+pub data Outlook {
+  ahead: List<Mark>,
+  // A digest of those notices and marks.
+  basis: Text,
+  // Whether each of them has a plan that allows for the ones before it.
+  is_settled: Bool,
+}
 
 // This script's own mark, which dies when it's dropped.
 pub type OwnMark { pub readonly mark: Mark, file: io.File }
@@ -40,29 +58,104 @@ fn parse_name(name: Str) -> (u32, u32)? {
   (try u32.of(try ticket.parse_digits(10)), try u32.of(try pid.parse_digits(10)))
 }
 
+// No router's name has a colon, so what's left of a longer first line can't begin with this.
+const plan_label = "plan: "
+
+// Only the first two lines are read, so a change is one write, and the mark is never empty
+// meanwhile.
+fn contents(routers: [Text], plan: Plan?) -> Text {
+  second = plan.map(chosen => "{plan_label}{chosen.basis} {chosen.pieces.join(" ")}") else ""
+  "{routers.join(" ")}\n{second}\n"
+}
+
+fn parse_plan(line: Str) -> Plan? {
+  (basis, pieces) = (try line.strip_prefix(plan_label)).cut(' ')
+  Plan { pieces: (try pieces).words().map(word => copy word), basis }
+}
+
 // Returns none if the mark's waiter has gone.
 fn read_if_live(folder: io.Folder, name: Str) -> Mark? {
   (ticket, pid) = try parse_name(name)
   text = try locks.read_if_live(folder, name)
-  (line, _) = text.cut('\n')
-  Mark { name, ticket, pid, routers: line.words().map(word => copy word) }
+  (first, rest) = text.cut('\n')
+  (second, _) = (rest else "").cut('\n')
+  Mark {
+    name,
+    ticket,
+    pid,
+    routers: first.words().map(word => copy word),
+    plan: parse_plan(second),
+  }
 }
 
-// Returns the marks whose waiters are still waiting, earliest first.
-pub fn live(folder: io.Folder) -> List<Mark> {
-  var marks = folder.list_names().filter_map(name => read_if_live(folder, name))
+// Returns the live marks among the folder's `names`, earliest first, as their files have them.
+fn read_all(folder: io.Folder, names: [Text]) -> List<Mark> {
+  var marks = names.filter_map(name => read_if_live(folder, name))
   marks.sort_with((a, b) => a.is_before(b))
   marks
 }
 
-// Only the file's first line is read, so a move is one write, and the mark is never empty
-// meanwhile.
-fn contents(routers: [Text]) -> Text { "{routers.join(" ")}\n" }
+fn Plan.routers(self) -> List<Text> { @pieces.filter(piece => not piece.has(':')) }
+
+fn Plan.will_be_in_service(self, folder: io.Folder, returning: Set<Text>) -> Bool {
+  @pieces.all(piece => returning.has(piece) or not withdrawals.is_withdrawn(folder, piece))
+}
+
+// Records are removed one at a time, so a plan is in force as soon as the first of its pieces is
+// back. It lapses if `restore` is killed before the last.
+fn Plan.is_in_force(self, folder: io.Folder, returning: Set<Text>) -> Bool {
+  awaited = @pieces.filter(piece => returning.has(piece))
+  (awaited.is_empty() or awaited.any(piece => not withdrawals.is_withdrawn(folder, piece)))
+    and @will_be_in_service(folder, returning)
+}
+
+// Returns the marks whose waiters are still waiting, earliest first.
+pub fn live(folder: io.Folder) -> List<Mark> {
+  names = folder.list_names()
+  var marks = read_all(folder, names)
+
+  // Notices are read before records, since `restore` removes its notice last.
+  returning = restorations.returning(restorations.live(folder, names))
+  for edit mark in marks {
+    if mark.plan is some(plan) and plan.is_in_force(folder, returning) {
+      mark.routers = plan.routers()
+    }
+  }
+
+  marks
+}
+
+fn digest(words: [Text]) -> Text { codec.hex(sha256.sha256(words.join(" "))) }
+
+// Returns the outlook from behind all the marks, if `own` is none.
+pub fn foresee(folder: io.Folder, notices: [Notice], own: Mark?) -> Outlook {
+  returning = restorations.returning(notices)
+  var ahead = read_all(folder, folder.list_names())
+  if own is some(ours) { ahead.retain(mark => mark.is_before(ours)) }
+
+  var basis = digest(notices.map(notice => notice.name)), is_settled = true
+  for edit mark in ahead {
+    if mark.plan is some(plan) and plan.will_be_in_service(folder, returning) {
+      mark.routers = plan.routers()
+    }
+
+    if mark.plan?.basis != basis { is_settled = false }
+    basis = digest([basis, mark.name, mark.routers.join(" ")])
+  }
+
+  Outlook { ahead, basis, is_settled }
+}
 
 // Moves the mark, which keeps its place in the queue.
 pub fn OwnMark.move_to(edit self, routers: [Text]) {
-  @file.write_at(0, contents(routers))
+  @file.write_at(0, contents(routers, @mark.plan))
   @mark.routers = routers
+}
+
+pub fn OwnMark.set_plan(edit self, plan: Plan?) {
+  if plan == @mark.plan { return }
+  @file.write_at(0, contents(@mark.routers, plan))
+  @mark.plan = plan
 }
 
 // Makes a mark that comes after all the live ones. No clock is involved, so none can reorder them.
@@ -78,6 +171,6 @@ pub fn place(folder: io.Folder, routers: [Text]) -> OwnMark {
 
   pid = Process.pid()
   name = "{ticket}-{pid}-{Random.below(1 << 62).hex(16)}.mark"
-  file = locks.create_live(folder, name, contents(routers))
+  file = locks.create_live(folder, name, contents(routers, none))
   OwnMark { mark: Mark { name, ticket, pid, routers }, file }
 }

@@ -106,3 +106,54 @@ test "a mark that a full disk stops leaves no file" {
   expect place(folder, ["a"]) fails io.Error { reason: :full, .. }
   expect folder.list_names().is_empty()
 }
+
+fn withdraw(folder: io.Folder, pieces: [Text]) {
+  note = withdrawals.Note { user: "ann", time: Moment.epoch(), reason: "why" }
+  withdrawals.withdraw(folder, pieces, note)
+}
+
+fn marked(marks: [Mark]) -> List<Text> { marks.map(mark => mark.routers.join(" ")) }
+
+test "a plan is in force from when its first piece is back, unless the rest never come" {
+  folder = io.Folder.open_or_create("locks")
+  pieces: List<Text> = ["b", "c:et0"]
+  withdraw(folder, pieces)
+  var own = place(folder, ["a"])
+  own.set_plan(Plan { pieces: ["b", "c", "b:et0", "c:et0"], basis: "0" })
+  own.move_to(["d"])
+  restorations.with_notice(folder, pieces, () => {
+    expect marked(live(folder)) == ["d"]
+    withdrawals.restore(folder, [each(pieces)])
+    expect marked(live(folder)) == ["b c"]
+  })
+
+  expect marked(live(folder)) == ["d"]
+  withdrawals.restore(folder, pieces)
+  expect marked(live(folder)) == ["b c"]
+  own.set_plan(none)
+  expect live(folder) == [own.mark] and marked(live(folder)) == ["d"]
+}
+
+test "a queue is settled once each plan allows for the notices and the plans before it" {
+  folder = io.Folder.open_or_create("locks")
+  withdraw(folder, ["a", "b"])
+  notices = [Notice { name: "one", pieces: ["a", "b"] }]
+  var first = place(folder, []), second = place(folder, [])
+  second.set_plan(Plan { pieces: ["a"], basis: foresee(folder, notices, second.mark).basis })
+  first.set_plan(Plan { pieces: ["a"], basis: foresee(folder, notices, first.mark).basis })
+  expect not foresee(folder, notices, none).is_settled
+
+  outlook = foresee(folder, notices, second.mark)
+  expect outlook.is_settled and marked(outlook.ahead) == ["a"]
+  second.set_plan(Plan { pieces: ["b"], basis: outlook.basis })
+  expect foresee(folder, notices, none).is_settled
+
+  later = foresee(folder, [Notice { name: "two", pieces: ["b"] }], none)
+  expect not later.is_settled and marked(later.ahead) == ["", "b"]
+}
+
+test "a mark that an older testbed has moved has no plan" {
+  folder = io.Folder.open_or_create("locks")
+  _file = locks.create_live(folder, "1-2-3.mark", "a\nplan b c\n")
+  expect live(folder) == [Mark { name: "1-2-3.mark", ticket: 1, pid: 2, routers: ["a"] }]
+}
