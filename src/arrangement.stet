@@ -10,6 +10,12 @@ pub fn Arrangement.router_names(self, lab: Lab) -> List<Text> {
   @routers.map(router => lab.routers[router].name)
 }
 
+// Its routers, and then both ports of each of its cables.
+pub fn Arrangement.pieces(self, lab: Lab) -> List<Text> {
+  plugs = @cables.flat_map(cable => [lab.cables[cable].from, lab.cables[cable].to])
+  @router_names(lab) + plugs.map(plug => lab.port_name(plug))
+}
+
 pub fn avoids(pieces: [Size], others: Set<Size>) -> Bool {
   claim result == has_none_of(pieces, others)
 

@@ -1,4 +1,6 @@
 // Gets hold of an arrangement, while other scripts and strangers try for the same routers.
+part planning
+
 import io
 import system
 import tasks
@@ -10,6 +12,7 @@ import ./locks { Lock }
 import ./marks { Mark, OwnMark }
 import ./report
 import ./request { Request }
+import ./restorations { Notice }
 import ./search
 import ./withdrawals { Withdrawn }
 
@@ -62,6 +65,11 @@ type Waiter {
   searched_in_vain: List<Size>? = none,
   // Whether that search proved that they have no match, and didn't just run out of steps.
   are_free_ruled_out: Bool = false,
+  // The restorations that were under way at the last survey, if this script has a mark.
+  notices: List<Notice> = [],
+  // The match that it has chosen for when their pieces are back, and what it went by.
+  plan: Arrangement? = none,
+  planned_for: Prospect? = none,
 }
   claim if @target is some(target) { satisfies(@lab, @request, target) }
   claim if @target is some(target) { avoids(target.routers, @unusable) }
@@ -190,6 +198,11 @@ fn Waiter.choose(edit self, free: List<Size>) -> Arrangement? {
   claim if result is some(arrangement) { satisfies(@lab, @request, arrangement) }
   claim if result is none { @searched_in_vain == free }
 
+  // The waiters behind have chosen around the plan.
+  if @plan_in_service() is some(plan) and plan.routers.all(router => free.has(router)) {
+    return plan
+  }
+
   if @searched_in_vain != free {
     answer = search.find(@lab, @request, free, @withdrawn.cables, @lab.prices(), @effort)
     if answer is :found(arrangement) { return arrangement }
@@ -217,7 +230,10 @@ fn Waiter.survey(edit self, folder: io.Folder, collisions: [Text]) -> Queues {
 
   states = @lab.routers.map(router => locks.look(folder, router.name))
   @note_unusable(states)
-  @note_withdrawn(withdrawals.in_lab(folder, @lab))
+
+  // Notices are read before records, or a plan could be dropped just as its pieces came back.
+  @notices = if @own_mark is none { [] } else { restorations.live(folder, folder.list_names()) }
+  @note_withdrawn(withdrawals.in_lab(folder, @lab, @promised_to_others()))
   @lab.positions().map(position => {
     router = @lab.routers[position]
     is_contested = collisions.count(name => name == router.name) >= collisions_per_router
@@ -302,22 +318,26 @@ fn Waiter.try_to_take(edit self, folder: io.Folder) -> Attempt {
   }
 }
 
+fn total_ahead(arrangement: Arrangement, queues: Queues) -> Int {
+  arrangement.routers.sum(router => queues[router])
+}
+
+// One fewer to wait for outweighs any choice of models.
+fn Waiter.prices_with(self, queues: Queues) -> List<Int> {
+  price_of_waiting = top_price * @request.roles.size
+  var prices = @lab.prices()
+  for router, ahead in queues { prices[router] += ahead * price_of_waiting }
+  prices
+}
+
 // Changes the target only for one with fewer ahead of it. Otherwise a mark could wander for ever,
 // and never gather its routers.
 fn Waiter.aim(edit self, queues: Queues) {
   current = @target else return
   if @aimed_for == queues { return }
   @aimed_for = queues
-
-  // One fewer to wait for outweighs any choice of models.
-  price_of_waiting = top_price * @request.roles.size
-  var prices = @lab.prices()
-  for router, ahead in queues { prices[router] += ahead * price_of_waiting }
-
-  :found(other) = @find_in_service(prices, @effort) else return
-  if other.routers.sum(router => queues[router]) < current.routers.sum(router => queues[router]) {
-    @target = other
-  }
+  :found(other) = @find_in_service(@prices_with(queues), @effort) else return
+  if total_ahead(other, queues) < total_ahead(current, queues) { @target = other }
 }
 
 // While there's no target, as after an edit to the lab, the mark is on no router. A waiter that
@@ -547,12 +567,15 @@ pub fn borrow(lab_path: Path, lock_folder: Path, request: Request, patience: Pat
       waiter.needs_withdrawn or (has_blamed_withdrawal and waiter.target is none)
     has_waited = true
     if Clock.monotonic() - started >= patience.mark_after {
+      waiter.adopt_plan()
       waiter.aim(queues)
       waiter.mark_target(folder)
     }
 
-    // The pause varies, so that scripts which began together drift apart.
-    pause(min(1ms * (100 + Random.below(200)), time_left))
+    // The pause varies, so that scripts which began together drift apart. It's short while plans
+    // are changing, since a long queue may settle only one waiter at a time.
+    unit = if waiter.update_plan(folder, deadline) { 1ms } else { 50us }
+    pause(min(unit * (100 + Random.below(200)), time_left))
     if lab_file.refresh(lab_path) { waiter.change_lab(lab_file.lab) }
   }
 }

@@ -1856,3 +1856,47 @@ test "whatever is restored, the marks choose in their order, and then a script w
     expect chose_in_order(turns, claimed)
   })
 }
+
+// Runs `scene` while a notice says that these pieces are about to be restored.
+fn while_announced(pieces: [Text], scene: fn()) {
+  _notice = main_host().run_function(() => {
+    locks.create_live(
+      io.Folder.open_to_edit("locks"),
+      "0123456789abcdef.restoring",
+      pieces.join("\n"),
+    )
+  })
+
+  scene()
+}
+
+// The pieces in each mark's plan.
+fn plans() -> List<Text> {
+  live_marks = main_host().run_function(() => marks.live(io.Folder.open_to_edit("locks")))
+  live_marks.filter_map(mark => mark.plan?.pieces.sorted().join(" "))
+}
+
+test "waiters plan in their order, and their plans keep nobody out until the pieces are back" {
+  // With little effort, each search is undecided at first.
+  effort = each(10_000, 1)
+  with_lab(() => {
+    write_file("needs-elm", needs_elm)
+    write_file("small", cedar_only)
+    write_file("fast-pair", Job.pair.request)
+    withdraw("elm ash:et0")
+    for request in ["needs-elm", "fast-pair", "fast-pair"] {
+      _ = queue("--effort {effort} {request}", request)
+      wait(5s)
+    }
+
+    while_announced(["elm", "ash:et0"], () => {
+      wait(1s)
+      expect plans().first_items(2) == ["cedar cedar:et1 elm elm:et1", "ash ash:et0 oak oak:et0"]
+      expect plans().size == 3 and marked_routers().is_empty() and grants().is_empty()
+      expect run_command("run --wait 0s small test small") == CommandResult {}
+    })
+
+    wait(400ms)
+    expect plans().is_empty() and marked_routers().is_empty() and grants() == ["cedar"]
+  })
+}

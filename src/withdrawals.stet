@@ -85,9 +85,20 @@ fn record_names(folder: io.Folder) -> Set<Text> {
   Set.of(folder.list_names().filter(name => name.ends_with(suffix)))
 }
 
+// Returns what's out of service, counting `others` as if they had records too.
+pub fn in_lab(folder: io.Folder, lab: Lab, others: Set<Text>) -> Withdrawn {
+  var names = record_names(folder)
+  for piece in others { names.add(file_name(piece)) }
+  kept_out_by(names, lab)
+}
+
+// Returns what will be out of service once these pieces have no records.
+pub fn in_lab_once_restored(folder: io.Folder, lab: Lab, pieces: Set<Text>) -> Withdrawn {
+  kept_out_by(record_names(folder).difference(Set.of(pieces.map(piece => file_name(piece)))), lab)
+}
+
 // A cable is out of service if either of its ports is withdrawn.
-pub fn in_lab(folder: io.Folder, lab: Lab) -> Withdrawn {
-  names = record_names(folder)
+fn kept_out_by(names: Set<Text>, lab: Lab) -> Withdrawn {
   var withdrawn = Withdrawn {}
   if names.is_empty() { return withdrawn }
   for position, router in lab.routers {

@@ -1,0 +1,106 @@
+// A marked waiter chooses while `restore` waits for it, so that its mark is already on the pieces
+// when they come back. Waiters look in any order, so each chooses again whenever one ahead has.
+part of borrow
+
+// The lab as it will be once the pieces in the notices are back.
+data Prospect { withdrawn: Withdrawn, in_service: List<Size>, queues: Queues }
+
+// Returns the plan if it could be granted now, but for holders and marks.
+fn Waiter.plan_in_service(self) -> Arrangement? {
+  claim if result is some(plan) {
+    is_usable_match(@lab, @request, @unusable, plan) and @withdrawn.spares(plan)
+  }
+
+  plan = try @plan
+  if plan.is_valid(@lab, @request) and avoids(plan.routers, @unusable) and @withdrawn.spares(plan) {
+    plan
+  } else {
+    none
+  }
+}
+
+// Records are removed one at a time. If a waiter took another of the pieces before its own were
+// back, it would upset the plans behind it, so for now those others still count as withdrawn.
+fn Waiter.promised_to_others(self) -> Set<Text> {
+  restorations.returning(@notices).difference(Set.of(@plan?.pieces(@lab) else []))
+}
+
+fn Waiter.prospect(self, folder: io.Folder, ahead: [Mark]) -> Prospect {
+  withdrawn = withdrawals.in_lab_once_restored(folder, @lab, restorations.returning(@notices))
+  queues: Queues = @lab.positions().map(position => {
+    name = @lab.routers[position].name
+    is_out = withdrawn.routers.has(position) or locks.look(folder, name) is not :free
+    holders = if is_out { 1 } else { 0 }
+    holders + marks.count_ahead(ahead, none, name)
+  })
+
+  Prospect {
+    withdrawn,
+    in_service: @usable().filter(router => not withdrawn.routers.has(router)),
+    queues,
+  }
+}
+
+// Returns the cheapest match that will be free, or else one with the fewest ahead of it. As in
+// `aim`, a tie doesn't move the mark.
+fn Waiter.best_in(self, prospect: Prospect, effort: Int) -> search.Answer {
+  Prospect { withdrawn, in_service, queues } = prospect
+  free = in_service.filter(router => queues[router] == 0)
+  cheapest = search.find(@lab, @request, free, withdrawn.cables, @lab.prices(), effort)
+  if cheapest is :found(_) { return cheapest }
+
+  nearest = search.find(@lab, @request, in_service, withdrawn.cables, @prices_with(queues), effort)
+  var matches = List<Arrangement>()
+  for earlier in [@target, @plan] {
+    if earlier is some(kept) and avoids(kept.routers, @unusable) and withdrawn.spares(kept) {
+      matches.push(kept)
+    }
+  }
+
+  if nearest is :found(other) { matches.push(other) }
+  :found(matches.min_by(candidate => total_ahead(candidate, queues)) else return nearest)
+}
+
+// Returns false if the search is undecided, and then gives the next one more effort.
+fn Waiter.choose_plan(edit self, prospect: Prospect, deadline: MonotonicTime) -> Bool {
+  if @planned_for == prospect { return true }
+  effort = @target_effort else @effort
+  started = Clock.monotonic()
+  match @best_in(prospect, effort) {
+    :found(best) => @plan = best
+    :impossible => @plan = none
+    :undecided => {
+      now = Clock.monotonic()
+      @target_effort = more_effort(effort, now - started, deadline - now)
+      return false
+    }
+  }
+
+  @planned_for = prospect
+  true
+}
+
+fn Waiter.publish(edit self, plan: marks.Plan?) {
+  if edit @own_mark is some(own) { own.set_plan(plan) }
+}
+
+// Keeps the mark's plan up to date with the notices of the last survey. Returns false if it may
+// have to change soon, because this waiter or one ahead has yet to choose.
+fn Waiter.update_plan(edit self, folder: io.Folder, deadline: MonotonicTime) -> Bool {
+  if @notices.is_empty() {
+    (@plan, @planned_for) = (none, none)
+    @publish(none)
+    return true
+  }
+
+  outlook = marks.foresee(folder, @notices, @own_mark?.mark)
+  if not @choose_plan(@prospect(folder, outlook.ahead), deadline) { return false }
+  @publish(marks.Plan { pieces: @plan?.pieces(@lab) else [], basis: outlook.basis })
+  outlook.is_settled
+}
+
+// Once its pieces are back, the mark stays where its plan has put it.
+fn Waiter.adopt_plan(edit self) {
+  plan = @plan_in_service() else return
+  (@target, @needs_withdrawn) = (plan, false)
+}
