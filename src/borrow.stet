@@ -65,7 +65,10 @@ type Waiter {
   searched_in_vain: List<Size>? = none,
   // Whether that search proved that they have no match, and didn't just run out of steps.
   are_free_ruled_out: Bool = false,
-  // The restorations that were under way at the last survey, if this script has a mark.
+  // Which routers were held or unusable at the last survey.
+  is_held: List<Bool> = [],
+  // If this script had a mark then, how many were ahead, and the restorations that were under way.
+  place_in_queue: Size = 0,
   notices: List<Notice> = [],
   // The match that it has chosen for when their pieces are back, and what it went by.
   plan: Arrangement? = none,
@@ -230,16 +233,25 @@ fn Waiter.survey(edit self, folder: io.Folder, collisions: [Text]) -> Queues {
 
   states = @lab.routers.map(router => locks.look(folder, router.name))
   @note_unusable(states)
-
-  // Notices are read before records, or a plan could be dropped just as its pieces came back.
-  @notices = if @own_mark is none { [] } else { restorations.live(folder, folder.list_names()) }
-  @note_withdrawn(withdrawals.in_lab(folder, @lab, @promised_to_others()))
-  @lab.positions().map(position => {
+  @is_held = @lab.positions().map(position => {
     router = @lab.routers[position]
     is_contested = collisions.count(name => name == router.name) >= collisions_per_router
-    is_out = states[position] is not :free or @withdrawn.routers.has(position)
-    holders = if is_contested or is_out { 1 } else { 0 }
-    holders + @marks_ahead(live_marks, router.name)
+    is_contested or states[position] is not :free
+  })
+
+  // Notices are read before records, or a plan could be dropped just as its pieces came back.
+  (@place_in_queue, @notices) = match @own_mark {
+    some(own) => (
+      live_marks.count(mark => mark.is_before(own.mark)),
+      restorations.live(folder, folder.list_names()),
+    )
+    none => (0, [])
+  }
+
+  @note_withdrawn(withdrawals.in_lab(folder, @lab, @promised_to_others()))
+  @lab.positions().map(position => {
+    holders = if @is_held[position] or @withdrawn.routers.has(position) { 1 } else { 0 }
+    holders + @marks_ahead(live_marks, @lab.routers[position].name)
   })
 }
 
@@ -572,10 +584,8 @@ pub fn borrow(lab_path: Path, lock_folder: Path, request: Request, patience: Pat
       waiter.mark_target(folder)
     }
 
-    // The pause varies, so that scripts which began together drift apart. It's short while plans
-    // are changing, since a long queue may settle only one waiter at a time.
-    unit = if waiter.update_plan(folder, deadline) { 1ms } else { 50us }
-    pause(min(unit * (100 + Random.below(200)), time_left))
+    // The pause varies, so that scripts which began together drift apart.
+    waiter.plan_and_pause(folder, min(1ms * (100 + Random.below(200)), time_left), deadline)
     if lab_file.refresh(lab_path) { waiter.change_lab(lab_file.lab) }
   }
 }

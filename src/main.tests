@@ -1900,3 +1900,112 @@ test "waiters plan in their order, and their plans keep nobody out until the pie
     expect plans().is_empty() and marked_routers().is_empty() and grants() == ["cedar"]
   })
 }
+
+// Makes a mark whose waiter never looks, as if it were suspended. It's on no router.
+fn mark_of_sleeper() -> marks.OwnMark {
+  main_host().run_function(() => marks.place(io.Folder.open_to_edit("locks"), []))
+}
+
+fn time_to_restore(pieces: Str) -> Duration {
+  started = Clock.monotonic()
+  restore(pieces)
+  Clock.monotonic() - started
+}
+
+test "restore waits only for marks, and only until their waiters have chosen" {
+  with_lab(() => {
+    write_file("needs-elm", needs_elm)
+    withdraw("elm oak")
+    _ = start_command("run needs-elm true")
+    wait(1s)
+    expect time_to_restore("oak") < 10ms
+
+    withdraw("oak")
+    _ = queue("needs-elm", "marked")
+    expect time_to_restore("oak") < 400ms
+  })
+}
+
+test "a waiter that can't look is passed after two seconds at most, and the rest stay in order" {
+  // How many of the four waiters have marked before it.
+  early = each(0..=4)
+  with_lab(() => {
+    write_file("mpls", Job.mpls.request)
+    withdraw("cedar oak")
+    var sleeper: marks.OwnMark? = none
+    for turn in 0..=4 {
+      if turn == early { sleeper = mark_of_sleeper() }
+      if turn < 4 { _ = queue("mpls", "{turn}") }
+    }
+
+    expect 1.8s <= time_to_restore("oak cedar") < 2s
+    expect run_command("run --wait 0s mpls test newcomer").exit_code == 75
+    wait(500ms)
+    expect granted_to("0") == ["cedar"] and granted_to("1") == ["oak"] and grants().size == 2
+    _ = take sleeper
+  })
+}
+
+test "a long queue shares out many restored routers in its order" {
+  with_lab(() => {
+    Exec.register("long", Script { steps: [:sleep(1h)] })
+    routers = List.filled_by(12, i => "r{i}")
+    write_file("lab", routers.map(router => "router {router} mx204").join("\n"))
+    write_file("single", "router a")
+    withdraw(routers.join(" "))
+    for turn in 0..16 {
+      _ = start_command("run --mark-after 0s single long {turn}")
+      wait(50ms)
+    }
+
+    expect time_to_restore(routers.join(" ")) < 1.8s
+    wait(500ms)
+    expect Set.of(first_arguments()) == Set.of(List.filled_by(12, turn => "{turn}"))
+  })
+}
+
+test "a piece that's withdrawn again while restore waits stays out, and the marks choose without it" {
+  with_lab(() => {
+    write_file("mpls", Job.mpls.request)
+    withdraw("cedar oak")
+    _sleeper = mark_of_sleeper()
+    for turn in 0..2 { _ = queue("mpls", "{turn}") }
+    restoring = start_command("restore cedar oak")
+    wait(1s)
+    expect run_command("withdraw --reason again --wait 1s cedar") == CommandResult {}
+    expect restoring.wait_for_exit(1s) == 0
+    expect restoring.stderr() == "testbed: cedar was withdrawn again meanwhile\n"
+    wait(5s)
+    expect reason_for("cedar") == "again"
+    expect first_arguments() == ["0", "1"] and grants() == ["oak", "oak"]
+  })
+}
+
+test "a restore that's suspended keeps nobody from a router, even once another has restored it" {
+  with_lab(() => {
+    write_file("needs-elm", needs_elm)
+    write_file("small", cedar_only)
+    withdraw("elm")
+    _ = queue("needs-elm", "marked")
+    while_announced(["elm"], () => {
+      wait(1m)
+      expect run_command("run --wait 0s small test small") == CommandResult {}
+      restore("elm")
+      wait(400ms)
+      expect first_arguments() == ["small", "marked"]
+    })
+  })
+}
+
+test "a restore that can't tell the marks restores nothing" {
+  with_lab(() => {
+    withdraw("elm")
+    _sleeper = mark_of_sleeper()
+    main_host().edit_disk(disk => { disk.free_bytes = 0 })
+    expect run_command("restore elm").exit_code == 74
+    expect main_host()
+        .run_function(() => io.list_names("locks"))
+        .count(name => name.ends_with(".withdrawn"))
+      == 1
+  })
+}

@@ -22,8 +22,8 @@ pub data Outlook {
   ahead: List<Mark>,
   // A digest of those notices and marks.
   basis: Text,
-  // Whether each of them has a plan that allows for the ones before it.
-  is_settled: Bool,
+  // How many of them have no plan that allows for the ones before it.
+  unsettled: Int,
 }
 
 // This script's own mark, which dies when it's dropped.
@@ -133,17 +133,17 @@ pub fn foresee(folder: io.Folder, notices: [Notice], own: Mark?) -> Outlook {
   var ahead = read_all(folder, folder.list_names())
   if own is some(ours) { ahead.retain(mark => mark.is_before(ours)) }
 
-  var basis = digest(notices.map(notice => notice.name)), is_settled = true
+  var basis = digest(notices.map(notice => notice.name)), unsettled = 0
   for edit mark in ahead {
     if mark.plan is some(plan) and plan.will_be_in_service(folder, returning) {
       mark.routers = plan.routers()
     }
 
-    if mark.plan?.basis != basis { is_settled = false }
+    if mark.plan?.basis != basis { unsettled += 1 }
     basis = digest([basis, mark.name, mark.routers.join(" ")])
   }
 
-  Outlook { ahead, basis, is_settled }
+  Outlook { ahead, basis, unsettled }
 }
 
 // Moves the mark, which keeps its place in the queue.

@@ -141,15 +141,15 @@ test "a queue is settled once each plan allows for the notices and the plans bef
   var first = place(folder, []), second = place(folder, [])
   second.set_plan(Plan { pieces: ["a"], basis: foresee(folder, notices, second.mark).basis })
   first.set_plan(Plan { pieces: ["a"], basis: foresee(folder, notices, first.mark).basis })
-  expect not foresee(folder, notices, none).is_settled
+  expect foresee(folder, notices, none).unsettled == 1
 
   outlook = foresee(folder, notices, second.mark)
-  expect outlook.is_settled and marked(outlook.ahead) == ["a"]
+  expect outlook.unsettled == 0 and marked(outlook.ahead) == ["a"]
   second.set_plan(Plan { pieces: ["b"], basis: outlook.basis })
-  expect foresee(folder, notices, none).is_settled
+  expect foresee(folder, notices, none).unsettled == 0
 
   later = foresee(folder, [Notice { name: "two", pieces: ["b"] }], none)
-  expect not later.is_settled and marked(later.ahead) == ["", "b"]
+  expect later.unsettled == 2 and marked(later.ahead) == ["", "b"]
 }
 
 test "a mark that an older testbed has moved has no plan" {

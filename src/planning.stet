@@ -25,20 +25,14 @@ fn Waiter.promised_to_others(self) -> Set<Text> {
   restorations.returning(@notices).difference(Set.of(@plan?.pieces(@lab) else []))
 }
 
-fn Waiter.prospect(self, folder: io.Folder, ahead: [Mark]) -> Prospect {
-  withdrawn = withdrawals.in_lab_once_restored(folder, @lab, restorations.returning(@notices))
+fn Waiter.prospect(self, withdrawn: Withdrawn, ahead: [Mark]) -> Prospect {
   queues: Queues = @lab.positions().map(position => {
-    name = @lab.routers[position].name
-    is_out = withdrawn.routers.has(position) or locks.look(folder, name) is not :free
-    holders = if is_out { 1 } else { 0 }
-    holders + marks.count_ahead(ahead, none, name)
+    holders = if @is_held[position] or withdrawn.routers.has(position) { 1 } else { 0 }
+    holders + marks.count_ahead(ahead, none, @lab.routers[position].name)
   })
 
-  Prospect {
-    withdrawn,
-    in_service: @usable().filter(router => not withdrawn.routers.has(router)),
-    queues,
-  }
+  in_service = @usable().filter(router => not withdrawn.routers.has(router))
+  Prospect { withdrawn, in_service, queues }
 }
 
 // Returns the cheapest match that will be free, or else one with the fewest ahead of it. As in
@@ -84,19 +78,38 @@ fn Waiter.publish(edit self, plan: marks.Plan?) {
   if edit @own_mark is some(own) { own.set_plan(plan) }
 }
 
-// Keeps the mark's plan up to date with the notices of the last survey. Returns false if it may
-// have to change soon, because this waiter or one ahead has yet to choose.
-fn Waiter.update_plan(edit self, folder: io.Folder, deadline: MonotonicTime) -> Bool {
+// A long queue may settle only one waiter at a time. Those near that point check often, and the
+// rest leave the processors to them.
+const time_per_choice = 10ms
+
+// Spends the time until the next look. If the last one found notices, it keeps the mark's plan up
+// to date meanwhile, which costs much less than a look does in a large lab.
+fn Waiter.plan_and_pause(edit self, folder: io.Folder, time: Duration, deadline: MonotonicTime) {
   if @notices.is_empty() {
     (@plan, @planned_for) = (none, none)
     @publish(none)
-    return true
+    pause(time)
+    return
   }
 
-  outlook = marks.foresee(folder, @notices, @own_mark?.mark)
-  if not @choose_plan(@prospect(folder, outlook.ahead), deadline) { return false }
-  @publish(marks.Plan { pieces: @plan?.pieces(@lab) else [], basis: outlook.basis })
-  outlook.is_settled
+  next_look = Clock.monotonic() + time
+  own = copy @own_mark?.mark
+  withdrawn = withdrawals.in_lab_once_restored(folder, @lab, restorations.returning(@notices))
+  loop {
+    outlook = marks.foresee(folder, @notices, own)
+
+    // A waiter that has left the queue may hold routers that were free at the last look.
+    if outlook.ahead.size != @place_in_queue { return }
+
+    var until_due = time_per_choice
+    if @choose_plan(@prospect(withdrawn, outlook.ahead), deadline) {
+      @publish(marks.Plan { pieces: @plan?.pieces(@lab) else [], basis: outlook.basis })
+      until_due = if outlook.unsettled == 0 { forever } else { time_per_choice * outlook.unsettled }
+    }
+
+    pause(min(until_due, next_look - Clock.monotonic()))
+    if Clock.monotonic() >= next_look { return }
+  }
 }
 
 // Once its pieces are back, the mark stays where its plan has put it.

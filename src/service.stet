@@ -7,7 +7,9 @@ import unix { Process }
 import ./failure { Failure }
 import ./lab { Lab }
 import ./locks
+import ./marks
 import ./report
+import ./restorations
 import ./withdrawals { Note, Stamp }
 
 pub type Reason = Text where is_reason(it), "can't be blank or have a control character"
@@ -129,15 +131,69 @@ pub fn withdraw(lab: Lab, lock_folder: Path, pieces: [Text], reason: Reason, wai
   if wait is some(time) { drain(lock_folder, routers, time) }
 }
 
+// `restore` may take two seconds longer for the marks' sake, and that includes its last look.
+const time_to_choose = 1.8s
+
+fn have_all_chosen(folder: io.Folder) -> Bool {
+  marks.foresee(folder, restorations.live(folder, folder.list_names()), none).unsettled == 0
+}
+
+// Waits until every marked waiter has a plan, or the time is over. Returns false if one of the
+// records changes meanwhile.
+fn wait_for_plans(folder: io.Folder, records: Map<Text, Stamp>, deadline: MonotonicTime) -> Bool {
+  loop {
+    is_over = Clock.monotonic() >= deadline or have_all_chosen(folder)
+    if records.any((piece, stamp) => withdrawals.stamp(folder, piece) != stamp) { return false }
+    if is_over { return true }
+    _ = tasks.sleep(10ms)
+  }
+}
+
+// The pieces stay withdrawn while the marked waiters choose, so a kill then changes nothing.
+fn restore_in_order(folder: io.Folder, take records: Map<Text, Stamp>) {
+  deadline = Clock.monotonic() + time_to_choose
+  while not records.is_empty() {
+    pieces = records.keys()
+    is_done = restorations.with_notice(folder, pieces, () => {
+      if not wait_for_plans(folder, records, deadline) { return false }
+      withdrawals.restore(folder, pieces)
+      true
+    })
+
+    if is_done { return }
+
+    // Someone else has restored a piece, or withdrawn it anew, and theirs is the later word.
+    for piece in pieces {
+      stamp = withdrawals.stamp(folder, piece)
+      if stamp == records.get(piece) { continue }
+      _ = records.swap_remove(piece)
+      if stamp is not none {
+        Log.line("testbed: {system.unquoted_line(piece)} was withdrawn again meanwhile")
+      }
+    }
+  }
+}
+
 pub fn restore(lab: Lab, lock_folder: Path, pieces: [Text]) {
   folder = io.Folder.open_to_edit(lock_folder)
   known = lab.pieces()
-  in_service = Set.of(pieces.filter(piece => not withdrawals.is_withdrawn(folder, piece)))
-  for piece in in_service {
-    if not known.has(piece) { fail unknown(piece) }
+  var records = Map<Text, Stamp>(), in_service = Set<Text>()
+  for piece in pieces {
+    if withdrawals.stamp(folder, piece) is some(stamp) {
+      records[piece] = stamp
+    } else if known.has(piece) {
+      in_service.add(piece)
+    } else {
+      fail unknown(piece)
+    }
   }
 
-  withdrawals.restore(folder, pieces.filter(piece => not in_service.has(piece)))
+  if records.is_empty() or marks.live(folder).is_empty() {
+    withdrawals.restore(folder, records.keys())
+  } else {
+    restore_in_order(folder, records)
+  }
+
   for piece in in_service {
     Log.line("testbed: {system.unquoted_line(piece)} isn't withdrawn")
   }
