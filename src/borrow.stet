@@ -265,17 +265,18 @@ fn Waiter.take_unmarked(self, folder: io.Folder, arrangement: Arrangement) -> lo
     :collided(router) => return :collided(router)
   }
 
+  if withdrawals.find_in(folder, @lab, arrangement) is some(router) {
+    locks.give_back(held)
+    return :collided(@lab.routers[router].name)
+  }
+
+  // The marks come last, since one may be on a piece only from the moment that it's restored.
   live_marks = marks.live(folder)
   for router in routers {
     if @marks_ahead(live_marks, router) > 0 {
       locks.give_back(held)
       return :collided(router)
     }
-  }
-
-  if withdrawals.find_in(folder, @lab, arrangement) is some(router) {
-    locks.give_back(held)
-    return :collided(@lab.routers[router].name)
   }
 
   :held(held)
@@ -313,6 +314,10 @@ fn Waiter.try_to_take(edit self, folder: io.Folder) -> Attempt {
 
   claim if succeeds and result is :granted(grant) {
     after locks.take_all returned :held(_) { withdrawals.found_none(grant.lab, grant.arrangement) }
+  }
+
+  claim if succeeds and result is :granted(_) {
+    after withdrawals.find_in returned _ { marks.live returned _ }
   }
 
   var collisions = List<Text>()
@@ -518,6 +523,11 @@ pub fn borrow(lab_path: Path, lock_folder: Path, request: Request, patience: Pat
     after locks.take_all returned :held(_) {
       withdrawals.found_none(result.lab, result.arrangement)
     }
+  }
+
+  // The marks were read after that, so a restoration can't have slipped in between.
+  claim if succeeds {
+    after withdrawals.find_in returned _ { marks.live returned _ }
   }
 
   // It goes to the back of the queue only if its mark has been removed.

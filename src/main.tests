@@ -2009,3 +2009,48 @@ test "a restore that can't tell the marks restores nothing" {
       == 1
   })
 }
+
+// Returns how many of the pieces are back, and whether a mark or a holder keeps others off elm.
+fn restoration_so_far(pieces: [Text]) -> (Int, Bool) {
+  main_host().run_function(() => {
+    folder = io.Folder.open_to_edit("locks")
+    (
+      pieces.count(piece => not withdrawals.is_withdrawn(folder, piece)),
+      marks.count_ahead(marks.live(folder), none, "elm") > 0 or locks.look(folder, "elm") is :taken,
+    )
+  })
+}
+
+test "a mark is on each piece from the moment it's back, and in nobody's way if restore is killed" {
+  pieces: List<Text> = each(["cedar", "elm"], ["elm:et1", "cedar:et1"])
+  with_lab(() => {
+    Exec.register("long", Script { steps: [:sleep(1h)] })
+    write_file("needs-elm", needs_elm)
+    withdraw(pieces.join(" "))
+    _ = start_command("run --mark-after 0s needs-elm long marked")
+    wait(1s)
+
+    restoring = start_command("restore {pieces.join(" ")}")
+    operation = each(1..=400)
+    (_, stop) = sim.pause_at_file_operation(
+      operation,
+      1m,
+      () => restoring.wait_for_exit(2s),
+      _ => {
+        (back, is_kept) = restoration_so_far(pieces)
+        expect is_kept == (back > 0)
+        restoring.signal(:kill)
+        _ = restoring.wait_for_exit(1s)
+        expect restoration_so_far(pieces) == (back, back == 2)
+        back
+      },
+    )
+
+    if operation == 400 { expect stop is none }  // So no moment was left out.
+    wait(400ms)
+    expect grants() == if (stop else 2) == 2 { ["cedar elm"] } else { [] }
+    expect marked_routers().is_empty()
+    names = main_host().run_function(() => io.list_names("locks"))
+    expect not names.any(name => name.ends_with(".restoring"))
+  })
+}

@@ -74,7 +74,18 @@ fn Waiter.choose_plan(edit self, prospect: Prospect, deadline: MonotonicTime) ->
   true
 }
 
+// A mark is there only if it was before, and has the same place in the queue.
+spec fn has_same_place(own: OwnMark?, before: OwnMark?) -> Bool {
+  match before {
+    some(was) =>
+      own is some(now) and now.mark.ticket == was.mark.ticket and now.mark.name == was.mark.name
+    none => own is none
+  }
+}
+
 fn Waiter.publish(edit self, plan: marks.Plan?) {
+  claim has_same_place(@own_mark, old @own_mark)
+
   if edit @own_mark is some(own) { own.set_plan(plan) }
 }
 
@@ -85,6 +96,8 @@ const time_per_choice = 10ms
 // Spends the time until the next look. If the last one found notices, it keeps the mark's plan up
 // to date meanwhile, which costs much less than a look does in a large lab.
 fn Waiter.plan_and_pause(edit self, folder: io.Folder, time: Duration, deadline: MonotonicTime) {
+  claim has_same_place(@own_mark, old @own_mark)
+
   if @notices.is_empty() {
     (@plan, @planned_for) = (none, none)
     @publish(none)
@@ -96,6 +109,8 @@ fn Waiter.plan_and_pause(edit self, folder: io.Folder, time: Duration, deadline:
   own = copy @own_mark?.mark
   withdrawn = withdrawals.in_lab_once_restored(folder, @lab, restorations.returning(@notices))
   loop {
+    invariant has_same_place(@own_mark, old @own_mark)
+
     outlook = marks.foresee(folder, @notices, own)
 
     // A waiter that has left the queue may hold routers that were free at the last look.
