@@ -2054,3 +2054,28 @@ test "a mark is on each piece from the moment it's back, and in nobody's way if 
     expect not names.any(name => name.ends_with(".restoring"))
   })
 }
+
+test "two restores that overlap share out their routers in the marks' order" {
+  (pieces, delay) = (each(("cedar", "oak"), ("oak", "cedar")), 40ms * each(0..8))
+  with_lab(() => {
+    Exec.register("long", Script { steps: [:sleep(1h)] })
+    write_file("mpls", Job.mpls.request)
+    withdraw("cedar oak")
+    for turn in 0..4 {
+      _ = start_command("run --mark-after 0s mpls long {turn}")
+      wait(500ms)
+    }
+
+    _ = start_command("run mpls long unmarked")
+    _ = tasks.all(
+      () => restore(pieces.0),
+      () => {
+        wait(delay)
+        restore(pieces.1)
+      },
+    )
+
+    wait(1s)
+    expect first_arguments().sorted() == ["0", "1"]
+  })
+}

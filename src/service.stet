@@ -142,9 +142,9 @@ fn have_all_chosen(folder: io.Folder) -> Bool {
 // records changes meanwhile.
 fn wait_for_plans(folder: io.Folder, records: Map<Text, Stamp>, deadline: MonotonicTime) -> Bool {
   loop {
-    is_over = Clock.monotonic() >= deadline or have_all_chosen(folder)
+    is_settled = have_all_chosen(folder)
     if records.any((piece, stamp) => withdrawals.stamp(folder, piece) != stamp) { return false }
-    if is_over { return true }
+    if is_settled or Clock.monotonic() >= deadline { return true }
     _ = tasks.sleep(10ms)
   }
 }

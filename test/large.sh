@@ -76,3 +76,16 @@ seq -f 'router p%g' 50 > request
 [ "$(code_of "$PROGRAM" run request true)" = 0 ]
 "$PROGRAM" restore $pieces
 [ "$("$PROGRAM" status | grep -c 'free$')" = 5000 ]
+
+echo "A marked waiter has all 50 rare routers from the moment that they're restored with the rest."
+pieces=$(awk '$1 == "router" { print $2 }' lab)
+"$PROGRAM" withdraw --reason "power work" $pieces
+seq -f 'router p%g rare' 50 > request
+echo 'router a rare' > single
+"$PROGRAM" run --wait 1m --mark-after 0s request -- sh -c 'until [ -e enough ]; do sleep 0.05; done' &
+trap 'touch enough' EXIT
+until ls locks | grep -q '\.mark$'; do kill -0 $!; sleep 0.05; done
+"$PROGRAM" restore $pieces
+[ "$(code_of "$PROGRAM" run --wait 0s single true)" = 75 ]
+touch enough
+wait $!
