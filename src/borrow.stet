@@ -589,7 +589,7 @@ pub fn borrow(lab_path: Path, lock_folder: Path, request: Request, patience: Pat
       waiter.needs_withdrawn or (has_blamed_withdrawal and waiter.target is none)
     has_waited = true
     if Clock.monotonic() - started >= patience.mark_after {
-      waiter.adopt_plan()
+      waiter.adopt_plan(folder)
       waiter.aim(queues)
       waiter.mark_target(folder)
     }

@@ -1870,10 +1870,14 @@ fn while_announced(pieces: [Text], scene: fn()) {
   scene()
 }
 
-// The pieces in each mark's plan.
+// The routers in each mark's plan, and the pieces that it awaits.
 fn plans() -> List<Text> {
   live_marks = main_host().run_function(() => marks.live(io.Folder.open_to_edit("locks")))
-  live_marks.filter_map(mark => mark.plan?.pieces.sorted().join(" "))
+  live_marks.filter_map(
+    mark => mark.plan.map(
+      plan => "{plan.routers.sorted().join(" ")} after {plan.awaited.join(" ")}"
+    )
+  )
 }
 
 test "waiters plan in their order, and their plans keep nobody out until the pieces are back" {
@@ -1891,7 +1895,7 @@ test "waiters plan in their order, and their plans keep nobody out until the pie
 
     while_announced(["elm", "ash:et0"], () => {
       wait(1s)
-      expect plans().first_items(2) == ["cedar cedar:et1 elm elm:et1", "ash ash:et0 oak oak:et0"]
+      expect plans().first_items(2) == ["cedar elm after elm", "ash oak after ash:et0"]
       expect plans().size == 3 and marked_routers().is_empty() and grants().is_empty()
       expect run_command("run --wait 0s small test small") == CommandResult {}
     })
@@ -2078,4 +2082,25 @@ test "two restores that overlap share out their routers in the marks' order" {
     wait(1s)
     expect first_arguments().sorted() == ["0", "1"]
   })
+}
+
+test "a mark that has to make way for an earlier one keeps its routers until the piece is back" {
+  with_lab(() => while_stranger_holds("cedar", () => {
+    Exec.register("long", Script { steps: [:sleep(1h)] })
+    write_file("fast-pair", Job.pair.request)
+    withdraw("birch")
+    for request in ["triangle", "fast-pair", "fast-pair"] {
+      _ = start_command("run --mark-after 0s {request} long")
+      wait(500ms)
+    }
+
+    while_announced(["birch"], () => {
+      wait(1s)
+      expect marked_routers() == ["cedar", "elm"]
+    })
+
+    expect marked_routers() == ["cedar", "elm"]
+    restore("birch")
+    expect marked_routers() == example_routers
+  }))
 }

@@ -12,10 +12,10 @@ import ./withdrawals
 // can't remove a live one by mistake.
 pub data Mark { name: Text, ticket: u32, pid: Int, routers: List<Text>, plan: Plan? = none }
 
-// The routers and ports that a waiter has chosen for when the pieces in some notices are back. The
-// mark is on those routers from that moment, without waiting for its waiter to move it. `basis` is
-// that of the outlook in which they were chosen.
-pub data Plan { pieces: List<Text>, basis: Text }
+// The routers that a waiter has chosen for when the `awaited` pieces are restored. The mark is on
+// them from that moment, without waiting for its waiter to move it. `basis` is that of the outlook
+// in which they were chosen.
+pub data Plan { routers: List<Text>, awaited: List<Text>, basis: Text }
 
 // The marks that are ahead of a script, as they'll be once the pieces in some notices are back.
 pub data Outlook {
@@ -61,31 +61,28 @@ fn parse_name(name: Str) -> (u32, u32)? {
 // No router's name has a colon, so what's left of a longer first line can't begin with this.
 const plan_label = "plan: "
 
-// Only the first two lines are read, so a change is one write, and the mark is never empty
+// Whatever follows these lines isn't read, so a change is one write, and the mark is never empty
 // meanwhile.
 fn contents(routers: [Text], plan: Plan?) -> Text {
-  second = plan.map(chosen => "{plan_label}{chosen.basis} {chosen.pieces.join(" ")}") else ""
-  "{routers.join(" ")}\n{second}\n"
+  first = routers.join(" ")
+  Plan { routers: chosen, awaited, basis } = plan else return "{first}\n\n"
+  "{first}\n{plan_label}{basis}\n{chosen.join(" ")}\n{awaited.join(" ")}\n"
 }
 
-fn parse_plan(line: Str) -> Plan? {
-  (basis, pieces) = (try line.strip_prefix(plan_label)).cut(' ')
-  Plan { pieces: (try pieces).words().map(word => copy word), basis }
+fn words_of(line: Str) -> List<Text> { line.words().map(word => copy word) }
+
+fn parse_plan(lines: [Str]) -> Plan? {
+  [_, heading, routers, awaited, ..] = lines else return none
+  basis = try heading.strip_prefix(plan_label)
+  Plan { routers: words_of(routers), awaited: words_of(awaited), basis }
 }
 
 // Returns none if the mark's waiter has gone.
 fn read_if_live(folder: io.Folder, name: Str) -> Mark? {
   (ticket, pid) = try parse_name(name)
   text = try locks.read_if_live(folder, name)
-  (first, rest) = text.cut('\n')
-  (second, _) = (rest else "").cut('\n')
-  Mark {
-    name,
-    ticket,
-    pid,
-    routers: first.words().map(word => copy word),
-    plan: parse_plan(second),
-  }
+  lines = text.split('\n').list()
+  Mark { name, ticket, pid, routers: words_of(lines[0]), plan: parse_plan(lines) }
 }
 
 // Returns the live marks among the folder's `names`, earliest first, as their files have them.
@@ -95,18 +92,15 @@ fn read_all(folder: io.Folder, names: [Text]) -> List<Mark> {
   marks
 }
 
-fn Plan.routers(self) -> List<Text> { @pieces.filter(piece => not piece.has(':')) }
-
-fn Plan.will_be_in_service(self, folder: io.Folder, returning: Set<Text>) -> Bool {
-  @pieces.all(piece => returning.has(piece) or not withdrawals.is_withdrawn(folder, piece))
+// Each piece that it awaits is back, or is among those `returning`.
+pub fn Plan.is_met(self, folder: io.Folder, returning: Set<Text> = Set()) -> Bool {
+  @awaited.all(piece => returning.has(piece) or not withdrawals.is_withdrawn(folder, piece))
 }
 
 // Records are removed one at a time, so a plan is in force as soon as the first of its pieces is
 // back. It lapses if `restore` is killed before the last.
 fn Plan.is_in_force(self, folder: io.Folder, returning: Set<Text>) -> Bool {
-  awaited = @pieces.filter(piece => returning.has(piece))
-  (awaited.is_empty() or awaited.any(piece => not withdrawals.is_withdrawn(folder, piece)))
-    and @will_be_in_service(folder, returning)
+  @awaited.any(piece => not withdrawals.is_withdrawn(folder, piece)) and @is_met(folder, returning)
 }
 
 // Returns the marks whose waiters are still waiting, earliest first.
@@ -118,7 +112,7 @@ pub fn live(folder: io.Folder) -> List<Mark> {
   returning = restorations.returning(restorations.live(folder, names))
   for edit mark in marks {
     if mark.plan is some(plan) and plan.is_in_force(folder, returning) {
-      mark.routers = plan.routers()
+      mark.routers = plan.routers
     }
   }
 
@@ -135,9 +129,7 @@ pub fn foresee(folder: io.Folder, notices: [Notice], own: Mark?) -> Outlook {
 
   var basis = digest(notices.map(notice => notice.name)), unsettled = 0
   for edit mark in ahead {
-    if mark.plan is some(plan) and plan.will_be_in_service(folder, returning) {
-      mark.routers = plan.routers()
-    }
+    if mark.plan is some(plan) and plan.is_met(folder, returning) { mark.routers = plan.routers }
 
     if mark.plan?.basis != basis { unsettled += 1 }
     basis = digest([basis, mark.name, mark.routers.join(" ")])

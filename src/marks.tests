@@ -119,7 +119,7 @@ test "a plan is in force from when its first piece is back, unless the rest neve
   pieces: List<Text> = ["b", "c:et0"]
   withdraw(folder, pieces)
   var own = place(folder, ["a"])
-  own.set_plan(Plan { pieces: ["b", "c", "b:et0", "c:et0"], basis: "0" })
+  own.set_plan(Plan { routers: ["b", "c"], awaited: pieces, basis: "0" })
   own.move_to(["d"])
   restorations.with_notice(folder, pieces, () => {
     expect marked(live(folder)) == ["d"]
@@ -139,13 +139,23 @@ test "a queue is settled once each plan allows for the notices and the plans bef
   withdraw(folder, ["a", "b"])
   notices = [Notice { name: "one", pieces: ["a", "b"] }]
   var first = place(folder, []), second = place(folder, [])
-  second.set_plan(Plan { pieces: ["a"], basis: foresee(folder, notices, second.mark).basis })
-  first.set_plan(Plan { pieces: ["a"], basis: foresee(folder, notices, first.mark).basis })
+  second.set_plan(Plan {
+    routers: ["a"],
+    awaited: ["a"],
+    basis: foresee(folder, notices, second.mark).basis,
+  })
+
+  first.set_plan(Plan {
+    routers: ["a"],
+    awaited: ["a"],
+    basis: foresee(folder, notices, first.mark).basis,
+  })
+
   expect foresee(folder, notices, none).unsettled == 1
 
   outlook = foresee(folder, notices, second.mark)
   expect outlook.unsettled == 0 and marked(outlook.ahead) == ["a"]
-  second.set_plan(Plan { pieces: ["b"], basis: outlook.basis })
+  second.set_plan(Plan { routers: ["b"], awaited: ["b"], basis: outlook.basis })
   expect foresee(folder, notices, none).unsettled == 0
 
   later = foresee(folder, [Notice { name: "two", pieces: ["b"] }], none)
@@ -154,6 +164,6 @@ test "a queue is settled once each plan allows for the notices and the plans bef
 
 test "a mark that an older testbed has moved has no plan" {
   folder = io.Folder.open_or_create("locks")
-  _file = locks.create_live(folder, "1-2-3.mark", "a\nplan b c\n")
+  _file = locks.create_live(folder, "1-2-3.mark", "a\nplan b\nc\nd\n")
   expect live(folder) == [Mark { name: "1-2-3.mark", ticket: 1, pid: 2, routers: ["a"] }]
 }

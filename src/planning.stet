@@ -74,6 +74,13 @@ fn Waiter.choose_plan(edit self, prospect: Prospect, deadline: MonotonicTime) ->
   true
 }
 
+// A plan that needs none of the pieces only makes way for others, so it waits for the last piece.
+// If its mark moved sooner, a later script could take the routers that it left.
+fn Waiter.awaited(self, returning: Set<Text>) -> List<Text> {
+  needed = (@plan?.pieces(@lab) else []).filter(piece => returning.has(piece))
+  if needed.is_empty() { returning.keys().last_items(1) } else { needed }
+}
+
 // A mark is there only if it was before, and has the same place in the queue.
 spec fn has_same_place(own: OwnMark?, before: OwnMark?) -> Bool {
   match before {
@@ -107,7 +114,8 @@ fn Waiter.plan_and_pause(edit self, folder: io.Folder, time: Duration, deadline:
 
   next_look = Clock.monotonic() + time
   own = copy @own_mark?.mark
-  withdrawn = withdrawals.in_lab_once_restored(folder, @lab, restorations.returning(@notices))
+  returning = restorations.returning(@notices)
+  withdrawn = withdrawals.in_lab_once_restored(folder, @lab, returning)
   loop {
     invariant has_same_place(@own_mark, old @own_mark)
 
@@ -118,7 +126,12 @@ fn Waiter.plan_and_pause(edit self, folder: io.Folder, time: Duration, deadline:
 
     var until_due = time_per_choice
     if @choose_plan(@prospect(withdrawn, outlook.ahead), deadline) {
-      @publish(marks.Plan { pieces: @plan?.pieces(@lab) else [], basis: outlook.basis })
+      @publish(marks.Plan {
+        routers: @plan?.router_names(@lab) else [],
+        awaited: @awaited(returning),
+        basis: outlook.basis,
+      })
+
       until_due = if outlook.unsettled == 0 { forever } else { time_per_choice * outlook.unsettled }
     }
 
@@ -128,7 +141,9 @@ fn Waiter.plan_and_pause(edit self, folder: io.Folder, time: Duration, deadline:
 }
 
 // Once its pieces are back, the mark stays where its plan has put it.
-fn Waiter.adopt_plan(edit self) {
+fn Waiter.adopt_plan(edit self, folder: io.Folder) {
   plan = @plan_in_service() else return
-  (@target, @needs_withdrawn) = (plan, false)
+  if @own_mark?.mark.plan is some(published) and published.is_met(folder) {
+    (@target, @needs_withdrawn) = (plan, false)
+  }
 }

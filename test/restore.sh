@@ -100,7 +100,7 @@ suspended=$!
 kill -STOP $suspended
 queue pair 1
 "$PROGRAM" restore a2 &
-await grep -q '^plan: .* a1 a2' locks/2-*.mark
+await grep -q '^plan: ' locks/2-*.mark
 kill -KILL $!
 wait $! || true
 same "$(try ptx) $(try mx)" 'exit 75 a1'
