@@ -1,14 +1,11 @@
 # Notes
 
 ## Open questions about the spec
-1. Should a restored router be kept for the earliest mark? A mark is on no router while no match is in
-   service, and goes back at its waiter's next look. For now, a script that looks sooner can take a
-   free router once, ahead of that mark.
-2. What should `withdraw --wait` do about a port that was recabled during a test? Nothing records which
-   cables a test has. For now it goes by the lab as it is when the command starts, so it can succeed
-   while a test that was granted the port's old cable is still running.
-3. Which code should `withdraw --wait` give if one piece is in use and an unusable router hides
-   another? For now it's 75, since the answer is known to be no.
+1. Should `restore` of several pieces be all or nothing? For now each piece changes by itself. If it's
+   killed between two of them, a waiter that chose one that's still out can be passed for one that's
+   back.
+2. Should `restore` go ahead if there are marks and it can't tell them, as on a full disk? For now it
+   fails with 74 and restores nothing, since going ahead would cost the marks their places.
 
 ## Rules that must always hold
 1. The arrangement that I'm granted has every feature and cable that I asked for, and no router or
@@ -25,7 +22,11 @@
 9. Once `withdraw` has succeeded, no script that didn't already hold that piece is granted it until it's
    restored, even if the record is damaged.
 10. Once `withdraw --wait` has succeeded, every test that was granted those pieces has given them back.
+    For a port, that goes by the cabling as it is when the command starts.
 11. A withdrawal never gets my request called impossible, or costs my mark its place.
+12. So long as my script has a mark and is able to look, no script with a later mark, or with none, gets
+    a restored piece that I was waiting for ahead of me.
+13. No script is granted a piece while it's withdrawn.
 
 ## Other rules
 - A request doesn't forbid cables that it doesn't mention. A repeated `cable` line asks for another
@@ -77,11 +78,23 @@
 - A reason also can't have a line separator, a direction mark or bytes that aren't UTF-8. The user is the
   effective one, named as /etc/passwd had it at the time.
 - `restore` needs a valid lab, even for a piece that's no longer in it.
+- `restore` waits for every mark, even one that's on routers or has no use for the pieces. So one
+  suspended waiter, or one that's running an older testbed, makes it take the whole 1.8 s.
+- While `restore` waits, the pieces are still withdrawn, and no mark has moved for them. If it's
+  suspended then, it keeps nobody out, and the pieces can be restored by another.
+- A piece that's withdrawn again while `restore` waits stays withdrawn. `restore` says so, and exits
+  with 0.
+- A waiter takes the match that it chose during a restoration if that's free, even if a cheaper one has
+  come free since its last look.
+- Only `restore` waits for the marks. If a record is removed by hand, or an edit to the lab gives a
+  waiter a match, a script that looks sooner can take it.
+- `withdraw --wait` gives 75 if any piece is known to be in use, even if an unusable router hides
+  another.
 - `withdraw --wait` needn't see its pieces free at the same moment, but has to see one free again if
   someone restores it or withdraws it anew meanwhile. It goes on waiting for an unusable router, in case
   the file is put right.
 - A folder, pipe or link that's named like a mark is passed over, but a mark that can't be read fails
-  with 74. So does a waiter that has to mark behind a live mark with the last ticket, 4294967295.
+  with 74, in `restore` too. So does a waiter that has to mark behind a live mark with the last ticket, 4294967295.
 - A carriage return in the middle of a line is an error, even in a comment.
 - A `run` inside a test command never waits, because that command already holds routers. Its own
   command is told only its own arrangement, and inherits no variable that begins with

@@ -106,6 +106,16 @@ taken, and lists the pieces below its table. A user who isn't in /etc/passwd is 
 
     elm withdrawn by root at 2027-01-09T14:05:00Z: bad fan
 
+If any script has a mark, `restore` first lets the marked waiters choose, in the order of their marks,
+and then puts the pieces back. So when it returns, those marks are in force, and any free router that
+they don't need can be had at once. That usually takes about 0.3 s, and at most two seconds, inside a
+test command too. If it's killed while it waits, the pieces stay withdrawn. These limits remain:
+
+- A waiter that hasn't chosen within 1.8 s may be passed. That can happen if it's suspended or in a
+  long search, or if the machine is too busy, as four cores are with about 200 marked waiters.
+- If `restore` is killed after it has put back some of its pieces but not all, a waiter that chose one of
+  the rest may be passed too. If it's suspended in that instant, the waiters wait for it.
+
 ## What's proved, and what's tested
 The proofs are about the lab, the request, the marks and the withdrawals as they were last read. Most
 say that something never happens, so a testbed that never granted anything would meet them. That it
@@ -148,6 +158,11 @@ does grant is only tested.
   waiter never aims its mark at such a match, and the proofs above about refusals and a mark's place
   hold whatever is withdrawn. Writing and finding the records is only tested, as are damaged ones, that
   they outlast a kill or a power cut, how soon a mark moves and what `status` shows.
+- **Restored pieces go to the marks in order.** This is only tested, by comparing random queues with
+  scripts that choose one after another, and by killing `restore` at each file operation. It's proved
+  that a grant reads the marks after the records, that choosing leaves a mark's place alone, and that
+  the proofs above about a grant hold for a match that was chosen in this way. Those about where a mark
+  is aimed don't cover the routers that a restoration puts it on.
 - **A wait for tests to finish is honest.** It's proved that the wait in `withdraw --wait` looks at
   routers only after the records are written, and succeeds only if it has seen a free one for each
   piece. Which routers a piece has is only tested, as is looking again at one that's restored meanwhile.
