@@ -108,7 +108,7 @@ taken, and lists the pieces below its table. A user who isn't in /etc/passwd is 
 
 If any script has a mark, `restore` first lets the marked waiters choose, in the order of their marks,
 and then puts the pieces back. So when it returns, those marks are in force, and any free router that
-they don't need can be had at once. That usually takes about 0.3 s, and at most two seconds, inside a
+they don't need can be had at once. That usually adds about 0.3 s, and at most two seconds, inside a
 test command too. If it's killed while it waits, the pieces stay withdrawn. These limits remain:
 
 - A waiter that hasn't chosen within 1.8 s may be passed. That can happen if it's suspended or in a
