@@ -1,11 +1,9 @@
 # Notes
 
 ## Open questions about the spec
-1. Should `restore` of several pieces be all or nothing? For now each piece changes by itself. If it's
-   killed between two of them, a waiter that chose one that's still out can be passed for one that's
-   back.
-2. Should `restore` go ahead if there are marks and it can't tell them, as on a full disk? For now it
-   fails with 74 and restores nothing, since going ahead would cost the marks their places.
+1. Should `--use` take its router "as soon as nobody holds it" even if it's withdrawn, unusable or under
+   an earlier mark? For now it doesn't, since rules 5, 8, 9, 12 and 13 have to hold. It waits or fails as
+   any other request that needs that router would.
 
 ## Rules that must always hold
 1. The arrangement that I'm granted has every feature and cable that I asked for, and no router or
@@ -25,8 +23,12 @@
     For a port, that goes by the cabling as it is when the command starts.
 11. A withdrawal never gets my request called impossible, or costs my mark its place.
 12. So long as my script has a mark and is able to look, no script with a later mark, or with none, gets
-    a restored piece that I was waiting for ahead of me.
+    a restored piece that I was waiting for ahead of me, unless `restore` is killed between two pieces.
 13. No script is granted a piece while it's withdrawn.
+14. My command never runs with another router in a role that I've named with `--use`.
+15. Without `--use`, every answer is as it was before there was that option.
+16. No mark is aimed at a router that its waiter has seen to be unusable or withdrawn. That goes for a
+    mark that `restore` moves too, apart from the routers that are being restored.
 
 ## Other rules
 - A request doesn't forbid cables that it doesn't mention. A repeated `cable` line asks for another
@@ -36,6 +38,10 @@
 - A router costs one over the number of its model in the lab, withdrawn or not, and the cheapest free
   match in service is taken. The hunt for a cheaper one is cut short in a large search. A script never
   waits for a cheaper one.
+- The routers that `--use` names are part of the request, so a match has each of them in its role. It's
+  impossible if one lacks its role's features, or if one router is named for two roles.
+- A value of `--use` is split at its first `=`. Bad usage is reported before an unknown role, and that
+  before an unknown router.
 - A request that the search can't decide is queued. It keeps a core busy, since each search of the
   whole lab has twice the effort of the last. It can't mark, and looks at the free routers only between
   those searches. A ring of dozens of routers in a large, sparse lab can stay undecided even if the lab
@@ -78,6 +84,10 @@
 - A reason also can't have a line separator, a direction mark or bytes that aren't UTF-8. The user is the
   effective one, named as /etc/passwd had it at the time.
 - `restore` needs a valid lab, even for a piece that's no longer in it.
+- `restore` puts its pieces back one at a time. If it's killed between two of them, a waiter that chose
+  one that's still out can be passed for one that's back.
+- If there are marks and `restore` can't tell them, as on a full disk, it fails with 74 and restores
+  nothing.
 - `restore` waits for every mark, even one that's on routers or has no use for the pieces. So one
   suspended waiter, or one that's running an older testbed, makes it take the whole 1.8 s.
 - While `restore` waits, the pieces are still withdrawn, and no mark has moved for them. If it's
