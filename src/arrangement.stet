@@ -33,9 +33,11 @@ pub spec fn has_no_repeats(pieces: [Size]) -> Bool {
 }
 
 pub spec fn fills_role(lab: Lab, router: Size, role: Role) -> Bool {
-  router < lab.routers.size and every need in role.needs {
-    lab.routers[router].model == need or lab.routers[router].features.has(need)
-  }
+  router < lab.routers.size
+    and (if role.router is some(name) { lab.routers[router].name == name })
+    and every need in role.needs {
+      lab.routers[router].model == need or lab.routers[router].features.has(need)
+    }
 }
 
 spec fn fills_link(lab: Lab, routers: [Size], cable: Size, link: Link) -> Bool {
@@ -48,7 +50,7 @@ spec fn fills_link(lab: Lab, routers: [Size], cable: Size, link: Link) -> Bool {
     and every need in link.needs { lab.cables[cable].features.has(need) }
 }
 
-// The arrangement has all the requested features and cables, and nothing plays two parts.
+// The arrangement has all the requested routers, features and cables, and nothing plays two parts.
 pub spec fn satisfies(lab: Lab, request: Request, arrangement: Arrangement) -> Bool {
   arrangement.routers.size == request.roles.size
     and arrangement.cables.size == request.links.size
@@ -70,8 +72,13 @@ spec fn is_at(plug: Plug, router: Size, port: Str) -> Bool {
   plug.router == router and plug.port == port
 }
 
+pub fn has_feature(router: Router, need: Text) -> Bool {
+  need == router.model or router.features.has(need)
+}
+
 pub fn can_play(router: Router, role: Role) -> Bool {
-  role.needs.all(need => need == router.model or router.features.has(need))
+  (role.router is none or role.router == router.name)
+    and role.needs.all(need => has_feature(router, need))
 }
 
 pub fn can_carry(cable: Cable, needs: [Text]) -> Bool {

@@ -19,6 +19,14 @@ test "a role needs its features and its model" {
   expect not accepts("router a mx bgp", [each(1, 2, 3)], [])
 }
 
+test "a role that names a router needs that one, and its features too" {
+  var request = requests.parse("router a bgp")
+  (name, router) = (each("r0", "r1", "r2", "R0", "r", "mx", "bgp"), each(0..3))
+  request.roles[0].router = name
+  expect Arrangement { routers: [router], cables: [] }.is_valid(labs.parse(lab_text), request)
+    == (name == "r{router}" and router != 1)
+}
+
 test "a link needs a cable with its features, in either direction" {
   request = "router a\nrouter b\ncable a b fast"
   expect accepts(request, [0, 1], [0]) and accepts(request, [1, 0], [0])

@@ -1,8 +1,8 @@
 // What a test asks for: the roles that routers have to play, and the links between them.
 import ./statements { Mistake, Statement }
 
-// Each of `needs` is a feature or a model.
-pub data Role { name: Text, needs: List<Text> }
+// Each of `needs` is a feature or a model. If it names a `router`, no other may play it.
+pub data Role { name: Text, needs: List<Text>, router: Text? = none }
 
 // A cable that's wanted. `from` and `to` are positions in the request's roles.
 pub data Link { from: Size, to: Size, needs: List<Text> }

@@ -72,6 +72,7 @@ fn model_casts(lab: Lab, request: Request, usable: [Size], begun: [Size]) -> Lis
   for position in usable {
     router = lab.routers[position]
     if not begun.has(position)
+        and (role.router else router.name) == router.name
         and Set.of(router.features + [router.model]).has_all(Set.of(role.needs)) {
       casts.append(model_casts(lab, request, usable, begun + [position]))
     }
@@ -126,9 +127,15 @@ fn random_request(edit rng: random.Rng) -> Request {
 
 test "the search agrees with trying everything" (seed: Int) {
   var rng = random.new(seed)
-  for _ in 0..20 {
+  for round in 0..40 {
     lab = random_lab(edit rng)
-    request = random_request(edit rng)
+    var request = random_request(edit rng)
+
+    // Half of the rounds name some routers, which may be missing from the lab or named twice.
+    for edit role in request.roles {
+      if round >= 20 and rng.below(3) == 0 { role.router = "r{rng.below(lab.routers.size + 1)}" }
+    }
+
     usable = lab.positions().filter(_ => rng.below(8) > 0)
     var left_out = Set<Size>(), remaining = Lab { ..lab, cables: [] }
     leaves_some_out = rng.below(2) == 0
