@@ -3,7 +3,7 @@ import io
 import tasks
 import ./failure { Failure }
 import ./lab as labs { Lab }
-import ./request as requests { Request }
+import ./request as requests { Pins, Request }
 import ./statements { Mistake }
 
 // A lab, and the text that it was read from.
@@ -21,8 +21,10 @@ fn read_text(file: Path) -> Text {
   io.read_text(file) catch e { fail Failure { kind: :bad_input, message: "{e.unquoted()}" } }
 }
 
-pub fn read_request(file: Path) -> Request {
-  requests.parse(read_text(file)) catch Mistake(mistake) { fail in_file(file, mistake) }
+pub fn read_request(file: Path, pins: Pins) -> Request {
+  requests.parse(read_text(file)).with_pins(pins) catch Mistake(mistake) {
+    fail in_file(file, mistake)
+  }
 }
 
 // A pipe, as from a shell's <(…), can only be read once, and so never changes.

@@ -50,8 +50,8 @@ type Effort = Int where it >= 1
 
 type Action =
   // borrow a match, and run a command on it
-  | run(request: cli.File, command: command.Words, Waiting)
-  | check(request: cli.File)  // print a match from the whole lab, and take nothing
+  | run(request: cli.File, command: command.Words, Using, Waiting)
+  | check(request: cli.File, Using)  // print a match from the whole lab, and take nothing
   | status  // list the routers, and say which are taken, marked, unusable or withdrawn
   // take routers, or the cables at ports (ROUTER:PORT), out of service
   | withdraw(piece: Pieces, Withdrawing)
@@ -65,6 +65,12 @@ data Withdrawing {
 }
 
 Withdrawing is cli.Cli { reason as "--reason TEXT", wait as "--wait TIME" }
+
+data Using {
+  pins: requests.Pins,  // have this router play this role
+} where pins.all(pin => not pin.0.is_empty() and not pin.1.is_empty()), "--use takes ROLE=ROUTER"
+
+Using is cli.Cli { pins as "--use ROLE=ROUTER" }
 
 data Waiting {
   wait: Duration?,            // give up after this long, such as 10m or 0s
@@ -157,16 +163,17 @@ fn perform(options: Options) -> u8 {
     else settings.path("TESTBED_LAB")
     else fail Failure { kind: :usage, message: "name the lab with --lab or TESTBED_LAB" }
   match options.action {
-    :run(request, words, waiting) => {
+    :run(request, words, using, waiting) => {
       return run(
         lab_file,
         lock_folder(options),
-        read_request(request.path()),
+        read_request(request.path(), using.pins),
         words,
         patience(waiting, options.effort),
       )
     }
-    :check(request) => check(read_lab(lab_file).lab, read_request(request.path()), options.effort)
+    :check(request, using) =>
+      check(read_lab(lab_file).lab, read_request(request.path(), using.pins), options.effort)
     :status => print_status(read_lab(lab_file).lab, io.Folder.open_to_edit(lock_folder(options)))
     :withdraw(pieces, how) => service.withdraw(
       read_lab(lab_file).lab,

@@ -2104,3 +2104,92 @@ test "a mark that has to make way for an earlier one keeps its routers until the
     expect marked_routers() == example_routers
   }))
 }
+
+const bgp_pair = "router a bgp\nrouter b bgp\ncable a b"
+
+test "check puts a named router in its role, however rare it is" {
+  with_lab(() => {
+    expect run_command("check --use a=oak triangle").stdout.lines() == [
+      "router a oak",
+      "router b ash",
+      "router c birch",
+      "cable a b oak:et0 ash:et0",
+      "cable b c ash:xe1 birch:xe1",
+      "cable c a birch:xe0 oak:xe0",
+    ]
+  })
+}
+
+test "run can be told every role's router, in any order" {
+  with_lab(() => {
+    expect run_command("run --use c=birch --use a=ash --use b=oak triangle true")
+      == CommandResult {}
+    expect variables() == [
+      "TESTBED_ROUTERS=ash oak birch",
+      "TESTBED_ROUTER_a=ash",
+      "TESTBED_ROUTER_b=oak",
+      "TESTBED_ROUTER_c=birch",
+      "TESTBED_PORTS_1=et0 et0",
+      "TESTBED_PORTS_2=xe0 xe0",
+      "TESTBED_PORTS_3=xe1 xe1",
+    ]
+  })
+}
+
+test "the other roles get the cheapest match around a named router, which may be named twice" {
+  with_lab(() => {
+    write_file("pair", bgp_pair)
+    expect run_command("run --use b=ash --use b=ash pair true") == CommandResult {}
+    expect grants() == ["birch ash"] and variables().last() == "TESTBED_PORTS_1=xe1 xe1"
+  })
+}
+
+test "a router's name is exact, and isn't a model or a feature" {
+  with_lab(() => {
+    write_file(
+      "lab",
+      "router r1 mx204 edge\nrouter r2 mx204 edge\nrouter edge ptx1000\nrouter edge2 mx204",
+    )
+    write_file("any", "router a")
+    expect run_command("check --use a=edge any") == CommandResult { stdout: "router a edge\n" }
+    for name in ["Edge", "mx204", "walnut", "edg", "r1=r2"] {
+      expect run_command("check --use a={name} any")
+        == refusal(69, "impossible in this lab: no router is named {name}")
+    }
+
+    write_file("r1", "router a r1")
+    expect run_command("check r1") == refusal(69, "impossible in this lab: no router has r1")
+    expect run_command("check --use a=r1 r1") == refusal(69, "impossible in this lab: r1 lacks r1")
+  })
+}
+
+// Returns the exit code and the message, which have to be the same for `run` and `check`.
+fn refusal_of(options: Str) -> Text {
+  var outcome = CommandResult {}
+  with_lab(() => {
+    write_file("secure", "router a bgp\nrouter b macsec\ncable a b")
+    outcome = run_command("run secure true {options}")
+    checked = run_command("check secure {options}")
+    expect checked.exit_code == outcome.exit_code and checked.stdout.is_empty()
+    expect checked.stderr.lines().first() == outcome.stderr.lines().first()
+    expect grants().is_empty()
+  })
+
+  "{outcome.exit_code} {outcome.stderr.cut('\n').0.trim_prefix("testbed: ")}"
+}
+
+test refusal_of {
+  "--use a=elm"                         => "69 impossible in this lab: too few suitable routers are cabled that way around elm"
+  "--use a=oak"                         => "69 impossible in this lab: too few suitable routers are cabled that way around oak"
+  "--use b=ash"                         => "69 impossible in this lab: ash lacks macsec"
+  "--use a=oak --use b=oak"             => "69 impossible in this lab: oak can't play two roles"
+  "--use a=fir --use b=yew"             => "69 impossible in this lab: no router is named fir or yew"
+  "--use b=fir --effort 1"              => "69 impossible in this lab: no router is named fir"
+  "--use spine=oak"                     => "65 secure: there's no role named spine"
+  "--use a=fir --use A=oak"             => "65 secure: there's no role named A"
+  "--use oak"                           => "2 --use takes NAME=VALUE (see --help)"
+  "--use a="                            => "2 --use takes ROLE=ROUTER (see --help)"
+  "--use =oak"                          => "2 --use takes NAME=VALUE (see --help)"
+  "--use a=oak --use b=oak --use a=ash" => "2 --use: gives one role two different routers (see --help)"
+  "--use spine=oak --use spine=ash"     => "2 --use: gives one role two different routers (see --help)"
+}

@@ -1,7 +1,7 @@
 // The words that testbed uses for arrangements and refusals.
 import io
 import system
-import ./arrangement { Arrangement, can_carry, can_play, runs_between, satisfies }
+import ./arrangement { Arrangement, can_carry, can_play, has_feature, runs_between, satisfies }
 import ./failure { Failure }
 import ./lab { Lab }
 import ./request { Request }
@@ -42,8 +42,26 @@ pub fn describe(lab: Lab, request: Request, arrangement: Arrangement) -> List<Te
   lines
 }
 
+// Says what's wrong with the routers that the request names, if they alone are at fault.
+fn obstacle_in_names(lab: Lab, request: Request) -> Text? {
+  names = request.roles.filter_map(role => role.router)
+  missing = Set.of(names.filter(name => not lab.routers.any(router => router.name == name)))
+  if not missing.is_empty() { return "no router is named {missing.keys().join(" or ")}" }
+
+  for role in request.roles {
+    name = role.router else continue
+    if names.count(other => other == name) > 1 { return "{name} can't play two roles" }
+    router = lab.routers.first_where(known => known.name == name) else panic("none is missing")
+    lacking = role.needs.filter(need => not has_feature(router, need))
+    if not lacking.is_empty() { return "{name} lacks {lacking.join(" and ")}" }
+  }
+
+  none
+}
+
 // Names a line of the request if that alone is at fault, as it is after a typo.
 fn obstacle(lab: Lab, request: Request) -> Text {
+  if obstacle_in_names(lab, request) is some(reason) { return reason }
   for role in request.roles {
     if not role.needs.is_empty() and not lab.routers.any(router => can_play(router, role)) {
       return "no router has {role.needs.join(" and ")}"
@@ -56,7 +74,9 @@ fn obstacle(lab: Lab, request: Request) -> Text {
     }
   }
 
-  "too few suitable routers are cabled that way"
+  names = request.roles.filter_map(role => role.router)
+  around = if names.is_empty() { "" } else { " around {names.join(" and ")}" }
+  "too few suitable routers are cabled that way{around}"
 }
 
 // The failure for a request that the search has proved impossible.

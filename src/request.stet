@@ -9,6 +9,13 @@ pub data Link { from: Size, to: Size, needs: List<Text> }
 
 pub data Request { roles: List<Role>, links: List<Link> }
 
+// Each pin has the name of a role, and then that of the router that has to play it.
+pub type Pins = List<(Text, Text)> where agree(it), "gives one role two different routers"
+
+fn agree(pins: [(Text, Text)]) -> Bool {
+  pins.all(one => pins.all(other => one.0 != other.0 or one.1 == other.1))
+}
+
 // A role's name goes into the names of environment variables.
 fn is_role_name(name: Str) -> Bool {
   name.bytes.all(b => b.is_letter() or b.is_digit() or b == '_')
@@ -51,4 +58,17 @@ pub fn parse(text: Str) -> Request {
   }
 
   Request { roles, links }
+}
+
+// Fails if a pin is for a role that the request doesn't have.
+pub fn Request.with_pins(self, pins: Pins) -> Request {
+  for (name, _) in pins {
+    if not @roles.any(role => role.name == name) {
+      fail Mistake { line: none, message: "there's no role named {name}" }
+    }
+  }
+
+  roles =
+    @roles.map(role => Role { ..role, router: pins.first_where(pin => pin.0 == role.name)?.1 })
+  Request { roles, links: @links }
 }
