@@ -2193,3 +2193,136 @@ test refusal_of {
   "--use a=oak --use b=oak --use a=ash" => "2 --use: gives one role two different routers (see --help)"
   "--use spine=oak --use spine=ash"     => "2 --use: gives one role two different routers (see --help)"
 }
+
+test "a script waits for its named router, though other matches are free" {
+  with_lab(() => {
+    write_file("pair", bgp_pair)
+    while_stranger_holds("birch", () => {
+      expect run_command("run --wait 0s --use a=ash pair true") == CommandResult {}
+      expect run_command("run --wait 0s --use a=birch pair true")
+        == refusal(75, "gave up: every match is in use or marked")
+      _ = start_command("run --use a=birch --use b=elm pair true")
+      wait(5s)
+      expect grants() == ["ash oak"] and routers_that_are("taken") == ["birch"]
+    })
+
+    wait(400ms)
+    expect grants() == ["ash oak", "birch elm"]
+  })
+}
+
+test "a waiter follows its named router through an edit that moves it" {
+  with_lab(() => {
+    write_file("mx", Job.mx204.request)
+    while_stranger_holds("elm", () => {
+      _ = queue("--use a=elm mx", "named")
+      write_file("lab", with_spare())
+      wait(3s)
+      expect marked_routers() == ["elm"] and grants().is_empty()
+    })
+
+    wait(400ms)
+    expect grants() == ["elm"]
+  })
+}
+
+table Edit  | from: Str            | to: Str              | reason: Str {
+  renamed   | "elm"                | "fir"                | "no router is named elm"
+  recabled  | "elm:et1"            | "ash:et1"            | "too few suitable routers are cabled that way around elm"
+  remodeled | "router elm   mx204" | "router elm   mx480" | "elm lacks mx204"
+}
+
+test "a waiter is refused once an edit leaves no match with its named router" {
+  (change, is_withdrawn) = (each(Edit.all), each(false, true))
+  with_lab(() => while_stranger_holds("elm", () => {
+    write_file("pair", "router a mx204\nrouter b\ncable a b fast")
+    if is_withdrawn { withdraw("elm") }
+    waiter = queue("--use a=elm pair", "named")
+    write_file("lab", example_lab.utf8_lossy().replace(change.from, change.to))
+    expect waiter.wait_for_exit(2s) == 69 and grants().is_empty() and marked_routers().is_empty()
+    expect waiter.stderr().ends_with("testbed: impossible in this lab: {change.reason}\n")
+  }))
+}
+
+test "naming a router doesn't get round its withdrawal or its bad lock file" {
+  with_lab(() => {
+    write_file("mx", Job.mx204.request)
+    spoil("ash", :folder)
+    outcome = run_command("run --use a=ash mx true")
+    expect outcome.exit_code == 74
+      and outcome.stderr.ends_with("testbed: every match needs an unusable router\n")
+
+    mend("ash")
+    withdraw("elm")
+    expect run_command("check --use a=elm mx") == CommandResult { stdout: "router a elm\n" }
+    expect run_command("run --wait 0s --use a=elm mx true")
+      == refusal(75, "gave up: {needs_withdrawn}")
+    expect grants().is_empty()
+  })
+}
+
+test "scripts that name a router get it in the order of their marks, and a newcomer doesn't" {
+  is_withdrawn = each(false, true)
+  with_lab(() => {
+    write_file("mx", Job.mx204.request)
+    write_file("needs-elm", needs_elm)
+    if is_withdrawn { withdraw("ash elm") }
+    while_stranger_holds("elm", () => {
+      _ = queue("--use a=elm mx", "0")
+      _ = queue("needs-elm", "1")
+      _ = queue("--use a=elm mx", "2")
+    })
+
+    if is_withdrawn { restore("ash elm") }
+    expect run_command("run --wait 0s --use a=elm mx test newcomer").exit_code == 75
+    wait(10s)
+    expect first_arguments() == ["0", "1", "2"] and grants() == ["elm", "cedar elm", "elm"]
+  })
+}
+
+// What may happen to a router while scripts wait.
+type Event = take_or_leave | withdraw | restore | reorder_lab
+
+type Events = List<(Event, u8)> where it.size <= 6
+
+test "whatever happens meanwhile, each script runs on the router that it named" (
+  named: [u8; 3],
+  events: Events,
+) {
+  routers = named.map(choice => example_routers[choice % 5])
+  with_lab(() => {
+    write_file("pair", bgp_pair)
+    Exec.register("test", Script { steps: [:sleep(2s)] })
+    var scripts = List<HostProcess>()
+    for turn, router in routers {
+      scripts.push(start_command("run --mark-after {turn}s --use b={router} pair test {turn}"))
+    }
+
+    var strangers = Map<Text, io.Lock>(), out = Set<Text>()
+    for at, (event, choice) in events {
+      router = example_routers[choice % 5]
+      match event {
+        :take_or_leave => if strangers.swap_remove(router) is none {
+          strangers[router] = main_host().run_function(() => io.lock("locks/{router}.lock"))
+        }
+        :withdraw => {
+          withdraw(router)
+          out.add(router)
+        }
+        :restore => if out.swap_remove(router) { restore(router) }
+        :reorder_lab =>
+          write_file("lab", if at % 2 == 0 { with_spare() } else { example_lab.utf8_lossy() })
+      }
+
+      wait(600ms)
+    }
+
+    strangers.clear()
+    for router in out { restore(router) }
+    for script in scripts { expect script.wait_for_exit(20s) == 0 }
+    for at, given in grants() {
+      expect given.words().last()
+        == routers[first_arguments()[at].to_int() else panic("it's a turn")]
+    }
+  })
+}

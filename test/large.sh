@@ -39,6 +39,15 @@ done
 END
 "$PROGRAM" run request bash check_variables
 
+echo "It gets a rare router that it names and common ones around it, and can name all 64 to run again."
+first=$("$PROGRAM" run --wait 0s --use p31=r2500 request printenv TESTBED_ROUTERS)
+[ "$(echo $first | cut -d ' ' -f 32)" = r2500 ]
+[ "$(printf '%s\n' $first | grep -c '00$')" = 1 ]
+uses=$(printf '%s\n' $first | awk '{ print "--use p" NR - 1 "=" $1 }')
+[ "$("$PROGRAM" run --wait 0s $uses request printenv TESTBED_ROUTERS)" = "$first" ]
+[ "$(code_of flock locks/r2500.lock "$PROGRAM" run --wait 0s $uses request true)" = 75 ]
+[ "$(code_of "$PROGRAM" run --wait 1m --use p62=r0 --use p63=r5 request true)" = 69 ]
+
 chain 65 > request
 [ "$(code_of "$PROGRAM" run request true)" = 126 ]
 
