@@ -2326,3 +2326,46 @@ test "whatever happens meanwhile, each script runs on the router that it named" 
     }
   })
 }
+
+// The ways that a router can stay out while others are restored.
+type Outage = unusable | withdrawn
+
+fn take_out(router: Str, how: Outage) {
+  if how is :unusable { spoil(router, :read_only) } else { withdraw(router) }
+}
+
+test "restore doesn't move a mark onto a router that stays out" {
+  (how, has_other_match) = (each(Outage.all), each(true, false))
+  with_lab(() => while_stranger_holds("oak", () => {
+    // Without elm's outage, the best match would be birch, cedar and elm, with as few ahead.
+    withdraw("birch ash")
+    take_out("elm", how)
+    _ = queue("triangle", "marked")
+    returning: List<Text> = if has_other_match { ["birch", "ash"] } else { ["birch"] }
+    expected: List<Text> = if has_other_match { ["ash", "birch", "oak"] } else { [] }
+    while_announced(returning, () => {
+      wait(1s)
+      expect plans().map(plan => copy plan.cut_text(" after ").0) == [expected.join(" ")]
+    })
+
+    restore(returning.join(" "))
+    expect marked_routers() == expected
+  }))
+}
+
+test "a plan leaves a router that goes out while restore waits" {
+  // With little effort, the search for another plan is undecided at first.
+  (how, effort) = (each(Outage.all), each(10_000, 1))
+  with_lab(() => while_stranger_holds("oak", () => {
+    withdraw("birch")
+    _ = queue("--effort {effort} triangle", "marked")
+    wait(5s)
+    while_announced(["birch"], () => {
+      wait(1s)
+      expect plans() == ["birch cedar elm after birch"]
+      take_out("elm", how)
+      wait(1s)
+      expect plans() == ["ash birch oak after birch"]
+    })
+  }))
+}
