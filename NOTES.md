@@ -92,6 +92,8 @@
   suspended waiter, or one that's running an older testbed, makes it take the whole 1.8 s.
 - While `restore` waits, the pieces are still withdrawn, and no mark has moved for them. If it's
   suspended then, it keeps nobody out, and the pieces can be restored by another.
+- If a router that a waiter has chosen becomes unusable or is withdrawn while `restore` waits, the waiter
+  drops that choice at its next look, even if it hasn't found another.
 - A piece that's withdrawn again while `restore` waits stays withdrawn. `restore` says so, and exits
   with 0.
 - A waiter takes the match that it chose during a restoration if that's free, even if a cheaper one has

@@ -96,6 +96,12 @@ fn Waiter.publish(edit self, plan: marks.Plan?) {
   if edit @own_mark is some(own) { own.set_plan(plan) }
 }
 
+// It goes by names, since a plan that's been published may be from before an edit to the lab.
+fn Waiter.can_mark(self, name: Text, withdrawn: Withdrawn) -> Bool {
+  router = @lab.routers.find_where(known => known.name == name) else return false
+  not @unusable.has(router) and not withdrawn.routers.has(router)
+}
+
 // A long queue may settle only one waiter at a time. Those near that point check often, and the
 // rest leave the processors to them.
 const time_per_choice = 10ms
@@ -116,6 +122,12 @@ fn Waiter.plan_and_pause(edit self, folder: io.Folder, time: Duration, deadline:
   own = copy @own_mark?.mark
   returning = restorations.returning(@notices)
   withdrawn = withdrawals.in_lab_once_restored(folder, @lab, returning)
+
+  // A plan with a router that has gone out can't stay until the search finds another.
+  if own?.plan is some(earlier) and not earlier.routers.all(name => @can_mark(name, withdrawn)) {
+    @publish(none)
+  }
+
   loop {
     invariant has_same_place(@own_mark, old @own_mark)
 
