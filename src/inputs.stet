@@ -22,6 +22,8 @@ fn read_text(file: Path) -> Text {
 }
 
 pub fn read_request(file: Path, pins: Pins) -> Request {
+  claim if succeeds { result.has_pins(pins) }
+
   requests.parse(read_text(file)).with_pins(pins) catch Mistake(mistake) {
     fail in_file(file, mistake)
   }

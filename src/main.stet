@@ -156,7 +156,23 @@ fn lock_folder(options: Options) -> Path {
   }
 }
 
+// The role is in the grant, and no other router plays it.
+spec fn plays(grant: borrow.Grant, router: Text, role: Text) -> Bool {
+  (any asked in grant.request.roles { asked.name == role })
+    and every at, asked in grant.request.roles {
+      if asked.name == role {
+        grant.lab.routers[grant.arrangement.routers[at]].name == router
+      }
+    }
+}
+
 fn perform(options: Options) -> u8 {
+  // A command never runs with another router in a role that --use has named.
+  claim before command.run(grant, _) {
+    options.action is :run(_, _, using, _)
+      and every pin in using.pins { plays(grant, pin.1, pin.0) }
+  }
+
   claim if fails Failure { kind: :impossible, .. } { report.refusal called }
 
   lab_file = options.lab?.path()

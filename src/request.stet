@@ -60,8 +60,32 @@ pub fn parse(text: Str) -> Request {
   Request { roles, links }
 }
 
+// Each pin's role is in the request, and names the pin's router.
+pub spec fn Request.has_pins(self, pins: Pins) -> Bool {
+  every pin in pins {
+    (any role in @roles { role.name == pin.0 }) and every role in @roles {
+      if role.name == pin.0 { role.router == pin.1 }
+    }
+  }
+}
+
 // Fails if a pin is for a role that the request doesn't have.
 pub fn Request.with_pins(self, pins: Pins) -> Request {
+  claim succeeds == every pin in pins {
+    any role in @roles { role.name == pin.0 }
+  }
+
+  claim if succeeds { result.has_pins(pins) }
+
+  // Nothing else is asked for, and nothing is lost.
+  claim if succeeds {
+    result.links == @links and result.roles.size == @roles.size and every at, role in result.roles {
+      role.name == @roles[at].name
+        and role.needs == @roles[at].needs
+        and if role.router is some(router) { pins.has((role.name, router)) }
+    }
+  }
+
   for (name, _) in pins {
     if not @roles.any(role => role.name == name) {
       fail Mistake { line: none, message: "there's no role named {name}" }
