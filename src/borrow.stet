@@ -77,6 +77,8 @@ type Waiter {
   claim if @target is some(target) { satisfies(@lab, @request, target) }
   claim if @target is some(target) { avoids(target.routers, @unusable) }
   claim if @target is some(target) { not @needs_withdrawn and @withdrawn.spares(target) }
+  claim if @plan is some(plan) { satisfies(@lab, @request, plan) }
+  claim if @plan is some(plan) and @planned_for is some(prospect) { prospect.allows(plan) }
 
   // A withdrawal is only blamed if the usable routers have matches, and it's in the way of each.
   claim if @needs_withdrawn { has_usable_match(@lab, @request, @unusable) }
@@ -504,6 +506,9 @@ pub fn borrow(lab_path: Path, lock_folder: Path, request: Request, patience: Pat
   claim before locks.take_all { locks.holds_nothing() }
   claim never uses tasks except [pause, inputs.LabFile.refresh, inputs.read_lab]
   claim never uses Timer
+
+  // There's no way round the claims about where a plan puts the mark.
+  claim never uses marks.OwnMark.set_plan except [Waiter.plan_and_pause]
 
   // The marks were read with the routers already locked, and none on them had a better right.
   claim if succeeds {

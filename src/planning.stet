@@ -25,7 +25,23 @@ fn Waiter.promised_to_others(self) -> Set<Text> {
   restorations.returning(@notices).difference(Set.of(@plan?.pieces(@lab) else []))
 }
 
+// The prospect's routers in service are just those that are usable and won't be withdrawn.
+spec fn Waiter.is_current(self, prospect: Prospect) -> Bool {
+  every router: Size {
+    prospect.in_service.has(router)
+      == (router < @lab.routers.size
+        and not @unusable.has(router)
+        and not prospect.withdrawn.routers.has(router))
+  }
+}
+
+spec fn Prospect.allows(self, plan: Arrangement) -> Bool {
+  every router in plan.routers { @in_service.has(router) }
+}
+
 fn Waiter.prospect(self, withdrawn: Withdrawn, ahead: [Mark]) -> Prospect {
+  claim @is_current(result) and identical(result.withdrawn, withdrawn)
+
   queues: Queues = @lab.positions().map(position => {
     holders = if @is_held[position] or withdrawn.routers.has(position) { 1 } else { 0 }
     holders + marks.count_ahead(ahead, none, @lab.routers[position].name)
@@ -38,6 +54,9 @@ fn Waiter.prospect(self, withdrawn: Withdrawn, ahead: [Mark]) -> Prospect {
 // Returns the cheapest match that will be free, or else one with the fewest ahead of it. As in
 // `aim`, a tie doesn't move the mark.
 fn Waiter.best_in(self, prospect: Prospect, effort: Int) -> search.Answer {
+  proved require @is_current(prospect)
+  claim if result is :found(best) { satisfies(@lab, @request, best) and prospect.allows(best) }
+
   Prospect { withdrawn, in_service, queues } = prospect
   free = in_service.filter(router => queues[router] == 0)
   cheapest = search.find(@lab, @request, free, withdrawn.cables, @lab.prices(), effort)
@@ -57,6 +76,9 @@ fn Waiter.best_in(self, prospect: Prospect, effort: Int) -> search.Answer {
 
 // Returns false if the search is undecided, and then gives the next one more effort.
 fn Waiter.choose_plan(edit self, prospect: Prospect, deadline: MonotonicTime) -> Bool {
+  proved require @is_current(prospect)
+  claim if result and @plan is some(plan) { prospect.allows(plan) }
+
   if @planned_for == prospect { return true }
   effort = @target_effort else @effort
   started = Clock.monotonic()
@@ -90,14 +112,32 @@ spec fn has_same_place(own: OwnMark?, before: OwnMark?) -> Bool {
   }
 }
 
+// The router is in the lab, wasn't unusable at the last survey, and isn't among those `withdrawn`.
+spec fn is_fit(lab: Lab, unusable: Set<Size>, withdrawn: Withdrawn, name: Text) -> Bool {
+  any at, router in lab.routers {
+    router.name == name and not unusable.has(at) and not withdrawn.routers.has(at)
+  }
+}
+
+// The plan has no router that's unusable, or that the latest look found to be staying withdrawn.
+spec fn keeps_off(lab: Lab, unusable: Set<Size>, plan: marks.Plan?) -> Bool {
+  if plan is some(chosen) {
+    last withdrawals.in_lab_once_restored returned staying_out
+      and every name in chosen.routers { is_fit(lab, unusable, staying_out, name) }
+  }
+}
+
 fn Waiter.publish(edit self, plan: marks.Plan?) {
   claim has_same_place(@own_mark, old @own_mark)
+  claim if succeeds and @own_mark is some(own) { own.mark.plan == plan }
 
   if edit @own_mark is some(own) { own.set_plan(plan) }
 }
 
 // It goes by names, since a plan that's been published may be from before an edit to the lab.
 fn Waiter.can_mark(self, name: Text, withdrawn: Withdrawn) -> Bool {
+  claim if result { is_fit(@lab, @unusable, withdrawn, name) }
+
   router = @lab.routers.find_where(known => known.name == name) else return false
   not @unusable.has(router) and not withdrawn.routers.has(router)
 }
@@ -110,6 +150,16 @@ const time_per_choice = 10ms
 // to date meanwhile, which costs much less than a look does in a large lab.
 fn Waiter.plan_and_pause(edit self, folder: io.Folder, time: Duration, deadline: MonotonicTime) {
   claim has_same_place(@own_mark, old @own_mark)
+
+  // A restoration can't move the mark onto a router that stays out. No plan with one is written,
+  // and none is left from before.
+  claim before marks.OwnMark.set_plan(_, plan) { keeps_off(old @lab, old @unusable, plan) }
+  claim if succeeds { keeps_off(@lab, @unusable, @own_mark?.mark.plan) }
+
+  // A router only counts as coming back if it's in one of the notices.
+  claim before withdrawals.in_lab_once_restored(_, lab, pieces) {
+    lab == old @lab and pieces == restorations.returning(old @notices)
+  }
 
   if @notices.is_empty() {
     (@plan, @planned_for) = (none, none)
@@ -130,6 +180,7 @@ fn Waiter.plan_and_pause(edit self, folder: io.Folder, time: Duration, deadline:
 
   loop {
     invariant has_same_place(@own_mark, old @own_mark)
+    invariant keeps_off(@lab, @unusable, @own_mark?.mark.plan)
 
     outlook = marks.foresee(folder, @notices, own)
 
