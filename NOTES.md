@@ -45,7 +45,7 @@
 - A request that the search can't decide is queued. It keeps a core busy, since each search of the
   whole lab has twice the effort of the last. It can't mark, and looks at the free routers only between
   those searches. A ring of dozens of routers in a large, sparse lab can stay undecided even if the lab
-  has one.
+  has one, and so can a long chain between two routers that `--use` names.
 - The search of the free routers keeps to `--effort`, so a waiter can miss a free match. It then says
   that the search is undecided.
 - Waiters look about five times a second, and those without marks are served in no particular order.

@@ -31,6 +31,7 @@ Features are any words that you like, and a router's model counts as one. `#` be
 | Option | |
 |-|-|
 | `--lab FILE`, `--locks FOLDER` | In place of `TESTBED_LAB` and `TESTBED_LOCKS` |
+| `--use ROLE=ROUTER` | Has that router play that role. It can be repeated for other roles, and `check` takes it too |
 | `--wait TIME` | Gives up after this long, such as `10m`, or `0s` to try once. The default is never |
 | `--mark-after TIME` | After this long (`1m` by default), marks one arrangement. Other scripts then leave its routers alone as they come free, unless they marked earlier |
 | `--effort STEPS` | How far a search goes before it's undecided. The default takes about half a second |
@@ -46,6 +47,22 @@ The exit code is the command's. testbed's own are 2 for bad usage, 65 for a bad 
 for an impossible request, 74 for trouble with the lock folder or if every match needs an unusable
 router, 75 for giving up, and 126 or 127 if the command can't be run. It's 101 if `check` or `status`
 can't write its output. A command can be passed at most 64 routers.
+
+## Running a test again on the same routers
+    ./testbed run --use a=oak examples/triangle.txt -- printenv TESTBED_ROUTERS
+
+The router that you name plays that role, however rare its model, and the other roles get the cheapest
+match around it. `run` waits for it as for any other router, so it still gives way to earlier marks, waits
+while it's withdrawn, and fails with 74 if it's unusable. ROUTER is an exact name, never a model or a
+feature, and in a request file a router's name doesn't count as a feature.
+
+The request is impossible (69) if the lab has no such router, if the router lacks the role's features,
+or if nothing can fill the other roles around it. That goes for a waiter too, when the lab is edited. A
+role that isn't in the request gives 65. It's bad usage (2) to leave out the `=` or either part, or to
+give one role two different routers.
+
+In a large lab, the search may stay undecided if you name two routers with a dozen or more unnamed roles
+cabled between them. Naming every role avoids that.
 
 ## Cancelling a test
 TERM, HUP, INT, QUIT, USR1 and USR2 each reach the command once, whether they're sent to testbed, sent
@@ -126,6 +143,11 @@ does grant is only tested.
   that each `TESTBED_ROUTER_a` and `TESTBED_PORTS_1` that testbed sets is that arrangement's, with the
   ports the right way round. The rest of reading the two files is only tested, as are
   `TESTBED_ROUTERS`, `TESTBED_FD_a`, what `check` prints and that an outer run's variables are gone.
+- **A named router plays its role.** It's proved that a command is only started with a grant in which
+  each role that `--use` names has that router, and that the option adds nothing else to the request.
+  In the other proofs, a match has to have those routers, so they hold with `--use` too. Reading the
+  option is only tested, as are its messages, that `check` obeys it and that answers without it are as
+  they were.
 - **A router has one user.** It's proved that a grant has an exclusive flock for each of its routers,
   that taking them asks for no other kind, and that each file's name was checked after it was locked.
   That check itself is only tested, as is that the locks last as long as the command and keep others
@@ -161,8 +183,11 @@ does grant is only tested.
 - **Restored pieces go to the marks in order.** This is only tested, by comparing random queues with
   scripts that choose one after another, and by killing `restore` at each file operation. It's proved
   that a grant reads the marks after the records, that choosing leaves a mark's place alone, and that
-  the proofs above about a grant hold for a match that was chosen in this way. Those about where a mark
-  is aimed don't cover the routers that a restoration puts it on.
+  the proofs above about a grant hold for a match that was chosen in this way.
+- **A restoration moves no mark onto a router that stays out.** It's proved that a waiter never writes a
+  choice into its mark with a router that it has noted as unusable, or as withdrawn and not being
+  restored, and that an earlier choice with one is gone before it looks again. Working out which
+  routers stay withdrawn is only tested, as is that other scripts read the choice correctly.
 - **A wait for tests to finish is honest.** It's proved that the wait in `withdraw --wait` looks at
   routers only after the records are written, and succeeds only if it has seen a free one for each
   piece. Which routers a piece has is only tested, as is looking again at one that's restored meanwhile.
