@@ -186,8 +186,9 @@ does grant is only tested.
   the proofs above about a grant hold for a match that was chosen in this way.
 - **A restoration moves no mark onto a router that stays out.** It's proved that a waiter never writes a
   choice into its mark with a router that it has noted as unusable, or as withdrawn and not being
-  restored, and that an earlier choice with one is gone before it looks again. Working out which
-  routers stay withdrawn is only tested, as is that other scripts read the choice correctly.
+  restored, and that a turn at choosing never leaves an earlier choice with one in place. Working out
+  which routers stay withdrawn is only tested, as are how soon that turn comes and that other scripts
+  read the choice correctly.
 - **A wait for tests to finish is honest.** It's proved that the wait in `withdraw --wait` looks at
   routers only after the records are written, and succeeds only if it has seen a free one for each
   piece. Which routers a piece has is only tested, as is looking again at one that's restored meanwhile.
