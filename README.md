@@ -134,66 +134,67 @@ test command too. If it's killed while it waits, the pieces stay withdrawn. Thes
   the rest may be passed too. If it's suspended in that instant, the waiters wait for it.
 
 ## What's proved, and what's tested
-The proofs are about the lab, the request, the marks and the withdrawals as they were last read. Most
-say that something never happens, so a testbed that never granted anything would meet them. That it
-does grant is only tested.
+The proofs go by what testbed last read. Reading and writing the files is only tested: the lab, the
+request, the marks and the records of withdrawals. So is telling whether a router is free, taken or
+unusable. Most of the proofs say that something never happens, so a testbed that never granted anything
+would meet them. That it does grant is only tested.
 
-- **The arrangement fits.** A check that's proved runs on every grant: it has every requested feature
-  and cable, and no router or cable plays two parts. It's proved that no two routers share a name, and
-  that each `TESTBED_ROUTER_a` and `TESTBED_PORTS_1` that testbed sets is that arrangement's, with the
-  ports the right way round. The rest of reading the two files is only tested, as are
-  `TESTBED_ROUTERS`, `TESTBED_FD_a`, what `check` prints and that an outer run's variables are gone.
-- **A named router plays its role.** It's proved that a command is only started with a grant in which
-  each role that `--use` names has that router, and that the option adds nothing else to the request.
-  In the other proofs, a match has to have those routers, so they hold with `--use` too. Reading the
-  option is only tested, as are its messages, that `check` obeys it and that answers without it are as
-  they were.
-- **A router has one user.** It's proved that a grant has an exclusive flock for each of its routers,
-  that taking them asks for no other kind, and that each file's name was checked after it was locked.
-  That check itself is only tested, as is that the locks last as long as the command and keep others
-  out.
-- **A waiting script holds no equipment.** It's proved that the routers that a script has taken are
-  given back before it pauses, searches or tries again. That closing a lock's file frees the router is
-  only tested, as are backing out halfway through a set, that a look's shared lock ends and that a
-  `run` inside a test never waits.
-- **A refusal is deserved.** It's proved that `run` and `check` call a request impossible only if no
-  arrangement in the whole lab satisfies it. Before `run` marks or goes round to try again, it has
-  searched the whole lab, or seen that its match survived an edit, and it refuses once that search has
-  ruled the request out. It says that every match is in use only if its last fruitless search of the
-  free routers and the cables in service proved that. That the search decides, and finds the match with
-  the commonest models, is only compared with trying everything on small random labs.
+- **The arrangement fits.** A proved check runs on every grant: it has every requested feature and
+  cable, and no router or cable plays two parts. It's also proved that no two routers share a name, and
+  that `TESTBED_ROUTER_a` and `TESTBED_PORTS_1` describe that arrangement, with the ports the right way
+  round.
+  *Only tested:* the other variables, that an outer run's are gone, and what `check` prints.
+- **A named router plays its role.** It's proved that a command only starts if each role that `--use`
+  names has that router, and that the option adds nothing else to the request. The other proofs hold with
+  `--use` too.
+  *Only tested:* reading the option, its messages, that `check` obeys it, and that answers without it are
+  as they were.
+- **A router has one user.** It's proved that a script has an exclusive flock on each router that it's
+  granted, and that after locking each file, it checked that nobody had removed or replaced it.
+  *Only tested:* that check itself, and that the locks last as long as the command and keep others out.
+- **A waiting script holds no equipment.** It's proved that a script gives back the routers that it has
+  taken before it pauses, searches or tries again.
+  *Only tested:* that giving one back frees it, backing out with only some of the routers taken, that a
+  look at a router leaves no lock, and that a `run` inside a test never waits.
+- **A refusal is deserved.** It's proved that a request is called impossible only if nothing in the whole
+  lab satisfies it. `run` tries it against the whole lab before it waits, and again after each edit, and
+  refuses it once that search rules it out. It says that every match is in use only if a search has
+  proved that the routers that it found free have none.
+  *Only tested,* on small random labs: that the search reaches an answer, and picks the commonest models.
 - **Bad lock files are blamed fairly.** It's proved that `run` says that every match needs an unusable
-  router only if the lab has a match, and none among the routers that it takes to be usable. It's
-  proved that a waiter only aims its mark at routers that it hasn't noted as unusable, by a check on
-  every search's answer. Telling which files are unusable is only tested, as are naming them, leaving
-  them alone and how soon a mark moves.
+  router only if the lab has matches, and each needs a router that it found unusable. A waiter never aims
+  its mark at such a router, which is checked on every search.
+  *Only tested:* naming those files, leaving them alone, and how soon a mark moves off one.
 - **Marks are obeyed.** It's proved that a script reads the marks after it has locked its routers, and
-  keeps them only if every mark on them is its own or later than one that it made. It's also proved
-  that marks are in a strict order, that a new one goes after all that were seen, that a mark keeps its
-  place when it moves, and that a script marks again only if a look at the folder has missed its
-  mark. Writing and reading the marks' files is only tested, as are where a mark goes, that a removed
-  one loses its place and that a mark ends starvation once its routers' holders have finished.
-- **Withdrawn pieces stay out.** It's proved that a script looks for records after it has locked its
-  routers, and keeps them only if it found none for any of them, or for either port of any of its
-  cables. It's proved that `run` says that every match needs a withdrawn piece only if the usable routers
-  have matches, and each has a router or a cable that it noted as withdrawn. It's also proved that a
-  waiter never aims its mark at such a match, and the proofs above about refusals and a mark's place
-  hold whatever is withdrawn. Writing and finding the records is only tested, as are damaged ones, that
-  they outlast a kill or a power cut, how soon a mark moves and what `status` shows.
-- **Restored pieces go to the marks in order.** This is only tested, by comparing random queues with
-  scripts that choose one after another, and by killing `restore` at each file operation. It's proved
-  that a grant reads the marks after the records, that choosing leaves a mark's place alone, and that
-  the proofs above about a grant hold for a match that was chosen in this way.
-- **A restoration moves no mark onto a router that stays out.** It's proved that a waiter never writes a
-  choice into its mark with a router that it has noted as unusable, or as withdrawn and not being
-  restored, and that a turn at choosing never leaves an earlier choice with one in place. Working out
-  which routers stay withdrawn is only tested, as are how soon that turn comes and that other scripts
-  read the choice correctly.
-- **A wait for tests to finish is honest.** It's proved that the wait in `withdraw --wait` looks at
-  routers only after the records are written, and succeeds only if it has seen a free one for each
-  piece. Which routers a piece has is only tested, as is looking again at one that's restored meanwhile.
-- **Only tested:** that a killed script leaves nothing in the way, that each signal reaches the command
-  once, Ctrl-C at a terminal, and exit codes.
+  keeps the routers only if no mark on them is ahead of it. It's also proved that marks have a strict
+  order, and that a new one goes behind all that its script saw. A mark keeps its place when it moves,
+  and a script only marks again if it has found its mark gone.
+  *Only tested:* which arrangement is marked, that a removed mark loses its place, and that a marked
+  waiter gets its routers once their holders have finished.
+- **Withdrawn pieces stay out.** It's proved that a script looks for withdrawals after it has locked its
+  routers, and keeps them only if it finds none for those routers, or for either end of its cables. It
+  says that every match needs a withdrawn piece only if the usable routers have matches, and each needs a
+  piece that it took to be withdrawn. It never aims its mark at such a match, apart from its choice
+  during a `restore` (see below). The proofs about refusals and a mark's place hold whatever is withdrawn.
+  *Only tested:* damaged records, that a withdrawal outlasts a kill or a power cut, how soon a mark
+  moves, and what `status` shows.
+- **Restored pieces go to the marks in order.** This is only tested, and it can fail if two restores
+  overlap and one is suspended or killed (REVIEWS.md). It's proved that a script reads the marks after
+  the withdrawals, so it can't see a piece as restored and go by marks from before that. It's also proved
+  that choosing during a `restore` costs a mark no place, and that the proofs about a grant still hold.
+- **A restoration moves no mark onto a router that stays out.** It's proved that a waiter never chooses a
+  router that it found unusable, or withdrawn and not being restored, and that it drops such a choice when
+  it next chooses. A router counts as being restored even while its `restore` is suspended, so a mark can
+  then be on a withdrawn router (REVIEWS.md). That the choice avoids *cables* that stay withdrawn is
+  neither proved nor tested, though such a cable is never granted.
+  *Only tested:* working out which routers stay withdrawn, how soon a waiter chooses again, and when its
+  choice takes effect.
+- **A wait for tests to finish is honest.** It's proved that `withdraw --wait` withdraws the pieces before
+  it looks at any router, and that its wait succeeds only once it has seen a free router for each piece.
+  *Only tested:* that the wait is started for every piece that you name, which routers count for a piece,
+  and looking again at one that's restored meanwhile.
+- **The rest is only tested:** that a killed script leaves nothing in the way, that each signal reaches
+  the command once, Ctrl-C at a terminal, and exit codes.
 
 The tests kill a simulated script at each of its file operations, fail that operation, or have someone
 take a router, mark it, withdraw it, or remove or spoil its lock file there. The scripts in test/ use
