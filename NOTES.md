@@ -1,9 +1,7 @@
 # Notes
 
 ## Open questions about the spec
-1. Should `--use` take its router "as soon as nobody holds it" even if it's withdrawn, unusable or under
-   an earlier mark? For now it doesn't, since rules 5, 8, 9, 12 and 13 have to hold. It waits or fails as
-   any other request that needs that router would.
+None.
 
 ## Rules that must always hold
 1. The arrangement that I'm granted has every feature and cable that I asked for, and no router or
@@ -40,6 +38,8 @@
   waits for a cheaper one.
 - The routers that `--use` names are part of the request, so a match has each of them in its role. It's
   impossible if one lacks its role's features, or if one router is named for two roles.
+- `--use` doesn't get round a withdrawal, a bad lock file or an earlier mark. The request waits or fails
+  as any other that needs that router would.
 - A value of `--use` is split at its first `=`. Bad usage is reported before an unknown role, and that
   before an unknown router.
 - A request that the search can't decide is queued. It keeps a core busy, since each search of the
