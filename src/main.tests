@@ -2369,3 +2369,54 @@ test "a plan leaves a router that goes out while restore waits" {
     })
   }))
 }
+
+// Replaces the lab in one step, as README.md advises.
+fn replace_lab(lab: [u8]) {
+  write_file("new-lab", lab)
+  main_host().run_function(() => io.rename("new-lab", "lab"))
+}
+
+// Runs a command that has no match in the lab it starts with, and replaces that lab just before one
+// of its file operations. Returns its exit code, or none if it had ended by then.
+fn exit_code_if_replaced(command: Str, lab: [u8], operation: Int) -> Int? {
+  var code: Int? = none
+  with_lab(() => {
+    write_file("lab", recabled("cable oak:et0 ash:et0 fast"))
+    write_file("needs-elm", needs_elm)
+    spoil("oak", :folder)
+    (outcome, edit_made) =
+      sim.pause_at_file_operation(operation, 1m, () => run_command(command), _ => replace_lab(lab))
+    if edit_made is not none { code = outcome.exit_code }
+  })
+
+  code
+}
+
+table Refused | command: Str                   | exit_code: Int {
+  waiter      | "run needs-elm true"           | 69
+  single_try  | "run --wait 0s needs-elm true" | 69
+  check       | "check needs-elm"              | 69
+  unusable    | "run triangle true"            | 74
+}
+
+test "a request isn't refused for a lab that was replaced before the search ended" {
+  case = each(Refused.all)
+  var codes = List<Int>()
+  while exit_code_if_replaced(case.command, example_lab, codes.size + 1) is some(code) {
+    codes.push(code)
+  }
+
+  // An edit is only too late once the file has been opened for the last time.
+  in_time = codes.first_items(codes.size - 3)
+  expect in_time.size >= 5 and in_time.all(code => code == 0)
+}
+
+test "an edit that doesn't help leaves a refusal as it was, whenever it comes" {
+  case = each(Refused.all)
+  edited = recabled("cable oak:et0 ash:et0 fast\n{each("# a comment", "router fir ex4300")}")
+  var operation = 1
+  while exit_code_if_replaced(case.command, edited, operation) is some(code) {
+    expect code == case.exit_code
+    operation += 1
+  }
+}
