@@ -484,6 +484,11 @@ pub fn borrow(lab_path: Path, lock_folder: Path, request: Request, patience: Pat
     refused == request and last inputs.read_lab returned latest and latest.lab == lab
   }
 
+  // However long the search took, it's not turned away for a lab that has been replaced meanwhile.
+  claim if fails Failure { kind: :impossible | :lock_folder, .. } {
+    inputs.is_checked_since_search()
+  }
+
   // A request is queued only after a search of the whole lab, and never once that has ruled it out.
   claim before inputs.LabFile.refresh {
     search.find_in_whole_lab called and search.find_in_whole_lab never returned :impossible

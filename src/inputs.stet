@@ -4,6 +4,7 @@ import tasks
 import ./failure { Failure }
 import ./lab as labs { Lab }
 import ./request as requests { Pins, Request }
+import ./search
 import ./statements { Mistake }
 
 // A lab, and the text that it was read from.
@@ -59,4 +60,11 @@ pub fn LabFile.refresh(edit self, file: Path) -> Bool {
   _ = tasks.sleep(time_to_save)
   self = read_lab(file)
   true
+}
+
+// Once the latest search had ended, the file was found to have the lab that was searched.
+pub spec fn is_checked_since_search() -> Bool {
+  last search.find(searched) returned _
+    and (last read_lab returned latest and latest.lab == searched)
+    and after search.find returned _ { LabFile.refresh returned false }
 }

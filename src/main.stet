@@ -175,6 +175,9 @@ fn perform(options: Options) -> u8 {
 
   claim if fails Failure { kind: :impossible, .. } { report.refusal called }
 
+  // No command refuses a request for a lab that has been replaced.
+  claim if fails Failure { kind: :impossible, .. } { inputs.is_checked_since_search() }
+
   lab_file = options.lab?.path()
     else settings.path("TESTBED_LAB")
     else fail Failure { kind: :usage, message: "name the lab with --lab or TESTBED_LAB" }
