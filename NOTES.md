@@ -8,8 +8,8 @@ None.
    cable plays two parts.
 2. Nobody else is granted a router while my test command runs on it.
 3. While my script waits, it holds no equipment.
-4. My request is refused only if the whole lab could never satisfy it. Once the search has proved
-   that, it's refused and not queued.
+4. My request is refused only if the whole lab, as it is when the search ends, could never satisfy it.
+   Once the search has proved that, it's refused and not queued.
 5. Once I've marked an arrangement, only a script with an earlier mark can be granted its routers.
 6. Once testbed, the command and the command's children have ended, however that happened, no process,
    lock or mark of that run is left in my way.
@@ -66,6 +66,9 @@ None.
 - A waiter follows edits to the lab file, a second after it sees one, and fails if the file is then
   unreadable or invalid, or the request impossible. A lab file that's empty is read again a second
   later, but a half-written one is believed, so replace the file by renaming.
+- If the lab is replaced during a search that would refuse a request (69, or 74 for unusable routers),
+  `run` and `check` try the new lab. A `run` whose time is over tries just one, and gives up with 75 if
+  that's replaced too.
 - An edit never costs a mark its place in the queue, and doesn't move one whose routers can still play
   their roles. Any other mark is on no router until the search finds a new match.
 - `run` names every unusable router in the lab, even one that its request couldn't use. It names each

@@ -455,6 +455,10 @@ fn Waiter.situation(self) -> Str {
   }
 }
 
+fn Waiter.giving_up(self) -> Failure {
+  Failure { kind: :gave_up, message: "gave up: {@situation()}" }
+}
+
 // The mark is one that this script placed, or comes after one in the queue.
 spec fn is_ours_or_later(mark: Mark) -> Bool {
   any marks.place returned ours {
@@ -467,6 +471,11 @@ spec fn is_ours_or_later(mark: Mark) -> Bool {
 spec fn was_weighed(lab: Lab, request: Request) -> Bool {
   search.find_in_whole_lab(lab, request, _) called
     or search.with_routers(lab, request, _) returned some(_)
+}
+
+// The lab has been replaced since any search that ruled the request out.
+spec fn is_no_refusal_owed() -> Bool {
+  after search.find_in_whole_lab returned :impossible { inputs.LabFile.refresh returned true }
 }
 
 // Waits for a match to come free, and takes it.
@@ -489,18 +498,17 @@ pub fn borrow(lab_path: Path, lock_folder: Path, request: Request, patience: Pat
     inputs.is_checked_since_search()
   }
 
-  // A request is queued only after a search of the whole lab, and never once that has ruled it out.
-  claim before inputs.LabFile.refresh {
-    search.find_in_whole_lab called and search.find_in_whole_lab never returned :impossible
-  }
-
-  // That goes for each edit of the lab too, and for making a mark.
+  // A request is queued only after a search of the whole lab. That goes for each edit of the lab
+  // too, and for making a mark.
+  claim before Waiter.plan_and_pause { search.find_in_whole_lab called }
   claim before inputs.LabFile.refresh(current, _) { was_weighed(current.lab, request) }
   claim before marks.place {
     last inputs.read_lab returned latest and was_weighed(latest.lab, request)
   }
 
-  claim if search.find_in_whole_lab returned :impossible { fails Failure { kind: :impossible, .. } }
+  // Once that search has ruled it out, it isn't queued, unless the lab has been replaced since.
+  claim before Waiter.plan_and_pause { is_no_refusal_owed() }
+  claim is_no_refusal_owed() or fails Failure { kind: :impossible | :bad_input, .. }
   claim if fails Failure { kind: :impossible, .. } { report.refusal called }
 
   // A waiting script holds no equipment, whether it's pausing, searching or about to try again.
@@ -549,13 +557,12 @@ pub fn borrow(lab_path: Path, lock_folder: Path, request: Request, patience: Pat
   deadline = started + patience.wait
   var lab_file = inputs.read_lab(lab_path)
   var waiter = Waiter.new(lab_file.lab, request, patience.effort), has_waited = false
-  var has_blamed_withdrawal = false
+  var has_blamed_withdrawal = false, is_last_try = false
   loop {
     invariant waiter.request == request and waiter.lab == lab_file.lab
     invariant last inputs.read_lab returned latest and latest.lab == waiter.lab
 
-    // A search that ruled the request out would have ended the wait.
-    invariant search.find_in_whole_lab never returned :impossible
+    invariant is_no_refusal_owed()
 
     // Until the first search of the whole lab, one is due.
     invariant search.find_in_whole_lab called or waiter.is_search_due()
@@ -583,12 +590,17 @@ pub fn borrow(lab_path: Path, lock_folder: Path, request: Request, patience: Pat
     }
 
     prove locks.holds_nothing()
-    waiter.seek_target(deadline)
+    waiter.seek_target(deadline) catch refusal {
+      // The lab may have been replaced during the search. Even a late script tries one new lab.
+      if not lab_file.refresh(lab_path) { fail refusal }
+      waiter.change_lab(lab_file.lab)
+      if is_last_try { fail waiter.giving_up() }
+      is_last_try = Clock.monotonic() >= deadline
+      continue
+    }
 
     time_left = deadline - Clock.monotonic()
-    if time_left <= 0s {
-      fail Failure { kind: :gave_up, message: "gave up: {waiter.situation()}" }
-    }
+    if time_left <= 0s { fail waiter.giving_up() }
 
     if not has_waited or (waiter.needs_withdrawn and not has_blamed_withdrawal) {
       Log.line("testbed: waiting: {system.unquoted_line(waiter.situation())}")

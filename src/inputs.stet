@@ -54,12 +54,12 @@ fn LabFile.is_current(self, file: Path) -> Bool {
   is_read_once(file) or ((io.read(file) == @text.bytes) catch _ { false })
 }
 
-// Reads the lab again if it has been edited, and returns whether it had been.
+// Reads the file again if it has been edited, and returns whether it now describes another lab.
 pub fn LabFile.refresh(edit self, file: Path) -> Bool {
   if @is_current(file) { return false }
   _ = tasks.sleep(time_to_save)
-  self = read_lab(file)
-  true
+  earlier = replace(edit self, read_lab(file))
+  @lab != earlier.lab
 }
 
 // Once the latest search had ended, the file was found to have the lab that was searched.

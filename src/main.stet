@@ -83,15 +83,20 @@ Options is cli.Cli {
   lab as "--lab FILE", locks as "--locks FOLDER", effort as "--effort STEPS", action as "COMMAND"
 }
 
-fn check(lab: labs.Lab, request: requests.Request, effort: Effort) {
-  match search.find_in_whole_lab(lab, request, effort) {
-    :found(arrangement) => for line in report.describe(lab, request, arrangement) {
-      Console.print(line)
-    }
-    :impossible => fail report.refusal(lab, request)
-    :undecided => fail Failure {
-      kind: :gave_up,
-      message: "the search is undecided, so try more --effort",
+fn check(lab_path: Path, take lab_file: inputs.LabFile, request: requests.Request, effort: Effort) {
+  loop {
+    match search.find_in_whole_lab(lab_file.lab, request, effort) {
+      :found(arrangement) => {
+        for line in report.describe(lab_file.lab, request, arrangement) { Console.print(line) }
+        return
+      }
+      :impossible => if not lab_file.refresh(lab_path) {
+        fail report.refusal(lab_file.lab, request)
+      }
+      :undecided => fail Failure {
+        kind: :gave_up,
+        message: "the search is undecided, so try more --effort",
+      }
     }
   }
 }
@@ -192,7 +197,7 @@ fn perform(options: Options) -> u8 {
       )
     }
     :check(request, using) =>
-      check(read_lab(lab_file).lab, read_request(request.path(), using.pins), options.effort)
+      check(lab_file, read_lab(lab_file), read_request(request.path(), using.pins), options.effort)
     :status => print_status(read_lab(lab_file).lab, io.Folder.open_to_edit(lock_folder(options)))
     :withdraw(pieces, how) => service.withdraw(
       read_lab(lab_file).lab,

@@ -2406,9 +2406,7 @@ test "a request isn't refused for a lab that was replaced before the search ende
     codes.push(code)
   }
 
-  // An edit is only too late once the file has been opened for the last time.
-  in_time = codes.first_items(codes.size - 3)
-  expect in_time.size >= 5 and in_time.all(code => code == 0)
+  expect codes.size > 1 and codes.all(code => code == 0)
 }
 
 test "an edit that doesn't help leaves a refusal as it was, whenever it comes" {
@@ -2419,4 +2417,21 @@ test "an edit that doesn't help leaves a refusal as it was, whenever it comes" {
     expect code == case.exit_code
     operation += 1
   }
+}
+
+test "a script whose time is over doesn't follow edits for ever" {
+  with_lab(() => {
+    write_file("lab", recabled(""))
+    expect routers_that_are("taken").is_empty()
+    script = start_command("run --wait 0s triangle true")
+
+    // Each lab is read a second after the last, and is replaced in the middle of the look that
+    // follows.
+    for spare in 0..5 {
+      lab = recabled("router spare{spare} ex4300")
+      _ = sim.pause_at_file_operation(15, 1m, () => wait(900ms), _ => replace_lab(lab))
+    }
+
+    expect script.wait_for_exit(0s) == 75
+  })
 }
