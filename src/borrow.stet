@@ -34,6 +34,9 @@ pub data Patience { wait: Duration, mark_after: Duration, effort: Int }
 // many, a router counts as taken even though it looks free, as one with a shared lock does.
 const collisions_per_router = 3
 
+// A waiter doesn't see the lab while it searches. This many steps take a few tenths of a second.
+const steps_between_looks = 2_000_000
+
 // For each of the lab's routers, how many come before this script: its holder, and earlier marks.
 // An unusable or withdrawn router counts as held.
 type Queues = List<Size>
@@ -510,6 +513,11 @@ pub fn borrow(lab_path: Path, lock_folder: Path, request: Request, patience: Pat
   claim before Waiter.plan_and_pause { is_no_refusal_owed() }
   claim is_no_refusal_owed() or fails Failure { kind: :impossible | :bad_input, .. }
   claim if fails Failure { kind: :impossible, .. } { report.refusal called }
+
+  // Once it has begun to wait, no search keeps it from the lab for long, whatever its effort.
+  claim before search.find(effort: effort) {
+    effort <= steps_between_looks or (pause never called and marks.place never called)
+  }
 
   // A waiting script holds no equipment, whether it's pausing, searching or about to try again.
   claim before pause { locks.holds_nothing() }
