@@ -3,7 +3,7 @@ import ./arrangement { Arrangement, avoids, can_play, fills_role, has_none_of, s
 import ./lab { Lab }
 import ./matching { Choices }
 import ./request { Request, Role }
-import ./solver { Puzzle }
+import ./solver { Puzzle, Search }
 import ./ties { ties_of }
 import ./wiring { Wiring }
 
@@ -80,7 +80,8 @@ pub fn find(
     prices,
   }
 
-  match puzzle.solve(effort) {
+  var search = Search(puzzle)
+  match search.go_on(effort) {
     :found(routers) => {
       arrangement = with_cables(lab, wiring, request, routers)
         else panic("partners have the cables that their roles need")

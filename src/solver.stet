@@ -97,61 +97,123 @@ fn Puzzle.next_role(self, choices: [Choices], is_open: [Bool]) -> Size? {
   best
 }
 
-// With a price `to_beat`, it's :impossible if no cast costs less.
-fn Puzzle.descend(
-  self,
-  choices: [Choices],
-  is_open: [Bool],
-  to_beat: Int?,
-  edit steps: Int,
-) -> Outcome {
-  claim if result is :impossible and to_beat is none {
-    every cast: List<Size> { not solves(choices, @ties, cast) }
+fn Puzzle.lowest_price(self, choices: [Choices]) -> Int {
+  @price_of(matching.cheapest(choices, @prices))
+}
+
+spec fn is_unsolvable(choices: [Choices], ties: [List<Tie>]) -> Bool {
+  every cast: List<Size> { not solves(choices, ties, cast) }
+}
+
+// A point where the search tries each of `routers` in a role. It has begun on the first `tried`.
+data Branch {
+  choices: List<Choices>,
+  is_open: List<Bool>,
+  role: Size,
+  routers: List<Size>,
+  tried: Size = 0,
+}
+
+// None of the routers that are still to be tried leads to a cast.
+spec fn Branch.is_dead_end(self, ties: [List<Tie>]) -> Bool {
+  every cast: List<Size> {
+    if solves(@choices, ties, cast) {
+      every at in @tried..@routers.size { @role >= cast.size or cast[@role] != @routers[at] }
+    }
+  }
+}
+
+type Finding = nothing | cast(List<Size>) | branch(Branch)
+
+// With a price `to_beat`, it finds nothing if no cast costs less.
+fn Puzzle.examine(self, take choices: List<Choices>, is_open: [Bool], to_beat: Int?) -> Finding {
+  claim if result is :nothing and to_beat is none { is_unsolvable(old choices, @ties) }
+  claim if result is :branch(branch) and branch.is_dead_end(@ties) {
+    is_unsolvable(old choices, @ties)
   }
 
-  if steps <= 0 { return :undecided }
-  steps -= choices.size
+  if matching.one_each(choices) is none { return :nothing }
+  if to_beat is some(price) and @lowest_price(choices) >= price { return :nothing }
 
-  if matching.one_each(choices) is none { return :impossible }
-  if to_beat is some(price) and @price_of(matching.cheapest(choices, @prices)) >= price {
-    return :impossible
-  }
-
-  role = @next_role(choices, is_open) else return :found(matching.cheapest(choices, @prices))
+  role = @next_role(choices, is_open) else return :cast(matching.cheapest(choices, @prices))
   var still_open = copy is_open
   still_open[role] = false
   routers = choices[role].keys()
-  for at, router in routers {
-    invariant every cast: List<Size> {
-      if to_beat is none and solves(choices, @ties, cast) { not routers[..at].has(cast[role]) }
-    }
-
-    outcome = @descend(@narrowed(choices, role, router), still_open, to_beat, edit steps)
-    if outcome is not :impossible { return outcome }
-  }
-
-  :impossible
+  :branch(Branch { choices, is_open: still_open, role, routers })
 }
 
-// Looks for a cast for about `effort` steps, and then for cheaper ones. Trying a router takes a
-// step for each of the puzzle's roles. Each tie has to be listed under both of its roles.
-pub fn Puzzle.solve(self, effort: Int) -> Outcome {
+// A search that can be stopped after any step, and taken up again.
+pub type Search {
+  pub readonly puzzle: Puzzle,
+  // What's still to be tried, deepest last.
+  branches: List<Branch> = [],
+  // The cheapest cast so far.
+  best: List<Size>? = none,
+  // Trying a router takes a step for each of the puzzle's roles.
+  steps_taken: Int = 0,
+  pub readonly steps_allowed: Int = 0,
+}
+  // However often it's stopped, it loses no part of the puzzle.
+  claim if @best is none and are_dead_ends(@branches, @puzzle.ties) {
+    is_unsolvable(@puzzle.choices, @puzzle.ties)
+  }
+
+spec fn are_dead_ends(branches: [Branch], ties: [List<Tie>]) -> Bool {
+  every branch in branches { branch.is_dead_end(ties) }
+}
+
+// Each tie has to be listed under both of its roles.
+pub fn Search.new(take puzzle: Puzzle) -> Search {
+  claim identical(result.puzzle, old puzzle)
+
+  steps_taken = puzzle.choices.size
+  match puzzle.examine(puzzle.first_choices(), List.filled(puzzle.choices.size, true), none) {
+    :nothing => Search { puzzle, steps_taken }
+    :cast(best) => Search { puzzle, steps_taken, best }
+    :branch(branch) => Search { puzzle, steps_taken, branches: [branch] }
+  }
+}
+
+// Tries the next router of the deepest branch.
+fn Search.try_next(edit self) {
+  var branch = @branches.pop() else return
+  router = branch.routers[branch.tried]
+  choices = @puzzle.narrowed(branch.choices, branch.role, router)
+  finding = @puzzle.examine(choices, branch.is_open, @best.map(cast => @puzzle.price_of(cast)))
+  @steps_taken += branch.choices.size
+  branch.tried += 1
+  if branch.tried < branch.routers.size { @branches.push(branch) }
+
+  match take finding {
+    :nothing => {}
+    :branch(deeper) => @branches.push(deeper)
+    :cast(cast) => {
+      // A deeper branch has fewer choices, so it can't be any cheaper.
+      price = @puzzle.price_of(cast)
+      too_dear = @branches.find_where(open => @puzzle.lowest_price(open.choices) >= price)
+      if too_dear is some(depth) { @branches.truncate(depth) }
+      @best = cast
+    }
+  }
+}
+
+// Looks for a cast for about `steps` more steps, and then for cheaper ones.
+pub fn Search.go_on(edit self, steps: Int) -> Outcome {
   // It never calls a puzzle impossible that has a solution.
   claim if result is :impossible {
-    every cast: List<Size> { not solves(@choices, @ties, cast) }
+    every cast: List<Size> { not solves(@puzzle.choices, @puzzle.ties, cast) }
   }
 
-  choices = @first_choices()
-  all_open = List.filled(choices.size, true)
-  var steps = effort
-  outcome = @descend(choices, all_open, none, edit steps)
-  :found(first) = outcome else return outcome
+  claim identical(@puzzle, old @puzzle)
 
-  var best = copy first
-  steps = bargaining_steps
-  while @descend(choices, all_open, @price_of(best), edit steps) is :found(cheaper) {
-    best = cheaper
+  @steps_allowed += steps
+  while @best is none {
+    if @branches.is_empty() { return :impossible }
+    if @steps_taken >= @steps_allowed { return :undecided }
+    @try_next()
   }
 
-  :found(best)
+  found_at = @steps_taken
+  while not @branches.is_empty() and @steps_taken - found_at < bargaining_steps { @try_next() }
+  :found(@best else panic("a cast only gives way to a cheaper one"))
 }

@@ -1,3 +1,8 @@
+fn Puzzle.solve(self, steps: Int) -> Outcome {
+  var search = Search(self)
+  search.go_on(steps)
+}
+
 // The roles form a ring, and so do the routers.
 fn ring_in_ring(role_count: Int, router_count: Int) -> Puzzle {
   beside = Frozen.of(List.filled_by(router_count, router => ring_neighbors(router, router_count)))
@@ -24,4 +29,11 @@ test "running out of steps isn't taken for a proof" {
 
 test "more roles than routers are refused in one step" {
   expect ring_in_ring(41, 40).solve(1) == :impossible
+}
+
+test "a search that's stopped after every step ends as one that isn't" {
+  puzzle = ring_in_ring(each(3..=7), each(3..=7))
+  var search = Search(puzzle)
+  while search.go_on(1) is :undecided {}
+  expect search.go_on(0) == puzzle.solve(10_000)
 }
