@@ -27,6 +27,9 @@ None.
 15. Without `--use`, every answer is as it was before there was that option.
 16. No mark is aimed at a router that its waiter has seen to be unusable or withdrawn. That goes for a
     mark that `restore` moves too, apart from the routers that are being restored.
+17. However long my script has been searching, its mark doesn't linger on a withdrawn router. At the
+    default effort, in a lab of about 60 routers, it acts on a withdrawal, a restore, an edit or a freed
+    router within about five seconds.
 
 ## Other rules
 - A request doesn't forbid cables that it doesn't mention. A repeated `cable` line asks for another
@@ -42,12 +45,12 @@ None.
   as any other that needs that router would.
 - A value of `--use` is split at its first `=`. Bad usage is reported before an unknown role, and that
   before an unknown router.
-- A request that the search can't decide is queued. It keeps a core busy, since each search of the
-  whole lab has twice the effort of the last. It can't mark, and looks at the free routers only between
-  those searches. A ring of dozens of routers in a large, sparse lab can stay undecided even if the lab
-  has one, and so can a long chain between two routers that `--use` names.
-- The search of the free routers keeps to `--effort`, so a waiter can miss a free match. It then says
-  that the search is undecided.
+- A request that the search can't decide is queued. It keeps a core busy, and can't mark. Its search goes
+  on from one look to the next, and starts again only if a change in the lab bears on it.
+- Only a script's first try searches for its whole `--effort` without looking at the lab. After that it
+  looks every few tenths of a second, at any effort.
+- Each set of free routers is searched for `--effort` in all, and the search starts again when they change.
+  So a waiter can miss a free match. It then says that the search is undecided.
 - Waiters look about five times a second, and those without marks are served in no particular order.
 - A waiter holds a router for the instant of a look. One that's suspended in that instant keeps the
   router until it goes on.

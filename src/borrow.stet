@@ -14,6 +14,7 @@ import ./report
 import ./request { Request }
 import ./restorations { Notice }
 import ./search
+import ./solver { Effort, Solver }
 import ./withdrawals { Withdrawn }
 
 // An arrangement, and the locks on its routers.
@@ -34,8 +35,8 @@ pub data Patience { wait: Duration, mark_after: Duration, effort: Int }
 // many, a router counts as taken even though it looks free, as one with a shared lock does.
 const collisions_per_router = 3
 
-// A waiter doesn't see the lab while it searches. This many steps take a few tenths of a second.
-const steps_between_looks = 2_000_000
+// A waiter doesn't see the lab while it searches. This many steps take about as long as a pause.
+const steps_between_looks = 1_000_000
 
 // For each of the lab's routers, how many come before this script: its holder, and earlier marks.
 // An unusable or withdrawn router counts as held.
@@ -48,6 +49,10 @@ type Waiter {
   lab: Lab,
   request: Request,
   effort: Int,
+  // Its long searches go on from one look to the next.
+  solver: Solver = Solver(),
+  // Whether its first try is over.
+  has_waited: Bool = false,
   // The routers that were unusable at the last survey.
   unusable: Set<Size> = Set(),
   // The routers that have been reported as unusable, so that each is only named once.
@@ -62,12 +67,10 @@ type Waiter {
   own_mark: OwnMark? = none,
   // The queues for which the target was last chosen.
   aimed_for: Queues? = none,
-  // The effort for the next search of the whole lab, or none if there's no time for another.
+  // The steps for the next turn at searching the whole lab, or none if there's no time for another.
   target_effort: Int?,
-  // The free routers at the last search that found nothing, so that it isn't repeated.
-  searched_in_vain: List<Size>? = none,
-  // Whether that search proved that they have no match, and didn't just run out of steps.
-  are_free_ruled_out: Bool = false,
+  // The routers that were free at the last search of them, if it proved that they have no match.
+  ruled_out: List<Size>? = none,
   // Which routers were held or unusable at the last survey.
   is_held: List<Bool> = [],
   // If this script had a mark then, how many were ahead, and the restorations that were under way.
@@ -86,9 +89,7 @@ type Waiter {
   // A withdrawal is only blamed if the usable routers have matches, and it's in the way of each.
   claim if @needs_withdrawn { has_usable_match(@lab, @request, @unusable) }
   claim if @needs_withdrawn { spares_no_match(@lab, @request, @unusable, @withdrawn) }
-  claim if @are_free_ruled_out {
-    @searched_in_vain is some(free) and search.has_no_match(@lab, @request, free, @withdrawn.cables)
-  }
+  claim if @ruled_out is some(free) { search.has_no_match(@lab, @request, free, @withdrawn.cables) }
 
 spec fn is_usable_match(
   lab: Lab,
@@ -127,7 +128,9 @@ fn Waiter.change_lab(edit self, lab: Lab) {
   own_mark = @own_mark.take()
   target = search.with_routers(lab, @request, @target_names())
   named = replace(edit @named, Set())
+  (solver, has_waited) = (replace(edit @solver, Solver()), @has_waited)
   self = Waiter.new(lab, @request, @effort)
+  (@solver, @has_waited) = (solver, has_waited)
   @own_mark = own_mark
   @named = named
   @target = target
@@ -138,6 +141,14 @@ spec fn Waiter.is_search_due(self) -> Bool {
   @target is none and not @needs_withdrawn and @target_effort is not none
 }
 
+// Only a first try takes all of these steps at once. A waiter has to keep looking at the lab.
+fn Waiter.turn(self, steps: Int) -> Effort {
+  Effort { steps: if @has_waited { min(steps, steps_between_looks) } else { steps } }
+}
+
+// A turn at a search that stays undecided once it has had the script's whole effort.
+fn Waiter.limited_turn(self) -> Effort { Effort { ..@turn(@effort), in_all: @effort } }
+
 fn Waiter.target_names(self) -> List<Text> { @target?.router_names(@lab) else [] }
 
 fn Waiter.usable(self) -> List<Size> {
@@ -145,7 +156,7 @@ fn Waiter.usable(self) -> List<Size> {
 }
 
 // Looks for a match among the usable routers that has no withdrawn piece.
-fn Waiter.find_in_service(self, prices: [Int], effort: Int) -> search.Answer {
+fn Waiter.find_in_service(edit self, prices: [Int], effort: Effort) -> search.Answer {
   claim if result is :found(arrangement) {
     is_usable_match(@lab, @request, @unusable, arrangement) and @withdrawn.spares(arrangement)
   }
@@ -166,7 +177,7 @@ fn Waiter.find_in_service(self, prices: [Int], effort: Int) -> search.Answer {
     }
   }
 
-  search.find(@lab, @request, routers, @withdrawn.cables, prices, effort)
+  search.find(@lab, @request, routers, @withdrawn.cables, prices, effort, edit @solver)
 }
 
 // Gives up a target that needs an unusable router. The mark stays, until there's another.
@@ -195,8 +206,7 @@ fn Waiter.note_withdrawn(edit self, withdrawn: Withdrawn) {
     @target = if rewired is some(other) and withdrawn.spares(other) { other } else { none }
   }
 
-  (@searched_in_vain, @are_free_ruled_out) = (none, false)
-  (@withdrawn, @aimed_for, @needs_withdrawn) = (withdrawn, none, false)
+  (@withdrawn, @ruled_out, @aimed_for, @needs_withdrawn) = (withdrawn, none, none, false)
 
   // A search of the whole lab that's still undecided doesn't lose the effort that it has reached.
   @target_effort = @target_effort else @effort
@@ -204,17 +214,28 @@ fn Waiter.note_withdrawn(edit self, withdrawn: Withdrawn) {
 
 fn Waiter.choose(edit self, free: List<Size>) -> Arrangement? {
   claim if result is some(arrangement) { satisfies(@lab, @request, arrangement) }
-  claim if result is none { @searched_in_vain == free }
+  claim if result is none and @ruled_out is some(searched) { searched == free }
 
   // The waiters behind have chosen around the plan.
   if @plan_in_service() is some(plan) and plan.routers.all(router => free.has(router)) {
     return plan
   }
 
-  if @searched_in_vain != free {
-    answer = search.find(@lab, @request, free, @withdrawn.cables, @lab.prices(), @effort)
-    if answer is :found(arrangement) { return arrangement }
-    (@searched_in_vain, @are_free_ruled_out) = (free, answer is :impossible)
+  if @ruled_out != free {
+    effort = @limited_turn()
+    match search.find(
+      @lab,
+      @request,
+      free,
+      @withdrawn.cables,
+      @lab.prices(),
+      effort,
+      edit @solver,
+    ) {
+      :found(arrangement) => return arrangement
+      :impossible => @ruled_out = free
+      :undecided => @ruled_out = none
+    }
   }
 
   // The target may have taken more effort to find than that search had.
@@ -357,8 +378,8 @@ fn Waiter.prices_with(self, queues: Queues) -> List<Int> {
 fn Waiter.aim(edit self, queues: Queues) {
   current = @target else return
   if @aimed_for == queues { return }
+  :found(other) = @find_in_service(@prices_with(queues), @limited_turn()) else return
   @aimed_for = queues
-  :found(other) = @find_in_service(@prices_with(queues), @effort) else return
   if total_ahead(other, queues) < total_ahead(current, queues) { @target = other }
 }
 
@@ -408,14 +429,14 @@ fn Waiter.seek_target(edit self, deadline: MonotonicTime) {
   claim if (old self).is_search_due() { search.find_in_whole_lab called }
 
   if @target is not none or @needs_withdrawn { return }
-  effort = @target_effort else return
+  effort = @turn(@target_effort else return)
   started = Clock.monotonic()
-  var answer = search.find_in_whole_lab(@lab, @request, effort)
+  var answer = search.find_in_whole_lab(@lab, @request, effort, edit @solver)
   if answer is :impossible { fail report.refusal(@lab, @request) }
 
   usable = @usable()
   if answer is :found(best) and not avoids(best.routers, @unusable) {
-    answer = search.find(@lab, @request, usable, Set(), @lab.prices(), effort)
+    answer = search.find(@lab, @request, usable, Set(), @lab.prices(), effort, edit @solver)
   }
 
   if answer is :impossible { fail report.needs_unusable(@lab, @request, usable) }
@@ -432,7 +453,7 @@ fn Waiter.seek_target(edit self, deadline: MonotonicTime) {
     :impossible => @needs_withdrawn = true
     :undecided => {
       now = Clock.monotonic()
-      @target_effort = more_effort(effort, now - started, deadline - now)
+      @target_effort = more_effort(effort.steps, now - started, deadline - now)
     }
   }
 }
@@ -440,7 +461,7 @@ fn Waiter.seek_target(edit self, deadline: MonotonicTime) {
 fn Waiter.situation(self) -> Str {
   claim (result == "every match needs a withdrawn piece") == @needs_withdrawn
   claim if result == "every match is in use or marked" {
-    @searched_in_vain is some(free) and search.has_no_match(@lab, @request, free, @withdrawn.cables)
+    @ruled_out is some(free) and search.has_no_match(@lab, @request, free, @withdrawn.cables)
   }
 
   if @needs_withdrawn {
@@ -451,7 +472,7 @@ fn Waiter.situation(self) -> Str {
     "the search hasn't decided whether the lab has a match"
   } else if @target is none {
     "the search hasn't decided whether the lab has a usable match"
-  } else if @are_free_ruled_out {
+  } else if @ruled_out is not none {
     "every match is in use or marked"
   } else {
     "the search hasn't decided whether a match is free"
@@ -472,7 +493,7 @@ spec fn is_ours_or_later(mark: Mark) -> Bool {
 
 // This very lab was searched for the request, or was seen to have the match from an earlier one.
 spec fn was_weighed(lab: Lab, request: Request) -> Bool {
-  search.find_in_whole_lab(lab, request, _) called
+  search.find_in_whole_lab(lab, request) called
     or search.with_routers(lab, request, _) returned some(_)
 }
 
@@ -516,7 +537,7 @@ pub fn borrow(lab_path: Path, lock_folder: Path, request: Request, patience: Pat
 
   // Once it has begun to wait, no search keeps it from the lab for long, whatever its effort.
   claim before search.find(effort: effort) {
-    effort <= steps_between_looks or (pause never called and marks.place never called)
+    effort.steps <= steps_between_looks or (pause never called and marks.place never called)
   }
 
   // A waiting script holds no equipment, whether it's pausing, searching or about to try again.
@@ -564,7 +585,7 @@ pub fn borrow(lab_path: Path, lock_folder: Path, request: Request, patience: Pat
   started = Clock.monotonic()
   deadline = started + patience.wait
   var lab_file = inputs.read_lab(lab_path)
-  var waiter = Waiter.new(lab_file.lab, request, patience.effort), has_waited = false
+  var waiter = Waiter.new(lab_file.lab, request, patience.effort)
   var has_blamed_withdrawal = false, is_last_try = false
   loop {
     invariant waiter.request == request and waiter.lab == lab_file.lab
@@ -598,6 +619,7 @@ pub fn borrow(lab_path: Path, lock_folder: Path, request: Request, patience: Pat
     }
 
     prove locks.holds_nothing()
+    looked_at = Clock.monotonic()
     waiter.seek_target(deadline) catch refusal {
       // The lab may have been replaced during the search. Even a late script tries one new lab.
       if not lab_file.refresh(lab_path) { fail refusal }
@@ -610,22 +632,24 @@ pub fn borrow(lab_path: Path, lock_folder: Path, request: Request, patience: Pat
     time_left = deadline - Clock.monotonic()
     if time_left <= 0s { fail waiter.giving_up() }
 
-    if not has_waited or (waiter.needs_withdrawn and not has_blamed_withdrawal) {
+    if not waiter.has_waited or (waiter.needs_withdrawn and not has_blamed_withdrawal) {
       Log.line("testbed: waiting: {system.unquoted_line(waiter.situation())}")
     }
 
     // A search that's undecided for a while, as after an edit, isn't the end of that wait.
     has_blamed_withdrawal =
       waiter.needs_withdrawn or (has_blamed_withdrawal and waiter.target is none)
-    has_waited = true
+    waiter.has_waited = true
     if Clock.monotonic() - started >= patience.mark_after {
       waiter.adopt_plan(folder)
       waiter.aim(queues)
       waiter.mark_target(folder)
     }
 
-    // The pause varies, so that scripts which began together drift apart.
-    waiter.plan_and_pause(folder, min(1ms * (100 + Random.below(200)), time_left), deadline)
+    // The pause varies, so that scripts which began together drift apart. Searching counts toward
+    // it.
+    next_look = min(looked_at + 1ms * (100 + Random.below(200)), deadline)
+    waiter.plan_and_pause(folder, max(next_look - Clock.monotonic(), 0s), deadline)
     if lab_file.refresh(lab_path) { waiter.change_lab(lab_file.lab) }
   }
 }

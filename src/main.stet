@@ -17,6 +17,7 @@ import ./request as requests
 import ./restorations
 import ./search
 import ./service
+import ./solver as solving
 import ./withdrawals
 import ./witness
 
@@ -84,8 +85,14 @@ Options is cli.Cli {
 }
 
 fn check(lab_path: Path, take lab_file: inputs.LabFile, request: requests.Request, effort: Effort) {
+  var solver = solving.Solver()
   loop {
-    match search.find_in_whole_lab(lab_file.lab, request, effort) {
+    match search.find_in_whole_lab(
+      lab_file.lab,
+      request,
+      solving.Effort { steps: effort },
+      edit solver,
+    ) {
       :found(arrangement) => {
         for line in report.describe(lab_file.lab, request, arrangement) { Console.print(line) }
         return

@@ -53,16 +53,25 @@ fn Waiter.prospect(self, withdrawn: Withdrawn, ahead: [Mark]) -> Prospect {
 
 // Returns the cheapest match that will be free, or else one with the fewest ahead of it. As in
 // `aim`, a tie doesn't move the mark.
-fn Waiter.best_in(self, prospect: Prospect, effort: Int) -> search.Answer {
+fn Waiter.best_in(edit self, prospect: Prospect, effort: Effort) -> search.Answer {
   proved require @is_current(prospect)
   claim if result is :found(best) { satisfies(@lab, @request, best) and prospect.allows(best) }
 
   Prospect { withdrawn, in_service, queues } = prospect
   free = in_service.filter(router => queues[router] == 0)
-  cheapest = search.find(@lab, @request, free, withdrawn.cables, @lab.prices(), effort)
+  cheapest =
+    search.find(@lab, @request, free, withdrawn.cables, @lab.prices(), effort, edit @solver)
   if cheapest is :found(_) { return cheapest }
 
-  nearest = search.find(@lab, @request, in_service, withdrawn.cables, @prices_with(queues), effort)
+  nearest = search.find(
+    @lab,
+    @request,
+    in_service,
+    withdrawn.cables,
+    @prices_with(queues),
+    effort,
+    edit @solver,
+  )
   var matches = List<Arrangement>()
   for earlier in [@target, @plan] {
     if earlier is some(kept) and avoids(kept.routers, @unusable) and withdrawn.spares(kept) {
@@ -80,14 +89,14 @@ fn Waiter.choose_plan(edit self, prospect: Prospect, deadline: MonotonicTime) ->
   claim if result and @plan is some(plan) { prospect.allows(plan) }
 
   if @planned_for == prospect { return true }
-  effort = @target_effort else @effort
+  effort = @turn(@target_effort else @effort)
   started = Clock.monotonic()
   match @best_in(prospect, effort) {
     :found(best) => @plan = best
     :impossible => @plan = none
     :undecided => {
       now = Clock.monotonic()
-      @target_effort = more_effort(effort, now - started, deadline - now)
+      @target_effort = more_effort(effort.steps, now - started, deadline - now)
       return false
     }
   }

@@ -3,7 +3,7 @@ import ./arrangement { Arrangement, avoids, can_play, fills_role, has_none_of, s
 import ./lab { Lab }
 import ./matching { Choices }
 import ./request { Request, Role }
-import ./solver { Puzzle, Search }
+import ./solver { Effort, Puzzle, Solver }
 import ./ties { ties_of }
 import ./wiring { Wiring }
 
@@ -55,15 +55,16 @@ pub spec fn has_no_match(lab: Lab, request: Request, usable: [Size], left_out: S
   }
 }
 
-// Looks among the `usable` routers, and the cables that aren't `left_out`, for about `effort`
-// steps. It prefers the lowest total of `prices`.
+// Looks among the `usable` routers, and the cables that aren't `left_out`. It prefers the lowest
+// total of `prices`. If the solver has left the same search undecided, it goes on from there.
 pub fn find(
   lab: Lab,
   request: Request,
   usable: [Size],
   left_out: Set<Size>,
   prices: [Int],
-  effort: Int,
+  effort: Effort,
+  edit solver: Solver,
 ) -> Answer {
   claim if result is :found(arrangement) { satisfies(lab, request, arrangement) }
   claim if result is :found(arrangement) {
@@ -80,8 +81,7 @@ pub fn find(
     prices,
   }
 
-  var search = Search(puzzle)
-  match search.go_on(effort) {
+  match solver.solve(puzzle, effort) {
     :found(routers) => {
       arrangement = with_cables(lab, wiring, request, routers)
         else panic("partners have the cables that their roles need")
@@ -98,7 +98,12 @@ pub fn find(
   }
 }
 
-pub fn find_in_whole_lab(lab: Lab, request: Request, effort: Int) -> Answer {
+pub fn find_in_whole_lab(
+  lab: Lab,
+  request: Request,
+  effort: Effort,
+  edit solver: Solver,
+) -> Answer {
   claim if result is :found(arrangement) { satisfies(lab, request, arrangement) }
 
   // A request is never called impossible if the lab could satisfy it.
@@ -117,5 +122,5 @@ pub fn find_in_whole_lab(lab: Lab, request: Request, effort: Int) -> Answer {
     }
   }
 
-  find(lab, request, routers, Set(), lab.prices(), effort)
+  find(lab, request, routers, Set(), lab.prices(), effort, edit solver)
 }

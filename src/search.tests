@@ -3,7 +3,13 @@ import ./lab as labs
 import ./request as requests
 
 fn find_in(lab_text: Str, request_text: Str) -> Answer {
-  find_in_whole_lab(labs.parse(lab_text), requests.parse(request_text), 10_000)
+  var solver = Solver()
+  find_in_whole_lab(
+    labs.parse(lab_text),
+    requests.parse(request_text),
+    Effort { steps: 10_000 },
+    edit solver,
+  )
 }
 
 const pair = "router x mx\nrouter y mx\n"
@@ -126,7 +132,7 @@ fn random_request(edit rng: random.Rng) -> Request {
 }
 
 test "the search agrees with trying everything" (seed: Int) {
-  var rng = random.new(seed)
+  var rng = random.new(seed), solver = Solver()
   for round in 0..40 {
     lab = random_lab(edit rng)
     var request = random_request(edit rng)
@@ -148,7 +154,15 @@ test "the search agrees with trying everything" (seed: Int) {
     }
 
     casts = model_casts(remaining, request, usable, [])
-    answer = find(lab, request, usable, left_out, lab.prices(), 10_000)
+
+    // Half of the searches are stopped and taken up again, many times.
+    effort = Effort { steps: if round % 2 == 0 { 10_000 } else { 1 + rng.below(10) } }
+    var answer = Answer.undecided
+    for _ in 0..10_000 / effort.steps {
+      answer = find(lab, request, usable, left_out, lab.prices(), effort, edit solver)
+      if answer is not :undecided { break }
+    }
+
     if answer is :found(arrangement) {
       expect casts.has(arrangement.routers) and not left_out.has_any(Set.of(arrangement.cables))
       expect model_rarity(lab, arrangement.routers)

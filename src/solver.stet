@@ -13,6 +13,10 @@ pub data Puzzle { choices: List<Choices>, ties: List<List<Tie>>, prices: List<In
 // is that someone else takes the routers first.
 const bargaining_steps = 100_000
 
+// About how many steps to take now, in looking for a cast. A search that has been allowed `in_all`,
+// counting earlier turns, gets no more.
+pub data Effort { steps: Int, in_all: Int = Int.max_value() }
+
 // It's `undecided` if the search ran out of steps.
 pub type Outcome = found(List<Size>) | impossible | undecided
 
@@ -143,15 +147,15 @@ fn Puzzle.examine(self, take choices: List<Choices>, is_open: [Bool], to_beat: I
 }
 
 // A search that can be stopped after any step, and taken up again.
-pub type Search {
-  pub readonly puzzle: Puzzle,
+type Search {
+  puzzle: Puzzle,
   // What's still to be tried, deepest last.
   branches: List<Branch> = [],
   // The cheapest cast so far.
   best: List<Size>? = none,
   // Trying a router takes a step for each of the puzzle's roles.
   steps_taken: Int = 0,
-  pub readonly steps_allowed: Int = 0,
+  steps_allowed: Int = 0,
 }
   // However often it's stopped, it loses no part of the puzzle.
   claim if @best is none and are_dead_ends(@branches, @puzzle.ties) {
@@ -162,8 +166,7 @@ spec fn are_dead_ends(branches: [Branch], ties: [List<Tie>]) -> Bool {
   every branch in branches { branch.is_dead_end(ties) }
 }
 
-// Each tie has to be listed under both of its roles.
-pub fn Search.new(take puzzle: Puzzle) -> Search {
+fn Search.new(take puzzle: Puzzle) -> Search {
   claim identical(result.puzzle, old puzzle)
 
   steps_taken = puzzle.choices.size
@@ -197,16 +200,12 @@ fn Search.try_next(edit self) {
   }
 }
 
-// Looks for a cast for about `steps` more steps, and then for cheaper ones.
-pub fn Search.go_on(edit self, steps: Int) -> Outcome {
-  // It never calls a puzzle impossible that has a solution.
-  claim if result is :impossible {
-    every cast: List<Size> { not solves(@puzzle.choices, @puzzle.ties, cast) }
-  }
-
+// Looks for a cast, and then for cheaper ones.
+fn Search.go_on(edit self, effort: Effort) -> Outcome {
+  claim if result is :impossible { is_unsolvable(@puzzle.choices, @puzzle.ties) }
   claim identical(@puzzle, old @puzzle)
 
-  @steps_allowed += steps
+  @steps_allowed += min(effort.steps, max(effort.in_all - @steps_allowed, 0))
   while @best is none {
     if @branches.is_empty() { return :impossible }
     if @steps_taken >= @steps_allowed { return :undecided }
@@ -216,4 +215,31 @@ pub fn Search.go_on(edit self, steps: Int) -> Outcome {
   found_at = @steps_taken
   while not @branches.is_empty() and @steps_taken - found_at < bargaining_steps { @try_next() }
   :found(@best else panic("a cast only gives way to a cheaper one"))
+}
+
+// Solves puzzles, and remembers how far it got with the latest ones that it had to leave undecided.
+pub type Solver { long_searches: List<Search> = [] }
+
+pub fn Solver.new() -> Solver { Solver {} }
+
+// A waiter takes turns at up to six searches, so this leaves room for the lab to change and change
+// back.
+const searches_kept = 16
+
+// Each tie has to be listed under both of its roles.
+pub fn Solver.solve(edit self, puzzle: Puzzle, effort: Effort) -> Outcome {
+  // It never calls a puzzle impossible that has a solution.
+  claim if result is :impossible {
+    every cast: List<Size> { not solves(puzzle.choices, puzzle.ties, cast) }
+  }
+
+  earlier = @long_searches.find_where(search => search.puzzle == puzzle)
+  var search = if earlier is some(at) { @long_searches.remove(at) } else { Search(puzzle) }
+  outcome = search.go_on(effort)
+  if earlier is not none or outcome is :undecided {
+    @long_searches.insert(0, search)
+    @long_searches.truncate(searches_kept)
+  }
+
+  outcome
 }
