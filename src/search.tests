@@ -172,3 +172,48 @@ test "the search agrees with trying everything" (seed: Int) {
     }
   }
 }
+
+const default_effort = Effort { steps: 10_000_000 }
+
+// The lines of a lab in which each spine is cabled to each leaf.
+fn fabric(spines: Int, leaves: Int) -> List<Text> {
+  var lines = List.filled_by(spines, spine => "router s{spine} spine")
+  lines.append(List.filled_by(leaves, leaf => "router l{leaf} leaf"))
+  for spine in 0..spines {
+    for leaf in 0..leaves { lines.push("cable s{spine}:{leaf} l{leaf}:{spine}") }
+  }
+
+  lines
+}
+
+fn paired_fabric(spines: Int, leaves: Int) -> List<Text> {
+  fabric(spines, leaves) + List.filled_by(leaves / 2, i => "cable l{2 * i}:peer l{2 * i + 1}:peer")
+}
+
+// The lines of a request in which each edge is cabled to each hub.
+fn fan(hubs: Int, edges: Int) -> List<Text> {
+  var lines = List.filled_by(hubs, hub => "router h{hub}")
+  for edge in 0..edges {
+    lines.push("router e{edge}")
+    for hub in 0..hubs { lines.push("cable e{edge} h{hub}") }
+  }
+
+  lines
+}
+
+// Returns none if no match is found.
+fn spines_taken(lab_lines: [Text], request_lines: [Text], effort: Effort) -> Int? {
+  (lab, request) = (labs.parse(lab_lines.join("\n")), requests.parse(request_lines.join("\n")))
+  var solver = Solver()
+  :found(arrangement) = find_in_whole_lab(lab, request, effort, edit solver) else return none
+  arrangement.routers.count(router => lab.routers[router].model == "spine")
+}
+
+test "a fan is found in a fabric whose leaves are cabled in pairs" {
+  expect spines_taken(paired_fabric(8, 48), fan(each(3, 4), 9), default_effort) is not none
+}
+
+test "a fan takes no more spines than it needs" {
+  (hubs, edges) = (each(2..=4), each(2..=12))
+  expect spines_taken(paired_fabric(8, 48), fan(hubs, edges), default_effort) == min(hubs, edges)
+}
