@@ -217,3 +217,16 @@ test "a fan takes no more spines than it needs" {
   (hubs, edges) = (each(2..=4), each(2..=12))
   expect spines_taken(paired_fabric(8, 48), fan(hubs, edges), default_effort) == min(hubs, edges)
 }
+
+test "roles that could swap places never hide the cheapest match, in whatever order they come" (
+  seed: Int,
+) {
+  var rng = random.new(seed)
+  (spines, hubs, edges) = (4 + rng.below(7), 2 + rng.below(3), 2 + rng.below(11))
+  var lab = paired_fabric(spines, 2 * (8 + rng.below(17))), request = fan(hubs, edges)
+  rng.shuffle(edit lab)
+  rng.shuffle(edit request)
+
+  // No leaf is cabled to two others, so either the hubs or the edges all have to be spines.
+  expect spines_taken(lab, request, default_effort) == min(hubs, edges)
+}
