@@ -24,7 +24,7 @@ None.
     a restored piece that I was waiting for ahead of me, unless `restore` is killed between two pieces.
 13. No script is granted a piece while it's withdrawn.
 14. My command never runs with another router in a role that I've named with `--use`.
-15. Without `--use`, every answer is as it was before there was that option.
+15. A request without `--use` is answered as if there were no such option.
 16. No mark is aimed at a router that its waiter has seen to be unusable or withdrawn. That goes for a
     mark that `restore` moves too, apart from the routers that are being restored.
 17. However long my script has been searching, its mark doesn't linger on a withdrawn router. At the

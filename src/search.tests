@@ -131,15 +131,34 @@ fn random_request(edit rng: random.Rng) -> Request {
   requests.parse(text)
 }
 
+// Adds a role that's cabled as one of the others is, and usually has its needs too.
+fn add_twin(edit rng: random.Rng, edit request: Request) {
+  (original, twin) = (rng.below(request.roles.size), request.roles.size)
+  needs = if rng.below(4) == 0 { List<Text>() } else { request.roles[original].needs }
+  request.roles.push(Role { name: "p{twin}", needs })
+  for link in request.links.filter(link => link.from == original or link.to == original) {
+    request.links.push(requests.Link {
+      from: if link.from == original { twin } else { link.from },
+      to: if link.to == original { twin } else { link.to },
+      needs: link.needs,
+    })
+  }
+}
+
 test "the search agrees with trying everything" (seed: Int) {
   var rng = random.new(seed), solver = Solver()
-  for round in 0..40 {
+  for round in 0..80 {
     lab = random_lab(edit rng)
     var request = random_request(edit rng)
+    if round >= 40 {
+      for _ in 0..=rng.below(2) { add_twin(edit rng, edit request) }
+    }
 
     // Half of the rounds name some routers, which may be missing from the lab or named twice.
     for edit role in request.roles {
-      if round >= 20 and rng.below(3) == 0 { role.router = "r{rng.below(lab.routers.size + 1)}" }
+      if round % 40 >= 20 and rng.below(3) == 0 {
+        role.router = "r{rng.below(lab.routers.size + 1)}"
+      }
     }
 
     usable = lab.positions().filter(_ => rng.below(8) > 0)

@@ -1,5 +1,7 @@
 // A backtracking search that casts a router in each role. It sees only numbers, so features and
 // cables have to be turned into a Puzzle first.
+part twins
+
 import ./matching { Choices, is_matching }
 
 // A role is cabled to the role `other`. If router r plays it, one of `partners[r]` has to play
@@ -149,6 +151,7 @@ fn Puzzle.examine(self, take choices: List<Choices>, is_open: [Bool], to_beat: I
 // A search that can be stopped after any step, and taken up again.
 type Search {
   puzzle: Puzzle,
+  families: List<Size>,
   // What's still to be tried, deepest last.
   branches: List<Branch> = [],
   // The cheapest cast so far.
@@ -157,6 +160,8 @@ type Search {
   steps_taken: Int = 0,
   steps_allowed: Int = 0,
 }
+  claim are_families(@puzzle.ties, @families)
+
   // However often it's stopped, it loses no part of the puzzle.
   claim if @best is none and are_dead_ends(@branches, @puzzle.ties) {
     is_unsolvable(@puzzle.choices, @puzzle.ties)
@@ -169,11 +174,11 @@ spec fn are_dead_ends(branches: [Branch], ties: [List<Tie>]) -> Bool {
 fn Search.new(take puzzle: Puzzle) -> Search {
   claim identical(result.puzzle, old puzzle)
 
-  steps_taken = puzzle.choices.size
+  (families, steps_taken) = (puzzle.families(), puzzle.choices.size)
   match puzzle.examine(puzzle.first_choices(), List.filled(puzzle.choices.size, true), none) {
-    :nothing => Search { puzzle, steps_taken }
-    :cast(best) => Search { puzzle, steps_taken, best }
-    :branch(branch) => Search { puzzle, steps_taken, branches: [branch] }
+    :nothing => Search { puzzle, families, steps_taken }
+    :cast(best) => Search { puzzle, families, steps_taken, best }
+    :branch(branch) => Search { puzzle, families, steps_taken, branches: [branch] }
   }
 }
 
@@ -185,6 +190,7 @@ fn Search.try_next(edit self) {
   finding = @puzzle.examine(choices, branch.is_open, @best.map(cast => @puzzle.price_of(cast)))
   @steps_taken += branch.choices.size
   branch.tried += 1
+  @puzzle.spare_twins(@families, edit branch, router)
   if branch.tried < branch.routers.size { @branches.push(branch) }
 
   match take finding {
