@@ -6,6 +6,7 @@ import sim
 import tasks
 import time
 import unix { SignalKind }
+import ./fabrics
 import server/scenarios {
   CommandResult, HostProcess, becomes_true, main_host, run_command, start_command, wait, write_file,
 }
@@ -2433,5 +2434,24 @@ test "a script whose time is over doesn't follow edits for ever" {
     }
 
     expect script.wait_for_exit(0s) == 75
+  })
+}
+
+// How many of these routers are a fabric's spines.
+fn spines_among(routers: Str) -> Int {
+  routers.words().filter(router => router.starts_with("s")).size
+}
+
+test "a larger effort lengthens the hunt for a cheaper match, and a smaller one doesn't shorten it" {
+  (effort, spines) = each((10_000, 4), (10_000_000, 4), (1_000_000_000, 2))
+  with_lab(() => {
+    write_file("lab", fabrics.paired_fabric(8, 48).join("\n"))
+    write_file("request", fabrics.fan_with_tails(2, 4).join("\n"))
+    checked = run_command("check --effort {effort} request").stdout.lines()
+    routers =
+      checked.filter(line => line.starts_with("router ")).map(line => line.cut_last(' ').1 else "")
+    expect spines_among(routers.join(" ")) == spines
+    expect run_command("run --effort {effort} request true") == CommandResult {}
+    expect grants() == [routers.join(" ")]
   })
 }

@@ -1,4 +1,5 @@
 import random
+import ./fabrics { fan, paired_fabric }
 import ./lab as labs
 import ./request as requests
 
@@ -193,32 +194,6 @@ test "the search agrees with trying everything" (seed: Int) {
 }
 
 const default_effort = Effort { steps: 10_000_000 }
-
-// The lines of a lab in which each spine is cabled to each leaf.
-fn fabric(spines: Int, leaves: Int) -> List<Text> {
-  var lines = List.filled_by(spines, spine => "router s{spine} spine")
-  lines.append(List.filled_by(leaves, leaf => "router l{leaf} leaf"))
-  for spine in 0..spines {
-    for leaf in 0..leaves { lines.push("cable s{spine}:{leaf} l{leaf}:{spine}") }
-  }
-
-  lines
-}
-
-fn paired_fabric(spines: Int, leaves: Int) -> List<Text> {
-  fabric(spines, leaves) + List.filled_by(leaves / 2, i => "cable l{2 * i}:peer l{2 * i + 1}:peer")
-}
-
-// The lines of a request in which each edge is cabled to each hub.
-fn fan(hubs: Int, edges: Int) -> List<Text> {
-  var lines = List.filled_by(hubs, hub => "router h{hub}")
-  for edge in 0..edges {
-    lines.push("router e{edge}")
-    for hub in 0..hubs { lines.push("cable e{edge} h{hub}") }
-  }
-
-  lines
-}
 
 // Returns none if no match is found.
 fn spines_taken(lab_lines: [Text], request_lines: [Text], effort: Effort) -> Int? {
