@@ -37,8 +37,8 @@ None.
 - A cable has no lock of its own. Whoever holds the routers at both ends holds it.
 - Features are matched exactly, so `100g` doesn't imply `10g` unless the lab lists both.
 - A router costs one over the number of its model in the lab, withdrawn or not, and the cheapest free
-  match in service is taken. The hunt for a cheaper one is cut short in a large search. A script never
-  waits for a cheaper one.
+  match in service is taken. The hunt for a cheaper one may be cut short, as README.md says. A script
+  never waits for a cheaper one.
 - The routers that `--use` names are part of the request, so a match has each of them in its role. It's
   impossible if one lacks its role's features, or if one router is named for two roles.
 - `--use` doesn't get round a withdrawal, a bad lock file or an earlier mark. The request waits or fails

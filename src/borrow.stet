@@ -141,13 +141,15 @@ spec fn Waiter.is_search_due(self) -> Bool {
   @target is none and not @needs_withdrawn and @target_effort is not none
 }
 
-// Only a first try takes all of these steps at once. A waiter has to keep looking at the lab.
-fn Waiter.turn(self, steps: Int) -> Effort {
-  Effort { steps: if @has_waited { min(steps, steps_between_looks) } else { steps } }
+// Only a first try takes all the steps at once. A waiter has to keep looking at the lab.
+fn Waiter.turn(self, effort: Effort) -> Effort {
+  if not @has_waited { return effort }
+  Effort {
+    ..effort,
+    steps: min(effort.steps, steps_between_looks),
+    bargaining: min(effort.bargaining, steps_between_looks),
+  }
 }
-
-// A turn at a search that stays undecided once it has had the script's whole effort.
-fn Waiter.limited_turn(self) -> Effort { Effort { ..@turn(@effort), in_all: @effort } }
 
 fn Waiter.target_names(self) -> List<Text> { @target?.router_names(@lab) else [] }
 
@@ -222,7 +224,7 @@ fn Waiter.choose(edit self, free: List<Size>) -> Arrangement? {
   }
 
   if @ruled_out != free {
-    effort = @limited_turn()
+    effort = @turn(Effort.whole(@effort))
     match search.find(
       @lab,
       @request,
@@ -378,7 +380,8 @@ fn Waiter.prices_with(self, queues: Queues) -> List<Int> {
 fn Waiter.aim(edit self, queues: Queues) {
   current = @target else return
   if @aimed_for == queues { return }
-  :found(other) = @find_in_service(@prices_with(queues), @limited_turn()) else return
+  effort = @turn(Effort { steps: @effort, in_all: @effort })
+  :found(other) = @find_in_service(@prices_with(queues), effort) else return
   @aimed_for = queues
   if total_ahead(other, queues) < total_ahead(current, queues) { @target = other }
 }
@@ -429,7 +432,7 @@ fn Waiter.seek_target(edit self, deadline: MonotonicTime) {
   claim if (old self).is_search_due() { search.find_in_whole_lab called }
 
   if @target is not none or @needs_withdrawn { return }
-  effort = @turn(@target_effort else return)
+  effort = @turn(Effort { steps: @target_effort else return })
   started = Clock.monotonic()
   var answer = search.find_in_whole_lab(@lab, @request, effort, edit @solver)
   if answer is :impossible { fail report.refusal(@lab, @request) }
@@ -537,7 +540,8 @@ pub fn borrow(lab_path: Path, lock_folder: Path, request: Request, patience: Pat
 
   // Once it has begun to wait, no search keeps it from the lab for long, whatever its effort.
   claim before search.find(effort: effort) {
-    effort.steps <= steps_between_looks or (pause never called and marks.place never called)
+    max(effort.steps, effort.bargaining) <= steps_between_looks
+      or (pause never called and marks.place never called)
   }
 
   // A waiting script holds no equipment, whether it's pausing, searching or about to try again.

@@ -90,7 +90,7 @@ fn check(lab_path: Path, take lab_file: inputs.LabFile, request: requests.Reques
     match search.find_in_whole_lab(
       lab_file.lab,
       request,
-      solving.Effort { steps: effort },
+      solving.Effort.whole(effort),
       edit solver,
     ) {
       :found(arrangement) => {

@@ -89,7 +89,7 @@ fn Waiter.choose_plan(edit self, prospect: Prospect, deadline: MonotonicTime) ->
   claim if result and @plan is some(plan) { prospect.allows(plan) }
 
   if @planned_for == prospect { return true }
-  effort = @turn(@target_effort else @effort)
+  effort = @turn(Effort { steps: @target_effort else @effort })
   started = Clock.monotonic()
   match @best_in(prospect, effort) {
     :found(best) => @plan = best

@@ -1,5 +1,5 @@
 import random
-import ./fabrics { fan, paired_fabric }
+import ./fabrics { fabric, fan, paired_fabric }
 import ./lab as labs
 import ./request as requests
 
@@ -193,7 +193,7 @@ test "the search agrees with trying everything" (seed: Int) {
   }
 }
 
-const default_effort = Effort { steps: 10_000_000 }
+const default_effort = Effort.whole(10_000_000)
 
 // Returns none if no match is found.
 fn spines_taken(lab_lines: [Text], request_lines: [Text], effort: Effort) -> Int? {
@@ -223,4 +223,10 @@ test "roles that could swap places never hide the cheapest match, in whatever or
 
   // No leaf is cabled to two others, so either the hubs or the edges all have to be spines.
   expect spines_taken(lab, request, default_effort) == min(hubs, edges)
+}
+
+test "the hunt ends at the greatest effort, in a fabric whose routers are all alike" {
+  size = each(5, 6)
+  pairs = List.filled_by(size, i => "router a{i}\nrouter b{i}\ncable a{i} b{i}")
+  expect spines_taken(fabric(size, 48), pairs, Effort.whole(Int.max_value())) == size
 }

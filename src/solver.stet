@@ -11,13 +11,22 @@ pub data Tie { other: Size, partners: Frozen<List<List<Size>>> }
 // `choices` and `ties` have an item for each role, and `prices` has one for each router.
 pub data Puzzle { choices: List<Choices>, ties: List<List<Tie>>, prices: List<Int> }
 
-// How long to look for a cheaper cast once there's a cast. The longer that takes, the likelier it
-// is that someone else takes the routers first.
-const bargaining_steps = 100_000
+const usual_bargaining = 100_000
 
-// About how many steps to take now, in looking for a cast. A search that has been allowed `in_all`,
-// counting earlier turns, gets no more.
-pub data Effort { steps: Int, in_all: Int = Int.max_value() }
+pub data Effort {
+  // About how many steps to take now, in looking for a cast.
+  steps: Int,
+  // A search that has been allowed this many, counting earlier turns, gets no more.
+  in_all: Int = Int.max_value(),
+  // How long to look for a cheaper cast once there's a cast. The longer that takes, the likelier it
+  // is that someone else takes the routers first.
+  bargaining: Int = usual_bargaining,
+}
+
+// All that a user's --effort allows, in one turn.
+pub fn Effort.whole(steps: Int) -> Effort {
+  Effort { steps, in_all: steps, bargaining: max(steps / 100, usual_bargaining) }
+}
 
 // It's `undecided` if the search ran out of steps.
 pub type Outcome = found(List<Size>) | impossible | undecided
@@ -107,6 +116,13 @@ fn Puzzle.lowest_price(self, choices: [Choices]) -> Int {
   @price_of(matching.cheapest(choices, @prices))
 }
 
+// Whether two routers could swap places in any cast, at the same price.
+fn Puzzle.are_alike(self, choices: [Choices], one: Size, other: Size) -> Bool {
+  @prices[one] == @prices[other]
+    and choices.all(own => own.has(one) == own.has(other))
+    and @ties.all(own => own.all(tie => tie.partners[one] == tie.partners[other]))
+}
+
 spec fn is_unsolvable(choices: [Choices], ties: [List<Tie>]) -> Bool {
   every cast: List<Size> { not solves(choices, ties, cast) }
 }
@@ -127,6 +143,14 @@ spec fn Branch.is_dead_end(self, ties: [List<Tie>]) -> Bool {
       every at in @tried..@routers.size { @role >= cast.size or cast[@role] != @routers[at] }
     }
   }
+}
+
+// Passes over the next routers if they'd do no better than `router`, and returns how many it did.
+fn Puzzle.skip_alike(self, edit branch: Branch, router: Size) -> Size {
+  untried = branch.routers[branch.tried..]
+  alike = untried.find_where(next => not @are_alike(branch.choices, router, next)) else untried.size
+  branch.tried += alike
+  alike
 }
 
 type Finding = nothing | cast(List<Size>) | branch(Branch)
@@ -190,6 +214,12 @@ fn Search.try_next(edit self) {
   finding = @puzzle.examine(choices, branch.is_open, @best.map(cast => @puzzle.price_of(cast)))
   @steps_taken += branch.choices.size
   branch.tried += 1
+
+  // A hunt would never end if it tried each of a fabric's leaves in each role.
+  if @best is not none {
+    @steps_taken += @puzzle.skip_alike(edit branch, router) * branch.choices.size
+  }
+
   @puzzle.spare_twins(@families, edit branch, router)
   if branch.tried < branch.routers.size { @branches.push(branch) }
 
@@ -219,7 +249,7 @@ fn Search.go_on(edit self, effort: Effort) -> Outcome {
   }
 
   found_at = @steps_taken
-  while not @branches.is_empty() and @steps_taken - found_at < bargaining_steps { @try_next() }
+  while not @branches.is_empty() and @steps_taken - found_at < effort.bargaining { @try_next() }
   :found(@best else panic("a cast only gives way to a cheaper one"))
 }
 
