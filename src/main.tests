@@ -2458,3 +2458,75 @@ test "a larger effort lengthens the hunt for a cheaper match, and a smaller one 
     expect grants() == [routers.join(" ")]
   })
 }
+
+// Starts a restore, and suspends it as it waits.
+fn stalled_restore(pieces: Str) -> HostProcess {
+  _sleeper = mark_of_sleeper()
+  restoring = start_command("restore {pieces}")
+  wait(500ms)
+  restoring.signal(:stop)
+  restoring
+}
+
+test "a restore that's suspended or killed doesn't let a newcomer pass a mark for another's router" {
+  (is_killed, has_sleeper) = (each(false, true), each(false, true))
+  with_lab(() => {
+    write_file("mpls", Job.mpls.request)
+    withdraw("cedar oak")
+    _ = queue("mpls", "first")
+    _sleeper = if has_sleeper { some(mark_of_sleeper()) } else { none }
+    stalled = stalled_restore("cedar")
+    expect time_to_restore("oak") < 2s
+    if is_killed { stalled.signal(:kill) }
+    expect run_command("run --wait 0s mpls test newcomer").exit_code == 75
+    wait(500ms)
+    expect first_arguments() == ["first"] and grants() == ["oak"]
+  })
+}
+
+test "a restore that's resumed finishes, and lets the marks choose again first" {
+  with_lab(() => {
+    write_file("mpls", Job.mpls.request)
+    withdraw("cedar oak")
+    _ = queue("mpls", "first")
+    stalled = stalled_restore("cedar oak")
+    wait(1m)
+    withdraw("cedar")
+    stalled.signal(:cont)
+    expect stalled.wait_for_exit(2s) == 0
+    expect run_command("run --wait 0s mpls test newcomer").exit_code == 75
+    wait(500ms)
+    expect first_arguments() == ["first"]
+      and grants() == ["oak"]
+      and withdrawn_pieces() == ["cedar"]
+  })
+}
+
+test "a restore that's suspended puts no mark on a router that's still withdrawn" {
+  with_lab(() => {
+    write_file("two", "router a ptx1000\nrouter b mpls mx204")
+    write_file("macsec", Job.macsec.request)
+    withdraw("cedar oak")
+    _ = queue("two", "marked")
+    _stalled = stalled_restore("cedar oak")
+    restore("oak")
+    expect marked_routers().is_empty()
+    expect run_command("run --wait 0s macsec true") == CommandResult {}
+    wait(1s)
+    expect marked_routers().is_empty()
+  })
+}
+
+test "restore doesn't move a mark onto a cable that stays withdrawn" {
+  with_lab(() => {
+    write_file("needs-elm", needs_elm)
+    write_file("small", cedar_only)
+    withdraw("cedar cedar:et1")
+    _ = queue("needs-elm", "marked")
+    restore("cedar")
+    expect run_command("run --wait 0s small test small") == CommandResult {}
+    restore("cedar:et1")
+    wait(500ms)
+    expect first_arguments() == ["small", "marked"]
+  })
+}
