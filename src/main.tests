@@ -1812,19 +1812,23 @@ type Jobs = List<Job> where it.size <= 5
 // A job with no mark is already waiting, or else tries once as soon as `restore` has returned.
 data Unmarked { job: Job, is_waiting: Bool }
 
-test "whatever is restored, the marks choose in their order, and then a script with none" (
+fn drawn_piece(choice: u8) -> Text {
+  pieces = example_routers + example_routers + example_cables.map(((from, _)) => from)
+  pieces[Int(choice) % pieces.size]
+}
+
+// Queues the jobs while some pieces are withdrawn, and has `put_back` restore those `coming_back`.
+fn expect_turns_in_order(
   jobs: Jobs,
   unmarked: Unmarked,
-  restored: [u8; 3],
-  left_out: u8,
+  coming_back: [Text],
+  others: [Text],
   held: u8,
+  put_back: fn(),
 ) {
-  pieces = example_routers + example_routers + example_cables.map(((from, _)) => from)
-  coming_back = restored.map(choice => pieces[Int(choice) % pieces.size])
+  still_out = others.filter(piece => not coming_back.has(piece))
 
-  // Each of these is none half of the time.
-  still_out = pieces[Int(left_out) % pieces.size..].first_items(Int(left_out) / 128)
-    .filter(piece => not coming_back.has(piece))
+  // It's none half of the time.
   held_router = example_routers.get(held % 10)
   with_lab(() => {
     Exec.register("long", Script { steps: [:sleep(1h)] })
@@ -1844,7 +1848,7 @@ test "whatever is restored, the marks choose in their order, and then a script w
     var claimed = grants().flat_map(routers => routers.words().map(word => copy word))
     if held_router is some(router) { claimed.push(router) }
 
-    restore(Set.of(coming_back).keys().join(" "))
+    put_back()
     if not unmarked.is_waiting { _ = start_command("run --wait 0s {last}") }
     wait(1s)
 
@@ -1856,6 +1860,25 @@ test "whatever is restored, the marks choose in their order, and then a script w
 
     expect chose_in_order(turns, claimed)
   })
+}
+
+test "whatever is restored, the marks choose in their order, and then a script with none" (
+  jobs: Jobs,
+  unmarked: Unmarked,
+  restored: [u8; 3],
+  left_out: u8,
+  held: u8,
+) {
+  coming_back = Set.of(restored.map(choice => drawn_piece(choice))).keys()
+  others: List<Text> = if left_out >= 128 { [drawn_piece(left_out)] } else { [] }
+  expect_turns_in_order(
+    jobs,
+    unmarked,
+    coming_back,
+    others,
+    held,
+    () => restore(coming_back.join(" ")),
+  )
 }
 
 // Runs `scene` while a notice says that these pieces are about to be restored.
@@ -2529,4 +2552,50 @@ test "restore doesn't move a mark onto a cable that stays withdrawn" {
     wait(500ms)
     expect first_arguments() == ["small", "marked"]
   })
+}
+
+// What becomes of a restore that has stalled, beside one that finishes.
+type Fate = suspended | killed_before | killed_during | killed_after
+
+data Stall { pieces: [u8; 2], fate: Fate }
+type Stalls = List<Stall> where it.size <= 3
+
+test "restores that never finish cost no mark its turn, and keep nobody out" (
+  jobs: Jobs,
+  unmarked: Unmarked,
+  restored: [u8; 2],
+  stalls: Stalls,
+  held: u8,
+  has_sleeper: Bool,
+  is_resumed: Bool,
+) {
+  coming_back = Set.of(restored.map(choice => drawn_piece(choice))).keys()
+  wanted = stalls.map(stall => stall.pieces.map(choice => drawn_piece(choice)))
+  expect_turns_in_order(
+    jobs,
+    unmarked,
+    coming_back,
+    wanted.flat_map(pieces => pieces),
+    held,
+    () => {
+      _sleeper = if has_sleeper { some(mark_of_sleeper()) } else { none }
+
+      // The one that finishes may have been suspended too, since before the others began.
+      early = if is_resumed { some(stalled_restore(coming_back.join(" "))) } else { none }
+      stalled = wanted.map(pieces => stalled_restore(pieces.join(" ")))
+      kill_those(stalled, stalls, :killed_before)
+      finishing = early else start_command("restore {coming_back.join(" ")}")
+      finishing.signal(:cont)
+      _ = finishing.wait_for_exit(100ms)
+      kill_those(stalled, stalls, :killed_during)
+      expect finishing.wait_for_exit(1.9s) == 0
+      kill_those(stalled, stalls, :killed_after)
+    },
+  )
+}
+
+fn kill_those(stalled: [HostProcess], stalls: [Stall], fate: Fate) {
+  for at, stall in stalls {
+    if stall.fate == fate { stalled[at].signal(:kill) }
+  }
 }
