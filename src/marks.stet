@@ -109,7 +109,8 @@ pub fn live(folder: io.Folder) -> List<Mark> {
   var marks = read_all(folder, names)
 
   // Notices are read before records, since `restore` removes its notice last.
-  returning = restorations.returning(restorations.live(folder, names))
+  notices = restorations.live(folder, names)
+  returning = restorations.returning(notices.filter(notice => notice.is_under_way))
   for edit mark in marks {
     if mark.plan is some(plan) and plan.is_in_force(folder, returning) {
       mark.routers = plan.routers

@@ -121,7 +121,8 @@ test "a plan is in force from when its first piece is back, unless the rest neve
   var own = place(folder, ["a"])
   own.set_plan(Plan { routers: ["b", "c"], awaited: pieces, basis: "0" })
   own.move_to(["d"])
-  restorations.with_notice(folder, pieces, () => {
+  restorations.with_notice(folder, pieces, notice => {
+    notice.begin()
     expect marked(live(folder)) == ["d"]
     withdrawals.restore(folder, [each(pieces)])
     expect marked(live(folder)) == ["b c"]

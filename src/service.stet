@@ -154,8 +154,9 @@ fn restore_in_order(folder: io.Folder, take records: Map<Text, Stamp>) {
   deadline = Clock.monotonic() + time_to_choose
   while not records.is_empty() {
     pieces = records.keys()
-    is_done = restorations.with_notice(folder, pieces, () => {
+    is_done = restorations.with_notice(folder, pieces, notice => {
       if not wait_for_plans(folder, records, deadline) { return false }
+      notice.begin()
       withdrawals.restore(folder, pieces)
       true
     })

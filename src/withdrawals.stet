@@ -43,6 +43,12 @@ pub fn is_withdrawn(folder: io.Folder, piece: Str) -> Bool {
   file_details.metadata_in(folder, file_name(piece)) is not none
 }
 
+// Returns the pieces that have records among the folder's `names`.
+pub fn with_records(names: [Text], pieces: [Text]) -> List<Text> {
+  listed = Set.of(names)
+  pieces.filter(piece => listed.has(file_name(piece)))
+}
+
 // Tells one record of a piece from a later one, which may be given the same inode.
 pub type Stamp { inode: Int, written: system.FileTime }
 
