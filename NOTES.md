@@ -97,7 +97,8 @@ None.
 - `restore` waits for every mark, even one that's on routers or has no use for the pieces. So one
   suspended waiter, or one that's running an older testbed, makes it take the whole 1.8 s.
 - While `restore` waits, the pieces are still withdrawn, and no mark has moved for them. If it's
-  suspended then, it keeps nobody out, and the pieces can be restored by another.
+  suspended then, it keeps nobody out, and the pieces can be restored by another. When it's resumed, its
+  two seconds start again.
 - If a router that a waiter has chosen becomes unusable or is withdrawn while `restore` waits, the waiter
   drops that choice at its next look, even if it hasn't found another.
 - A piece that's withdrawn again while `restore` waits stays withdrawn. `restore` says so, and exits

@@ -1,5 +1,6 @@
 // The commands that take pieces out of service, and put them back.
 import io
+import sockets
 import system
 import tasks
 import unicode
@@ -140,22 +141,38 @@ fn have_all_chosen(folder: io.Folder) -> Bool {
 
 // Waits until every marked waiter has a plan, or the time is over. Returns false if one of the
 // records changes meanwhile.
-fn wait_for_plans(folder: io.Folder, records: Map<Text, Stamp>, deadline: MonotonicTime) -> Bool {
+fn wait_for_plans(
+  folder: io.Folder,
+  records: Map<Text, Stamp>,
+  resumptions: sockets.SignalQueue,
+  edit started: MonotonicTime,
+) -> Bool {
   loop {
-    is_settled = have_all_chosen(folder)
-    if records.any((piece, stamp) => withdrawals.stamp(folder, piece) != stamp) { return false }
-    if is_settled or Clock.monotonic() >= deadline { return true }
+    is_over = have_all_chosen(folder) or Clock.monotonic() - started >= time_to_choose
+    has_changed = records.any((piece, stamp) => withdrawals.stamp(folder, piece) != stamp)
+
+    // Anything may have happened while it was suspended, so the waiters get their time again.
+    if resumptions.next(wait: 0s) is not none {
+      started = Clock.monotonic()
+      continue
+    }
+
+    if has_changed or is_over { return not has_changed }
     _ = tasks.sleep(10ms)
   }
 }
 
 // The pieces stay withdrawn while the marked waiters choose, so a kill then changes nothing.
-fn restore_in_order(folder: io.Folder, take records: Map<Text, Stamp>) {
-  deadline = Clock.monotonic() + time_to_choose
+fn restore_in_order(
+  folder: io.Folder,
+  edit records: Map<Text, Stamp>,
+  resumptions: sockets.SignalQueue,
+) {
+  var started = Clock.monotonic()
   while not records.is_empty() {
     pieces = records.keys()
     is_done = restorations.with_notice(folder, pieces, notice => {
-      if not wait_for_plans(folder, records, deadline) { return false }
+      if not wait_for_plans(folder, records, resumptions, edit started) { return false }
       notice.begin()
       withdrawals.restore(folder, pieces)
       true
@@ -192,7 +209,10 @@ pub fn restore(lab: Lab, lock_folder: Path, pieces: [Text]) {
   if records.is_empty() or marks.live(folder).is_empty() {
     withdrawals.restore(folder, records.keys())
   } else {
-    restore_in_order(folder, records)
+    sockets.receive_signals(
+      [:cont],
+      resumptions => restore_in_order(folder, edit records, resumptions),
+    )
   }
 
   for piece in in_service {
