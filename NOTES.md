@@ -22,6 +22,7 @@ None.
 11. A withdrawal never gets my request called impossible, or costs my mark its place.
 12. So long as my script has a mark and is able to look, no script with a later mark, or with none, gets
     a restored piece that I was waiting for ahead of me, unless `restore` is killed between two pieces.
+    A `restore` that's suspended or killed while it waits never costs my mark its turn.
 13. No script is granted a piece while it's withdrawn.
 14. My command never runs with another router in a role that I've named with `--use`.
 15. A request without `--use` is answered as if there were no such option.
@@ -95,10 +96,14 @@ None.
 - If there are marks and `restore` can't tell them, as on a full disk, it fails with 74 and restores
   nothing.
 - `restore` waits for every mark, even one that's on routers or has no use for the pieces. So one
-  suspended waiter, or one that's running an older testbed, makes it take the whole 1.8 s.
+  suspended waiter, or one that's running an older testbed, makes it take the whole 1.8 s, or 1.5 s if
+  restores overlap.
 - While `restore` waits, the pieces are still withdrawn, and no mark has moved for them. If it's
   suspended then, it keeps nobody out, and the pieces can be restored by another. When it's resumed, its
   two seconds start again.
+- If restores overlap, each marked waiter's mark is on all the routers that come back, and on the router
+  of each port that does, until it has chosen. That's usually a few hundredths of a second, but lasts
+  while the waiter is suspended, if that happens after it has seen both restores.
 - If a router that a waiter has chosen becomes unusable or is withdrawn while `restore` waits, the waiter
   drops that choice at its next look, even if it hasn't found another.
 - A piece that's withdrawn again while `restore` waits stays withdrawn. `restore` says so, and exits

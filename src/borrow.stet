@@ -79,6 +79,8 @@ type Waiter {
   // The match that it has chosen for when their pieces are back, and what it went by.
   plan: Arrangement? = none,
   planned_for: Prospect? = none,
+  // The pieces that it has reserved, and that were its to choose from before its last look.
+  offered: Set<Text> = Set(),
 }
   claim if @target is some(target) { satisfies(@lab, @request, target) }
   claim if @target is some(target) { avoids(target.routers, @unusable) }

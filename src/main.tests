@@ -2466,12 +2466,12 @@ fn spines_among(routers: Str) -> Int {
 }
 
 test "a larger effort lengthens the hunt for a cheaper match, and a smaller one doesn't shorten it" {
-  (effort, spines) = each((10_000, 4), (10_000_000, 4), (1_000_000_000, 2))
+  (effort, spines) = each((10_000, 4), (10_000_000, 4), (100_000_000, 2))
 
   // Each spine lacks a different leaf, so that no two are alike.
   missing = List.filled_by(8, spine => "cable s{spine}:{spine} l{spine}:{spine}")
   with_lab(() => {
-    write_file("lab", fabrics.paired_fabric(8, 48).filter(line => not missing.has(line)).join("\n"))
+    write_file("lab", fabrics.paired_fabric(8, 24).filter(line => not missing.has(line)).join("\n"))
     write_file("request", fabrics.fan_with_tails(2, 4).join("\n"))
     checked = run_command("check --effort {effort} request").stdout.lines()
     routers =

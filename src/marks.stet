@@ -10,19 +10,36 @@ import ./withdrawals
 
 // The file is named TICKET-PID-RANDOM.mark. Names are never reused, so whoever removes a dead mark
 // can't remove a live one by mistake.
-pub data Mark { name: Text, ticket: u32, pid: Int, routers: List<Text>, plan: Plan? = none }
+pub data Mark {
+  name: Text,
+  ticket: u32,
+  pid: Int,
+  routers: List<Text>,
+  // It never has both.
+  plan: Plan? = none,
+  reservation: Reservation? = none,
+}
 
 // The routers that a waiter has chosen for when the `awaited` pieces are restored. The mark is on
 // them from that moment, without waiting for its waiter to move it. `basis` is that of the outlook
 // in which they were chosen.
 pub data Plan { routers: List<Text>, awaited: List<Text>, basis: Text }
 
+// If restores overlap, no plan can tell which of them will finish. So the mark is also on the
+// router of each of these pieces, from the moment that it's back until the waiter has chosen.
+// `notices` has the names of those that the waiter has seen.
+pub data Reservation { pieces: List<Text>, notices: List<Text> }
+
+pub fn reserved_by(marks: [Mark]) -> Set<Text> {
+  Set.of(marks.flat_map(mark => mark.reservation?.pieces else []))
+}
+
 // The marks that are ahead of a script, as they'll be once the pieces in some notices are back.
 pub data Outlook {
   ahead: List<Mark>,
   // A digest of those notices and marks.
   basis: Text,
-  // How many of them have no plan that allows for the ones before it.
+  // How many of them haven't allowed for the notices, and for the marks before them.
   unsettled: Int,
 }
 
@@ -58,18 +75,31 @@ fn parse_name(name: Str) -> (u32, u32)? {
   (try u32.of(try ticket.parse_digits(10)), try u32.of(try pid.parse_digits(10)))
 }
 
-// No router's name has a colon, so what's left of a longer first line can't begin with this.
+// No router's name has a colon, so what's left of a longer first line can't begin with these.
 const plan_label = "plan: "
+const reservation_label = "reserved: "
 
 // Whatever follows these lines isn't read, so a change is one write, and the mark is never empty
 // meanwhile.
-fn contents(routers: [Text], plan: Plan?) -> Text {
+fn contents(routers: [Text], plan: Plan? = none, reservation: Reservation? = none) -> Text {
   first = routers.join(" ")
+  if reservation is some(Reservation { pieces, notices }) {
+    return "{first}\n{reservation_label}{notices.join(" ")}\n{pieces.join(" ")}\n"
+  }
+
   Plan { routers: chosen, awaited, basis } = plan else return "{first}\n\n"
   "{first}\n{plan_label}{basis}\n{chosen.join(" ")}\n{awaited.join(" ")}\n"
 }
 
 fn words_of(line: Str) -> List<Text> { line.words().map(word => copy word) }
+
+fn parse_reservation(lines: [Str]) -> Reservation? {
+  [_, heading, pieces, ..] = lines else return none
+  Reservation {
+    pieces: words_of(pieces),
+    notices: words_of(try heading.strip_prefix(reservation_label)),
+  }
+}
 
 fn parse_plan(lines: [Str]) -> Plan? {
   [_, heading, routers, awaited, ..] = lines else return none
@@ -82,7 +112,14 @@ fn read_if_live(folder: io.Folder, name: Str) -> Mark? {
   (ticket, pid) = try parse_name(name)
   text = try locks.read_if_live(folder, name)
   lines = text.split('\n').list()
-  Mark { name, ticket, pid, routers: words_of(lines[0]), plan: parse_plan(lines) }
+  Mark {
+    name,
+    ticket,
+    pid,
+    routers: words_of(lines[0]),
+    plan: parse_plan(lines),
+    reservation: parse_reservation(lines),
+  }
 }
 
 // Returns the live marks among the folder's `names`, earliest first, as their files have them.
@@ -103,6 +140,13 @@ fn Plan.is_in_force(self, folder: io.Folder, returning: Set<Text>) -> Bool {
   @awaited.any(piece => not withdrawals.is_withdrawn(folder, piece)) and @is_met(folder, returning)
 }
 
+// Returns the routers of the pieces that are back, apart from any that's itself withdrawn. A cable
+// can't be granted without the router at either end.
+fn Reservation.routers(self, names: [Text]) -> Set<Text> {
+  back = withdrawals.without_records(names, @pieces)
+  Set.of(withdrawals.without_records(names, back.map(piece => copy piece.cut(':').0)))
+}
+
 // Returns the marks whose waiters are still waiting, earliest first.
 pub fn live(folder: io.Folder) -> List<Mark> {
   names = folder.list_names()
@@ -114,6 +158,10 @@ pub fn live(folder: io.Folder) -> List<Mark> {
   for edit mark in marks {
     if mark.plan is some(plan) and plan.is_in_force(folder, returning) {
       mark.routers = plan.routers
+    }
+
+    if mark.reservation is some(reservation) {
+      mark.routers = Set.of(mark.routers).union(reservation.routers(names)).keys()
     }
   }
 
@@ -128,11 +176,19 @@ pub fn foresee(folder: io.Folder, notices: [Notice], own: Mark?) -> Outlook {
   var ahead = read_all(folder, folder.list_names())
   if own is some(ours) { ahead.retain(mark => mark.is_before(ours)) }
 
-  var basis = digest(notices.map(notice => notice.name)), unsettled = 0
+  var basis = digest(notices.map(notice => notice.name)), unsettled = 0, are_plans_void = false
   for edit mark in ahead {
     if mark.plan is some(plan) and plan.is_met(folder, returning) { mark.routers = plan.routers }
 
-    if mark.plan?.basis != basis { unsettled += 1 }
+    if mark.reservation is some(reservation) {
+      if not notices.all(notice => reservation.notices.has(notice.name)) { unsettled += 1 }
+
+      // Those behind it can't tell what it will choose.
+      are_plans_void = true
+    } else if are_plans_void or mark.plan?.basis != basis {
+      unsettled += 1
+    }
+
     basis = digest([basis, mark.name, mark.routers.join(" ")])
   }
 
@@ -141,14 +197,20 @@ pub fn foresee(folder: io.Folder, notices: [Notice], own: Mark?) -> Outlook {
 
 // Moves the mark, which keeps its place in the queue.
 pub fn OwnMark.move_to(edit self, routers: [Text]) {
-  @file.write_at(0, contents(routers, @mark.plan))
+  @file.write_at(0, contents(routers, @mark.plan, @mark.reservation))
   @mark.routers = routers
 }
 
 pub fn OwnMark.set_plan(edit self, plan: Plan?) {
-  if plan == @mark.plan { return }
+  if plan == @mark.plan and @mark.reservation is none { return }
   @file.write_at(0, contents(@mark.routers, plan))
-  @mark.plan = plan
+  (@mark.plan, @mark.reservation) = (plan, none)
+}
+
+pub fn OwnMark.reserve(edit self, reservation: Reservation) {
+  if reservation == @mark.reservation { return }
+  @file.write_at(0, contents(@mark.routers, reservation: reservation))
+  (@mark.plan, @mark.reservation) = (none, reservation)
 }
 
 // Makes a mark that comes after all the live ones. No clock is involved, so none can reorder them.
@@ -164,6 +226,6 @@ pub fn place(folder: io.Folder, routers: [Text]) -> OwnMark {
 
   pid = Process.pid()
   name = "{ticket}-{pid}-{Random.below(1 << 62).hex(16)}.mark"
-  file = locks.create_live(folder, name, contents(routers, none))
+  file = locks.create_live(folder, name, contents(routers))
   OwnMark { mark: Mark { name, ticket, pid, routers }, file }
 }

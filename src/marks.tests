@@ -168,3 +168,39 @@ test "a mark that an older testbed has moved has no plan" {
   _file = locks.create_live(folder, "1-2-3.mark", "a\nplan b\nc\nd\n")
   expect live(folder) == [Mark { name: "1-2-3.mark", ticket: 1, pid: 2, routers: ["a"] }]
 }
+
+test "a reservation puts the mark on each piece's router once it's back, and replaces a plan" {
+  folder = io.Folder.open_or_create("locks")
+  pieces: List<Text> = ["b", "c:et0:1", "d:et0"]
+  withdraw(folder, pieces + ["d"])
+  var own = place(folder, ["a"])
+  own.set_plan(Plan { routers: ["a-long-name"], awaited: ["b"], basis: "0" })
+  own.reserve(Reservation { pieces, notices: ["one", "two"] })
+  own.move_to(["e"])
+  expect live(folder) == [own.mark]
+
+  withdrawals.restore(folder, ["b"])
+  expect marked(live(folder)) == ["e b"]
+  withdrawals.restore(folder, pieces)
+  expect marked(live(folder)) == ["e b c"]
+  own.set_plan(none)
+  expect live(folder) == [own.mark] and marked(live(folder)) == ["e"]
+}
+
+test "a reservation settles its mark for the notices that it has seen, and no plan behind it does" {
+  folder = io.Folder.open_or_create("locks")
+  (one, two) = (Notice { name: "one", pieces: ["a"] }, Notice { name: "two", pieces: ["b"] })
+  var first = place(folder, []), second = place(folder, [])
+  first.reserve(Reservation { pieces: ["a"], notices: ["one"] })
+  second.set_plan(Plan {
+    routers: [],
+    awaited: ["a"],
+    basis: foresee(folder, [one], second.mark).basis,
+  })
+
+  expect foresee(folder, [one], none).unsettled == 1
+
+  second.reserve(Reservation { pieces: ["a", "b"], notices: ["one", "two"] })
+  expect foresee(folder, [one], none).unsettled == 0
+  expect foresee(folder, [one, two], none).unsettled == 1
+}

@@ -1,5 +1,7 @@
 // A marked waiter chooses while `restore` waits for it, so that its mark is already on the pieces
 // when they come back. Waiters look in any order, so each chooses again whenever one ahead has.
+// If restores overlap, the waiters reserve all the pieces instead, and choose in turn once they're
+// back.
 part of borrow
 
 // The lab as it will be once the pieces in the notices are back.
@@ -155,6 +157,32 @@ fn Waiter.can_mark(self, name: Text, withdrawn: Withdrawn) -> Bool {
 // rest leave the processors to them.
 const time_per_choice = 10ms
 
+// Returns the reserved pieces that are back, and that the waiter hasn't had its turn to choose
+// from.
+fn Waiter.still_to_choose_from(self, folder: io.Folder) -> Set<Text> {
+  reserved = @own_mark?.mark.reservation?.pieces else []
+  Set.of(
+    reserved.filter(
+      piece => not @offered.has(piece) and not withdrawals.is_withdrawn(folder, piece)
+    )
+  )
+}
+
+// A piece is offered once it's back, and each of the marks `ahead` has chosen whether to have it.
+fn Waiter.reserve(edit self, folder: io.Folder, pieces: Set<Text>, ahead: [Mark]) {
+  claim has_same_place(@own_mark, old @own_mark)
+  claim if succeeds { @own_mark?.mark.plan is none }
+
+  (@plan, @planned_for) = (none, none)
+  notices = @notices.map(notice => notice.name)
+  if edit @own_mark is some(own) {
+    own.reserve(marks.Reservation { pieces: pieces.keys(), notices })
+  }
+
+  @offered = pieces.difference(marks.reserved_by(ahead))
+    .filter(piece => not withdrawals.is_withdrawn(folder, piece))
+}
+
 // Spends the time until the next look. If the last one found notices, it keeps the mark's plan up
 // to date meanwhile, which costs much less than a look does in a large lab.
 fn Waiter.plan_and_pause(edit self, folder: io.Folder, time: Duration, deadline: MonotonicTime) {
@@ -170,7 +198,9 @@ fn Waiter.plan_and_pause(edit self, folder: io.Folder, time: Duration, deadline:
     lab == old @lab and pieces == restorations.returning(old @notices)
   }
 
-  if @notices.is_empty() {
+  kept = @still_to_choose_from(folder)
+  @offered.clear()
+  if @notices.is_empty() and kept.is_empty() {
     (@plan, @planned_for) = (none, none)
     @publish(none)
     pause(time)
@@ -180,6 +210,7 @@ fn Waiter.plan_and_pause(edit self, folder: io.Folder, time: Duration, deadline:
   next_look = Clock.monotonic() + time
   own = copy @own_mark?.mark
   returning = restorations.returning(@notices)
+  reserved = kept.union(returning)
   withdrawn = withdrawals.in_lab_once_restored(folder, @lab, returning)
 
   // A plan with a router that has gone out can't stay until the search finds another.
@@ -197,7 +228,11 @@ fn Waiter.plan_and_pause(edit self, folder: io.Folder, time: Duration, deadline:
     if outlook.ahead.size != @place_in_queue { return }
 
     var until_due = time_per_choice
-    if @choose_plan(@prospect(withdrawn, outlook.ahead), deadline) {
+    reserving = outlook.ahead.count(mark => mark.reservation is not none)
+    if @notices.size > 1 or reserving > 0 or own?.reservation is not none {
+      @reserve(folder, reserved, outlook.ahead)
+      until_due = time_per_choice * (1 + reserving)
+    } else if @choose_plan(@prospect(withdrawn, outlook.ahead), deadline) {
       @publish(marks.Plan {
         routers: @plan?.router_names(@lab) else [],
         awaited: @awaited(returning),
@@ -208,7 +243,7 @@ fn Waiter.plan_and_pause(edit self, folder: io.Folder, time: Duration, deadline:
     }
 
     pause(min(until_due, next_look - Clock.monotonic()))
-    if Clock.monotonic() >= next_look { return }
+    if Clock.monotonic() >= next_look or not @offered.is_empty() { return }
   }
 }
 

@@ -133,14 +133,19 @@ pub fn withdraw(lab: Lab, lock_folder: Path, pieces: [Text], reason: Reason, wai
 }
 
 // `restore` may take two seconds longer for the marks' sake, and that includes its last look.
-const time_to_choose = 1.8s
+// Waiters that reserve the pieces need some of that time once they're back.
+const time_to_plan = 1.8s
+const time_to_reserve = 1.5s
+const time_in_all = 1.95s
 
-fn have_all_chosen(folder: io.Folder) -> Bool {
-  marks.foresee(folder, restorations.live(folder, folder.list_names()), none).unsettled == 0
+fn is_wait_over(folder: io.Folder, waited: Duration) -> Bool {
+  outlook = marks.foresee(folder, restorations.live(folder, folder.list_names()), none)
+  are_reserving = outlook.ahead.any(mark => mark.reservation is not none)
+  outlook.unsettled == 0 or waited >= if are_reserving { time_to_reserve } else { time_to_plan }
 }
 
-// Waits until every marked waiter has a plan, or the time is over. Returns false if one of the
-// records changes meanwhile.
+// Waits until every marked waiter has a plan or a reservation, or the time is over. Returns false
+// if a piece is withdrawn anew meanwhile, or someone else restores them all.
 fn wait_for_plans(
   folder: io.Folder,
   records: Map<Text, Stamp>,
@@ -148,8 +153,11 @@ fn wait_for_plans(
   edit started: MonotonicTime,
 ) -> Bool {
   loop {
-    is_over = have_all_chosen(folder) or Clock.monotonic() - started >= time_to_choose
-    has_changed = records.any((piece, stamp) => withdrawals.stamp(folder, piece) != stamp)
+    is_over = is_wait_over(folder, Clock.monotonic() - started)
+    are_same = records.filter_map(
+      (piece, stamp) => withdrawals.stamp(folder, piece).map(now => now == stamp)
+    )
+    has_changed = are_same.is_empty() or are_same.has(false)
 
     // Anything may have happened while it was suspended, so the waiters get their time again.
     if resumptions.next(wait: 0s) is not none {
@@ -158,6 +166,15 @@ fn wait_for_plans(
     }
 
     if has_changed or is_over { return not has_changed }
+    _ = tasks.sleep(10ms)
+  }
+}
+
+// Waits for the waiters that reserved the pieces to choose, so that the rest can be had at once.
+// The marks keep their order without this.
+fn wait_for_choices(folder: io.Folder, pieces: [Text], deadline: MonotonicTime) {
+  while marks.reserved_by(marks.live(folder)).has_any(Set.of(pieces))
+      and Clock.monotonic() < deadline {
     _ = tasks.sleep(10ms)
   }
 }
@@ -178,7 +195,9 @@ fn restore_in_order(
       true
     })
 
-    if is_done { return }
+    if is_done {
+      return wait_for_choices(folder, pieces, started + time_in_all)
+    }
 
     // Someone else has restored a piece, or withdrawn it anew, and theirs is the later word.
     for piece in pieces {

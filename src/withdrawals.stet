@@ -49,6 +49,11 @@ pub fn with_records(names: [Text], pieces: [Text]) -> List<Text> {
   pieces.filter(piece => listed.has(file_name(piece)))
 }
 
+pub fn without_records(names: [Text], pieces: [Text]) -> List<Text> {
+  listed = Set.of(names)
+  pieces.filter(piece => not listed.has(file_name(piece)))
+}
+
 // Tells one record of a piece from a later one, which may be given the same inode.
 pub type Stamp { inode: Int, written: system.FileTime }
 

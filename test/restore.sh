@@ -108,5 +108,43 @@ kill -KILL $suspended
 "$PROGRAM" restore a2
 finish '1:a1 a2'
 
+echo "A restore that's suspended costs no job its turn at another's router, and finishes when it's resumed."
+echo 'router a' > any
+withdraw a1 a2
+queue any suspended
+suspended=$!
+kill -STOP $suspended
+queue any 1
+queue any 2
+"$PROGRAM" restore a1 &
+stalled=$!
+await grep -q '^plan: ' locks/3-*.mark
+kill -STOP $stalled
+timeout 4 "$PROGRAM" restore a2
+same "$(try any)" 'exit 75'
+await test -s ran
+kill -CONT $stalled
+wait $stalled
+same "$(try any)" 'exit 75'
+kill -KILL $suspended
+finish '1:a2 2:a1'
+
+echo "Nor does one that's killed just as the other returns."
+withdraw a1 a2
+queue any suspended
+suspended=$!
+kill -STOP $suspended
+queue any 1
+"$PROGRAM" restore a2 &
+finishing=$!
+sleep 1
+"$PROGRAM" restore a1 &
+wait $finishing
+kill -TERM $!
+same "$(try any)" 'exit 75'
+kill -KILL $suspended
+finish '1:a2'
+"$PROGRAM" restore a1
+
 same "$(try ptx)" a2
 same "$(ls -A locks | xargs)" 'a1.lock a2.lock'
