@@ -2599,3 +2599,30 @@ fn kill_those(stalled: [HostProcess], stalls: [Stall], fate: Fate) {
     if stall.fate == fate { stalled[at].signal(:kill) }
   }
 }
+
+test "a script doesn't lock a router for an instant if it came back under a mark, at any moment" {
+  with_lab(() => {
+    write_file("small", cedar_only)
+    withdraw("cedar")
+    var earlier = mark_of_sleeper()
+    main_host().run_function(() => earlier.set_plan(marks.Plan {
+      routers: ["cedar"],
+      awaited: ["cedar"],
+      basis: "",
+    }))
+
+    expect routers_that_are("taken").is_empty()
+    locks_so_far = FileControl.flock.calls.count(call => call.args.mode == :exclusive)
+    operation = each(1..=60)
+    (outcome, restoration) = sim.pause_at_file_operation(
+      operation,
+      1m,
+      () => run_command("run --wait 0s small true"),
+      _ => scenarios.remove_file("locks/cedar.withdrawn"),
+    )
+
+    if operation == 60 { expect restoration is none }  // So no moment was left out.
+    expect outcome.exit_code == 75
+    expect FileControl.flock.calls.count(call => call.args.mode == :exclusive) == locks_so_far
+  })
+}
