@@ -254,6 +254,11 @@ fn Waiter.marks_ahead(self, live_marks: [Mark], router: Text) -> Size {
 fn Waiter.survey(edit self, folder: io.Folder, collisions: [Text]) -> Queues {
   claim if (old self).is_search_due() { @is_search_due() }
 
+  // It never sees a piece as restored, and goes by marks from before that.
+  claim if succeeds {
+    after withdrawals.in_lab returned _ { marks.live returned _ }
+  }
+
   live_marks = marks.live(folder)
 
   // If someone has removed our mark, others can't see it, so it mustn't outrank theirs.
