@@ -259,11 +259,15 @@ fn Waiter.survey(edit self, folder: io.Folder, collisions: [Text]) -> Queues {
     after withdrawals.in_lab returned _ { marks.live returned _ }
   }
 
+  // Notices are read before records, or a plan could be dropped just as its pieces came back.
+  @notices = if @own_mark is none { [] } else { restorations.live(folder, folder.list_names()) }
+  @note_withdrawn(withdrawals.in_lab(folder, @lab, @promised_to_others()))
   live_marks = marks.live(folder)
+  if @own_mark is some(own) {
+    @place_in_queue = live_marks.count(mark => mark.is_before(own.mark))
 
-  // If someone has removed our mark, others can't see it, so it mustn't outrank theirs.
-  if @own_mark is some(own) and not live_marks.any(mark => mark.name == own.mark.name) {
-    @own_mark = none
+    // If someone has removed our mark, others can't see it, so it mustn't outrank theirs.
+    if not live_marks.any(mark => mark.name == own.mark.name) { (@own_mark, @notices) = (none, []) }
   }
 
   states = @lab.routers.map(router => locks.look(folder, router.name))
@@ -274,16 +278,6 @@ fn Waiter.survey(edit self, folder: io.Folder, collisions: [Text]) -> Queues {
     is_contested or states[position] is not :free
   })
 
-  // Notices are read before records, or a plan could be dropped just as its pieces came back.
-  (@place_in_queue, @notices) = match @own_mark {
-    some(own) => (
-      live_marks.count(mark => mark.is_before(own.mark)),
-      restorations.live(folder, folder.list_names()),
-    )
-    none => (0, [])
-  }
-
-  @note_withdrawn(withdrawals.in_lab(folder, @lab, @promised_to_others()))
   @lab.positions().map(position => {
     holders = if @is_held[position] or @withdrawn.routers.has(position) { 1 } else { 0 }
     holders + @marks_ahead(live_marks, @lab.routers[position].name)
