@@ -143,6 +143,10 @@ spec fn Waiter.is_search_due(self) -> Bool {
   @target is none and not @needs_withdrawn and @target_effort is not none
 }
 
+spec fn is_short(effort: Effort) -> Bool {
+  effort.steps <= steps_between_looks and effort.bargaining <= steps_between_looks
+}
+
 // Only a first try takes all the steps at once. A waiter has to keep looking at the lab.
 fn Waiter.turn(self, effort: Effort) -> Effort {
   if not @has_waited { return effort }
@@ -324,6 +328,8 @@ spec fn was_missed(ours: Mark) -> Bool {
 // Tries matches among the free routers, until it holds one or there's none left.
 fn Waiter.try_to_take(edit self, folder: io.Folder) -> Attempt {
   claim if succeeds and result is :blocked(_) { locks.holds_nothing() }
+  claim before search.find { locks.holds_nothing() }
+  claim before search.find(effort: effort) { is_short(effort) or not old @has_waited }
   claim if (old self).is_search_due() { @is_search_due() }
   claim @own_mark is none or @own_mark?.mark == (old @own_mark)?.mark
   claim if (old @own_mark)?.mark is some(was) and @own_mark is none { was_missed(was) }
@@ -342,11 +348,18 @@ fn Waiter.try_to_take(edit self, folder: io.Folder) -> Attempt {
   }
 
   claim if succeeds and result is :granted(grant) {
-    after locks.take_all returned :held(_) { withdrawals.found_none(grant.lab, grant.arrangement) }
+    withdrawals.found_none(grant.lab, grant.arrangement)
+      and after locks.take_all returned :held(_) {
+        withdrawals.found_none(grant.lab, grant.arrangement)
+      }
   }
 
   claim if succeeds and result is :granted(_) {
     after withdrawals.find_in returned _ { marks.live returned _ }
+  }
+
+  claim if succeeds and result is :granted(_) {
+    marks.live returned _ and after locks.take_all returned :held(_) { marks.live returned _ }
   }
 
   var collisions = List<Text>()
@@ -431,6 +444,7 @@ fn Waiter.seek_target(edit self, deadline: MonotonicTime) {
   claim (fails Failure { kind: :impossible, .. }) == (search.find_in_whole_lab returned :impossible)
   claim fails == (search.find returned :impossible and not @needs_withdrawn)
   claim if (old self).is_search_due() { search.find_in_whole_lab called }
+  claim if fails { last search.find(searched) returned _ and searched == @lab }
 
   if @target is not none or @needs_withdrawn { return }
   effort = @turn(Effort { steps: @target_effort else return })
@@ -501,6 +515,10 @@ spec fn was_weighed(lab: Lab, request: Request) -> Bool {
     or search.with_routers(lab, request, _) returned some(_)
 }
 
+spec fn is_first_try() -> Bool {
+  Waiter.plan_and_pause never called and marks.place never called
+}
+
 // The lab has been replaced since any search that ruled the request out.
 spec fn is_no_refusal_owed() -> Bool {
   after search.find_in_whole_lab returned :impossible { inputs.LabFile.refresh returned true }
@@ -540,10 +558,7 @@ pub fn borrow(lab_path: Path, lock_folder: Path, request: Request, patience: Pat
   claim if fails Failure { kind: :impossible, .. } { report.refusal called }
 
   // Once it has begun to wait, no search keeps it from the lab for long, whatever its effort.
-  claim before search.find(effort: effort) {
-    max(effort.steps, effort.bargaining) <= steps_between_looks
-      or (pause never called and marks.place never called)
-  }
+  claim before search.find(effort: effort) { is_short(effort) or is_first_try() }
 
   // A waiting script holds no equipment, whether it's pausing, searching or about to try again.
   claim before pause { locks.holds_nothing() }
@@ -597,6 +612,7 @@ pub fn borrow(lab_path: Path, lock_folder: Path, request: Request, patience: Pat
     invariant last inputs.read_lab returned latest and latest.lab == waiter.lab
 
     invariant is_no_refusal_owed()
+    invariant waiter.has_waited or is_first_try()
 
     // Until the first search of the whole lab, one is due.
     invariant search.find_in_whole_lab called or waiter.is_search_due()

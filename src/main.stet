@@ -84,9 +84,16 @@ Options is cli.Cli {
   lab as "--lab FILE", locks as "--locks FOLDER", effort as "--effort STEPS", action as "COMMAND"
 }
 
-fn check(lab_path: Path, take lab_file: inputs.LabFile, request: requests.Request, effort: Effort) {
-  var solver = solving.Solver()
+fn check(lab_path: Path, request_path: Path, pins: requests.Pins, effort: Effort) {
+  claim if fails Failure { kind: :impossible, .. } {
+    report.refusal called and inputs.is_checked_since_search()
+  }
+
+  var lab_file = read_lab(lab_path), solver = solving.Solver()
+  request = read_request(request_path, pins)
   loop {
+    invariant last inputs.read_lab returned latest and latest.lab == lab_file.lab
+
     match search.find_in_whole_lab(
       lab_file.lab,
       request,
@@ -203,8 +210,7 @@ fn perform(options: Options) -> u8 {
         patience(waiting, options.effort),
       )
     }
-    :check(request, using) =>
-      check(lab_file, read_lab(lab_file), read_request(request.path(), using.pins), options.effort)
+    :check(request, using) => check(lab_file, request.path(), using.pins, options.effort)
     :status => print_status(read_lab(lab_file).lab, io.Folder.open_to_edit(lock_folder(options)))
     :withdraw(pieces, how) => service.withdraw(
       read_lab(lab_file).lab,

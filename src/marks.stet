@@ -15,7 +15,6 @@ pub data Mark {
   ticket: u32,
   pid: Int,
   routers: List<Text>,
-  // It never has both.
   plan: Plan? = none,
   reservation: Reservation? = none,
 }
@@ -45,6 +44,7 @@ pub data Outlook {
 
 // This script's own mark, which dies when it's dropped.
 pub type OwnMark { pub readonly mark: Mark, file: io.File }
+  claim @mark.plan is none or @mark.reservation is none
 
 // Two marks that are made at the same moment may have the same ticket.
 pub fn Mark.is_before(self, other: Mark) -> Bool {

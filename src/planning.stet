@@ -89,6 +89,7 @@ fn Waiter.best_in(edit self, prospect: Prospect, effort: Effort) -> search.Answe
 fn Waiter.choose_plan(edit self, prospect: Prospect, deadline: MonotonicTime) -> Bool {
   proved require @is_current(prospect)
   claim if result and @plan is some(plan) { prospect.allows(plan) }
+  claim before search.find(effort: given) { is_short(given) or not old @has_waited }
 
   if @planned_for == prospect { return true }
   effort = @turn(Effort { steps: @target_effort else @effort })

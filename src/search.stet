@@ -106,6 +106,8 @@ pub fn find_in_whole_lab(
 ) -> Answer {
   claim if result is :found(arrangement) { satisfies(lab, request, arrangement) }
 
+  claim last find(searched) returned _ and searched == lab
+
   // A request is never called impossible if the lab could satisfy it.
   claim if result is :impossible {
     every arrangement: Arrangement { not satisfies(lab, request, arrangement) }
