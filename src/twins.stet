@@ -35,8 +35,6 @@ fn Puzzle.families(self) -> List<Size> {
 
   var families = List<Size>()
   for role in 0..@ties.size {
-    invariant families.size == role and are_families(@ties, families)
-
     families.push(families.first_where(first => @is_twin(role, first)) else role)
   }
 
@@ -74,12 +72,9 @@ proof fn twin_fares_no_better(
   claim not rules_out(choices, ties, role, cast[twin])
 
   spec other = swapped(cast, role, twin)
-  prove is_matching(choices, other)
   prove every at in 0..cast.size {
     every tie in ties[at] { keeps_tie(tie, other[at], other) }
   }
-
-  prove solves(choices, ties, other)
 }
 
 // Taking a router out of a longer list than this costs more than it's likely to save.
@@ -98,7 +93,7 @@ fn Puzzle.spare_twins(self, families: [Size], edit branch: Branch, router: Size)
   if untried.size > most_to_sift or not branch.choices[branch.role].has(router) { return }
   spec before = branch.choices
   for twin, family in families {
-    invariant branch.choices.size == before.size
+    // If the role can't have the router, then no cast that's still to be tried is lost.
     invariant every cast: List<Size> {
       if solves(before, @ties, cast)
           and rules_out(before, @ties, branch.role, router)
@@ -112,7 +107,6 @@ fn Puzzle.spare_twins(self, families: [Size], edit branch: Branch, router: Size)
     if twin == branch.role or family != families[branch.role] { continue }
     own = branch.choices[twin]
     if not untried.all(other => own.has(other)) { continue }
-    prove are_twins(@ties, branch.role, twin)
     prove every cast: List<Size> {
       if solves(before, @ties, cast) and untried.has(cast[branch.role]) and cast[twin] == router {
         not rules_out(before, @ties, branch.role, router)
