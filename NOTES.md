@@ -103,7 +103,7 @@ None.
   two seconds start again.
 - If restores overlap, each marked waiter's mark is on all the routers that come back, and on the router
   of each port that does, until it has chosen. That's usually a few hundredths of a second, but lasts
-  while the waiter is suspended, if that happens after it has seen both restores.
+  while the waiter is suspended, if it was suspended during the overlap.
 - If a router that a waiter has chosen becomes unusable or is withdrawn while `restore` waits, the waiter
   drops that choice at its next look, even if it hasn't found another.
 - A piece that's withdrawn again while `restore` waits stays withdrawn. `restore` says so, and exits

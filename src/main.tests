@@ -2626,3 +2626,19 @@ test "a script doesn't lock a router for an instant if it came back under a mark
     expect FileControl.flock.calls.count(call => call.args.mode == :exclusive) == locks_so_far
   })
 }
+
+test "once restores no longer overlap, a waiter that's suspended keeps nobody from a router it didn't choose" {
+  with_lab(() => {
+    write_file("needs-elm", needs_elm)
+    write_file("macsec", Job.macsec.request)
+    withdraw("ash elm oak")
+    waiter = queue("needs-elm", "suspended")
+    stalled = stalled_restore("oak")
+    restore("ash")
+    wait(1s)
+    waiter.signal(:stop)
+    stalled.signal(:cont)
+    expect stalled.wait_for_exit(2s) == 0
+    expect run_command("run --wait 0s macsec true") == CommandResult {}
+  })
+}

@@ -42,6 +42,8 @@ pub data Outlook {
   unsettled: Int,
 }
 
+pub fn Outlook.has_reservations(self) -> Bool { @ahead.any(mark => mark.reservation is not none) }
+
 // This script's own mark, which dies when it's dropped.
 pub type OwnMark { pub readonly mark: Mark, file: io.File }
   claim @mark.plan is none or @mark.reservation is none

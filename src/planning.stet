@@ -170,7 +170,8 @@ fn Waiter.still_to_choose_from(self, folder: io.Folder) -> Set<Text> {
 }
 
 // A piece is offered once it's back, and each of the marks `ahead` has chosen whether to have it.
-fn Waiter.reserve(edit self, folder: io.Folder, pieces: Set<Text>, ahead: [Mark]) {
+// Returns how many of them are still to choose, or may have to if none is back yet.
+fn Waiter.reserve(edit self, folder: io.Folder, pieces: Set<Text>, ahead: [Mark]) -> Size {
   claim has_same_place(@own_mark, old @own_mark)
   claim if succeeds { @own_mark?.mark.plan is none }
 
@@ -180,12 +181,13 @@ fn Waiter.reserve(edit self, folder: io.Folder, pieces: Set<Text>, ahead: [Mark]
     own.reserve(marks.Reservation { pieces: pieces.keys(), notices })
   }
 
-  @offered = pieces.difference(marks.reserved_by(ahead))
-    .filter(piece => not withdrawals.is_withdrawn(folder, piece))
+  back = pieces.filter(piece => not withdrawals.is_withdrawn(folder, piece))
+  @offered = back.difference(marks.reserved_by(ahead))
+  ahead.count(mark => back.is_empty() or marks.reserved_by([mark]).has_any(back))
 }
 
-// Spends the time until the next look. If the last one found notices, it keeps the mark's plan up
-// to date meanwhile, which costs much less than a look does in a large lab.
+// Spends the time until the next look. If the last one found notices, it keeps the mark's plan or
+// reservation up to date meanwhile, which costs much less than a look does in a large lab.
 fn Waiter.plan_and_pause(edit self, folder: io.Folder, time: Duration, deadline: MonotonicTime) {
   claim has_same_place(@own_mark, old @own_mark)
 
@@ -229,11 +231,8 @@ fn Waiter.plan_and_pause(edit self, folder: io.Folder, time: Duration, deadline:
     if outlook.ahead.size != @place_in_queue { return }
 
     var until_due = time_per_choice
-    reserving = outlook.ahead.count(mark => mark.reservation is not none)
-    if @notices.size > 1 or reserving > 0 or own?.reservation is not none {
-      @reserve(folder, reserved, outlook.ahead)
-      until_due = time_per_choice * (1 + reserving)
-    } else if @choose_plan(@prospect(withdrawn, outlook.ahead), deadline) {
+    can_plan = @notices.size == 1 and kept.is_empty() and not outlook.has_reservations()
+    if can_plan and @choose_plan(@prospect(withdrawn, outlook.ahead), deadline) {
       @publish(marks.Plan {
         routers: @plan?.router_names(@lab) else [],
         awaited: @awaited(returning),
@@ -241,6 +240,8 @@ fn Waiter.plan_and_pause(edit self, folder: io.Folder, time: Duration, deadline:
       })
 
       until_due = if outlook.unsettled == 0 { forever } else { time_per_choice * outlook.unsettled }
+    } else if not can_plan or @own_mark?.mark.reservation is not none {
+      until_due = time_per_choice * max(@reserve(folder, reserved, outlook.ahead), 1)
     }
 
     pause(min(until_due, next_look - Clock.monotonic()))

@@ -140,8 +140,8 @@ const time_in_all = 1.95s
 
 fn is_wait_over(folder: io.Folder, waited: Duration) -> Bool {
   outlook = marks.foresee(folder, restorations.live(folder, folder.list_names()), none)
-  are_reserving = outlook.ahead.any(mark => mark.reservation is not none)
-  outlook.unsettled == 0 or waited >= if are_reserving { time_to_reserve } else { time_to_plan }
+  limit = if outlook.has_reservations() { time_to_reserve } else { time_to_plan }
+  outlook.unsettled == 0 or waited >= limit
 }
 
 // Waits until every marked waiter has a plan or a reservation, or the time is over. Returns false
