@@ -101,9 +101,9 @@ None.
 - While `restore` waits, the pieces are still withdrawn, and no mark has moved for them. If it's
   suspended then, it keeps nobody out, and the pieces can be restored by another. When it's resumed, its
   two seconds start again.
-- If restores overlap, each marked waiter's mark is on all the routers that come back, and on the router
-  of each port that does, until it has chosen. That's usually a few hundredths of a second, but lasts
-  while the waiter is suspended, if it was suspended during the overlap.
+- If restores overlap, then from when a piece is back until a marked waiter has chosen, its mark is also on
+  that router, or that port's router, and on those that earlier marks were on. That's usually a few
+  hundredths of a second, but lasts while the waiter is suspended, if it was suspended during the overlap.
 - If a router that a waiter has chosen becomes unusable or is withdrawn while `restore` waits, the waiter
   drops that choice at its next look, even if it hasn't found another.
 - A piece that's withdrawn again while `restore` waits stays withdrawn. `restore` says so, and exits

@@ -2642,3 +2642,24 @@ test "once restores no longer overlap, a waiter that's suspended keeps nobody fr
     expect run_command("run --wait 0s macsec true") == CommandResult {}
   })
 }
+
+test "when restores overlap, a router that one mark leaves goes to the next, whoever looks first" {
+  with_lab(() => while_stranger_holds("birch", () => while_stranger_holds("cedar", () => {
+    write_file("fast-pair", Job.pair.request)
+    write_file("mx", Job.mx204.request)
+    withdraw("ash")
+    _ = queue("fast-pair", "first")
+    second = queue("mx", "second")
+    _ = queue("mx", "third")
+    _stalled = stalled_restore("ash")
+    _sleeper = mark_of_sleeper()
+    restoring = start_command("restore ash")
+    wait(1s)
+    second.signal(:stop)
+    expect restoring.wait_for_exit(1s) == 0
+    expect first_arguments() == ["first"]
+    second.signal(:cont)
+    wait(400ms)
+    expect first_arguments() == ["first", "second"] and grants() == ["ash oak", "elm"]
+  })))
+}

@@ -24,10 +24,15 @@ pub data Mark {
 // in which they were chosen.
 pub data Plan { routers: List<Text>, awaited: List<Text>, basis: Text }
 
-// If restores overlap, no plan can tell which of them will finish. So the mark is also on the
-// router of each of these pieces, from the moment that it's back until the waiter has chosen.
-// `notices` has the names of those that the waiter has seen.
-pub data Reservation { pieces: List<Text>, notices: List<Text> }
+// If restores overlap, no plan can tell which of them will finish. So from the moment that one of
+// these pieces is back until the waiter has chosen, the mark is also on that piece's router.
+pub data Reservation {
+  pieces: List<Text>,
+  // It's then on these routers too, which the marks ahead were on and may leave.
+  marked_ahead: List<Text>,
+  // The names of the notices that the waiter has seen.
+  notices: List<Text>,
+}
 
 pub fn reserved_by(marks: [Mark]) -> Set<Text> {
   Set.of(marks.flat_map(mark => mark.reservation?.pieces else []))
@@ -85,8 +90,8 @@ const reservation_label = "reserved: "
 // meanwhile.
 fn contents(routers: [Text], plan: Plan? = none, reservation: Reservation? = none) -> Text {
   first = routers.join(" ")
-  if reservation is some(Reservation { pieces, notices }) {
-    return "{first}\n{reservation_label}{notices.join(" ")}\n{pieces.join(" ")}\n"
+  if reservation is some(Reservation { pieces, marked_ahead, notices }) {
+    return "{first}\n{reservation_label}{notices.join(" ")}\n{pieces.join(" ")}\n{marked_ahead.join(" ")}\n"
   }
 
   Plan { routers: chosen, awaited, basis } = plan else return "{first}\n\n"
@@ -96,9 +101,10 @@ fn contents(routers: [Text], plan: Plan? = none, reservation: Reservation? = non
 fn words_of(line: Str) -> List<Text> { line.words().map(word => copy word) }
 
 fn parse_reservation(lines: [Str]) -> Reservation? {
-  [_, heading, pieces, ..] = lines else return none
+  [_, heading, pieces, marked_ahead, ..] = lines else return none
   Reservation {
     pieces: words_of(pieces),
+    marked_ahead: words_of(marked_ahead),
     notices: words_of(try heading.strip_prefix(reservation_label)),
   }
 }
@@ -142,11 +148,14 @@ fn Plan.is_in_force(self, folder: io.Folder, returning: Set<Text>) -> Bool {
   @awaited.any(piece => not withdrawals.is_withdrawn(folder, piece)) and @is_met(folder, returning)
 }
 
-// Returns the routers of the pieces that are back, apart from any that's itself withdrawn. A cable
-// can't be granted without the router at either end.
+// Returns the routers that it now puts the mark on. None of them is withdrawn.
 fn Reservation.routers(self, names: [Text]) -> Set<Text> {
   back = withdrawals.without_records(names, @pieces)
-  Set.of(withdrawals.without_records(names, back.map(piece => copy piece.cut(':').0)))
+  if back.is_empty() { return Set() }
+
+  // A cable can't be granted without the router at either end.
+  routers = back.map(piece => copy piece.cut(':').0) + @marked_ahead
+  Set.of(withdrawals.without_records(names, routers))
 }
 
 // Returns the marks whose waiters are still waiting, earliest first.

@@ -175,14 +175,14 @@ test "a reservation puts the mark on each piece's router once it's back, and rep
   withdraw(folder, pieces + ["d"])
   var own = place(folder, ["a"])
   own.set_plan(Plan { routers: ["a-long-name"], awaited: ["b"], basis: "0" })
-  own.reserve(Reservation { pieces, notices: ["one", "two"] })
+  own.reserve(Reservation { pieces, marked_ahead: ["d", "f"], notices: ["one", "two"] })
   own.move_to(["e"])
   expect live(folder) == [own.mark]
 
   withdrawals.restore(folder, ["b"])
-  expect marked(live(folder)) == ["e b"]
+  expect marked(live(folder)) == ["e b f"]
   withdrawals.restore(folder, pieces)
-  expect marked(live(folder)) == ["e b c"]
+  expect marked(live(folder)) == ["e b c f"]
   own.set_plan(none)
   expect live(folder) == [own.mark] and marked(live(folder)) == ["e"]
 }
@@ -191,7 +191,7 @@ test "a reservation settles its mark for the notices that it has seen, and no pl
   folder = io.Folder.open_or_create("locks")
   (one, two) = (Notice { name: "one", pieces: ["a"] }, Notice { name: "two", pieces: ["b"] })
   var first = place(folder, []), second = place(folder, [])
-  first.reserve(Reservation { pieces: ["a"], notices: ["one"] })
+  first.reserve(Reservation { pieces: ["a"], marked_ahead: [], notices: ["one"] })
   second.set_plan(Plan {
     routers: [],
     awaited: ["a"],
@@ -200,7 +200,7 @@ test "a reservation settles its mark for the notices that it has seen, and no pl
 
   expect foresee(folder, [one], none).unsettled == 1
 
-  second.reserve(Reservation { pieces: ["a", "b"], notices: ["one", "two"] })
+  second.reserve(Reservation { pieces: ["a", "b"], marked_ahead: [], notices: ["one", "two"] })
   expect foresee(folder, [one], none).unsettled == 0
   expect foresee(folder, [one, two], none).unsettled == 1
 }

@@ -176,12 +176,21 @@ fn Waiter.reserve(edit self, folder: io.Folder, pieces: Set<Text>, ahead: [Mark]
   claim if succeeds { @own_mark?.mark.plan is none }
 
   (@plan, @planned_for) = (none, none)
-  notices = @notices.map(notice => notice.name)
+  back = pieces.filter(piece => not withdrawals.is_withdrawn(folder, piece))
+  var marked_ahead = Set.of(ahead.flat_map(mark => mark.routers))
   if edit @own_mark is some(own) {
-    own.reserve(marks.Reservation { pieces: pieces.keys(), notices })
+    // Those ahead may have left their routers already.
+    if not back.is_empty() {
+      marked_ahead.extend(own.mark.reservation?.marked_ahead else [])
+    }
+
+    own.reserve(marks.Reservation {
+      pieces: pieces.keys(),
+      marked_ahead: marked_ahead.keys(),
+      notices: @notices.map(notice => notice.name),
+    })
   }
 
-  back = pieces.filter(piece => not withdrawals.is_withdrawn(folder, piece))
   @offered = back.difference(marks.reserved_by(ahead))
   ahead.count(mark => back.is_empty() or marks.reserved_by([mark]).has_any(back))
 }
