@@ -258,9 +258,8 @@ pub type Solver { long_searches: List<Search> = [] }
 
 pub fn Solver.new() -> Solver { Solver {} }
 
-// A waiter takes turns at up to six searches, so this leaves room for the lab to change and change
-// back.
-const searches_kept = 16
+// A waiter takes turns at up to six searches. Each can take 30 MB in a lab of 5,000 routers.
+const searches_kept = 8
 
 // Each tie has to be listed under both of its roles.
 pub fn Solver.solve(edit self, puzzle: Puzzle, effort: Effort) -> Outcome {
