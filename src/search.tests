@@ -230,3 +230,11 @@ test "the hunt ends at the greatest effort, in a fabric whose routers are all al
   pairs = List.filled_by(size, i => "router a{i}\nrouter b{i}\ncable a{i} b{i}")
   expect spines_taken(fabric(size, 48), pairs, Effort.whole(Int.max_value())) == size
 }
+
+test "too many pairs for a fabric's spines are refused at the default effort" {
+  (spines, leaves) = each((4, 20), (5, 48))
+  pairs = List.filled_by(spines + 1, i => "router a{i}\nrouter b{i}\ncable a{i} b{i}")
+  (lab, request) = (labs.parse(fabric(spines, leaves).join("\n")), requests.parse(pairs.join("\n")))
+  var solver = Solver()
+  expect find_in_whole_lab(lab, request, default_effort, edit solver) == :impossible
+}

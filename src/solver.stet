@@ -1,6 +1,6 @@
 // A backtracking search that casts a router in each role. It sees only numbers, so features and
 // cables have to be turned into a Puzzle first.
-part twins
+part alike, twins
 
 import ./matching { Choices, is_matching }
 
@@ -116,13 +116,6 @@ fn Puzzle.lowest_price(self, choices: [Choices]) -> Int {
   @price_of(matching.cheapest(choices, @prices))
 }
 
-// Whether two routers could swap places in any cast, at the same price.
-fn Puzzle.are_alike(self, choices: [Choices], one: Size, other: Size) -> Bool {
-  @prices[one] == @prices[other]
-    and choices.all(own => own.has(one) == own.has(other))
-    and @ties.all(own => own.all(tie => tie.partners[one] == tie.partners[other]))
-}
-
 spec fn is_unsolvable(choices: [Choices], ties: [List<Tie>]) -> Bool {
   every cast: List<Size> { not solves(choices, ties, cast) }
 }
@@ -143,14 +136,6 @@ spec fn Branch.is_dead_end(self, ties: [List<Tie>]) -> Bool {
       every at in @tried..@routers.size { @role >= cast.size or cast[@role] != @routers[at] }
     }
   }
-}
-
-// Passes over the next routers if they'd do no better than `router`, and returns how many it did.
-fn Puzzle.skip_alike(self, edit branch: Branch, router: Size) -> Size {
-  untried = branch.routers[branch.tried..]
-  alike = untried.find_where(next => not @are_alike(branch.choices, router, next)) else untried.size
-  branch.tried += alike
-  alike
 }
 
 type Finding = nothing | cast(List<Size>) | branch(Branch)
@@ -184,7 +169,7 @@ type Search {
   steps_taken: Int = 0,
   steps_allowed: Int = 0,
 }
-  claim are_families(@puzzle.ties, @families)
+  claim are_families(@puzzle.ties, @families) and go_both_ways(@puzzle.ties)
 
   // However often it's stopped, it loses no part of the puzzle.
   claim if @best is none and are_dead_ends(@branches, @puzzle.ties) {
@@ -198,6 +183,7 @@ spec fn are_dead_ends(branches: [Branch], ties: [List<Tie>]) -> Bool {
 fn Search.new(take puzzle: Puzzle) -> Search {
   claim identical(result.puzzle, old puzzle)
 
+  if not puzzle.has_two_way_ties() { panic("a cable has no direction") }
   (families, steps_taken) = (puzzle.families(), puzzle.choices.size)
   match puzzle.examine(puzzle.first_choices(), List.filled(puzzle.choices.size, true), none) {
     :nothing => Search { puzzle, families, steps_taken }
@@ -214,12 +200,7 @@ fn Search.try_next(edit self) {
   finding = @puzzle.examine(choices, branch.is_open, @best.map(cast => @puzzle.price_of(cast)))
   @steps_taken += branch.choices.size
   branch.tried += 1
-
-  // A hunt would never end if it tried each of a fabric's leaves in each role.
-  if @best is not none {
-    @steps_taken += @puzzle.skip_alike(edit branch, router) * branch.choices.size
-  }
-
+  @steps_taken += @puzzle.skip_alike(edit branch, router) * branch.choices.size
   @puzzle.spare_twins(@families, edit branch, router)
   if branch.tried < branch.routers.size { @branches.push(branch) }
 

@@ -41,8 +41,9 @@ fn Puzzle.families(self) -> List<Size> {
   families
 }
 
-spec fn stand_in(role: Int, one: Size, other: Size) -> Int {
-  if role == one { other } else if role == other { one } else { role }
+// What a role or a router becomes when `one` and `other` are swapped.
+spec fn stand_in(at: Size, one: Size, other: Size) -> Size {
+  if at == one { other } else if at == other { one } else { at }
 }
 
 spec fn swapped(cast: [Size], one: Size, other: Size) -> [Size] {

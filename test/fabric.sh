@@ -18,12 +18,15 @@ within() {
 }
 marked() { [ "$("$PROGRAM" status | grep -c marked)" = "$1" ]; }
 
-# Replaces the lab with so many spines, each cabled to so many leaves.
+# Replaces the lab with so many spines, each cabled to so many leaves. If it's `uneven`, each leaf
+# lacks a cable, so that the search can't take it for the one before.
 fabric() {
   {
     seq -f 'router s%g spine' $1
     seq -f 'router l%g leaf' $2
-    for s in $(seq $1); do for l in $(seq $2); do echo "cable s$s:$l l$l:$s"; done; done
+    for s in $(seq $1); do for l in $(seq $2); do
+      if [ "${3-}" != uneven ] || [ $((l % $1 + 1)) != $s ]; then echo "cable s$s:$l l$l:$s"; fi
+    done; done
   } > new
   mv new lab
 }
@@ -33,14 +36,17 @@ pairs 6 > six
 
 huge='--effort 100000000000'
 
-echo "A job that a withdrawal leaves undecided starts after the restore."
-fabric 6 48
-"$PROGRAM" withdraw --reason fan s6
-"$PROGRAM" run --mark-after 0s six -- touch ran 2> log &
-within 30 test -s log
-"$PROGRAM" restore s6
-within 5 test -e ran
-wait $!
+echo "A job starts after the restore that it needs, whether or not it has decided that it does."
+for kind in even uneven; do
+  fabric 6 48 $kind
+  "$PROGRAM" withdraw --reason fan s6
+  "$PROGRAM" run --mark-after 0s six -- touch ran 2> log &
+  within 30 test -s log
+  "$PROGRAM" restore s6
+  within 5 test -e ran
+  wait $!
+  rm log ran
+done
 
 echo "A mark leaves a withdrawn router even if its waiter's effort would last for hours."
 exec 8> locks/s1.lock
@@ -61,7 +67,7 @@ exec 8>&-
 echo "A refusal goes by the lab as it is when a long search ends."
 for edit in '5 20 0' '4 19 69'; do
   set -- $edit
-  fabric 4 20
+  fabric 4 14 uneven
   "$PROGRAM" run $huge five true 2> log &
   sleep 0.4
   fabric $1 $2
