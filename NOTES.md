@@ -48,8 +48,6 @@ None.
   before an unknown router.
 - A request that the search can't decide is queued. It keeps a core busy, and can't mark. Its search goes
   on from one look to the next, and starts again only if a change in the lab bears on it.
-- Only a script's first try searches for its whole `--effort` without looking at the lab. After that it
-  looks every few tenths of a second, at any effort.
 - Each set of free routers is searched for `--effort` in all, and the search starts again when they change.
   So a waiter can miss a free match. It then says that the search is undecided.
 - Waiters look about five times a second, and those without marks are served in no particular order.

@@ -34,7 +34,7 @@ Features are any words that you like, and a router's model counts as one. `#` be
 | `--use ROLE=ROUTER` | Has that router play that role. It can be repeated for other roles, and `check` takes it too |
 | `--wait TIME` | Gives up after this long, such as `10m`, or `0s` to try once. The default is never |
 | `--mark-after TIME` | After this long (`1m` by default), marks one arrangement. Other scripts then leave its routers alone as they come free, unless they marked earlier |
-| `--effort STEPS` | How far a search goes before it's undecided. The default takes about half a second |
+| `--effort STEPS` | How far a search goes before it's undecided. The default, 10000000, takes a second or two. More also lengthens the hunt for a cheaper match |
 
 | The command's variable | |
 |-|-|
@@ -47,6 +47,26 @@ The exit code is the command's. testbed's own are 2 for bad usage, 65 for a bad 
 for an impossible request, 74 for trouble with the lock folder or if every match needs an unusable
 router, 75 for giving up, and 126 or 127 if the command can't be run. It's 101 if `check` or `status`
 can't write its output. A command can be passed at most 64 routers.
+
+## What the search can miss
+The search first looks for any match, and then hunts for a cheaper one, which has commoner models. It
+saves most work on roles that are cabled to the same others, such as a fan's edges, and on routers that
+are listed together and cabled to the same others, such as a fabric's leaves. With 8 spines and 48 leaves
+that are also cabled in pairs, each fan of 2 to 4 hubs and 2 to 12 edges gets its cheapest match at once.
+These limits remain:
+
+- **A request can be undecided though the lab has a match.** That can happen to a ring of dozens of
+  routers in a large, sparse lab. In a small one, it can happen if many roles are nearly the same, as when
+  each of a fan's eight edges has another router beyond it, and the spines aren't all cabled alike. `check`
+  then gives 75, and `run` searches on while it waits. More `--effort` helps, and so may `--use`.
+- **A match can be dearer than it need be,** and may take every spine. The hunt has a hundredth of
+  `--effort`, and at least 100,000 steps. That can be too few for such roles, or for a fan among a thousand
+  paired leaves. With a very large effort, a hunt can take minutes. Once a script is waiting, its hunts stop
+  at a million steps.
+
+A script's first try searches for its whole effort. After that it searches in short turns, and looks at
+the lab in between, however long it stays undecided. So in a lab of this size it acts on a withdrawal, a
+restore, an edit or a freed router within a few seconds.
 
 ## Running a test again on the same routers
     ./testbed run --use a=oak examples/triangle.txt -- printenv TESTBED_ROUTERS
@@ -126,10 +146,15 @@ taken, and lists the pieces below its table. A user who isn't in /etc/passwd is 
 If any script has a mark, `restore` first lets the marked waiters choose, in the order of their marks,
 and then puts the pieces back. So when it returns, those marks are in force, and any free router that
 they don't need can be had at once. That usually adds about 0.3 s, and at most two seconds, inside a
-test command too. If it's killed while it waits, the pieces stay withdrawn. These limits remain:
+test command too. If it's suspended or killed while it waits, the pieces stay withdrawn, and no mark
+loses its turn. If restores overlap, the marks cover all the pieces as they come back, and `restore` waits
+for their waiters to choose after that. These limits remain:
 
-- A waiter that hasn't chosen within 1.8 s may be passed. That can happen if it's suspended or in a
-  long search, or if the machine is too busy, as four cores are with about 200 marked waiters.
+- A waiter that hasn't chosen within 1.8 s, or seen overlapping restores within 1.5 s, may be passed. That
+  can happen if it's suspended or its search is undecided, or if the machine is too busy, as four cores
+  are with about 200 marked waiters.
+- After restores that overlap, a router that no mark needs can still be marked when `restore` returns.
+  That lasts a moment if dozens of waiters have to choose, or until it goes on if one was suspended then.
 - If `restore` is killed after it has put back some of its pieces but not all, a waiter that chose one of
   the rest may be passed too. If it's suspended in that instant, the waiters wait for it.
 
@@ -157,10 +182,16 @@ would meet them. That it does grant is only tested.
   *Only tested:* that giving one back frees it, backing out with only some of the routers taken, that a
   look at a router leaves no lock, and that a `run` inside a test never waits.
 - **A refusal is deserved.** It's proved that a request is called impossible only if nothing in the whole
-  lab satisfies it. `run` tries it against the whole lab before it waits, and again after each edit, and
-  refuses it once that search rules it out. It says that every match is in use only if a search has
-  proved that the routers that it found free have none.
-  *Only tested,* on small random labs: that the search reaches an answer, and picks the commonest models.
+  lab satisfies it, however often the search was stopped and whatever it passed over as alike. `run` and
+  `check` look at the lab file again after that search, and refuse only if they find the same lab. `run`
+  tries a request against the whole lab before it waits, and again after each edit, and doesn't queue one
+  that the search has ruled out. It says that every match is in use only if a search has proved that the
+  routers that it found free have none.
+  *Only tested:* telling whether the lab file has changed, and, on small random labs and on fans in
+  fabrics, that the search reaches an answer and picks the commonest models.
+- **A waiter keeps looking.** It's proved that once a script has begun to wait, no turn at a search is
+  allowed more than a million steps to find a match, and as many to hunt for a cheaper one.
+  *Only tested:* that the search keeps to that, how long it takes, and that a long search still ends.
 - **Bad lock files are blamed fairly.** It's proved that `run` says that every match needs an unusable
   router only if the lab has matches, and each needs a router that it found unusable. A waiter never aims
   its mark at such a router, which is checked on every search.
@@ -178,17 +209,15 @@ would meet them. That it does grant is only tested.
   during a `restore` (see below). The proofs about refusals and a mark's place hold whatever is withdrawn.
   *Only tested:* damaged records, that a withdrawal outlasts a kill or a power cut, how soon a mark
   moves, and what `status` shows.
-- **Restored pieces go to the marks in order.** This is only tested, and it can fail if two restores
-  overlap and one is suspended or killed (REVIEWS.md). It's proved that a script reads the marks after
+- **Restored pieces go to the marks in order.** This is only tested, also beside restores that are
+  suspended or killed. It's proved that a script reads the marks after
   the withdrawals, so it can't see a piece as restored and go by marks from before that. It's also proved
   that choosing during a `restore` costs a mark no place, and that the proofs about a grant still hold.
 - **A restoration moves no mark onto a router that stays out.** It's proved that a waiter never chooses a
   router that it found unusable, or withdrawn and not being restored, and that it drops such a choice when
-  it next chooses. A router counts as being restored even while its `restore` is suspended, so a mark can
-  then be on a withdrawn router (REVIEWS.md). That the choice avoids *cables* that stay withdrawn is
-  neither proved nor tested, though such a cable is never granted.
-  *Only tested:* working out which routers stay withdrawn, how soon a waiter chooses again, and when its
-  choice takes effect.
+  it next chooses.
+  *Only tested:* working out which routers stay withdrawn, that the choice avoids *cables* that do, how
+  soon a waiter chooses again, when its choice takes effect, and what its mark covers if restores overlap.
 - **A wait for tests to finish is honest.** It's proved that `withdraw --wait` withdraws the pieces before
   it looks at any router, and that its wait succeeds only once it has seen a free router for each piece.
   *Only tested:* that the wait is started for every piece that you name, which routers count for a piece,

@@ -1,4 +1,5 @@
 # Reviews
+Bugs 1 to 5 have since been fixed, and so has the gap in the checks. Bug 6 is open.
 
 ## 2027-01-09, at 9a2d955
 Two bugs were found. Both need a `restore` that doesn't finish while another one does. Nothing granted
