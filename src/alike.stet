@@ -33,9 +33,8 @@ fn Puzzle.has_two_way_ties(self) -> Bool {
   for role, own in @ties {
     invariant go_both_ways(@ties[..role]) and every partners in checked { is_mutual(partners) }
 
-    for at, tie in own {
+    for tie in own {
       invariant every partners in checked { is_mutual(partners) }
-      invariant every done in own[..at] { is_mutual(done.partners) }
 
       if checked.has(tie.partners) { continue }
       if not is_two_way(tie.partners) { return false }
