@@ -28,12 +28,14 @@ Features are any words that you like, and a router's model counts as one. `#` be
 ## Running a test
 `testbed run [OPTIONS] REQUEST -- COMMAND [ARGUMENT...]`
 
+Always write the `--`. Without it, testbed takes its own options out of the command.
+
 | Option | |
 |-|-|
 | `--lab FILE`, `--locks FOLDER` | In place of `TESTBED_LAB` and `TESTBED_LOCKS` |
 | `--use ROLE=ROUTER` | Has that router play that role. It can be repeated for other roles, and `check` takes it too |
 | `--wait TIME` | Gives up after this long, such as `10m`, or `0s` to try once. The default is never |
-| `--mark-after TIME` | After this long (`1m` by default), marks one arrangement. Other scripts then leave its routers alone as they come free, unless they marked earlier |
+| `--mark-after TIME` | After this long (`1m` by default), marks one arrangement. Other scripts then leave its routers alone as they come free, whatever their size, unless they marked earlier. `status` shows each mark's process |
 | `--effort STEPS` | How far a search goes before it's undecided. The default, 10000000, takes a second or two. More also lengthens the hunt for a cheaper match |
 
 | The command's variable | |
@@ -63,6 +65,8 @@ These limits remain:
   `--effort`, and at least 100,000 steps. That can be too few for such roles, or for a fan among a thousand
   paired leaves. With a very large effort, a hunt can take minutes. Once a script is waiting, its hunts stop
   at a million steps.
+- **An undecided waiter can need a lot of memory.** One for 64 routers, in a busy lab of 5,000, took about
+  310 MB.
 
 A script's first try searches for its whole effort. After that it searches in short turns, and looks at
 the lab in between, however long it stays undecided. So in a lab of this size it acts on a withdrawal, a
@@ -104,10 +108,12 @@ passed on unless the command has left the group. These limits remain:
 ## Sharing the lab
 Everyone has to use the same lock folder, on one machine. Make it writable by the lab's group, and
 not sticky. A router is taken while anyone has an flock on `NAME.lock` there, so other programs can
-take part with `flock`. They should take an exclusive lock, since `status` doesn't show a shared one,
-and wait a moment (`flock -w 1`), because testbed looks at a router by holding a shared lock for an
+take part with `flock`. They should take an exclusive lock. A shared one keeps scripts out, but `status`
+and `withdraw --wait` don't see it. They should also
+wait a moment (`flock -w 1`), because testbed looks at a router by holding a shared lock for an
 instant. Run `testbed status` after adding routers, which makes lock files that every user can open,
-and never remove one that's in use.
+and never remove one that's in use, or rename its router during a test. Either lets the router be granted
+again. Waiters follow edits to the lab, so replace its file by renaming.
 
 A router is *unusable* while its lock file is there but you can't open it for writing: it's a folder,
 link or pipe, or access is denied, as when another user's `flock` made it under umask 022. `run` passes
@@ -172,8 +178,7 @@ would meet them. That it does grant is only tested.
 - **A named router plays its role.** It's proved that a command only starts if each role that `--use`
   names has that router, and that the option adds nothing else to the request. The other proofs hold with
   `--use` too.
-  *Only tested:* reading the option, its messages, that `check` obeys it, and that answers without it are
-  as they were.
+  *Only tested:* reading the option, its messages, and that `check` obeys it.
 - **A router has one user.** It's proved that a script has an exclusive flock on each router that it's
   granted, and that after locking each file, it checked that nobody had removed or replaced it.
   *Only tested:* that check itself, and that the locks last as long as the command and keep others out.
