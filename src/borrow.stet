@@ -1,5 +1,5 @@
 // Gets hold of an arrangement, while other scripts and strangers try for the same routers.
-part planning
+part planning, surveying
 
 import io
 import system
@@ -31,16 +31,8 @@ pub type Grant {
 
 pub data Patience { wait: Duration, mark_after: Duration, effort: Int }
 
-// A collision may be with a script that was only looking, or that has backed out too. After this
-// many, a router counts as taken even though it looks free, as one with a shared lock does.
-const collisions_per_router = 3
-
 // A waiter doesn't see the lab while it searches. This many steps take about as long as a pause.
 const steps_between_looks = 1_000_000
-
-// For each of the lab's routers, how many come before this script: its holder, and earlier marks.
-// An unusable or withdrawn router counts as held.
-type Queues = List<Size>
 
 type Attempt = granted(Grant) | blocked(Queues)
 
@@ -53,12 +45,9 @@ type Waiter {
   solver: Solver = Solver(),
   // Whether its first try is over.
   has_waited: Bool = false,
-  // The routers that were unusable at the last survey.
-  unusable: Set<Size> = Set(),
+  seen: Survey = Survey {},
   // The routers that have been reported as unusable, so that each is only named once.
   named: Set<Text> = Set(),
-  // What was out of service at the last survey.
-  withdrawn: Withdrawn = Withdrawn {},
   // A match among the usable routers that's in service, which shows that the request is worth
   // waiting for. It's what gets marked.
   target: Arrangement? = none,
@@ -71,27 +60,26 @@ type Waiter {
   target_effort: Int?,
   // The routers that were free at the last search of them, if it proved that they have no match.
   ruled_out: List<Size>? = none,
-  // Which routers were held or unusable at the last survey.
-  is_held: List<Bool> = [],
-  // If this script had a mark then, how many were ahead, and the restorations that were under way.
-  place_in_queue: Size = 0,
-  notices: List<Notice> = [],
-  // The match that it has chosen for when their pieces are back, and what it went by.
+  // The match that it has chosen for when the notices' pieces are back, and what it went by.
   plan: Arrangement? = none,
   planned_for: Prospect? = none,
   // The pieces that it has reserved, and that were its to choose from before its last look.
   offered: Set<Text> = Set(),
 }
   claim if @target is some(target) { satisfies(@lab, @request, target) }
-  claim if @target is some(target) { avoids(target.routers, @unusable) }
-  claim if @target is some(target) { not @needs_withdrawn and @withdrawn.spares(target) }
+  claim if @target is some(target) { avoids(target.routers, @seen.unusable) }
+  claim if @target is some(target) { not @needs_withdrawn and @seen.withdrawn.spares(target) }
   claim if @plan is some(plan) { satisfies(@lab, @request, plan) }
   claim if @plan is some(plan) and @planned_for is some(prospect) { prospect.allows(plan) }
 
   // A withdrawal is only blamed if the usable routers have matches, and it's in the way of each.
-  claim if @needs_withdrawn { has_usable_match(@lab, @request, @unusable) }
-  claim if @needs_withdrawn { spares_no_match(@lab, @request, @unusable, @withdrawn) }
-  claim if @ruled_out is some(free) { search.has_no_match(@lab, @request, free, @withdrawn.cables) }
+  claim if @needs_withdrawn { has_usable_match(@lab, @request, @seen.unusable) }
+  claim if @needs_withdrawn {
+    spares_no_match(@lab, @request, @seen.unusable, @seen.withdrawn)
+  }
+  claim if @ruled_out is some(free) {
+    search.has_no_match(@lab, @request, free, @seen.withdrawn.cables)
+  }
 
 spec fn is_usable_match(
   lab: Lab,
@@ -159,65 +147,28 @@ fn Waiter.turn(self, effort: Effort) -> Effort {
 
 fn Waiter.target_names(self) -> List<Text> { @target?.router_names(@lab) else [] }
 
-fn Waiter.usable(self) -> List<Size> {
-  @lab.positions().filter(router => not @unusable.has(router))
-}
-
 // Looks for a match among the usable routers that has no withdrawn piece.
 fn Waiter.find_in_service(edit self, prices: [Int], effort: Effort) -> search.Answer {
   claim if result is :found(arrangement) {
-    is_usable_match(@lab, @request, @unusable, arrangement) and @withdrawn.spares(arrangement)
+    is_usable_match(@lab, @request, @seen.unusable, arrangement)
+      and @seen.withdrawn.spares(arrangement)
   }
 
-  claim if result is :impossible { spares_no_match(@lab, @request, @unusable, @withdrawn) }
+  claim if result is :impossible {
+    spares_no_match(@lab, @request, @seen.unusable, @seen.withdrawn)
+  }
 
-  positions = @lab.positions()
-  routers =
-    positions.filter(router => not @unusable.has(router) and not @withdrawn.routers.has(router))
+  routers = @in_service(@seen.withdrawn)
   prove every arrangement: Arrangement {
-    if is_usable_match(@lab, @request, @unusable, arrangement)
-        and has_none_of(arrangement.routers, @withdrawn.routers) {
+    if is_usable_match(@lab, @request, @seen.unusable, arrangement)
+        and has_none_of(arrangement.routers, @seen.withdrawn.routers) {
       every role, router in arrangement.routers {
-        fills_role(@lab, router, @request.roles[role])
-          and positions[router] == router
-          and routers.has(router)
+        fills_role(@lab, router, @request.roles[role]) and routers.has(router)
       }
     }
   }
 
-  search.find(@lab, @request, routers, @withdrawn.cables, prices, effort, edit @solver)
-}
-
-// Gives up a target that needs an unusable router. The mark stays, until there's another.
-fn Waiter.note_unusable(edit self, states: [locks.State]) {
-  claim every router, state in states { @unusable.has(router) == (state is :unusable(_)) }
-
-  var unusable = Set<Size>()
-  for router, state in states {
-    :unusable(error) = state else continue
-    unusable.add(router)
-    name = @lab.routers[router].name
-    if not @named.has(name) { report.name_unusable(name, error) }
-    @named.add(name)
-  }
-
-  if unusable == @unusable { return }
-  if @target is some(target) and not avoids(target.routers, unusable) { @target = none }
-  (@unusable, @aimed_for, @target_effort, @needs_withdrawn) = (unusable, none, @effort, false)
-}
-
-// Gives up a target that needs a withdrawn piece, unless other cables between its routers will do.
-fn Waiter.note_withdrawn(edit self, withdrawn: Withdrawn) {
-  if withdrawn == @withdrawn { return }
-  if @target is some(target) and not withdrawn.spares(target) {
-    rewired = search.rewired(@lab, @request, target.routers, withdrawn.cables)
-    @target = if rewired is some(other) and withdrawn.spares(other) { other } else { none }
-  }
-
-  (@withdrawn, @ruled_out, @aimed_for, @needs_withdrawn) = (withdrawn, none, none, false)
-
-  // A search of the whole lab that's still undecided doesn't lose the effort that it has reached.
-  @target_effort = @target_effort else @effort
+  search.find(@lab, @request, routers, @seen.withdrawn.cables, prices, effort, edit @solver)
 }
 
 fn Waiter.choose(edit self, free: List<Size>) -> Arrangement? {
@@ -235,7 +186,7 @@ fn Waiter.choose(edit self, free: List<Size>) -> Arrangement? {
       @lab,
       @request,
       free,
-      @withdrawn.cables,
+      @seen.withdrawn.cables,
       @lab.prices(),
       effort,
       edit @solver,
@@ -249,43 +200,6 @@ fn Waiter.choose(edit self, free: List<Size>) -> Arrangement? {
   // The target may have taken more effort to find than that search had.
   target = try @target
   if target.routers.all(router => free.has(router)) { target } else { none }
-}
-
-fn Waiter.marks_ahead(self, live_marks: [Mark], router: Text) -> Size {
-  marks.count_ahead(live_marks, @own_mark?.mark, router)
-}
-
-fn Waiter.survey(edit self, folder: io.Folder, collisions: [Text]) -> Queues {
-  claim if (old self).is_search_due() { @is_search_due() }
-
-  // It never sees a piece as restored, and goes by marks from before that.
-  claim if succeeds {
-    after withdrawals.in_lab returned _ { marks.live returned _ }
-  }
-
-  // Notices are read before records, or a plan could be dropped just as its pieces came back.
-  @notices = if @own_mark is none { [] } else { restorations.live(folder, folder.list_names()) }
-  @note_withdrawn(withdrawals.in_lab(folder, @lab, @promised_to_others()))
-  live_marks = marks.live(folder)
-  if @own_mark is some(own) {
-    @place_in_queue = live_marks.count(mark => mark.is_before(own.mark))
-
-    // If someone has removed our mark, others can't see it, so it mustn't outrank theirs.
-    if not live_marks.any(mark => mark.name == own.mark.name) { (@own_mark, @notices) = (none, []) }
-  }
-
-  states = @lab.routers.map(router => locks.look(folder, router.name))
-  @note_unusable(states)
-  @is_held = @lab.positions().map(position => {
-    router = @lab.routers[position]
-    is_contested = collisions.count(name => name == router.name) >= collisions_per_router
-    is_contested or states[position] is not :free
-  })
-
-  @lab.positions().map(position => {
-    holders = if @is_held[position] or @withdrawn.routers.has(position) { 1 } else { 0 }
-    holders + @marks_ahead(live_marks, @lab.routers[position].name)
-  })
 }
 
 // Takes the routers, and backs out if a mark or a withdrawal has appeared since the survey.
@@ -453,16 +367,16 @@ fn Waiter.seek_target(edit self, deadline: MonotonicTime) {
   if answer is :impossible { fail report.refusal(@lab, @request) }
 
   usable = @usable()
-  if answer is :found(best) and not avoids(best.routers, @unusable) {
+  if answer is :found(best) and not avoids(best.routers, @seen.unusable) {
     answer = search.find(@lab, @request, usable, Set(), @lab.prices(), effort, edit @solver)
   }
 
   if answer is :impossible { fail report.needs_unusable(@lab, @request, usable) }
 
   // Withdrawals come last, so that they play no part in either failure.
-  if answer is :found(best) and not @withdrawn.spares(best) {
-    prove is_usable_match(@lab, @request, @unusable, best)
-    prove has_usable_match(@lab, @request, @unusable)
+  if answer is :found(best) and not @seen.withdrawn.spares(best) {
+    prove is_usable_match(@lab, @request, @seen.unusable, best)
+    prove has_usable_match(@lab, @request, @seen.unusable)
     answer = @find_in_service(@lab.prices(), effort)
   }
 
@@ -479,14 +393,14 @@ fn Waiter.seek_target(edit self, deadline: MonotonicTime) {
 fn Waiter.situation(self) -> Str {
   claim (result == "every match needs a withdrawn piece") == @needs_withdrawn
   claim if result == "every match is in use or marked" {
-    @ruled_out is some(free) and search.has_no_match(@lab, @request, free, @withdrawn.cables)
+    @ruled_out is some(free) and search.has_no_match(@lab, @request, free, @seen.withdrawn.cables)
   }
 
   if @needs_withdrawn {
     "every match needs a withdrawn piece"
-  } else if @target is none and @withdrawn != Withdrawn {} {
+  } else if @target is none and @seen.withdrawn != Withdrawn {} {
     "the search hasn't decided whether a match is in service"
-  } else if @target is none and @unusable.is_empty() {
+  } else if @target is none and @seen.unusable.is_empty() {
     "the search hasn't decided whether the lab has a match"
   } else if @target is none {
     "the search hasn't decided whether the lab has a usable match"

@@ -10,11 +10,13 @@ data Prospect { withdrawn: Withdrawn, in_service: List<Size>, queues: Queues }
 // Returns the plan if it could be granted now, but for holders and marks.
 fn Waiter.plan_in_service(self) -> Arrangement? {
   claim if result is some(plan) {
-    is_usable_match(@lab, @request, @unusable, plan) and @withdrawn.spares(plan)
+    is_usable_match(@lab, @request, @seen.unusable, plan) and @seen.withdrawn.spares(plan)
   }
 
   plan = try @plan
-  if plan.is_valid(@lab, @request) and avoids(plan.routers, @unusable) and @withdrawn.spares(plan) {
+  if plan.is_valid(@lab, @request)
+      and avoids(plan.routers, @seen.unusable)
+      and @seen.withdrawn.spares(plan) {
     plan
   } else {
     none
@@ -24,7 +26,7 @@ fn Waiter.plan_in_service(self) -> Arrangement? {
 // Records are removed one at a time. If a waiter took another of the pieces before its own were
 // back, it would upset the plans behind it, so for now those others still count as withdrawn.
 fn Waiter.promised_to_others(self) -> Set<Text> {
-  restorations.returning(@notices).difference(Set.of(@plan?.pieces(@lab) else []))
+  restorations.returning(@seen.notices).difference(Set.of(@plan?.pieces(@lab) else []))
 }
 
 // The prospect's routers in service are just those that are usable and won't be withdrawn.
@@ -32,7 +34,7 @@ spec fn Waiter.is_current(self, prospect: Prospect) -> Bool {
   every router: Size {
     prospect.in_service.has(router)
       == (router < @lab.routers.size
-        and not @unusable.has(router)
+        and not @seen.unusable.has(router)
         and not prospect.withdrawn.routers.has(router))
   }
 }
@@ -44,13 +46,7 @@ spec fn Prospect.allows(self, plan: Arrangement) -> Bool {
 fn Waiter.prospect(self, withdrawn: Withdrawn, ahead: [Mark]) -> Prospect {
   claim @is_current(result) and identical(result.withdrawn, withdrawn)
 
-  queues: Queues = @lab.positions().map(position => {
-    holders = if @is_held[position] or withdrawn.routers.has(position) { 1 } else { 0 }
-    holders + marks.count_ahead(ahead, none, @lab.routers[position].name)
-  })
-
-  in_service = @usable().filter(router => not withdrawn.routers.has(router))
-  Prospect { withdrawn, in_service, queues }
+  Prospect { withdrawn, in_service: @in_service(withdrawn), queues: @queues(withdrawn, ahead) }
 }
 
 // Returns the cheapest match that will be free, or else one with the fewest ahead of it. As in
@@ -76,7 +72,7 @@ fn Waiter.best_in(edit self, prospect: Prospect, effort: Effort) -> search.Answe
   )
   var matches = List<Arrangement>()
   for earlier in [@target, @plan] {
-    if earlier is some(kept) and avoids(kept.routers, @unusable) and withdrawn.spares(kept) {
+    if earlier is some(kept) and avoids(kept.routers, @seen.unusable) and withdrawn.spares(kept) {
       matches.push(kept)
     }
   }
@@ -148,10 +144,10 @@ fn Waiter.publish(edit self, plan: marks.Plan?) {
 
 // It goes by names, since a plan that's been published may be from before an edit to the lab.
 fn Waiter.can_mark(self, name: Text, withdrawn: Withdrawn) -> Bool {
-  claim if result { is_fit(@lab, @unusable, withdrawn, name) }
+  claim if result { is_fit(@lab, @seen.unusable, withdrawn, name) }
 
   router = @lab.routers.find_where(known => known.name == name) else return false
-  not @unusable.has(router) and not withdrawn.routers.has(router)
+  not @seen.unusable.has(router) and not withdrawn.routers.has(router)
 }
 
 // A long queue may settle only one waiter at a time. Those near that point check often, and the
@@ -187,7 +183,7 @@ fn Waiter.reserve(edit self, folder: io.Folder, pieces: Set<Text>, ahead: [Mark]
     own.reserve(marks.Reservation {
       pieces: pieces.keys(),
       marked_ahead: marked_ahead.keys(),
-      notices: @notices.map(notice => notice.name),
+      notices: @seen.notices.map(notice => notice.name),
     })
   }
 
@@ -202,17 +198,17 @@ fn Waiter.plan_and_pause(edit self, folder: io.Folder, time: Duration, deadline:
 
   // A restoration can't move the mark onto a router that stays out. No plan with one is written,
   // and none is left from before.
-  claim before marks.OwnMark.set_plan(_, plan) { keeps_off(old @lab, old @unusable, plan) }
-  claim if succeeds { keeps_off(@lab, @unusable, @own_mark?.mark.plan) }
+  claim before marks.OwnMark.set_plan(_, plan) { keeps_off(old @lab, old @seen.unusable, plan) }
+  claim if succeeds { keeps_off(@lab, @seen.unusable, @own_mark?.mark.plan) }
 
   // A router only counts as coming back if it's in one of the notices.
   claim before withdrawals.in_lab_once_restored(_, lab, pieces) {
-    lab == old @lab and pieces == restorations.returning(old @notices)
+    lab == old @lab and pieces == restorations.returning(old @seen.notices)
   }
 
   kept = @still_to_choose_from(folder)
   @offered.clear()
-  if @notices.is_empty() and kept.is_empty() {
+  if @seen.notices.is_empty() and kept.is_empty() {
     (@plan, @planned_for) = (none, none)
     @publish(none)
     pause(time)
@@ -221,7 +217,7 @@ fn Waiter.plan_and_pause(edit self, folder: io.Folder, time: Duration, deadline:
 
   next_look = Clock.monotonic() + time
   own = copy @own_mark?.mark
-  returning = restorations.returning(@notices)
+  returning = restorations.returning(@seen.notices)
   reserved = kept.union(returning)
   withdrawn = withdrawals.in_lab_once_restored(folder, @lab, returning)
 
@@ -232,15 +228,15 @@ fn Waiter.plan_and_pause(edit self, folder: io.Folder, time: Duration, deadline:
 
   loop {
     invariant has_same_place(@own_mark, old @own_mark)
-    invariant keeps_off(@lab, @unusable, @own_mark?.mark.plan)
+    invariant keeps_off(@lab, @seen.unusable, @own_mark?.mark.plan)
 
-    outlook = marks.foresee(folder, @notices, own)
+    outlook = marks.foresee(folder, @seen.notices, own)
 
     // A waiter that has left the queue may hold routers that were free at the last look.
-    if outlook.ahead.size != @place_in_queue { return }
+    if outlook.ahead.size != @seen.place_in_queue { return }
 
     var until_due = time_per_choice
-    can_plan = @notices.size == 1 and kept.is_empty() and not outlook.has_reservations()
+    can_plan = @seen.notices.size == 1 and kept.is_empty() and not outlook.has_reservations()
     if can_plan and @choose_plan(@prospect(withdrawn, outlook.ahead), deadline) {
       @publish(marks.Plan {
         routers: @plan?.router_names(@lab) else [],
