@@ -1,5 +1,5 @@
 // Gets hold of an arrangement, while other scripts and strangers try for the same routers.
-part planning, surveying
+part planning, surveying, targeting
 
 import io
 import system
@@ -48,14 +48,8 @@ type Waiter {
   seen: Survey = Survey {},
   // The routers that have been reported as unusable, so that each is only named once.
   named: Set<Text> = Set(),
-  // A match among the usable routers that's in service, which shows that the request is worth
-  // waiting for. It's what gets marked.
-  target: Arrangement? = none,
-  // Whether the search has proved that there's no target until a piece is restored.
-  needs_withdrawn: Bool = false,
+  target: Target = :unknown,
   own_mark: OwnMark? = none,
-  // The queues for which the target was last chosen.
-  aimed_for: Queues? = none,
   // The steps for the next turn at searching the whole lab, or none if there's no time for another.
   target_effort: Int?,
   // The routers that were free at the last search of them, if it proved that they have no match.
@@ -66,15 +60,15 @@ type Waiter {
   // The pieces that it has reserved, and that were its to choose from before its last look.
   offered: Set<Text> = Set(),
 }
-  claim if @target is some(target) { satisfies(@lab, @request, target) }
-  claim if @target is some(target) { avoids(target.routers, @seen.unusable) }
-  claim if @target is some(target) { not @needs_withdrawn and @seen.withdrawn.spares(target) }
+  claim if @target is :found(target, _) { satisfies(@lab, @request, target) }
+  claim if @target is :found(target, _) { avoids(target.routers, @seen.unusable) }
+  claim if @target is :found(target, _) { @seen.withdrawn.spares(target) }
   claim if @plan is some(plan) { satisfies(@lab, @request, plan) }
   claim if @plan is some(plan) and @planned_for is some(prospect) { prospect.allows(plan) }
 
   // A withdrawal is only blamed if the usable routers have matches, and it's in the way of each.
-  claim if @needs_withdrawn { has_usable_match(@lab, @request, @seen.unusable) }
-  claim if @needs_withdrawn {
+  claim if @target is :needs_withdrawn { has_usable_match(@lab, @request, @seen.unusable) }
+  claim if @target is :needs_withdrawn {
     spares_no_match(@lab, @request, @seen.unusable, @seen.withdrawn)
   }
   claim if @ruled_out is some(free) {
@@ -116,7 +110,7 @@ fn Waiter.change_lab(edit self, lab: Lab) {
   claim @own_mark?.mark == (old @own_mark)?.mark
 
   own_mark = @own_mark.take()
-  target = search.with_routers(lab, @request, @target_names())
+  target = Target.of(search.with_routers(lab, @request, @target_names()))
   named = replace(edit @named, Set())
   (solver, has_waited) = (replace(edit @solver, Solver()), @has_waited)
   self = Waiter.new(lab, @request, @effort)
@@ -124,11 +118,6 @@ fn Waiter.change_lab(edit self, lab: Lab) {
   @own_mark = own_mark
   @named = named
   @target = target
-}
-
-// The next call of `seek_target` will search the whole lab.
-spec fn Waiter.is_search_due(self) -> Bool {
-  @target is none and not @needs_withdrawn and @target_effort is not none
 }
 
 spec fn is_short(effort: Effort) -> Bool {
@@ -143,32 +132,6 @@ fn Waiter.turn(self, effort: Effort) -> Effort {
     steps: min(effort.steps, steps_between_looks),
     bargaining: min(effort.bargaining, steps_between_looks),
   }
-}
-
-fn Waiter.target_names(self) -> List<Text> { @target?.router_names(@lab) else [] }
-
-// Looks for a match among the usable routers that has no withdrawn piece.
-fn Waiter.find_in_service(edit self, prices: [Int], effort: Effort) -> search.Answer {
-  claim if result is :found(arrangement) {
-    is_usable_match(@lab, @request, @seen.unusable, arrangement)
-      and @seen.withdrawn.spares(arrangement)
-  }
-
-  claim if result is :impossible {
-    spares_no_match(@lab, @request, @seen.unusable, @seen.withdrawn)
-  }
-
-  routers = @in_service(@seen.withdrawn)
-  prove every arrangement: Arrangement {
-    if is_usable_match(@lab, @request, @seen.unusable, arrangement)
-        and has_none_of(arrangement.routers, @seen.withdrawn.routers) {
-      every role, router in arrangement.routers {
-        fills_role(@lab, router, @request.roles[role]) and routers.has(router)
-      }
-    }
-  }
-
-  search.find(@lab, @request, routers, @seen.withdrawn.cables, prices, effort, edit @solver)
 }
 
 fn Waiter.choose(edit self, free: List<Size>) -> Arrangement? {
@@ -198,7 +161,7 @@ fn Waiter.choose(edit self, free: List<Size>) -> Arrangement? {
   }
 
   // The target may have taken more effort to find than that search had.
-  target = try @target
+  :found(target, _) = @target else return none
   if target.routers.all(router => free.has(router)) { target } else { none }
 }
 
@@ -291,123 +254,20 @@ fn Waiter.try_to_take(edit self, folder: io.Folder) -> Attempt {
   }
 }
 
-fn total_ahead(arrangement: Arrangement, queues: Queues) -> Int {
-  arrangement.routers.sum(router => queues[router])
-}
-
-// One fewer to wait for outweighs any choice of models.
-fn Waiter.prices_with(self, queues: Queues) -> List<Int> {
-  price_of_waiting = top_price * @request.roles.size
-  var prices = @lab.prices()
-  for router, ahead in queues { prices[router] += ahead * price_of_waiting }
-  prices
-}
-
-// Changes the target only for one with fewer ahead of it. Otherwise a mark could wander for ever,
-// and never gather its routers.
-fn Waiter.aim(edit self, queues: Queues) {
-  current = @target else return
-  if @aimed_for == queues { return }
-  effort = @turn(Effort { steps: @effort, in_all: @effort })
-  :found(other) = @find_in_service(@prices_with(queues), effort) else return
-  @aimed_for = queues
-  if total_ahead(other, queues) < total_ahead(current, queues) { @target = other }
-}
-
-// While there's no target, as after an edit to the lab, the mark is on no router. A waiter that
-// only a withdrawal leaves without one still joins the queue, or later scripts could get ahead of
-// it.
-fn Waiter.mark_target(edit self, folder: io.Folder) {
-  // A mark keeps its place in the queue.
-  claim if (old @own_mark)?.mark is some(was) {
-    @own_mark?.mark is some(mark) and mark.ticket == was.ticket and mark.name == was.name
-  }
-
-  claim if (old @own_mark) is none and @own_mark is some(own) {
-    any marks.place returned placed { placed.mark == own.mark }
-  }
-
-  // It's on the target's routers, and so on none that was unusable or withdrawn.
-  claim if succeeds and @own_mark is some(own) { own.mark.routers == @target_names() }
-
-  routers = @target_names()
-  if edit @own_mark is some(own) {
-    if routers == own.mark.routers { return }
-    own.move_to(routers)
-  } else if @target is not none or @needs_withdrawn {
-    @own_mark = marks.place(folder, routers)
-  }
-
-  if not routers.is_empty() {
-    Log.line("testbed: marked {system.unquoted_line(routers.join(" "))}")
-  }
-}
-
-// Returns twice the effort of a search that was undecided, if there's time for that.
-fn more_effort(effort: Int, took: Duration, time_left: Duration) -> Int? {
-  if took * 2 <= time_left { effort.checked_mul(2) } else { none }
-}
-
-// Fails if the search proves that the whole lab has no match, or that each needs an unusable
-// router. If each of the rest needs a withdrawn piece, that's only noted.
-fn Waiter.seek_target(edit self, deadline: MonotonicTime) {
-  claim if fails Failure { kind: :impossible, .. } {
-    every arrangement: Arrangement { not satisfies(@lab, @request, arrangement) }
-  }
-
-  claim (fails Failure { kind: :impossible, .. }) == (search.find_in_whole_lab returned :impossible)
-  claim fails == (search.find returned :impossible and not @needs_withdrawn)
-  claim if (old self).is_search_due() { search.find_in_whole_lab called }
-  claim if fails { last search.find(searched) returned _ and searched == @lab }
-
-  if @target is not none or @needs_withdrawn { return }
-  effort = @turn(Effort { steps: @target_effort else return })
-  started = Clock.monotonic()
-  var answer = search.find_in_whole_lab(@lab, @request, effort, edit @solver)
-  if answer is :impossible { fail report.refusal(@lab, @request) }
-
-  usable = @usable()
-  if answer is :found(best) and not avoids(best.routers, @seen.unusable) {
-    answer = search.find(@lab, @request, usable, Set(), @lab.prices(), effort, edit @solver)
-  }
-
-  if answer is :impossible { fail report.needs_unusable(@lab, @request, usable) }
-
-  // Withdrawals come last, so that they play no part in either failure.
-  if answer is :found(best) and not @seen.withdrawn.spares(best) {
-    prove is_usable_match(@lab, @request, @seen.unusable, best)
-    prove has_usable_match(@lab, @request, @seen.unusable)
-    answer = @find_in_service(@lab.prices(), effort)
-  }
-
-  match answer {
-    :found(target) => @target = target
-    :impossible => @needs_withdrawn = true
-    :undecided => {
-      now = Clock.monotonic()
-      @target_effort = more_effort(effort.steps, now - started, deadline - now)
-    }
-  }
-}
-
 fn Waiter.situation(self) -> Str {
-  claim (result == "every match needs a withdrawn piece") == @needs_withdrawn
+  claim (result == "every match needs a withdrawn piece") == (@target is :needs_withdrawn)
   claim if result == "every match is in use or marked" {
     @ruled_out is some(free) and search.has_no_match(@lab, @request, free, @seen.withdrawn.cables)
   }
 
-  if @needs_withdrawn {
-    "every match needs a withdrawn piece"
-  } else if @target is none and @seen.withdrawn != Withdrawn {} {
-    "the search hasn't decided whether a match is in service"
-  } else if @target is none and @seen.unusable.is_empty() {
-    "the search hasn't decided whether the lab has a match"
-  } else if @target is none {
-    "the search hasn't decided whether the lab has a usable match"
-  } else if @ruled_out is not none {
-    "every match is in use or marked"
-  } else {
-    "the search hasn't decided whether a match is free"
+  match @target {
+    :needs_withdrawn => "every match needs a withdrawn piece"
+    :unknown if @seen.withdrawn != Withdrawn {} =>
+      "the search hasn't decided whether a match is in service"
+    :unknown if @seen.unusable.is_empty() => "the search hasn't decided whether the lab has a match"
+    :unknown => "the search hasn't decided whether the lab has a usable match"
+    :found(_, _) if @ruled_out is not none => "every match is in use or marked"
+    :found(_, _) => "the search hasn't decided whether a match is free"
   }
 }
 
@@ -567,13 +427,13 @@ pub fn borrow(lab_path: Path, lock_folder: Path, request: Request, patience: Pat
     time_left = deadline - Clock.monotonic()
     if time_left <= 0s { fail waiter.giving_up() }
 
-    if not waiter.has_waited or (waiter.needs_withdrawn and not has_blamed_withdrawal) {
+    if not waiter.has_waited or (waiter.target is :needs_withdrawn and not has_blamed_withdrawal) {
       Log.line("testbed: waiting: {system.unquoted_line(waiter.situation())}")
     }
 
     // A search that's undecided for a while, as after an edit, isn't the end of that wait.
     has_blamed_withdrawal =
-      waiter.needs_withdrawn or (has_blamed_withdrawal and waiter.target is none)
+      waiter.target is :needs_withdrawn or (has_blamed_withdrawal and waiter.target is :unknown)
     waiter.has_waited = true
     if Clock.monotonic() - started >= patience.mark_after {
       waiter.adopt_plan(folder)

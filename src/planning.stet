@@ -71,7 +71,7 @@ fn Waiter.best_in(edit self, prospect: Prospect, effort: Effort) -> search.Answe
     edit @solver,
   )
   var matches = List<Arrangement>()
-  for earlier in [@target, @plan] {
+  for earlier in [@target.arrangement(), @plan] {
     if earlier is some(kept) and avoids(kept.routers, @seen.unusable) and withdrawn.spares(kept) {
       matches.push(kept)
     }
@@ -258,6 +258,6 @@ fn Waiter.plan_and_pause(edit self, folder: io.Folder, time: Duration, deadline:
 fn Waiter.adopt_plan(edit self, folder: io.Folder) {
   plan = @plan_in_service() else return
   if @own_mark?.mark.plan is some(published) and published.is_met(folder) {
-    (@target, @needs_withdrawn) = (plan, false)
+    @target = :found(plan, @target.aimed_for())
   }
 }

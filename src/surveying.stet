@@ -62,19 +62,25 @@ fn Waiter.note_unusable(edit self, states: [locks.State]) {
   }
 
   if unusable == @seen.unusable { return }
-  if @target is some(target) and not avoids(target.routers, unusable) { @target = none }
-  (@seen.unusable, @aimed_for, @target_effort, @needs_withdrawn) = (unusable, none, @effort, false)
+  kept = if @target is :found(target, _) and avoids(target.routers, unusable) {
+    some(target)
+  } else {
+    none
+  }
+
+  (@seen.unusable, @target, @target_effort) = (unusable, Target.of(kept), @effort)
 }
 
 // Gives up a target that needs a withdrawn piece, unless other cables between its routers will do.
 fn Waiter.note_withdrawn(edit self, withdrawn: Withdrawn) {
   if withdrawn == @seen.withdrawn { return }
-  if @target is some(target) and not withdrawn.spares(target) {
+  var kept = @target.arrangement()
+  if kept is some(target) and not withdrawn.spares(target) {
     rewired = search.rewired(@lab, @request, target.routers, withdrawn.cables)
-    @target = if rewired is some(other) and withdrawn.spares(other) { other } else { none }
+    kept = if rewired is some(other) and withdrawn.spares(other) { other } else { none }
   }
 
-  (@seen.withdrawn, @ruled_out, @aimed_for, @needs_withdrawn) = (withdrawn, none, none, false)
+  (@seen.withdrawn, @target, @ruled_out) = (withdrawn, Target.of(kept), none)
 
   // A search of the whole lab that's still undecided doesn't lose the effort that it has reached.
   @target_effort = @target_effort else @effort
