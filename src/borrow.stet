@@ -34,37 +34,49 @@ pub data Patience { wait: Duration, mark_after: Duration, effort: Int }
 // A waiter doesn't see the lab while it searches. This many steps take about as long as a pause.
 const steps_between_looks = 1_000_000
 
+// How many steps a script's searches get.
+data Pace {
+  effort: Int,
+  // Whether its first try is over.
+  has_waited: Bool = false,
+  // The steps for the next turn at a search that has to be decided, or none if there's no time.
+  next_turn: Int?,
+}
+
 type Attempt = granted(Grant) | blocked(Queues)
+
+// What a script has said on standard error, so that it doesn't say it at every look.
+data Said {
+  // The routers that it has named as unusable.
+  unusable: Set<Text> = Set(),
+  // Whether it has said that it needs a withdrawn piece, and has had no target since.
+  needs_withdrawn: Bool = false,
+}
 
 // What a script knows between its tries. It has no room for a lock on a router.
 type Waiter {
-  lab: Lab,
+  // These outlast an edit to the lab.
   request: Request,
-  effort: Int,
+  pace: Pace,
   // Its long searches go on from one look to the next.
   solver: Solver = Solver(),
-  // Whether its first try is over.
-  has_waited: Bool = false,
-  seen: Survey = Survey {},
-  // The routers that have been reported as unusable, so that each is only named once.
-  named: Set<Text> = Set(),
-  target: Target = :unknown,
   own_mark: OwnMark? = none,
-  // The steps for the next turn at searching the whole lab, or none if there's no time for another.
-  target_effort: Int?,
+  said: Said = Said {},
+  // The rest go by positions in the lab, so an edit replaces them all.
+  lab: Lab,
+  seen: Survey = Survey {},
+  target: Target = :unknown,
   // The routers that were free at the last search of them, if it proved that they have no match.
   ruled_out: List<Size>? = none,
-  // The match that it has chosen for when the notices' pieces are back, and what it went by.
-  plan: Arrangement? = none,
-  planned_for: Prospect? = none,
-  // The pieces that it has reserved, and that were its to choose from before its last look.
-  offered: Set<Text> = Set(),
+  planning: Planning = Planning {},
 }
   claim if @target is :found(target, _) { satisfies(@lab, @request, target) }
   claim if @target is :found(target, _) { avoids(target.routers, @seen.unusable) }
   claim if @target is :found(target, _) { @seen.withdrawn.spares(target) }
-  claim if @plan is some(plan) { satisfies(@lab, @request, plan) }
-  claim if @plan is some(plan) and @planned_for is some(prospect) { prospect.allows(plan) }
+  claim if @planning.plan is some(plan) { satisfies(@lab, @request, plan) }
+  claim if @planning.plan is some(plan) and @planning.planned_for is some(prospect) {
+    prospect.allows(plan)
+  }
 
   // A withdrawal is only blamed if the usable routers have matches, and it's in the way of each.
   claim if @target is :needs_withdrawn { has_usable_match(@lab, @request, @seen.unusable) }
@@ -102,22 +114,16 @@ spec fn spares_no_match(
 }
 
 fn Waiter.new(lab: Lab, request: Request, effort: Int) -> Waiter {
-  Waiter { lab, request, effort, target_effort: effort }
+  Waiter { request, pace: Pace { effort, next_turn: effort }, lab }
 }
 
 // Forgets what was found in the old lab. The mark stays, and so does a target that still fits.
 fn Waiter.change_lab(edit self, lab: Lab) {
   claim @own_mark?.mark == (old @own_mark)?.mark
 
-  own_mark = @own_mark.take()
   target = Target.of(search.with_routers(lab, @request, @target_names()))
-  named = replace(edit @named, Set())
-  (solver, has_waited) = (replace(edit @solver, Solver()), @has_waited)
-  self = Waiter.new(lab, @request, @effort)
-  (@solver, @has_waited) = (solver, has_waited)
-  @own_mark = own_mark
-  @named = named
-  @target = target
+  (@lab, @seen, @target, @ruled_out, @planning) = (lab, Survey {}, target, none, Planning {})
+  @pace.next_turn = @pace.effort
 }
 
 spec fn is_short(effort: Effort) -> Bool {
@@ -126,7 +132,7 @@ spec fn is_short(effort: Effort) -> Bool {
 
 // Only a first try takes all the steps at once. A waiter has to keep looking at the lab.
 fn Waiter.turn(self, effort: Effort) -> Effort {
-  if not @has_waited { return effort }
+  if not @pace.has_waited { return effort }
   Effort {
     ..effort,
     steps: min(effort.steps, steps_between_looks),
@@ -144,7 +150,7 @@ fn Waiter.choose(edit self, free: List<Size>) -> Arrangement? {
   }
 
   if @ruled_out != free {
-    effort = @turn(Effort.whole(@effort))
+    effort = @turn(Effort.whole(@pace.effort))
     match search.find(
       @lab,
       @request,
@@ -206,7 +212,7 @@ spec fn was_missed(ours: Mark) -> Bool {
 fn Waiter.try_to_take(edit self, folder: io.Folder) -> Attempt {
   claim if succeeds and result is :blocked(_) { locks.holds_nothing() }
   claim before search.find { locks.holds_nothing() }
-  claim before search.find(effort: effort) { is_short(effort) or not old @has_waited }
+  claim before search.find(effort: effort) { is_short(effort) or not old @pace.has_waited }
   claim if (old self).is_search_due() { @is_search_due() }
   claim @own_mark is none or @own_mark?.mark == (old @own_mark)?.mark
   claim if (old @own_mark)?.mark is some(was) and @own_mark is none { was_missed(was) }
@@ -271,8 +277,28 @@ fn Waiter.situation(self) -> Str {
   }
 }
 
+// Says why it's waiting as the wait begins, and whenever it comes to need a withdrawn piece.
+fn Waiter.explain_wait(edit self) {
+  if not @pace.has_waited or (@target is :needs_withdrawn and not @said.needs_withdrawn) {
+    Log.line("testbed: waiting: {system.unquoted_line(@situation())}")
+  }
+
+  // A search that's undecided for a while, as after an edit, isn't the end of that need.
+  if @target is not :unknown { @said.needs_withdrawn = @target is :needs_withdrawn }
+}
+
 fn Waiter.giving_up(self) -> Failure {
   Failure { kind: :gave_up, message: "gave up: {@situation()}" }
+}
+
+type TimeLimit { deadline: MonotonicTime, has_run_over: Bool = false }
+
+// Returns whether to try a lab that has replaced one with no match. Even a late script tries one,
+// so that its answer isn't out of date, but it doesn't follow edits for ever.
+fn TimeLimit.allows_new_lab(edit self) -> Bool {
+  if @has_run_over { return false }
+  @has_run_over = Clock.monotonic() >= @deadline
+  true
 }
 
 // The mark is one that this script placed, or comes after one in the queue.
@@ -377,16 +403,15 @@ pub fn borrow(lab_path: Path, lock_folder: Path, request: Request, patience: Pat
   }
 
   started = Clock.monotonic()
-  deadline = started + patience.wait
+  var limit = TimeLimit { deadline: started + patience.wait }
   var lab_file = inputs.read_lab(lab_path)
   var waiter = Waiter.new(lab_file.lab, request, patience.effort)
-  var has_blamed_withdrawal = false, is_last_try = false
   loop {
     invariant waiter.request == request and waiter.lab == lab_file.lab
     invariant last inputs.read_lab returned latest and latest.lab == waiter.lab
 
     invariant is_no_refusal_owed()
-    invariant waiter.has_waited or is_first_try()
+    invariant waiter.pace.has_waited or is_first_try()
 
     // Until the first search of the whole lab, one is due.
     invariant search.find_in_whole_lab called or waiter.is_search_due()
@@ -415,26 +440,17 @@ pub fn borrow(lab_path: Path, lock_folder: Path, request: Request, patience: Pat
 
     prove locks.holds_nothing()
     looked_at = Clock.monotonic()
-    waiter.seek_target(deadline) catch refusal {
-      // The lab may have been replaced during the search. Even a late script tries one new lab.
+    waiter.seek_target(limit.deadline) catch refusal {
+      // The lab may have been replaced during the search.
       if not lab_file.refresh(lab_path) { fail refusal }
       waiter.change_lab(lab_file.lab)
-      if is_last_try { fail waiter.giving_up() }
-      is_last_try = Clock.monotonic() >= deadline
+      if not limit.allows_new_lab() { fail waiter.giving_up() }
       continue
     }
 
-    time_left = deadline - Clock.monotonic()
-    if time_left <= 0s { fail waiter.giving_up() }
-
-    if not waiter.has_waited or (waiter.target is :needs_withdrawn and not has_blamed_withdrawal) {
-      Log.line("testbed: waiting: {system.unquoted_line(waiter.situation())}")
-    }
-
-    // A search that's undecided for a while, as after an edit, isn't the end of that wait.
-    has_blamed_withdrawal =
-      waiter.target is :needs_withdrawn or (has_blamed_withdrawal and waiter.target is :unknown)
-    waiter.has_waited = true
+    if Clock.monotonic() >= limit.deadline { fail waiter.giving_up() }
+    waiter.explain_wait()
+    waiter.pace.has_waited = true
     if Clock.monotonic() - started >= patience.mark_after {
       waiter.adopt_plan(folder)
       waiter.aim(queues)
@@ -443,8 +459,8 @@ pub fn borrow(lab_path: Path, lock_folder: Path, request: Request, patience: Pat
 
     // The pause varies, so that scripts which began together drift apart. Searching counts toward
     // it.
-    next_look = min(looked_at + 1ms * (100 + Random.below(200)), deadline)
-    waiter.plan_and_pause(folder, max(next_look - Clock.monotonic(), 0s), deadline)
+    next_look = min(looked_at + 1ms * (100 + Random.below(200)), limit.deadline)
+    waiter.plan_and_pause(folder, max(next_look - Clock.monotonic(), 0s), limit.deadline)
     if lab_file.refresh(lab_path) { waiter.change_lab(lab_file.lab) }
   }
 }

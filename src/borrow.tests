@@ -29,7 +29,7 @@ test "a plan is dropped if one of its routers goes out, even before another has 
   var waiter = Waiter.new(lab, requests.parse("router a\nrouter b\ncable a b"), 1)
   waiter.own_mark = marks.place(folder, [])
   _notice = locks.create_live(folder, "0123456789abcdef.restoring", "x")
-  waiter.target_effort = 100
+  waiter.pace.next_turn = 100
   expect waiter.planned_routers(folder) == ["x", "y"]
 
   outage = each(Outage.all)
@@ -42,9 +42,9 @@ test "a plan is dropped if one of its routers goes out, even before another has 
     :elsewhere => withdrawals.withdraw(folder, ["z"], note)
   }
 
-  waiter.target_effort = 1
+  waiter.pace.next_turn = 1
   expect waiter.planned_routers(folder) == if outage is :elsewhere { ["x", "y"] } else { [] }
 
   // More effort shows that it was left undecided. A plan that still stands needs no more.
-  expect waiter.target_effort == if outage is :elsewhere { 1 } else { 2 }
+  expect waiter.pace.next_turn == if outage is :elsewhere { 1 } else { 2 }
 }

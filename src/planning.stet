@@ -7,13 +7,22 @@ part of borrow
 // The lab as it will be once the pieces in the notices are back.
 data Prospect { withdrawn: Withdrawn, in_service: List<Size>, queues: Queues }
 
+// What a waiter has chosen or been offered during a restoration.
+data Planning {
+  // The match that it has chosen for when the notices' pieces are back, and what it went by.
+  plan: Arrangement? = none,
+  planned_for: Prospect? = none,
+  // The pieces that it has reserved, and that were its to choose from before its last look.
+  offered: Set<Text> = Set(),
+}
+
 // Returns the plan if it could be granted now, but for holders and marks.
 fn Waiter.plan_in_service(self) -> Arrangement? {
   claim if result is some(plan) {
     is_usable_match(@lab, @request, @seen.unusable, plan) and @seen.withdrawn.spares(plan)
   }
 
-  plan = try @plan
+  plan = try @planning.plan
   if plan.is_valid(@lab, @request)
       and avoids(plan.routers, @seen.unusable)
       and @seen.withdrawn.spares(plan) {
@@ -26,7 +35,7 @@ fn Waiter.plan_in_service(self) -> Arrangement? {
 // Records are removed one at a time. If a waiter took another of the pieces before its own were
 // back, it would upset the plans behind it, so for now those others still count as withdrawn.
 fn Waiter.promised_to_others(self) -> Set<Text> {
-  restorations.returning(@seen.notices).difference(Set.of(@plan?.pieces(@lab) else []))
+  restorations.returning(@seen.notices).difference(Set.of(@planning.plan?.pieces(@lab) else []))
 }
 
 // The prospect's routers in service are just those that are usable and won't be withdrawn.
@@ -71,7 +80,7 @@ fn Waiter.best_in(edit self, prospect: Prospect, effort: Effort) -> search.Answe
     edit @solver,
   )
   var matches = List<Arrangement>()
-  for earlier in [@target.arrangement(), @plan] {
+  for earlier in [@target.arrangement(), @planning.plan] {
     if earlier is some(kept) and avoids(kept.routers, @seen.unusable) and withdrawn.spares(kept) {
       matches.push(kept)
     }
@@ -84,30 +93,30 @@ fn Waiter.best_in(edit self, prospect: Prospect, effort: Effort) -> search.Answe
 // Returns false if the search is undecided, and then gives the next one more effort.
 fn Waiter.choose_plan(edit self, prospect: Prospect, deadline: MonotonicTime) -> Bool {
   proved require @is_current(prospect)
-  claim if result and @plan is some(plan) { prospect.allows(plan) }
-  claim before search.find(effort: given) { is_short(given) or not old @has_waited }
+  claim if result and @planning.plan is some(plan) { prospect.allows(plan) }
+  claim before search.find(effort: given) { is_short(given) or not old @pace.has_waited }
 
-  if @planned_for == prospect { return true }
-  effort = @turn(Effort { steps: @target_effort else @effort })
+  if @planning.planned_for == prospect { return true }
+  effort = @turn(Effort { steps: @pace.next_turn else @pace.effort })
   started = Clock.monotonic()
-  match @best_in(prospect, effort) {
-    :found(best) => @plan = best
-    :impossible => @plan = none
+  plan: Arrangement? = match @best_in(prospect, effort) {
+    :found(best) => best
+    :impossible => none
     :undecided => {
       now = Clock.monotonic()
-      @target_effort = more_effort(effort.steps, now - started, deadline - now)
+      @pace.next_turn = more_effort(effort.steps, now - started, deadline - now)
       return false
     }
   }
 
-  @planned_for = prospect
+  @planning = Planning { plan, planned_for: prospect }
   true
 }
 
 // A plan that needs none of the pieces only makes way for others, so it waits for the last piece.
 // If its mark moved sooner, a later script could take the routers that it left.
 fn Waiter.awaited(self, returning: Set<Text>) -> List<Text> {
-  needed = (@plan?.pieces(@lab) else []).filter(piece => returning.has(piece))
+  needed = (@planning.plan?.pieces(@lab) else []).filter(piece => returning.has(piece))
   if needed.is_empty() { returning.keys().last_items(1) } else { needed }
 }
 
@@ -160,7 +169,7 @@ fn Waiter.still_to_choose_from(self, folder: io.Folder) -> Set<Text> {
   reserved = @own_mark?.mark.reservation?.pieces else []
   Set.of(
     reserved.filter(
-      piece => not @offered.has(piece) and not withdrawals.is_withdrawn(folder, piece)
+      piece => not @planning.offered.has(piece) and not withdrawals.is_withdrawn(folder, piece)
     )
   )
 }
@@ -171,7 +180,7 @@ fn Waiter.reserve(edit self, folder: io.Folder, pieces: Set<Text>, ahead: [Mark]
   claim has_same_place(@own_mark, old @own_mark)
   claim if succeeds { @own_mark?.mark.plan is none }
 
-  (@plan, @planned_for) = (none, none)
+  @planning = Planning {}
   back = pieces.filter(piece => not withdrawals.is_withdrawn(folder, piece))
   var marked_ahead = Set.of(ahead.flat_map(mark => mark.routers))
   if edit @own_mark is some(own) {
@@ -187,7 +196,7 @@ fn Waiter.reserve(edit self, folder: io.Folder, pieces: Set<Text>, ahead: [Mark]
     })
   }
 
-  @offered = back.difference(marks.reserved_by(ahead))
+  @planning.offered = back.difference(marks.reserved_by(ahead))
   ahead.count(mark => back.is_empty() or marks.reserved_by([mark]).has_any(back))
 }
 
@@ -207,9 +216,9 @@ fn Waiter.plan_and_pause(edit self, folder: io.Folder, time: Duration, deadline:
   }
 
   kept = @still_to_choose_from(folder)
-  @offered.clear()
+  @planning.offered.clear()
   if @seen.notices.is_empty() and kept.is_empty() {
-    (@plan, @planned_for) = (none, none)
+    @planning = Planning {}
     @publish(none)
     pause(time)
     return
@@ -239,7 +248,7 @@ fn Waiter.plan_and_pause(edit self, folder: io.Folder, time: Duration, deadline:
     can_plan = @seen.notices.size == 1 and kept.is_empty() and not outlook.has_reservations()
     if can_plan and @choose_plan(@prospect(withdrawn, outlook.ahead), deadline) {
       @publish(marks.Plan {
-        routers: @plan?.router_names(@lab) else [],
+        routers: @planning.plan?.router_names(@lab) else [],
         awaited: @awaited(returning),
         basis: outlook.basis,
       })
@@ -250,7 +259,7 @@ fn Waiter.plan_and_pause(edit self, folder: io.Folder, time: Duration, deadline:
     }
 
     pause(min(until_due, next_look - Clock.monotonic()))
-    if Clock.monotonic() >= next_look or not @offered.is_empty() { return }
+    if Clock.monotonic() >= next_look or not @planning.offered.is_empty() { return }
   }
 }
 

@@ -57,8 +57,8 @@ fn Waiter.note_unusable(edit self, states: [locks.State]) {
     :unusable(error) = state else continue
     unusable.add(router)
     name = @lab.routers[router].name
-    if not @named.has(name) { report.name_unusable(name, error) }
-    @named.add(name)
+    if not @said.unusable.has(name) { report.name_unusable(name, error) }
+    @said.unusable.add(name)
   }
 
   if unusable == @seen.unusable { return }
@@ -68,7 +68,7 @@ fn Waiter.note_unusable(edit self, states: [locks.State]) {
     none
   }
 
-  (@seen.unusable, @target, @target_effort) = (unusable, Target.of(kept), @effort)
+  (@seen.unusable, @target, @pace.next_turn) = (unusable, Target.of(kept), @pace.effort)
 }
 
 // Gives up a target that needs a withdrawn piece, unless other cables between its routers will do.
@@ -83,7 +83,7 @@ fn Waiter.note_withdrawn(edit self, withdrawn: Withdrawn) {
   (@seen.withdrawn, @target, @ruled_out) = (withdrawn, Target.of(kept), none)
 
   // A search of the whole lab that's still undecided doesn't lose the effort that it has reached.
-  @target_effort = @target_effort else @effort
+  @pace.next_turn = @pace.next_turn else @pace.effort
 }
 
 fn Waiter.survey(edit self, folder: io.Folder, collisions: [Text]) -> Queues {

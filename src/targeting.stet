@@ -26,7 +26,7 @@ fn Target.aimed_for(self) -> Queues? {
 fn Waiter.target_names(self) -> List<Text> { @target.arrangement()?.router_names(@lab) else [] }
 
 // The next call of `seek_target` will search the whole lab.
-spec fn Waiter.is_search_due(self) -> Bool { @target is :unknown and @target_effort is not none }
+spec fn Waiter.is_search_due(self) -> Bool { @target is :unknown and @pace.next_turn is not none }
 
 // Looks for a match among the usable routers that has no withdrawn piece.
 fn Waiter.find_in_service(edit self, prices: [Int], effort: Effort) -> search.Answer {
@@ -69,7 +69,7 @@ fn Waiter.prices_with(self, queues: Queues) -> List<Int> {
 fn Waiter.aim(edit self, queues: Queues) {
   current = @target.arrangement() else return
   if @target.aimed_for() == queues { return }
-  effort = @turn(Effort { steps: @effort, in_all: @effort })
+  effort = @turn(Effort { steps: @pace.effort, in_all: @pace.effort })
   :found(other) = @find_in_service(@prices_with(queues), effort) else return
   is_nearer = total_ahead(other, queues) < total_ahead(current, queues)
   @target = :found(if is_nearer { other } else { current }, queues)
@@ -122,7 +122,7 @@ fn Waiter.seek_target(edit self, deadline: MonotonicTime) {
   claim if fails { last search.find(searched) returned _ and searched == @lab }
 
   if @target is not :unknown { return }
-  effort = @turn(Effort { steps: @target_effort else return })
+  effort = @turn(Effort { steps: @pace.next_turn else return })
   started = Clock.monotonic()
   var answer = search.find_in_whole_lab(@lab, @request, effort, edit @solver)
   if answer is :impossible { fail report.refusal(@lab, @request) }
@@ -146,7 +146,7 @@ fn Waiter.seek_target(edit self, deadline: MonotonicTime) {
     :impossible => @target = :needs_withdrawn
     :undecided => {
       now = Clock.monotonic()
-      @target_effort = more_effort(effort.steps, now - started, deadline - now)
+      @pace.next_turn = more_effort(effort.steps, now - started, deadline - now)
     }
   }
 }
