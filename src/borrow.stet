@@ -9,7 +9,7 @@ import ./failure { Failure }
 import ./inputs
 import ./lab { Lab, top_price }
 import ./locks { Lock }
-import ./marks { Mark, OwnMark }
+import ./marks { Intent, Mark, OwnMark }
 import ./report
 import ./request { Request }
 import ./restorations { Notice }
@@ -370,7 +370,7 @@ pub fn borrow(lab_path: Path, lock_folder: Path, request: Request, patience: Pat
   claim never uses Timer
 
   // There's no way round the claims about where a plan puts the mark.
-  claim never uses marks.OwnMark.set_plan except [Waiter.plan_and_pause]
+  claim never uses marks.OwnMark.set_intent except [Waiter.plan_and_pause]
 
   // The marks were read with the routers already locked, and none on them had a better right.
   claim if succeeds {

@@ -1898,9 +1898,8 @@ fn while_announced(pieces: [Text], scene: fn()) {
 fn plans() -> List<Text> {
   live_marks = main_host().run_function(() => marks.live(io.Folder.open_to_edit("locks")))
   live_marks.filter_map(
-    mark => mark.plan.map(
-      plan => "{plan.routers.sorted().join(" ")} after {plan.awaited.join(" ")}"
-    )
+    mark => mark.plan()
+      .map(plan => "{plan.routers.sorted().join(" ")} after {plan.awaited.join(" ")}")
   )
 }
 
@@ -2605,11 +2604,11 @@ test "a script doesn't lock a router for an instant if it came back under a mark
     write_file("small", cedar_only)
     withdraw("cedar")
     var earlier = mark_of_sleeper()
-    main_host().run_function(() => earlier.set_plan(marks.Plan {
+    main_host().run_function(() => earlier.set_intent(:plan(marks.Plan {
       routers: ["cedar"],
       awaited: ["cedar"],
       basis: "",
-    }))
+    })))
 
     expect routers_that_are("taken").is_empty()
     locks_so_far = FileControl.flock.calls.count(call => call.args.mode == :exclusive)

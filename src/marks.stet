@@ -10,18 +10,14 @@ import ./withdrawals
 
 // The file is named TICKET-PID-RANDOM.mark. Names are never reused, so whoever removes a dead mark
 // can't remove a live one by mistake.
-pub data Mark {
-  name: Text,
-  ticket: u32,
-  pid: Int,
-  routers: List<Text>,
-  plan: Plan? = none,
-  reservation: Reservation? = none,
-}
+pub data Mark { name: Text, ticket: u32, pid: Int, routers: List<Text>, intent: Intent? = none }
 
-// The routers that a waiter has chosen for when the `awaited` pieces are restored. The mark is on
-// them from that moment, without waiting for its waiter to move it. `basis` is that of the outlook
-// in which they were chosen.
+// A waiter's reply to the notices of a restoration, which `restore` waits for. It says where the
+// mark is to be from the moment that the pieces are back, before the waiter has looked again.
+pub type Intent = plan(Plan) | reservation(Reservation)
+
+// The routers that a waiter has chosen for when the `awaited` pieces are restored. `basis` is that
+// of the outlook in which they were chosen.
 pub data Plan { routers: List<Text>, awaited: List<Text>, basis: Text }
 
 // If restores overlap, no plan can tell which of them will finish. So from the moment that one of
@@ -34,8 +30,16 @@ pub data Reservation {
   notices: List<Text>,
 }
 
+pub fn Mark.plan(self) -> read Plan? {
+  if @intent is some(:plan(plan)) { plan } else { none }
+}
+
+pub fn Mark.reservation(self) -> read Reservation? {
+  if @intent is some(:reservation(reservation)) { reservation } else { none }
+}
+
 pub fn reserved_by(marks: [Mark]) -> Set<Text> {
-  Set.of(marks.flat_map(mark => mark.reservation?.pieces else []))
+  Set.of(marks.flat_map(mark => mark.reservation()?.pieces else []))
 }
 
 // The marks that are ahead of a script, as they'll be once the pieces in some notices are back.
@@ -47,11 +51,10 @@ pub data Outlook {
   unsettled: Int,
 }
 
-pub fn Outlook.has_reservations(self) -> Bool { @ahead.any(mark => mark.reservation is not none) }
+pub fn Outlook.has_reservations(self) -> Bool { @ahead.any(mark => mark.reservation() is not none) }
 
 // This script's own mark, which dies when it's dropped.
 pub type OwnMark { pub readonly mark: Mark, file: io.File }
-  claim @mark.plan is none or @mark.reservation is none
 
 // Two marks that are made at the same moment may have the same ticket.
 pub fn Mark.is_before(self, other: Mark) -> Bool {
@@ -88,31 +91,28 @@ const reservation_label = "reserved: "
 
 // Whatever follows these lines isn't read, so a change is one write, and the mark is never empty
 // meanwhile.
-fn contents(routers: [Text], plan: Plan? = none, reservation: Reservation? = none) -> Text {
-  first = routers.join(" ")
-  if reservation is some(Reservation { pieces, marked_ahead, notices }) {
-    return "{first}\n{reservation_label}{notices.join(" ")}\n{pieces.join(" ")}\n{marked_ahead.join(" ")}\n"
+fn contents(routers: [Text], intent: Intent?) -> Text {
+  rest = match intent {
+    none => ""
+    some(:plan(plan)) =>
+      "{plan_label}{plan.basis}\n{plan.routers.join(" ")}\n{plan.awaited.join(" ")}"
+    some(:reservation(Reservation { pieces, marked_ahead, notices })) =>
+      "{reservation_label}{notices.join(" ")}\n{pieces.join(" ")}\n{marked_ahead.join(" ")}"
   }
 
-  Plan { routers: chosen, awaited, basis } = plan else return "{first}\n\n"
-  "{first}\n{plan_label}{basis}\n{chosen.join(" ")}\n{awaited.join(" ")}\n"
+  "{routers.join(" ")}\n{rest}\n"
 }
 
 fn words_of(line: Str) -> List<Text> { line.words().map(word => copy word) }
 
-fn parse_reservation(lines: [Str]) -> Reservation? {
-  [_, heading, pieces, marked_ahead, ..] = lines else return none
-  Reservation {
-    pieces: words_of(pieces),
-    marked_ahead: words_of(marked_ahead),
-    notices: words_of(try heading.strip_prefix(reservation_label)),
+fn parse_intent(lines: [Str]) -> Intent? {
+  [heading, first, second, ..] = lines else return none
+  if heading.strip_prefix(plan_label) is some(basis) {
+    return :plan(Plan { routers: words_of(first), awaited: words_of(second), basis })
   }
-}
 
-fn parse_plan(lines: [Str]) -> Plan? {
-  [_, heading, routers, awaited, ..] = lines else return none
-  basis = try heading.strip_prefix(plan_label)
-  Plan { routers: words_of(routers), awaited: words_of(awaited), basis }
+  notices = words_of(try heading.strip_prefix(reservation_label))
+  :reservation(Reservation { pieces: words_of(first), marked_ahead: words_of(second), notices })
 }
 
 // Returns none if the mark's waiter has gone.
@@ -120,14 +120,7 @@ fn read_if_live(folder: io.Folder, name: Str) -> Mark? {
   (ticket, pid) = try parse_name(name)
   text = try locks.read_if_live(folder, name)
   lines = text.split('\n').list()
-  Mark {
-    name,
-    ticket,
-    pid,
-    routers: words_of(lines[0]),
-    plan: parse_plan(lines),
-    reservation: parse_reservation(lines),
-  }
+  Mark { name, ticket, pid, routers: words_of(lines[0]), intent: parse_intent(lines[1..]) }
 }
 
 // Returns the live marks among the folder's `names`, earliest first, as their files have them.
@@ -167,11 +160,11 @@ pub fn live(folder: io.Folder) -> List<Mark> {
   notices = restorations.live(folder, names)
   returning = restorations.returning(notices.filter(notice => notice.is_under_way))
   for edit mark in marks {
-    if mark.plan is some(plan) and plan.is_in_force(folder, returning) {
+    if mark.intent is some(:plan(plan)) and plan.is_in_force(folder, returning) {
       mark.routers = plan.routers
     }
 
-    if mark.reservation is some(reservation) {
+    if mark.intent is some(:reservation(reservation)) {
       mark.routers = Set.of(mark.routers).union(reservation.routers(names)).keys()
     }
   }
@@ -189,14 +182,16 @@ pub fn foresee(folder: io.Folder, notices: [Notice], own: Mark?) -> Outlook {
 
   var basis = digest(notices.map(notice => notice.name)), unsettled = 0, are_plans_void = false
   for edit mark in ahead {
-    if mark.plan is some(plan) and plan.is_met(folder, returning) { mark.routers = plan.routers }
+    if mark.intent is some(:plan(plan)) and plan.is_met(folder, returning) {
+      mark.routers = plan.routers
+    }
 
-    if mark.reservation is some(reservation) {
+    if mark.intent is some(:reservation(reservation)) {
       if not notices.all(notice => reservation.notices.has(notice.name)) { unsettled += 1 }
 
       // Those behind it can't tell what it will choose.
       are_plans_void = true
-    } else if are_plans_void or mark.plan?.basis != basis {
+    } else if are_plans_void or mark.plan()?.basis != basis {
       unsettled += 1
     }
 
@@ -208,20 +203,14 @@ pub fn foresee(folder: io.Folder, notices: [Notice], own: Mark?) -> Outlook {
 
 // Moves the mark, which keeps its place in the queue.
 pub fn OwnMark.move_to(edit self, routers: [Text]) {
-  @file.write_at(0, contents(routers, @mark.plan, @mark.reservation))
+  @file.write_at(0, contents(routers, @mark.intent))
   @mark.routers = routers
 }
 
-pub fn OwnMark.set_plan(edit self, plan: Plan?) {
-  if plan == @mark.plan and @mark.reservation is none { return }
-  @file.write_at(0, contents(@mark.routers, plan))
-  (@mark.plan, @mark.reservation) = (plan, none)
-}
-
-pub fn OwnMark.reserve(edit self, reservation: Reservation) {
-  if reservation == @mark.reservation { return }
-  @file.write_at(0, contents(@mark.routers, reservation: reservation))
-  (@mark.plan, @mark.reservation) = (none, reservation)
+pub fn OwnMark.set_intent(edit self, intent: Intent?) {
+  if intent == @mark.intent { return }
+  @file.write_at(0, contents(@mark.routers, intent))
+  @mark.intent = intent
 }
 
 // Makes a mark that comes after all the live ones. No clock is involved, so none can reorder them.
@@ -237,6 +226,6 @@ pub fn place(folder: io.Folder, routers: [Text]) -> OwnMark {
 
   pid = Process.pid()
   name = "{ticket}-{pid}-{Random.below(1 << 62).hex(16)}.mark"
-  file = locks.create_live(folder, name, contents(routers))
+  file = locks.create_live(folder, name, contents(routers, none))
   OwnMark { mark: Mark { name, ticket, pid, routers }, file }
 }

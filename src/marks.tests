@@ -119,7 +119,7 @@ test "a plan is in force from when its first piece is back, unless the rest neve
   pieces: List<Text> = ["b", "c:et0"]
   withdraw(folder, pieces)
   var own = place(folder, ["a"])
-  own.set_plan(Plan { routers: ["b", "c"], awaited: pieces, basis: "0" })
+  own.set_intent(:plan(Plan { routers: ["b", "c"], awaited: pieces, basis: "0" }))
   own.move_to(["d"])
   restorations.with_notice(folder, pieces, notice => {
     notice.begin()
@@ -131,7 +131,7 @@ test "a plan is in force from when its first piece is back, unless the rest neve
   expect marked(live(folder)) == ["d"]
   withdrawals.restore(folder, pieces)
   expect marked(live(folder)) == ["b c"]
-  own.set_plan(none)
+  own.set_intent(none)
   expect live(folder) == [own.mark] and marked(live(folder)) == ["d"]
 }
 
@@ -140,23 +140,23 @@ test "a queue is settled once each plan allows for the notices and the plans bef
   withdraw(folder, ["a", "b"])
   notices = [Notice { name: "one", pieces: ["a", "b"] }]
   var first = place(folder, []), second = place(folder, [])
-  second.set_plan(Plan {
+  second.set_intent(:plan(Plan {
     routers: ["a"],
     awaited: ["a"],
     basis: foresee(folder, notices, second.mark).basis,
-  })
+  }))
 
-  first.set_plan(Plan {
+  first.set_intent(:plan(Plan {
     routers: ["a"],
     awaited: ["a"],
     basis: foresee(folder, notices, first.mark).basis,
-  })
+  }))
 
   expect foresee(folder, notices, none).unsettled == 1
 
   outlook = foresee(folder, notices, second.mark)
   expect outlook.unsettled == 0 and marked(outlook.ahead) == ["a"]
-  second.set_plan(Plan { routers: ["b"], awaited: ["b"], basis: outlook.basis })
+  second.set_intent(:plan(Plan { routers: ["b"], awaited: ["b"], basis: outlook.basis }))
   expect foresee(folder, notices, none).unsettled == 0
 
   later = foresee(folder, [Notice { name: "two", pieces: ["b"] }], none)
@@ -174,8 +174,13 @@ test "a reservation puts the mark on each piece's router once it's back, and rep
   pieces: List<Text> = ["b", "c:et0:1", "d:et0"]
   withdraw(folder, pieces + ["d"])
   var own = place(folder, ["a"])
-  own.set_plan(Plan { routers: ["a-long-name"], awaited: ["b"], basis: "0" })
-  own.reserve(Reservation { pieces, marked_ahead: ["d", "f"], notices: ["one", "two"] })
+  own.set_intent(:plan(Plan { routers: ["a-long-name"], awaited: ["b"], basis: "0" }))
+  own.set_intent(:reservation(Reservation {
+    pieces,
+    marked_ahead: ["d", "f"],
+    notices: ["one", "two"],
+  }))
+
   own.move_to(["e"])
   expect live(folder) == [own.mark]
 
@@ -183,7 +188,7 @@ test "a reservation puts the mark on each piece's router once it's back, and rep
   expect marked(live(folder)) == ["e b f"]
   withdrawals.restore(folder, pieces)
   expect marked(live(folder)) == ["e b c f"]
-  own.set_plan(none)
+  own.set_intent(none)
   expect live(folder) == [own.mark] and marked(live(folder)) == ["e"]
 }
 
@@ -191,16 +196,21 @@ test "a reservation settles its mark for the notices that it has seen, and no pl
   folder = io.Folder.open_or_create("locks")
   (one, two) = (Notice { name: "one", pieces: ["a"] }, Notice { name: "two", pieces: ["b"] })
   var first = place(folder, []), second = place(folder, [])
-  first.reserve(Reservation { pieces: ["a"], marked_ahead: [], notices: ["one"] })
-  second.set_plan(Plan {
+  first.set_intent(:reservation(Reservation { pieces: ["a"], marked_ahead: [], notices: ["one"] }))
+  second.set_intent(:plan(Plan {
     routers: [],
     awaited: ["a"],
     basis: foresee(folder, [one], second.mark).basis,
-  })
+  }))
 
   expect foresee(folder, [one], none).unsettled == 1
 
-  second.reserve(Reservation { pieces: ["a", "b"], marked_ahead: [], notices: ["one", "two"] })
+  second.set_intent(:reservation(Reservation {
+    pieces: ["a", "b"],
+    marked_ahead: [],
+    notices: ["one", "two"],
+  }))
+
   expect foresee(folder, [one], none).unsettled == 0
   expect foresee(folder, [one, two], none).unsettled == 1
 }

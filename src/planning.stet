@@ -136,19 +136,20 @@ spec fn is_fit(lab: Lab, unusable: Set<Size>, withdrawn: Withdrawn, name: Text) 
   }
 }
 
-// The plan has no router that's unusable, or that the latest look found to be staying withdrawn.
-spec fn keeps_off(lab: Lab, unusable: Set<Size>, plan: marks.Plan?) -> Bool {
-  if plan is some(chosen) {
+// If it's a plan, it has no router that's unusable, or that the latest look found to be staying
+// withdrawn.
+spec fn keeps_off(lab: Lab, unusable: Set<Size>, intent: Intent?) -> Bool {
+  if intent is some(:plan(chosen)) {
     last withdrawals.in_lab_once_restored returned staying_out
       and every name in chosen.routers { is_fit(lab, unusable, staying_out, name) }
   }
 }
 
-fn Waiter.publish(edit self, plan: marks.Plan?) {
+fn Waiter.publish(edit self, intent: Intent?) {
   claim has_same_place(@own_mark, old @own_mark)
-  claim if succeeds and @own_mark is some(own) { own.mark.plan == plan }
+  claim if succeeds and @own_mark is some(own) { own.mark.intent == intent }
 
-  if edit @own_mark is some(own) { own.set_plan(plan) }
+  if edit @own_mark is some(own) { own.set_intent(intent) }
 }
 
 // It goes by names, since a plan that's been published may be from before an edit to the lab.
@@ -166,7 +167,7 @@ const time_per_choice = 10ms
 // Returns the reserved pieces that are back, and that the waiter hasn't had its turn to choose
 // from.
 fn Waiter.still_to_choose_from(self, folder: io.Folder) -> Set<Text> {
-  reserved = @own_mark?.mark.reservation?.pieces else []
+  reserved = @own_mark?.mark.reservation()?.pieces else []
   Set.of(
     reserved.filter(
       piece => not @planning.offered.has(piece) and not withdrawals.is_withdrawn(folder, piece)
@@ -178,23 +179,22 @@ fn Waiter.still_to_choose_from(self, folder: io.Folder) -> Set<Text> {
 // Returns how many of them are still to choose, or may have to if none is back yet.
 fn Waiter.reserve(edit self, folder: io.Folder, pieces: Set<Text>, ahead: [Mark]) -> Size {
   claim has_same_place(@own_mark, old @own_mark)
-  claim if succeeds { @own_mark?.mark.plan is none }
+  claim if succeeds { @own_mark?.mark.intent is not some(:plan(_)) }
 
   @planning = Planning {}
   back = pieces.filter(piece => not withdrawals.is_withdrawn(folder, piece))
   var marked_ahead = Set.of(ahead.flat_map(mark => mark.routers))
-  if edit @own_mark is some(own) {
-    // Those ahead may have left their routers already.
-    if not back.is_empty() {
-      marked_ahead.extend(own.mark.reservation?.marked_ahead else [])
-    }
 
-    own.reserve(marks.Reservation {
-      pieces: pieces.keys(),
-      marked_ahead: marked_ahead.keys(),
-      notices: @seen.notices.map(notice => notice.name),
-    })
+  // Those ahead may have left their routers already.
+  if not back.is_empty() {
+    marked_ahead.extend(@own_mark?.mark.reservation()?.marked_ahead else [])
   }
+
+  @publish(:reservation(marks.Reservation {
+    pieces: pieces.keys(),
+    marked_ahead: marked_ahead.keys(),
+    notices: @seen.notices.map(notice => notice.name),
+  }))
 
   @planning.offered = back.difference(marks.reserved_by(ahead))
   ahead.count(mark => back.is_empty() or marks.reserved_by([mark]).has_any(back))
@@ -207,8 +207,11 @@ fn Waiter.plan_and_pause(edit self, folder: io.Folder, time: Duration, deadline:
 
   // A restoration can't move the mark onto a router that stays out. No plan with one is written,
   // and none is left from before.
-  claim before marks.OwnMark.set_plan(_, plan) { keeps_off(old @lab, old @seen.unusable, plan) }
-  claim if succeeds { keeps_off(@lab, @seen.unusable, @own_mark?.mark.plan) }
+  claim before marks.OwnMark.set_intent(_, intent) {
+    keeps_off(old @lab, old @seen.unusable, intent)
+  }
+
+  claim if succeeds { keeps_off(@lab, @seen.unusable, @own_mark?.mark.intent) }
 
   // A router only counts as coming back if it's in one of the notices.
   claim before withdrawals.in_lab_once_restored(_, lab, pieces) {
@@ -231,13 +234,13 @@ fn Waiter.plan_and_pause(edit self, folder: io.Folder, time: Duration, deadline:
   withdrawn = withdrawals.in_lab_once_restored(folder, @lab, returning)
 
   // A plan with a router that has gone out can't stay until the search finds another.
-  if own?.plan is some(earlier) and not earlier.routers.all(name => @can_mark(name, withdrawn)) {
+  if own?.plan() is some(earlier) and not earlier.routers.all(name => @can_mark(name, withdrawn)) {
     @publish(none)
   }
 
   loop {
     invariant has_same_place(@own_mark, old @own_mark)
-    invariant keeps_off(@lab, @seen.unusable, @own_mark?.mark.plan)
+    invariant keeps_off(@lab, @seen.unusable, @own_mark?.mark.intent)
 
     outlook = marks.foresee(folder, @seen.notices, own)
 
@@ -247,14 +250,14 @@ fn Waiter.plan_and_pause(edit self, folder: io.Folder, time: Duration, deadline:
     var until_due = time_per_choice
     can_plan = @seen.notices.size == 1 and kept.is_empty() and not outlook.has_reservations()
     if can_plan and @choose_plan(@prospect(withdrawn, outlook.ahead), deadline) {
-      @publish(marks.Plan {
+      @publish(:plan(marks.Plan {
         routers: @planning.plan?.router_names(@lab) else [],
         awaited: @awaited(returning),
         basis: outlook.basis,
-      })
+      }))
 
       until_due = if outlook.unsettled == 0 { forever } else { time_per_choice * outlook.unsettled }
-    } else if not can_plan or @own_mark?.mark.reservation is not none {
+    } else if not can_plan or @own_mark?.mark.reservation() is not none {
       until_due = time_per_choice * max(@reserve(folder, reserved, outlook.ahead), 1)
     }
 
@@ -266,7 +269,7 @@ fn Waiter.plan_and_pause(edit self, folder: io.Folder, time: Duration, deadline:
 // Once its pieces are back, the mark stays where its plan has put it.
 fn Waiter.adopt_plan(edit self, folder: io.Folder) {
   plan = @plan_in_service() else return
-  if @own_mark?.mark.plan is some(published) and published.is_met(folder) {
+  if @own_mark?.mark.plan() is some(published) and published.is_met(folder) {
     @target = :found(plan, @target.aimed_for())
   }
 }

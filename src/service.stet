@@ -144,9 +144,9 @@ fn is_wait_over(folder: io.Folder, waited: Duration) -> Bool {
   outlook.unsettled == 0 or waited >= limit
 }
 
-// Waits until every marked waiter has a plan or a reservation, or the time is over. Returns false
+// Waits until every marked waiter has published its intent, or the time is over. Returns false
 // if a piece is withdrawn anew meanwhile, or someone else restores them all.
-fn wait_for_plans(
+fn wait_for_intents(
   folder: io.Folder,
   records: Map<Text, Stamp>,
   resumptions: sockets.SignalQueue,
@@ -189,7 +189,7 @@ fn restore_in_order(
   while not records.is_empty() {
     pieces = records.keys()
     is_done = restorations.with_notice(folder, pieces, notice => {
-      if not wait_for_plans(folder, records, resumptions, edit started) { return false }
+      if not wait_for_intents(folder, records, resumptions, edit started) { return false }
       notice.begin()
       withdrawals.restore(folder, pieces)
       true
