@@ -9,7 +9,7 @@ import ./failure { Failure }
 import ./inputs
 import ./lab { Lab, top_price }
 import ./locks { Lock }
-import ./marks { Intent, Mark, OwnMark }
+import ./marks { Intent, LiveMark, Mark, Outlook, OwnMark }
 import ./report
 import ./request { Request }
 import ./restorations { Notice }
@@ -204,7 +204,7 @@ fn pause(time: Duration) { _ = tasks.sleep(time) }
 // Some look at the folder didn't find this mark.
 spec fn was_missed(ours: Mark) -> Bool {
   any marks.live returned seen {
-    every mark in seen { mark.name != ours.name }
+    every live in seen { live.mark.name != ours.name }
   }
 }
 
@@ -221,10 +221,10 @@ fn Waiter.try_to_take(edit self, folder: io.Folder) -> Attempt {
   }
 
   claim if succeeds and result is :granted(grant) {
-    last marks.live returned live_marks and every mark in live_marks {
+    last marks.live returned live_marks and every live in live_marks {
       every router in grant.arrangement.routers {
-        if mark.routers.has(grant.lab.routers[router].name) {
-          @own_mark is some(own) and not mark.is_before(own.mark)
+        if live.covered.has(grant.lab.routers[router].name) {
+          @own_mark is some(own) and not live.mark.is_before(own.mark)
         }
       }
     }
@@ -378,9 +378,9 @@ pub fn borrow(lab_path: Path, lock_folder: Path, request: Request, patience: Pat
   }
 
   claim if succeeds {
-    last marks.live returned live_marks and every mark in live_marks {
+    last marks.live returned live_marks and every live in live_marks {
       every router in result.arrangement.routers {
-        if mark.routers.has(result.lab.routers[router].name) { is_ours_or_later(mark) }
+        if live.covered.has(result.lab.routers[router].name) { is_ours_or_later(live.mark) }
       }
     }
   }

@@ -16,7 +16,7 @@ test more_effort {
 fn Waiter.planned_routers(edit self, folder: io.Folder) -> List<Text> {
   _ = @survey(folder, [])
   @plan_and_pause(folder, 0s, Clock.monotonic() + 1h)
-  marks.live(folder)[0].plan()?.routers else []
+  marks.live(folder)[0].mark.plan()?.routers else []
 }
 
 type Outage = unusable | withdrawn | elsewhere

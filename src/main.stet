@@ -156,7 +156,7 @@ fn print_status(lab: labs.Lab, folder: io.Folder) {
     }
 
     var row: List<Text> = [router.name, router.model, state]
-    pids = live_marks.filter(mark => mark.routers.has(router.name)).map(mark => "{mark.pid}")
+    pids = live_marks.filter(live => live.covered.has(router.name)).map(live => "{live.mark.pid}")
     if not pids.is_empty() { row.push("marked by pid {pids.join(", ")}") }
     row
   })

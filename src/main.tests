@@ -1150,7 +1150,7 @@ test "a waiter whose mark is removed makes another, at the back of the queue" {
 
       main_host().run_function(() => {
         folder = io.Folder.open_to_edit("locks")
-        folder.remove(marks.live(folder)[0].name)
+        folder.remove(marks.live(folder)[0].mark.name)
       })
 
       wait(1s)
@@ -1898,7 +1898,7 @@ fn while_announced(pieces: [Text], scene: fn()) {
 fn plans() -> List<Text> {
   live_marks = main_host().run_function(() => marks.live(io.Folder.open_to_edit("locks")))
   live_marks.filter_map(
-    mark => mark.plan()
+    live => live.mark.plan()
       .map(plan => "{plan.routers.sorted().join(" ")} after {plan.awaited.join(" ")}")
   )
 }

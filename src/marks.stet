@@ -8,9 +8,13 @@ import ./locks
 import ./restorations { Notice }
 import ./withdrawals
 
-// The file is named TICKET-PID-RANDOM.mark. Names are never reused, so whoever removes a dead mark
-// can't remove a live one by mistake.
+// A mark as its file has it. That's named TICKET-PID-RANDOM.mark. Names are never reused, so
+// whoever removes a dead mark can't remove a live one by mistake.
 pub data Mark { name: Text, ticket: u32, pid: Int, routers: List<Text>, intent: Intent? = none }
+
+// A mark, and the routers that it keeps others off now. Those are its own `routers`, unless a
+// restoration has brought its intent into force.
+pub data LiveMark { mark: Mark, covered: List<Text> }
 
 // A waiter's reply to the notices of a restoration, which `restore` waits for. It says where the
 // mark is to be from the moment that the pieces are back, before the waiter has looked again.
@@ -42,9 +46,11 @@ pub fn reserved_by(marks: [Mark]) -> Set<Text> {
   Set.of(marks.flat_map(mark => mark.reservation()?.pieces else []))
 }
 
-// The marks that are ahead of a script, as they'll be once the pieces in some notices are back.
+// The marks that are ahead of a script, and where they'll be once some notices' pieces are back.
 pub data Outlook {
   ahead: List<Mark>,
+  // The routers that they'll be on then, and how many will be on each.
+  foreseen: Map<Text, Size>,
   // A digest of those notices and marks.
   basis: Text,
   // How many of them haven't allowed for the notices, and for the marks before them.
@@ -69,13 +75,13 @@ pub proof fn marks_form_a_queue(a: Mark, b: Mark, c: Mark) {
 }
 
 // Returns how many marks on a router a script has to respect. One with no mark respects them all.
-pub fn count_ahead(marks: [Mark], own: Mark?, router: Text) -> Size {
-  claim (result == 0) == every mark in marks {
-    if mark.routers.has(router) { own is some(ours) and not mark.is_before(ours) }
+pub fn count_ahead(marks: [LiveMark], own: Mark?, router: Text) -> Size {
+  claim (result == 0) == every other in marks {
+    if other.covered.has(router) { own is some(ours) and not other.mark.is_before(ours) }
   }
 
   marks.count(
-    mark => mark.routers.has(router) and (own.map(ours => mark.is_before(ours)) else true)
+    other => other.covered.has(router) and (own.map(ours => other.mark.is_before(ours)) else true)
   )
 }
 
@@ -123,7 +129,7 @@ fn read_if_live(folder: io.Folder, name: Str) -> Mark? {
   Mark { name, ticket, pid, routers: words_of(lines[0]), intent: parse_intent(lines[1..]) }
 }
 
-// Returns the live marks among the folder's `names`, earliest first, as their files have them.
+// Returns the live marks among the folder's `names`, earliest first.
 fn read_all(folder: io.Folder, names: [Text]) -> List<Mark> {
   var marks = names.filter_map(name => read_if_live(folder, name))
   marks.sort_with((a, b) => a.is_before(b))
@@ -151,25 +157,29 @@ fn Reservation.routers(self, names: [Text]) -> Set<Text> {
   Set.of(withdrawals.without_records(names, routers))
 }
 
+// Returns the routers that it's on now, while the pieces that are `returning` are being put back.
+fn Mark.covered(self, folder: io.Folder, names: [Text], returning: Set<Text>) -> List<Text> {
+  match @intent {
+    some(:plan(plan)) if plan.is_in_force(folder, returning) => plan.routers
+    some(:plan(_)) | none => @routers
+    some(:reservation(reservation)) => Set.of(@routers).union(reservation.routers(names)).keys()
+  }
+}
+
+// Returns the routers that it will be on once those pieces are back, as far as anyone can tell.
+fn Mark.foreseen(self, folder: io.Folder, returning: Set<Text>) -> List<Text> {
+  if @plan() is some(plan) and plan.is_met(folder, returning) { plan.routers } else { @routers }
+}
+
 // Returns the marks whose waiters are still waiting, earliest first.
-pub fn live(folder: io.Folder) -> List<Mark> {
+pub fn live(folder: io.Folder) -> List<LiveMark> {
   names = folder.list_names()
-  var marks = read_all(folder, names)
+  marks = read_all(folder, names)
 
   // Notices are read before records, since `restore` removes its notice last.
   notices = restorations.live(folder, names)
   returning = restorations.returning(notices.filter(notice => notice.is_under_way))
-  for edit mark in marks {
-    if mark.intent is some(:plan(plan)) and plan.is_in_force(folder, returning) {
-      mark.routers = plan.routers
-    }
-
-    if mark.intent is some(:reservation(reservation)) {
-      mark.routers = Set.of(mark.routers).union(reservation.routers(names)).keys()
-    }
-  }
-
-  marks
+  marks.map(mark => LiveMark { mark, covered: mark.covered(folder, names, returning) })
 }
 
 fn digest(words: [Text]) -> Text { codec.hex(sha256.sha256(words.join(" "))) }
@@ -181,10 +191,10 @@ pub fn foresee(folder: io.Folder, notices: [Notice], own: Mark?) -> Outlook {
   if own is some(ours) { ahead.retain(mark => mark.is_before(ours)) }
 
   var basis = digest(notices.map(notice => notice.name)), unsettled = 0, are_plans_void = false
-  for edit mark in ahead {
-    if mark.intent is some(:plan(plan)) and plan.is_met(folder, returning) {
-      mark.routers = plan.routers
-    }
+  var foreseen = Map<Text, Size>()
+  for mark in ahead {
+    routers = mark.foreseen(folder, returning)
+    for router in Set.of(routers) { foreseen.get_or_insert(router, 0) += 1 }
 
     if mark.intent is some(:reservation(reservation)) {
       if not notices.all(notice => reservation.notices.has(notice.name)) { unsettled += 1 }
@@ -195,10 +205,10 @@ pub fn foresee(folder: io.Folder, notices: [Notice], own: Mark?) -> Outlook {
       unsettled += 1
     }
 
-    basis = digest([basis, mark.name, mark.routers.join(" ")])
+    basis = digest([basis, mark.name, routers.join(" ")])
   }
 
-  Outlook { ahead, basis, unsettled }
+  Outlook { ahead, foreseen, basis, unsettled }
 }
 
 // Moves the mark, which keeps its place in the queue.
@@ -216,10 +226,10 @@ pub fn OwnMark.set_intent(edit self, intent: Intent?) {
 // Makes a mark that comes after all the live ones. No clock is involved, so none can reorder them.
 pub fn place(folder: io.Folder, routers: [Text]) -> OwnMark {
   claim if succeeds {
-    last live returned others and every other in others { other.ticket < result.mark.ticket }
+    last live returned others and every other in others { other.mark.ticket < result.mark.ticket }
   }
 
-  ticket: u32 = match live(folder).last() {
+  ticket: u32 = match live(folder).last()?.mark {
     some(latest) => latest.ticket.checked_add(1) else fail folder.error(latest.name, :too_large)
     none => 1
   }

@@ -4,12 +4,17 @@ import unix { FakeProcess, FileControl }
 
 with Fs, Disk, FileInfo, FileControl = FakeDisk.new(), Process = FakeProcess.new()
 
+// How a mark is seen while no intent of its is in force.
+fn as_written(mark: Mark) -> LiveMark { LiveMark { mark, covered: mark.routers } }
+
+fn marked(marks: [LiveMark]) -> List<Text> { marks.map(live => live.covered.join(" ")) }
+
 test "a script yields only to marks that were made before its own" {
   folder = io.Folder.open_or_create("locks")
   first = place(folder, ["a", "b"])
   second = place(folder, ["b", "c"])
   marks = live(folder)
-  expect marks == [first.mark, second.mark]
+  expect marks == [as_written(first.mark), as_written(second.mark)]
 
   routers: List<Text> = ["a", "b", "c", "d"]
   expect routers.map(router => count_ahead(marks, first.mark, router)) == [0, 0, 0, 0]
@@ -23,7 +28,7 @@ test "a new mark goes last in a long queue that others have left" {
   for turn in 0..12 { queue.push(place(folder, ["r{turn}"])) }
   for at in [5, 0] { _ = queue.remove(at) }
   queue.push(place(folder, ["last"]))
-  expect live(folder) == queue.map(own => own.mark)
+  expect live(folder) == queue.map(own => as_written(own.mark))
 }
 
 test "a mark that moves keeps its place, and leaves its old routers" {
@@ -31,7 +36,7 @@ test "a mark that moves keeps its place, and leaves its old routers" {
   var first = place(folder, ["a-long-name", "b"])
   _second = place(folder, ["c"])
   first.move_to(["d"])
-  expect live(folder).map(mark => mark.routers.join(" ")) == ["d", "c"]
+  expect marked(live(folder)) == ["d", "c"]
 }
 
 test "a dead mark is removed, and other files are left alone" {
@@ -78,7 +83,7 @@ test "whatever else is named like a mark, only a waiter's is live" {
     :broken_link => file_details.make_symlink("nowhere", stray)
   }
 
-  expect live(folder) == [own.mark]
+  expect live(folder) == [as_written(own.mark)]
 }
 
 test "a mark that can't be opened isn't taken for a dead one" {
@@ -97,7 +102,7 @@ test "a mark that was placed is seen, and is last, whatever ticket is before it"
     return
   }
 
-  expect live(folder).last() == own.mark
+  expect live(folder).last() == as_written(own.mark)
 }
 
 test "a mark that a full disk stops leaves no file" {
@@ -111,8 +116,6 @@ fn withdraw(folder: io.Folder, pieces: [Text]) {
   note = withdrawals.Note { user: "ann", time: Moment.epoch(), reason: "why" }
   withdrawals.withdraw(folder, pieces, note)
 }
-
-fn marked(marks: [Mark]) -> List<Text> { marks.map(mark => mark.routers.join(" ")) }
 
 test "a plan is in force from when its first piece is back, unless the rest never come" {
   folder = io.Folder.open_or_create("locks")
@@ -132,7 +135,7 @@ test "a plan is in force from when its first piece is back, unless the rest neve
   withdrawals.restore(folder, pieces)
   expect marked(live(folder)) == ["b c"]
   own.set_intent(none)
-  expect live(folder) == [own.mark] and marked(live(folder)) == ["d"]
+  expect live(folder) == [as_written(own.mark)] and marked(live(folder)) == ["d"]
 }
 
 test "a queue is settled once each plan allows for the notices and the plans before it" {
@@ -155,18 +158,21 @@ test "a queue is settled once each plan allows for the notices and the plans bef
   expect foresee(folder, notices, none).unsettled == 1
 
   outlook = foresee(folder, notices, second.mark)
-  expect outlook.unsettled == 0 and marked(outlook.ahead) == ["a"]
+  expect outlook.unsettled == 0 and outlook.ahead == [first.mark]
+  expect outlook.foreseen == Map.of_pairs([("a", 1)])
   second.set_intent(:plan(Plan { routers: ["b"], awaited: ["b"], basis: outlook.basis }))
   expect foresee(folder, notices, none).unsettled == 0
 
   later = foresee(folder, [Notice { name: "two", pieces: ["b"] }], none)
-  expect later.unsettled == 2 and marked(later.ahead) == ["", "b"]
+  expect later.unsettled == 2 and later.foreseen == Map.of_pairs([("b", 1)])
+  expect later.ahead.map(mark => mark.foreseen(folder, Set.of(["b"])).join(" ")) == ["", "b"]
 }
 
 test "a mark that an older testbed has moved has no plan" {
   folder = io.Folder.open_or_create("locks")
   _file = locks.create_live(folder, "1-2-3.mark", "a\nplan b\nc\nd\n")
-  expect live(folder) == [Mark { name: "1-2-3.mark", ticket: 1, pid: 2, routers: ["a"] }]
+  expect live(folder)
+    == [as_written(Mark { name: "1-2-3.mark", ticket: 1, pid: 2, routers: ["a"] })]
 }
 
 test "a reservation puts the mark on each piece's router once it's back, and replaces a plan" {
@@ -182,14 +188,14 @@ test "a reservation puts the mark on each piece's router once it's back, and rep
   }))
 
   own.move_to(["e"])
-  expect live(folder) == [own.mark]
+  expect live(folder) == [as_written(own.mark)]
 
   withdrawals.restore(folder, ["b"])
   expect marked(live(folder)) == ["e b f"]
   withdrawals.restore(folder, pieces)
   expect marked(live(folder)) == ["e b c f"]
   own.set_intent(none)
-  expect live(folder) == [own.mark] and marked(live(folder)) == ["e"]
+  expect live(folder) == [as_written(own.mark)] and marked(live(folder)) == ["e"]
 }
 
 test "a reservation settles its mark for the notices that it has seen, and no plan behind it does" {

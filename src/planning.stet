@@ -52,10 +52,11 @@ spec fn Prospect.allows(self, plan: Arrangement) -> Bool {
   every router in plan.routers { @in_service.has(router) }
 }
 
-fn Waiter.prospect(self, withdrawn: Withdrawn, ahead: [Mark]) -> Prospect {
+fn Waiter.prospect(self, withdrawn: Withdrawn, outlook: Outlook) -> Prospect {
   claim @is_current(result) and identical(result.withdrawn, withdrawn)
 
-  Prospect { withdrawn, in_service: @in_service(withdrawn), queues: @queues(withdrawn, ahead) }
+  queues = @queues(withdrawn, router => outlook.foreseen.get(router) else 0)
+  Prospect { withdrawn, in_service: @in_service(withdrawn), queues }
 }
 
 // Returns the cheapest match that will be free, or else one with the fewest ahead of it. As in
@@ -175,15 +176,15 @@ fn Waiter.still_to_choose_from(self, folder: io.Folder) -> Set<Text> {
   )
 }
 
-// A piece is offered once it's back, and each of the marks `ahead` has chosen whether to have it.
+// A piece is offered once it's back, and each of the marks ahead has chosen whether to have it.
 // Returns how many of them are still to choose, or may have to if none is back yet.
-fn Waiter.reserve(edit self, folder: io.Folder, pieces: Set<Text>, ahead: [Mark]) -> Size {
+fn Waiter.reserve(edit self, folder: io.Folder, pieces: Set<Text>, outlook: Outlook) -> Size {
   claim has_same_place(@own_mark, old @own_mark)
   claim if succeeds { @own_mark?.mark.intent is not some(:plan(_)) }
 
   @planning = Planning {}
   back = pieces.filter(piece => not withdrawals.is_withdrawn(folder, piece))
-  var marked_ahead = Set.of(ahead.flat_map(mark => mark.routers))
+  var marked_ahead = Set.of(outlook.foreseen.keys())
 
   // Those ahead may have left their routers already.
   if not back.is_empty() {
@@ -196,8 +197,8 @@ fn Waiter.reserve(edit self, folder: io.Folder, pieces: Set<Text>, ahead: [Mark]
     notices: @seen.notices.map(notice => notice.name),
   }))
 
-  @planning.offered = back.difference(marks.reserved_by(ahead))
-  ahead.count(mark => back.is_empty() or marks.reserved_by([mark]).has_any(back))
+  @planning.offered = back.difference(marks.reserved_by(outlook.ahead))
+  outlook.ahead.count(mark => back.is_empty() or marks.reserved_by([mark]).has_any(back))
 }
 
 // Spends the time until the next look. If the last one found notices, it keeps the mark's plan or
@@ -249,7 +250,7 @@ fn Waiter.plan_and_pause(edit self, folder: io.Folder, time: Duration, deadline:
 
     var until_due = time_per_choice
     can_plan = @seen.notices.size == 1 and kept.is_empty() and not outlook.has_reservations()
-    if can_plan and @choose_plan(@prospect(withdrawn, outlook.ahead), deadline) {
+    if can_plan and @choose_plan(@prospect(withdrawn, outlook), deadline) {
       @publish(:plan(marks.Plan {
         routers: @planning.plan?.router_names(@lab) else [],
         awaited: @awaited(returning),
@@ -258,7 +259,7 @@ fn Waiter.plan_and_pause(edit self, folder: io.Folder, time: Duration, deadline:
 
       until_due = if outlook.unsettled == 0 { forever } else { time_per_choice * outlook.unsettled }
     } else if not can_plan or @own_mark?.mark.reservation() is not none {
-      until_due = time_per_choice * max(@reserve(folder, reserved, outlook.ahead), 1)
+      until_due = time_per_choice * max(@reserve(folder, reserved, outlook), 1)
     }
 
     pause(min(until_due, next_look - Clock.monotonic()))

@@ -173,7 +173,7 @@ fn wait_for_intents(
 // Waits for the waiters that reserved the pieces to choose, so that the rest can be had at once.
 // The marks keep their order without this.
 fn wait_for_choices(folder: io.Folder, pieces: [Text], deadline: MonotonicTime) {
-  while marks.reserved_by(marks.live(folder)).has_any(Set.of(pieces))
+  while marks.reserved_by(marks.live(folder).map(live => live.mark)).has_any(Set.of(pieces))
       and Clock.monotonic() < deadline {
     _ = tasks.sleep(10ms)
   }

@@ -37,14 +37,14 @@ fn Waiter.in_service(self, withdrawn: Withdrawn) -> List<Size> {
     .filter(router => not @seen.unusable.has(router) and not withdrawn.routers.has(router))
 }
 
-fn Waiter.marks_ahead(self, live_marks: [Mark], router: Text) -> Size {
+fn Waiter.marks_ahead(self, live_marks: [LiveMark], router: Text) -> Size {
   marks.count_ahead(live_marks, @own_mark?.mark, router)
 }
 
-fn Waiter.queues(self, withdrawn: Withdrawn, live_marks: [Mark]) -> Queues {
+fn Waiter.queues(self, withdrawn: Withdrawn, marks_on: fn(Text) -> Size) -> Queues {
   @lab.positions().map(position => {
     holders = if @seen.is_held[position] or withdrawn.routers.has(position) { 1 } else { 0 }
-    holders + @marks_ahead(live_marks, @lab.routers[position].name)
+    holders + marks_on(@lab.routers[position].name)
   })
 }
 
@@ -104,10 +104,10 @@ fn Waiter.survey(edit self, folder: io.Folder, collisions: [Text]) -> Queues {
   @note_withdrawn(withdrawals.in_lab(folder, @lab, @promised_to_others()))
   live_marks = marks.live(folder)
   if @own_mark is some(own) {
-    @seen.place_in_queue = live_marks.count(mark => mark.is_before(own.mark))
+    @seen.place_in_queue = live_marks.count(live => live.mark.is_before(own.mark))
 
     // If someone has removed our mark, others can't see it, so it mustn't outrank theirs.
-    if not live_marks.any(mark => mark.name == own.mark.name) {
+    if not live_marks.any(live => live.mark.name == own.mark.name) {
       (@own_mark, @seen.notices) = (none, [])
     }
   }
@@ -120,5 +120,5 @@ fn Waiter.survey(edit self, folder: io.Folder, collisions: [Text]) -> Queues {
     is_contested or states[position] is not :free
   })
 
-  @queues(@seen.withdrawn, live_marks)
+  @queues(@seen.withdrawn, router => @marks_ahead(live_marks, router))
 }
