@@ -316,7 +316,7 @@ spec fn was_weighed(lab: Lab, request: Request) -> Bool {
 }
 
 spec fn is_first_try() -> Bool {
-  Waiter.plan_and_pause never called and marks.place never called
+  Waiter.await_next_look never called and marks.place never called
 }
 
 // The lab has been replaced since any search that ruled the request out.
@@ -346,14 +346,14 @@ pub fn borrow(lab_path: Path, lock_folder: Path, request: Request, patience: Pat
 
   // A request is queued only after a search of the whole lab. That goes for each edit of the lab
   // too, and for making a mark.
-  claim before Waiter.plan_and_pause { search.find_in_whole_lab called }
+  claim before Waiter.await_next_look { search.find_in_whole_lab called }
   claim before inputs.LabFile.refresh(current, _) { was_weighed(current.lab, request) }
   claim before marks.place {
     last inputs.read_lab returned latest and was_weighed(latest.lab, request)
   }
 
   // Once that search has ruled it out, it isn't queued, unless the lab has been replaced since.
-  claim before Waiter.plan_and_pause { is_no_refusal_owed() }
+  claim before Waiter.await_next_look { is_no_refusal_owed() }
   claim is_no_refusal_owed() or fails Failure { kind: :impossible | :bad_input, .. }
   claim if fails Failure { kind: :impossible, .. } { report.refusal called }
 
@@ -370,7 +370,7 @@ pub fn borrow(lab_path: Path, lock_folder: Path, request: Request, patience: Pat
   claim never uses Timer
 
   // There's no way round the claims about where a plan puts the mark.
-  claim never uses marks.OwnMark.set_intent except [Waiter.plan_and_pause]
+  claim never uses marks.OwnMark.set_intent except [Waiter.await_next_look]
 
   // The marks were read with the routers already locked, and none on them had a better right.
   claim if succeeds {
@@ -460,7 +460,7 @@ pub fn borrow(lab_path: Path, lock_folder: Path, request: Request, patience: Pat
     // The pause varies, so that scripts which began together drift apart. Searching counts toward
     // it.
     next_look = min(looked_at + 1ms * (100 + Random.below(200)), limit.deadline)
-    waiter.plan_and_pause(folder, max(next_look - Clock.monotonic(), 0s), limit.deadline)
+    waiter.await_next_look(folder, max(next_look - Clock.monotonic(), 0s), limit.deadline)
     if lab_file.refresh(lab_path) { waiter.change_lab(lab_file.lab) }
   }
 }

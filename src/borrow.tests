@@ -15,7 +15,7 @@ test more_effort {
 // Looks once and plans once, and returns the routers of the plan in the mark's file.
 fn Waiter.planned_routers(edit self, folder: io.Folder) -> List<Text> {
   _ = @survey(folder, [])
-  @plan_and_pause(folder, 0s, Clock.monotonic() + 1h)
+  @await_next_look(folder, 0s, Clock.monotonic() + 1h)
   marks.live(folder)[0].mark.plan()?.routers else []
 }
 

@@ -179,7 +179,13 @@ pub fn live(folder: io.Folder) -> List<LiveMark> {
   // Notices are read before records, since `restore` removes its notice last.
   notices = restorations.live(folder, names)
   returning = restorations.returning(notices.filter(notice => notice.is_under_way))
-  marks.map(mark => LiveMark { mark, covered: mark.covered(folder, names, returning) })
+  var live_marks = List<LiveMark>()
+  for mark in take marks {
+    covered = mark.covered(folder, names, returning)
+    live_marks.push(LiveMark { mark, covered })
+  }
+
+  live_marks
 }
 
 fn digest(words: [Text]) -> Text { codec.hex(sha256.sha256(words.join(" "))) }

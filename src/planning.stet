@@ -4,6 +4,16 @@
 // back.
 part of borrow
 
+// What a waiter goes by between two looks, while pieces are on their way back.
+data Restoration {
+  // The pieces in the notices.
+  returning: Set<Text>,
+  // Those that are back already, and that the waiter keeps reserved until it has had its turn.
+  kept: Set<Text>,
+  // What will still be out of service afterward.
+  withdrawn: Withdrawn,
+}
+
 // The lab as it will be once the pieces in the notices are back.
 data Prospect { withdrawn: Withdrawn, in_service: List<Size>, queues: Queues }
 
@@ -161,6 +171,12 @@ fn Waiter.can_mark(self, name: Text, withdrawn: Withdrawn) -> Bool {
   not @seen.unusable.has(router) and not withdrawn.routers.has(router)
 }
 
+// A plan with a router that has gone out can't stay until the search finds another.
+fn Waiter.drop_stale_plan(edit self, withdrawn: Withdrawn) {
+  plan = @own_mark?.mark.plan() else return
+  if not plan.routers.all(name => @can_mark(name, withdrawn)) { @publish(none) }
+}
+
 // A long queue may settle only one waiter at a time. Those near that point check often, and the
 // rest leave the processors to them.
 const time_per_choice = 10ms
@@ -178,11 +194,17 @@ fn Waiter.still_to_choose_from(self, folder: io.Folder) -> Set<Text> {
 
 // A piece is offered once it's back, and each of the marks ahead has chosen whether to have it.
 // Returns how many of them are still to choose, or may have to if none is back yet.
-fn Waiter.reserve(edit self, folder: io.Folder, pieces: Set<Text>, outlook: Outlook) -> Size {
+fn Waiter.reserve(
+  edit self,
+  folder: io.Folder,
+  restoration: Restoration,
+  outlook: Outlook,
+) -> Size {
   claim has_same_place(@own_mark, old @own_mark)
   claim if succeeds { @own_mark?.mark.intent is not some(:plan(_)) }
 
   @planning = Planning {}
+  pieces = restoration.kept.union(restoration.returning)
   back = pieces.filter(piece => not withdrawals.is_withdrawn(folder, piece))
   var marked_ahead = Set.of(outlook.foreseen.keys())
 
@@ -201,9 +223,42 @@ fn Waiter.reserve(edit self, folder: io.Folder, pieces: Set<Text>, outlook: Outl
   outlook.ahead.count(mark => back.is_empty() or marks.reserved_by([mark]).has_any(back))
 }
 
-// Spends the time until the next look. If the last one found notices, it keeps the mark's plan or
-// reservation up to date meanwhile, which costs much less than a look does in a large lab.
-fn Waiter.plan_and_pause(edit self, folder: io.Folder, time: Duration, deadline: MonotonicTime) {
+// A plan has to foresee which pieces will be back, and what the marks ahead will take. With several
+// notices, any may be the one to finish, and a mark ahead that has reserved hasn't chosen yet. A
+// plan would also give up the pieces that this waiter is keeping for its turn.
+fn Waiter.can_plan(self, restoration: Restoration, outlook: Outlook) -> Bool {
+  @seen.notices.size == 1 and not outlook.has_reservations() and restoration.kept.is_empty()
+}
+
+// Publishes a plan if it can, and otherwise a reservation. Returns how soon to do so again.
+fn Waiter.update_intent(
+  edit self,
+  folder: io.Folder,
+  restoration: Restoration,
+  outlook: Outlook,
+  deadline: MonotonicTime,
+) -> Duration {
+  if @can_plan(restoration, outlook) {
+    if @choose_plan(@prospect(restoration.withdrawn, outlook), deadline) {
+      @publish(:plan(marks.Plan {
+        routers: @planning.plan?.router_names(@lab) else [],
+        awaited: @awaited(restoration.returning),
+        basis: outlook.basis,
+      }))
+
+      return if outlook.unsettled == 0 { forever } else { time_per_choice * outlook.unsettled }
+    }
+
+    // Until the search is decided, a mark that has a reservation keeps it up to date.
+    if @own_mark?.mark.reservation() is none { return time_per_choice }
+  }
+
+  time_per_choice * max(@reserve(folder, restoration, outlook), 1)
+}
+
+// Spends the time until the next look. During a restoration, it keeps the mark's intent up to date
+// meanwhile, which costs much less than a look does in a large lab.
+fn Waiter.await_next_look(edit self, folder: io.Folder, time: Duration, deadline: MonotonicTime) {
   claim has_same_place(@own_mark, old @own_mark)
 
   // A restoration can't move the mark onto a router that stays out. No plan with one is written,
@@ -229,16 +284,11 @@ fn Waiter.plan_and_pause(edit self, folder: io.Folder, time: Duration, deadline:
   }
 
   next_look = Clock.monotonic() + time
-  own = copy @own_mark?.mark
   returning = restorations.returning(@seen.notices)
-  reserved = kept.union(returning)
   withdrawn = withdrawals.in_lab_once_restored(folder, @lab, returning)
-
-  // A plan with a router that has gone out can't stay until the search finds another.
-  if own?.plan() is some(earlier) and not earlier.routers.all(name => @can_mark(name, withdrawn)) {
-    @publish(none)
-  }
-
+  restoration = Restoration { returning, kept, withdrawn }
+  @drop_stale_plan(restoration.withdrawn)
+  own = copy @own_mark?.mark
   loop {
     invariant has_same_place(@own_mark, old @own_mark)
     invariant keeps_off(@lab, @seen.unusable, @own_mark?.mark.intent)
@@ -248,20 +298,7 @@ fn Waiter.plan_and_pause(edit self, folder: io.Folder, time: Duration, deadline:
     // A waiter that has left the queue may hold routers that were free at the last look.
     if outlook.ahead.size != @seen.place_in_queue { return }
 
-    var until_due = time_per_choice
-    can_plan = @seen.notices.size == 1 and kept.is_empty() and not outlook.has_reservations()
-    if can_plan and @choose_plan(@prospect(withdrawn, outlook), deadline) {
-      @publish(:plan(marks.Plan {
-        routers: @planning.plan?.router_names(@lab) else [],
-        awaited: @awaited(returning),
-        basis: outlook.basis,
-      }))
-
-      until_due = if outlook.unsettled == 0 { forever } else { time_per_choice * outlook.unsettled }
-    } else if not can_plan or @own_mark?.mark.reservation() is not none {
-      until_due = time_per_choice * max(@reserve(folder, reserved, outlook), 1)
-    }
-
+    until_due = @update_intent(folder, restoration, outlook, deadline)
     pause(min(until_due, next_look - Clock.monotonic()))
     if Clock.monotonic() >= next_look or not @planning.offered.is_empty() { return }
   }
