@@ -5,6 +5,7 @@ import io
 import system
 import tasks
 import ./arrangement { Arrangement, avoids, fills_role, has_none_of, satisfies }
+import ./budgets { Budget, Effort, Pace, is_short }
 import ./failure { Failure }
 import ./inputs
 import ./lab { Lab, top_price }
@@ -14,7 +15,7 @@ import ./report
 import ./request { Request }
 import ./restorations { Notice }
 import ./search
-import ./solver { Effort, Solver }
+import ./solver { Solver }
 import ./withdrawals { Withdrawn }
 
 // An arrangement, and the locks on its routers.
@@ -29,19 +30,7 @@ pub type Grant {
     router < @lab.routers.size and any lock in @locks { lock.router == @lab.routers[router].name }
   }
 
-pub data Patience { wait: Duration, mark_after: Duration, effort: Int }
-
-// A waiter doesn't see the lab while it searches. This many steps take about as long as a pause.
-const steps_between_looks = 1_000_000
-
-// How many steps a script's searches get.
-data Pace {
-  effort: Int,
-  // Whether its first try is over.
-  has_waited: Bool = false,
-  // The steps for the next turn at a search that has to be decided, or none if there's no time.
-  next_turn: Int?,
-}
+pub data Patience { wait: Duration, mark_after: Duration, effort: Effort }
 
 type Attempt = granted(Grant) | blocked(Queues)
 
@@ -113,31 +102,13 @@ spec fn spares_no_match(
   }
 }
 
-fn Waiter.new(lab: Lab, request: Request, effort: Int) -> Waiter {
-  Waiter { request, pace: Pace { effort, next_turn: effort }, lab }
-}
-
 // Forgets what was found in the old lab. The mark stays, and so does a target that still fits.
 fn Waiter.change_lab(edit self, lab: Lab) {
   claim @own_mark?.mark == (old @own_mark)?.mark
 
   target = Target.of(search.with_routers(lab, @request, @target_names()))
   (@lab, @seen, @target, @ruled_out, @planning) = (lab, Survey {}, target, none, Planning {})
-  @pace.next_turn = @pace.effort
-}
-
-spec fn is_short(effort: Effort) -> Bool {
-  effort.steps <= steps_between_looks and effort.bargaining <= steps_between_looks
-}
-
-// Only a first try takes all the steps at once. A waiter has to keep looking at the lab.
-fn Waiter.turn(self, effort: Effort) -> Effort {
-  if not @pace.has_waited { return effort }
-  Effort {
-    ..effort,
-    steps: min(effort.steps, steps_between_looks),
-    bargaining: min(effort.bargaining, steps_between_looks),
-  }
+  @pace.start_again()
 }
 
 fn Waiter.choose(edit self, free: List<Size>) -> Arrangement? {
@@ -150,14 +121,14 @@ fn Waiter.choose(edit self, free: List<Size>) -> Arrangement? {
   }
 
   if @ruled_out != free {
-    effort = @turn(Effort.whole(@pace.effort))
+    budget = @pace.for_grant()
     match search.find(
       @lab,
       @request,
       free,
       @seen.withdrawn.cables,
       @lab.prices(),
-      effort,
+      budget,
       edit @solver,
     ) {
       :found(arrangement) => return arrangement
@@ -212,7 +183,7 @@ spec fn was_missed(ours: Mark) -> Bool {
 fn Waiter.try_to_take(edit self, folder: io.Folder) -> Attempt {
   claim if succeeds and result is :blocked(_) { locks.holds_nothing() }
   claim before search.find { locks.holds_nothing() }
-  claim before search.find(effort: effort) { is_short(effort) or not old @pace.has_waited }
+  claim before search.find(budget: budget) { is_short(budget) or not old @pace.has_waited }
   claim if (old self).is_search_due() { @is_search_due() }
   claim @own_mark is none or @own_mark?.mark == (old @own_mark)?.mark
   claim if (old @own_mark)?.mark is some(was) and @own_mark is none { was_missed(was) }
@@ -358,7 +329,7 @@ pub fn borrow(lab_path: Path, lock_folder: Path, request: Request, patience: Pat
   claim if fails Failure { kind: :impossible, .. } { report.refusal called }
 
   // Once it has begun to wait, no search keeps it from the lab for long, whatever its effort.
-  claim before search.find(effort: effort) { is_short(effort) or is_first_try() }
+  claim before search.find(budget: budget) { is_short(budget) or is_first_try() }
 
   // A waiting script holds no equipment, whether it's pausing, searching or about to try again.
   claim before pause { locks.holds_nothing() }
@@ -405,7 +376,7 @@ pub fn borrow(lab_path: Path, lock_folder: Path, request: Request, patience: Pat
   started = Clock.monotonic()
   var limit = TimeLimit { deadline: started + patience.wait }
   var lab_file = inputs.read_lab(lab_path)
-  var waiter = Waiter.new(lab_file.lab, request, patience.effort)
+  var waiter = Waiter { request, pace: Pace(patience.effort), lab: lab_file.lab }
   loop {
     invariant waiter.request == request and waiter.lab == lab_file.lab
     invariant last inputs.read_lab returned latest and latest.lab == waiter.lab

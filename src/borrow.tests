@@ -5,13 +5,6 @@ import ./request as requests
 
 with Fs, Disk, FileInfo, FileControl = FakeDisk.new(), Process = FakeProcess.new()
 
-test more_effort {
-  100, 1s, forever             => 200
-  100, 1s, 2s                  => 200
-  100, 1s, 1.5s                => none
-  Int.max_value(), 1s, forever => none
-}
-
 // Looks once and plans once, and returns the routers of the plan in the mark's file.
 fn Waiter.planned_routers(edit self, folder: io.Folder) -> List<Text> {
   _ = @survey(folder, [])
@@ -26,7 +19,12 @@ test "a plan is dropped if one of its routers goes out, even before another has 
   note = withdrawals.Note { user: "ann", time: Moment.epoch(), reason: "why" }
   withdrawals.withdraw(folder, ["x"], note)
   lab = labs.parse("router x mx\nrouter y mx\nrouter z mx\ncable x:0 y:0\ncable x:1 z:1")
-  var waiter = Waiter.new(lab, requests.parse("router a\nrouter b\ncable a b"), 1)
+  var waiter = Waiter {
+    request: requests.parse("router a\nrouter b\ncable a b"),
+    pace: Pace(1),
+    lab,
+  }
+
   waiter.own_mark = marks.place(folder, [])
   _notice = locks.create_live(folder, "0123456789abcdef.restoring", "x")
   waiter.pace.next_turn = 100
@@ -45,6 +43,6 @@ test "a plan is dropped if one of its routers goes out, even before another has 
   waiter.pace.next_turn = 1
   expect waiter.planned_routers(folder) == if outage is :elsewhere { ["x", "y"] } else { [] }
 
-  // More effort shows that it was left undecided. A plan that still stands needs no more.
+  // A longer turn shows that it was left undecided. A plan that still stands needs no more.
   expect waiter.pace.next_turn == if outage is :elsewhere { 1 } else { 2 }
 }

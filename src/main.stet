@@ -6,6 +6,7 @@ import system
 import unicode
 import unix { FileControl }
 import ./borrow
+import ./budgets { Budget, Effort }
 import ./command
 import ./failure { Failure }
 import ./inputs { read_lab, read_request }
@@ -17,7 +18,7 @@ import ./request as requests
 import ./restorations
 import ./search
 import ./service
-import ./solver as solving
+import ./solver { Solver }
 import ./withdrawals
 import ./witness
 
@@ -46,8 +47,6 @@ data Options {
   effort: Effort = 10_000_000,  // how many steps a search may take
   action: Action,
 }
-
-type Effort = Int where it >= 1
 
 type Action =
   // borrow a match, and run a command on it
@@ -89,17 +88,12 @@ fn check(lab_path: Path, request_path: Path, pins: requests.Pins, effort: Effort
     report.refusal called and inputs.is_checked_since_search()
   }
 
-  var lab_file = read_lab(lab_path), solver = solving.Solver()
+  var lab_file = read_lab(lab_path), solver = Solver()
   request = read_request(request_path, pins)
   loop {
     invariant last inputs.read_lab returned latest and latest.lab == lab_file.lab
 
-    match search.find_in_whole_lab(
-      lab_file.lab,
-      request,
-      solving.Effort.whole(effort),
-      edit solver,
-    ) {
+    match search.find_in_whole_lab(lab_file.lab, request, Budget.whole(effort), edit solver) {
       :found(arrangement) => {
         for line in report.describe(lab_file.lab, request, arrangement) { Console.print(line) }
         return

@@ -71,14 +71,14 @@ fn Waiter.prospect(self, withdrawn: Withdrawn, outlook: Outlook) -> Prospect {
 
 // Returns the cheapest match that will be free, or else one with the fewest ahead of it. As in
 // `aim`, a tie doesn't move the mark.
-fn Waiter.best_in(edit self, prospect: Prospect, effort: Effort) -> search.Answer {
+fn Waiter.best_in(edit self, prospect: Prospect, budget: Budget) -> search.Answer {
   proved require @is_current(prospect)
   claim if result is :found(best) { satisfies(@lab, @request, best) and prospect.allows(best) }
 
   Prospect { withdrawn, in_service, queues } = prospect
   free = in_service.filter(router => queues[router] == 0)
   cheapest =
-    search.find(@lab, @request, free, withdrawn.cables, @lab.prices(), effort, edit @solver)
+    search.find(@lab, @request, free, withdrawn.cables, @lab.prices(), budget, edit @solver)
   if cheapest is :found(_) { return cheapest }
 
   nearest = search.find(
@@ -87,7 +87,7 @@ fn Waiter.best_in(edit self, prospect: Prospect, effort: Effort) -> search.Answe
     in_service,
     withdrawn.cables,
     @prices_with(queues),
-    effort,
+    budget,
     edit @solver,
   )
   var matches = List<Arrangement>()
@@ -101,21 +101,19 @@ fn Waiter.best_in(edit self, prospect: Prospect, effort: Effort) -> search.Answe
   :found(matches.min_by(candidate => total_ahead(candidate, queues)) else return nearest)
 }
 
-// Returns false if the search is undecided, and then gives the next one more effort.
+// Returns false if the search is undecided, as it may be for several turns.
 fn Waiter.choose_plan(edit self, prospect: Prospect, deadline: MonotonicTime) -> Bool {
   proved require @is_current(prospect)
   claim if result and @planning.plan is some(plan) { prospect.allows(plan) }
-  claim before search.find(effort: given) { is_short(given) or not old @pace.has_waited }
+  claim before search.find(budget: given) { is_short(given) or not old @pace.has_waited }
 
   if @planning.planned_for == prospect { return true }
-  effort = @turn(Effort { steps: @pace.next_turn else @pace.effort })
-  started = Clock.monotonic()
-  plan: Arrangement? = match @best_in(prospect, effort) {
+  turn = @pace.begin_turn()
+  plan: Arrangement? = match @best_in(prospect, turn.budget) {
     :found(best) => best
     :impossible => none
     :undecided => {
-      now = Clock.monotonic()
-      @pace.next_turn = more_effort(effort.steps, now - started, deadline - now)
+      @pace.note_undecided(turn, deadline)
       return false
     }
   }

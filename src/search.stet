@@ -1,9 +1,10 @@
 // Finds an arrangement for a request among some of the lab's routers and cables.
 import ./arrangement { Arrangement, avoids, can_play, fills_role, has_none_of, satisfies }
+import ./budgets { Budget }
 import ./lab { Lab }
 import ./matching { Choices }
 import ./request { Request, Role }
-import ./solver { Effort, Puzzle, Solver }
+import ./solver { Puzzle, Solver }
 import ./ties { ties_of }
 import ./wiring { Wiring }
 
@@ -63,7 +64,7 @@ pub fn find(
   usable: [Size],
   left_out: Set<Size>,
   prices: [Int],
-  effort: Effort,
+  budget: Budget,
   edit solver: Solver,
 ) -> Answer {
   claim if result is :found(arrangement) { satisfies(lab, request, arrangement) }
@@ -81,7 +82,7 @@ pub fn find(
     prices,
   }
 
-  match solver.solve(puzzle, effort) {
+  match solver.solve(puzzle, budget) {
     :found(routers) => {
       arrangement = with_cables(lab, wiring, request, routers)
         else panic("partners have the cables that their roles need")
@@ -101,7 +102,7 @@ pub fn find(
 pub fn find_in_whole_lab(
   lab: Lab,
   request: Request,
-  effort: Effort,
+  budget: Budget,
   edit solver: Solver,
 ) -> Answer {
   claim if result is :found(arrangement) { satisfies(lab, request, arrangement) }
@@ -124,5 +125,5 @@ pub fn find_in_whole_lab(
     }
   }
 
-  find(lab, request, routers, Set(), lab.prices(), effort, edit solver)
+  find(lab, request, routers, Set(), lab.prices(), budget, edit solver)
 }

@@ -8,7 +8,7 @@ fn find_in(lab_text: Str, request_text: Str) -> Answer {
   find_in_whole_lab(
     labs.parse(lab_text),
     requests.parse(request_text),
-    Effort { steps: 10_000 },
+    Budget { steps: 10_000 },
     edit solver,
   )
 }
@@ -176,10 +176,10 @@ test "the search agrees with trying everything" (seed: Int) {
     casts = model_casts(remaining, request, usable, [])
 
     // Half of the searches are stopped and taken up again, many times.
-    effort = Effort { steps: if round % 2 == 0 { 10_000 } else { 1 + rng.below(10) } }
+    budget = Budget { steps: if round % 2 == 0 { 10_000 } else { 1 + rng.below(10) } }
     var answer = Answer.undecided
-    for _ in 0..10_000 / effort.steps {
-      answer = find(lab, request, usable, left_out, lab.prices(), effort, edit solver)
+    for _ in 0..10_000 / budget.steps {
+      answer = find(lab, request, usable, left_out, lab.prices(), budget, edit solver)
       if answer is not :undecided { break }
     }
 
@@ -193,23 +193,23 @@ test "the search agrees with trying everything" (seed: Int) {
   }
 }
 
-const default_effort = Effort.whole(10_000_000)
+const default_budget = Budget.whole(10_000_000)
 
 // Returns none if no match is found.
-fn spines_taken(lab_lines: [Text], request_lines: [Text], effort: Effort) -> Int? {
+fn spines_taken(lab_lines: [Text], request_lines: [Text], budget: Budget) -> Int? {
   (lab, request) = (labs.parse(lab_lines.join("\n")), requests.parse(request_lines.join("\n")))
   var solver = Solver()
-  :found(arrangement) = find_in_whole_lab(lab, request, effort, edit solver) else return none
+  :found(arrangement) = find_in_whole_lab(lab, request, budget, edit solver) else return none
   arrangement.routers.count(router => lab.routers[router].model == "spine")
 }
 
 test "a fan is found in a fabric whose leaves are cabled in pairs" {
-  expect spines_taken(paired_fabric(8, 48), fan(each(3, 4), 9), default_effort) is not none
+  expect spines_taken(paired_fabric(8, 48), fan(each(3, 4), 9), default_budget) is not none
 }
 
 test "a fan takes no more spines than it needs" {
   (hubs, edges) = (each(2..=4), each(2..=12))
-  expect spines_taken(paired_fabric(8, 48), fan(hubs, edges), default_effort) == min(hubs, edges)
+  expect spines_taken(paired_fabric(8, 48), fan(hubs, edges), default_budget) == min(hubs, edges)
 }
 
 test "roles that could swap places never hide the cheapest match, in whatever order they come" (
@@ -222,13 +222,13 @@ test "roles that could swap places never hide the cheapest match, in whatever or
   rng.shuffle(edit request)
 
   // No leaf is cabled to two others, so either the hubs or the edges all have to be spines.
-  expect spines_taken(lab, request, default_effort) == min(hubs, edges)
+  expect spines_taken(lab, request, default_budget) == min(hubs, edges)
 }
 
 test "the hunt ends at the greatest effort, in a fabric whose routers are all alike" {
   size = each(5, 6)
   pairs = List.filled_by(size, i => "router a{i}\nrouter b{i}\ncable a{i} b{i}")
-  expect spines_taken(fabric(size, 48), pairs, Effort.whole(Int.max_value())) == size
+  expect spines_taken(fabric(size, 48), pairs, Budget.whole(Int.max_value())) == size
 }
 
 test "too many pairs for a fabric's spines are refused at the default effort" {
@@ -236,5 +236,5 @@ test "too many pairs for a fabric's spines are refused at the default effort" {
   pairs = List.filled_by(spines + 1, i => "router a{i}\nrouter b{i}\ncable a{i} b{i}")
   (lab, request) = (labs.parse(fabric(spines, leaves).join("\n")), requests.parse(pairs.join("\n")))
   var solver = Solver()
-  expect find_in_whole_lab(lab, request, default_effort, edit solver) == :impossible
+  expect find_in_whole_lab(lab, request, default_budget, edit solver) == :impossible
 }

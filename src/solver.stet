@@ -2,6 +2,7 @@
 // cables have to be turned into a Puzzle first.
 part alike, twins
 
+import ./budgets { Budget }
 import ./matching { Choices, is_matching }
 
 // A role is cabled to the role `other`. If router r plays it, one of `partners[r]` has to play
@@ -10,23 +11,6 @@ pub data Tie { other: Size, partners: Frozen<List<List<Size>>> }
 
 // `choices` and `ties` have an item for each role, and `prices` has one for each router.
 pub data Puzzle { choices: List<Choices>, ties: List<List<Tie>>, prices: List<Int> }
-
-const usual_bargaining = 100_000
-
-pub data Effort {
-  // About how many steps to take now, in looking for a cast.
-  steps: Int,
-  // A search that has been allowed this many, counting earlier turns, gets no more.
-  in_all: Int = Int.max_value(),
-  // How long to look for a cheaper cast once there's a cast. The longer that takes, the likelier it
-  // is that someone else takes the routers first.
-  bargaining: Int = usual_bargaining,
-}
-
-// All that a user's --effort allows, in one turn.
-pub fn Effort.whole(steps: Int) -> Effort {
-  Effort { steps, in_all: steps, bargaining: max(steps / 100, usual_bargaining) }
-}
 
 // It's `undecided` if the search ran out of steps.
 pub type Outcome = found(List<Size>) | impossible | undecided
@@ -217,12 +201,12 @@ fn Search.try_next(edit self) {
   }
 }
 
-// Looks for a cast, and then for cheaper ones.
-fn Search.go_on(edit self, effort: Effort) -> Outcome {
+// Looks for a cast, and then hunts for cheaper ones.
+fn Search.go_on(edit self, budget: Budget) -> Outcome {
   claim if result is :impossible { is_unsolvable(@puzzle.choices, @puzzle.ties) }
   claim identical(@puzzle, old @puzzle)
 
-  @steps_allowed += min(effort.steps, max(effort.in_all - @steps_allowed, 0))
+  @steps_allowed += min(budget.steps, max(budget.in_all - @steps_allowed, 0))
   while @best is none {
     if @branches.is_empty() { return :impossible }
     if @steps_taken >= @steps_allowed { return :undecided }
@@ -230,7 +214,7 @@ fn Search.go_on(edit self, effort: Effort) -> Outcome {
   }
 
   found_at = @steps_taken
-  while not @branches.is_empty() and @steps_taken - found_at < effort.bargaining { @try_next() }
+  while not @branches.is_empty() and @steps_taken - found_at < budget.hunt { @try_next() }
   :found(@best else panic("a cast only gives way to a cheaper one"))
 }
 
@@ -243,7 +227,7 @@ pub fn Solver.new() -> Solver { Solver {} }
 const searches_kept = 8
 
 // Each tie has to be listed under both of its roles.
-pub fn Solver.solve(edit self, puzzle: Puzzle, effort: Effort) -> Outcome {
+pub fn Solver.solve(edit self, puzzle: Puzzle, budget: Budget) -> Outcome {
   // It never calls a puzzle impossible that has a solution.
   claim if result is :impossible {
     every cast: List<Size> { not solves(puzzle.choices, puzzle.ties, cast) }
@@ -251,7 +235,7 @@ pub fn Solver.solve(edit self, puzzle: Puzzle, effort: Effort) -> Outcome {
 
   earlier = @long_searches.find_where(search => search.puzzle == puzzle)
   var search = if earlier is some(at) { @long_searches.remove(at) } else { Search(puzzle) }
-  outcome = search.go_on(effort)
+  outcome = search.go_on(budget)
   if earlier is not none or outcome is :undecided {
     @long_searches.insert(0, search)
     @long_searches.truncate(searches_kept)

@@ -1,6 +1,6 @@
 fn Puzzle.solve(self, steps: Int) -> Outcome {
   var solver = Solver()
-  solver.solve(self, Effort { steps })
+  solver.solve(self, Budget { steps })
 }
 
 // The roles form a ring, and so do the routers.
@@ -35,7 +35,7 @@ test "searches that take turns, a step at a time, end as each would alone" {
   puzzles = [ring_in_ring(each(3..=7), 7), ring_in_ring(each(3..=6), 6)]
   var solver = Solver(), outcomes = List<Outcome>()
   while outcomes.is_empty() or outcomes.has(:undecided) {
-    outcomes = puzzles.map(puzzle => solver.solve(puzzle, Effort { steps: 1 }))
+    outcomes = puzzles.map(puzzle => solver.solve(puzzle, Budget { steps: 1 }))
   }
 
   expect outcomes == puzzles.map(puzzle => puzzle.solve(10_000))
@@ -44,6 +44,6 @@ test "searches that take turns, a step at a time, end as each would alone" {
 test "a search gets no more steps in all than it's allowed, however many turns it has" {
   var solver = Solver()
   in_all = each(1..=20)
-  outcomes = List.filled_by(30, _ => solver.solve(ring_in_ring(5, 5), Effort { steps: 3, in_all }))
+  outcomes = List.filled_by(30, _ => solver.solve(ring_in_ring(5, 5), Budget { steps: 3, in_all }))
   expect outcomes.last() == ring_in_ring(5, 5).solve(in_all)
 }

@@ -68,7 +68,8 @@ fn Waiter.note_unusable(edit self, states: [locks.State]) {
     none
   }
 
-  (@seen.unusable, @target, @pace.next_turn) = (unusable, Target.of(kept), @pace.effort)
+  (@seen.unusable, @target) = (unusable, Target.of(kept))
+  @pace.start_again()
 }
 
 // Gives up a target that needs a withdrawn piece, unless other cables between its routers will do.
@@ -81,9 +82,7 @@ fn Waiter.note_withdrawn(edit self, withdrawn: Withdrawn) {
   }
 
   (@seen.withdrawn, @target, @ruled_out) = (withdrawn, Target.of(kept), none)
-
-  // A search of the whole lab that's still undecided doesn't lose the effort that it has reached.
-  @pace.next_turn = @pace.next_turn else @pace.effort
+  @pace.allow_turn()
 }
 
 fn Waiter.survey(edit self, folder: io.Folder, collisions: [Text]) -> Queues {

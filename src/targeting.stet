@@ -29,7 +29,7 @@ fn Waiter.target_names(self) -> List<Text> { @target.arrangement()?.router_names
 spec fn Waiter.is_search_due(self) -> Bool { @target is :unknown and @pace.next_turn is not none }
 
 // Looks for a match among the usable routers that has no withdrawn piece.
-fn Waiter.find_in_service(edit self, prices: [Int], effort: Effort) -> search.Answer {
+fn Waiter.find_in_service(edit self, prices: [Int], budget: Budget) -> search.Answer {
   claim if result is :found(arrangement) {
     is_usable_match(@lab, @request, @seen.unusable, arrangement)
       and @seen.withdrawn.spares(arrangement)
@@ -49,7 +49,7 @@ fn Waiter.find_in_service(edit self, prices: [Int], effort: Effort) -> search.An
     }
   }
 
-  search.find(@lab, @request, routers, @seen.withdrawn.cables, prices, effort, edit @solver)
+  search.find(@lab, @request, routers, @seen.withdrawn.cables, prices, budget, edit @solver)
 }
 
 fn total_ahead(arrangement: Arrangement, queues: Queues) -> Int {
@@ -69,8 +69,7 @@ fn Waiter.prices_with(self, queues: Queues) -> List<Int> {
 fn Waiter.aim(edit self, queues: Queues) {
   current = @target.arrangement() else return
   if @target.aimed_for() == queues { return }
-  effort = @turn(Effort { steps: @pace.effort, in_all: @pace.effort })
-  :found(other) = @find_in_service(@prices_with(queues), effort) else return
+  :found(other) = @find_in_service(@prices_with(queues), @pace.for_nearer_target()) else return
   is_nearer = total_ahead(other, queues) < total_ahead(current, queues)
   @target = :found(if is_nearer { other } else { current }, queues)
 }
@@ -104,11 +103,6 @@ fn Waiter.mark_target(edit self, folder: io.Folder) {
   }
 }
 
-// Returns twice the effort of a search that was undecided, if there's time for that.
-fn more_effort(effort: Int, took: Duration, time_left: Duration) -> Int? {
-  if took * 2 <= time_left { effort.checked_mul(2) } else { none }
-}
-
 // Fails if the search proves that the whole lab has no match, or that each needs an unusable
 // router. If each of the rest needs a withdrawn piece, that's only noted.
 fn Waiter.seek_target(edit self, deadline: MonotonicTime) {
@@ -121,15 +115,14 @@ fn Waiter.seek_target(edit self, deadline: MonotonicTime) {
   claim if (old self).is_search_due() { search.find_in_whole_lab called }
   claim if fails { last search.find(searched) returned _ and searched == @lab }
 
-  if @target is not :unknown { return }
-  effort = @turn(Effort { steps: @pace.next_turn else return })
-  started = Clock.monotonic()
-  var answer = search.find_in_whole_lab(@lab, @request, effort, edit @solver)
+  if @target is not :unknown or @pace.next_turn is none { return }
+  turn = @pace.begin_turn()
+  var answer = search.find_in_whole_lab(@lab, @request, turn.budget, edit @solver)
   if answer is :impossible { fail report.refusal(@lab, @request) }
 
   usable = @usable()
   if answer is :found(best) and not avoids(best.routers, @seen.unusable) {
-    answer = search.find(@lab, @request, usable, Set(), @lab.prices(), effort, edit @solver)
+    answer = search.find(@lab, @request, usable, Set(), @lab.prices(), turn.budget, edit @solver)
   }
 
   if answer is :impossible { fail report.needs_unusable(@lab, @request, usable) }
@@ -138,15 +131,12 @@ fn Waiter.seek_target(edit self, deadline: MonotonicTime) {
   if answer is :found(best) and not @seen.withdrawn.spares(best) {
     prove is_usable_match(@lab, @request, @seen.unusable, best)
     prove has_usable_match(@lab, @request, @seen.unusable)
-    answer = @find_in_service(@lab.prices(), effort)
+    answer = @find_in_service(@lab.prices(), turn.budget)
   }
 
   match answer {
     :found(target) => @target = Target.of(target)
     :impossible => @target = :needs_withdrawn
-    :undecided => {
-      now = Clock.monotonic()
-      @pace.next_turn = more_effort(effort.steps, now - started, deadline - now)
-    }
+    :undecided => @pace.note_undecided(turn, deadline)
   }
 }
