@@ -184,6 +184,7 @@ fn Waiter.try_to_take(edit self, folder: io.Folder) -> Attempt {
   claim if succeeds and result is :blocked(_) { locks.holds_nothing() }
   claim before search.find { locks.holds_nothing() }
   claim before search.find(budget: budget) { is_short(budget) or not old @pace.has_waited }
+  claim @pace.has_waited == old @pace.has_waited
   claim if (old self).is_search_due() { @is_search_due() }
   claim @own_mark is none or @own_mark?.mark == (old @own_mark)?.mark
   claim if (old @own_mark)?.mark is some(was) and @own_mark is none { was_missed(was) }

@@ -64,6 +64,8 @@ pub fn Pace.for_nearer_target(self) -> Budget {
 pub data Turn { budget: Budget, started: MonotonicTime }
 
 pub fn Pace.begin_turn(self) -> Turn {
+  claim is_short(result.budget) or not @has_waited
+
   Turn { budget: @shortened(Budget { steps: @next_turn else @effort }), started: Clock.monotonic() }
 }
 

@@ -173,6 +173,10 @@ fn Mark.foreseen(self, folder: io.Folder, returning: Set<Text>) -> List<Text> {
 
 // Returns the marks whose waiters are still waiting, earliest first.
 pub fn live(folder: io.Folder) -> List<LiveMark> {
+  claim if succeeds and result.last() is some(latest) {
+    every other in result { other.mark.ticket <= latest.mark.ticket }
+  }
+
   names = folder.list_names()
   marks = read_all(folder, names)
 
@@ -180,7 +184,11 @@ pub fn live(folder: io.Folder) -> List<LiveMark> {
   notices = restorations.live(folder, names)
   returning = restorations.returning(notices.filter(notice => notice.is_under_way))
   var live_marks = List<LiveMark>()
-  for mark in take marks {
+  spec sorted = marks
+  for at, mark in take marks {
+    invariant live_marks.size == at
+      and every done in 0..at { live_marks[done].mark == sorted[done] }
+
     covered = mark.covered(folder, names, returning)
     live_marks.push(LiveMark { mark, covered })
   }

@@ -62,12 +62,8 @@ fn Waiter.note_unusable(edit self, states: [locks.State]) {
   }
 
   if unusable == @seen.unusable { return }
-  kept = if @target is :found(target, _) and avoids(target.routers, unusable) {
-    some(target)
-  } else {
-    none
-  }
-
+  var kept = @target.arrangement()
+  if kept is some(target) and not avoids(target.routers, unusable) { kept = none }
   (@seen.unusable, @target) = (unusable, Target.of(kept))
   @pace.start_again()
 }
