@@ -16,8 +16,7 @@ type Outage = unusable | withdrawn | elsewhere
 
 test "a plan is dropped if one of its routers goes out, even before another has been found" {
   folder = io.Folder.open_or_create("locks")
-  note = withdrawals.Note { user: "ann", time: Moment.epoch(), reason: "why" }
-  withdrawals.withdraw(folder, ["x"], note)
+  withdrawals.write_records(folder, ["x"])
   lab = labs.parse("router x mx\nrouter y mx\nrouter z mx\ncable x:0 y:0\ncable x:1 z:1")
   var waiter = Waiter {
     request: requests.parse("router a\nrouter b\ncable a b"),
@@ -36,8 +35,8 @@ test "a plan is dropped if one of its routers goes out, even before another has 
       folder.remove("y.lock")
       folder.make_folders("y.lock")
     }
-    :withdrawn => withdrawals.withdraw(folder, ["y"], note)
-    :elsewhere => withdrawals.withdraw(folder, ["z"], note)
+    :withdrawn => withdrawals.write_records(folder, ["y"])
+    :elsewhere => withdrawals.write_records(folder, ["z"])
   }
 
   waiter.pace.next_turn = 1

@@ -30,13 +30,35 @@ fn with_lab(scene: fn()) {
   )
 }
 
-fn refusal(exit_code: Int, message: Str) -> CommandResult {
+// What a command gives when testbed itself fails.
+fn failed(exit_code: Int, message: Str) -> CommandResult {
   CommandResult { exit_code, stderr: "testbed: {message}\n" }
 }
 
-// Holds a router as another program would, for as long as `scene` lasts.
+// Calls `action` on the simulated machine, with the lock folder.
+fn in_lock_folder<T: Owned>(action: fn(io.Folder) -> T fails io.Error) -> T {
+  main_host().run_function(() => action(io.Folder.open_to_edit("locks")))
+}
+
+fn lock_folder_names() -> List<Text> { in_lock_folder(folder => folder.list_names()) }
+
+fn live_marks() -> List<marks.LiveMark> { in_lock_folder(folder => marks.live(folder)) }
+
+// Makes the lock files, as any earlier command would have.
+fn make_lock_files() { expect routers_that_are("taken").is_empty() }
+
+// Has this program run for so long, and succeed.
+fn register_sleep(program: Str, length: Duration) {
+  Exec.register(program, Script { steps: [:sleep(length)] })
+}
+
+// Takes a router as another program would, until the lock is dropped.
+fn stranger_takes(router: Str) -> io.Lock {
+  main_host().run_function(() => io.lock("locks/{router}.lock"))
+}
+
 fn while_stranger_holds(router: Str, scene: fn()) {
-  _lock = main_host().run_function(() => io.lock("locks/{router}.lock"))
+  _lock = stranger_takes(router)
   scene()
 }
 
@@ -54,23 +76,23 @@ test "status says which routers are free" {
 
 test "a mistyped lock folder isn't created" {
   with_lab(() => {
-    expect run_command("status --locks lokcs") == refusal(74, "lokcs: no such file or folder")
+    expect run_command("status --locks lokcs") == failed(74, "lokcs: no such file or folder")
   })
 }
 
 test "a lab that can't be read is reported" {
   with_lab(() => {
     write_file("bad", "router a mx\nrouter a mx")
-    expect run_command("status --lab bad") == refusal(65, "bad:2: a is listed twice")
-    expect run_command("status --lab gone") == refusal(65, "gone: no such file or folder")
+    expect run_command("status --lab bad") == failed(65, "bad:2: a is listed twice")
+    expect run_command("status --lab gone") == failed(65, "gone: no such file or folder")
   })
 }
 
 test "the lab and its lock folder have to be named" {
   scenarios.run(main, autostart: false, files: [("lab", example_lab)], () => {
     expect run_command("status --lab lab")
-      == refusal(2, "name the lock folder with --locks or TESTBED_LOCKS")
-    expect run_command("status") == refusal(2, "name the lab with --lab or TESTBED_LAB")
+      == failed(2, "name the lock folder with --locks or TESTBED_LOCKS")
+    expect run_command("status") == failed(2, "name the lab with --lab or TESTBED_LAB")
   })
 }
 
@@ -107,14 +129,14 @@ test "check refuses what's impossible, and says why" {
   case = each(Impossible.all)
   with_lab(() => {
     write_file("request", case.request)
-    expect run_command("check request") == refusal(69, "impossible in this lab: {case.reason}")
+    expect run_command("check request") == failed(69, "impossible in this lab: {case.reason}")
   })
 }
 
 test "check doesn't refuse what it couldn't decide" {
   with_lab(() => {
     expect run_command("check triangle --effort 1")
-      == refusal(75, "the search is undecided, so try more --effort")
+      == failed(75, "the search is undecided, so try more --effort")
   })
 }
 
@@ -199,7 +221,7 @@ test "run refuses what's impossible, and runs nothing" {
   case = each(Impossible.all)
   with_lab(() => {
     write_file("request", case.request)
-    expect run_command("run request true") == refusal(69, "impossible in this lab: {case.reason}")
+    expect run_command("run request true") == failed(69, "impossible in this lab: {case.reason}")
     expect grants().is_empty()
   })
 }
@@ -358,9 +380,9 @@ test "a mistyped command or request is reported before the wait" {
   with_lab(() => while_stranger_holds("birch", () => {
     Exec.only_scripts = true
     expect run_command("run --wait 1m triangle ture")
-      == refusal(127, "can't run ture: no such file or folder")
+      == failed(127, "can't run ture: no such file or folder")
     write_file("empty", "")
-    expect run_command("run --wait 1m empty true") == refusal(65, "empty: it asks for no router")
+    expect run_command("run --wait 1m empty true") == failed(65, "empty: it asks for no router")
   }))
 }
 
@@ -371,7 +393,7 @@ test "a waiter has no time limit unless it's given one" {
 test "a waiter gives up when its time is over" {
   with_lab(() => while_stranger_holds("birch", () => {
     expect run_command("run --wait 0s triangle true")
-      == refusal(75, "gave up: every match is in use or marked")
+      == failed(75, "gave up: every match is in use or marked")
 
     waiter = start_command("run --wait 5s triangle true")
     expect waiter.wait_for_exit(4.5s) is none and waiter.wait_for_exit(1s) == 75
@@ -382,7 +404,7 @@ test "a waiter gives up when its time is over" {
 test "a test command that holds routers doesn't wait for more" {
   with_lab(() => while_stranger_holds("birch", () => {
     expect run_command("TESTBED_ROUTERS=oak run --wait 1h triangle true")
-      == refusal(75, "gave up: every match is in use or marked")
+      == failed(75, "gave up: every match is in use or marked")
   }))
 }
 
@@ -405,7 +427,7 @@ test "an undecided request is queued until more effort decides it" {
 test "an undecided request that runs out of time isn't called impossible" {
   with_lab(() => {
     expect run_command("run --effort 1 --wait 0s triangle true")
-      == refusal(75, "gave up: the search hasn't decided whether the lab has a match")
+      == failed(75, "gave up: the search hasn't decided whether the lab has a match")
   })
 }
 
@@ -419,7 +441,7 @@ test "a waiter doesn't say that every match is in use when it just hasn't found 
 test "a router that a stranger takes at any moment isn't granted" {
   has_lock_files = each(true, false)
   with_lab(() => {
-    if has_lock_files { expect routers_that_are("taken").is_empty() }
+    if has_lock_files { make_lock_files() }
     operation = each(1..=100)
     (outcome, theft) = sim.pause_at_file_operation(
       operation,
@@ -481,8 +503,7 @@ fn naming(router: Str, flaw: Flaw) -> Text {
 }
 
 fn lock_file_details(router: Str) -> Text {
-  folder = main_host().run_function(() => io.Folder.open_to_edit("locks"))
-  file = main_host().run_function(() => file_details.metadata_in(folder, "{router}.lock"))
+  file = in_lock_folder(folder => file_details.metadata_in(folder, "{router}.lock"))
     else return "missing"
   "{file.kind} {file.inode} {file.mode} {file.size}"
 }
@@ -507,9 +528,7 @@ test "whichever lock files are bad, a run gets the best of the other matches" (
     var strangers = List<io.Lock>(), states = Map<Text, Text>(), namings = List<Text>()
     for at, router in example_routers {
       Condition { is_held, flaw } = conditions[at]
-      if is_held {
-        strangers.push(main_host().run_function(() => io.lock("locks/{router}.lock")))
-      }
+      if is_held { strangers.push(stranger_takes(router)) }
 
       states[router] = if flaw is not none {
         "unusable"
@@ -564,7 +583,7 @@ test "a lock file that goes bad at any moment isn't granted, and doesn't stop th
   flaw = each(Flaw.folder, :link, :read_only)
   has_lock_files = each(true, false)
   with_lab(() => {
-    if has_lock_files { expect routers_that_are("taken").is_empty() }
+    if has_lock_files { make_lock_files() }
     operation = each(1..=100)
     (outcome, spoiling) = sim.pause_at_file_operation(
       operation,
@@ -596,9 +615,9 @@ fn remove_if_unused(router: Str) -> Bool {
 
 test "two scripts don't share a router whose lock file is removed as one of them takes it" {
   with_lab(() => {
-    expect routers_that_are("taken").is_empty()
+    make_lock_files()
     write_file("small", cedar_only)
-    Exec.register("test", Script { steps: [:sleep(10s)] })
+    register_sleep("test", 10s)
     operation = each(1..=60)
     has_rival = each(false, true)
     (_, removal) = sim.pause_at_file_operation(
@@ -663,11 +682,7 @@ test "a killed waiter's mark is in nobody's way" {
 test "a script that's killed at any moment leaves nothing in the way" {
   is_blocked = each(false, true)
   with_lab(() => {
-    var stranger = if is_blocked {
-      some(main_host().run_function(() => io.lock("locks/birch.lock")))
-    } else {
-      none
-    }
+    var stranger = if is_blocked { some(stranger_takes("birch")) } else { none }
 
     operation = each(1..=200)
     (_, killing) = sim.pause_at_file_operation(
@@ -695,7 +710,7 @@ test "a disk that fails at any call grants nothing that's taken, and leaves no d
     })
 
     expect code is 65 | 74 | 75 and grants().is_empty()
-    names = main_host().run_function(() => io.list_names("locks"))
+    names = lock_folder_names()
     expect not names.any(name => name.starts_with(".draft"))
     expect routers_that_are("taken") == ["birch"] and marked_routers().is_empty()
   }))
@@ -707,7 +722,7 @@ test "a waiter names the mark that has the last ticket, and leaves no files" {
     _lock = main_host().run_function(() => io.lock("locks/4294967295-1-0.mark"))
     outcome = run_command("run --wait 5s --mark-after 0s triangle true")
     expect outcome.exit_code == 74 and outcome.stderr.contains(forged)
-    names = main_host().run_function(() => io.list_names("locks"))
+    names = lock_folder_names()
     expect names.count(name => name.ends_with(".mark")) == 1
   }))
 }
@@ -724,7 +739,7 @@ test "a mark that's being made isn't taken for a dead one" {
         wait(1s)
         started
       },
-      _ => main_host().run_function(() => marks.live(io.Folder.open_to_edit("locks"))),
+      _ => live_marks(),
     )
 
     if operation == 60 { expect seen?.size == 1 }  // So no moment was left out.
@@ -735,8 +750,8 @@ test "a mark that's being made isn't taken for a dead one" {
 
 test "a mark that goes while a script is reading the folder does no harm" {
   with_lab(() => {
-    expect routers_that_are("taken").is_empty()
-    own = main_host().run_function(() => marks.place(io.Folder.open_to_edit("locks"), ["oak"]))
+    make_lock_files()
+    own = in_lock_folder(folder => marks.place(folder, ["oak"]))
     operation = each(1..=80)
     (outcome, removal) = sim.pause_at_file_operation(
       operation,
@@ -752,7 +767,7 @@ test "a mark that goes while a script is reading the folder does no harm" {
 
 test "a waiter takes another match that comes free first, and its mark ends as its command starts" {
   with_lab(() => while_stranger_holds("elm", () => {
-    Exec.register("test", Script { steps: [:sleep(10s)] })
+    register_sleep("test", 10s)
     while_stranger_holds("oak", () => {
       _ = start_command("run --mark-after 0s triangle test")
       wait(1s)
@@ -808,7 +823,7 @@ test "waiters who want the same router get it in the order of their marks" {
     while_stranger_holds(
       "cedar",
       () => for turn in 0..4 {
-        Exec.register("test", Script { steps: [:sleep(1s)] })
+        register_sleep("test", 1s)
         waiters.push(start_command("run --mark-after 0s small test {turn}"))
         wait(1s)
       },
@@ -821,7 +836,7 @@ test "waiters who want the same router get it in the order of their marks" {
 
 test "a mark that appears during a search is still respected" {
   with_lab(() => {
-    expect routers_that_are("taken").is_empty()
+    make_lock_files()
     router = each("cedar", "elm", "birch")
     instead: List<Text> = if router == "birch" { [] } else { ["ash oak birch"] }
     operation = each(1..=60)
@@ -829,8 +844,7 @@ test "a mark that appears during a search is still respected" {
       operation,
       1m,
       () => run_command("run --wait 0s triangle true"),
-      _ => main_host().run_function(() => {
-        folder = io.Folder.open_to_edit("locks")
+      _ => in_lock_folder(folder => {
         if locks.look(folder, router) is :taken {
           none
         } else {
@@ -852,7 +866,7 @@ test "a mark leaves a router that becomes unusable, and keeps its place in the q
   // With little effort, the search for another match is undecided at first.
   effort = each(10_000, 1)
   with_lab(() => {
-    Exec.register("test", Script { steps: [:sleep(1s)] })
+    register_sleep("test", 1s)
     write_file("pair", "router a bgp\nrouter b macsec\ncable a b fast")
     while_stranger_holds("birch", () => while_stranger_holds("oak", () => {
       _ = start_command("run --effort {effort} --mark-after 0s triangle test first")
@@ -924,9 +938,8 @@ test "bad lock files don't decide a request that the search hasn't" {
 test "a lock folder that can't be entered isn't blamed on its files" {
   command = each("status", "run triangle true")
   with_lab(() => {
-    expect routers_that_are("taken").is_empty()
-    main_host()
-      .run_function(() => file_details.set_metadata(io.Folder.open_to_edit("locks"), mode: 0o666))
+    make_lock_files()
+    in_lock_folder(folder => file_details.set_metadata(folder, mode: 0o666))
     outcome = run_command(command)
     expect outcome.exit_code == 74 and not outcome.stderr.contains("unusable")
   })
@@ -1004,7 +1017,7 @@ test "a lab that stays empty has no match" {
   with_lab(() => {
     write_file("lab", "")
     expect run_command("run triangle true")
-      == refusal(69, "impossible in this lab: no router has bgp")
+      == failed(69, "impossible in this lab: no router has bgp")
   })
 }
 
@@ -1019,7 +1032,7 @@ test "an edit to the lab leaves the waiters in their order" {
   // With little effort, the search of a new lab is undecided at first.
   effort = each(10_000, 1)
   with_lab(() => {
-    Exec.register("test", Script { steps: [:sleep(1s)] })
+    register_sleep("test", 1s)
     write_file("unedited", example_lab)
     while_stranger_holds("birch", () => {
       _ = start_command("run --effort {effort} --mark-after 0s triangle test first")
@@ -1120,7 +1133,7 @@ test "a waiter is refused once an edit makes its request impossible" {
 test "scripts that run at once never share a router, in any order" {
   with_lab(() => {
     write_file("small", cedar_only)
-    Exec.register("test", Script { steps: [:sleep(10s)] })
+    register_sleep("test", 10s)
     requests: List<Text> = ["triangle", "small", "triangle"]
     ended_at = simulate(only: [], () => tasks.map_index(3, i => {
       expect run_command("run --mark-after 1s {requests[i]} test").exit_code == 0
@@ -1141,20 +1154,16 @@ test "scripts that run at once never share a router, in any order" {
 test "a waiter whose mark is removed makes another, at the back of the queue" {
   with_lab(() => {
     write_file("small", cedar_only)
-    Exec.register("test", Script { steps: [:sleep(1s)] })
+    register_sleep("test", 1s)
     while_stranger_holds("cedar", () => {
       for turn in 0..2 {
         _ = start_command("run --mark-after 0s small test {turn}")
         wait(1s)
       }
 
-      main_host().run_function(() => {
-        folder = io.Folder.open_to_edit("locks")
-        folder.remove(marks.live(folder)[0].mark.name)
-      })
-
+      in_lock_folder(folder => folder.remove(marks.live(folder)[0].mark.name))
       wait(1s)
-      expect main_host().run_function(() => marks.live(io.Folder.open_to_edit("locks")).size) == 2
+      expect live_marks().size == 2
     })
 
     wait(5s)
@@ -1224,9 +1233,9 @@ test "a piece that isn't in the lab changes no other" {
   typo = each("fir", "elm:xe9", "elm:", ":xe3", "ELM", "../lab", "x".repeat(300))
   with_lab(() => {
     withdraw("oak")
-    refused = refusal(65, "{typo} isn't a router or a cabled port in the lab")
-    expect run_command("withdraw --reason typo elm {typo}") == refused
-    expect run_command("restore oak {typo}") == refused
+    rejected = failed(65, "{typo} isn't a router or a cabled port in the lab")
+    expect run_command("withdraw --reason typo elm {typo}") == rejected
+    expect run_command("restore oak {typo}") == rejected
     expect withdrawn_pieces() == ["oak"]
   })
 }
@@ -1407,8 +1416,7 @@ test "whatever is withdrawn, held or unusable, a run gets the best match that's 
       if is_damaged { write_file("locks/{piece}.withdrawn", "") }
     }
 
-    _stranger =
-      held_router.map(router => main_host().run_function(() => io.lock("locks/{router}.lock")))
+    _stranger = held_router.map(router => stranger_takes(router))
     if bad_router is some(router) { spoil(router, :read_only) }
     write_file("request", wanted.request)
     outcome = run_command("run --wait 1s --mark-after 0s request true")
@@ -1434,20 +1442,14 @@ test "whatever is withdrawn, held or unusable, a run gets the best match that's 
 test "a piece that's withdrawn at any moment isn't granted, unless the script already held it" {
   piece = each("elm", "elm:et1", "cedar:et1")
   with_lab(() => {
-    expect routers_that_are("taken").is_empty()
+    make_lock_files()
     operation = each(1..=100)
     (outcome, was_in_time) = sim.pause_at_file_operation(
       operation,
       1m,
       () => run_command("run --wait 0s triangle true"),
-      _ => main_host().run_function(() => {
-        folder = io.Folder.open_to_edit("locks")
-        withdrawals.withdraw(folder, [piece], withdrawals.Note {
-          user: "ann",
-          time: Clock.now(),
-          reason: "why",
-        })
-
+      _ => in_lock_folder(folder => {
+        withdrawals.write_records(folder, [piece])
         locks.look(folder, "elm") is :free
       }),
     )
@@ -1466,8 +1468,7 @@ test "a piece is never in service while it's being withdrawn again" {
       operation,
       1m,
       () => run_command("withdraw --reason again elm"),
-      _ => main_host()
-        .run_function(() => withdrawals.is_withdrawn(io.Folder.open_to_edit("locks"), "elm")),
+      _ => in_lock_folder(folder => withdrawals.is_withdrawn(folder, "elm")),
     )
 
     expect seen != false
@@ -1479,7 +1480,7 @@ test "withdrawals don't decide a request that the search hasn't" {
   with_lab(() => {
     withdraw("birch")
     expect run_command("run --effort 1 --wait 0s triangle true")
-      == refusal(75, "gave up: the search hasn't decided whether a match is in service")
+      == failed(75, "gave up: the search hasn't decided whether a match is in service")
     write_file(
       "square",
       "router a\nrouter b\nrouter c\nrouter d\ncable a b\ncable b c\ncable c d\ncable d a",
@@ -1527,7 +1528,7 @@ test "a waiter says once that it needs a withdrawn piece, each time that begins"
 test "a mark leaves a withdrawn piece, and keeps its place in the queue" {
   (effort, piece) = (each(10_000, 1), each("elm", "elm:et1"))
   with_lab(() => {
-    Exec.register("test", Script { steps: [:sleep(1s)] })
+    register_sleep("test", 1s)
     write_file("pair", "router a bgp\nrouter b macsec\ncable a b fast")
     while_stranger_holds("birch", () => while_stranger_holds("oak", () => {
       _ = start_command("run --effort {effort} --mark-after 0s triangle test first")
@@ -1572,7 +1573,7 @@ test "while no match is in service, marks are on no router and their waiters sta
   // How many of the four waiters have marked before the withdrawal.
   early = each(0..=4)
   with_lab(() => {
-    Exec.register("test", Script { steps: [:sleep(1s)] })
+    register_sleep("test", 1s)
     write_file("lab", parallel_lab)
     write_file("pair", mixed_pair)
     write_file("small", "router a ptx1000")
@@ -1608,13 +1609,13 @@ test "a waiter that needs a withdrawn piece still fails if its lock file goes ba
 }
 
 fn still_in_use(pieces: Str) -> CommandResult {
-  refusal(75, "gave up: withdrawn, but still in use: {pieces}")
+  failed(75, "gave up: withdrawn, but still in use: {pieces}")
 }
 
 test "withdraw leaves a test running, and with --wait ends once that has, ahead of any waiter" {
   piece = each("cedar", "cedar:et1")
   with_lab(() => {
-    Exec.register("test", Script { steps: [:sleep(10s)] })
+    register_sleep("test", 10s)
     write_file("needs-elm", needs_elm)
     running = start_command("run needs-elm test")
     wait(1s)
@@ -1652,7 +1653,7 @@ fn exit_code_of_wait(pieces: Str, cedar: LockState, elm: LockState) -> Int {
     for (router, state) in [("cedar", cedar), ("elm", elm)] {
       match state {
         :free => {}
-        :taken => strangers.push(main_host().run_function(() => io.lock("locks/{router}.lock")))
+        :taken => strangers.push(stranger_takes(router))
         :unusable => spoil(router, :folder)
       }
     }
@@ -1685,10 +1686,10 @@ test exit_code_of_wait {
 
 test "a repairer who takes a router that has drained doesn't hold up the wait for another" {
   with_lab(() => {
-    stranger = main_host().run_function(() => io.lock("locks/oak.lock"))
+    stranger = stranger_takes("oak")
     draining = start_command("withdraw --reason upgrade --wait 1m elm oak")
     wait(1s)
-    _repairer = main_host().run_function(() => io.lock("locks/elm.lock"))
+    _repairer = stranger_takes("elm")
     wait(1s)
     _ = take stranger
     expect draining.wait_for_exit(1s) == 0
@@ -1698,9 +1699,9 @@ test "a repairer who takes a router that has drained doesn't hold up the wait fo
 test "a wait also covers a test that's granted a router which someone restored meanwhile" {
   is_withdrawn_again = each(false, true)
   with_lab(() => {
-    Exec.register("test", Script { steps: [:sleep(10s)] })
+    register_sleep("test", 10s)
     write_file("small", cedar_only)
-    stranger = main_host().run_function(() => io.lock("locks/oak.lock"))
+    stranger = stranger_takes("oak")
     draining = start_command("withdraw --reason upgrade --wait 1m cedar oak")
     wait(1s)
     restore("cedar")
@@ -1717,7 +1718,7 @@ test "scripts that run as a piece is withdrawn have all ended when the wait has,
   piece = each("cedar", "elm:et1")
   with_lab(() => {
     write_file("needs-elm", needs_elm)
-    Exec.register("test", Script { steps: [:sleep(1s)] })
+    register_sleep("test", 1s)
     delay = each(0ms, 20ms, 1s)
     endings = simulate(only: [], () => tasks.map_index(3, i => {
       if i == 0 { wait(delay) }
@@ -1741,7 +1742,7 @@ test "scripts that run as a piece is withdrawn have all ended when the wait has,
 
 // Starts a script that marks at once, and gives it time to. Its command lasts a second.
 fn queue(request: Str, name: Str) -> HostProcess {
-  Exec.register("test", Script { steps: [:sleep(1s)] })
+  register_sleep("test", 1s)
   waiter = start_command("run --mark-after 0s {request} test {name}")
   wait(500ms)
   waiter
@@ -1831,10 +1832,9 @@ fn expect_turns_in_order(
   // It's none half of the time.
   held_router = example_routers.get(held % 10)
   with_lab(() => {
-    Exec.register("long", Script { steps: [:sleep(1h)] })
+    register_sleep("long", 1h)
     for job in Job.all { write_file("{job.name}.txt", job.request) }
-    _stranger =
-      held_router.map(router => main_host().run_function(() => io.lock("locks/{router}.lock")))
+    _stranger = held_router.map(router => stranger_takes(router))
     withdraw((coming_back + still_out).join(" "))
     for turn, job in jobs {
       _ = start_command("run --mark-after 0s {job.name}.txt long {turn}")
@@ -1883,21 +1883,16 @@ test "whatever is restored, the marks choose in their order, and then a script w
 
 // Runs `scene` while a notice says that these pieces are about to be restored.
 fn while_announced(pieces: [Text], scene: fn()) {
-  _notice = main_host().run_function(() => {
-    locks.create_live(
-      io.Folder.open_to_edit("locks"),
-      "0123456789abcdef.restoring",
-      pieces.join("\n"),
-    )
-  })
+  _notice = in_lock_folder(
+    folder => locks.create_live(folder, "0123456789abcdef.restoring", pieces.join("\n"))
+  )
 
   scene()
 }
 
 // The routers in each mark's plan, and the pieces that it awaits.
 fn plans() -> List<Text> {
-  live_marks = main_host().run_function(() => marks.live(io.Folder.open_to_edit("locks")))
-  live_marks.filter_map(
+  live_marks().filter_map(
     live => live.mark.plan()
       .map(plan => "{plan.routers.sorted().join(" ")} after {plan.awaited.join(" ")}")
   )
@@ -1929,9 +1924,7 @@ test "waiters plan in their order, and their plans keep nobody out until the pie
 }
 
 // Makes a mark whose waiter never looks, as if it were suspended. It's on no router.
-fn mark_of_sleeper() -> marks.OwnMark {
-  main_host().run_function(() => marks.place(io.Folder.open_to_edit("locks"), []))
-}
+fn mark_of_sleeper() -> marks.OwnMark { in_lock_folder(folder => marks.place(folder, [])) }
 
 fn time_to_restore(pieces: Str) -> Duration {
   started = Clock.monotonic()
@@ -1975,7 +1968,7 @@ test "a waiter that can't look is passed after two seconds at most, and the rest
 
 test "a long queue shares out many restored routers in its order" {
   with_lab(() => {
-    Exec.register("long", Script { steps: [:sleep(1h)] })
+    register_sleep("long", 1h)
     routers = List.filled_by(12, i => "r{i}")
     write_file("lab", routers.map(router => "router {router} mx204").join("\n"))
     write_file("single", "router a")
@@ -2030,17 +2023,13 @@ test "a restore that can't tell the marks restores nothing" {
     _sleeper = mark_of_sleeper()
     main_host().edit_disk(disk => { disk.free_bytes = 0 })
     expect run_command("restore elm").exit_code == 74
-    expect main_host()
-        .run_function(() => io.list_names("locks"))
-        .count(name => name.ends_with(".withdrawn"))
-      == 1
+    expect lock_folder_names().count(name => name.ends_with(".withdrawn")) == 1
   })
 }
 
 // Returns how many of the pieces are back, and whether a mark or a holder keeps others off elm.
 fn restoration_so_far(pieces: [Text]) -> (Int, Bool) {
-  main_host().run_function(() => {
-    folder = io.Folder.open_to_edit("locks")
+  in_lock_folder(folder => {
     (
       pieces.count(piece => not withdrawals.is_withdrawn(folder, piece)),
       marks.count_ahead(marks.live(folder), none, "elm") > 0 or locks.look(folder, "elm") is :taken,
@@ -2051,7 +2040,7 @@ fn restoration_so_far(pieces: [Text]) -> (Int, Bool) {
 test "a mark is on each piece from the moment it's back, and in nobody's way if restore is killed" {
   pieces: List<Text> = each(["cedar", "elm"], ["elm:et1", "cedar:et1"])
   with_lab(() => {
-    Exec.register("long", Script { steps: [:sleep(1h)] })
+    register_sleep("long", 1h)
     write_file("needs-elm", needs_elm)
     withdraw(pieces.join(" "))
     _ = start_command("run --mark-after 0s needs-elm long marked")
@@ -2077,7 +2066,7 @@ test "a mark is on each piece from the moment it's back, and in nobody's way if 
     wait(400ms)
     expect grants() == if (stop else 2) == 2 { ["cedar elm"] } else { [] }
     expect marked_routers().is_empty()
-    names = main_host().run_function(() => io.list_names("locks"))
+    names = lock_folder_names()
     expect not names.any(name => name.ends_with(".restoring"))
   })
 }
@@ -2085,7 +2074,7 @@ test "a mark is on each piece from the moment it's back, and in nobody's way if 
 test "two restores that overlap share out their routers in the marks' order" {
   (pieces, delay) = (each(("cedar", "oak"), ("oak", "cedar")), 40ms * each(0..8))
   with_lab(() => {
-    Exec.register("long", Script { steps: [:sleep(1h)] })
+    register_sleep("long", 1h)
     write_file("mpls", Job.mpls.request)
     withdraw("cedar oak")
     for turn in 0..4 {
@@ -2109,7 +2098,7 @@ test "two restores that overlap share out their routers in the marks' order" {
 
 test "a mark that has to make way for an earlier one keeps its routers until the piece is back" {
   with_lab(() => while_stranger_holds("cedar", () => {
-    Exec.register("long", Script { steps: [:sleep(1h)] })
+    register_sleep("long", 1h)
     write_file("fast-pair", Job.pair.request)
     withdraw("birch")
     for request in ["triangle", "fast-pair", "fast-pair"] {
@@ -2177,17 +2166,17 @@ test "a router's name is exact, and isn't a model or a feature" {
     expect run_command("check --use a=edge any") == CommandResult { stdout: "router a edge\n" }
     for name in ["Edge", "mx204", "walnut", "edg", "r1=r2"] {
       expect run_command("check --use a={name} any")
-        == refusal(69, "impossible in this lab: no router is named {name}")
+        == failed(69, "impossible in this lab: no router is named {name}")
     }
 
     write_file("r1", "router a r1")
-    expect run_command("check r1") == refusal(69, "impossible in this lab: no router has r1")
-    expect run_command("check --use a=r1 r1") == refusal(69, "impossible in this lab: r1 lacks r1")
+    expect run_command("check r1") == failed(69, "impossible in this lab: no router has r1")
+    expect run_command("check --use a=r1 r1") == failed(69, "impossible in this lab: r1 lacks r1")
   })
 }
 
 // Returns the exit code and the message, which have to be the same for `run` and `check`.
-fn refusal_of(options: Str) -> Text {
+fn failure_of(options: Str) -> Text {
   var outcome = CommandResult {}
   with_lab(() => {
     write_file("secure", "router a bgp\nrouter b macsec\ncable a b")
@@ -2201,7 +2190,7 @@ fn refusal_of(options: Str) -> Text {
   "{outcome.exit_code} {outcome.stderr.cut('\n').0.trim_prefix("testbed: ")}"
 }
 
-test refusal_of {
+test failure_of {
   "--use a=elm"                         => "69 impossible in this lab: too few suitable routers are cabled that way around elm"
   "--use a=oak"                         => "69 impossible in this lab: too few suitable routers are cabled that way around oak"
   "--use b=ash"                         => "69 impossible in this lab: ash lacks macsec"
@@ -2223,7 +2212,7 @@ test "a script waits for its named router, though other matches are free" {
     while_stranger_holds("birch", () => {
       expect run_command("run --wait 0s --use a=ash pair true") == CommandResult {}
       expect run_command("run --wait 0s --use a=birch pair true")
-        == refusal(75, "gave up: every match is in use or marked")
+        == failed(75, "gave up: every match is in use or marked")
       _ = start_command("run --use a=birch --use b=elm pair true")
       wait(5s)
       expect grants() == ["ash oak"] and routers_that_are("taken") == ["birch"]
@@ -2279,7 +2268,7 @@ test "naming a router doesn't get round its withdrawal or its bad lock file" {
     withdraw("elm")
     expect run_command("check --use a=elm mx") == CommandResult { stdout: "router a elm\n" }
     expect run_command("run --wait 0s --use a=elm mx true")
-      == refusal(75, "gave up: {needs_withdrawn}")
+      == failed(75, "gave up: {needs_withdrawn}")
     expect grants().is_empty()
   })
 }
@@ -2315,7 +2304,7 @@ test "whatever happens meanwhile, each script runs on the router that it named" 
   routers = named.map(choice => example_routers[choice % 5])
   with_lab(() => {
     write_file("pair", bgp_pair)
-    Exec.register("test", Script { steps: [:sleep(2s)] })
+    register_sleep("test", 2s)
     var scripts = List<HostProcess>()
     for turn, router in routers {
       scripts.push(start_command("run --mark-after {turn}s --use b={router} pair test {turn}"))
@@ -2326,7 +2315,7 @@ test "whatever happens meanwhile, each script runs on the router that it named" 
       router = example_routers[choice % 5]
       match event {
         :take_or_leave => if strangers.swap_remove(router) is none {
-          strangers[router] = main_host().run_function(() => io.lock("locks/{router}.lock"))
+          strangers[router] = stranger_takes(router)
         }
         :withdraw => {
           withdraw(router)
@@ -2445,7 +2434,7 @@ test "an edit that doesn't help leaves a refusal as it was, whenever it comes" {
 test "a script whose time is over doesn't follow edits for ever" {
   with_lab(() => {
     write_file("lab", recabled(""))
-    expect routers_that_are("taken").is_empty()
+    make_lock_files()
     script = start_command("run --wait 0s triangle true")
 
     // Each lab is read a second after the last, and is replaced in the middle of the look that
@@ -2610,7 +2599,7 @@ test "a script doesn't lock a router for an instant if it came back under a mark
       basis: "",
     })))
 
-    expect routers_that_are("taken").is_empty()
+    make_lock_files()
     locks_so_far = FileControl.flock.calls.count(call => call.args.mode == :exclusive)
     operation = each(1..=60)
     (outcome, restoration) = sim.pause_at_file_operation(

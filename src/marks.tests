@@ -112,15 +112,10 @@ test "a mark that a full disk stops leaves no file" {
   expect folder.list_names().is_empty()
 }
 
-fn withdraw(folder: io.Folder, pieces: [Text]) {
-  note = withdrawals.Note { user: "ann", time: Moment.epoch(), reason: "why" }
-  withdrawals.withdraw(folder, pieces, note)
-}
-
 test "a plan is in force from when its first piece is back, unless the rest never come" {
   folder = io.Folder.open_or_create("locks")
   pieces: List<Text> = ["b", "c:et0"]
-  withdraw(folder, pieces)
+  withdrawals.write_records(folder, pieces)
   var own = place(folder, ["a"])
   own.set_intent(:plan(Plan { routers: ["b", "c"], awaited: pieces, basis: "0" }))
   own.move_to(["d"])
@@ -140,7 +135,7 @@ test "a plan is in force from when its first piece is back, unless the rest neve
 
 test "a queue is settled once each plan allows for the notices and the plans before it" {
   folder = io.Folder.open_or_create("locks")
-  withdraw(folder, ["a", "b"])
+  withdrawals.write_records(folder, ["a", "b"])
   notices = [Notice { name: "one", pieces: ["a", "b"] }]
   var first = place(folder, []), second = place(folder, [])
   second.set_intent(:plan(Plan {
@@ -178,7 +173,7 @@ test "a mark that an older testbed has moved has no plan" {
 test "a reservation puts the mark on each piece's router once it's back, and replaces a plan" {
   folder = io.Folder.open_or_create("locks")
   pieces: List<Text> = ["b", "c:et0:1", "d:et0"]
-  withdraw(folder, pieces + ["d"])
+  withdrawals.write_records(folder, pieces + ["d"])
   var own = place(folder, ["a"])
   own.set_intent(:plan(Plan { routers: ["a-long-name"], awaited: ["b"], basis: "0" }))
   own.set_intent(:reservation(Reservation {

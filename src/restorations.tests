@@ -7,14 +7,9 @@ fn announced(folder: io.Folder) -> List<Text> {
   returning(live(folder, folder.list_names())).keys().sorted()
 }
 
-fn withdraw(folder: io.Folder, pieces: [Text]) {
-  note = withdrawals.Note { user: "ann", time: Moment.epoch(), reason: "why" }
-  withdrawals.withdraw(folder, pieces, note)
-}
-
 test "a piece that's back leaves a notice, unless that's the one that's putting it back" {
   folder = io.Folder.open_or_create("locks")
-  withdraw(folder, ["ash", "elm"])
+  withdrawals.write_records(folder, ["ash", "elm"])
   with_notice(folder, ["ash", "elm"], notice => {
     withdrawals.restore(folder, ["ash"])
     expect announced(folder) == ["elm"]
@@ -27,7 +22,7 @@ test "a piece that's back leaves a notice, unless that's the one that's putting 
 
 test "a notice lasts as long as its work, beside any other" {
   folder = io.Folder.open_or_create("locks")
-  withdraw(folder, ["ash", "elm", "oak:et-0/0/1"])
+  withdrawals.write_records(folder, ["ash", "elm", "oak:et-0/0/1"])
   with_notice(folder, ["elm", "oak:et-0/0/1"], _ => {
     expect with_notice(folder, ["ash", "elm"], _ => announced(folder))
       == ["ash", "elm", "oak:et-0/0/1"]

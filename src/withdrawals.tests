@@ -8,6 +8,9 @@ fn note(reason: Str) -> Note {
   Note { user: "ann", time: Moment.from_ms(1_799_503_500_999), reason }
 }
 
+// Withdraws pieces, for a test that doesn't care who did so, when or why.
+pub fn write_records(folder: io.Folder, pieces: [Text]) { withdraw(folder, pieces, note("why")) }
+
 fn lines(folder: io.Folder, lab: Str = "") -> List<Text> {
   records(folder, labs.parse(lab)).map(record => record.line)
 }
