@@ -62,6 +62,36 @@ fn while_stranger_holds(router: Str, scene: fn()) {
   scene()
 }
 
+// More than any test's commands take.
+const most_operations = 400
+
+// Runs the test once for each file operation that's made during `first`, which is paused just
+// before it while `second` runs. The second result is none in the runs where `first` isn't
+// interrupted.
+fn at_each_operation<A, B>(
+  first: concurrent fn() -> A,
+  second: concurrent fn(Int) -> B,
+) -> (A, B?) {
+  operation = each(1..=most_operations)
+  results = sim.pause_at_file_operation(operation, 1m, first, second)
+  if operation == most_operations { expect results.1 is none }  // So no moment was left out.
+  results
+}
+
+// Runs the test once for each call that the command makes to the disk, and has that one fail.
+fn with_each_call_failing(command: Str) -> CommandResult {
+  call = each(0..most_operations)
+  main_host().edit_disk(disk => { disk.failing_calls = [call] })
+  outcome = run_command(command)
+  main_host().edit_disk(disk => {
+    // So no call was left out.
+    if call == most_operations - 1 { expect not disk.failing_calls.is_empty() }
+    disk.failing_calls = []
+  })
+
+  outcome
+}
+
 test "status says which routers are free" {
   with_lab(() => while_stranger_holds("elm", () => {
     expect run_command("status").stdout.lines() == [
@@ -442,10 +472,7 @@ test "a router that a stranger takes at any moment isn't granted" {
   has_lock_files = each(true, false)
   with_lab(() => {
     if has_lock_files { make_lock_files() }
-    operation = each(1..=100)
-    (outcome, theft) = sim.pause_at_file_operation(
-      operation,
-      1m,
+    (outcome, theft) = at_each_operation(
       () => run_command("run --wait 0s triangle true"),
       _ => main_host()
         .run_function(() => io.lock("locks/elm.lock", 0s) catch io.Error { reason: :busy, .. } {
@@ -454,7 +481,6 @@ test "a router that a stranger takes at any moment isn't granted" {
     )
 
     expect outcome == CommandResult {}
-    if operation == 100 { expect theft is none }  // So no moment was left out.
     expect grants() == [if theft is some(some(_)) { "ash oak birch" } else { "cedar elm birch" }]
   })
 }
@@ -584,10 +610,7 @@ test "a lock file that goes bad at any moment isn't granted, and doesn't stop th
   has_lock_files = each(true, false)
   with_lab(() => {
     if has_lock_files { make_lock_files() }
-    operation = each(1..=100)
-    (outcome, spoiling) = sim.pause_at_file_operation(
-      operation,
-      1m,
+    (outcome, spoiling) = at_each_operation(
       () => run_command("run --wait 0s triangle true"),
       _ => if remove_if_unused("elm") {
         spoil("elm", flaw)
@@ -597,7 +620,6 @@ test "a lock file that goes bad at any moment isn't granted, and doesn't stop th
       },
     )
 
-    if operation == 100 { expect spoiling is none }  // So no moment was left out.
     expect outcome.exit_code == 0
     expect grants() == [if spoiling == true { "ash oak birch" } else { "cedar elm birch" }]
     expect outcome.stderr == if spoiling == true { "{naming("elm", flaw)}\n" } else { "" }
@@ -618,11 +640,8 @@ test "two scripts don't share a router whose lock file is removed as one of them
     make_lock_files()
     write_file("small", cedar_only)
     register_sleep("test", 10s)
-    operation = each(1..=60)
     has_rival = each(false, true)
-    (_, removal) = sim.pause_at_file_operation(
-      operation,
-      1m,
+    _ = at_each_operation(
       () => {
         _ = start_command("run --wait 0s small test")
         wait(2s)
@@ -633,7 +652,6 @@ test "two scripts don't share a router whose lock file is removed as one of them
       },
     )
 
-    if operation == 60 { expect removal is none }  // So no moment was left out.
     expect grants() == ["cedar"] and routers_that_are("taken") == ["cedar"]
   })
 }
@@ -684,15 +702,11 @@ test "a script that's killed at any moment leaves nothing in the way" {
   with_lab(() => {
     var stranger = if is_blocked { some(stranger_takes("birch")) } else { none }
 
-    operation = each(1..=200)
-    (_, killing) = sim.pause_at_file_operation(
-      operation,
-      1m,
+    _ = at_each_operation(
       () => run_command("run --wait 50ms --mark-after 0s triangle true"),
       caller => sim.kill(caller),
     )
 
-    if operation == 200 { expect killing is none }  // So no moment was left out.
     _ = stranger.take()
     expect run_command("run --wait 0s triangle true") == CommandResult {}
     expect grants().last() == "cedar elm birch" and marked_routers().is_empty()
@@ -701,14 +715,7 @@ test "a script that's killed at any moment leaves nothing in the way" {
 
 test "a disk that fails at any call grants nothing that's taken, and leaves no draft" {
   with_lab(() => while_stranger_holds("birch", () => {
-    call = each(0..=300)
-    main_host().edit_disk(disk => { disk.failing_calls = [call] })
-    code = run_command("run --wait 50ms --mark-after 0s triangle true").exit_code
-    main_host().edit_disk(disk => {
-      if call == 300 { expect not disk.failing_calls.is_empty() }  // So no call was left out.
-      disk.failing_calls = []
-    })
-
+    code = with_each_call_failing("run --wait 50ms --mark-after 0s triangle true").exit_code
     expect code is 65 | 74 | 75 and grants().is_empty()
     names = lock_folder_names()
     expect not names.any(name => name.starts_with(".draft"))
@@ -730,10 +737,7 @@ test "a waiter names the mark that has the last ticket, and leaves no files" {
 test "a mark that's being made isn't taken for a dead one" {
   with_lab(() => while_stranger_holds("birch", () => {
     expect routers_that_are("taken") == ["birch"]
-    operation = each(1..=60)
-    (waiter, seen) = sim.pause_at_file_operation(
-      operation,
-      1m,
+    (waiter, _) = at_each_operation(
       () => {
         started = start_command("run --mark-after 0s triangle true")
         wait(1s)
@@ -742,7 +746,6 @@ test "a mark that's being made isn't taken for a dead one" {
       _ => live_marks(),
     )
 
-    if operation == 60 { expect seen?.size == 1 }  // So no moment was left out.
     expect waiter.stderr().lines()
       == ["testbed: waiting: every match is in use or marked", "testbed: marked cedar elm birch"]
   }))
@@ -752,15 +755,11 @@ test "a mark that goes while a script is reading the folder does no harm" {
   with_lab(() => {
     make_lock_files()
     own = in_lock_folder(folder => marks.place(folder, ["oak"]))
-    operation = each(1..=80)
-    (outcome, removal) = sim.pause_at_file_operation(
-      operation,
-      1m,
+    (outcome, _) = at_each_operation(
       () => run_command("run --wait 0s triangle true"),
       _ => scenarios.remove_file("locks/{own.mark.name}"),
     )
 
-    if operation == 80 { expect removal is none }  // So no moment was left out.
     expect outcome == CommandResult {} and grants() == ["cedar elm birch"]
   })
 }
@@ -839,10 +838,7 @@ test "a mark that appears during a search is still respected" {
     make_lock_files()
     router = each("cedar", "elm", "birch")
     instead: List<Text> = if router == "birch" { [] } else { ["ash oak birch"] }
-    operation = each(1..=60)
-    (_, marker) = sim.pause_at_file_operation(
-      operation,
-      1m,
+    (_, marker) = at_each_operation(
       () => run_command("run --wait 0s triangle true"),
       _ => in_lock_folder(folder => {
         if locks.look(folder, router) is :taken {
@@ -853,7 +849,6 @@ test "a mark that appears during a search is still respected" {
       }),
     )
 
-    if operation == 60 { expect marker is none }  // So no moment was left out.
     expect grants() == if marker is some(some(_)) { instead } else { ["cedar elm birch"] }
   })
 }
@@ -1275,31 +1270,21 @@ fn reason_for(piece: Str) -> Text {
 type Mishap = kill | power_cut | failing_call
 
 test "however a command is stopped, each piece is as it was or as asked" {
-  (change, mishap, operation) = (each(Change.all), each(Mishap.all), each(1..=50))
+  (change, mishap) = (each(Change.all), each(Mishap.all))
   with_lab(() => {
     withdraw("elm")
-    var code = 0
-    if mishap is :failing_call {
-      main_host().edit_disk(disk => { disk.failing_calls = [operation - 1] })
-      code = run_command(change.command).exit_code
-      main_host().edit_disk(disk => {
-        if operation == 50 { expect not disk.failing_calls.is_empty() }  // So no call was left out.
-        disk.failing_calls = []
-      })
+    outcome = if mishap is :failing_call {
+      with_each_call_failing(change.command)
     } else {
-      (outcome, stop) = sim.pause_at_file_operation(
-        operation,
-        1m,
+      at_each_operation(
         () => run_command(change.command),
         caller => if mishap is :kill { sim.kill(caller) } else { scenarios.power_loss() },
-      )
-
-      if operation == 50 { expect stop is none }  // So no moment was left out.
-      code = outcome.exit_code
+      ).0
     }
 
     for (piece, before) in [("elm", "broken"), ("oak", "in service")] {
-      expect reason_for(piece) == change.afterward or (code != 0 and reason_for(piece) == before)
+      expect reason_for(piece) == change.afterward
+        or (outcome.exit_code != 0 and reason_for(piece) == before)
     }
   })
 }
@@ -1443,10 +1428,7 @@ test "a piece that's withdrawn at any moment isn't granted, unless the script al
   piece = each("elm", "elm:et1", "cedar:et1")
   with_lab(() => {
     make_lock_files()
-    operation = each(1..=100)
-    (outcome, was_in_time) = sim.pause_at_file_operation(
-      operation,
-      1m,
+    (outcome, was_in_time) = at_each_operation(
       () => run_command("run --wait 0s triangle true"),
       _ => in_lock_folder(folder => {
         withdrawals.write_records(folder, [piece])
@@ -1454,7 +1436,6 @@ test "a piece that's withdrawn at any moment isn't granted, unless the script al
       }),
     )
 
-    if operation == 100 { expect was_in_time is none }  // So no moment was left out.
     expect outcome == CommandResult {} and grants().size == 1
     if was_in_time == true { expect grants() == ["ash oak birch"] }
   })
@@ -1463,16 +1444,12 @@ test "a piece that's withdrawn at any moment isn't granted, unless the script al
 test "a piece is never in service while it's being withdrawn again" {
   with_lab(() => {
     withdraw("elm")
-    operation = each(1..=40)
-    (_, seen) = sim.pause_at_file_operation(
-      operation,
-      1m,
+    (_, seen) = at_each_operation(
       () => run_command("withdraw --reason again elm"),
       _ => in_lock_folder(folder => withdrawals.is_withdrawn(folder, "elm")),
     )
 
     expect seen != false
-    if operation == 40 { expect seen is none }  // So no moment was left out.
   })
 }
 
@@ -2047,10 +2024,7 @@ test "a mark is on each piece from the moment it's back, and in nobody's way if 
     wait(1s)
 
     restoring = start_command("restore {pieces.join(" ")}")
-    operation = each(1..=400)
-    (_, stop) = sim.pause_at_file_operation(
-      operation,
-      1m,
+    (_, stop) = at_each_operation(
       () => restoring.wait_for_exit(2s),
       _ => {
         (back, is_kept) = restoration_so_far(pieces)
@@ -2062,7 +2036,6 @@ test "a mark is on each piece from the moment it's back, and in nobody's way if 
       },
     )
 
-    if operation == 400 { expect stop is none }  // So no moment was left out.
     wait(400ms)
     expect grants() == if (stop else 2) == 2 { ["cedar elm"] } else { [] }
     expect marked_routers().is_empty()
@@ -2601,15 +2574,11 @@ test "a script doesn't lock a router for an instant if it came back under a mark
 
     make_lock_files()
     locks_so_far = FileControl.flock.calls.count(call => call.args.mode == :exclusive)
-    operation = each(1..=60)
-    (outcome, restoration) = sim.pause_at_file_operation(
-      operation,
-      1m,
+    (outcome, _) = at_each_operation(
       () => run_command("run --wait 0s small true"),
       _ => scenarios.remove_file("locks/cedar.withdrawn"),
     )
 
-    if operation == 60 { expect restoration is none }  // So no moment was left out.
     expect outcome.exit_code == 75
     expect FileControl.flock.calls.count(call => call.args.mode == :exclusive) == locks_so_far
   })
