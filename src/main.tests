@@ -536,19 +536,70 @@ fn lock_file_details(router: Str) -> Text {
 
 const example_routers: List<Text> = ["ash", "birch", "cedar", "elm", "oak"]
 
-// Requests, and all their matches in the example lab, best first.
-table Wanted | request: Str                       | matches: Str {
+// The example lab's cables, by their ports.
+const example_cables: List<(Text, Text)> = [
+  ("oak:et0", "ash:et0"),
+  ("oak:xe0", "birch:xe0"),
+  ("ash:xe1", "birch:xe1"),
+  ("birch:xe2", "cedar:xe2"),
+  ("birch:xe3", "elm:xe3"),
+  ("cedar:et1", "elm:et1"),
+]
+
+// Requests, and the routers of all their matches in the example lab. The best comes first, with its
+// routers in the order that they're granted.
+table Job    | request: Str                         | match_list: Str {
   triangle   | "router a bgp\nrouter b bgp\nrouter c bgp\ncable a b fast\ncable b c\ncable c a" | "cedar elm birch,ash oak birch"
-  mpls       | "router a mpls"                    | "cedar,oak"
-  macsec     | "router a macsec"                  | "oak"
-  impossible | "router a macsec\nrouter b macsec" | ""
+  pair       | "router a\nrouter b\ncable a b fast" | "cedar elm,ash oak"
+  mpls       | "router a mpls"                      | "cedar,oak"
+  macsec     | "router a macsec"                    | "oak"
+  mx204      | "router a mx204"                     | "ash,birch,cedar,elm"
+  impossible | "router a macsec\nrouter b macsec"   | ""
+}
+
+// Returns the matches that need none of these pieces. Each has all the cables between its routers.
+fn Job.matches_without(self, pieces: [Text]) -> List<List<Text>> {
+  matches = @match_list.split(',').map(names => names.words().map(word => copy word))
+  matches.filter(routers => {
+    cables = example_cables.filter(
+      ((from, to)) => routers.has(from.cut(':').0) and routers.has(to.cut(':').0)
+    )
+    needed = routers + cables.flat_map(((from, to)) => [from, to])
+    not routers.is_empty() and not needed.any(piece => pieces.has(piece))
+  })
+}
+
+// Runs the job for a second, while some routers are `unusable` and some pieces are `busy`. It has
+// to get the best match that's left, or else the right exit code.
+fn expect_best_match(job: Job, unusable: [Text], busy: [Text]) -> CommandResult {
+  free = job.matches_without(unusable + busy)
+  write_file("request", job.request)
+  outcome = run_command("run --wait 1s --mark-after 0s request true")
+  expect outcome.exit_code
+    == if job is :impossible {
+      69
+    } else if job.matches_without(unusable).is_empty() {
+      74
+    } else if free.is_empty() {
+      75
+    } else {
+      0
+    }
+
+  expect grants() == free.first_items(1).map(routers => routers.join(" "))
+  outcome
+}
+
+// It's none half of the time.
+fn one_router_or_none(choice: u8) -> List<Text> {
+  if example_routers.get(choice % 10) is some(router) { [router] } else { [] }
 }
 
 data Condition { is_held: Bool, flaw: Flaw? }
 
 test "whichever lock files are bad, a run gets the best of the other matches" (
   conditions: [Condition; 5],
-  wanted: Wanted,
+  job: Job,
 ) {
   with_lab(() => {
     var strangers = List<io.Lock>(), states = Map<Text, Text>(), namings = List<Text>()
@@ -572,24 +623,8 @@ test "whichever lock files are bad, a run gets the best of the other matches" (
 
     bad = example_routers.filter(router => states.get(router) == "unusable")
     details = bad.map(router => lock_file_details(router))
-    matches = wanted.matches.split(',').filter(names => not names.is_empty())
-    usable = matches.filter(names => not names.words().any(router => bad.has(router)))
-    free = usable.filter(names => names.words().all(router => states.get(router) == "free"))
-
-    write_file("request", wanted.request)
-    outcome = run_command("run --wait 1s --mark-after 0s request true")
-    expect outcome.exit_code
-      == if matches.is_empty() {
-        69
-      } else if usable.is_empty() {
-        74
-      } else if free.is_empty() {
-        75
-      } else {
-        0
-      }
-
-    expect grants() == free.first_items(1).map(names => copy names)
+    held = example_routers.filter(router => states.get(router) == "taken")
+    outcome = expect_best_match(job, bad, held)
     lines = outcome.stderr.lines()
     expect lines.filter(line => line.contains(".lock")).map(line => copy line) == namings
     expect not lines.any(
@@ -600,7 +635,7 @@ test "whichever lock files are bad, a run gets the best of the other matches" (
     expect status.exit_code == 0 and status.stderr.lines().map(line => copy line) == namings
     expect status.stdout.lines().filter_map(line => line.words().last()).map(word => copy word)
       == states.values()
-    expect run_command("check request").exit_code == if matches.is_empty() { 69 } else { 0 }
+    expect run_command("check request").exit_code == if job is :impossible { 69 } else { 0 }
     expect bad.map(router => lock_file_details(router)) == details
   })
 }
@@ -1357,66 +1392,30 @@ test "a withdrawn router still counts in its model's stock" {
   })
 }
 
-// The example lab's cables, by their ports.
-const example_cables: List<(Text, Text)> = [
-  ("oak:et0", "ash:et0"),
-  ("oak:xe0", "birch:xe0"),
-  ("ash:xe1", "birch:xe1"),
-  ("birch:xe2", "cedar:xe2"),
-  ("birch:xe3", "elm:xe3"),
-  ("cedar:et1", "elm:et1"),
-]
-
 type Choices = List<u8> where it.size <= 3
 
 test "whatever is withdrawn, held or unusable, a run gets the best match that's left" (
   out: Choices,
   held: u8,
   bad: u8,
-  wanted: Wanted,
+  job: Job,
   is_damaged: Bool,
 ) {
   pieces = example_routers + example_cables.flat_map(((from, to)) => [from, to])
   withdrawn = out.map(choice => pieces[Int(choice) % pieces.size])
 
-  // Each of these is none half of the time.
-  (held_router, bad_router) = (example_routers.get(held % 10), example_routers.get(bad % 10))
-
-  // Each match has all the cables between its routers.
-  matches = wanted.matches.split(',')
-    .map(names => names.words().map(word => copy word))
-    .filter(names => not names.is_empty())
-  usable = matches.filter(routers => not routers.any(router => router == bad_router))
-  in_service = usable.filter(routers => {
-    cables = example_cables.filter(
-      ((from, to)) => routers.has(from.cut(':').0) and routers.has(to.cut(':').0)
-    )
-    not (routers + cables.flat_map(((from, to)) => [from, to])).any(piece => withdrawn.has(piece))
-  })
-
-  free = in_service.filter(routers => not routers.any(router => router == held_router))
+  (held_routers, bad_routers) = (one_router_or_none(held), one_router_or_none(bad))
+  usable = job.matches_without(bad_routers)
+  in_service = job.matches_without(bad_routers + withdrawn)
   with_lab(() => {
     for piece in withdrawn {
       withdraw(piece)
       if is_damaged { write_file("locks/{piece}.withdrawn", "") }
     }
 
-    _stranger = held_router.map(router => stranger_takes(router))
-    if bad_router is some(router) { spoil(router, :read_only) }
-    write_file("request", wanted.request)
-    outcome = run_command("run --wait 1s --mark-after 0s request true")
-    expect outcome.exit_code
-      == if matches.is_empty() {
-        69
-      } else if usable.is_empty() {
-        74
-      } else if free.is_empty() {
-        75
-      } else {
-        0
-      }
-
-    expect grants() == free.first_items(1).map(routers => routers.join(" "))
+    _strangers = held_routers.map(router => stranger_takes(router))
+    for router in bad_routers { spoil(router, :read_only) }
+    outcome = expect_best_match(job, bad_routers, withdrawn + held_routers)
     expect outcome.stderr.count(needs_withdrawn)
       == if in_service.is_empty() and not usable.is_empty() { 2 } else { 0 }
     marked = outcome.stderr.lines().filter_map(line => line.strip_prefix("testbed: marked "))
@@ -1738,26 +1737,6 @@ test "a restored router or port goes to the marks in their order, and not to a n
   })
 }
 
-// Requests, and the routers of all their matches in the example lab. Each match has all the cables
-// between its routers.
-table Job  | request: Str                         | matches: Str {
-  triangle | Wanted.triangle.request              | "birch cedar elm,ash birch oak"
-  pair     | "router a\nrouter b\ncable a b fast" | "cedar elm,ash oak"
-  mpls     | "router a mpls"                      | "cedar,oak"
-  macsec   | "router a macsec"                    | "oak"
-  mx204    | "router a mx204"                     | "ash,birch,cedar,elm"
-}
-
-fn Job.matches_without(self, withdrawn: [Text]) -> List<List<Text>> {
-  matches = @matches.split(',').map(names => names.words().map(word => copy word))
-  matches.filter(routers => {
-    cables = example_cables.filter(
-      ((from, to)) => routers.has(from.cut(':').0) and routers.has(to.cut(':').0)
-    )
-    not (routers + cables.flat_map(((from, to)) => [from, to])).any(piece => withdrawn.has(piece))
-  })
-}
-
 // A script's matches that are in service, and the one that it was granted.
 data Turn { matches: List<List<Text>>, granted: List<Text>? }
 
@@ -1785,10 +1764,11 @@ fn granted_to(name: Str) -> List<Text>? {
   grants()[at].words().map(word => copy word).sorted()
 }
 
-type Jobs = List<Job> where it.size <= 5
+type PossibleJob = Job where it is not :impossible
+type Jobs = List<PossibleJob> where it.size <= 5
 
 // A job with no mark is already waiting, or else tries once as soon as `restore` has returned.
-data Unmarked { job: Job, is_waiting: Bool }
+data Unmarked { job: PossibleJob, is_waiting: Bool }
 
 fn drawn_piece(choice: u8) -> Text {
   pieces = example_routers + example_routers + example_cables.map(((from, _)) => from)
@@ -1805,13 +1785,11 @@ fn expect_turns_in_order(
   put_back: fn(),
 ) {
   still_out = others.filter(piece => not coming_back.has(piece))
-
-  // It's none half of the time.
-  held_router = example_routers.get(held % 10)
+  held_routers = one_router_or_none(held)
   with_lab(() => {
     register_sleep("long", 1h)
     for job in Job.all { write_file("{job.name}.txt", job.request) }
-    _stranger = held_router.map(router => stranger_takes(router))
+    _strangers = held_routers.map(router => stranger_takes(router))
     withdraw((coming_back + still_out).join(" "))
     for turn, job in jobs {
       _ = start_command("run --mark-after 0s {job.name}.txt long {turn}")
@@ -1822,8 +1800,7 @@ fn expect_turns_in_order(
     if unmarked.is_waiting { _ = start_command("run {last}") }
     wait(1s)
     running = first_arguments()
-    var claimed = grants().flat_map(routers => routers.words().map(word => copy word))
-    if held_router is some(router) { claimed.push(router) }
+    claimed = grants().flat_map(routers => routers.words().map(word => copy word)) + held_routers
 
     put_back()
     if not unmarked.is_waiting { _ = start_command("run --wait 0s {last}") }
@@ -1832,7 +1809,8 @@ fn expect_turns_in_order(
     var turns = List<Turn>()
     for turn, job in jobs + [unmarked.job] {
       if running.has("{turn}") { continue }
-      turns.push(Turn { matches: job.matches_without(still_out), granted: granted_to("{turn}") })
+      matches = job.matches_without(still_out).map(routers => routers.sorted())
+      turns.push(Turn { matches, granted: granted_to("{turn}") })
     }
 
     expect chose_in_order(turns, claimed)
