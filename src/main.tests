@@ -1,4 +1,5 @@
-// These tests run the real main on a simulated machine.
+// These tests run the real main on a simulated machine. Those here are of its command line, and
+// scenes/ has a file for each other subject.
 import exec { Script }
 import file_details
 import shlex
@@ -6,17 +7,29 @@ import sim
 import tasks
 import time
 import unix { SignalKind }
-import ./fabrics
 import server/scenarios {
   CommandResult, HostProcess, becomes_true, main_host, run_command, start_command, wait, write_file,
+}
+import ./fabrics
+import ./scenes/example {
+  Job, cedar_only, example_cables, example_lab, example_routers, needs_elm, one_router_or_none,
+  recabled, triangle, with_spare,
+}
+import ./scenes/steps {
+  Flaw, at_each_operation, expect_best_match, failed, first_arguments, granted_to, grants,
+  in_lock_folder, live_marks, lock_folder_names, make_lock_files, marked_routers, mend,
+  needs_withdrawn, queue, reason_for, register_sleep, remove_if_unused, restore, routers_that_are,
+  spoil, stranger_takes, variables, while_stranger_holds, with_each_call_failing, withdraw,
+  withdrawn_pieces, witness_file,
+}
+import ./scenes/turns {
+  Jobs, Unmarked, drawn_piece, expect_turns_in_order, mark_of_sleeper, time_to_restore,
+  while_announced,
 }
 
 with scenarios
 
-const example_lab: [u8] = embed "../examples/lab.txt"
-const triangle: [u8] = embed "../examples/triangle.txt"
-
-fn with_lab(scene: fn()) {
+pub fn with_lab(scene: fn()) {
   scenarios.run(
     main,
     autostart: false,
@@ -28,68 +41,6 @@ fn with_lab(scene: fn()) {
       scene()
     },
   )
-}
-
-// What a command gives when testbed itself fails.
-fn failed(exit_code: Int, message: Str) -> CommandResult {
-  CommandResult { exit_code, stderr: "testbed: {message}\n" }
-}
-
-// Calls `action` on the simulated machine, with the lock folder.
-fn in_lock_folder<T: Owned>(action: fn(io.Folder) -> T fails io.Error) -> T {
-  main_host().run_function(() => action(io.Folder.open_to_edit("locks")))
-}
-
-fn lock_folder_names() -> List<Text> { in_lock_folder(folder => folder.list_names()) }
-
-fn live_marks() -> List<marks.LiveMark> { in_lock_folder(folder => marks.live(folder)) }
-
-// Makes the lock files, as any earlier command would have.
-fn make_lock_files() { expect routers_that_are("taken").is_empty() }
-
-// Has this program run for so long, and succeed.
-fn register_sleep(program: Str, length: Duration) {
-  Exec.register(program, Script { steps: [:sleep(length)] })
-}
-
-// Takes a router as another program would, until the lock is dropped.
-fn stranger_takes(router: Str) -> io.Lock {
-  main_host().run_function(() => io.lock("locks/{router}.lock"))
-}
-
-fn while_stranger_holds(router: Str, scene: fn()) {
-  _lock = stranger_takes(router)
-  scene()
-}
-
-// More than any test's commands take.
-const most_operations = 400
-
-// Runs the test once for each file operation that's made during `first`, which is paused just
-// before it while `second` runs. The second result is none in the runs where `first` isn't
-// interrupted.
-fn at_each_operation<A, B>(
-  first: concurrent fn() -> A,
-  second: concurrent fn(Int) -> B,
-) -> (A, B?) {
-  operation = each(1..=most_operations)
-  results = sim.pause_at_file_operation(operation, 1m, first, second)
-  if operation == most_operations { expect results.1 is none }  // So no moment was left out.
-  results
-}
-
-// Runs the test once for each call that the command makes to the disk, and has that one fail.
-fn with_each_call_failing(command: Str) -> CommandResult {
-  call = each(0..most_operations)
-  main_host().edit_disk(disk => { disk.failing_calls = [call] })
-  outcome = run_command(command)
-  main_host().edit_disk(disk => {
-    // So no call was left out.
-    if call == most_operations - 1 { expect not disk.failing_calls.is_empty() }
-    disk.failing_calls = []
-  })
-
-  outcome
 }
 
 test "status says which routers are free" {
@@ -170,20 +121,6 @@ test "check doesn't refuse what it couldn't decide" {
   })
 }
 
-const witness_file = "/proc/self/exe"
-
-// The first argument of each command so far.
-fn first_arguments() -> List<Text> {
-  Exec.calls.filter(call => call[0] != witness_file).map(call => call[1])
-}
-
-// The routers that each command so far was given.
-fn grants() -> List<Text> {
-  Exec.start_settings.filter_map(start => {
-    start.env.first_where(variable => variable.name == "TESTBED_ROUTERS")?.value
-  })
-}
-
 test "run takes a rare router only when a stranger has a common one" {
   with_lab(() => {
     expect run_command("run triangle true") == CommandResult {}
@@ -193,13 +130,6 @@ test "run takes a rare router only when a stranger has a common one" {
 
     expect grants() == ["cedar elm birch", "ash oak birch"]
   })
-}
-
-// The variables that the latest command was given, apart from its descriptors' numbers.
-fn variables() -> List<Text> {
-  Exec.start_settings[Exec.start_settings.size - 1].env
-    .filter(variable => not variable.name.starts_with("TESTBED_FD_"))
-    .map(variable => "{variable.name}={variable.value}")
 }
 
 test "the command is told each role's router and each cable's ports" {
@@ -349,15 +279,6 @@ test "a signal is passed on with a warning if the witness is dead or couldn't st
   })
 }
 
-// The routers that status shows in this state.
-fn routers_that_are(state: Str) -> List<Text> {
-  rows = run_command("status").stdout
-    .cut_text("\n\n").0
-    .lines()
-    .map(line => line.words().map(word => copy word))
-  rows.filter(row => row[2] == state).map(row => row[0])
-}
-
 test "a waiter holds nothing, and runs once a match is free" {
   with_lab(() => {
     var waiter: HostProcess? = none
@@ -498,32 +419,6 @@ test "a folder in place of one lock file doesn't stop a run that needs other rou
   })
 }
 
-// The ways that a lock file can be unusable. Another user's flock(1) makes a `read_only` one.
-table Flaw    | reason: Str {
-  folder      | "it's a folder"
-  pipe        | "it's a pipe, a socket or a device that can't be used here"
-  link        | "it's a symbolic link, which isn't followed"
-  broken_link | "it's a symbolic link, which isn't followed"
-  read_only   | "access is denied"
-  private     | "access is denied"
-}
-
-// A file that stays a file keeps any lock that's on it.
-fn spoil(router: Str, flaw: Flaw) {
-  main_host().run_function(() => {
-    path: Path = "locks/{router}.lock"
-    if flaw is not :read_only | :private { io.remove(path) }
-    match flaw {
-      :folder => io.make_folders(path)
-      :pipe => file_details.make_pipe(path, 0o666)
-      :link => file_details.make_symlink("README", path)
-      :broken_link => file_details.make_symlink("nowhere", path)
-      :read_only => file_details.set_metadata(io.open_to_write(path), mode: 0o444)
-      :private => file_details.set_metadata(io.open_to_write(path), mode: 0o000)
-    }
-  })
-}
-
 fn naming(router: Str, flaw: Flaw) -> Text {
   "testbed: {router} is unusable: locks/{router}.lock: {flaw.reason}"
 }
@@ -532,67 +427,6 @@ fn lock_file_details(router: Str) -> Text {
   file = in_lock_folder(folder => file_details.metadata_in(folder, "{router}.lock"))
     else return "missing"
   "{file.kind} {file.inode} {file.mode} {file.size}"
-}
-
-const example_routers: List<Text> = ["ash", "birch", "cedar", "elm", "oak"]
-
-// The example lab's cables, by their ports.
-const example_cables: List<(Text, Text)> = [
-  ("oak:et0", "ash:et0"),
-  ("oak:xe0", "birch:xe0"),
-  ("ash:xe1", "birch:xe1"),
-  ("birch:xe2", "cedar:xe2"),
-  ("birch:xe3", "elm:xe3"),
-  ("cedar:et1", "elm:et1"),
-]
-
-// Requests, and the routers of all their matches in the example lab. The best comes first, with its
-// routers in the order that they're granted.
-table Job    | request: Str                         | match_list: Str {
-  triangle   | "router a bgp\nrouter b bgp\nrouter c bgp\ncable a b fast\ncable b c\ncable c a" | "cedar elm birch,ash oak birch"
-  pair       | "router a\nrouter b\ncable a b fast" | "cedar elm,ash oak"
-  mpls       | "router a mpls"                      | "cedar,oak"
-  macsec     | "router a macsec"                    | "oak"
-  mx204      | "router a mx204"                     | "ash,birch,cedar,elm"
-  impossible | "router a macsec\nrouter b macsec"   | ""
-}
-
-// Returns the matches that need none of these pieces. Each has all the cables between its routers.
-fn Job.matches_without(self, pieces: [Text]) -> List<List<Text>> {
-  matches = @match_list.split(',').map(names => names.words().map(word => copy word))
-  matches.filter(routers => {
-    cables = example_cables.filter(
-      ((from, to)) => routers.has(from.cut(':').0) and routers.has(to.cut(':').0)
-    )
-    needed = routers + cables.flat_map(((from, to)) => [from, to])
-    not routers.is_empty() and not needed.any(piece => pieces.has(piece))
-  })
-}
-
-// Runs the job for a second, while some routers are `unusable` and some pieces are `busy`. It has
-// to get the best match that's left, or else the right exit code.
-fn expect_best_match(job: Job, unusable: [Text], busy: [Text]) -> CommandResult {
-  free = job.matches_without(unusable + busy)
-  write_file("request", job.request)
-  outcome = run_command("run --wait 1s --mark-after 0s request true")
-  expect outcome.exit_code
-    == if job is :impossible {
-      69
-    } else if job.matches_without(unusable).is_empty() {
-      74
-    } else if free.is_empty() {
-      75
-    } else {
-      0
-    }
-
-  expect grants() == free.first_items(1).map(routers => routers.join(" "))
-  outcome
-}
-
-// It's none half of the time.
-fn one_router_or_none(choice: u8) -> List<Text> {
-  if example_routers.get(choice % 10) is some(router) { [router] } else { [] }
 }
 
 data Condition { is_held: Bool, flaw: Flaw? }
@@ -661,15 +495,6 @@ test "a lock file that goes bad at any moment isn't granted, and doesn't stop th
   })
 }
 
-// Removes a router's lock file, as someone who was tidying up might, unless it's in use.
-fn remove_if_unused(router: Str) -> Bool {
-  main_host().run_function(() => {
-    _lock = io.lock("locks/{router}.lock", 0s) catch io.Error { reason: :busy, .. } { return false }
-    io.remove("locks/{router}.lock")
-    true
-  })
-}
-
 test "two scripts don't share a router whose lock file is removed as one of them takes it" {
   with_lab(() => {
     make_lock_files()
@@ -690,14 +515,6 @@ test "two scripts don't share a router whose lock file is removed as one of them
     expect grants() == ["cedar"] and routers_that_are("taken") == ["cedar"]
   })
 }
-
-fn marked_routers() -> List<Text> {
-  lines = run_command("status").stdout.lines()
-  lines.filter(line => line.contains("marked by pid")).map(line => copy line.cut(' ').0)
-}
-
-// A request for the example lab's only MX204 with MPLS.
-const cedar_only = "router a mx204 mpls"
 
 test "a long waiter's mark keeps others off, holds nothing, and ends with its grant" {
   with_lab(() => {
@@ -888,10 +705,6 @@ test "a mark that appears during a search is still respected" {
   })
 }
 
-fn mend(router: Str) {
-  main_host().run_function(() => io.remove("locks/{router}.lock"))
-}
-
 test "a mark leaves a router that becomes unusable, and keeps its place in the queue" {
   // With little effort, the search for another match is undecided at first.
   effort = each(10_000, 1)
@@ -975,12 +788,6 @@ test "a lock folder that can't be entered isn't blamed on its files" {
   })
 }
 
-// The example lab, with the triangle's two fast cables replaced by these.
-fn recabled(cables: Str) -> Text {
-  example_lab.utf8_lossy().lines().filter(line => not line.ends_with("fast")).join("\n")
-    + "\n{cables}"
-}
-
 test "a waiter follows the lab's new cabling, even through a save that isn't atomic" {
   with_lab(() => {
     var waiter: HostProcess? = none
@@ -1049,11 +856,6 @@ test "a lab that stays empty has no match" {
     expect run_command("run triangle true")
       == failed(69, "impossible in this lab: no router has bgp")
   })
-}
-
-// The example lab with a spare router and its cable listed first, so that every position changes.
-fn with_spare() -> Text {
-  "router fir ex4300\ncable fir:0 ash:0\n{example_lab.utf8_lossy()}"
 }
 
 test "an edit to the lab leaves the waiters in their order" {
@@ -1201,20 +1003,6 @@ test "a waiter whose mark is removed makes another, at the back of the queue" {
   })
 }
 
-fn withdraw(pieces: Str) {
-  expect run_command("withdraw --reason broken {pieces}") == CommandResult {}
-}
-
-fn restore(pieces: Str) { expect run_command("restore {pieces}") == CommandResult {} }
-
-// The lines that status shows below its table.
-fn withdrawal_lines() -> List<Text> {
-  (_, below) = run_command("status").stdout.cut_text("\n\n")
-  (below else "").lines().map(line => copy line)
-}
-
-fn withdrawn_pieces() -> List<Text> { withdrawal_lines().map(line => copy line.cut(' ').0) }
-
 fn set_clock(to: Str) {
   scenarios.move_clock((time.parse(to) else panic("it's a time")) - Clock.now())
 }
@@ -1296,12 +1084,6 @@ table Change  | command: Str                    | afterward: Str {
   restoration | "restore elm oak"               | "in service"
 }
 
-fn reason_for(piece: Str) -> Text {
-  line =
-    withdrawal_lines().first_where(shown => shown.starts_with("{piece} ")) else return "in service"
-  line.cut_text(": ").1 else panic("each line has a reason")
-}
-
 type Mishap = kill | power_cut | failing_call
 
 test "however a command is stopped, each piece is as it was or as asked" {
@@ -1323,11 +1105,6 @@ test "however a command is stopped, each piece is as it was or as asked" {
     }
   })
 }
-
-const needs_withdrawn = "every match needs a withdrawn piece"
-
-// A request that only cedar and elm can satisfy.
-const needs_elm = "router a mx204 mpls\nrouter b mx204\ncable a b fast"
 
 test "run takes the other triangle while a router or a cable of the best one is withdrawn" {
   piece = each("elm", "elm:et1", "cedar:et1", "birch:xe3")
@@ -1716,14 +1493,6 @@ test "scripts that run as a piece is withdrawn have all ended when the wait has,
   })
 }
 
-// Starts a script that marks at once, and gives it time to. Its command lasts a second.
-fn queue(request: Str, name: Str) -> HostProcess {
-  register_sleep("test", 1s)
-  waiter = start_command("run --mark-after 0s {request} test {name}")
-  wait(500ms)
-  waiter
-}
-
 test "a restored router or port goes to the marks in their order, and not to a newcomer" {
   piece = each("elm", "elm:et1")
   with_lab(() => {
@@ -1734,86 +1503,6 @@ test "a restored router or port goes to the marks in their order, and not to a n
     expect run_command("run --wait 0s needs-elm test newcomer").exit_code == 75
     wait(10s)
     expect first_arguments() == ["0", "1", "2", "3"]
-  })
-}
-
-// A script's matches that are in service, and the one that it was granted.
-data Turn { matches: List<List<Text>>, granted: List<Text>? }
-
-// Whether the scripts could have chosen one after another. Each takes a match that has nobody ahead
-// of it, or else marks one that has the fewest. `claimed` has a router once for each holder or
-// mark.
-fn chose_in_order(turns: [Turn], claimed: List<Text>) -> Bool {
-  turn = turns.first() else return true
-  ahead = turn.matches.map(routers => claimed.count(router => routers.has(router)))
-  fewest = ahead.min() else return turn.granted is none and chose_in_order(turns[1..], claimed)
-  for at, routers in turn.matches {
-    if ahead[at] == fewest
-        and turn.granted == (if fewest == 0 { some(routers) } else { none })
-        and chose_in_order(turns[1..], claimed + routers) {
-      return true
-    }
-  }
-
-  false
-}
-
-// The routers that the script with this name was granted, in byte order.
-fn granted_to(name: Str) -> List<Text>? {
-  at = try first_arguments().find_where(argument => argument == name)
-  grants()[at].words().map(word => copy word).sorted()
-}
-
-type PossibleJob = Job where it is not :impossible
-type Jobs = List<PossibleJob> where it.size <= 5
-
-// A job with no mark is already waiting, or else tries once as soon as `restore` has returned.
-data Unmarked { job: PossibleJob, is_waiting: Bool }
-
-fn drawn_piece(choice: u8) -> Text {
-  pieces = example_routers + example_routers + example_cables.map(((from, _)) => from)
-  pieces[Int(choice) % pieces.size]
-}
-
-// Queues the jobs while some pieces are withdrawn, and has `put_back` restore those `coming_back`.
-fn expect_turns_in_order(
-  jobs: Jobs,
-  unmarked: Unmarked,
-  coming_back: [Text],
-  others: [Text],
-  held: u8,
-  put_back: fn(),
-) {
-  still_out = others.filter(piece => not coming_back.has(piece))
-  held_routers = one_router_or_none(held)
-  with_lab(() => {
-    register_sleep("long", 1h)
-    for job in Job.all { write_file("{job.name}.txt", job.request) }
-    _strangers = held_routers.map(router => stranger_takes(router))
-    withdraw((coming_back + still_out).join(" "))
-    for turn, job in jobs {
-      _ = start_command("run --mark-after 0s {job.name}.txt long {turn}")
-      wait(500ms)
-    }
-
-    last = "{unmarked.job.name}.txt long {jobs.size}"
-    if unmarked.is_waiting { _ = start_command("run {last}") }
-    wait(1s)
-    running = first_arguments()
-    claimed = grants().flat_map(routers => routers.words().map(word => copy word)) + held_routers
-
-    put_back()
-    if not unmarked.is_waiting { _ = start_command("run --wait 0s {last}") }
-    wait(1s)
-
-    var turns = List<Turn>()
-    for turn, job in jobs + [unmarked.job] {
-      if running.has("{turn}") { continue }
-      matches = job.matches_without(still_out).map(routers => routers.sorted())
-      turns.push(Turn { matches, granted: granted_to("{turn}") })
-    }
-
-    expect chose_in_order(turns, claimed)
   })
 }
 
@@ -1834,15 +1523,6 @@ test "whatever is restored, the marks choose in their order, and then a script w
     held,
     () => restore(coming_back.join(" ")),
   )
-}
-
-// Runs `scene` while a notice says that these pieces are about to be restored.
-fn while_announced(pieces: [Text], scene: fn()) {
-  _notice = in_lock_folder(
-    folder => locks.create_live(folder, "0123456789abcdef.restoring", pieces.join("\n"))
-  )
-
-  scene()
 }
 
 // The routers in each mark's plan, and the pieces that it awaits.
@@ -1876,15 +1556,6 @@ test "waiters plan in their order, and their plans keep nobody out until the pie
     wait(400ms)
     expect plans().is_empty() and marked_routers().is_empty() and grants() == ["cedar"]
   })
-}
-
-// Makes a mark whose waiter never looks, as if it were suspended. It's on no router.
-fn mark_of_sleeper() -> marks.OwnMark { in_lock_folder(folder => marks.place(folder, [])) }
-
-fn time_to_restore(pieces: Str) -> Duration {
-  started = Clock.monotonic()
-  restore(pieces)
-  Clock.monotonic() - started
 }
 
 test "restore waits only for marks, and only until their waiters have chosen" {
@@ -2068,8 +1739,6 @@ test "a mark that has to make way for an earlier one keeps its routers until the
   }))
 }
 
-const bgp_pair = "router a bgp\nrouter b bgp\ncable a b"
-
 test "check puts a named router in its role, however rare it is" {
   with_lab(() => {
     expect run_command("check --use a=oak triangle").stdout.lines() == [
@@ -2098,6 +1767,8 @@ test "run can be told every role's router, in any order" {
     ]
   })
 }
+
+const bgp_pair = "router a bgp\nrouter b bgp\ncable a b"
 
 test "the other roles get the cheapest match around a named router, which may be named twice" {
   with_lab(() => {
@@ -2497,7 +2168,14 @@ test "restore doesn't move a mark onto a cable that stays withdrawn" {
 type Fate = suspended | killed_before | killed_during | killed_after
 
 data Stall { pieces: [u8; 2], fate: Fate }
+
 type Stalls = List<Stall> where it.size <= 3
+
+fn kill_those(stalled: [HostProcess], stalls: [Stall], fate: Fate) {
+  for at, stall in stalls {
+    if stall.fate == fate { stalled[at].signal(:kill) }
+  }
+}
 
 test "restores that never finish cost no mark its turn, and keep nobody out" (
   jobs: Jobs,
@@ -2531,12 +2209,6 @@ test "restores that never finish cost no mark its turn, and keep nobody out" (
       kill_those(stalled, stalls, :killed_after)
     },
   )
-}
-
-fn kill_those(stalled: [HostProcess], stalls: [Stall], fate: Fate) {
-  for at, stall in stalls {
-    if stall.fate == fate { stalled[at].signal(:kill) }
-  }
 }
 
 test "a script doesn't lock a router for an instant if it came back under a mark, at any moment" {
