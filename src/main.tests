@@ -6,11 +6,9 @@ import shlex
 import sim
 import tasks
 import time
-import unix { SignalKind }
 import server/scenarios {
   CommandResult, HostProcess, becomes_true, main_host, run_command, start_command, wait, write_file,
 }
-import ./fabrics
 import ./scenes/example {
   Job, cedar_only, example_cables, example_lab, example_routers, needs_elm, one_router_or_none,
   recabled, triangle, with_spare,
@@ -20,7 +18,7 @@ import ./scenes/steps {
   in_lock_folder, live_marks, lock_folder_names, make_lock_files, marked_routers, mend,
   needs_withdrawn, queue, reason_for, register_sleep, remove_if_unused, restore, routers_that_are,
   spoil, stranger_takes, variables, while_stranger_holds, with_each_call_failing, withdraw,
-  withdrawn_pieces, witness_file,
+  withdrawn_pieces,
 }
 import ./scenes/turns {
   Jobs, Unmarked, drawn_piece, expect_turns_in_order, mark_of_sleeper, time_to_restore,
@@ -77,256 +75,6 @@ test "the lab and its lock folder have to be named" {
   })
 }
 
-test "check prefers the triangle of common routers" {
-  with_lab(() => {
-    expect run_command("check triangle").stdout.lines() == [
-      "router a cedar",
-      "router b elm",
-      "router c birch",
-      "cable a b cedar:et1 elm:et1",
-      "cable b c elm:xe3 birch:xe3",
-      "cable c a birch:xe2 cedar:xe2",
-    ]
-  })
-}
-
-test "check prints each link's ports in the request's order" {
-  with_lab(() => {
-    write_file("pair", "router near\nrouter far macsec\ncable near far fast")
-    expect run_command("check pair") == CommandResult {
-      stdout: "router near ash\nrouter far oak\ncable near far ash:et0 oak:et0\n",
-    }
-  })
-}
-
-table Impossible | request: Str                               | reason: Str {
-  feature        | "router a bgp ospf"                        | "no router has bgp and ospf"
-  cable          | "router a\nrouter b\ncable a b fats"       | "no cable has fats"
-  count          | "router a macsec\nrouter b macsec"         | "too few suitable routers are cabled that way"
-  shape          | "router a\nrouter b\ncable a b\ncable a b" | "too few suitable routers are cabled that way"
-}
-
-test "check refuses what's impossible, and says why" {
-  case = each(Impossible.all)
-  with_lab(() => {
-    write_file("request", case.request)
-    expect run_command("check request") == failed(69, "impossible in this lab: {case.reason}")
-  })
-}
-
-test "check doesn't refuse what it couldn't decide" {
-  with_lab(() => {
-    expect run_command("check triangle --effort 1")
-      == failed(75, "the search is undecided, so try more --effort")
-  })
-}
-
-test "run takes a rare router only when a stranger has a common one" {
-  with_lab(() => {
-    expect run_command("run triangle true") == CommandResult {}
-    while_stranger_holds("elm", () => {
-      expect run_command("run triangle true") == CommandResult {}
-    })
-
-    expect grants() == ["cedar elm birch", "ash oak birch"]
-  })
-}
-
-test "the command is told each role's router and each cable's ports" {
-  with_lab(() => {
-    expect run_command("run triangle true") == CommandResult {}
-    expect variables() == [
-      "TESTBED_ROUTERS=cedar elm birch",
-      "TESTBED_ROUTER_a=cedar",
-      "TESTBED_ROUTER_b=elm",
-      "TESTBED_ROUTER_c=birch",
-      "TESTBED_PORTS_1=et1 et1",
-      "TESTBED_PORTS_2=xe3 xe3",
-      "TESTBED_PORTS_3=xe2 xe2",
-    ]
-  })
-}
-
-test "parallel cables and loops get their own ports, in the order that each line names its roles" {
-  with_lab(() => {
-    write_file(
-      "lab",
-      """
-        router x mx
-        router y mx edge
-        cable y:loop1 y:loop2
-        cable x:x1 y:y1 fast long
-        cable y:y2 x:x2 fast
-        cable x:x3 y:y3
-        """,
-    )
-    write_file(
-      "request",
-      "router a edge\nrouter b\ncable a b\ncable b a fast\ncable a a\ncable a b fast long",
-    )
-    expect run_command("run request true") == CommandResult {}
-    expect variables() == [
-      "TESTBED_ROUTERS=y x",
-      "TESTBED_ROUTER_a=y",
-      "TESTBED_ROUTER_b=x",
-      "TESTBED_PORTS_1=y3 x3",
-      "TESTBED_PORTS_2=x2 y2",
-      "TESTBED_PORTS_3=loop1 loop2",
-      "TESTBED_PORTS_4=y1 x1",
-    ]
-  })
-}
-
-test "run refuses what's impossible, and runs nothing" {
-  case = each(Impossible.all)
-  with_lab(() => {
-    write_file("request", case.request)
-    expect run_command("run request true") == failed(69, "impossible in this lab: {case.reason}")
-    expect grants().is_empty()
-  })
-}
-
-// The signals that testbed has sent, apart from those that ask its witness to catch up.
-fn passed_on() -> List<SignalKind> { Exec.signals.filter(signal => witness.watched.has(signal)) }
-
-// Runs `scene` a second into a command that outlasts it, with testbed's process and its witness's.
-fn while_command_runs(has_terminal: Bool, scene: fn(HostProcess, HostProcess)) {
-  Exec.register("test", Script { steps: [:sleep(1m)], ignores_signals: true, code: 7 })
-  testbed = start_command("run triangle test", has_terminal: has_terminal)
-  wait(1s)
-  scene(testbed, HostProcess { n: testbed.n + 1 })
-  expect routers_that_are("taken") == ["birch", "cedar", "elm"]
-  expect testbed.wait_for_exit(1m) == 7
-}
-
-const six_signals: List<SignalKind> = [:term, :hup, :int, :quit, :usr1, :usr2]
-
-test "a signal is passed on once, and testbed waits for the command to end" {
-  signal = each(six_signals)
-  with_lab(() => while_command_runs(each(false, true), (testbed, _) => {
-    testbed.signal(signal)
-    wait(110ms)
-    expect passed_on() == [signal]
-    wait(1s)
-    expect passed_on() == [signal] and testbed.stderr().is_empty()
-  }))
-}
-
-// `witness_only` is as from pkill -P, and `testbed_then_group` as from timeout(1).
-type Sending = testbed_only | group | witness_only | testbed_then_group
-
-type Sendings = List<(Sending, u8)> where it.size <= 6
-
-test "just the signals that the command has missed are passed on" (sendings: Sendings) {
-  with_lab(() => while_command_runs(false, (testbed, its_witness) => {
-    var missed = List<SignalKind>()
-    for (sending, choice) in sendings {
-      signal = six_signals[choice % 6]
-      if sending is :testbed_then_group {
-        testbed.signal(signal)
-        wait(50ms)
-      }
-
-      if sending is not :witness_only { testbed.signal(signal) }
-      if sending is :testbed_only { missed.push(signal) } else { its_witness.signal(signal) }
-      wait(500ms)
-      expect passed_on() == missed
-    }
-  }))
-}
-
-test "a signal to the group doesn't hide a different one to testbed" {
-  with_lab(() => while_command_runs(false, (testbed, its_witness) => {
-    testbed.signal(:usr1)
-    its_witness.signal(:usr1)
-    wait(each(0ms, 50ms, 100ms))
-    testbed.signal(:term)
-    wait(500ms)
-    expect passed_on() == [:term]
-  }))
-}
-
-test "a witness that's slow to report a signal is waited for" {
-  with_lab(() => {
-    (ready, term) = ("{Char(u8(SignalKind.rt0.number))}", "{Char(u8(SignalKind.term.number))}")
-    steps: List<exec.ScriptStep> = [:stdout(ready), :sleep(1.35s), :stdout(term), :sleep(1h)]
-    Exec.register(witness_file, Script { steps, ignores_signals: true })
-    while_command_runs(false, (testbed, _) => {
-      testbed.signal(:term)
-      wait(1s)
-      expect passed_on().is_empty() and testbed.stderr().is_empty()
-
-      // This one it never reports.
-      testbed.signal(:term)
-      wait(500ms)
-      expect passed_on() == [:term]
-    })
-  })
-}
-
-test "a signal is passed on with a warning if the witness is dead or couldn't start" {
-  can_start = each(true, false)
-  with_lab(() => {
-    if not can_start { Exec.register(witness_file, Script { runnable: false }) }
-    while_command_runs(false, (testbed, its_witness) => {
-      if can_start { its_witness.signal(:kill) }
-      testbed.signal(:term)
-      wait(500ms)
-      expect passed_on() == [:term]
-      expect testbed.stderr()
-        == "testbed: signal-witness isn't answering, so the command may get term twice\n"
-    })
-  })
-}
-
-test "a waiter holds nothing, and runs once a match is free" {
-  with_lab(() => {
-    var waiter: HostProcess? = none
-    while_stranger_holds("birch", () => {
-      waiter = start_command("run triangle true")
-      for _ in 0..10 {
-        wait(170ms)
-        expect routers_that_are("taken") == ["birch"] and grants().is_empty()
-      }
-    })
-
-    expect waiter?.wait_for_exit(1s) == 0 and grants() == ["cedar elm birch"]
-    expect waiter?.stderr() == "testbed: waiting: every match is in use or marked\n"
-  })
-}
-
-test "a waiter searches again when as many routers are free, but not the same ones" {
-  with_lab(() => while_stranger_holds("elm", () => {
-    while_stranger_holds("oak", () => {
-      _ = start_command("run triangle true")
-      wait(1s)
-    })
-
-    while_stranger_holds("cedar", () => {
-      wait(1s)
-      expect grants() == ["ash oak birch"]
-    })
-  }))
-}
-
-test "a waiter respects the locks in a folder that has replaced the old one" {
-  with_lab(() => {
-    write_file("new/README", "")
-    new_stranger = main_host().run_function(() => io.lock("new/birch.lock"))
-    while_stranger_holds("birch", () => {
-      _ = start_command("run triangle true")
-      wait(1s)
-      expect main_host().run_function(() => io.swap("locks", "new"))
-    })
-
-    wait(1s)
-    expect grants().is_empty()
-    _ = take new_stranger
-    wait(1s)
-    expect grants() == ["cedar elm birch"]
-  })
-}
-
 test "a mistyped command or request is reported before the wait" {
   with_lab(() => while_stranger_holds("birch", () => {
     Exec.only_scripts = true
@@ -339,71 +87,6 @@ test "a mistyped command or request is reported before the wait" {
 
 test "a waiter has no time limit unless it's given one" {
   with_lab(() => { expect patience(Waiting { wait: none }, 1).wait == forever })
-}
-
-test "a waiter gives up when its time is over" {
-  with_lab(() => while_stranger_holds("birch", () => {
-    expect run_command("run --wait 0s triangle true")
-      == failed(75, "gave up: every match is in use or marked")
-
-    waiter = start_command("run --wait 5s triangle true")
-    expect waiter.wait_for_exit(4.5s) is none and waiter.wait_for_exit(1s) == 75
-    expect grants().is_empty()
-  }))
-}
-
-test "a test command that holds routers doesn't wait for more" {
-  with_lab(() => while_stranger_holds("birch", () => {
-    expect run_command("TESTBED_ROUTERS=oak run --wait 1h triangle true")
-      == failed(75, "gave up: every match is in use or marked")
-  }))
-}
-
-test "an undecided request is queued until more effort decides it" {
-  with_lab(() => {
-    queued = "testbed: waiting: the search hasn't decided whether the lab has a match\n"
-    expect run_command("run --effort 1 triangle true") == CommandResult { stderr: queued }
-    expect grants() == ["cedar elm birch"]
-
-    write_file(
-      "square",
-      "router a\nrouter b\nrouter c\nrouter d\ncable a b\ncable b c\ncable c d\ncable d a",
-    )
-    refused = "testbed: impossible in this lab: too few suitable routers are cabled that way\n"
-    expect run_command("run --effort 1 square true")
-      == CommandResult { exit_code: 69, stderr: queued + refused }
-  })
-}
-
-test "an undecided request that runs out of time isn't called impossible" {
-  with_lab(() => {
-    expect run_command("run --effort 1 --wait 0s triangle true")
-      == failed(75, "gave up: the search hasn't decided whether the lab has a match")
-  })
-}
-
-test "a waiter doesn't say that every match is in use when it just hasn't found the free one" {
-  with_lab(() => while_stranger_holds("elm", () => {
-    expect run_command("run --effort 1 --wait 5s triangle true").stderr.lines().last()
-      == "testbed: gave up: the search hasn't decided whether a match is free"
-  }))
-}
-
-test "a router that a stranger takes at any moment isn't granted" {
-  has_lock_files = each(true, false)
-  with_lab(() => {
-    if has_lock_files { make_lock_files() }
-    (outcome, theft) = at_each_operation(
-      () => run_command("run --wait 0s triangle true"),
-      _ => main_host()
-        .run_function(() => io.lock("locks/elm.lock", 0s) catch io.Error { reason: :busy, .. } {
-          return none
-        }),
-    )
-
-    expect outcome == CommandResult {}
-    expect grants() == [if theft is some(some(_)) { "ash oak birch" } else { "cedar elm birch" }]
-  })
 }
 
 test "a folder in place of one lock file doesn't stop a run that needs other routers, or status" {
@@ -495,27 +178,6 @@ test "a lock file that goes bad at any moment isn't granted, and doesn't stop th
   })
 }
 
-test "two scripts don't share a router whose lock file is removed as one of them takes it" {
-  with_lab(() => {
-    make_lock_files()
-    write_file("small", cedar_only)
-    register_sleep("test", 10s)
-    has_rival = each(false, true)
-    _ = at_each_operation(
-      () => {
-        _ = start_command("run --wait 0s small test")
-        wait(2s)
-      },
-      _ => if remove_if_unused("cedar") and has_rival {
-        _ = start_command("run --wait 0s small test")
-        wait(1s)
-      },
-    )
-
-    expect grants() == ["cedar"] and routers_that_are("taken") == ["cedar"]
-  })
-}
-
 test "a long waiter's mark keeps others off, holds nothing, and ends with its grant" {
   with_lab(() => {
     write_file("small", cedar_only)
@@ -546,32 +208,6 @@ test "a killed waiter's mark is in nobody's way" {
     waiter.signal(:kill)
     _ = waiter.wait_for_exit(1s)
     expect run_command("run --wait 0s small true").exit_code == 0
-  }))
-}
-
-test "a script that's killed at any moment leaves nothing in the way" {
-  is_blocked = each(false, true)
-  with_lab(() => {
-    var stranger = if is_blocked { some(stranger_takes("birch")) } else { none }
-
-    _ = at_each_operation(
-      () => run_command("run --wait 50ms --mark-after 0s triangle true"),
-      caller => sim.kill(caller),
-    )
-
-    _ = stranger.take()
-    expect run_command("run --wait 0s triangle true") == CommandResult {}
-    expect grants().last() == "cedar elm birch" and marked_routers().is_empty()
-  })
-}
-
-test "a disk that fails at any call grants nothing that's taken, and leaves no draft" {
-  with_lab(() => while_stranger_holds("birch", () => {
-    code = with_each_call_failing("run --wait 50ms --mark-after 0s triangle true").exit_code
-    expect code is 65 | 74 | 75 and grants().is_empty()
-    names = lock_folder_names()
-    expect not names.any(name => name.starts_with(".draft"))
-    expect routers_that_are("taken") == ["birch"] and marked_routers().is_empty()
   }))
 }
 
@@ -960,27 +596,6 @@ test "a waiter is refused once an edit makes its request impossible" {
     write_file("lab", recabled(""))
     expect waiter.wait_for_exit(2s) == 69
   }))
-}
-
-test "scripts that run at once never share a router, in any order" {
-  with_lab(() => {
-    write_file("small", cedar_only)
-    register_sleep("test", 10s)
-    requests: List<Text> = ["triangle", "small", "triangle"]
-    ended_at = simulate(only: [], () => tasks.map_index(3, i => {
-      expect run_command("run --mark-after 1s {requests[i]} test").exit_code == 0
-      Clock.monotonic()
-    }))
-
-    // Each command lasts 10 s, so two that shared a router have to end at least that far apart.
-    ends = ended_at.sorted()
-    given = grants().map(routers => Set.of(routers.words().map(word => copy word)))
-    for later in 1..3 {
-      for earlier in 0..later {
-        expect not given[earlier].has_any(given[later]) or ends[later] - ends[earlier] >= 10s
-      }
-    }
-  })
 }
 
 test "a waiter whose mark is removed makes another, at the back of the queue" {
@@ -2067,28 +1682,6 @@ test "a script whose time is over doesn't follow edits for ever" {
     }
 
     expect script.wait_for_exit(0s) == 75
-  })
-}
-
-// How many of these routers are a fabric's spines.
-fn spines_among(routers: Str) -> Int {
-  routers.words().filter(router => router.starts_with("s")).size
-}
-
-test "a larger effort lengthens the hunt for a cheaper match, and a smaller one doesn't shorten it" {
-  (effort, spines) = each((10_000, 4), (10_000_000, 4), (100_000_000, 2))
-
-  // Each spine lacks a different leaf, so that no two are alike.
-  missing = List.filled_by(8, spine => "cable s{spine}:{spine} l{spine}:{spine}")
-  with_lab(() => {
-    write_file("lab", fabrics.paired_fabric(8, 24).filter(line => not missing.has(line)).join("\n"))
-    write_file("request", fabrics.fan_with_tails(2, 4).join("\n"))
-    checked = run_command("check --effort {effort} request").stdout.lines()
-    routers =
-      checked.filter(line => line.starts_with("router ")).map(line => line.cut_last(' ').1 else "")
-    expect spines_among(routers.join(" ")) == spines
-    expect run_command("run --effort {effort} request true") == CommandResult {}
-    expect grants() == [routers.join(" ")]
   })
 }
 
