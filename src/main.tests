@@ -1,7 +1,6 @@
 // These tests run the real main on a simulated machine. Those here are of its command line, and
 // scenes/ has a file for each other subject.
 import exec { Script }
-import file_details
 import shlex
 import sim
 import tasks
@@ -14,11 +13,10 @@ import ./scenes/example {
   recabled, triangle, with_spare,
 }
 import ./scenes/steps {
-  Flaw, at_each_operation, expect_best_match, failed, first_arguments, granted_to, grants,
-  in_lock_folder, live_marks, lock_folder_names, make_lock_files, marked_routers, mend,
-  needs_withdrawn, queue, reason_for, register_sleep, remove_if_unused, restore, routers_that_are,
-  spoil, stranger_takes, variables, while_stranger_holds, with_each_call_failing, withdraw,
-  withdrawn_pieces,
+  at_each_operation, expect_best_match, failed, first_arguments, granted_to, grants, in_lock_folder,
+  live_marks, lock_folder_names, make_lock_files, marked_routers, mend, needs_withdrawn, queue,
+  reason_for, register_sleep, restore, routers_that_are, spoil, stranger_takes, variables,
+  while_stranger_holds, with_each_call_failing, withdraw, withdrawn_pieces,
 }
 import ./scenes/turns {
   Jobs, Unmarked, drawn_piece, expect_turns_in_order, mark_of_sleeper, time_to_restore,
@@ -87,341 +85,6 @@ test "a mistyped command or request is reported before the wait" {
 
 test "a waiter has no time limit unless it's given one" {
   with_lab(() => { expect patience(Waiting { wait: none }, 1).wait == forever })
-}
-
-test "a folder in place of one lock file doesn't stop a run that needs other routers, or status" {
-  with_lab(() => {
-    write_file("locks/oak.lock/stray", "")
-    named = "testbed: oak is unusable: locks/oak.lock: it's a folder\n"
-    expect run_command("run triangle true") == CommandResult { stderr: named }
-    expect grants() == ["cedar elm birch"]
-
-    status = run_command("status")
-    expect status.exit_code == 0 and status.stderr == named
-    expect status.stdout.lines().last() == "oak    ptx1000  unusable"
-  })
-}
-
-fn naming(router: Str, flaw: Flaw) -> Text {
-  "testbed: {router} is unusable: locks/{router}.lock: {flaw.reason}"
-}
-
-fn lock_file_details(router: Str) -> Text {
-  file = in_lock_folder(folder => file_details.metadata_in(folder, "{router}.lock"))
-    else return "missing"
-  "{file.kind} {file.inode} {file.mode} {file.size}"
-}
-
-data Condition { is_held: Bool, flaw: Flaw? }
-
-test "whichever lock files are bad, a run gets the best of the other matches" (
-  conditions: [Condition; 5],
-  job: Job,
-) {
-  with_lab(() => {
-    var strangers = List<io.Lock>(), states = Map<Text, Text>(), namings = List<Text>()
-    for at, router in example_routers {
-      Condition { is_held, flaw } = conditions[at]
-      if is_held { strangers.push(stranger_takes(router)) }
-
-      states[router] = if flaw is not none {
-        "unusable"
-      } else if is_held {
-        "taken"
-      } else {
-        "free"
-      }
-
-      if flaw is some(how) {
-        spoil(router, how)
-        namings.push(naming(router, how))
-      }
-    }
-
-    bad = example_routers.filter(router => states.get(router) == "unusable")
-    details = bad.map(router => lock_file_details(router))
-    held = example_routers.filter(router => states.get(router) == "taken")
-    outcome = expect_best_match(job, bad, held)
-    lines = outcome.stderr.lines()
-    expect lines.filter(line => line.contains(".lock")).map(line => copy line) == namings
-    expect not lines.any(
-      line => line.contains("marked ") and line.words().any(word => bad.has(word))
-    )
-
-    status = run_command("status")
-    expect status.exit_code == 0 and status.stderr.lines().map(line => copy line) == namings
-    expect status.stdout.lines().filter_map(line => line.words().last()).map(word => copy word)
-      == states.values()
-    expect run_command("check request").exit_code == if job is :impossible { 69 } else { 0 }
-    expect bad.map(router => lock_file_details(router)) == details
-  })
-}
-
-test "a lock file that goes bad at any moment isn't granted, and doesn't stop the run" {
-  flaw = each(Flaw.folder, :link, :read_only)
-  has_lock_files = each(true, false)
-  with_lab(() => {
-    if has_lock_files { make_lock_files() }
-    (outcome, spoiling) = at_each_operation(
-      () => run_command("run --wait 0s triangle true"),
-      _ => if remove_if_unused("elm") {
-        spoil("elm", flaw)
-        true
-      } else {
-        false
-      },
-    )
-
-    expect outcome.exit_code == 0
-    expect grants() == [if spoiling == true { "ash oak birch" } else { "cedar elm birch" }]
-    expect outcome.stderr == if spoiling == true { "{naming("elm", flaw)}\n" } else { "" }
-  })
-}
-
-test "a long waiter's mark keeps others off, holds nothing, and ends with its grant" {
-  with_lab(() => {
-    write_file("small", cedar_only)
-    var waiter: HostProcess? = none
-    while_stranger_holds("birch", () => {
-      waiter = start_command("run --mark-after 5s triangle true")
-      wait(4s)
-      expect marked_routers().is_empty() and run_command("run --wait 0s small true").exit_code == 0
-
-      wait(2s)
-      expect marked_routers() == ["birch", "cedar", "elm"]
-        and routers_that_are("taken") == ["birch"]
-      expect run_command("run --wait 0s small true").exit_code == 75
-      expect run_command("run --wait 2s --mark-after 0s small true").exit_code == 75
-    })
-
-    expect waiter?.wait_for_exit(1s) == 0 and marked_routers().is_empty()
-    expect grants() == ["cedar", "cedar elm birch"]
-  })
-}
-
-test "a killed waiter's mark is in nobody's way" {
-  with_lab(() => while_stranger_holds("birch", () => {
-    write_file("small", cedar_only)
-    waiter = start_command("run --mark-after 0s triangle true")
-    wait(1s)
-    expect marked_routers() == ["birch", "cedar", "elm"]
-    waiter.signal(:kill)
-    _ = waiter.wait_for_exit(1s)
-    expect run_command("run --wait 0s small true").exit_code == 0
-  }))
-}
-
-test "a waiter names the mark that has the last ticket, and leaves no files" {
-  with_lab(() => while_stranger_holds("birch", () => {
-    forged = "locks/4294967295-1-0.mark"
-    _lock = main_host().run_function(() => io.lock("locks/4294967295-1-0.mark"))
-    outcome = run_command("run --wait 5s --mark-after 0s triangle true")
-    expect outcome.exit_code == 74 and outcome.stderr.contains(forged)
-    names = lock_folder_names()
-    expect names.count(name => name.ends_with(".mark")) == 1
-  }))
-}
-
-test "a mark that's being made isn't taken for a dead one" {
-  with_lab(() => while_stranger_holds("birch", () => {
-    expect routers_that_are("taken") == ["birch"]
-    (waiter, _) = at_each_operation(
-      () => {
-        started = start_command("run --mark-after 0s triangle true")
-        wait(1s)
-        started
-      },
-      _ => live_marks(),
-    )
-
-    expect waiter.stderr().lines()
-      == ["testbed: waiting: every match is in use or marked", "testbed: marked cedar elm birch"]
-  }))
-}
-
-test "a mark that goes while a script is reading the folder does no harm" {
-  with_lab(() => {
-    make_lock_files()
-    own = in_lock_folder(folder => marks.place(folder, ["oak"]))
-    (outcome, _) = at_each_operation(
-      () => run_command("run --wait 0s triangle true"),
-      _ => scenarios.remove_file("locks/{own.mark.name}"),
-    )
-
-    expect outcome == CommandResult {} and grants() == ["cedar elm birch"]
-  })
-}
-
-test "a waiter takes another match that comes free first, and its mark ends as its command starts" {
-  with_lab(() => while_stranger_holds("elm", () => {
-    register_sleep("test", 10s)
-    while_stranger_holds("oak", () => {
-      _ = start_command("run --mark-after 0s triangle test")
-      wait(1s)
-      expect marked_routers() == ["birch", "cedar", "elm"]
-    })
-
-    wait(1s)
-    expect grants() == ["ash oak birch"]
-      and routers_that_are("taken") == ["ash", "birch", "elm", "oak"]
-    expect marked_routers().is_empty()
-  }))
-}
-
-test "a mark goes where the fewest holders and earlier marks are ahead of it" {
-  with_lab(() => while_stranger_holds("cedar", () => while_stranger_holds("oak", () => {
-    write_file("small", cedar_only)
-    _ = start_command("run --mark-after 0s small true")
-    wait(1s)
-    _ = start_command("run --mark-after 0s triangle true")
-    wait(1s)
-    expect marked_routers() == ["ash", "birch", "cedar", "oak"]
-  })))
-}
-
-test "a waiter marks after a minute unless it's told otherwise" {
-  with_lab(() => while_stranger_holds("birch", () => {
-    _ = start_command("run triangle true")
-    wait(59s)
-    expect marked_routers().is_empty()
-    wait(2s)
-    expect marked_routers() == ["birch", "cedar", "elm"]
-  }))
-}
-
-test "a mark moves only to an arrangement that's nearer to being free" {
-  with_lab(() => while_stranger_holds("birch", () => {
-    _ = start_command("run --mark-after 0s triangle true")
-    wait(1s)
-    while_stranger_holds("elm", () => {
-      wait(1s)
-      expect marked_routers() == ["ash", "birch", "oak"]
-    })
-
-    wait(1s)
-    expect marked_routers() == ["ash", "birch", "oak"]
-  }))
-}
-
-test "waiters who want the same router get it in the order of their marks" {
-  with_lab(() => {
-    write_file("small", cedar_only)
-    var waiters = List<HostProcess>()
-    while_stranger_holds(
-      "cedar",
-      () => for turn in 0..4 {
-        register_sleep("test", 1s)
-        waiters.push(start_command("run --mark-after 0s small test {turn}"))
-        wait(1s)
-      },
-    )
-
-    for waiter in waiters { expect waiter.wait_for_exit(10s) == 0 }
-    expect first_arguments() == ["0", "1", "2", "3"]
-  })
-}
-
-test "a mark that appears during a search is still respected" {
-  with_lab(() => {
-    make_lock_files()
-    router = each("cedar", "elm", "birch")
-    instead: List<Text> = if router == "birch" { [] } else { ["ash oak birch"] }
-    (_, marker) = at_each_operation(
-      () => run_command("run --wait 0s triangle true"),
-      _ => in_lock_folder(folder => {
-        if locks.look(folder, router) is :taken {
-          none
-        } else {
-          some(marks.place(folder, [router]))
-        }
-      }),
-    )
-
-    expect grants() == if marker is some(some(_)) { instead } else { ["cedar elm birch"] }
-  })
-}
-
-test "a mark leaves a router that becomes unusable, and keeps its place in the queue" {
-  // With little effort, the search for another match is undecided at first.
-  effort = each(10_000, 1)
-  with_lab(() => {
-    register_sleep("test", 1s)
-    write_file("pair", "router a bgp\nrouter b macsec\ncable a b fast")
-    while_stranger_holds("birch", () => while_stranger_holds("oak", () => {
-      _ = start_command("run --effort {effort} --mark-after 0s triangle test first")
-      wait(5s)
-      expect marked_routers() == ["birch", "cedar", "elm"]
-
-      _ = start_command("run --mark-after 0s pair test second")
-      wait(1s)
-      spoil("elm", :read_only)
-      wait(400ms)
-      expect not marked_routers().has("elm")
-      wait(5s)
-      expect marked_routers() == ["ash", "birch", "oak"]
-    }))
-
-    wait(5s)
-    expect first_arguments() == ["first", "second"]
-  })
-}
-
-test "a waiter uses a router again once its file is put right, and names the file only once" {
-  with_lab(() => while_stranger_holds("oak", () => {
-    spoil("elm", :folder)
-    var waiter: HostProcess? = none
-    while_stranger_holds("birch", () => {
-      waiter = start_command("run --mark-after 0s triangle true")
-      wait(1s)
-      write_file("lab", with_spare())
-      wait(3s)
-      expect marked_routers() == ["ash", "birch", "oak"]
-
-      mend("elm")
-      wait(1s)
-      expect marked_routers() == ["birch", "cedar", "elm"]
-    })
-
-    expect waiter?.wait_for_exit(1s) == 0 and grants() == ["cedar elm birch"]
-    expect waiter?.stderr().count("elm.lock") == 1
-  }))
-}
-
-test "a waiter fails once each match needs an unusable router, and leaves no mark" {
-  with_lab(() => while_stranger_holds("birch", () => {
-    waiter = start_command("run --mark-after 0s triangle true")
-    wait(1s)
-    spoil("oak", :pipe)
-    expect waiter.wait_for_exit(1s) is none
-    spoil("cedar", :private)
-    expect waiter.wait_for_exit(1s) == 74 and marked_routers().is_empty()
-    expect waiter.stderr().lines().last() == "testbed: every match needs an unusable router"
-  }))
-}
-
-test "bad lock files don't decide a request that the search hasn't" {
-  with_lab(() => {
-    spoil("birch", :folder)
-    expect run_command("run --effort 1 --wait 0s triangle true").stderr.lines().last()
-      == "testbed: gave up: the search hasn't decided whether the lab has a usable match"
-    expect run_command("run --effort 1 triangle true").exit_code == 74
-
-    write_file(
-      "square",
-      "router a\nrouter b\nrouter c\nrouter d\ncable a b\ncable b c\ncable c d\ncable d a",
-    )
-    expect run_command("run --effort 1 square true").exit_code == 69
-  })
-}
-
-test "a lock folder that can't be entered isn't blamed on its files" {
-  command = each("status", "run triangle true")
-  with_lab(() => {
-    make_lock_files()
-    in_lock_folder(folder => file_details.set_metadata(folder, mode: 0o666))
-    outcome = run_command(command)
-    expect outcome.exit_code == 74 and not outcome.stderr.contains("unusable")
-  })
 }
 
 test "a waiter follows the lab's new cabling, even through a save that isn't atomic" {
@@ -596,26 +259,6 @@ test "a waiter is refused once an edit makes its request impossible" {
     write_file("lab", recabled(""))
     expect waiter.wait_for_exit(2s) == 69
   }))
-}
-
-test "a waiter whose mark is removed makes another, at the back of the queue" {
-  with_lab(() => {
-    write_file("small", cedar_only)
-    register_sleep("test", 1s)
-    while_stranger_holds("cedar", () => {
-      for turn in 0..2 {
-        _ = start_command("run --mark-after 0s small test {turn}")
-        wait(1s)
-      }
-
-      in_lock_folder(folder => folder.remove(marks.live(folder)[0].mark.name))
-      wait(1s)
-      expect live_marks().size == 2
-    })
-
-    wait(5s)
-    expect first_arguments() == ["1", "0"]
-  })
 }
 
 fn set_clock(to: Str) {
