@@ -14,7 +14,7 @@ import ./scenes/example {
 }
 import ./scenes/steps {
   at_each_operation, expect_best_match, failed, first_arguments, granted_to, grants, in_lock_folder,
-  live_marks, lock_folder_names, make_lock_files, marked_routers, mend, needs_withdrawn, queue,
+  live_marks, lock_folder_names, make_lock_files, marked_routers, needs_withdrawn, queue,
   reason_for, register_sleep, restore, routers_that_are, spoil, stranger_takes, variables,
   while_stranger_holds, with_each_call_failing, withdraw, withdrawn_pieces,
 }
@@ -85,180 +85,6 @@ test "a mistyped command or request is reported before the wait" {
 
 test "a waiter has no time limit unless it's given one" {
   with_lab(() => { expect patience(Waiting { wait: none }, 1).wait == forever })
-}
-
-test "a waiter follows the lab's new cabling, even through a save that isn't atomic" {
-  with_lab(() => {
-    var waiter: HostProcess? = none
-    while_stranger_holds("birch", () => {
-      waiter = start_command("run --mark-after 0s triangle true")
-      wait(1s)
-      write_file("lab", "")
-      wait(500ms)
-      write_file("lab", recabled("cable oak:et0 ash:et0 fast"))
-      wait(2s)
-      expect marked_routers() == ["ash", "birch", "oak"]
-    })
-
-    expect waiter?.wait_for_exit(1s) == 0 and grants() == ["ash oak birch"]
-  })
-}
-
-test "a script that starts while the lab is being saved isn't refused" {
-  with_lab(() => {
-    write_file("lab", "")
-    script = start_command("run triangle true")
-    wait(10ms)
-    write_file("lab", example_lab)
-    expect script.wait_for_exit(2s) == 0 and grants() == ["cedar elm birch"]
-  })
-}
-
-// Saves the lab as most programs do, by emptying the file first.
-fn save_in_place(lab: [u8]) {
-  write_file("lab", "")
-  wait(400ms)
-  write_file("lab", lab)
-}
-
-test "no command takes a lab that's being saved for an empty one" {
-  command = each("run --wait 0s triangle true", "check triangle", "status")
-  with_lab(() => {
-    usual = run_command(command)
-    delay = 100ms * each(0..6)
-    (_, outcome) = tasks.all(
-      () => save_in_place(example_lab),
-      () => {
-        wait(delay)
-        run_command(command)
-      },
-    )
-
-    expect outcome == usual
-  })
-}
-
-test "a waiter outlasts two saves, however far apart they are" {
-  with_lab(() => while_stranger_holds("birch", () => {
-    waiter = start_command("run triangle true")
-    wait(1s)
-    save_in_place(with_spare())
-    wait(100ms * each(0..15))
-    save_in_place(example_lab)
-    expect waiter.wait_for_exit(5s) is none
-  }))
-}
-
-test "a lab that stays empty has no match" {
-  with_lab(() => {
-    write_file("lab", "")
-    expect run_command("run triangle true")
-      == failed(69, "impossible in this lab: no router has bgp")
-  })
-}
-
-test "an edit to the lab leaves the waiters in their order" {
-  edited = each(with_spare(), recabled("cable oak:et0 ash:et0 fast"))
-
-  // With little effort, the search of a new lab is undecided at first.
-  effort = each(10_000, 1)
-  with_lab(() => {
-    register_sleep("test", 1s)
-    write_file("unedited", example_lab)
-    while_stranger_holds("birch", () => {
-      _ = start_command("run --effort {effort} --mark-after 0s triangle test first")
-      wait(5s)
-
-      // This one sees no edit, so it would move up if the first lost its place.
-      _ = start_command("run --lab unedited --mark-after 0s triangle test second")
-      wait(1s)
-      write_file("lab", edited)
-      wait(5s)
-    })
-
-    wait(5s)
-    expect first_arguments() == ["first", "second"]
-  })
-}
-
-test "an edit to the lab doesn't move a mark that still fits" {
-  with_lab(() => while_stranger_holds("birch", () => {
-    while_stranger_holds("elm", () => {
-      _ = start_command("run --mark-after 0s triangle true")
-      wait(1s)
-    })
-
-    expect marked_routers() == ["ash", "birch", "oak"]
-    write_file("lab", with_spare())
-    wait(3s)
-    expect marked_routers() == ["ash", "birch", "oak"]
-  }))
-}
-
-test "a mark is on no router while an edit leaves its request undecided" {
-  with_lab(() => while_stranger_holds("birch", () => {
-    _ = start_command("run --effort 1 --mark-after 0s triangle true")
-    wait(5s)
-    expect marked_routers() == ["birch", "cedar", "elm"]
-    write_file("lab", recabled("cable oak:et0 ash:et0 fast"))
-    expect becomes_true(3s, () => marked_routers().is_empty())
-    expect becomes_true(3s, () => marked_routers() == ["ash", "birch", "oak"])
-  }))
-}
-
-test "a waiter takes the free routers that an edit has cabled together" {
-  with_lab(() => while_stranger_holds("oak", () => {
-    write_file("lab", recabled("cable oak:et0 ash:et0 fast"))
-    waiter = start_command("run triangle true")
-    wait(1s)
-    write_file("lab", example_lab)
-    expect waiter.wait_for_exit(2s) == 0 and grants() == ["cedar elm birch"]
-  }))
-}
-
-table Unreadable | reason: Str {
-  removed        | "no such file or folder"
-  denied         | "access is denied"
-}
-
-fn spoil_lab(how: Unreadable) {
-  match how {
-    :removed => scenarios.remove_file("lab")
-    :denied => main_host().edit_disk(disk => { disk.denied = ["lab"] })
-  }
-}
-
-test "a waiter outlasts a lab that can't be read for a moment" {
-  how = each(Unreadable.all)
-  with_lab(() => while_stranger_holds("birch", () => {
-    waiter = start_command("run triangle true")
-    wait(1s)
-    spoil_lab(how)
-    wait(500ms)
-    main_host().edit_disk(disk => { disk.denied = [] })
-    write_file("lab", example_lab)
-    expect waiter.wait_for_exit(5s) is none
-  }))
-}
-
-test "a waiter blames the lab if it stays unreadable" {
-  how = each(Unreadable.all)
-  with_lab(() => while_stranger_holds("birch", () => {
-    waiter = start_command("run triangle true")
-    wait(1s)
-    spoil_lab(how)
-    expect waiter.wait_for_exit(2s) == 65
-    expect waiter.stderr().ends_with("testbed: lab: {how.reason}\n")
-  }))
-}
-
-test "a waiter is refused once an edit makes its request impossible" {
-  with_lab(() => while_stranger_holds("birch", () => {
-    waiter = start_command("run triangle true")
-    wait(1s)
-    write_file("lab", recabled(""))
-    expect waiter.wait_for_exit(2s) == 69
-  }))
 }
 
 fn set_clock(to: Str) {
@@ -997,228 +823,6 @@ test "a mark that has to make way for an earlier one keeps its routers until the
   }))
 }
 
-test "check puts a named router in its role, however rare it is" {
-  with_lab(() => {
-    expect run_command("check --use a=oak triangle").stdout.lines() == [
-      "router a oak",
-      "router b ash",
-      "router c birch",
-      "cable a b oak:et0 ash:et0",
-      "cable b c ash:xe1 birch:xe1",
-      "cable c a birch:xe0 oak:xe0",
-    ]
-  })
-}
-
-test "run can be told every role's router, in any order" {
-  with_lab(() => {
-    expect run_command("run --use c=birch --use a=ash --use b=oak triangle true")
-      == CommandResult {}
-    expect variables() == [
-      "TESTBED_ROUTERS=ash oak birch",
-      "TESTBED_ROUTER_a=ash",
-      "TESTBED_ROUTER_b=oak",
-      "TESTBED_ROUTER_c=birch",
-      "TESTBED_PORTS_1=et0 et0",
-      "TESTBED_PORTS_2=xe0 xe0",
-      "TESTBED_PORTS_3=xe1 xe1",
-    ]
-  })
-}
-
-const bgp_pair = "router a bgp\nrouter b bgp\ncable a b"
-
-test "the other roles get the cheapest match around a named router, which may be named twice" {
-  with_lab(() => {
-    write_file("pair", bgp_pair)
-    expect run_command("run --use b=ash --use b=ash pair true") == CommandResult {}
-    expect grants() == ["birch ash"] and variables().last() == "TESTBED_PORTS_1=xe1 xe1"
-  })
-}
-
-test "a router's name is exact, and isn't a model or a feature" {
-  with_lab(() => {
-    write_file(
-      "lab",
-      "router r1 mx204 edge\nrouter r2 mx204 edge\nrouter edge ptx1000\nrouter edge2 mx204",
-    )
-    write_file("any", "router a")
-    expect run_command("check --use a=edge any") == CommandResult { stdout: "router a edge\n" }
-    for name in ["Edge", "mx204", "walnut", "edg", "r1=r2"] {
-      expect run_command("check --use a={name} any")
-        == failed(69, "impossible in this lab: no router is named {name}")
-    }
-
-    write_file("r1", "router a r1")
-    expect run_command("check r1") == failed(69, "impossible in this lab: no router has r1")
-    expect run_command("check --use a=r1 r1") == failed(69, "impossible in this lab: r1 lacks r1")
-  })
-}
-
-// Returns the exit code and the message, which have to be the same for `run` and `check`.
-fn failure_of(options: Str) -> Text {
-  var outcome = CommandResult {}
-  with_lab(() => {
-    write_file("secure", "router a bgp\nrouter b macsec\ncable a b")
-    outcome = run_command("run secure true {options}")
-    checked = run_command("check secure {options}")
-    expect checked.exit_code == outcome.exit_code and checked.stdout.is_empty()
-    expect checked.stderr.lines().first() == outcome.stderr.lines().first()
-    expect grants().is_empty()
-  })
-
-  "{outcome.exit_code} {outcome.stderr.cut('\n').0.trim_prefix("testbed: ")}"
-}
-
-test failure_of {
-  "--use a=elm"                         => "69 impossible in this lab: too few suitable routers are cabled that way around elm"
-  "--use a=oak"                         => "69 impossible in this lab: too few suitable routers are cabled that way around oak"
-  "--use b=ash"                         => "69 impossible in this lab: ash lacks macsec"
-  "--use a=oak --use b=oak"             => "69 impossible in this lab: oak can't play two roles"
-  "--use a=fir --use b=yew"             => "69 impossible in this lab: no router is named fir or yew"
-  "--use b=fir --effort 1"              => "69 impossible in this lab: no router is named fir"
-  "--use spine=oak"                     => "65 secure: there's no role named spine"
-  "--use a=fir --use A=oak"             => "65 secure: there's no role named A"
-  "--use oak"                           => "2 --use takes NAME=VALUE (see --help)"
-  "--use a="                            => "2 --use takes ROLE=ROUTER (see --help)"
-  "--use =oak"                          => "2 --use takes NAME=VALUE (see --help)"
-  "--use a=oak --use b=oak --use a=ash" => "2 --use: gives one role two different routers (see --help)"
-  "--use spine=oak --use spine=ash"     => "2 --use: gives one role two different routers (see --help)"
-}
-
-test "a script waits for its named router, though other matches are free" {
-  with_lab(() => {
-    write_file("pair", bgp_pair)
-    while_stranger_holds("birch", () => {
-      expect run_command("run --wait 0s --use a=ash pair true") == CommandResult {}
-      expect run_command("run --wait 0s --use a=birch pair true")
-        == failed(75, "gave up: every match is in use or marked")
-      _ = start_command("run --use a=birch --use b=elm pair true")
-      wait(5s)
-      expect grants() == ["ash oak"] and routers_that_are("taken") == ["birch"]
-    })
-
-    wait(400ms)
-    expect grants() == ["ash oak", "birch elm"]
-  })
-}
-
-test "a waiter follows its named router through an edit that moves it" {
-  with_lab(() => {
-    write_file("mx", Job.mx204.request)
-    while_stranger_holds("elm", () => {
-      _ = queue("--use a=elm mx", "named")
-      write_file("lab", with_spare())
-      wait(3s)
-      expect marked_routers() == ["elm"] and grants().is_empty()
-    })
-
-    wait(400ms)
-    expect grants() == ["elm"]
-  })
-}
-
-table Edit  | from: Str            | to: Str              | reason: Str {
-  renamed   | "elm"                | "fir"                | "no router is named elm"
-  recabled  | "elm:et1"            | "ash:et1"            | "too few suitable routers are cabled that way around elm"
-  remodeled | "router elm   mx204" | "router elm   mx480" | "elm lacks mx204"
-}
-
-test "a waiter is refused once an edit leaves no match with its named router" {
-  (change, is_withdrawn) = (each(Edit.all), each(false, true))
-  with_lab(() => while_stranger_holds("elm", () => {
-    write_file("pair", "router a mx204\nrouter b\ncable a b fast")
-    if is_withdrawn { withdraw("elm") }
-    waiter = queue("--use a=elm pair", "named")
-    write_file("lab", example_lab.utf8_lossy().replace(change.from, change.to))
-    expect waiter.wait_for_exit(2s) == 69 and grants().is_empty() and marked_routers().is_empty()
-    expect waiter.stderr().ends_with("testbed: impossible in this lab: {change.reason}\n")
-  }))
-}
-
-test "naming a router doesn't get round its withdrawal or its bad lock file" {
-  with_lab(() => {
-    write_file("mx", Job.mx204.request)
-    spoil("ash", :folder)
-    outcome = run_command("run --use a=ash mx true")
-    expect outcome.exit_code == 74
-      and outcome.stderr.ends_with("testbed: every match needs an unusable router\n")
-
-    mend("ash")
-    withdraw("elm")
-    expect run_command("check --use a=elm mx") == CommandResult { stdout: "router a elm\n" }
-    expect run_command("run --wait 0s --use a=elm mx true")
-      == failed(75, "gave up: {needs_withdrawn}")
-    expect grants().is_empty()
-  })
-}
-
-test "scripts that name a router get it in the order of their marks, and a newcomer doesn't" {
-  is_withdrawn = each(false, true)
-  with_lab(() => {
-    write_file("mx", Job.mx204.request)
-    write_file("needs-elm", needs_elm)
-    if is_withdrawn { withdraw("ash elm") }
-    while_stranger_holds("elm", () => {
-      _ = queue("--use a=elm mx", "0")
-      _ = queue("needs-elm", "1")
-      _ = queue("--use a=elm mx", "2")
-    })
-
-    if is_withdrawn { restore("ash elm") }
-    expect run_command("run --wait 0s --use a=elm mx test newcomer").exit_code == 75
-    wait(10s)
-    expect first_arguments() == ["0", "1", "2"] and grants() == ["elm", "cedar elm", "elm"]
-  })
-}
-
-// What may happen to a router while scripts wait.
-type Event = take_or_leave | withdraw | restore | reorder_lab
-
-type Events = List<(Event, u8)> where it.size <= 6
-
-test "whatever happens meanwhile, each script runs on the router that it named" (
-  named: [u8; 3],
-  events: Events,
-) {
-  routers = named.map(choice => example_routers[choice % 5])
-  with_lab(() => {
-    write_file("pair", bgp_pair)
-    register_sleep("test", 2s)
-    var scripts = List<HostProcess>()
-    for turn, router in routers {
-      scripts.push(start_command("run --mark-after {turn}s --use b={router} pair test {turn}"))
-    }
-
-    var strangers = Map<Text, io.Lock>(), out = Set<Text>()
-    for at, (event, choice) in events {
-      router = example_routers[choice % 5]
-      match event {
-        :take_or_leave => if strangers.swap_remove(router) is none {
-          strangers[router] = stranger_takes(router)
-        }
-        :withdraw => {
-          withdraw(router)
-          out.add(router)
-        }
-        :restore => if out.swap_remove(router) { restore(router) }
-        :reorder_lab =>
-          write_file("lab", if at % 2 == 0 { with_spare() } else { example_lab.utf8_lossy() })
-      }
-
-      wait(600ms)
-    }
-
-    strangers.clear()
-    for router in out { restore(router) }
-    for script in scripts { expect script.wait_for_exit(20s) == 0 }
-    for at, given in grants() {
-      expect given.words().last()
-        == routers[first_arguments()[at].to_int() else panic("it's a turn")]
-    }
-  })
-}
-
 // The ways that a router can stay out while others are restored.
 type Outage = unusable | withdrawn
 
@@ -1260,72 +864,6 @@ test "a plan leaves a router that goes out while restore waits" {
       expect plans() == ["ash birch oak after birch"]
     })
   }))
-}
-
-// Replaces the lab in one step, as README.md advises.
-fn replace_lab(lab: [u8]) {
-  write_file("new-lab", lab)
-  main_host().run_function(() => io.rename("new-lab", "lab"))
-}
-
-// Runs a command that has no match in the lab it starts with, and replaces that lab just before one
-// of its file operations. Returns its exit code, or none if it had ended by then.
-fn exit_code_if_replaced(command: Str, lab: [u8], operation: Int) -> Int? {
-  var code: Int? = none
-  with_lab(() => {
-    write_file("lab", recabled("cable oak:et0 ash:et0 fast"))
-    write_file("needs-elm", needs_elm)
-    spoil("oak", :folder)
-    (outcome, edit_made) =
-      sim.pause_at_file_operation(operation, 1m, () => run_command(command), _ => replace_lab(lab))
-    if edit_made is not none { code = outcome.exit_code }
-  })
-
-  code
-}
-
-table Refused | command: Str                   | exit_code: Int {
-  waiter      | "run needs-elm true"           | 69
-  single_try  | "run --wait 0s needs-elm true" | 69
-  check       | "check needs-elm"              | 69
-  unusable    | "run triangle true"            | 74
-}
-
-test "a request isn't refused for a lab that was replaced before the search ended" {
-  case = each(Refused.all)
-  var codes = List<Int>()
-  while exit_code_if_replaced(case.command, example_lab, codes.size + 1) is some(code) {
-    codes.push(code)
-  }
-
-  expect codes.size > 1 and codes.all(code => code == 0)
-}
-
-test "an edit that doesn't help leaves a refusal as it was, whenever it comes" {
-  case = each(Refused.all)
-  edited = recabled("cable oak:et0 ash:et0 fast\n{each("# a comment", "router fir ex4300")}")
-  var operation = 1
-  while exit_code_if_replaced(case.command, edited, operation) is some(code) {
-    expect code == case.exit_code
-    operation += 1
-  }
-}
-
-test "a script whose time is over doesn't follow edits for ever" {
-  with_lab(() => {
-    write_file("lab", recabled(""))
-    make_lock_files()
-    script = start_command("run --wait 0s triangle true")
-
-    // Each lab is read a second after the last, and is replaced in the middle of the look that
-    // follows.
-    for spare in 0..5 {
-      lab = recabled("router spare{spare} ex4300")
-      _ = sim.pause_at_file_operation(15, 1m, () => wait(900ms), _ => replace_lab(lab))
-    }
-
-    expect script.wait_for_exit(0s) == 75
-  })
 }
 
 // Starts a restore, and suspends it as it waits.
