@@ -38,6 +38,10 @@ pub const cedar_only = "router a mx204 mpls"
 // A request that only cedar and elm can satisfy.
 pub const needs_elm = "router a mx204 mpls\nrouter b mx204\ncable a b fast"
 
+// A request that has no match, though only a search can show that.
+pub const square =
+  "router a\nrouter b\nrouter c\nrouter d\ncable a b\ncable b c\ncable c d\ncable d a"
+
 // Requests, and the routers of all their matches in the example lab. The best comes first, with its
 // routers in the order that they're granted.
 pub table Job | request: Str                         | match_list: Str {

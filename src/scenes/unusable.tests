@@ -3,7 +3,7 @@ import file_details
 import io
 import server/scenarios { CommandResult, HostProcess, run_command, start_command, wait, write_file }
 import ../main { with_lab }
-import ./example { Job, example_routers, with_spare }
+import ./example { Job, example_routers, with_spare, square }
 import ./steps {
   Flaw, at_each_operation, expect_best_match, first_arguments, grants, in_lock_folder,
   make_lock_files, marked_routers, mend, register_sleep, remove_if_unused, spoil, stranger_takes,
@@ -108,10 +108,7 @@ test "bad lock files don't decide a request that the search hasn't" {
       == "testbed: gave up: the search hasn't decided whether the lab has a usable match"
     expect run_command("run --effort 1 triangle true").exit_code == 74
 
-    write_file(
-      "square",
-      "router a\nrouter b\nrouter c\nrouter d\ncable a b\ncable b c\ncable c d\ncable d a",
-    )
+    write_file("square", square)
     expect run_command("run --effort 1 square true").exit_code == 69
   })
 }

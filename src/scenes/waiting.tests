@@ -5,6 +5,7 @@ import server/scenarios {
 }
 import ../fabrics
 import ../main { with_lab }
+import ./example { square }
 import ./steps { failed, grants, routers_that_are, while_stranger_holds }
 
 with scenarios
@@ -88,10 +89,7 @@ test "an undecided request is queued until more effort decides it" {
     expect run_command("run --effort 1 triangle true") == CommandResult { stderr: queued }
     expect grants() == ["cedar elm birch"]
 
-    write_file(
-      "square",
-      "router a\nrouter b\nrouter c\nrouter d\ncable a b\ncable b c\ncable c d\ncable d a",
-    )
+    write_file("square", square)
     refused = "testbed: impossible in this lab: too few suitable routers are cabled that way\n"
     expect run_command("run --effort 1 square true")
       == CommandResult { exit_code: 69, stderr: queued + refused }

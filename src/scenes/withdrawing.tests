@@ -8,7 +8,7 @@ import ../withdrawals
 import ../main { with_lab }
 import ./example {
   Job, example_cables, example_lab, example_routers, needs_elm, one_router_or_none, recabled,
-  with_spare,
+  with_spare, square,
 }
 import ./steps {
   at_each_operation, expect_best_match, failed, first_arguments, grants, in_lock_folder,
@@ -250,10 +250,7 @@ test "withdrawals don't decide a request that the search hasn't" {
     withdraw("birch")
     expect run_command("run --effort 1 --wait 0s triangle true")
       == failed(75, "gave up: the search hasn't decided whether a match is in service")
-    write_file(
-      "square",
-      "router a\nrouter b\nrouter c\nrouter d\ncable a b\ncable b c\ncable c d\ncable d a",
-    )
+    write_file("square", square)
     outcome = run_command("run --effort 1 square true")
     expect outcome.exit_code == 69 and not outcome.stderr.contains(needs_withdrawn)
   })
