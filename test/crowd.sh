@@ -1,9 +1,9 @@
 #!/bin/bash
 # Many scripts and some strangers compete for a small lab, through the built program, $PROGRAM.
 set -eu
+. "$(dirname "$0")/helpers.sh"
 
-mkdir locks in_use
-export TESTBED_LAB="$PWD/lab" TESTBED_LOCKS="$PWD/locks"
+mkdir in_use
 
 # Six routers in a ring, each cabled to the next two. A port is named after its far end.
 for i in 0 1 2 3 4 5; do

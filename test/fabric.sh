@@ -1,21 +1,10 @@
 #!/bin/bash
 # Runs requests that are hard to search for in leaf-spine labs, through the built program, $PROGRAM.
 set -eu
+. "$(dirname "$0")/helpers.sh"
 
-mkdir locks
-export TESTBED_LAB="$PWD/lab" TESTBED_LOCKS="$PWD/locks"
 trap 'kill -KILL $(jobs -p) 2> /dev/null || true' EXIT
 
-fail() { echo "$*"; exit 1; }
-same() { [ "$1" = "$2" ] || fail "expected '$2', but got '$1'"; }
-within() {
-  local limit=$((SECONDS + $1))
-  shift
-  until "$@"; do
-    [ $SECONDS -le $limit ] || fail "gave up waiting for: $*"
-    sleep 0.1
-  done
-}
 marked() { [ "$("$PROGRAM" status | grep -c marked)" = "$1" ]; }
 
 # Replaces the lab with so many spines, each cabled to so many leaves. If it's `uneven`, each leaf

@@ -1,10 +1,7 @@
 #!/bin/sh
 # Runs the built program, $PROGRAM, on a lab of 5,000 routers and 20,000 cables.
 set -eu
-
-mkdir locks
-export TESTBED_LAB="$PWD/lab" TESTBED_LOCKS="$PWD/locks"
-code_of() { "$@" > out 2> err && echo 0 || echo $?; }
+. "$(dirname "$0")/helpers.sh"
 
 # Each router is cabled to the next four, and one in a hundred is of a rare model.
 awk 'BEGIN {

@@ -1,24 +1,14 @@
 #!/bin/bash
 # Restores pieces that real scripts are waiting for, through the built program, $PROGRAM.
 set -eu
+. "$(dirname "$0")/helpers.sh"
 
-mkdir locks
-export TESTBED_LAB="$PWD/lab" TESTBED_LOCKS="$PWD/locks"
 printf 'router a1 mx204\nrouter a2 ptx1000\ncable a1:et0 a2:et0\n' > lab
 echo 'router a mx204' > mx
 echo 'router a ptx1000' > ptx
 printf 'router a mx204\nrouter b ptx1000\ncable a b\n' > pair
 trap 'touch enough; kill -KILL $(jobs -p) 2> /dev/null || true' EXIT
 
-fail() { echo "$*"; exit 1; }
-same() { [ "$1" = "$2" ] || fail "expected '$2', but got '$1'"; }
-await() {
-  for _ in $(seq 1000); do
-    if "$@"; then return; fi
-    sleep 0.02
-  done
-  fail "gave up waiting for: $*"
-}
 has_files() { [ "$(ls locks | grep -c "\.$2\$")" = "$1" ]; }
 withdraw() { "$PROGRAM" withdraw --reason broken "$@"; }
 try() { "$PROGRAM" run --wait 0s "$1" -- printenv TESTBED_ROUTERS 2> err || echo "exit $?"; }
@@ -29,7 +19,7 @@ queue() {
   "$PROGRAM" run --wait 1m --mark-after 0s "$1" -- sh -c \
     'echo "$0:$TESTBED_ROUTERS" >> ran; until [ -e enough ]; do sleep 0.02; done' "$2" 2>> log 8>&- &
   queued=$((queued + 1))
-  await has_files $queued mark
+  within 20 has_files $queued mark
 }
 finish() {
   touch enough
@@ -100,7 +90,7 @@ suspended=$!
 kill -STOP $suspended
 queue pair 1
 "$PROGRAM" restore a2 &
-await grep -q '^plan: ' locks/2-*.mark
+within 20 grep -q '^plan: ' locks/2-*.mark
 kill -KILL $!
 wait $! || true
 same "$(try ptx) $(try mx)" 'exit 75 a1'
@@ -118,11 +108,11 @@ queue any 1
 queue any 2
 "$PROGRAM" restore a1 &
 stalled=$!
-await grep -q '^plan: ' locks/3-*.mark
+within 20 grep -q '^plan: ' locks/3-*.mark
 kill -STOP $stalled
 timeout 4 "$PROGRAM" restore a2
 same "$(try any)" 'exit 75'
-await test -s ran
+within 20 test -s ran
 kill -CONT $stalled
 wait $stalled
 same "$(try any)" 'exit 75'

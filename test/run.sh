@@ -1,9 +1,8 @@
 #!/bin/sh
 # Runs real commands under the built program, $PROGRAM, with flock(1) as the stranger.
 set -eu
+. "$(dirname "$0")/helpers.sh"
 
-mkdir locks
-export TESTBED_LAB="$PWD/lab" TESTBED_LOCKS="$PWD/locks"
 cat > lab <<'END'
 router x mx
 router y mx edge
@@ -13,18 +12,7 @@ cable z:2 y:3
 END
 printf 'router a edge\nrouter b\ncable a b\n' > pair
 
-fail() { echo "$*"; exit 1; }
-same() { [ "$1" = "$2" ] || fail "expected '$2', but got '$1'"; }
 is_free() { flock -n "locks/$1.lock" true; }
-code_of() { "$@" > out 2> err && echo 0 || echo $?; }
-
-eventually() {
-  for _ in $(seq 400); do
-    if "$@"; then return; fi
-    sleep 0.05
-  done
-  fail "this never came true: $*"
-}
 
 # Starts a command that runs until the file "go" appears, after the shell line in $1.
 start_test() {
@@ -32,7 +20,7 @@ start_test() {
   "$PROGRAM" run pair -- bash -c "$1"'; : > started
     for _ in $(seq 600); do [ -e go ] && break; sleep 0.05; done' &
   testbed=$!
-  eventually test -e started
+  within 20 test -e started
 }
 
 echo "The command is told what it has, and a stranger's router is avoided."
@@ -66,8 +54,8 @@ kill -KILL $testbed
 wait $testbed || true
 if is_free x || is_free y; then fail "a running test lost its routers"; fi
 touch go
-eventually is_free x
-eventually is_free y
+within 20 is_free x
+within 20 is_free y
 
 echo "A signal reaches the command, which cleans up while it still has the routers."
 start_test 'trap "flock -n locks/y.lock true || exit 9" TERM'

@@ -7,22 +7,14 @@ if ! command -v setsid > /dev/null || ! env --default-signal true 2> /dev/null; 
   exit 0
 fi
 
+. "$(dirname "$0")/helpers.sh"
+
+# Each job has a folder of its own, with its own locks.
 top=$PWD
-export TESTBED_LAB="$top/lab" TESTBED_LOCKS=locks
+export TESTBED_LOCKS=locks
 printf 'router %s mx\n' x y z > lab
 echo 'router a' > single
 run=("$PROGRAM" run "$top/single" --)
-
-fail() { echo "$*"; exit 1; }
-same() { [ "$1" = "$2" ] || fail "${case-}: expected '$2', but got '$1'"; }
-
-eventually() {
-  for _ in $(seq 400); do
-    if "$@"; then return; fi
-    sleep 0.05
-  done
-  fail "${case-}: this never came true: $*"
-}
 
 # Starts a command as a job of its own, in a new folder, and waits for the file "started". $job is
 # then its process and its group. A shell has its background jobs ignore INT and QUIT, so that's undone.
@@ -31,7 +23,7 @@ start_job() {
   mkdir locks
   setsid env --default-signal=INT,QUIT "$@" < /dev/null > out 2> err &
   job=$!
-  eventually test -e started
+  within 20 test -e started
 }
 
 wait_for_job() { wait $job && code=0 || code=$?; }
@@ -64,7 +56,7 @@ has_had() { [ "$(wc -l < signals)" -ge "$1" ]; }
 
 # Waits for the command's signal number $1, and then for longer than another could be late.
 settles_at() {
-  eventually has_had $1
+  within 20 has_had $1
   sleep 0.6
   same "$(wc -l < signals)" $1
 }
@@ -72,7 +64,7 @@ settles_at() {
 # Sends the signal $1 in each way to a job that the other arguments begin.
 each_way_arrives_once() {
   local signal=$1
-  case="$*"
+  context="$*"
   start_job "${@:2}" bash "$top/counts" $signal
   trap ': > go' EXIT
 
@@ -124,7 +116,7 @@ for signal in TERM KILL; do
   start_job "${run[@]}" sh -c 'sleep 60 & sleep 0.05; : > started; wait'
   kill -$signal -- -$job
   wait_for_job 2> /dev/null
-  eventually is_job_gone
+  within 20 is_job_gone
   flock -n locks/x.lock true
 done
 
@@ -135,7 +127,7 @@ wait_for_job 2> /dev/null
 kill -TERM -- -$job
 settles_at 1
 : > go
-eventually is_job_gone
+within 20 is_job_gone
 flock -n locks/x.lock true
 
 echo "A signal to the group isn't lost if it comes just before the command starts."

@@ -7,21 +7,11 @@ if ! command -v script > /dev/null || ! env --default-signal true 2> /dev/null; 
   exit 0
 fi
 
-mkdir locks
-export TESTBED_LAB="$PWD/lab" TESTBED_LOCKS="$PWD/locks" SHELL=/bin/bash
+. "$(dirname "$0")/helpers.sh"
+
+export SHELL=/bin/bash
 echo 'router x mx' > lab
 echo 'router a' > single
-
-fail() { echo "$*"; exit 1; }
-same() { [ "$1" = "$2" ] || fail "expected '$2', but got '$1'"; }
-
-eventually() {
-  for _ in $(seq 400); do
-    if "$@"; then return; fi
-    sleep 0.05
-  done
-  fail "this never came true: $*"
-}
 
 # A shell has its background jobs ignore INT and QUIT, and their children would inherit that.
 interruptible=(env --default-signal=INT,QUIT)
@@ -43,7 +33,7 @@ END
 # prints is typed. Prints the line's exit code.
 at_terminal() {
   rm -f started signals
-  { eventually test -e started >&2; eval "$2"; } |
+  { within 20 test -e started >&2; eval "$2"; } |
     "${interruptible[@]}" timeout 60 script -qec "$1" /dev/null > screen && echo 0 || echo $?
 }
 
@@ -53,7 +43,7 @@ echo "Without a terminal, INT and QUIT are passed on."
 for signal in INT QUIT; do
   rm -f started signals
   "${interruptible[@]}" bash -c "$noting" < /dev/null > screen 2>&1 &
-  eventually test -e started
+  within 20 test -e started
   kill -$signal $!
   wait $! && code=0 || code=$?
   same "$code $(cat signals)" "7 $signal while locked"
@@ -89,6 +79,6 @@ exec 9< locks/x.lock
 flock 9
 : > log
 waiting=': > started; exec "$PROGRAM" run --mark-after 0s single true 2> log 9<&-'
-same "$(at_terminal "$waiting" 'eventually grep -q marked log >&2; printf "\003"')" 130
+same "$(at_terminal "$waiting" 'within 20 grep -q marked log >&2; printf "\003"')" 130
 exec 9<&-
 "$PROGRAM" run --wait 0s single true

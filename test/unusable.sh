@@ -1,8 +1,8 @@
 #!/bin/sh
 # Runs the built program, $PROGRAM, with a real folder, link or pipe in place of a lock file.
 set -eu
+. "$(dirname "$0")/helpers.sh"
 
-export TESTBED_LAB="$PWD/lab" TESTBED_LOCKS="$PWD/locks"
 cat > lab <<'END'
 router ash mx204 bgp
 router birch mx204 mpls
@@ -14,9 +14,6 @@ echo 'router a bgp' > bgp
 echo 'router a macsec' > macsec
 printf 'router a bgp\nrouter b mpls\ncable a b\n' > pair
 printf 'router a bgp\nrouter b bgp\ncable a b\n' > two
-
-fail() { echo "$*"; exit 1; }
-same() { [ "$1" = "$2" ] || fail "$make: expected '$2', but got '$1'"; }
 
 # Makes the lock file of the router $1 bad, in a new lock folder.
 spoil() {
@@ -38,6 +35,7 @@ gives() {
 }
 
 for make in mkdir mkfifo 'ln -s birch.lock' 'ln -s nowhere' 'ln -s ../lab'; do
+  context=$make
   spoil oak
   gives 0 ash run bgp -- printenv TESTBED_ROUTERS
   gives 74 '' run macsec -- echo ran

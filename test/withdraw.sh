@@ -1,9 +1,9 @@
 #!/bin/bash
 # Withdraws and restores pieces under real tests, through the built program, $PROGRAM.
 set -eu
+. "$(dirname "$0")/helpers.sh"
 
-mkdir locks in_use
-export TESTBED_LAB="$PWD/lab" TESTBED_LOCKS="$PWD/locks"
+mkdir in_use
 cat > lab <<'END'
 router r1 mx204
 router r2 ptx1000
@@ -13,10 +13,6 @@ cable r1:et-0/0/0:2 r3:et-1/0/0:2
 END
 printf 'router a mx204\nrouter b ptx1000\ncable a b\n' > pair
 echo 'router a mx204' > single
-
-fail() { echo "$*"; exit 1; }
-same() { [ "$1" = "$2" ] || fail "expected '$2', but got '$1'"; }
-code_of() { "$@" > out 2> err && echo 0 || echo $?; }
 
 echo "A test withdraws its own router, in UTC under its user's name, and a repairer can take it."
 before=$(date +%s)
