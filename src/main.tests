@@ -43,6 +43,9 @@ test "a lab that can't be read is reported" {
   with_lab(() => {
     write_file("bad", "router a mx\nrouter a mx")
     expect run_command("status --lab bad") == failed(65, "bad:2: a is listed twice")
+    write_file("doubled", "router x mx\nrouter y mx\ncable x:0 y:0\ncable y:1 x:0\n")
+    expect run_command("run --lab doubled triangle true")
+      == failed(65, "doubled:4: x:0 already has a cable")
     expect run_command("status --lab gone") == failed(65, "gone: no such file or folder")
   })
 }

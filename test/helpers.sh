@@ -10,6 +10,8 @@ same() { [ "$1" = "$2" ] || fail "expected '$2', but got '$1'"; }
 # Prints a command's exit code, and leaves its output in the files "out" and "err".
 code_of() { "$@" > out 2> err && echo 0 || echo $?; }
 
+has_marks() { [ "$(ls locks | grep -c '\.mark$')" = "$1" ]; }
+
 # Repeats a command until it succeeds, for up to $1 seconds.
 within() {
   local limit=$(($(date +%s) + $1))

@@ -9,7 +9,6 @@ echo 'router a ptx1000' > ptx
 printf 'router a mx204\nrouter b ptx1000\ncable a b\n' > pair
 trap 'touch enough; kill -KILL $(jobs -p) 2> /dev/null || true' EXIT
 
-has_files() { [ "$(ls locks | grep -c "\.$2\$")" = "$1" ]; }
 withdraw() { "$PROGRAM" withdraw --reason broken "$@"; }
 try() { "$PROGRAM" run --wait 0s "$1" -- printenv TESTBED_ROUTERS 2> err || echo "exit $?"; }
 
@@ -19,7 +18,7 @@ queue() {
   "$PROGRAM" run --wait 1m --mark-after 0s "$1" -- sh -c \
     'echo "$0:$TESTBED_ROUTERS" >> ran; until [ -e enough ]; do sleep 0.02; done' "$2" 2>> log 8>&- &
   queued=$((queued + 1))
-  within 20 has_files $queued mark
+  within 20 has_marks $queued
 }
 finish() {
   touch enough
@@ -135,6 +134,22 @@ same "$(try any)" 'exit 75'
 kill -KILL $suspended
 finish '1:a2'
 "$PROGRAM" restore a1
+
+echo "A restore that's suspended keeps nobody from a router that another restores, if no mark can use it yet."
+withdraw a1 a2
+queue pair 1
+queue ptx suspended
+suspended=$!
+kill -STOP $suspended
+"$PROGRAM" restore a1 a2 &
+stalled=$!
+within 20 grep -q '^plan: ' locks/1-*.mark
+kill -STOP $stalled
+kill -KILL $suspended
+"$PROGRAM" restore a1
+same "$("$PROGRAM" run --wait 2s mx -- printenv TESTBED_ROUTERS 2> err)" a1
+kill -CONT $stalled
+finish '1:a1 a2'
 
 same "$(try ptx)" a2
 same "$(ls -A locks | xargs)" 'a1.lock a2.lock'

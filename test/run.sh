@@ -76,6 +76,19 @@ same "$(code_of "$PROGRAM" run pair -- "$PROGRAM" run pair true)" 75
 echo "Its command isn't told of a cable that its own routers lack."
 same "$("$PROGRAM" run pair -- "$PROGRAM" run single -- sh -c 'echo "${TESTBED_PORTS_1-none}"')" none
 
+echo "It can have a router that the test has given back, and options after -- are its command's."
+printf 'router x mx edge\nrouter y mx\ncable x:0 y:1\n' > small_lab
+cat > nests <<'END'
+"$PROGRAM" run --wait 1h single -- echo early || echo "exit $?"
+flock -u $TESTBED_FD_b
+"$PROGRAM" run single -- sh -c 'echo $TESTBED_ROUTERS ${TESTBED_ROUTER_a-none} ${TESTBED_PORTS_1-none}'
+"$PROGRAM" run single -- echo --wait 5s
+"$PROGRAM" run single -- ./missing || echo "exit $?"
+exit 7
+END
+same "$(code_of env TESTBED_LAB=small_lab "$PROGRAM" run pair -- sh nests)" 7
+same "$(paste -s -d , out)" 'exit 75,y none none,--wait 5s,exit 127'
+
 echo "It's told the same things as it would be outside a run, whatever the two requests are."
 printf 'router %s mx\n' u v w | cat lab - > wide_lab
 printf 'cable %s\n' 'u:0 v:0' 'v:1 w:1' >> wide_lab

@@ -35,6 +35,24 @@ test "check prints each link's ports in the request's order" {
   })
 }
 
+test "check takes a lab whose cables come first, with comments and CR LF" {
+  with_lab(() => {
+    write_file(
+      "lab",
+      "# Cables may come first.\r\ncable y:loop1 y:loop2\r\ncable x:x1 y:y1 fast long\r\n"
+        + "cable y:y2 x:x2 fast  # the short one\r\n\r\nrouter x mx\r\nrouter y mx edge\r\n",
+    )
+    write_file("request", "router a edge\nrouter b\ncable b a fast\ncable a a\ncable a b fast long")
+    expect run_command("check request").stdout.lines() == [
+      "router a y",
+      "router b x",
+      "cable b a x:x2 y:y2",
+      "cable a a y:loop1 y:loop2",
+      "cable a b y:y1 x:x1",
+    ]
+  })
+}
+
 table Impossible | request: Str                               | reason: Str {
   feature        | "router a bgp ospf"                        | "no router has bgp and ospf"
   cable          | "router a\nrouter b\ncable a b fats"       | "no cable has fats"

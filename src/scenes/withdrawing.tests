@@ -51,6 +51,19 @@ test "status shows what's withdrawn, by whom, when and why" {
   }))
 }
 
+test "status shows an empty record as a withdrawal that it can't explain" {
+  with_lab(() => {
+    write_file("lab", "router elm mx204\nrouter oak ptx1000\n")
+    write_file("locks/elm.withdrawn", "")
+    expect run_command("status").stdout.lines() == [
+      "elm  mx204    withdrawn",
+      "oak  ptx1000  free",
+      "",
+      "elm withdrawn by ? at ?: its record can't be read",
+    ]
+  })
+}
+
 test "a bad reason withdraws nothing" {
   reason = each("", " ", "\u{a0}\u{3000}", "two\nlines", "a\tb", "\u{1b}[2J", "\u{7f}", "a\u{85}b")
   with_lab(() => {
