@@ -31,6 +31,7 @@ fn Puzzle.has_two_way_ties(self) -> Bool {
   // Most ties have the same partners.
   var checked = List<Frozen<List<List<Size>>>>()
   for role, own in @ties {
+    // The ties so far go both ways, and so do the lists of partners that are skipped.
     invariant go_both_ways(@ties[..role]) and every partners in checked { is_mutual(partners) }
 
     for tie in own {
